@@ -1,0 +1,30 @@
+// A history is one word that holds a cell's crop in each of up to 16 years.
+
+pub const max_years = 16
+
+// A year, counted from the first one in the study.
+pub type Year = Int where 0 <= it < max_years
+
+// A code in the common legend.
+pub type Code = u8 where it <= 15
+
+// The code for a year in which a cell wasn't seen, because it was cloudy or there's no map.
+pub const unseen: Code = 0
+
+// Year 0 is in the lowest four bits. Years after the study's last are unseen.
+pub type History = distinct u64
+
+pub fn History.code(self, year: Year) -> Code { u8((u64(self) >> (4 * year)) & 15) }
+
+// Returns the history that starts with these codes.
+pub fn History.of_codes(codes: [Code]) -> History {
+  require codes.size <= max_years
+
+  var word: u64 = 0
+  for year, code in codes { word |= u64(code) << (4 * year) }
+  History(word)
+}
+
+expect History.of_codes([1, 0, 15]) == History(0xf01)
+expect History(0xf000_0000_0000_0021).code(1) == 2
+expect History(0xf000_0000_0000_0021).code(15) == 15
