@@ -1,0 +1,122 @@
+// Opens a study's folder, and streams its maps as rows of histories.
+import io
+import ./grid { Grid }
+import ./history { History, max_years }
+import ./legend { CalendarYear, Crops }
+import ./sheet { Mistake }
+import ./weave { Lookup, Unlisted }
+
+// How much of each map is read at once. All 16 pieces fit in a core's own cache.
+const piece_bytes = 32 * 1024
+
+type CropMap { file: io.File, lookup: Lookup }
+
+pub type Study {
+  pub readonly grid: Grid,
+  pub readonly crops: Crops,
+  pub readonly first_year: CalendarYear,
+  maps: List<CropMap?>,  // One for each year from the first to the last, or none if it's missing.
+} where 1 <= maps.size <= max_years
+
+// Uses the maps from `from` to `to`, inclusive.
+pub fn Study.open(folder: Path, from: CalendarYear?, to: CalendarYear?) -> Study {
+  layout = read_sheet(folder, "grid.csv", Grid.parse)
+  crops = read_sheet(folder, "crops.csv", Crops.parse)
+  lookups = read_sheet(folder, "legends.csv", text => legend.parse_translations(text, crops))
+
+  years = mapped_years(folder).filter(year => (from else year) <= year <= (to else year))
+  (some(first_year), some(last_year)) = (years.min(), years.max())
+    else fail Mistake { message: "maps: there's no YEAR.map for any of the chosen years" }
+  if last_year - first_year >= max_years {
+    fail Mistake {
+      message: "maps: {first_year} to {last_year} is more than the {max_years} years that a "
+        + "history holds, so choose some with --from and --to",
+    }
+  }
+
+  var maps = List<CropMap?>.filled_by(last_year - first_year + 1, _ => none)
+  for year in years {
+    lookup = lookups.get(year) else fail Mistake { message: "legends.csv: {year} has no legend" }
+    maps[year - first_year] = CropMap { file: open_map(folder, year, layout), lookup }
+  }
+
+  Study { grid: layout, crops, first_year, maps }
+}
+
+// Parses one of the study's CSV files, and puts its name in any Mistake.
+pub fn read_sheet<T: Owned>(folder: Path, name: Str, parse: fn(Str) -> T fails Mistake) -> T {
+  text = io.read_text("{folder}/{name}")
+  parse(text) catch e { fail Mistake { message: "{name}: {e.message}" } }
+}
+
+fn mapped_years(folder: Path) -> List<CalendarYear> {
+  var years = List<CalendarYear>()
+  for name in io.list_names("{folder}/maps") {
+    stem = name.strip_suffix(".map") else continue
+    if stem.starts_with(".") { continue }
+    year = if stem.size == 4 { CalendarYear.of(stem.to_int() else 0) } else { none }
+    years.push(year else fail Mistake { message: "maps/{name}: expected a name such as 2024.map" })
+  }
+
+  years
+}
+
+fn open_map(folder: Path, year: CalendarYear, layout: Grid) -> io.File {
+  file = io.open("{folder}/maps/{year}.map")
+  (size, expected) = (file.size(), layout.rows * layout.row_bytes())
+  if size != expected {
+    fail Mistake { message: "maps/{year}.map: it has {size} bytes, but the grid needs {expected}" }
+  }
+
+  file
+}
+
+// Every year from the first map's to the last one's.
+pub fn Study.years(self) -> List<Int> { List.filled_by(@maps.size, year => @first_year + year) }
+
+pub fn Study.missing_years(self) -> List<Int> {
+  @years().filter(year => @maps[year - @first_year] is none)
+}
+
+// Passes on the number and the histories of each row in `top..bottom`, in order.
+pub fn Study.each_row<E>(self, top: Size, bottom: Size, handle: fn(Size, [History]) fails E) {
+  require top <= bottom <= @grid.rows
+
+  row_bytes = @grid.row_bytes()
+  piece_rows = min(piece_bytes.ceil_div(row_bytes), max(bottom - top, 1))
+
+  // A year with no map keeps its piece of zeros, and a lookup that makes them unseen.
+  var pieces = List.filled(max_years, List.filled(piece_rows * row_bytes, u8(0)))
+  var lookups = [[u8(history.unseen); 16]; max_years]
+  for year, map in @maps {
+    if map is some(present) { lookups[year] = present.lookup }
+  }
+
+  var histories = List.filled(@grid.columns, History(0))
+  for first in top..bottom by piece_rows {
+    count = min(piece_rows, bottom - first)
+    for year, map in @maps {
+      file = map?.file else continue
+      size = file.read_at(first * row_bytes, edit pieces[year][..count * row_bytes])
+      if size < count * row_bytes { fail file.error(:changed) }
+    }
+
+    for offset in 0..count {
+      var rows: [[u8]; max_years] = [pieces[0][..]; max_years]
+      for year in 0..max_years { rows[year] = pieces[year].chunk(offset, row_bytes) }
+      weave.weave_row(rows, lookups, edit histories) catch e {
+        fail @unlisted_mistake(e, first + offset)
+      }
+
+      handle(first + offset, histories)
+    }
+  }
+}
+
+fn Study.unlisted_mistake(self, cell: Unlisted, row: Size) -> Mistake {
+  year = @first_year + cell.year
+  Mistake {
+    message: "maps/{year}.map: row {row}, column {cell.column} has code {cell.code}, which "
+      + "legends.csv doesn't list for {year}",
+  }
+}
