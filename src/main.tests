@@ -4,6 +4,8 @@ import server/scenarios {
   CommandResult, check_all_or_nothing, read_file_bytes, remove_file, run_command, write_file,
 }
 
+const grid_header = "columns,rows,left,top,cell_size\n"
+
 // Each hex digit is one cell, and spaces separate the rows.
 fn write_map(year: Int, cells: Str) {
   write_file("s/maps/{year}.map", codec.from_hex(cells.replace(" ", "")) else panic("it's hex"))
@@ -12,7 +14,7 @@ fn write_map(year: Int, cells: Str) {
 // Runs a test beside a study of 3 by 2 cells, whose two years use different codes.
 fn with_study(scene: fn()) {
   scenarios.run(main, autostart: false, () => {
-    write_file("s/grid.csv", "columns,rows\n3,2\n")
+    write_file("s/grid.csv", "{grid_header}3,2,0,2,1\n")
     write_file("s/crops.csv", "code,crop\n1,wheat\n2,canola\n3,peas\n")
     write_file(
       "s/legends.csv",
@@ -73,7 +75,12 @@ test "mistakes in a study" with scenarios {
     ("maps/2020.map", "abcde", "maps/2020.map: it has 5 bytes, but the grid needs 4"),
     ("maps/2021.map", "abcd", "legends.csv: 2021 has no legend"),
     ("maps/21.map", "abcd", "maps/21.map: expected a name such as 2024.map"),
-    ("grid.csv", "columns,rows\n", "grid.csv: expected one row after the header"),
+    ("grid.csv", grid_header, "grid.csv: expected one row after the header"),
+    (
+      "grid.csv",
+      "columns,rows,left,top,cell_size\n3,2,0,2,0\n",
+      "grid.csv: left and top have to be finite, and cell_size finite and above 0",
+    ),
     ("crops.csv", "code,crop\n", "crops.csv: there are no crops"),
   )
   with_study(() => {

@@ -3,7 +3,7 @@
 set -eu
 
 mkdir -p study/maps
-printf 'columns,rows\n2,1\n' > study/grid.csv
+printf 'columns,rows,left,top,cell_size\n2,1,0,1,1\n' > study/grid.csv
 printf 'code,crop\n1,wheat\n2,canola\n' > study/crops.csv
 printf 'year,code,crop\n2019,4,wheat\n2019,1,canola\n' > study/legends.csv
 printf 'A' > study/maps/2019.map
