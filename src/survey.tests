@@ -1,0 +1,87 @@
+import random
+import system { FakeDisk }
+import ./sheet { Mistake }
+
+const columns = 70
+const rows = 9
+
+// The first year's codes are crops as they are, and the second year's are one less.
+fn disk_with_study() -> FakeDisk {
+  var disk = FakeDisk.new()
+  for (name, text) in [
+    ("grid.csv", "columns,rows,left,top,cell_size\n70,9,0,9,1\n"),
+    ("crops.csv", "code,crop\n1,a\n2,b\n"),
+    ("legends.csv", "year,code,crop\n2001,1,a\n2001,2,b\n2002,0,a\n2002,1,b\n"),
+  ] {
+    disk.files["s/{name}"] = copy text.bytes
+  }
+
+  var rng = random.new(1)
+  disk.files["s/maps/2001.map"] = List.filled_by(35 * 9, _ => [u8(0x11), 0x12, 0x22][rng.below(3)])
+  disk.files["s/maps/2002.map"] = List.filled_by(35 * 9, _ => [u8(0), 0, 0x10][rng.below(3)])
+  disk
+}
+
+with Fs, Disk, FileInfo, FileControl = disk_with_study()
+
+fn plain_code(year: Int, row: Int, column: Int) -> u64 {
+  byte = Fs.files["s/maps/{year}.map"][row * 35 + column / 2]
+  if column % 2 == 0 { byte / 16 } else { byte % 16 }
+}
+
+type Column = Int where 0 <= it <= columns
+type Row = Int where 0 <= it <= rows
+type FewRows = Int where 1 <= it <= 10
+
+// These may overlap, or have no cells.
+data Rectangle { left: Column, right: Column, top: Row, bottom: Row }
+
+fn Rectangle.boundary(self) -> Text {
+  (north, south) = (rows - @top, rows - @bottom)
+  "POLYGON (({@left} {north}, {@right} {north}, {@right} {south}, {@left} {south}, {@left} {north}))"
+}
+
+fn Rectangle.plain_cells(self) -> List<(Int, Int, u64)> {
+  var cells = List<(Int, Int, u64)>()
+  for row in min(@top, @bottom)..max(@top, @bottom) {
+    for column in min(@left, @right)..max(@left, @right) {
+      word = plain_code(2001, row, column) + 16 * (plain_code(2002, row, column) + 1)
+      cells.push((row, column, word))
+    }
+  }
+
+  cells
+}
+
+fn cells_of(runs: [Run]) -> List<(Int, Int, u64)> {
+  var cells = List<(Int, Int, u64)>()
+  for Run { span, history } in runs {
+    for column in span.start..span.end { cells.push((span.row, column, u64(history))) }
+  }
+
+  cells
+}
+
+test "each field gets just its own cells, wherever the bands end" (
+  rectangles: List<Rectangle>,
+  band_rows: FewRows,
+) {
+  maps = Study.open("s", none, none)
+  var text = "field,boundary\n"
+  for index, rectangle in rectangles { text.add("{index},\"{rectangle.boundary()}\"\n") }
+  fields = field.parse_fields(text, maps.grid)
+  expect judge_fields(maps, fields, (_, runs) => cells_of(runs), band_rows)
+    == rectangles.map(rectangle => rectangle.plain_cells())
+}
+
+test "an unlisted code is found where there's no field" {
+  Fs.files["s/maps/2001.map"][35 * 9 - 1] = 0x17
+  expect judge_fields(
+    Study.open("s", none, none),
+    [],
+    (_, runs) => runs.size,
+    each(1, 3, 4, 256),
+  ) fails Mistake {
+    message: "maps/2001.map: row 8, column 69 has code 7, which legends.csv doesn't list for 2001",
+  }
+}
