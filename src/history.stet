@@ -14,7 +14,29 @@ pub const unseen: Code = 0
 // Year 0 is in the lowest four bits. Years after the study's last are unseen.
 pub type History = distinct u64
 
+pub const never_seen = History(0)
+
 pub fn History.code(self, year: Year) -> Code { u8((u64(self) >> (4 * year)) & 15) }
+
+// The lowest bit of each year's code.
+const year_bits: u64 = 0x1111_1111_1111_1111
+
+// Sets the lowest bit of each half-byte that isn't 0, and clears all the other bits.
+fn nonzero_years(word: u64) -> u64 {
+  pairs = word | (word >> 1)
+  (pairs | (pairs >> 2)) & year_bits
+}
+
+// Whether `other` has this history's crop in every year in which this one was seen.
+pub fn History.is_confirmed_by(self, other: History) -> Bool {
+  claim result == every year in 0..16 { @code(year) == unseen or @code(year) == other.code(year) }
+
+  (nonzero_years(u64(self)) & nonzero_years(u64(self) ^ u64(other))) == 0
+}
+
+pub fn History.without(self, year: Year) -> History {
+  History(u64(self) & ~(u64(15) << (4 * year)))
+}
 
 // Returns the history that starts with these codes.
 pub fn History.of_codes(codes: [Code]) -> History {
@@ -28,3 +50,5 @@ pub fn History.of_codes(codes: [Code]) -> History {
 expect History.of_codes([1, 0, 15]) == History(0xf01)
 expect History(0xf000_0000_0000_0021).code(1) == 2
 expect History(0xf000_0000_0000_0021).code(15) == 15
+expect History(0x801).is_confirmed_by(History(0x821))
+expect not History(0x821).is_confirmed_by(History(0x801))

@@ -2,7 +2,7 @@
 // sweep is crossing are in memory, so the maps can be far larger than that.
 import cores
 import ./field { Field }
-import ./run { Run }
+import ./run_length { Run }
 import ./shape { Span }
 import ./study { Study }
 
@@ -59,7 +59,7 @@ fn judge_band<R: Owned>(
     for at in reverse 0..crossing.size {
       edit gathering = crossing[at]
       while gathering.spans.get(gathering.done) is some(span) and span.row == row {
-        run.add_runs(span, histories, edit gathering.runs)
+        run_length.add_runs(span, histories, edit gathering.runs)
         gathering.done += 1
       }
 

@@ -5,6 +5,8 @@ import ./shape { Span }
 // Cells that are side by side in one row, and have the same history.
 pub data Run { span: Span, history: History }
 
+pub fn Run.cells(self) -> Size { @span.end - @span.start }
+
 // Adds the cells of `span`, whose row has these histories, as the longest possible runs.
 pub fn add_runs(span: Span, row: [History], edit runs: List<Run>) {
   require span.end <= row.size

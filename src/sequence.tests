@@ -1,0 +1,69 @@
+import ./pictures { history_of, runs_of }
+
+fn finding(picture: Str, share: Share) -> Finding {
+  runs = runs_of(picture)
+  find_sequence(runs, Census(runs), share)
+}
+
+test "exactly the required share is enough, and a cell less isn't" {
+  expect finding("12 12 13 12 12", 80) == :agreed(history_of("12"), 4)
+  expect finding("12 12 13 12 12", 81) == :disputed
+  expect finding("12 12 / 13 13", 51) == :disputed
+}
+
+test "a majority in each year isn't a majority for the sequence" {
+  expect finding("211 121 112 111 111", 60) == :disputed
+}
+
+test "a cloudy cell doesn't agree with a crop" {
+  expect finding("12 12 12 12 10", 80) == :agreed(history_of("12"), 4)
+  expect finding("12 12 12 10 10", 80) == :agreed(history_of("10"), 5)
+  expect finding("1 1 1 0 2", 80) == :cloudy
+  expect finding("00 00", 51) == :cloudy
+}
+
+test "clouds in different years only cost the years that they have to" {
+  expect finding("023 103 123 123 123", 80) == :agreed(history_of("023"), 4)
+}
+
+test "cells that differ don't agree, even if the year is too cloudy to name" {
+  expect finding("12 12 13 13 10 10", 80) == :disputed
+}
+
+expect finding("", 80) == :empty
+
+type FewCodes = Int where 0 <= it <= 3
+
+// The plain version works on a list of codes for each cell, with no words or runs.
+fn plain_finding(cells: [[FewCodes; 3]], share: Share) -> Finding {
+  if cells.is_empty() { return :empty }
+  commonest = List.filled_by(3, year => {
+    [1, 2, 3].sorted_by(crop => -cells.count(cell => cell[year] == crop))[0]
+  })
+
+  undisputed = cells.filter(cell => [0, 1, 2].all(y => cell[y] == 0 or cell[y] == commonest[y]))
+  if 100 * undisputed.size < share * cells.size { return :disputed }
+
+  cloudiest_first = [0, 1, 2].sorted_by(year => cells.count(cell => cell[year] != 0))
+  for left_out in 0..3 {
+    named = cloudiest_first[left_out..]
+    agreeing = undisputed.count(cell => named.all(year => cell[year] != 0))
+    if 100 * agreeing >= share * cells.size {
+      digits = List.filled_by(3, year => if named.has(year) { "{commonest[year]}" } else { "0" })
+      return :agreed(history_of(digits.join("")), agreeing)
+    }
+  }
+
+  :cloudy
+}
+
+test "any field gets the plain version's finding" (
+  others: List<[FewCodes; 3]>,
+  usual: [FewCodes; 3],
+  copies: u8,
+  share: Share,
+) {
+  cells = others + List.filled(copies % 16, usual)
+  picture = cells.map(cell => "{cell[0]}{cell[1]}{cell[2]}").join(" ")
+  expect finding(picture, share) == plain_finding(cells, share)
+}
