@@ -4,9 +4,14 @@
 import cli
 import io
 import system
+import ./field
 import ./legend { CalendarYear }
+import ./report
+import ./run_length { Run }
+import ./sequence { Share }
 import ./sheet { Mistake }
 import ./study { Study }
+import ./survey
 
 // Weaves yearly crop maps into a history for each cell, and finds fields' planting sequences.
 data Options {
@@ -16,7 +21,12 @@ data Options {
 }
 
 type Command =
-  | weave(study: cli.File, Weave)  // save each cell's history, as a 64-bit word
+  | sequences(study: cli.File, Agreement)  // list each field's usual sequence
+  | weave(study: cli.File, Weave)          // save each cell's history, as a 64-bit word
+
+data Agreement {
+  share: Share = 80,  // how many of a field's cells have to agree, from 51 to 100
+}
 
 data Weave {
   out: cli.File,  // the file to save
@@ -26,6 +36,7 @@ Options is cli.Cli {
   from as "--from YEAR", to as "--to YEAR", command as "COMMAND"
 }
 
+Agreement is cli.Cli { share as "--share PERCENT" }
 Weave is cli.Cli { out as "-o --out FILE" }
 
 fn open_study(folder: Path, options: Options) -> Study {
@@ -52,8 +63,27 @@ fn save_histories(folder: Path, options: Options, out: Path) {
   })
 }
 
+// Nothing is printed until every field has been judged, so a mistake never leaves half a report.
+fn print_report(folder: Path, opened: Study, header: Str, rows: concurrent fn(Str, [Run]) -> Text) {
+  fields = study.read_sheet(folder, "fields.csv", text => field.parse_fields(text, opened.grid))
+  texts = survey.judge_fields(opened, fields, (each_field, runs) => rows(each_field.name, runs))
+  io.with_stdout(add => {
+    add(header)
+    for text in texts { add(text) }
+  })
+}
+
+fn print_sequences(folder: Path, options: Options, agreement: Agreement) {
+  opened = open_study(folder, options)
+  years = opened.years()
+  print_report(folder, opened, report.sequences_header(years), (name, runs) => {
+    report.sequence_row(name, runs, agreement.share, opened.crops, years.size)
+  })
+}
+
 fn run(options: Options) {
   match options.command {
+    :sequences(folder, agreement) => print_sequences(folder.path(), options, agreement)
     :weave(folder, weave) => save_histories(folder.path(), options, weave.out.path())
   }
 }

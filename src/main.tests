@@ -6,6 +6,13 @@ import server/scenarios {
 
 const grid_header = "columns,rows,left,top,cell_size\n"
 
+const small_fields = """
+  field,boundary
+  "south, all","POLYGON ((0 0, 3 0, 3 1, 0 1, 0 0))"
+  =1+1,"POLYGON ((2 1, 3 1, 3 2, 2 2, 2 1))"
+  sliver,"POLYGON ((0 0, 3 0, 3 0.4, 0 0))"
+  """
+
 // Each hex digit is one cell, and spaces separate the rows.
 fn write_map(year: Int, cells: Str) {
   write_file("s/maps/{year}.map", codec.from_hex(cells.replace(" ", "")) else panic("it's hex"))
@@ -20,6 +27,7 @@ fn with_study(scene: fn()) {
       "s/legends.csv",
       "year,code,crop\n2019,0,wheat\n2019,7,canola\n2019,15,?\n2020,7,peas\n2020,1,canola\n",
     )
+    write_file("s/fields.csv", small_fields)
     write_map(2019, "07f9 0009")
     write_map(2020, "1779 1179")
     scene()
@@ -104,5 +112,31 @@ test "whatever fails, the saved histories are the old ones or the new ones" with
   with_study(() => {
     write_file("out", "old")
     check_all_or_nothing("weave s -o out")
+  })
+}
+
+fn printed(lines: [Text]) -> CommandResult { CommandResult { stdout: lines.join("\n") + "\n" } }
+
+test "sequences gives each field's verdict, in the order of fields.csv" with scenarios {
+  with_study(() => {
+    expect run_command("sequences s") == printed([
+      "field,cells,verdict,agreeing,2019,2020",
+      `"south, all",3,mixed,,,`,
+      `"'=1+1","1","agreed","1","?","peas"`,  // A spreadsheet mustn't run the name.
+      "sliver,0,empty,,,",
+    ])
+    expect run_command("sequences s --share 66").stdout.contains(",3,agreed,2,wheat,canola\n")
+    expect run_command("sequences s --to 2019").stdout.contains(`"'=1+1","1","cloudy","",""`)
+    expect run_command("sequences s --share {each(50, 101)}").exit_code == 2
+  })
+}
+
+test "a mistake leaves no report" with scenarios {
+  with_study(() => {
+    write_map(2020, "1779 1109")
+    expect run_command("sequences s") is CommandResult { exit_code: 1, stdout: "", .. }
+    write_file("s/fields.csv", "field,boundary\na,POLYGON ((4 0))")
+    expect run_command("sequences s")
+      == mistake("fields.csv: the boundary of a: the point 4 0 is off the map, on line 2")
   })
 }
