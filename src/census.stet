@@ -15,6 +15,8 @@ pub fn Census.new(runs: [Run]) -> Census {
   Census { cells: runs.sum(run => run.cells()), counts }
 }
 
+pub fn Census.cells_with(self, year: Year, code: Code) -> Int { @counts[year][code] }
+
 pub fn Census.seen(self, year: Year) -> Int { @cells - @counts[year][unseen] }
 
 // The crop that was seen on the most cells in each year. A tie goes to the lower code.
