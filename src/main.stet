@@ -4,6 +4,7 @@
 import cli
 import io
 import system
+import ./division { PartShare }
 import ./field
 import ./legend { CalendarYear }
 import ./report
@@ -22,10 +23,12 @@ data Options {
 
 type Command =
   | sequences(study: cli.File, Agreement)  // list each field's usual sequence
+  | divided(study: cli.File, Agreement)    // list the parts of fields that were apparently divided
   | weave(study: cli.File, Weave)          // save each cell's history, as a 64-bit word
 
 data Agreement {
-  share: Share = 80,  // how many of a field's cells have to agree, from 51 to 100
+  share: Share = 80,           // how many of a field's cells have to agree, from 51 to 100
+  part_share: PartShare = 10,  // how much of a divided field its smallest part has, from 1 to 50
 }
 
 data Weave {
@@ -36,7 +39,7 @@ Options is cli.Cli {
   from as "--from YEAR", to as "--to YEAR", command as "COMMAND"
 }
 
-Agreement is cli.Cli { share as "--share PERCENT" }
+Agreement is cli.Cli { share as "--share PERCENT", part_share as "--part PERCENT" }
 Weave is cli.Cli { out as "-o --out FILE" }
 
 fn open_study(folder: Path, options: Options) -> Study {
@@ -75,15 +78,22 @@ fn print_report(folder: Path, opened: Study, header: Str, rows: concurrent fn(St
 
 fn print_sequences(folder: Path, options: Options, agreement: Agreement) {
   opened = open_study(folder, options)
-  years = opened.years()
-  print_report(folder, opened, report.sequences_header(years), (name, runs) => {
-    report.sequence_row(name, runs, agreement.share, opened.crops, years.size)
+  print_report(folder, opened, report.sequences_header(opened.years()), (name, runs) => {
+    report.sequence_row(name, runs, opened, agreement.share, agreement.part_share)
+  })
+}
+
+fn print_divided(folder: Path, options: Options, agreement: Agreement) {
+  opened = open_study(folder, options)
+  print_report(folder, opened, report.divided_header(), (name, runs) => {
+    report.divided_rows(name, runs, opened, agreement.share, agreement.part_share)
   })
 }
 
 fn run(options: Options) {
   match options.command {
     :sequences(folder, agreement) => print_sequences(folder.path(), options, agreement)
+    :divided(folder, agreement) => print_divided(folder.path(), options, agreement)
     :weave(folder, weave) => save_histories(folder.path(), options, weave.out.path())
   }
 }

@@ -140,3 +140,21 @@ test "a mistake leaves no report" with scenarios {
       == mistake("fields.csv: the boundary of a: the point 4 0 is off the map, on line 2")
   })
 }
+
+test "a field is reported as divided only if it has no one sequence" with scenarios {
+  columns = "field,year,crop,cells,first_row,last_row,first_column,last_column"
+  with_study(() => {
+    write_file("s/fields.csv", "field,boundary\nall,\"POLYGON ((0 0, 3 0, 3 2, 0 2, 0 0))\"")
+    write_map(2019, "0000 0000")
+    write_map(2020, "1170 1170")
+    expect run_command("divided s")
+      == printed([columns, "all,2020,canola,4,0,1,0,1", "all,2020,peas,2,0,1,2,2"])
+    expect run_command("sequences s").stdout.ends_with("\nall,6,divided,,,\n")
+
+    expect run_command("divided s --part 34") == printed([columns])
+    expect run_command("sequences s --part 34").stdout.ends_with("\nall,6,mixed,,,\n")
+
+    expect run_command("divided s --share 66") == printed([columns])
+    expect run_command("sequences s --share 66").stdout.ends_with("\nall,6,agreed,4,wheat,canola\n")
+  })
+}

@@ -1,9 +1,11 @@
 // Lays out each report as CSV: a header, and then the rows for one field at a time.
 import csv
 import ./census { Census }
-import ./legend { Crops }
+import ./division { PartShare }
+import ./place { Place }
 import ./run_length { Run }
 import ./sequence { Share }
+import ./study { Study }
 
 // Names come from other people's files, so none of them may run as a spreadsheet's formula.
 fn new_writer() -> csv.Writer { csv.Writer.for_people(',', line_ending: :lf) }
@@ -14,11 +16,25 @@ fn header(columns: [Text]) -> Text {
   writer.take_text()
 }
 
+const place_columns: List<Text> = ["cells", "first_row", "last_row", "first_column", "last_column"]
+
+fn end_with_place(edit writer: csv.Writer, found: Place) {
+  Place { cells, top, bottom, left, right } = found
+  for number in [cells, top, bottom - 1, left, right - 1] { writer.write_cell("{number}") }
+  writer.end_row()
+}
+
 pub fn sequences_header(years: [Int]) -> Text {
   header(["field", "cells", "verdict", "agreeing"] + years.map(year => "{year}"))
 }
 
-pub fn sequence_row(name: Str, runs: [Run], share: Share, crops: Crops, year_count: Size) -> Text {
+pub fn sequence_row(
+  name: Str,
+  runs: [Run],
+  maps: Study,
+  share: Share,
+  part_share: PartShare,
+) -> Text {
   counted = Census(runs)
   finding = sequence.find_sequence(runs, counted, share)
 
@@ -27,18 +43,42 @@ pub fn sequence_row(name: Str, runs: [Run], share: Share, crops: Crops, year_cou
   writer.write_cell("{counted.cells}")
   writer.write_cell(match finding {
     :agreed(_, _) => "agreed"
-    :disputed => "mixed"
+    :disputed if division.find_parts(runs, counted, share, part_share).is_empty() => "mixed"
+    :disputed => "divided"
     :cloudy => "cloudy"
     :empty => "empty"
   })
 
   if finding is :agreed(usual, agreeing) {
     writer.write_cell("{agreeing}")
-    for year in 0..year_count { writer.write_cell(crops.name(usual.code(year))) }
+    for year in 0..maps.year_count() { writer.write_cell(maps.crops.name(usual.code(year))) }
   } else {
-    for _ in 0..1 + year_count { writer.write_cell("") }
+    for _ in 0..1 + maps.year_count() { writer.write_cell("") }
   }
 
   writer.end_row()
+  writer.take_text()
+}
+
+pub fn divided_header() -> Text { header(["field", "year", "crop"] + place_columns) }
+
+pub fn divided_rows(
+  name: Str,
+  runs: [Run],
+  maps: Study,
+  share: Share,
+  part_share: PartShare,
+) -> Text {
+  counted = Census(runs)
+  if sequence.find_sequence(runs, counted, share) is not :disputed { return "" }
+
+  var writer = new_writer()
+  for patch in division.find_parts(runs, counted, share, part_share) {
+    writer.write_cell(name)
+    writer.write_cell("{maps.first_year + patch.year}")
+    writer.write_cell(maps.crops.name(patch.crop))
+    end_with_place(edit writer, patch.place)
+  }
+
   writer.take_text()
 }

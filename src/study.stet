@@ -71,6 +71,8 @@ fn open_map(folder: Path, year: CalendarYear, layout: Grid) -> io.File {
   file
 }
 
+pub fn Study.year_count(self) -> Size { @maps.size }
+
 // Every year from the first map's to the last one's.
 pub fn Study.years(self) -> List<Int> { List.filled_by(@maps.size, year => @first_year + year) }
 
