@@ -31,7 +31,7 @@ pub fn Crops.parse(text: Str) -> Crops {
   crops
 }
 
-fn Crops.code(self, name: Str) -> Code? {
+pub fn Crops.code(self, name: Str) -> Code? {
   if name == unseen_name { return unseen }
   for code, listed in @names {
     if listed == name { return code }

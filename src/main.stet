@@ -6,8 +6,10 @@ import io
 import system
 import ./division { PartShare }
 import ./field
-import ./legend { CalendarYear }
+import ./history { unseen }
+import ./legend { CalendarYear, Crops }
 import ./report
+import ./rotation { Interval, Intervals }
 import ./run_length { Run }
 import ./sequence { Share }
 import ./sheet { Mistake }
@@ -24,11 +26,18 @@ data Options {
 type Command =
   | sequences(study: cli.File, Agreement)  // list each field's usual sequence
   | divided(study: cli.File, Agreement)    // list the parts of fields that were apparently divided
+  | returns(study: cli.File, Rotation)     // list the places where a crop returned too soon
   | weave(study: cli.File, Weave)          // save each cell's history, as a 64-bit word
 
 data Agreement {
   share: Share = 80,           // how many of a field's cells have to agree, from 51 to 100
   part_share: PartShare = 10,  // how much of a divided field its smallest part has, from 1 to 50
+}
+
+data Rotation {
+  interval: Interval,                  // the fewest years from one planting of a crop to the next
+  exceptions: List<(Text, Interval)>,  // give one crop its own interval
+  min_cells: Size = 1,                 // leave out a return that's on fewer of a field's cells
 }
 
 data Weave {
@@ -40,6 +49,11 @@ Options is cli.Cli {
 }
 
 Agreement is cli.Cli { share as "--share PERCENT", part_share as "--part PERCENT" }
+
+Rotation is cli.Cli {
+  interval as "--interval YEARS", exceptions as "--crop NAME=YEARS"
+}
+
 Weave is cli.Cli { out as "-o --out FILE" }
 
 fn open_study(folder: Path, options: Options) -> Study {
@@ -90,10 +104,34 @@ fn print_divided(folder: Path, options: Options, agreement: Agreement) {
   })
 }
 
+fn Rotation.intervals(self, crops: Crops) -> Intervals {
+  var intervals: Intervals = [@interval; 16], named = Set<Text>()
+  for (name, interval) in @exceptions {
+    code = crops.code(name) else unseen
+    if code == unseen {
+      fail Mistake { message: "--crop: \"{name}\" isn't a crop in crops.csv" }
+    }
+
+    if not named.add(name) { fail Mistake { message: "--crop: {name} is given twice" } }
+    intervals[code] = interval
+  }
+
+  intervals
+}
+
+fn print_returns(folder: Path, options: Options, rule: Rotation) {
+  opened = open_study(folder, options)
+  intervals = rule.intervals(opened.crops)
+  print_report(folder, opened, report.returns_header(), (name, runs) => {
+    report.return_rows(name, runs, opened, intervals, rule.min_cells)
+  })
+}
+
 fn run(options: Options) {
   match options.command {
     :sequences(folder, agreement) => print_sequences(folder.path(), options, agreement)
     :divided(folder, agreement) => print_divided(folder.path(), options, agreement)
+    :returns(folder, rule) => print_returns(folder.path(), options, rule)
     :weave(folder, weave) => save_histories(folder.path(), options, weave.out.path())
   }
 }

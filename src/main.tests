@@ -158,3 +158,44 @@ test "a field is reported as divided only if it has no one sequence" with scenar
     expect run_command("sequences s --share 66").stdout.ends_with("\nall,6,agreed,4,wheat,canola\n")
   })
 }
+
+const returns_columns =
+  "field,crop,planted,returned,cells,first_row,last_row,first_column,last_column"
+
+test "returns compares crops, and not the codes that they had each year" with scenarios {
+  with_study(() => {
+    write_file("s/fields.csv", "field,boundary\nall,\"POLYGON ((0 0, 3 0, 3 2, 0 2, 0 0))\"")
+    write_map(2019, "7770 7770")
+    write_map(2020, "7770 7110")
+    found = printed([returns_columns, "all,canola,2019,2020,2,1,1,1,2"])
+    expect run_command("returns s --interval 2") == found
+    expect run_command("returns s --interval 1 --crop canola=2 --min-cells 2") == found
+    expect run_command("returns s --interval 2 --crop canola=1") == printed([returns_columns])
+    expect run_command("returns s --interval 2 --min-cells 3") == printed([returns_columns])
+  })
+}
+
+test "a missing year counts toward the interval, and clouds never repeat" with scenarios {
+  with_study(() => {
+    write_file("s/fields.csv", "field,boundary\nall,\"POLYGON ((0 0, 3 0, 3 2, 0 2, 0 0))\"")
+    write_file("s/legends.csv", "year,code,crop\n2019,0,wheat\n2019,1,?\n2022,0,?\n2022,1,wheat\n")
+    remove_file("s/maps/2020.map")
+    write_map(2019, "0010 1110")
+    write_map(2022, "1010 0000")
+    expect run_command("returns s --interval 3").stdout == "{returns_columns}\n"
+    expect run_command("returns s --interval 4").stdout
+      == "{returns_columns}\nall,wheat,2019,2022,1,0,0,0,0\n"
+  })
+}
+
+test "mistakes in the intervals" with scenarios {
+  with_study(() => {
+    expect run_command("returns s --interval 2 --crop rye=3")
+      == mistake(`--crop: "rye" isn't a crop in crops.csv`)
+    expect run_command("returns s --interval 2 --crop peas=3 --crop peas=4")
+      == mistake("--crop: peas is given twice")
+    for options in ["", "--interval 0", "--interval 2 --crop peas=0"] {
+      expect run_command("returns s {options}").exit_code == 2
+    }
+  })
+}

@@ -3,6 +3,7 @@ import csv
 import ./census { Census }
 import ./division { PartShare }
 import ./place { Place }
+import ./rotation { Intervals }
 import ./run_length { Run }
 import ./sequence { Share }
 import ./study { Study }
@@ -78,6 +79,30 @@ pub fn divided_rows(
     writer.write_cell("{maps.first_year + patch.year}")
     writer.write_cell(maps.crops.name(patch.crop))
     end_with_place(edit writer, patch.place)
+  }
+
+  writer.take_text()
+}
+
+pub fn returns_header() -> Text {
+  header(["field", "crop", "planted", "returned"] + place_columns)
+}
+
+pub fn return_rows(
+  name: Str,
+  runs: [Run],
+  maps: Study,
+  intervals: Intervals,
+  min_cells: Int,
+) -> Text {
+  var writer = new_writer()
+  for (back, found) in rotation.find_returns(runs, intervals) {
+    if found.cells < min_cells { continue }
+    writer.write_cell(name)
+    writer.write_cell(maps.crops.name(back.crop))
+    writer.write_cell("{maps.first_year + back.before}")
+    writer.write_cell("{maps.first_year + back.again}")
+    end_with_place(edit writer, found)
   }
 
   writer.take_text()
