@@ -9,7 +9,7 @@ const grid_header = "columns,rows,left,top,cell_size\n"
 const small_fields = """
   field,boundary
   "south, all","POLYGON ((0 0, 3 0, 3 1, 0 1, 0 0))"
-  =1+1,"POLYGON ((2 1, 3 1, 3 2, 2 2, 2 1))"
+  -7a,"POLYGON ((2 1, 3 1, 3 2, 2 2, 2 1))"
   sliver,"POLYGON ((0 0, 3 0, 3 0.4, 0 0))"
   """
 
@@ -122,11 +122,11 @@ test "sequences gives each field's verdict, in the order of fields.csv" with sce
     expect run_command("sequences s") == printed([
       "field,cells,verdict,agreeing,2019,2020",
       `"south, all",3,mixed,,,`,
-      `"'=1+1","1","agreed","1","?","peas"`,  // A spreadsheet mustn't run the name.
+      "-7a,1,agreed,1,?,peas",
       "sliver,0,empty,,,",
     ])
     expect run_command("sequences s --share 66").stdout.contains(",3,agreed,2,wheat,canola\n")
-    expect run_command("sequences s --to 2019").stdout.contains(`"'=1+1","1","cloudy","",""`)
+    expect run_command("sequences s --to 2019").stdout.contains("\n-7a,1,cloudy,,\n")
     expect run_command("sequences s --share {each(50, 101)}").exit_code == 2
   })
 }

@@ -8,8 +8,8 @@ import ./run_length { Run }
 import ./sequence { Share }
 import ./study { Study }
 
-// Names come from other people's files, so none of them may run as a spreadsheet's formula.
-fn new_writer() -> csv.Writer { csv.Writer.for_people(',', line_ending: :lf) }
+// Names are written exactly as the analyst gave them, so that a report can be joined to fields.csv.
+fn new_writer() -> csv.Writer { csv.Writer.for_programs(',', line_ending: :lf) }
 
 fn header(columns: [Text]) -> Text {
   var writer = new_writer()
