@@ -62,14 +62,13 @@ fn parts_in_year(
 }
 
 // The runs have to be in reading order.
-fn patches(runs: [Run], year: Year) -> List<Patch> {
+fn patches(all_years: [Run], year: Year) -> List<Patch> {
+  runs = runs_in_year(all_years, year)
+
   // Each run links to an earlier one in its patch, and the patch's first run links to itself.
   var links = List.filled_by(runs.size, at => at), above = 0
   for at, run in runs {
     crop = run.history.code(year)
-    if at > 0 and is_beside(runs[at - 1], run) and runs[at - 1].history.code(year) == crop {
-      join(edit links, at - 1, at)
-    }
 
     // This skips the runs that end before the cell above this one's first.
     while (runs[above].span.row + 1, runs[above].span.end) <= (run.span.row, run.span.start) {
@@ -96,8 +95,24 @@ fn patches(runs: [Run], year: Year) -> List<Patch> {
   found
 }
 
-fn is_beside(left: Run, right: Run) -> Bool {
-  left.span.row == right.span.row and left.span.end == right.span.start
+// Joins the neighboring runs that differ only in other years, which usually leaves far fewer.
+fn runs_in_year(runs: [Run], year: Year) -> List<Run> {
+  var joined = List<Run>()
+  for run in runs {
+    if edit joined.last() is some(last) and is_continued_by(last, run, year) {
+      last.span.end = run.span.end
+    } else {
+      joined.push(run)
+    }
+  }
+
+  joined
+}
+
+fn is_continued_by(left: Run, right: Run, year: Year) -> Bool {
+  left.span.row == right.span.row
+    and left.span.end == right.span.start
+    and left.history.code(year) == right.history.code(year)
 }
 
 fn join(edit links: [Int], a: Int, b: Int) {
