@@ -12,7 +12,7 @@ const usual_band_rows = 256
 type BandRows = Int where 1 <= it <= usual_band_rows
 
 // A field that the sweep is crossing. The cells of `spans[..done]` are in `runs`.
-type Gathering { index: Size, spans: List<Span>, done: Size = 0, runs: List<Run> = [] }
+type Gathering { index: Size, spans: List<Span>, runs: List<Run>, done: Size = 0 }
 
 // Returns what `judge` makes of each field and its runs, in the order of `fields`. The runs are in
 // reading order. Every row is woven, so an unlisted code is found even if no field has it.
@@ -49,10 +49,12 @@ fn judge_band<R: Owned>(
 ) -> List<(Size, R)> {
   var waiting = members.sorted_by(index => -fields[index].top)
   var crossing = List<Gathering>(), judged = List<(Size, R)>()
+  var spare_lists = List<List<Run>>()  // Reusing these saves growing a new one for each field.
   reach = max(bottom, members.map(index => fields[index].bottom).max() else bottom)
   maps.each_row(top, reach, (row, histories) => {
     while waiting.last() is some(index) and fields[index].top == row {
-      crossing.push(Gathering { index, spans: shape.spans_inside(fields[index].polygons) })
+      spans = shape.spans_inside(fields[index].polygons)
+      crossing.push(Gathering { index, spans, runs: spare_lists.pop() else [] })
       _ = waiting.pop()
     }
 
@@ -64,8 +66,10 @@ fn judge_band<R: Owned>(
       }
 
       if gathering.done == gathering.spans.size {
-        whole = crossing.swap_remove(at)
+        var whole = crossing.swap_remove(at)
         judged.push((whole.index, judge(fields[whole.index], whole.runs)))
+        whole.runs.clear()
+        spare_lists.push(take whole.runs)
       }
     }
   })
