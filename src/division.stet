@@ -19,6 +19,12 @@ pub fn find_parts(
   share: Share,
   part_share: PartShare,
 ) -> List<Patch> {
+  // Clouds alone never divide a field.
+  claim every part in result {
+    part.crop != unseen
+      and any other in result { other.year == part.year and other.crop != part.crop }
+  }
+
   var parts = List<Patch>()
   for year in 0..max_years {
     // Most years don't have enough of a second crop for their patches to matter.
@@ -49,7 +55,7 @@ fn parts_in_year(
   share: Share,
   part_share: PartShare,
 ) -> List<Patch> {
-  claim every part in result { part.crop != unseen }
+  claim every part in result { part.year == year and part.crop != unseen }
   claim result.is_empty() or any part in result { part.crop != result[0].crop }
 
   parts = patches(runs, year).filter(patch => {
@@ -63,6 +69,8 @@ fn parts_in_year(
 
 // The runs have to be in reading order.
 fn patches(all_years: [Run], year: Year) -> List<Patch> {
+  claim every patch in result { patch.year == year }
+
   runs = runs_in_year(all_years, year)
 
   // Each run links to an earlier one in its patch, and the patch's first run links to itself.

@@ -25,6 +25,11 @@ spec fn is_early_return(cell: History, intervals: Intervals, back: Return) -> Bo
 fn list_early_returns(cell: History, intervals: Intervals, edit found: List<Return>) {
   claim every back: Return { found.has(back) == is_early_return(cell, intervals, back) }
 
+  // Nobody is blamed for a year in which their land wasn't seen.
+  claim every back in found {
+    cell.code(back.before) != unseen and cell.code(back.again) != unseen
+  }
+
   found.clear()
   var last_seen = [-1; 16]
   for again in 0..max_years {

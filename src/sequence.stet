@@ -1,6 +1,6 @@
 // Decides whether a field has one planting sequence.
 import ./census { Census }
-import ./history { History, Year, max_years, never_seen, unseen }
+import ./history { Code, History, Year, max_years, never_seen, unseen }
 import ./run_length { Run }
 
 // A percentage of a field's cells. It's a majority, so two sequences can't both reach it.
@@ -28,6 +28,10 @@ spec fn agrees(cell: History, sequence: History, commonest: History) -> Bool {
     }
 }
 
+spec fn cells_seen_with(runs: [Run], year: Year, crop: Code) -> Int {
+  runs.sum(run => if run.history.code(year) == crop { run.cells() } else { 0 })
+}
+
 fn count_agreeing(runs: [Run], sequence: History, commonest: History) -> Int {
   claim result
     == runs.sum(run => if agrees(run.history, sequence, commonest) { run.cells() } else { 0 })
@@ -48,6 +52,14 @@ pub fn find_sequence(runs: [Run], counted: Census, share: Share) -> Finding {
       } else {
         0
       })
+  }
+
+  // A sequence never names a crop that most of the field wasn't seen to have in that year.
+  claim if result is :agreed(sequence, _) {
+    every year in 0..16 {
+      crop = sequence.code(year)
+      crop == unseen or 2 * cells_seen_with(runs, year, crop) > runs.sum(run => run.cells())
+    }
   }
 
   if counted.cells == 0 { return :empty }
