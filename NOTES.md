@@ -17,3 +17,20 @@
 5. A field gets one sequence only when the required share of its cells agree.
 6. Clouds alone never make a field look divided.
 7. A field is judged on the cells inside its boundary, and on no others.
+
+## Other rules that a user would notice
+- The years run from the first chosen map to the last. A year between them with no map is unseen, and
+  still counts toward an interval. Nothing is known of returns from before the first.
+- Files in maps/ that are hidden or don't end in .map are ignored, as are legends for other years.
+- Every cell of the chosen maps is checked against its legend, even where there's no field.
+- A boundary's points are rounded to 1/1,024 of a cell. A center that's exactly on an edge belongs to
+  the field east of it, or south of it if the edge runs east to west.
+- A boundary that's off the map by half a cell or more is refused, so that no field is judged on just
+  some of its cells.
+- Fields need different names. They may overlap, and each is then judged on its own.
+- Cells are in one patch only if they're joined by their sides, and a lone cell is never a part.
+- If two crops are equally common in a year, the one with the lower code is the usual one. If two years
+  are equally cloudy, the earlier is left out of a sequence first.
+- Reports follow the order of fields.csv, and give names exactly as they were written, apart from the
+  spaces around them. A mistake in the study leaves no report, and no new file of histories.
+- `--out` can't be inside the study's folder, and a link in that folder can't lead out of it.

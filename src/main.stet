@@ -30,8 +30,8 @@ type Command =
   | weave(study: cli.File, Weave)          // save each cell's history, as a 64-bit word
 
 data Agreement {
-  share: Share = 80,           // how many of a field's cells have to agree, from 51 to 100
-  part_share: PartShare = 10,  // how much of a divided field its smallest part has, from 1 to 50
+  share: Share = 80,           // how many of a field's cells have to agree
+  part_share: PartShare = 10,  // how much of a field a patch needs, to count as a part
 }
 
 data Rotation {

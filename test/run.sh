@@ -1,12 +1,32 @@
 #!/bin/sh
-# Tests the built program, $PROGRAM, on real files. It runs in an empty folder.
+# Runs README.md's examples on the built program, $PROGRAM. It starts in an empty folder.
 set -eu
+cp -R "$(dirname "$0")/../example" example
 
-mkdir -p study/maps
-printf 'columns,rows,left,top,cell_size\n2,1,0,1,1\n' > study/grid.csv
-printf 'code,crop\n1,wheat\n2,canola\n' > study/crops.csv
-printf 'year,code,crop\n2019,4,wheat\n2019,1,canola\n' > study/legends.csv
-printf 'A' > study/maps/2019.map
+"$PROGRAM" sequences example > out
+diff - out <<'END'
+field,cells,verdict,agreeing,2020,2021,2022,2023,2024
+NW-12,16,agreed,15,wheat,canola,peas,?,wheat
+NE-12,16,agreed,16,canola,wheat,canola,?,peas
+SW-12,16,divided,,,,,,
+SE-12,16,agreed,16,grass,?,grass,?,grass
+END
 
-"$PROGRAM" weave study --out histories
-printf '\1\0\0\0\0\0\0\0\2\0\0\0\0\0\0\0' | cmp - histories
+"$PROGRAM" divided example > out
+diff - out <<'END'
+field,year,crop,cells,first_row,last_row,first_column,last_column
+SW-12,2024,peas,8,4,7,0,1
+SW-12,2024,canola,8,4,7,2,3
+END
+
+"$PROGRAM" returns example --interval 3 --crop grass=1 --min-cells 2 > out
+diff - out <<'END'
+field,crop,planted,returned,cells,first_row,last_row,first_column,last_column
+NE-12,canola,2020,2022,16,0,3,4,7
+SW-12,canola,2022,2024,8,4,7,2,3
+END
+
+# The first cell had wheat, canola, peas, no map and wheat.
+"$PROGRAM" weave example --out histories
+[ "$(wc -c < histories)" -eq 512 ]
+printf '\041\003\001\0\0\0\0\0' | cmp -n 8 - histories

@@ -1,0 +1,1 @@
+""""""""33DD33DD33DD33DD

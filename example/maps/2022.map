@@ -1,0 +1,1 @@
+3333333333面33面33面33面

@@ -1,0 +1,1 @@
+""UU""UU""UU""UUU™ffU™ffU™ffU™ff
