@@ -63,8 +63,8 @@ lowest four bits. Each year holds a code from crops.csv, or 0 if the cell wasn't
 ## Speed
 With 1.2 billion cells, 15 maps (9 GB, cached) and 1.7 million fields, each report took 6 to 7 seconds
 on four cores, and 1 to 1.5 GB of memory. Reading and weaving alone took 1.6 seconds on one core.
-Maps are streamed, but a field is held whole, at up to 32 bytes a cell, so cut a boundary the size of a
-province into pieces.
+Maps are streamed, but a field is held whole, at 32 bytes or more for each run of like cells, so cut a
+boundary the size of a province into pieces.
 
 ## What's proved, and what's tested
 Proved, given the histories of a field's cells:
