@@ -11,6 +11,7 @@ import ./legend { CalendarYear, Crops }
 import ./report
 import ./rotation { Interval, Intervals }
 import ./run_length { Run }
+import ./saving
 import ./sequence { Share }
 import ./sheet { Mistake }
 import ./study { Study }
@@ -70,14 +71,7 @@ fn save_histories(folder: Path, options: Options, out: Path) {
     fail Mistake { message: "--out has to be outside the study, so that it can't replace an input" }
   }
 
-  opened = open_study(folder, options)
-  var bytes = List.filled(8 * opened.grid.columns, u8(0))
-  io.save_or_print(out, add => {
-    opened.each_row(0, opened.grid.rows, (_, histories) => {
-      for column, cell in histories { bytes.store_le64(8 * column, u64(cell)) }
-      add(bytes)
-    })
-  })
+  saving.save_histories(open_study(folder, options), out)
 }
 
 // Nothing is printed until every field has been judged, so a mistake never leaves half a report.

@@ -199,3 +199,16 @@ test "mistakes in the intervals" with scenarios {
     }
   })
 }
+
+test "weave joins its pieces in order, in a file or on standard output" with scenarios {
+  with_study(() => {
+    // Each row is a piece of its own, with one crop.
+    write_file("s/grid.csv", "{grid_header}40000,3,0,2,1\n")
+    write_file("s/maps/2019.map", [u8(0), 0x77, 0xff].flat_map(byte => List.filled(20_000, byte)))
+    expected = [u64(1), 2, 0].flat_map(word => List.filled(40_000, word))
+    expect run_command("weave s -o out --to 2019") == CommandResult {}
+    expect saved_words() == expected
+    printed_words = run_command("weave s -o /dev/stdout --to 2019").stdout.bytes.load_le64s(w => w)
+    expect printed_words == expected
+  })
+}

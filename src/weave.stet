@@ -10,7 +10,8 @@ pub const unlisted: u8 = 0x80
 // A map has a code that its legend doesn't list.
 pub data Unlisted { year: Year, column: Size, code: u8 }
 
-const lanes = 32
+// A vector of AVX-512, or two of AVX2.
+const lanes = 64
 const block_cells = 2 * lanes
 
 // Each of `rows` has two cells in a byte, with the left one in the high half. If the width is odd,
@@ -27,8 +28,8 @@ pub fn weave_row(rows: [[u8]; max_years], lookups: [Lookup; max_years], edit out
   }
 
   // The blocks don't say where an unlisted code is, so in that case the row is done again.
-  all_listed = weave_blocks(rows, lookups, edit out)
-  start = if all_listed { out.size / block_cells * block_cells } else { 0 }
+  pairs = out.size / 2
+  start = if pairs >= lanes and weave_blocks(rows, lookups, edit out) { 2 * pairs } else { 0 }
   for column in start..out.size { out[column] = weave_cell(rows, lookups, column) }
 }
 
@@ -45,19 +46,24 @@ fn weave_cell(rows: [[u8]; max_years], lookups: [Lookup; max_years], column: Siz
   History(word)
 }
 
-// Weaves each whole block of 64 cells. Returns false if any of their codes was unlisted.
+// Weaves each whole byte, in blocks of 128 cells. Returns false if any of their codes was unlisted.
 simd fn weave_blocks(
   rows: [[u8]; max_years],
   lookups: [Lookup; max_years],
   edit out: [History],
 ) -> Bool {
+  require out.size >= block_cells, every year in 0..max_years { out.size / 2 <= rows[year].size }
+
   var bits_used = [u8(0); lanes]
-  for block in 0..out.size / block_cells {
+  bytes = out.size / 2
+  for block in 0..bytes.ceil_div(lanes) {
+    at = min(block * lanes, bytes - lanes)  // The last block may overlap the one before.
+
     // A byte of a map is two cells in one year. Trading halves with the next year's byte makes it
-    // two years of one cell. Each lookup is a single shuffle of 32 lanes.
+    // two years of one cell. Each lookup is a single shuffle of every lane.
     var left = [[u8(0); lanes]; max_years / 2], right = [[u8(0); lanes]; max_years / 2]
     for pair in 0..max_years / 2 {
-      (early, late) = (rows[2 * pair].chunk(block, lanes), rows[2 * pair + 1].chunk(block, lanes))
+      (early, late) = (rows[2 * pair][at..at + lanes], rows[2 * pair + 1][at..at + lanes])
       (early_lookup, late_lookup) = (lookups[2 * pair], lookups[2 * pair + 1])
       for k in 0..lanes {
         (early_left, early_right) = (early_lookup[early[k] >> 4], early_lookup[early[k] & 15])
@@ -69,7 +75,7 @@ simd fn weave_blocks(
     }
 
     // What's left is a transpose of whole bytes, which compiles to a network of vector unpacks.
-    edit histories = out.chunk(block, block_cells)
+    edit histories = out[2 * at..2 * at + block_cells]
     for k in 0..lanes {
       var left_word: u64 = 0, right_word: u64 = 0
       for pair in 0..max_years / 2 {

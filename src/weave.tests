@@ -27,11 +27,11 @@ fn expect_plain_result(width: Size, seed: u64) {
 }
 
 test "any maps and legends give the plain version's histories" (width: u8, seed: u64) {
-  expect_plain_result(width, seed)
+  expect_plain_result(each(0, 128) + width, seed)
 }
 
 test "so do the widths around each block's end" {
-  expect_plain_result(each(0, 1, 2, 63, 64, 65, 127, 128, 129, 1001), 7)
+  expect_plain_result(each(0, 1, 2, 63, 64, 65, 127, 128, 129, 130, 255, 256, 257, 1001), 7)
 }
 
 fn lookups_without_nine() -> [Lookup; 16] {
@@ -42,14 +42,14 @@ fn lookups_without_nine() -> [Lookup; 16] {
 
 test "an unlisted code is found in any year, in a block or after the last one" {
   year = each(0..16)
-  column = each(0, 1, 62, 63, 64, 127, 128, 130)
+  column = each(0, 1, 62, 63, 64, 127, 128, 129, 130)
   var rows = List.filled(16, List.filled(66, u8(0)))
   rows[year][column / 2] = if column % 2 == 0 { 0x90 } else { 0x09 }
   expect fast_weave(rows, lookups_without_nine(), 131) fails Unlisted { year, column, code: 9 }
 }
 
 test "the padding after an odd width isn't a cell" {
-  width = each(1, 63, 65, 127)
+  width = each(1, 63, 65, 127, 129, 255)
   var rows = List.filled(16, List.filled(width / 2, u8(0)) + [0x09])
   expect fast_weave(rows, lookups_without_nine(), width)
     == List.filled(width, List.filled(16, u8(3)))
