@@ -5,10 +5,11 @@ import cli
 import io
 import system
 import ./division { PartShare }
-import ./field
+import ./footprint
 import ./history { unseen }
 import ./legend { CalendarYear, Crops }
 import ./report
+import ./roster
 import ./rotation { Interval, Intervals }
 import ./run_length { Run }
 import ./saving
@@ -76,8 +77,8 @@ fn save_histories(folder: Path, options: Options, out: Path) {
 
 // Nothing is printed until every field has been judged, so a mistake never leaves half a report.
 fn print_report(folder: Path, opened: Study, header: Str, rows: concurrent fn(Str, [Run]) -> Text) {
-  fields = study.read_sheet(folder, "fields.csv", text => field.parse_fields(text, opened.grid))
-  texts = survey.judge_fields(opened, fields, (each_field, runs) => rows(each_field.name, runs))
+  pages = roster.read_pages(folder, opened.grid, footprint.max_extent)
+  texts = survey.judge_fields(opened, pages, rows)
   io.with_stdout(add => {
     add(header)
     for text in texts { add(text) }

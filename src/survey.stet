@@ -1,7 +1,7 @@
 // Sweeps down the maps on all cores, and gathers the cells of each field. Only the fields that the
 // sweep is crossing are in memory, so the maps can be far larger than that.
 import cores
-import ./field { Field }
+import ./page { Page }
 import ./run_length { Run }
 import ./shape { Span }
 import ./study { Study }
@@ -12,24 +12,34 @@ const usual_band_rows = 256
 type BandRows = Int where 1 <= it <= usual_band_rows
 
 // A field that the sweep is crossing. The cells of `spans[..done]` are in `runs`.
-type Gathering { index: Size, spans: List<Span>, runs: List<Run>, done: Size = 0 }
+type Gathering { member: Member, spans: List<Span>, runs: List<Run>, done: Size = 0 }
 
-// Returns what `judge` makes of each field and its runs, in the order of `fields`. The runs are in
+// A field's number counts from the first page's first field.
+data Member { number: Size, page: Size, index: Size, top: Size, bottom: Size }
+
+// Returns what `judge` makes of each field's name and runs, in the pages' order. The runs are in
 // reading order. Every row is woven, so an unlisted code is found even if no field has it.
 pub fn judge_fields<R: Copy + Owned>(
   maps: Study,
-  fields: [Field],
-  judge: concurrent fn(Field, [Run]) -> R,
+  pages: [Page],
+  judge: concurrent fn(Str, [Run]) -> R,
   band_rows: BandRows = usual_band_rows,
 ) -> List<R> {
   // A field belongs to the band that has its top row.
-  var bands = List.filled_by(maps.grid.rows / band_rows + 1, n => (n * band_rows, List<Size>()))
-  for index, each_field in fields { bands[each_field.top / band_rows].1.push(index) }
+  var bands = List.filled_by(maps.grid.rows / band_rows + 1, n => (n * band_rows, List<Member>()))
+  var number = 0
+  for at, each_page in pages {
+    for index in 0..each_page.size() {
+      (top, bottom) = each_page.rows(index)
+      bands[top / band_rows].1.push(Member { number, page: at, index, top, bottom })
+      number += 1
+    }
+  }
 
   var judged = cores
     .map(bands, ((top, members)) => {
       bottom = min(top + band_rows, maps.grid.rows)
-      judge_band(maps, top, bottom, fields, members, judge)
+      judge_band(maps, top, bottom, pages, members, judge)
     })
     .flatten()
   judged.sort_by_int(((index, _)) => index)
@@ -43,18 +53,18 @@ fn judge_band<R: Owned>(
   maps: Study,
   top: Size,
   bottom: Size,
-  fields: [Field],
-  members: [Size],
-  judge: fn(Field, [Run]) -> R,
+  pages: [Page],
+  members: [Member],
+  judge: fn(Str, [Run]) -> R,
 ) -> List<(Size, R)> {
-  var waiting = members.sorted_by(index => -fields[index].top)
+  var waiting = members.sorted_by(member => -member.top)
   var crossing = List<Gathering>(), judged = List<(Size, R)>()
   var spare_lists = List<List<Run>>()  // Reusing these saves growing a new one for each field.
-  reach = max(bottom, members.map(index => fields[index].bottom).max() else bottom)
+  reach = max(bottom, members.map(member => member.bottom).max() else bottom)
   maps.each_row(top, reach, (row, histories) => {
-    while waiting.last() is some(index) and fields[index].top == row {
-      spans = shape.spans_inside(fields[index].polygons)
-      crossing.push(Gathering { index, spans, runs: spare_lists.pop() else [] })
+    while waiting.last() is some(member) and member.top == row {
+      spans = pages[member.page].spans(member.index)
+      crossing.push(Gathering { member, spans, runs: spare_lists.pop() else [] })
       _ = waiting.pop()
     }
 
@@ -67,7 +77,8 @@ fn judge_band<R: Owned>(
 
       if gathering.done == gathering.spans.size {
         var whole = crossing.swap_remove(at)
-        judged.push((whole.index, judge(fields[whole.index], whole.runs)))
+        name = pages[whole.member.page].name(whole.member.index)
+        judged.push((whole.member.number, judge(name, whole.runs)))
         whole.runs.clear()
         spare_lists.push(take whole.runs)
       }
@@ -75,6 +86,9 @@ fn judge_band<R: Owned>(
   })
 
   // These start below the last row's centers, so they have no cells.
-  for index in waiting { judged.push((index, judge(fields[index], []))) }
+  for member in waiting {
+    judged.push((member.number, judge(pages[member.page].name(member.index), [])))
+  }
+
   judged
 }

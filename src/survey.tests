@@ -1,5 +1,6 @@
 import random
 import system { FakeDisk }
+import ./roster
 import ./sheet { Mistake }
 
 const columns = 70
@@ -65,12 +66,14 @@ fn cells_of(runs: [Run]) -> List<(Int, Int, u64)> {
 test "each field gets just its own cells, wherever the bands end" (
   rectangles: List<Rectangle>,
   band_rows: FewRows,
+  small_rows: FewRows,
 ) {
   maps = Study.open("s", none, none)
   var text = "field,boundary\n"
   for index, rectangle in rectangles { text.add("{index},\"{rectangle.boundary()}\"\n") }
-  fields = field.parse_fields(text, maps.grid)
-  expect judge_fields(maps, fields, (_, runs) => cells_of(runs), band_rows)
+  Fs.files["s/fields.csv"] = copy text.bytes
+  pages = roster.read_pages("s", maps.grid, small_rows, 200)
+  expect judge_fields(maps, pages, (_, runs) => cells_of(runs), band_rows)
     == rectangles.map(rectangle => rectangle.plain_cells())
 }
 

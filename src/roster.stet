@@ -1,0 +1,103 @@
+// Reads fields.csv on all cores, a piece at a time, without ever holding its text.
+import cores
+import io
+import parallel
+import ./field
+import ./footprint { Extent }
+import ./grid { Grid }
+import ./page { Page }
+import ./sheet { Mistake }
+import ./study
+
+const usual_piece_bytes = 128 * 1024
+
+type PieceBytes = Int where 1 <= it <= usual_piece_bytes
+
+// Returns every field, in order.
+pub fn read_pages(
+  folder: Path,
+  layout: Grid,
+  max_rows: Extent,
+  piece_bytes: PieceBytes = usual_piece_bytes,
+) -> List<Page> {
+  // A piece doesn't know its line numbers, and may have begun inside a quoted cell. So if anything
+  // goes wrong, the file is read again from the top, which finds the first real mistake, if any.
+  read_in_pieces("{folder}/fields.csv", layout, max_rows, piece_bytes) catch _ {
+    fields = study.read_sheet(folder, "fields.csv", text => field.parse_fields(text, layout))
+    fields.chunks(256).map(some_fields => page_of(some_fields, max_rows))
+  }
+}
+
+// The file can't be read in pieces.
+data Irregular {}
+
+fn page_of(fields: [field.Field], max_rows: Extent) -> Page {
+  var found = Page(max_rows)
+  for each_field in fields { found.add(each_field) }
+  found.shrink()
+  found
+}
+
+fn read_in_pieces(
+  path: Path,
+  layout: Grid,
+  max_rows: Extent,
+  piece_bytes: PieceBytes,
+) -> List<Page> {
+  if io.stat(path)?.kind != :file { fail Irregular {} }
+  file = io.open(path)
+  var pages = file.fail_if_changed(() => {
+    // Each piece is read as a file with the same header, so that has to be the first line, whole.
+    header = lines_starting_in(file, 0, 1).into_text() else fail Irregular {}
+    if not header.contains("boundary") { fail Irregular {} }
+    _ = field.parse_fields(header, layout)
+
+    count = max(file.size() - header.size, 0).ceil_div(piece_bytes)
+    cores.map(List.filled_by(count, n => header.size + n * piece_bytes), from => {
+      parse_page(header, lines_starting_in(file, from, from + piece_bytes), layout, max_rows)
+    })
+  })
+
+  if may_repeat_a_name(pages) { fail Irregular {} }
+  for edit each_page in pages { each_page.name_hashes = [] }
+  pages
+}
+
+// How much is read past a piece at first, to find the end of its last line.
+const spare_bytes = 2048
+
+// Returns the whole of each line whose first byte is at an offset in `from..to`.
+fn lines_starting_in(file: io.File, from: Size, to: Size) -> List<u8> {
+  require from < to
+
+  at = max(from - 1, 0)
+  var bytes = List.filled(to - at + spare_bytes, u8(0))
+  var size = file.read_at(at, edit bytes)
+  start = if from == 0 { 0 } else { 1 + (bytes[..to - 1 - at].find('\n') else return []) }
+
+  var searched = min(to - 1 - at, size)
+  while size == bytes.size and not bytes[searched..size].has('\n') {
+    searched = size
+    bytes.grow_by(size, 0)
+    size += file.read_at(at + size, edit bytes[size..])
+  }
+
+  bytes.truncate(min(searched + bytes[searched..size].find_or_end('\n') + 1, size))
+  bytes.remove_range(0, start)
+  bytes
+}
+
+fn parse_page(header: Str, lines: [u8], layout: Grid, max_rows: Extent) -> Page {
+  text = lines.utf8() else fail Irregular {}
+  page_of(field.parse_fields("{header}{text}", layout), max_rows)
+}
+
+// Whether two names have the same hash. Each core looks at its own share of the hashes.
+fn may_repeat_a_name(pages: [Page]) -> Bool {
+  shares = parallel.filled_by(4, share => {
+    var seen = Set<u64>()
+    pages.any(each => each.name_hashes.any(hash => hash % 4 == u64(share) and not seen.add(hash)))
+  })
+
+  shares.has(true)
+}
