@@ -28,7 +28,7 @@ pub fn parse_fields(text: Str, layout: Grid) -> List<Field> {
   fields
 }
 
-fn Field.new(name: Str, take polygons: List<Polygon>) -> Field {
+pub fn Field.new(name: Str, take polygons: List<Polygon>) -> Field {
   var top: Position = grid.max_side, bottom: Position = 0
   for polygon in polygons {
     for ring in polygon {
@@ -42,7 +42,7 @@ fn Field.new(name: Str, take polygons: List<Polygon>) -> Field {
   Field { name, polygons, top, bottom }
 }
 
-fn parse_boundary(text: Str, layout: Grid) -> List<Polygon> {
+pub fn parse_boundary(text: Str, layout: Grid) -> List<Polygon> {
   var scanner = scan.new(text)
   polygons: List<Polygon> = match scanner.eat_word(letters).upper_ascii() {
     "POLYGON" => [parse_polygon(edit scanner, layout)]

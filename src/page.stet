@@ -35,6 +35,15 @@ pub fn Page.add(edit self, take added: Field) {
   }
 }
 
+// Adds a field whose boundary is one ring. Returns false, and adds nothing, if it's too large to
+// trace.
+pub fn Page.add_ring(edit self, name: Str, ring: [i32]) -> Bool {
+  max_rows = @max_rows
+  is_added = @add_small(name, (edit strips) => footprint.trace_ring(ring, max_rows, edit strips))
+  if is_added { @name_hashes.push(xxh.xxh64(name)) }
+  is_added
+}
+
 // Returns false, and adds nothing, if the name is long or `add_strips` gives no frame.
 inline fn Page.add_small(edit self, name: Str, add_strips: fn(edit List<u8>) -> Frame?) -> Bool {
   name_size = u8.of(name.size) else return false

@@ -5,6 +5,7 @@ import parallel
 import ./field
 import ./footprint { Extent }
 import ./grid { Grid }
+import ./outline { Outline }
 import ./page { Page }
 import ./sheet { Mistake }
 import ./study
@@ -48,13 +49,15 @@ fn read_in_pieces(
   file = io.open(path)
   var pages = file.fail_if_changed(() => {
     // Each piece is read as a file with the same header, so that has to be the first line, whole.
-    header = lines_starting_in(file, 0, 1).into_text() else fail Irregular {}
+    (first_line, _) = lines_starting_in(file, 0, 1)
+    header = first_line.utf8() else fail Irregular {}
     if not header.contains("boundary") { fail Irregular {} }
     _ = field.parse_fields(header, layout)
 
     count = max(file.size() - header.size, 0).ceil_div(piece_bytes)
     cores.map(List.filled_by(count, n => header.size + n * piece_bytes), from => {
-      parse_page(header, lines_starting_in(file, from, from + piece_bytes), layout, max_rows)
+      (bytes, start) = lines_starting_in(file, from, from + piece_bytes)
+      parse_page(header, bytes[start..], layout, max_rows)
     })
   })
 
@@ -66,14 +69,15 @@ fn read_in_pieces(
 // How much is read past a piece at first, to find the end of its last line.
 const spare_bytes = 2048
 
-// Returns the whole of each line whose first byte is at an offset in `from..to`.
-fn lines_starting_in(file: io.File, from: Size, to: Size) -> List<u8> {
+// Reads the whole of each line whose first byte is at an offset in `from..to`. Returns some bytes
+// that end with those lines, and where the first one starts.
+fn lines_starting_in(file: io.File, from: Size, to: Size) -> (List<u8>, Size) {
   require from < to
 
   at = max(from - 1, 0)
   var bytes = List.filled(to - at + spare_bytes, u8(0))
   var size = file.read_at(at, edit bytes)
-  start = if from == 0 { 0 } else { 1 + (bytes[..to - 1 - at].find('\n') else return []) }
+  start = if from == 0 { 0 } else { 1 + (bytes[..to - 1 - at].find('\n') else return ([], 0)) }
 
   var searched = min(to - 1 - at, size)
   while size == bytes.size and not bytes[searched..size].has('\n') {
@@ -83,13 +87,51 @@ fn lines_starting_in(file: io.File, from: Size, to: Size) -> List<u8> {
   }
 
   bytes.truncate(min(searched + bytes[searched..size].find_or_end('\n') + 1, size))
-  bytes.remove_range(0, start)
-  bytes
+  (bytes, start)
 }
 
 fn parse_page(header: Str, lines: [u8], layout: Grid, max_rows: Extent) -> Page {
+  is_usual = header.trim_prefix("\u{feff}").trim_suffix("\n").trim_suffix("\r") == "field,boundary"
+  if is_usual and take parse_usual_lines(lines, layout, max_rows) is some(found) { return found }
+
   text = lines.utf8() else fail Irregular {}
   page_of(field.parse_fields("{header}{text}", layout), max_rows)
+}
+
+// Returns none unless each line is just a name and a quoted boundary, with no mistake.
+fn parse_usual_lines(lines: [u8], layout: Grid, max_rows: Extent) -> Page? {
+  var found = Page(max_rows), reader = Outline(layout), at: Size = 0
+  while at < lines.size {
+    (name, start) = try name_at(lines, at)
+    var end = reader.read(lines, start) else start
+    if lines.get(end) != '"' or end == start or not found.add_ring(name, reader.coordinates()) {
+      end = start + try lines[start..].find('"')
+      polygons = field.parse_boundary(try lines[start..end].utf8(), layout) catch _ { return none }
+      found.add(field.Field(name, polygons))
+    }
+
+    ending = lines[end + 1..]
+    at = end
+      + 1
+      + if ending.starts_with("\n") { 1 } else if ending.starts_with("\r\n") { 2 } else { 0 }
+    if at == end + 1 and at < lines.size { return none }
+  }
+
+  found.shrink()
+  found
+}
+
+const ends_bare_name = ascii_set(",\"\r\n")
+const spaces = ascii_set(" \t")
+
+// Returns the name at the start of a line, and where the boundary starts, after its quote.
+fn name_at(lines: [u8], at: Size) -> (Str, Size)? {
+  quotes = Int(lines[at] == '"')
+  rest = lines[at + quotes..]
+  size = if quotes == 1 { try rest.find('"') } else { try rest.find_in(ends_bare_name) }
+  name = try rest[..size].trim_chars(spaces).utf8()
+  if name.is_empty() or not rest[size + quotes..].starts_with(",\"") { return none }
+  (name, at + size + 2 * quotes + 2)
 }
 
 // Whether two names have the same hash. Each core looks at its own share of the hashes.

@@ -41,6 +41,7 @@ test "an ordinary file is read in pieces, wherever they end" {
     "\u{feff}field,boundary\r\n{"a".repeat(5000)},{triangle}\r\nb,{triangle}\r\n",
     "boundary,note,field\n{triangle},\"say \"\"hi\"\"\",a\n{triangle},,b\n",
     "field,boundary",
+    "field,boundary\n" + List.filled_by(9, n => "\"{n}, north\",{triangle}").join("\n"),
   )
 
   Fs.files["s/fields.csv"] = copy text.bytes
@@ -58,6 +59,11 @@ const odd_lines: List<Text> = [
   "\"a\",{triangle}",
   "b,{triangle}\r",
   "c,{wide}",
+  "q,\"POLYGON ((0 9000, 90 9000, 90 8910, 0 9000)) \"",
+  "\" r\r\n\",\" polygon ((0 9000, 90 9000, 90 8910, 0 9000))\"",
+  "\"s\"\"\",{triangle}",
+  "t,\"\"",
+  "\u{a0},{triangle}",
   "d,{tall}",
   "\"e\nf,\",{triangle}",
   "\"\ng,\"{triangle}\"\n\",{wide}",
