@@ -40,6 +40,8 @@ pub fn Crops.code(self, name: Str) -> Code? {
   none
 }
 
+pub fn Crops.has(self, code: Code) -> Bool { code == unseen or @names.has(code) }
+
 pub fn Crops.name(self, code: Code) -> Str {
   if code == unseen { return unseen_name }
   @names.get(code) else panic("a history only holds codes from the common legend")

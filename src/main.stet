@@ -2,16 +2,16 @@
 //
 // Reads the command line, runs one command on a study, and chooses the exit code.
 import cli
+import cores
 import io
 import system
 import ./division { PartShare }
-import ./footprint
 import ./history { unseen }
 import ./legend { CalendarYear, Crops }
-import ./report
+import ./printer { Printer }
+import ./question { Question }
 import ./roster
 import ./rotation { Interval, Intervals }
-import ./run_length { Run }
 import ./saving
 import ./sequence { Share }
 import ./sheet { Mistake }
@@ -76,28 +76,21 @@ fn save_histories(folder: Path, options: Options, out: Path) {
 }
 
 // Nothing is printed until every field has been judged, so a mistake never leaves half a report.
-fn print_report(folder: Path, opened: Study, header: Str, rows: concurrent fn(Str, [Run]) -> Text) {
-  pages = roster.read_pages(folder, opened.grid, footprint.max_extent)
-  texts = survey.judge_fields(opened, pages, rows)
-  io.with_stdout(add => {
-    add(header)
-    for text in texts { add(text) }
-  })
+fn print_report(folder: Path, maps: Study, asked: Question) {
+  pages = roster.read_pages(folder, maps.grid, survey.max_small_rows(maps.grid))
+  found = asked.survey(maps, pages)
+  rows = Printer(maps)
+  print(asked.header(maps))
+  _ = cores.fold(
+    List.filled_by(pages.size, at => at),
+    :in_order,
+    0,
+    at => asked.page_rows(rows, pages[at], at, found),
+    (edit _, take text) => print(text),
+  )
 }
 
-fn print_sequences(folder: Path, options: Options, agreement: Agreement) {
-  opened = open_study(folder, options)
-  print_report(folder, opened, report.sequences_header(opened.years()), (name, runs) => {
-    report.sequence_row(name, runs, opened, agreement.share, agreement.part_share)
-  })
-}
-
-fn print_divided(folder: Path, options: Options, agreement: Agreement) {
-  opened = open_study(folder, options)
-  print_report(folder, opened, report.divided_header(), (name, runs) => {
-    report.divided_rows(name, runs, opened, agreement.share, agreement.part_share)
-  })
-}
+fn print(text: [u8]) { io.with_stdout(add => add(text)) }
 
 fn Rotation.intervals(self, crops: Crops) -> Intervals {
   var intervals: Intervals = [@interval; 16], named = Set<Text>()
@@ -117,15 +110,19 @@ fn Rotation.intervals(self, crops: Crops) -> Intervals {
 fn print_returns(folder: Path, options: Options, rule: Rotation) {
   opened = open_study(folder, options)
   intervals = rule.intervals(opened.crops)
-  print_report(folder, opened, report.returns_header(), (name, runs) => {
-    report.return_rows(name, runs, opened, intervals, rule.min_cells)
-  })
+  print_report(folder, opened, :returns(intervals, rule.min_cells))
 }
 
 fn run(options: Options) {
   match options.command {
-    :sequences(folder, agreement) => print_sequences(folder.path(), options, agreement)
-    :divided(folder, agreement) => print_divided(folder.path(), options, agreement)
+    :sequences(folder, agreement) => {
+      maps = open_study(folder.path(), options)
+      print_report(folder.path(), maps, :sequences(agreement.share, agreement.part_share))
+    }
+    :divided(folder, agreement) => {
+      maps = open_study(folder.path(), options)
+      print_report(folder.path(), maps, :divided(agreement.share, agreement.part_share))
+    }
     :returns(folder, rule) => print_returns(folder.path(), options, rule)
     :weave(folder, weave) => save_histories(folder.path(), options, weave.out.path())
   }

@@ -2,7 +2,7 @@
 import xxh
 import ./field { Field }
 import ./footprint { Extent, Footprint, Frame }
-import ./shape { Span }
+import ./shape
 
 // A small field's name and then its strips are in its page's `bytes`, from `start`.
 data Entry { frame: Frame, start: u32, name_size: u8 }
@@ -11,7 +11,7 @@ pub type Page {
   max_rows: Extent,  // A field with more rows than this is large.
   entries: List<Entry> = [],
   bytes: List<u8> = [],
-  large: Map<Size, Field> = Map(),  // By index. Their entries are blank.
+  pub readonly large: Map<Size, Field> = Map(),  // By index. Their entries are blank.
   pub name_hashes: List<u64> = [],
 
   // The small fields' frames end in the rows `first_bottom..=last_bottom`.
@@ -84,15 +84,4 @@ pub fn Page.footprint(self, index: Size) -> Footprint {
 
 pub fn Page.large_field(self, index: Size) -> read Field {
   @large.get(index) else panic("a field that isn't small is large")
-}
-
-// All of a field's cells are in the rows from the first of these up to the second.
-pub fn Page.rows(self, index: Size) -> (Size, Size) {
-  if @is_small(index) { return (@frame(index).top, @frame(index).bottom()) }
-  (@large_field(index).top, @large_field(index).bottom)
-}
-
-pub fn Page.spans(self, index: Size) -> List<Span> {
-  if @is_small(index) { return @footprint(index).spans() }
-  shape.spans_inside(@large_field(index).polygons)
 }

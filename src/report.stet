@@ -11,6 +11,19 @@ import ./study { Study }
 // Names are written exactly as the analyst gave them, so that a report can be joined to fields.csv.
 fn new_writer() -> csv.Writer { csv.Writer.for_programs(',', line_ending: :lf) }
 
+// How a report writes this text, in a row that has other cells too.
+pub fn cell(text: Str) -> Text {
+  var writer = new_writer()
+  writer.write_row([text, ""])
+  writer.take_text().trim_suffix(",\n")
+}
+
+const never_quoted = ascii_set_where(c => c >= ' ' and c != ',' and c != '"')
+
+pub fn add_cell(text: Str, edit out: List<u8>) {
+  if text.skip(0, never_quoted) == text.size { out.extend(text) } else { out.extend(cell(text)) }
+}
+
 fn header(columns: [Text]) -> Text {
   var writer = new_writer()
   writer.write_row(columns)

@@ -20,7 +20,8 @@ fn plain_outcome(text: Str) -> Outcome {
 
 fn listed(pages: [Page]) -> Outcome {
   :fields(pages.flat_map(each => List.filled_by(each.size(), index => {
-    (copy each.name(index), each.spans(index))
+    if not each.is_small(index) { return described(each.large_field(index)) }
+    (copy each.name(index), each.footprint(index).spans())
   })))
 }
 

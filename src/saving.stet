@@ -64,6 +64,6 @@ fn stream(maps: Study, pieces: [(Int, Int)], out: Path) {
 fn woven_bytes(maps: Study, top: Size, bottom: Size) -> List<u8> {
   var bytes = List<u8>()
   bytes.reserve_exact(8 * (bottom - top) * maps.grid.columns)
-  maps.each_row(top, bottom, (_, histories) => bytes.put_le64s(histories, cell => u64(cell)))
+  maps.each_row(top, bottom, 1, (row, woven) => bytes.put_le64s(woven.row(row), cell => u64(cell)))
   bytes
 }

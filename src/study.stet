@@ -1,10 +1,11 @@
 // Opens a study's folder, and streams its maps as rows of histories.
 import io
 import ./grid { Grid }
-import ./history { History, max_years }
+import ./history { max_years }
 import ./legend { CalendarYear, Crops }
 import ./sheet { Mistake }
 import ./weave { Lookup, Unlisted }
+import ./window { Window }
 
 // How much of each map is read at once. All 16 pieces fit in a core's own cache.
 const piece_bytes = 32 * 1024
@@ -80,8 +81,9 @@ pub fn Study.missing_years(self) -> List<Int> {
   @years().filter(year => @maps[year - @first_year] is none)
 }
 
-// Passes on the number and the histories of each row in `top..bottom`, in order.
-pub fn Study.each_row<E>(self, top: Size, bottom: Size, handle: fn(Size, [History]) fails E) {
+// Weaves each row in `top..bottom`, in order. Passes on its number, and a window on the last
+// `depth` rows.
+pub fn Study.each_row(self, top: Size, bottom: Size, depth: Size, handle: fn(Size, Window)) {
   require top <= bottom <= @grid.rows
 
   row_bytes = @grid.row_bytes()
@@ -94,7 +96,7 @@ pub fn Study.each_row<E>(self, top: Size, bottom: Size, handle: fn(Size, [Histor
     if map is some(present) { lookups[year] = present.lookup }
   }
 
-  var histories = List.filled(@grid.columns, History(0))
+  var woven = Window(@grid.columns, depth)
   for first in top..bottom by piece_rows {
     count = min(piece_rows, bottom - first)
     for year, map in @maps {
@@ -106,11 +108,11 @@ pub fn Study.each_row<E>(self, top: Size, bottom: Size, handle: fn(Size, [Histor
     for offset in 0..count {
       var rows: [[u8]; max_years] = [pieces[0][..]; max_years]
       for year in 0..max_years { rows[year] = pieces[year].chunk(offset, row_bytes) }
-      weave.weave_row(rows, lookups, edit histories) catch e {
+      weave.weave_row(rows, lookups, edit woven.row_to_edit(first + offset)) catch e {
         fail @unlisted_mistake(e, first + offset)
       }
 
-      handle(first + offset, histories)
+      handle(first + offset, woven)
     }
   }
 }

@@ -63,6 +63,18 @@ fn cells_of(runs: [Run]) -> List<(Int, Int, u64)> {
   cells
 }
 
+// Each field's note or text is a line that lists its cells.
+fn sweep(pages: [Page], band_rows: BandRows) -> Findings {
+  judge_fields(
+    Study.open("s", none, none),
+    pages,
+    0,
+    (edit _, field, edit out) => out.extend("{cells_of(field.runs())}\n"),
+    (_, runs) => "{cells_of(runs)}\n",
+    band_rows,
+  )
+}
+
 test "each field gets just its own cells, wherever the bands end" (
   rectangles: List<Rectangle>,
   band_rows: FewRows,
@@ -73,18 +85,26 @@ test "each field gets just its own cells, wherever the bands end" (
   for index, rectangle in rectangles { text.add("{index},\"{rectangle.boundary()}\"\n") }
   Fs.files["s/fields.csv"] = copy text.bytes
   pages = roster.read_pages("s", maps.grid, small_rows, 200)
-  expect judge_fields(maps, pages, (_, runs) => cells_of(runs), band_rows)
-    == rectangles.map(rectangle => rectangle.plain_cells())
+  found = sweep(pages, band_rows)
+  var shown = List<Text>()
+  for at, each_page in pages {
+    for index in 0..each_page.size() {
+      bytes: [u8] = if each_page.is_small(index) {
+        found.note(at, index)
+      } else {
+        found.text(at, index)
+      }
+
+      shown.push(bytes.cut('\n').0.utf8_lossy())
+    }
+  }
+
+  expect shown == rectangles.map(rectangle => "{rectangle.plain_cells()}")
 }
 
 test "an unlisted code is found where there's no field" {
   Fs.files["s/maps/2001.map"][35 * 9 - 1] = 0x17
-  expect judge_fields(
-    Study.open("s", none, none),
-    [],
-    (_, runs) => runs.size,
-    each(1, 3, 4, 256),
-  ) fails Mistake {
+  expect sweep([], each(1, 3, 4, 128)) fails Mistake {
     message: "maps/2001.map: row 8, column 69 has code 7, which legends.csv doesn't list for 2001",
   }
 }

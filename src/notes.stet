@@ -1,0 +1,118 @@
+// What was found in a small field, packed into a few bytes. Nothing is printed until every field
+// has been judged, and a report's text can be ten times as large as its notes.
+import ./footprint { Frame }
+import ./history { Code, History, Year }
+import ./place { Place }
+
+pub table Verdict | word: Str {
+  agreed          | "agreed"
+  divided         | "divided"
+  mixed           | "mixed"
+  cloudy          | "cloudy"
+  empty           | "empty"
+}
+
+// A row of the sequences report. Only an agreed field has the last two.
+pub data Summary { verdict: Verdict, cells: u16, agreeing: u16 = 0, sequence: History = History(0) }
+
+pub fn add_summary(edit notes: List<u8>, summary: Summary) {
+  notes.push(u8(Int(summary.verdict)))
+  notes.put_le16(summary.cells)
+  if summary.verdict == :agreed {
+    notes.put_le16(summary.agreeing)
+    notes.put_le64(u64(summary.sequence))
+  }
+}
+
+pub fn read_summary(note: [u8]) -> Summary {
+  (verdict, cells) = (Verdict.all[note[0]], note.load_le16(1))
+  if verdict != :agreed { return Summary { verdict, cells } }
+  Summary { verdict, cells, agreeing: note.load_le16(3), sequence: History(note.load_le64(5)) }
+}
+
+// Says what a place is: a crop, the year in which it was there, and for a return, how many years
+// it had been away. Returns are reported in their labels' order.
+pub type Label = Int where 0 <= it < labels
+
+pub const labels = 4096
+
+pub fn label_of(year: Year, gap: Year, crop: Code) -> Label { year << 8 | (15 - gap) << 4 | crop }
+
+// A place in a small field. Its rows and columns count from the frame's corner, and are inclusive.
+pub data Mark { label: u16, cells: u16, top: u8, bottom: u8, left: u8, right: u8 }
+
+pub fn Mark.new(label: Label, found: Place, frame: Frame) -> Mark {
+  Mark {
+    label: u16(label),
+    cells: u16(found.cells),
+    top: u8(found.top - frame.top),
+    bottom: u8(found.bottom - 1 - frame.top),
+    left: u8(found.left - frame.left),
+    right: u8(found.right - 1 - frame.left),
+  }
+}
+
+// A mark's numbers get just the bits that its frame needs. From the lowest, it has whether it's a
+// lone cell, its label, its top and its left. Unless it's a lone cell, it goes on with its bottom,
+// its right and one less than its cells. In a field of 26 by 26, that's three bytes or six.
+data Packing { row_bits: Bits, column_bits: Bits }
+
+type Bits = Int where 0 <= it <= 8
+
+fn Packing.new(frame: Frame) -> Packing {
+  Packing {
+    row_bits: (max(frame.rows, 1) - 1).bit_width(),
+    column_bits: (max(frame.columns, 1) - 1).bit_width(),
+  }
+}
+
+fn Packing.corner_bits(self) -> Int { @row_bits + @column_bits }
+
+fn Packing.bytes(self, is_lone: Bool) -> Size {
+  (13 + 7 + @corner_bits() * (3 - 2 * Int(is_lone))) / 8
+}
+
+// The most bytes that a field's note can have.
+pub const max_note_bytes = 2 + 8 * labels + 8
+
+pub simd fn add_marks(edit notes: List<u8>, marks: [Mark], frame: Frame) {
+  packing = Packing(frame)
+  notes.put_le16(u16(marks.size))
+  var at = notes.size
+  notes.grow_by(8 * marks.size, 0)
+  for mark in marks {
+    first = u64(mark.top) | u64(mark.left) << packing.row_bits
+    last = u64(mark.bottom) | u64(mark.right) << packing.row_bits
+    bits = packing.corner_bits()
+    numbers = first | (last | u64(mark.cells - 1) <<% bits) <<% bits
+    notes.store_le64(at, u64(Int(mark.cells == 1)) | u64(mark.label) << 1 | numbers <<% 13)
+    at += packing.bytes(mark.cells == 1)
+  }
+
+  notes.truncate(at)
+}
+
+pub fn mark_count(note: [u8]) -> Size { note.load_le16(0) }
+
+// This reads up to eight bytes past the note's end.
+pub inline fn each_mark(note: [u8], frame: Frame, handle: fn(Mark)) {
+  packing = Packing(frame)
+  bits = packing.corner_bits()
+  (row_mask, corner_mask) = ((u64(1) << packing.row_bits) - 1, (u64(1) << bits) - 1)
+  var at: Size = 2
+  for _ in 0..mark_count(note) {
+    word = note.load_le64(at)
+    rest = (word >> (13 + bits)) & ((word & 1) -% 1)  // Nothing, for a lone cell.
+    first = (word >> 13) & corner_mask
+    last = (rest | (first & (0 -% (word & 1)))) & corner_mask
+    at += packing.bytes((word & 1) == 1)
+    handle(Mark {
+      label: u16((word >> 1) % labels),
+      cells: u16((rest >> bits) & corner_mask) + 1,
+      top: u8(first & row_mask),
+      bottom: u8(last & row_mask),
+      left: u8(first >> packing.row_bits),
+      right: u8(last >> packing.row_bits),
+    })
+  }
+}

@@ -1,0 +1,113 @@
+// What a report asks about each field. A large field is answered by the plain code, as text, and a
+// small one by vector code, as a note.
+import ./census { Census }
+import ./division { PartShare }
+import ./notes { Mark, Summary }
+import ./page { Page }
+import ./plot { Plot }
+import ./printer { Printer }
+import ./report
+import ./rotation { Intervals }
+import ./run_length { Run }
+import ./sequence { Share }
+import ./study { Study }
+import ./survey { Findings }
+
+pub type Question =
+  | sequences(Share, PartShare)
+  | divided(Share, PartShare)
+  | returns(Intervals, min_cells: Size)
+
+pub fn Question.header(self, maps: Study) -> Text {
+  match self {
+    :sequences(_, _) => report.sequences_header(maps.years())
+    :divided(_, _) => report.divided_header()
+    :returns(_, _) => report.returns_header()
+  }
+}
+
+fn Question.plain_rows(self, name: Str, runs: [Run], maps: Study) -> Text {
+  match self {
+    :sequences(share, part_share) => report.sequence_row(name, runs, maps, share, part_share)
+    :divided(share, part_share) => report.divided_rows(name, runs, maps, share, part_share)
+    :returns(intervals, min_cells) => report.return_rows(name, runs, maps, intervals, min_cells)
+  }
+}
+
+pub fn Question.survey(self, maps: Study, pages: [Page]) -> Findings {
+  survey.judge_fields(
+    maps,
+    pages,
+    Judge { question: self },
+    (edit judge, field, edit out) => judge.add_note(field, edit out),
+    (name, runs) => @plain_rows(name, runs, maps),
+  )
+}
+
+// The report's rows for all the fields on a page, which is number `at`.
+pub fn Question.page_rows(
+  self,
+  rows: Printer,
+  fields: Page,
+  at: Size,
+  found: Findings,
+) -> List<u8> {
+  var out = List<u8>()
+  for index in 0..fields.size() {
+    if not fields.is_small(index) {
+      out.extend(found.text(at, index))
+    } else if self is :sequences(_, _) {
+      rows.add_summary(fields.name(index), found.note(at, index), edit out)
+    } else {
+      rows.add_marks(fields.name(index), fields.frame(index), found.note(at, index), edit out)
+    }
+  }
+
+  out
+}
+
+// Answers a question about one small field after another, and keeps its scratch space between them.
+type Judge { question: Question, marks: List<Mark> = [] }
+
+fn Judge.add_note(edit self, field: Plot, edit out: List<u8>) {
+  @marks.clear()
+  match @question {
+    :sequences(share, part_share) =>
+      notes.add_summary(edit out, @summarize(field, share, part_share))
+    :divided(share, part_share) => {
+      _ = @summarize(field, share, part_share)
+      notes.add_marks(edit out, @marks, field.footprint.frame)
+    }
+    :returns(intervals, min_cells) => {
+      for (back, found) in rotation.find_returns(field.runs(), intervals) {
+        label = notes.label_of(back.again, back.again - back.before, back.crop)
+        if found.cells >= min_cells { @marks.push(Mark(label, found, field.footprint.frame)) }
+      }
+
+      notes.add_marks(edit out, @marks, field.footprint.frame)
+    }
+  }
+}
+
+// Leaves a divided field's parts in `marks`.
+fn Judge.summarize(edit self, field: Plot, share: Share, part_share: PartShare) -> Summary {
+  cells = u16(field.size)
+  runs = field.runs()
+  counted = Census(runs)
+  match sequence.find_sequence(runs, counted, share) {
+    :agreed(usual, agreeing) => {
+      Summary { verdict: :agreed, cells, agreeing: u16(agreeing), sequence: usual }
+    }
+    :disputed => {
+      for part in division.find_parts(runs, counted, share, part_share) {
+        @marks.push(
+          Mark(notes.label_of(part.year, 0, part.crop), part.place, field.footprint.frame)
+        )
+      }
+
+      Summary { verdict: if @marks.is_empty() { :mixed } else { :divided }, cells }
+    }
+    :cloudy => Summary { verdict: :cloudy, cells }
+    :empty => Summary { verdict: :empty, cells }
+  }
+}

@@ -1,0 +1,77 @@
+// These tests put a generated study through the code for small fields, and through the plain code.
+import random
+import system { FakeDisk }
+import ./footprint { Extent }
+import ./roster
+
+with Fs, Disk, FileInfo, FileControl = FakeDisk.new()
+
+const columns = 70
+const rows = 12
+
+fn write(name: Str, bytes: [u8]) { Fs.files["s/{name}"] = copy bytes }
+
+// Each map has one crop on the west and perhaps another on the east, with specks and a cloud.
+fn any_map(edit rng: random.Rng, noise: Int) -> List<u8> {
+  (west, east) = (1 + rng.below(3), 1 + rng.below(3))
+  split = if rng.below(3) == 0 { rng.below(columns) } else { columns }
+  cloud = if rng.below(3) == 0 { rng.below(2 * rows) } else { 0 }
+  cells = List.filled_by(rows * columns, at => {
+    crop = if at % columns < split { west } else { east }
+    if at / columns < cloud { 0 } else if rng.below(100) < noise { rng.below(4) } else { crop }
+  })
+
+  cells.chunks(2).map(pair => u8(16 * pair[0] + pair[1]))
+}
+
+fn any_boundary(edit rng: random.Rng) -> Text {
+  points = List.filled_by(3 + rng.below(3), _ => "{rng.below(columns + 1)} {rng.below(rows + 1)}")
+  "POLYGON (({points.join(", ")}, {points[0]}))"
+}
+
+fn write_any_study(edit rng: random.Rng) {
+  write("grid.csv", "columns,rows,left,top,cell_size\n{columns},{rows},0,{rows},1\n")
+  write("crops.csv", "code,crop\n1,a\n7,\"peas, \"\"dry\"\"\"\n15,{"long".repeat(12)}\n")
+
+  var legends = "year,code,crop\n"
+  noise = [0, 2, 30][rng.below(3)]
+  for year in [2001, 2002, 2003 + rng.below(2), 2005 + 11 * rng.below(2)] {
+    for code, crop in ["?", "a", "\"peas, \"\"dry\"\"\"", "long".repeat(12)] {
+      legends.add("{year},{code},{crop}\n")
+    }
+
+    write("maps/{year}.map", any_map(edit rng, noise))
+  }
+
+  write("legends.csv", legends)
+  names = ["a", "\"b, \"\"c\"\"\"", "\u{feff}d", "é".repeat(20), "f".repeat(256)]
+  write(
+    "fields.csv",
+    "field,boundary\n" + names.map(n => "{n},\"{any_boundary(edit rng)}\"\n").join(""),
+  )
+}
+
+fn whole_report(asked: Question, maps: Study, max_small_rows: Extent) -> Text {
+  pages = roster.read_pages("s", maps.grid, max_small_rows, 200)
+  found = asked.survey(maps, pages)
+  printing = Printer(maps)
+  List
+    .filled_by(pages.size, at => asked.page_rows(printing, pages[at], at, found).utf8_lossy())
+    .join("")
+}
+
+test "small fields get the rows that the plain code gives them" (seed: u64) {
+  var rng = random.new(seed)
+  write_any_study(edit rng)
+  maps = Study.open("s", none, none)
+  (share, part_share) = ([51, 80, 100][rng.below(3)], [1, 10, 30][rng.below(3)])
+  var intervals: Intervals = [[2, 3, 99][rng.below(3)]; 16]
+  intervals[7] = 1 + rng.below(4)
+  asked: Question = match rng.below(3) {
+    0 => :sequences(share, part_share)
+    1 => :divided(share, part_share)
+    else => :returns(intervals, [0, 1, 5][rng.below(3)])
+  }
+
+  expect whole_report(asked, maps, 255) == whole_report(asked, maps, 0)
+}
