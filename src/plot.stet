@@ -1,6 +1,8 @@
 // A small field's histories, side by side in reading order, so that vectors can work through them.
+import arrays
+import ./flags { lanes }
 import ./footprint { Footprint }
-import ./history { History }
+import ./history { History, Year }
 import ./run_length { Run }
 import ./shape { Span }
 
@@ -9,6 +11,25 @@ pub const block_cells = 64
 // After the field's `size` cells, `cells` has a block of others that were never seen.
 pub data Plot { footprint: Footprint, size: Size, cells: [History] }
   where cells.size == size + block_cells
+
+// The field's cells, and enough others to fill the last vector.
+pub fn Plot.vectors(self) -> [History] { @cells[..@size.round_up(lanes)] }
+
+// A history that most of the cells probably have, from a vote among nine of them. Each of its crops
+// was seen on one of them in that year. A bad guess only costs time.
+pub fn Plot.likely_history(self) -> History {
+  // These are in 256ths, and uneven so that they aren't all in one column.
+  at = arrays.map([23, 41, 79, 101, 131, 149, 181, 199, 233], n => u64(@cells[@size * n / 256]))
+  History(vote(vote(at[0], at[3], at[6]), vote(at[1], at[4], at[7]), vote(at[2], at[5], at[8])))
+}
+
+// For each year, the crop that two of the histories have, or else any crop that one has.
+inline fn vote(a: u64, b: u64, c: u64) -> u64 {
+  (seen_a, seen_c) = (flags.nonzero(a), flags.nonzero(c))
+  from_a = flags.spread(seen_a & ~(flags.nonzero(a ^ b) & seen_c))
+  from_c = flags.spread(seen_c) & ~from_a
+  (a & from_a) | (c & from_c) | (b & ~(from_a | from_c))
+}
 
 // The same cells, as the plain code takes them.
 pub fn Plot.runs(self) -> List<Run> {
@@ -24,4 +45,13 @@ pub fn Plot.runs(self) -> List<Run> {
   }
 
   runs
+}
+
+// Each cell's code in one year.
+pub inline fn codes_in(block: [History], year: Year) -> [u8; block_cells] {
+  require block.size == block_cells
+
+  var codes = [u8(0); block_cells]
+  for k in 0..block_cells { codes[k] = u8.wrap(u64(block[k]) >> (4 * year)) & 15 }
+  codes
 }

@@ -12,6 +12,7 @@ import ./run_length { Run }
 import ./sequence { Share }
 import ./study { Study }
 import ./survey { Findings }
+import ./tally { Tally }
 
 pub type Question =
   | sequences(Share, PartShare)
@@ -92,14 +93,14 @@ fn Judge.add_note(edit self, field: Plot, edit out: List<u8>) {
 // Leaves a divided field's parts in `marks`.
 fn Judge.summarize(edit self, field: Plot, share: Share, part_share: PartShare) -> Summary {
   cells = u16(field.size)
-  runs = field.runs()
-  counted = Census(runs)
-  match sequence.find_sequence(runs, counted, share) {
+  counted = Tally(field)
+  match tally.find_sequence(field, counted, share) {
     :agreed(usual, agreeing) => {
       Summary { verdict: :agreed, cells, agreeing: u16(agreeing), sequence: usual }
     }
     :disputed => {
-      for part in division.find_parts(runs, counted, share, part_share) {
+      runs = field.runs()
+      for part in division.find_parts(runs, Census(runs), share, part_share) {
         @marks.push(
           Mark(notes.label_of(part.year, 0, part.crop), part.place, field.footprint.frame)
         )
