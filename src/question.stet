@@ -1,9 +1,9 @@
 // What a report asks about each field. A large field is answered by the plain code, as text, and a
 // small one by vector code, as a note.
-import ./census { Census }
 import ./division { PartShare }
 import ./notes { Mark, Summary }
 import ./page { Page }
+import ./parts
 import ./plot { Plot }
 import ./printer { Printer }
 import ./report
@@ -99,13 +99,7 @@ fn Judge.summarize(edit self, field: Plot, share: Share, part_share: PartShare) 
       Summary { verdict: :agreed, cells, agreeing: u16(agreeing), sequence: usual }
     }
     :disputed => {
-      runs = field.runs()
-      for part in division.find_parts(runs, Census(runs), share, part_share) {
-        @marks.push(
-          Mark(notes.label_of(part.year, 0, part.crop), part.place, field.footprint.frame)
-        )
-      }
-
+      parts.find_parts(field, counted, share, part_share, edit @marks)
       Summary { verdict: if @marks.is_empty() { :mixed } else { :divided }, cells }
     }
     :cloudy => Summary { verdict: :cloudy, cells }
