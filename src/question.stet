@@ -6,6 +6,7 @@ import ./page { Page }
 import ./parts
 import ./plot { Plot }
 import ./printer { Printer }
+import ./repeats { Finder }
 import ./report
 import ./rotation { Intervals }
 import ./run_length { Run }
@@ -68,7 +69,7 @@ pub fn Question.page_rows(
 }
 
 // Answers a question about one small field after another, and keeps its scratch space between them.
-type Judge { question: Question, marks: List<Mark> = [] }
+type Judge { question: Question, marks: List<Mark> = [], finder: Finder? = none }
 
 fn Judge.add_note(edit self, field: Plot, edit out: List<u8>) {
   @marks.clear()
@@ -80,11 +81,8 @@ fn Judge.add_note(edit self, field: Plot, edit out: List<u8>) {
       notes.add_marks(edit out, @marks, field.footprint.frame)
     }
     :returns(intervals, min_cells) => {
-      for (back, found) in rotation.find_returns(field.runs(), intervals) {
-        label = notes.label_of(back.again, back.again - back.before, back.crop)
-        if found.cells >= min_cells { @marks.push(Mark(label, found, field.footprint.frame)) }
-      }
-
+      if @finder is none { @finder = Finder(intervals, min_cells) }
+      if edit @finder is some(finder) { finder.find_returns(field, edit @marks) }
       notes.add_marks(edit out, @marks, field.footprint.frame)
     }
   }
