@@ -35,6 +35,24 @@ pub inline fn Counter.add(edit self, sums: [u64; lanes]) {
   }
 }
 
+// Adds counts that have a byte for each even year of each lane, and a byte for each odd one.
+pub inline fn Counter.add_bytes(edit self, even: [u8; 8 * lanes], odd: [u8; 8 * lanes]) {
+  for k in 0..lanes {
+    var even_word: u64 = 0, odd_word: u64 = 0
+    for byte in 0..8 {
+      even_word |= u64(even[8 * k + byte]) << (8 * byte)
+      odd_word |= u64(odd[8 * k + byte]) << (8 * byte)
+    }
+
+    @rows[0][k] = @rows[0][k] +% (even_word & low_bytes)
+    @rows[1][k] = @rows[1][k] +% (odd_word & low_bytes)
+    @rows[2][k] = @rows[2][k] +% ((even_word >> 8) & low_bytes)
+    @rows[3][k] = @rows[3][k] +% ((odd_word >> 8) & low_bytes)
+  }
+}
+
+const low_bytes: u64 = 0x00ff_00ff_00ff_00ff
+
 pub inline fn Counter.totals(self) -> [u16; max_years] {
   var totals = [u16(0); max_years]
   for n in 0..4 {

@@ -1,4 +1,5 @@
 // Finds a small field's parts with bit masks. It gives the same answers as division.stet does.
+import masks
 import ./census { Census }
 import ./division { PartShare }
 import ./footprint { max_extent }
@@ -69,11 +70,18 @@ simd fn add_patches(
   min_cells: Int,
   edit patches: List<Patch>,
 ) {
-  var unclaimed: Rows = [0; max_extent + 2], at = 0
+  // This has a bit for each cell in reading order, and then each strip's bits are moved to its row.
+  var has_crop = [u64(0); max_extent + 2]
+  for n in 0..field.size.ceil_div(block_cells) {
+    codes = plot.codes_in(field.cells.chunk(n, block_cells), year)
+    has_crop[n] = masks.bitmask_x64(k => codes[k] == crop)
+  }
+
+  var unclaimed: Rows = [0; max_extent + 2], at: Size = 0
   field.footprint.each_strip((row, start, end) => {
     if start < end {
-      strip = field.cells[at..at + block_cells]
-      unclaimed[row + 1] |= plot.cells_with(strip, end - start, year, crop) <<% start
+      bits = (has_crop[at / 64] >> (at % 64)) | (has_crop[at / 64 + 1] <<% 1 <<% (63 - at % 64))
+      unclaimed[row + 1] |= (bits & (u64.max_value() >> (64 - (end - start)))) <<% start
       at += end - start
     }
   })
@@ -131,9 +139,9 @@ inline fn whole_runs(seeds: u64, cells: u64) -> u64 {
   // A carry runs from a seed to its run's high end. Going the other way doubles its reach each
   // time.
   var joined = (((cells +% seeds) ^ cells) & cells) | seeds, open = cells
-  for step in [1, 2, 4, 8, 16, 32] {
-    joined |= (joined >> step) & open
-    open &= open >> step
+  for n in 0..6 {
+    joined |= (joined >> (1 << n)) & open
+    open &= open >> (1 << n)
   }
 
   joined

@@ -1,9 +1,8 @@
 // A small field's histories, side by side in reading order, so that vectors can work through them.
 import arrays
-import masks
 import ./flags { lanes }
 import ./footprint { Footprint }
-import ./history { Code, History, Year }
+import ./history { History, Year }
 import ./run_length { Run }
 import ./shape { Span }
 
@@ -55,18 +54,4 @@ pub inline fn codes_in(block: [History], year: Year) -> [u8; block_cells] {
   var codes = [u8(0); block_cells]
   for k in 0..block_cells { codes[k] = u8.wrap(u64(block[k]) >> (4 * year)) & 15 }
   codes
-}
-
-// A bit for each of the first `count` cells that had this crop in this year.
-pub inline fn cells_with(block: [History], count: Int, year: Year, crop: Code) -> u64 {
-  require block.size == block_cells, 1 <= count <= block_cells
-
-  (wanted, in_year) = (u64(crop) << (4 * year), u64(15) << (4 * year))
-  var bits: u64 = 0
-  for n in 0..count.ceil_div(2 * lanes) {
-    cells = block.chunk(n, 2 * lanes)
-    bits |= u64(masks.bitmask_x16(k => (u64(cells[k]) & in_year) == wanted)) <<% (2 * lanes * n)
-  }
-
-  bits & (u64.max_value() >> (block_cells - count))
 }

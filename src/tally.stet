@@ -1,6 +1,6 @@
 // Finds a small field's sequence with vectors. It gives the same answers as sequence.stet does.
 import masks
-import ./flags { Counter, lanes, max_sum }
+import ./flags { Counter, lanes }
 import ./history { Code, History, Year, max_years, never_seen, unseen }
 import ./plot { Plot, block_cells }
 import ./sequence { Finding, Share, reaches }
@@ -10,7 +10,6 @@ pub data Tally {
   usual: History,
   seen: [u16; max_years],       // The cells that were seen in each year.
   different: [u16; max_years],  // Those of them that had another crop than the usual one.
-  undisputed: Int,              // The cells that were never seen with another crop.
   identical: Int,               // The cells that have just that history, unless it's never_seen.
 }
 
@@ -31,36 +30,54 @@ pub fn Tally.new(field: Plot) -> Tally {
   if commonest == guessed.usual { guessed } else { compare(field, commonest) }
 }
 
+// A vector has this many bytes, and each is two years of one cell.
+const byte_lanes = 8 * lanes
+
+// A count is kept in a byte for this many vectors.
+const group_cells = 255 * lanes
+
 simd fn compare(field: Plot, usual: History) -> Tally {
   cells = field.vectors()
-  var seen = Counter(), different = Counter()
-  var disputed = [u64(0); lanes], identical = [u64(0); lanes]
-  for first in 0..cells.size by max_sum * lanes {
-    var seen_sums = [u64(0); lanes], different_sums = [u64(0); lanes]
-    group = cells[first..min(first + max_sum * lanes, cells.size)]
+  var unseen_cells = Counter(), usual_cells = Counter(), identical = [u64(0); lanes]
+  for first in 0..cells.size by group_cells {
+    var unseen_even = [u8(0); byte_lanes], unseen_odd = [u8(0); byte_lanes]
+    var usual_even = [u8(0); byte_lanes], usual_odd = [u8(0); byte_lanes]
+    group = cells[first..min(first + group_cells, cells.size)]
     for n in 0..group.size / lanes {
       vector = group.chunk(n, lanes)
+      var words = [u64(0); lanes], changes = [u64(0); lanes]
       for k in 0..lanes {
-        cell = u64(vector[k])
-        was_seen = flags.nonzero(cell)
-        differs = flags.nonzero(cell ^ u64(usual)) & was_seen
-        seen_sums[k] = seen_sums[k] +% was_seen
-        different_sums[k] = different_sums[k] +% differs
-        disputed[k] = if differs != 0 { disputed[k] +% 1 } else { disputed[k] }
-        identical[k] = if cell == u64(usual) { identical[k] +% 1 } else { identical[k] }
+        (words[k], changes[k]) = (u64(vector[k]), u64(vector[k]) ^ u64(usual))
+        identical[k] = if words[k] == u64(usual) { identical[k] +% 1 } else { identical[k] }
       }
+
+      count_zeros(words, edit unseen_even, edit unseen_odd)
+      count_zeros(changes, edit usual_even, edit usual_odd)
     }
 
-    seen.add(seen_sums)
-    different.add(different_sums)
+    unseen_cells.add_bytes(unseen_even, unseen_odd)
+    usual_cells.add_bytes(usual_even, usual_odd)
   }
 
-  Tally {
-    usual,
-    seen: seen.totals(),
-    different: different.totals(),
-    undisputed: field.size - Int(flags.sum(disputed)),
-    identical: Int(flags.sum(identical)),
+  var seen = unseen_cells.totals(), different = usual_cells.totals()
+  for year in 0..max_years {
+    seen[year] = u16(cells.size) - seen[year]
+    different[year] = seen[year] - if usual.code(year) == unseen { 0 } else { different[year] }
+  }
+
+  Tally { usual, seen, different, identical: Int(flags.sum(identical)) }
+}
+
+// Counts the half-bytes that are 0. Even years are in the low halves.
+inline fn count_zeros(
+  words: [u64; lanes],
+  edit even: [u8; byte_lanes],
+  edit odd: [u8; byte_lanes],
+) {
+  for k in 0..byte_lanes {
+    byte = u8.wrap(words[k / 8] >> (8 * (k % 8)))
+    even[k] = if (byte & 0x0f) == 0 { even[k] +% 1 } else { even[k] }
+    odd[k] = if (byte & 0xf0) == 0 { odd[k] +% 1 } else { odd[k] }
   }
 }
 
@@ -88,23 +105,28 @@ fn commonest_crop(counts: [u16; 16]) -> Code {
 
 pub fn find_sequence(field: Plot, counted: Tally, share: Share) -> Finding {
   if field.size == 0 { return :empty }
-  if not reaches(counted.undisputed, share, field.size) { return :disputed }
+  if counted.usual == never_seen { return :cloudy }
+  if reaches(counted.identical, share, field.size) {
+    return :agreed(counted.usual, counted.identical)
+  }
+
+  // Unless a cloud hid just some of the cells, any that isn't identical was seen with another crop.
+  var partly_seen = 0
+  for seen in counted.seen { partly_seen += Int((seen > 0) & (seen < field.size)) }
+  if partly_seen == 0 { return :disputed }
+  if not reaches(count_agreeing(field, never_seen, counted.usual), share, field.size) {
+    return :disputed
+  }
 
   // Only clouds can be in the way now, so leave out years until enough cells were seen in the rest.
   var named = counted.usual
   while named != never_seen {
-    cloudiest = counted.cloudiest_year(named)
-    if reaches(counted.seen[cloudiest], share, field.size) {
-      agreeing = if named == counted.usual {
-        counted.identical
-      } else {
-        count_agreeing(field, named, counted.usual)
-      }
-
+    named = named.without(counted.cloudiest_year(named))
+    if named != never_seen
+        and reaches(counted.seen[counted.cloudiest_year(named)], share, field.size) {
+      agreeing = count_agreeing(field, named, counted.usual)
       if reaches(agreeing, share, field.size) { return :agreed(named, agreeing) }
     }
-
-    named = named.without(cloudiest)
   }
 
   :cloudy
@@ -123,7 +145,7 @@ fn Tally.cloudiest_year(self, named: History) -> Year {
 }
 
 // A cell agrees if it differs from the usual history only by being unseen in years that aren't
-// named. At least one year is, so the cells after the field's never do.
+// named.
 simd fn count_agreeing(field: Plot, named: History, usual: History) -> Int {
   cells = field.vectors()
   named_years = flags.nonzero(u64(named))
@@ -137,5 +159,6 @@ simd fn count_agreeing(field: Plot, named: History, usual: History) -> Int {
     }
   }
 
-  Int(flags.sum(agreeing))
+  // The cells after the field's were never seen, so they agree only if no year is named.
+  Int(flags.sum(agreeing)) - if named == never_seen { cells.size - field.size } else { 0 }
 }

@@ -1,7 +1,8 @@
 // The histories of the last few rows that a sweep has woven.
+import ./flags { lanes }
 import ./footprint { Footprint }
 import ./history { History, never_seen }
-import ./plot { Plot, block_cells }
+import ./plot { block_cells }
 
 // Cells are copied this many at a time, whatever the size of their strip.
 const step = 32
@@ -14,7 +15,7 @@ pub type Window {
 } where depth >= 1
 
 pub fn Window.new(columns: Size, depth: Size) -> Window {
-  stride = columns.round_up(8)  // So that each row starts a cache line.
+  stride = columns.round_up(lanes)  // So that each row starts a cache line.
   Window { depth, columns, stride, cells: List.filled(depth * stride + step, never_seen) }
 }
 
@@ -46,16 +47,20 @@ simd fn copy_strips(
   var size: Size = 0
   footprint.each_strip((row, start, end) => {
     unwrapped = first + row * stride
-    from = start + if unwrapped >= wrap { unwrapped - wrap } else { unwrapped }
-    for done in 0..end - start by step {
-      source = cells[from + done..from + done + step]
-      edit target = out[size + done..size + done + step]
-      var row_of_cells = [never_seen; step]
-      for k in 0..step { row_of_cells[k] = source[k] }
-      for k in 0..step { target[k] = row_of_cells[k] }
-    }
-
+    var from = start + if unwrapped >= wrap { unwrapped - wrap } else { unwrapped }, to = size
     size += end - start
+    loop {
+      // The window doesn't fit in a core's own cache, and the next field is often just to the east.
+      for line in 0..step / lanes { cells.prefetch(from + step + lanes * line) }
+      source = cells[from..from + step]
+      edit target = out[to..to + step]
+      var some_cells = [never_seen; step]
+      for k in 0..step { some_cells[k] = source[k] }
+      for k in 0..step { target[k] = some_cells[k] }
+
+      (from, to) = (from + step, to + step)
+      if to >= size { break }
+    }
   })
 
   edit padding = out[size..size + block_cells]
