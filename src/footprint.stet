@@ -1,6 +1,6 @@
 // The cells of a small field, in two bytes for each row.
 import masks
-import ./shape { Position, Span, cell_units, first_center_from, half_cell }
+import ./shape { Position, Span, cell_units, first_center_from }
 
 // The most rows or columns that a small field can have.
 pub const max_extent = 255
@@ -66,13 +66,21 @@ pub fn pack(spans: [Span], edit strips: List<u8>) -> Frame? {
 
 const lanes = 8
 
+// A ring is read a vector of points at a time, so its last point is repeated for this many more
+// coordinates.
+pub const spare_coordinates = 2 * lanes
+
 // Like `pack` of the cells inside one ring, whose points each have an x and then a y. The frame may
 // have a margin. Adds nothing if the ring has over 63 columns, or over `max_rows` rows.
 pub simd fn trace_ring(ring: [i32], max_rows: Extent, edit strips: List<u8>) -> Frame? {
+  require ring.size >= spare_coordinates + 2
+
+  edges = (ring.size - spare_coordinates) / 2 - 1
   var least_x = ring[0], least_y = ring[1], most_x = ring[0], most_y = ring[1]
-  for n in 0..ring.size / 2 {
-    (least_x, most_x) = (min(least_x, ring[2 * n]), max(most_x, ring[2 * n]))
-    (least_y, most_y) = (min(least_y, ring[2 * n + 1]), max(most_y, ring[2 * n + 1]))
+  for n in 0..edges.round_up(lanes) {
+    (x, y) = (ring[2 * n], ring[2 * n + 1])
+    (least_x, most_x) = (min(least_x, x), max(most_x, x))
+    (least_y, most_y) = (min(least_y, y), max(most_y, y))
   }
 
   (top, left) = (first_center_from(least_y), first_center_from(least_x))
@@ -80,36 +88,62 @@ pub simd fn trace_ring(ring: [i32], max_rows: Extent, edit strips: List<u8>) -> 
   if rows > max_rows or columns > 63 { return none }
   if rows == 0 { return Frame {} }
 
-  // An edge flips the bit of the first cell after it, in each row that it crosses. Here points are
-  // measured from the center of the frame's first one.
+  // An edge flips the bit of the first cell after it, in each row that it crosses.
   var crossings = [u64(0); max_extent + lanes]
-  (first_x, first_y) = (left * cell_units + half_cell, top * cell_units + half_cell)
-  for n in 1..ring.size / 2 {
-    (x, y) = (ring[2 * n - 2] - first_x, ring[2 * n - 1] - first_y)
-    (to_x, to_y) = (ring[2 * n] - first_x, ring[2 * n + 1] - first_y)
-    (from, to) = ((min(y, to_y) + cell_units - 1) >> 10, (max(y, to_y) + cell_units - 1) >> 10)
-    slope = F64(to_x - x) / F64(to_y - y)
-    at_from = (F64(x) + F64(from * cell_units - y) * slope) / F64(cell_units) + almost_one
-    for row in from..to by lanes {
-      for k in 0..lanes {
-        column = (at_from + (F64(row - from) + F64(k)) * slope).to_int_clamped(0, 63)
-        crossings[row + k] ^= if k < to - row { u64(1) << column } else { 0 }
+  (first_x, first_y) = (F64(left) + 0.5, F64(top) + 0.5)
+  for first in 0..edges by lanes {
+    points = ring[2 * first..2 * first + 2 * lanes + 2]
+    var first_rows = [i32(0); lanes], counts = [i32(0); lanes]
+    var starts = [0.0; lanes], slopes = [0.0; lanes]
+    for k in 0..lanes {
+      // These are in cells, from the center of the frame's first one.
+      (x, y) = (in_cells(points[2 * k]) - first_x, in_cells(points[2 * k + 1]) - first_y)
+      (to_x, to_y) = (in_cells(points[2 * k + 2]) - first_x, in_cells(points[2 * k + 3]) - first_y)
+      (from, to) =
+        ((if y < to_y { y } else { to_y }).ceil(), (if y < to_y { to_y } else { y }).ceil())
+      slopes[k] = (to_x - x) / (to_y - y)
+      starts[k] = x + (from - y) * slopes[k] + almost_one
+      first_rows[k] = i32(from.to_int_clamped(0, max_extent))
+      counts[k] = i32((to - from).to_int_clamped(0, max_extent))
+    }
+
+    var crossing = masks.bitmask_x16(k => k < lanes and counts[k % lanes] > 0)
+    while crossing != 0 {
+      edge = crossing.trailing_zeros() % lanes
+      crossing &= crossing - 1
+      var done = 0
+      loop {
+        edit some_rows = crossings[first_rows[edge] + done..first_rows[edge] + done + lanes]
+        for k in 0..lanes {
+          column = (starts[edge] + (F64(done) + F64(k)) * slopes[edge]).to_int_clamped(0, 63)
+          some_rows[k] ^= if k < counts[edge] - done { u64(1) << column } else { 0 }
+        }
+
+        done += lanes
+        if done >= counts[edge] { break }
       }
     }
   }
 
+  var at = strips.size
+  strips.grow_by(2 * rows, 0)
   for crossed in crossings[..rows] {
     var rest = crossed
     (start, end) = take_two(edit rest)
-    strips.put_le16(start | (end << 8))
+    strips.store_le16(at, start | (end << 8))
+    at += 2
     while rest != 0 {
       (next_start, next_end) = take_two(edit rest)
-      strips.put_le16(next_end | (next_start << 8))
+      strips.put_le16(0)
+      strips.store_le16(at, next_end | (next_start << 8))
+      at += 2
     }
   }
 
   Frame { top: u32(top), left: u32(left), rows: u8(rows), columns: u8(columns) }
 }
+
+inline fn in_cells(coordinate: i32) -> F64 { F64(coordinate) / F64(cell_units) }
 
 // Adding this and dropping the fraction rounds a crossing up, exactly. One that isn't on a center
 // is over 2^-28 of a cell from it, and the floats are off by less than 2^-40.

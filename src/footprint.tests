@@ -1,4 +1,5 @@
 import random
+import ./shape { half_cell }
 
 fn unpacked(spans: [Span]) -> List<Span>? {
   var strips = List<u8>()
@@ -35,8 +36,9 @@ fn any_coordinate(edit rng: random.Rng, first: Int, cells: Int) -> Int {
 
 fn traced(ring: shape.Ring, max_rows: Extent = max_extent) -> List<Span>? {
   var strips = List<u8>()
+  padded = ring + List.filled(spare_coordinates / 2, ring[0])
   frame =
-    try trace_ring(ring.flat_map(point => [i32(point.x), i32(point.y)]), max_rows, edit strips)
+    try trace_ring(padded.flat_map(point => [i32(point.x), i32(point.y)]), max_rows, edit strips)
   spans = Footprint { frame, strips }.spans()
   expect spans.all(span => span.row < frame.bottom() and span.end <= frame.left + frame.columns)
   spans

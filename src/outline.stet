@@ -1,12 +1,13 @@
 // Quickly reads the usual boundary, which is one ring of plain decimals such as 200015.11. It gives
 // the same points as field.stet does, and leaves all other boundaries, and every mistake, to that.
 import masks
+import ./footprint { spare_coordinates }
 import ./grid { Grid }
 import ./shape { cell_units, half_cell }
 
 const max_points = 512
 const lanes = 8
-const room = 2 * max_points + lanes
+const room = 2 * max_points + spare_coordinates
 
 // A point's text has to fit in one vector.
 const point_bytes = 32
@@ -31,12 +32,11 @@ data PointForm {
   y: NumberForm = NumberForm {},
 }
 
-// Each array has an x and then a y for each point.
+// The arrays have an x and then a y for each point.
 pub type Outline {
   layout: Grid,
   form: PointForm = PointForm {},
-  wholes: [u64; room] = [0; room],
-  fractions: [u64; room] = [0; room],
+  digits: [u8; 16 * room] = [0; 16 * room],  // Eight before each number's point, and eight after.
   scales: [F64; room] = [1.0; room],
   placed: [i32; room] = [0; room],
   count: Count = 0,
@@ -46,8 +46,9 @@ type Count = Int where 0 <= it <= 2 * max_points
 
 pub fn Outline.new(layout: Grid) -> Outline { Outline { layout } }
 
-// The x and then the y of each point that was last read, as in a shape.Point.
-pub fn Outline.coordinates(self) -> [i32] { @placed[..@count] }
+// The x and then the y of each point that was last read, as in a shape.Point, and the spare
+// ones that footprint.trace_ring needs.
+pub fn Outline.coordinates(self) -> [i32] { @placed[..@count + spare_coordinates] }
 
 // Reads the boundary that starts at `from`, and returns where it ends.
 pub fn Outline.read(edit self, text: [u8], from: Size) -> Size? {
@@ -82,8 +83,9 @@ simd fn Outline.read_digits(edit self, text: [u8], from: Size) -> Size? {
     }
 
     for axis, number in [form.x, form.y] {
-      @wholes[2 * point + axis] = text.load_le64(at + number.whole_end - 8) & number.whole_mask
-      @fractions[2 * point + axis] = text.load_le64(at + number.end - 8) & number.fraction_mask
+      to = 16 * (2 * point + axis)
+      @digits.store_le64(to, text.load_le64(at + number.whole_end - 8) & number.whole_mask)
+      @digits.store_le64(to + 8, text.load_le64(at + number.end - 8) & number.fraction_mask)
       @scales[2 * point + axis] = number.scale
     }
 
@@ -128,7 +130,7 @@ fn form_of(text: [u8]) -> PointForm? {
   PointForm { pattern, used: (u32(1) << y.end) - 1, x, y }
 }
 
-const digits = ascii_set("0123456789")
+const digit_set = ascii_set("0123456789")
 const powers_of_ten = [1.0, 10.0, 100.0, 1e3, 1e4, 1e5, 1e6, 1e7]
 
 // With at most 15 digits, a number's digits and its scale are exact as floats, so dividing them
@@ -136,9 +138,9 @@ const powers_of_ten = [1.0, 10.0, 100.0, 1e3, 1e4, 1e5, 1e6, 1e7]
 fn number_form(text: [u8], from: Size) -> NumberForm? {
   is_negative = text.get(from) == '-'
   start = from + Int(is_negative)
-  whole_end = text.skip(start, digits)
+  whole_end = text.skip(start, digit_set)
   has_point = text.get(whole_end) == '.'
-  end = if has_point { text.skip(whole_end + 1, digits) } else { whole_end }
+  end = if has_point { text.skip(whole_end + 1, digit_set) } else { whole_end }
   places = end - whole_end - Int(has_point)
   if not 1 <= whole_end - start <= 8 or not Int(has_point) <= places <= 7 { return none }
 
@@ -167,10 +169,17 @@ simd fn Outline.place_points(edit self) -> Bool {
 
   var strays = [0; lanes]
   for at in 0..@count by lanes {
+    // Neighboring digits are added in pairs, and then those pairs are.
+    digits = @digits[16 * at..16 * (at + lanes)]
+    var twos = [i16(0); 8 * lanes], fours = [i32(0); 4 * lanes], eights = [i32(0); 2 * lanes]
+    for k in 0..8 * lanes { twos[k] = 10 * i16(digits[2 * k]) + i16(digits[2 * k + 1]) }
+    for k in 0..4 * lanes { fours[k] = 100 * i32(twos[2 * k]) + i32(twos[2 * k + 1]) }
+    for k in 0..2 * lanes { eights[k] = 10_000 *% fours[2 * k] +% fours[2 * k + 1] }
+
     var units = [0.0; lanes]
     for k in 0..lanes {
       scale = @scales[at + k]
-      all_digits = value_of(@wholes[at + k]) * scale.abs() + value_of(@fractions[at + k])
+      all_digits = F64(eights[2 * k]) * scale.abs() + F64(eights[2 * k + 1])
       units[k] = ((all_digits / scale - origins[k]) / sizes[k] * F64(cell_units)).round()
     }
 
@@ -184,12 +193,11 @@ simd fn Outline.place_points(edit self) -> Bool {
     }
   }
 
-  strays.sum() == 0
-}
+  (x, y) = (@placed[0], @placed[1])
+  edit spare = @placed[@count..@count + spare_coordinates]
+  for k in 0..spare_coordinates {
+    spare[k] = if k % 2 == 0 { x } else { y }
+  }
 
-// Each byte is a digit's value, with the first digit in the lowest. Neighbors are added in pairs.
-inline fn value_of(eight_digits: u64) -> F64 {
-  twos = ((eight_digits *% (10 << 8 | 1)) >> 8) & 0x00ff_00ff_00ff_00ff
-  fours = ((twos *% (100 << 16 | 1)) >> 16) & 0x0000_ffff_0000_ffff
-  F64(i32.wrap((fours *% (10_000 << 32 | 1)) >> 32))
+  strays.sum() == 0
 }

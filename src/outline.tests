@@ -6,7 +6,7 @@ const padding = "\"\n................................"
 // The coordinates, if the whole boundary was read.
 fn quickly(edit reader: Outline, boundary: Str) -> List<Int>? {
   end = try reader.read("\"{boundary}{padding}", 1)
-  if end == boundary.size + 1 { reader.coordinates().map(at => Int(at)) } else { none }
+  if end == boundary.size + 1 { reader.placed[..reader.count].map(at => Int(at)) } else { none }
 }
 
 fn plainly(boundary: Str, layout: Grid) -> List<Int>? {

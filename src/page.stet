@@ -1,5 +1,4 @@
 // Some of the fields from fields.csv, in its order. A small field takes about 80 bytes.
-import xxh
 import ./field { Field }
 import ./footprint { Extent, Footprint, Frame }
 import ./shape
@@ -12,7 +11,6 @@ pub type Page {
   entries: List<Entry> = [],
   bytes: List<u8> = [],
   pub readonly large: Map<Size, Field> = Map(),  // By index. Their entries are blank.
-  pub name_hashes: List<u64> = [],
 
   // The small fields' frames end in the rows `first_bottom..=last_bottom`.
   pub readonly first_bottom: Int = Int.max_value(),
@@ -24,7 +22,6 @@ pub fn Page.new(max_rows: Extent) -> Page { Page { max_rows } }
 pub fn Page.size(self) -> Size { @entries.size }
 
 pub fn Page.add(edit self, take added: Field) {
-  @name_hashes.push(xxh.xxh64(added.name))
   is_small = added.bottom - added.top <= @max_rows and @add_small(added.name, (edit strips) => {
     footprint.pack(shape.spans_inside(added.polygons), edit strips)
   })
@@ -39,9 +36,7 @@ pub fn Page.add(edit self, take added: Field) {
 // trace.
 pub fn Page.add_ring(edit self, name: Str, ring: [i32]) -> Bool {
   max_rows = @max_rows
-  is_added = @add_small(name, (edit strips) => footprint.trace_ring(ring, max_rows, edit strips))
-  if is_added { @name_hashes.push(xxh.xxh64(name)) }
-  is_added
+  @add_small(name, (edit strips) => footprint.trace_ring(ring, max_rows, edit strips))
 }
 
 // Returns false, and adds nothing, if the name is long or `add_strips` gives no frame.

@@ -136,13 +136,12 @@ inline fn flood(top: Int, seed: u64, edit unclaimed: Rows, edit patch: Rows) -> 
 
 // The runs of set bits in `cells` that have one of the seeds.
 inline fn whole_runs(seeds: u64, cells: u64) -> u64 {
-  // A carry runs from a seed to its run's high end. Going the other way doubles its reach each
-  // time.
-  var joined = (((cells +% seeds) ^ cells) & cells) | seeds, open = cells
-  for n in 0..6 {
-    joined |= (joined >> (1 << n)) & open
-    open &= open >> (1 << n)
+  // A carry runs from a seed to its run's high end. The low end is usually within a few cells.
+  var joined = (((cells +% seeds) ^ cells) & cells) | seeds
+  pairs = cells & (cells >> 1)
+  loop {
+    joined |= (joined >> 1) & cells
+    joined |= (joined >> 2) & pairs
+    if ((joined >> 1) & cells & ~joined) == 0 { return joined }
   }
-
-  joined
 }

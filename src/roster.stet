@@ -1,7 +1,8 @@
 // Reads fields.csv on all cores, a piece at a time, without ever holding its text.
 import cores
 import io
-import parallel
+import xxh
+import sorted/numbers
 import ./field
 import ./footprint { Extent }
 import ./grid { Grid }
@@ -47,7 +48,7 @@ fn read_in_pieces(
 ) -> List<Page> {
   if io.stat(path)?.kind != :file { fail Irregular {} }
   file = io.open(path)
-  var pages = file.fail_if_changed(() => {
+  file.fail_if_changed(() => {
     // Each piece is read as a file with the same header, so that has to be the first line, whole.
     (first_line, _) = lines_starting_in(file, 0, 1)
     header = first_line.utf8() else fail Irregular {}
@@ -55,15 +56,32 @@ fn read_in_pieces(
     _ = field.parse_fields(header, layout)
 
     count = max(file.size() - header.size, 0).ceil_div(piece_bytes)
-    cores.map(List.filled_by(count, n => header.size + n * piece_bytes), from => {
-      (bytes, start) = lines_starting_in(file, from, from + piece_bytes)
-      parse_page(header, bytes[start..], layout, max_rows)
-    })
-  })
+    var roll = cores.fold(
+      List.filled_by(count, n => header.size + n * piece_bytes),
+      :in_order,
+      Roll {},
+      from => {
+        (bytes, start) = lines_starting_in(file, from, from + piece_bytes)
+        parse_page(header, bytes[start..], layout, max_rows)
+      },
+      (edit all, take next) => all.add(next),
+    )
 
-  if may_repeat_a_name(pages) { fail Irregular {} }
-  for edit each_page in pages { each_page.name_hashes = [] }
-  pages
+    // Names with the same hash are almost surely the same, and reading the file whole will tell.
+    numbers.sort_u64s(edit roll.name_hashes)
+    for n in 1..roll.name_hashes.size {
+      if roll.name_hashes[n - 1] == roll.name_hashes[n] { fail Irregular {} }
+    }
+
+    take roll.pages
+  })
+}
+
+type Roll { pages: List<Page> = [], name_hashes: List<u64> = [] }
+
+fn Roll.add(edit self, take next: Page) {
+  for index in 0..next.size() { @name_hashes.push(xxh.xxh64(next.name(index))) }
+  @pages.push(next)
 }
 
 // How much is read past a piece at first, to find the end of its last line.
@@ -132,14 +150,4 @@ fn name_at(lines: [u8], at: Size) -> (Str, Size)? {
   name = try rest[..size].trim_chars(spaces).utf8()
   if name.is_empty() or not rest[size + quotes..].starts_with(",\"") { return none }
   (name, at + size + 2 * quotes + 2)
-}
-
-// Whether two names have the same hash. Each core looks at its own share of the hashes.
-fn may_repeat_a_name(pages: [Page]) -> Bool {
-  shares = parallel.filled_by(4, share => {
-    var seen = Set<u64>()
-    pages.any(each => each.name_hashes.any(hash => hash % 4 == u64(share) and not seen.add(hash)))
-  })
-
-  shares.has(true)
 }
