@@ -30,13 +30,13 @@ pub fn read_summary(note: [u8]) -> Summary {
   Summary { verdict, cells, agreeing: note.load_le16(3), sequence: History(note.load_le64(5)) }
 }
 
-// Says what a place is: a crop, the year in which it was there, and for a return, how many years
-// it had been away. Returns are reported in their labels' order.
+// Says what a place is: a crop, the year in which it was there, and the year in which it had last
+// been there. A part has the same year twice. Returns are reported in their labels' order.
 pub type Label = Int where 0 <= it < labels
 
 pub const labels = 4096
 
-pub fn label_of(year: Year, gap: Year, crop: Code) -> Label { year << 8 | (15 - gap) << 4 | crop }
+pub fn label_of(year: Year, before: Year, crop: Code) -> Label { year << 8 | before << 4 | crop }
 
 // A place in a small field. Its rows and columns count from the frame's corner, and are inclusive.
 pub data Mark { label: u16, cells: u16, top: u8, bottom: u8, left: u8, right: u8 }
@@ -99,13 +99,14 @@ pub inline fn each_mark(note: [u8], frame: Frame, handle: fn(Mark)) {
   packing = Packing(frame)
   bits = packing.corner_bits()
   (row_mask, corner_mask) = ((u64(1) << packing.row_bits) - 1, (u64(1) << bits) - 1)
+  (lone_bytes, other_bytes) = (packing.bytes(true), packing.bytes(false))
   var at: Size = 2
   for _ in 0..mark_count(note) {
     word = note.load_le64(at)
     rest = (word >> (13 + bits)) & ((word & 1) -% 1)  // Nothing, for a lone cell.
     first = (word >> 13) & corner_mask
     last = (rest | (first & (0 -% (word & 1)))) & corner_mask
-    at += packing.bytes((word & 1) == 1)
+    at += other_bytes - Int(word & 1) * (other_bytes - lone_bytes)
     handle(Mark {
       label: u16((word >> 1) % labels),
       cells: u16((rest >> bits) & corner_mask) + 1,

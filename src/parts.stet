@@ -52,7 +52,9 @@ pub fn find_parts(
 fn add_plain_parts(field: Plot, share: Share, part_share: PartShare, edit parts: List<Mark>) {
   runs = field.runs()
   for part in division.find_parts(runs, Census(runs), share, part_share) {
-    parts.push(Mark(notes.label_of(part.year, 0, part.crop), part.place, field.footprint.frame))
+    parts.push(
+      Mark(notes.label_of(part.year, part.year, part.crop), part.place, field.footprint.frame)
+    )
   }
 }
 
@@ -100,7 +102,7 @@ simd fn add_patches(
     left_over -= size
     if size >= min_cells {
       mark = Mark {
-        label: u16(notes.label_of(year, 0, crop)),
+        label: u16(notes.label_of(year, year, crop)),
         cells: u16(size),
         top: u8(top - 1),
         bottom: u8(bottom - 1),

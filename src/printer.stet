@@ -1,41 +1,33 @@
 // Turns small fields' notes into the rows that report.stet would give them.
 import ./footprint { Frame, max_extent }
-import ./notes { labels }
+import ./history { max_years }
+import ./notes { Summary }
 import ./report
 import ./study { Study }
 
-// Text is copied this many bytes at a time, so its source and its target both need room to spare.
-const step = 32
+// A piece of text that many rows use. A short one is copied as one vector, whatever its size.
+const short_bytes = 32
 
-// Pieces of text that many rows use.
-type Snippets { bytes: List<u8>, starts: List<Int>, longest: Size }
+data Short { bytes: [u8; short_bytes], size: ShortSize }
 
-fn Snippets.new(texts: [Text]) -> Snippets {
-  var snippets = Snippets { bytes: [], starts: [0], longest: 0 }
-  for text in texts {
-    snippets.bytes.extend(text)
-    snippets.starts.push(snippets.bytes.size)
-    snippets.longest = max(snippets.longest, text.size)
-  }
+type ShortSize = Int where 0 <= it <= short_bytes
 
-  snippets.bytes.grow_by(step, 0)
-  snippets
+fn Short.of(text: [u8]) -> Short? {
+  var bytes = [u8(0); short_bytes]
+  size = try ShortSize.of(text.size)
+  bytes[..size].copy_from(text)
+  Short { bytes, size }
 }
 
-inline fn Snippets.put(self, number: Size, edit out: [u8], edit at: Size) {
-  put(@bytes[@starts[number]..], @starts[number + 1] - @starts[number], edit out, edit at)
-}
-
-inline fn put(text: [u8], size: Size, edit out: [u8], edit at: Size) {
-  out[at..at + step].copy_from(text[..step])
-  if size > step { out[at..at + size].copy_from(text[..size]) }
-  at += size
+inline fn Short.put(self, edit out: [u8], at: Size) -> Size {
+  out[at..at + short_bytes].copy_from(@bytes)
+  at + @size
 }
 
 // A number's word has a comma and its digits, and then their count in the last byte.
-inline fn put_number(word: u64, edit out: [u8], edit at: Size) {
+inline fn put_number(word: u64, edit out: [u8], at: Size) -> Size {
   out.store_le64(at, word)
-  at += Int(word >> 56)
+  at + Int(word >> 56) % 8
 }
 
 fn number_words(count: Size) -> List<u64> {
@@ -50,84 +42,137 @@ fn number_words(count: Size) -> List<u64> {
   words
 }
 
-pub type Printer { years: Size, numbers: List<u64>, crops: Snippets, labels: Snippets }
+pub type Printer {
+  years: Size,
+  numbers: List<u64>,
+  crops: List<Text>,   // By code, each after a comma.
+  labels: List<Text>,  // The cells between a row's name and its place, each after a comma.
+
+  // These are the same, if they're all short.
+  short_crops: List<Short>?,
+  short_labels: List<Short>?,
+}
 
 pub fn Printer.new(maps: Study) -> Printer {
-  (rows, columns) = (maps.grid.rows, maps.grid.columns)
-  most_cells = min(rows, max_extent) * min(columns, max_extent)
   crops = List.filled_by(16, code => {
     if maps.crops.has(u8(code)) { ",{report.cell(maps.crops.name(u8(code)))}" } else { "" }
   })
 
-  var texts = List.filled(labels, Text(""))
-  for year in 0..maps.year_count() {
-    calendar_year = maps.first_year + year
+  var texts = List.filled(notes.label_of(maps.year_count() - 1, 15, 15) + 1, Text(""))
+  years = maps.years()
+  for again, year in years {
     for crop, name in crops {
-      texts[notes.label_of(year, 0, u8(crop))] = ",{calendar_year}{name}"
-      for gap in 1..=year {
-        texts[notes.label_of(year, gap, u8(crop))] = "{name},{calendar_year - gap},{calendar_year}"
+      texts[notes.label_of(again, again, u8(crop))] = ",{year}{name}"
+      for before in 0..again {
+        texts[notes.label_of(again, before, u8(crop))] = "{name},{years[before]},{year}"
       }
     }
   }
 
+  // A frame's rows and columns are looked up by a byte.
+  (rows, columns) = (maps.grid.rows, maps.grid.columns)
+  most_cells = min(rows, max_extent) * min(columns, max_extent)
   Printer {
-    years: maps.year_count(),
-    numbers: number_words(max(max(rows, columns), most_cells + 1)),
-    crops: Snippets(crops),
-    labels: Snippets(texts),
+    years: years.size,
+    numbers: number_words(max(max(rows, columns) + 256, most_cells + 1)),
+    short_crops: all_short(crops),
+    short_labels: all_short(texts),
+    crops,
+    labels: texts,
   }
 }
 
-// A row has up to five numbers.
-const number_room = 5 * 8
+fn all_short(texts: [Text]) -> List<Short>? {
+  shorts = texts.filter_map(text => Short.of(text))
+  if shorts.size == texts.size { shorts } else { none }
+}
+
+fn Printer.add_number(self, number: Size, edit out: List<u8>) {
+  word = @numbers[number]
+  end = out.size + Int(word >> 56)
+  out.put_le64(word)
+  out.truncate(end)
+}
 
 pub simd fn Printer.add_summary(self, name: Str, note: [u8], edit out: List<u8>) {
-  summary = notes.read_summary(note)
+  Summary { verdict, cells, agreeing, sequence } = notes.read_summary(note)
   report.add_cell(name, edit out)
-  out.put_le64(0)
-  var at: Size = out.size - 8
-  out.grow_by(number_room + @years * @crops.longest + step, ',')
-  put_number(@numbers[summary.cells], edit out, edit at)
-  out[at..at + 8].fill(',')
-  word = summary.verdict.word
-  out[at + 1..at + 1 + word.size].copy_from(word)
-  at += 1 + word.size
+  @add_number(cells, edit out)
+  out.push(',')
+  out.extend(verdict.word)
 
-  if summary.verdict == :agreed {
-    put_number(@numbers[summary.agreeing], edit out, edit at)
-    for year in 0..@years { @crops.put(summary.sequence.code(year), edit out, edit at) }
+  if verdict != :agreed {
+    out.grow_by(1 + @years, ',')
+  } else if @short_crops is some(crops) {
+    @add_number(agreeing, edit out)
+    var text = [u8(0); max_years * short_bytes], size: Size = 0
+    for year in 0..@years { size = crops[sequence.code(year)].put(edit text, size) }
+    out.extend(text[..size])
   } else {
-    at += 1 + @years
+    @add_number(agreeing, edit out)
+    for year in 0..@years { out.extend(@crops[sequence.code(year)]) }
   }
 
-  out[at] = '\n'
-  out.truncate(at + 1)
+  out.push('\n')
 }
 
-pub simd fn Printer.add_marks(self, name: Str, frame: Frame, note: [u8], edit out: List<u8>) {
-  count = notes.mark_count(note)
-  if count == 0 { return }
+// Enough for a short name, a short label, five numbers and a newline.
+const short_row_bytes = 2 * short_bytes + 5 * 8
 
-  var cell = List<u8>()
-  report.add_cell(name, edit cell)
-  cell_size = cell.size
-  cell.grow_by(step, 0)
+pub fn Printer.add_marks(self, name: Str, frame: Frame, note: [u8], edit out: List<u8>) {
+  if notes.mark_count(note) == 0 { return }
 
-  var at: Size = out.size
-  out.grow_by(count * (cell_size + @labels.longest + number_room) + step, 0)
-  edit room = out[..]
-  (rows, columns) = (@numbers[frame.top..], @numbers[frame.left..])
+  start = out.size
+  report.add_cell(name, edit out)
+  short_name = Short.of(out[start..])
+  out.truncate(start)
+  if short_name is some(cell) and @short_labels is some(texts) {
+    add_short_rows(cell, texts, @numbers, frame, note, edit out)
+    return
+  }
+
   notes.each_mark(note, frame, mark => {
-    put(cell, cell_size, edit room, edit at)
-    @labels.put(mark.label, edit room, edit at)
-    put_number(@numbers[mark.cells], edit room, edit at)
-    put_number(rows[mark.top], edit room, edit at)
-    put_number(rows[mark.bottom], edit room, edit at)
-    put_number(columns[mark.left], edit room, edit at)
-    put_number(columns[mark.right], edit room, edit at)
-    room[at] = '\n'
-    at += 1
+    report.add_cell(name, edit out)
+    out.extend(@labels[mark.label])
+    @add_number(mark.cells, edit out)
+    for row in [mark.top, mark.bottom] { @add_number(Int(frame.top) + row, edit out) }
+    for column in [mark.left, mark.right] { @add_number(Int(frame.left) + column, edit out) }
+    out.push('\n')
+  })
+}
+
+// Rows are laid out in a small buffer, which has no need to be cleared or to grow.
+const buffer_bytes = 1024
+
+simd fn add_short_rows(
+  name: Short,
+  texts: [Short],
+  numbers: [u64],
+  frame: Frame,
+  note: [u8],
+  edit out: List<u8>,
+) {
+  (rows, columns) =
+    (numbers[frame.top..Int(frame.top) + 256], numbers[frame.left..Int(frame.left) + 256])
+  var buffer = [u8(0); buffer_bytes + short_row_bytes], size: Filled = 0
+  notes.each_mark(note, frame, mark => {
+    var at = name.put(edit buffer, size)
+    at = texts[mark.label].put(edit buffer, at)
+    at = put_number(numbers[mark.cells], edit buffer, at)
+    at = put_number(rows[mark.top], edit buffer, at)
+    at = put_number(rows[mark.bottom], edit buffer, at)
+    at = put_number(columns[mark.left], edit buffer, at)
+    at = put_number(columns[mark.right], edit buffer, at)
+    buffer[at] = '\n'
+    if at < buffer_bytes {
+      size = at + 1
+    } else {
+      out.extend(buffer[..at + 1])
+      size = 0
+    }
   })
 
-  out.truncate(at)
+  out.extend(buffer[..size])
 }
+
+type Filled = Int where 0 <= it <= buffer_bytes

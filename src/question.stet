@@ -55,6 +55,7 @@ pub fn Question.page_rows(
   found: Findings,
 ) -> List<u8> {
   var out = List<u8>()
+  out.reserve(@expected_bytes(fields, at, found))
   for index in 0..fields.size() {
     if not fields.is_small(index) {
       out.extend(found.text(at, index))
@@ -66,6 +67,17 @@ pub fn Question.page_rows(
   }
 
   out
+}
+
+// About how much text a page has, so that it seldom has to be moved as it grows.
+fn Question.expected_bytes(self, fields: Page, at: Size, found: Findings) -> Size {
+  if self is :sequences(_, _) { return 128 * fields.size() }
+  var rows: Size = 0
+  for index in 0..fields.size() {
+    if fields.is_small(index) { rows += notes.mark_count(found.note(at, index)) }
+  }
+
+  64 * rows
 }
 
 // Answers a question about one small field after another, and keeps its scratch space between them.

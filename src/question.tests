@@ -30,13 +30,14 @@ fn any_boundary(edit rng: random.Rng) -> Text {
 }
 
 fn write_any_study(edit rng: random.Rng) {
+  last_crop = "long".repeat([1, 1, 6, 12][rng.below(4)])
   write("grid.csv", "columns,rows,left,top,cell_size\n{columns},{rows},0,{rows},1\n")
-  write("crops.csv", "code,crop\n1,a\n7,\"peas, \"\"dry\"\"\"\n15,{"long".repeat(12)}\n")
+  write("crops.csv", "code,crop\n1,a\n7,\"peas, \"\"dry\"\"\"\n15,{last_crop}\n")
 
   var legends = "year,code,crop\n"
   noise = [0, 2, 30][rng.below(3)]
   for year in [2001, 2002, 2003 + rng.below(2), 2005 + 11 * rng.below(2)] {
-    for code, crop in ["?", "a", "\"peas, \"\"dry\"\"\"", "long".repeat(12)] {
+    for code, crop in ["?", "a", "\"peas, \"\"dry\"\"\"", last_crop] {
       legends.add("{year},{code},{crop}\n")
     }
 

@@ -3,40 +3,81 @@
 //
 // A repeat is a crop that's seen again within the longest gap that any crop's interval forbids.
 // Most of a field's repeats are those of its usual history, and those are counted for all years at
-// once. The others, which are mostly specks, are added up one at a time.
+// once. The odd ones, which are mostly specks, are added up one at a time.
 import arrays
 import masks
-import ./flags { Counter, every_year, lanes, max_sum }
+import ./flags { Counter, lanes, max_sum }
 import ./footprint { Footprint, max_extent }
 import ./history { History, Year, max_years }
 import ./notes { Label, Mark, labels }
 import ./plot { Plot }
 import ./rotation { Intervals }
 
-// Strips are worked through this many cells at a time.
-const step = 32
+// A cell's row in the high byte, and its column in the low one.
+type Spot = u16
 
-// A cell's row and column, and then both of those taken from 255. The greatest of each, over some
-// cells, gives the box around them.
-type Spot = u32
+// What's known of the cells that have one label, in one vector. Its first four lanes have the
+// greatest row and column in their high bytes, and then the greatest of their complements, which
+// give the least. It's all zeros until there's a cell.
+type Slot = [u16; 8]
 
-// What's known of the cells that have one label. `cells` is 0 until there's one.
-data Slot { reach: [u8; 4] = [0; 4], cells: u32 = 0 }
+const empty_slot: Slot = [0; 8]
+const bottom_lane = 0
+const right_lane = 1
+const top_lane = 2
+const left_lane = 3
+const cells_lane = 4
+
+type Slots {
+  by_label: Box<[Slot; labels]> = Box.of([empty_slot; labels]),
+  used: [u64; labels / 64] = [0; labels / 64],  // A bit for each slot that has cells.
+}
+
+// A history, and for each year in which it has a repeat, how many years before that the crop was
+// last seen. Other years have 0.
+data Repeats { history: u64, gaps: u64 }
+
+fn Repeats.new(cell: History, max_gap: Year) -> Repeats {
+  var open = flags.nonzero(u64(cell)), gaps: u64 = 0, earlier = u64(cell)
+  for _ in 0..max_gap {
+    gaps = gaps +% open
+    earlier = earlier <<% 4
+    open &= flags.nonzero(u64(cell) ^ earlier)
+  }
+
+  Repeats { history: u64(cell), gaps: gaps & ~flags.spread(open) }
+}
+
+// Flags the years in which the two differ, in their crop or their gap.
+inline fn Repeats.differences(self, other: Repeats) -> u64 {
+  flags.nonzero((@history ^ other.history) | (@gaps ^ other.gaps))
+}
+
+// The label of the repeat whose flag is at `shift`. That's four times its year, so 68 of them put
+// the year in both of its places.
+inline fn Repeats.label(self, shift: Int) -> Label {
+  68 * shift - 16 * Int((@gaps >> shift) & 15) + Int((@history >> shift) & 15)
+}
+
+// The cells that don't have the usual history. Each list has an item for each, and room to spare.
+type Others {
+  count: Size = 0,
+  histories: List<u64> = [],
+  indexes: List<u16> = [],  // Where they are in their plot.
+  gaps: List<u64> = [],
+  usual_repeats: List<u64> = [],  // Flags for the repeats that the usual history has too.
+  odd_repeats: List<u64> = [],    // Flags for the rest.
+}
 
 pub type Finder {
   min_cells: Size,
   max_gap: Year,
-
-  // For each cell. The two that are flags have `step` more items on either side.
-  gaps: List<u64> = [],
-  usual_repeats: List<u64> = [],
-  odd_repeats: List<u64> = [],
+  early: [u64; labels / 64],  // A bit for each label that's an early return.
+  others: Others = Others {},
   spots: List<Spot> = [],
-
-  pending: List<u16> = [],  // The cells that have odd repeats left to add.
-  slots: Box<[Slot; labels]> = Box.of([Slot {}; labels]),
-  used: [u64; labels / 64] = [0; labels / 64],  // A bit for each slot that has cells.
-  early: [u64; labels / 64],                    // A bit for each label that's an early return.
+  all_usual: List<u64> = [],
+  pending: List<u16> = [],
+  slots: Slots = Slots {},
 }
 
 pub fn Finder.new(intervals: Intervals, min_cells: Size) -> Finder {
@@ -45,229 +86,37 @@ pub fn Finder.new(intervals: Intervals, min_cells: Size) -> Finder {
     for gap in 1..min(intervals[crop], max_years) {
       max_gap = max(max_gap, gap)
       for year in gap..max_years {
-        label = notes.label_of(year, gap, u8(crop))
+        label = notes.label_of(year, year - gap, u8(crop))
         early[label / 64] |= u64(1) << (label % 64)
       }
     }
   }
 
-  Finder { min_cells, max_gap, early }
+  Finder { min_cells: max(min_cells, 1), max_gap, early }
 }
 
 // Adds each early return that's on at least `min_cells`, from the earliest to the latest.
 pub fn Finder.find_returns(edit self, field: Plot, edit marks: List<Mark>) {
-  room = field.size + lanes
-  if @gaps.size < room {
-    @gaps.grow_to(room, 0)
-    @odd_repeats.grow_to(room, 0)
-    @usual_repeats.grow_to(room + 2 * max_extent + step, 0)
-    @spots.grow_to(room + step, 0)
-    @pending.grow_to(max_years * room, 0)
-  }
+  if @max_gap == 0 { return }
 
-  usual = field.likely_history()
-  (usual_gaps, _) = gaps_in(u64(usual), @max_gap)
-  (usual_counts, odd_counts) = sort_repeats(
-    field.vectors(),
-    usual,
-    usual_gaps,
-    @max_gap,
-    edit @gaps,
-    edit @usual_repeats[max_extent..],
-    edit @odd_repeats,
-  )
+  usual = Repeats(field.likely_history(), @max_gap)
+  @others.select(field.vectors(), usual.history)
+  var (usual_counts, odd_counts) = @others.count_repeats(usual, @max_gap)
+  for edit count in usual_counts { count += u16(field.vectors().size - @others.count) }
 
   // An odd repeat never has the same label as a usual one, so each kind can be left out by itself.
-  (usual_years, odd_years) =
-    (years_with(usual_counts, @min_cells), years_with(odd_counts, @min_cells))
-  if usual_years != 0 {
-    @add_usual(field, usual, usual_gaps, usual_counts, usual_years)
-  }
+  usual_years = years_with(usual_counts, @min_cells) & flags.nonzero(usual.gaps)
+  odd_years = years_with(odd_counts, @min_cells)
+  if (usual_years | odd_years) == 0 { return }
 
-  if odd_years != 0 {
-    list_spots(field.footprint, edit @spots)
-    add_odd(
-      field.vectors(),
-      @gaps,
-      @spots,
-      odd_years,
-      edit @odd_repeats,
-      edit @pending,
-      edit @slots,
-      edit @used,
-    )
-  }
-
-  if (usual_years | odd_years) != 0 { @take_marks(edit marks) }
-}
-
-// Returns how many years before each one its crop was last seen, and flags the years that are
-// repeats. The gaps of other years mean nothing.
-inline fn gaps_in(cell: u64, max_gap: Year) -> (u64, u64) {
-  seen = flags.nonzero(cell)
-  var open = seen, gaps: u64 = 0, earlier = cell
-  for _ in 0..max_gap {
-    gaps = gaps +% open
-    earlier = earlier <<% 4
-    open &= flags.nonzero(cell ^ earlier)
-  }
-
-  (gaps, seen ^ open)
-}
-
-// Flags each cell's usual repeats and its odd ones, and counts both kinds for each year.
-simd fn sort_repeats(
-  cells: [History],
-  usual: History,
-  usual_gaps: u64,
-  max_gap: Year,
-  edit all_gaps: [u64],
-  edit usual_repeats: [u64],
-  edit odd_repeats: [u64],
-) -> ([u16; max_years], [u16; max_years]) {
-  require cells.size <= all_gaps.size, cells.size <= usual_repeats.size
-  require cells.size <= odd_repeats.size
-
-  var usual_counts = Counter(), odd_counts = Counter()
-  for first in 0..cells.size / lanes by max_sum {
-    var usual_sums = [u64(0); lanes], odd_sums = [u64(0); lanes]
-    for n in first..min(first + max_sum, cells.size / lanes) {
-      var vector = [u64(0); lanes], earlier = [u64(0); lanes]
-      var seen = [u64(0); lanes], open = [u64(0); lanes], gaps = [u64(0); lanes]
-      for k in 0..lanes {
-        vector[k] = u64(cells[n * lanes + k])
-        earlier[k] = vector[k]
-        seen[k] = flags.nonzero(vector[k])
-        open[k] = seen[k]
-      }
-
-      for _ in 0..max_gap {
-        for k in 0..lanes {
-          gaps[k] = gaps[k] +% open[k]
-          earlier[k] = earlier[k] <<% 4
-          open[k] &= flags.nonzero(vector[k] ^ earlier[k])
-        }
-      }
-
-      for k in 0..lanes {
-        repeats = seen[k] ^ open[k]
-        odd = repeats & flags.nonzero((vector[k] ^ u64(usual)) | (gaps[k] ^ usual_gaps))
-        usual_sums[k] = usual_sums[k] +% (repeats ^ odd)
-        odd_sums[k] = odd_sums[k] +% odd
-        all_gaps[n * lanes + k] = gaps[k]
-        usual_repeats[n * lanes + k] = repeats ^ odd
-        odd_repeats[n * lanes + k] = odd
-      }
-    }
-
-    usual_counts.add(usual_sums)
-    odd_counts.add(odd_sums)
-  }
-
-  (usual_counts.totals(), odd_counts.totals())
-}
-
-// Flags the years whose count is at least `least`, and isn't 0.
-fn years_with(counts: [u16; max_years], least: Size) -> u64 {
-  var years: u64 = 0
-  for year in 0..max_years {
-    years |= u64(Int(counts[year] >= max(least, 1))) << (4 * year)
-  }
-
-  years
-}
-
-inline fn label_at(shift: Int, cell: u64, gaps: u64) -> Label {
-  notes.label_of(shift / 4, Int((gaps >> shift) & 15), u8((cell >> shift) & 15))
-}
-
-// Fills the slots of the usual repeats in `years`.
-simd fn Finder.add_usual(
-  edit self,
-  field: Plot,
-  usual: History,
-  usual_gaps: u64,
-  counts: [u16; max_years],
-  years: u64,
-) {
-  frame = field.footprint.frame
-  var in_column = [u64(0); max_extent + 1]
-  for first in 0..frame.columns by step {
-    var found = [u64(0); step], at: Int = max_extent + first
-    field.footprint.each_strip((_, start, end) => {
-      repeats = @usual_repeats[at - start..at - start + step]
-      (from, size) = (u64.wrap(start - first), u64(end - start))
-      for k in 0..step {
-        found[k] |= if u64(k) -% from < size { repeats[k] } else { 0 }
-      }
-
-      at += end - start
-    })
-
-    for k in 0..step { in_column[first + k] = found[k] }
-  }
-
-  // Each side of a year's box is where its repeat is first met, coming in from that side.
-  var reaches = [[u8(0); 4]; max_years]
-  repeats = @usual_repeats[max_extent..max_extent + field.size]
-  first_met(years, frame.columns, n => in_column[n], (year, n) => { reaches[year][3] = ~u8(n) })
-  first_met(
-    years,
-    frame.columns,
-    n => in_column[frame.columns - 1 - n],
-    (year, n) => { reaches[year][1] = u8(frame.columns - 1 - n) },
-  )
-
+  @spots.grow_to(field.size + step, 0)
   list_spots(field.footprint, edit @spots)
-  first_met(
-    years,
-    field.size,
-    n => repeats[n],
-    (year, n) => { reaches[year][2] = ~u8.wrap(@spots[n]) },
-  )
-  first_met(
-    years,
-    field.size,
-    n => repeats[field.size - 1 - n],
-    (year, n) => { reaches[year][0] = u8.wrap(@spots[field.size - 1 - n]) },
-  )
-
-  var rest = years
-  while rest != 0 {
-    shift = rest.trailing_zeros()
-    label = label_at(shift, u64(usual), usual_gaps)
-    @slots[label] = Slot { reach: reaches[shift / 4], cells: counts[shift / 4] }
-    @used[label / 64] |= u64(1) << (label % 64)
-    rest = masks.clear_first_set_bit(rest)
+  if usual_years != 0 { @add_usual(field, usual, usual_counts, usual_years) }
+  if odd_years != 0 {
+    @others.add_odd(odd_years, @spots, edit @pending, edit @slots)
   }
-}
 
-// Passes on each of the years with the first number below `count` whose flags have it.
-inline fn first_met(years: u64, count: Size, flags_at: fn(Size) -> u64, handle: fn(Year, Size)) {
-  var missing = years
-  for n in 0..count {
-    var met = flags_at(n) & missing
-    missing ^= met
-    while met != 0 {
-      handle(met.trailing_zeros() / 4, n)
-      met = masks.clear_first_set_bit(met)
-    }
-
-    if missing == 0 { return }
-  }
-}
-
-simd fn list_spots(footprint: Footprint, edit spots: [Spot]) {
-  var at = 0
-  footprint.each_strip((row, start, end) => {
-    for column in start..end by step {
-      edit some_spots = spots[at + column - start..at + column - start + step]
-      first = u32.wrap(row + (column << 8) + ((255 - row) << 16) + ((255 - column) << 24))
-      for k in 0..step { some_spots[k] = first +% (u32(k) *% 0xff00_0100) }
-    }
-
-    at += end - start
-  })
+  @take_marks(edit marks)
 }
 
 // For each byte, which of its bits are set.
@@ -283,70 +132,264 @@ const set_bits: [[u16; lanes]; 256] = arrays.filled_by(byte => {
   found
 })
 
-// Adds each odd repeat in `years` to its slot.
-simd fn add_odd(
-  cells: [History],
-  gaps: [u64],
-  spots: [Spot],
-  years: u64,
-  edit repeats: [u64],
-  edit pending: [u16],
-  edit slots: [Slot; labels],
-  edit used: [u64; labels / 64],
-) {
-  require cells.size <= gaps.size, cells.size <= spots.size, cells.size <= repeats.size
-
+simd fn Others.select(edit self, cells: [History], usual: u64) {
+  @histories.grow_to(cells.size + lanes, 0)
+  @indexes.grow_to(cells.size + lanes, 0)
+  edit histories = @histories[..]
+  edit indexes = @indexes[..histories.size]
   var count: Size = 0
   for n in 0..cells.size / lanes {
-    var has_any: u8 = 0
+    var vector = [u64(0); lanes], wanted: u8 = 0
+    for k in 0..lanes { vector[k] = u64(cells[n * lanes + k]) }
     for k in 0..lanes {
-      has_any |= if (repeats[n * lanes + k] & years) != 0 { u8(1) << k } else { 0 }
+      wanted |= if vector[k] != usual { u8(1) << k } else { 0 }
+    }
+
+    picks = set_bits[wanted]
+    edit next = histories[count..count + lanes]
+    for k in 0..lanes { next[k] = vector[picks[k] % lanes] }
+    edit next_indexes = indexes[count..count + lanes]
+    for k in 0..lanes { next_indexes[k] = picks[k] +% u16.wrap(n * lanes) }
+    count += wanted.count_ones()
+  }
+
+  // These fill the last vector, and have no repeats.
+  edit padding = histories[count..count + lanes]
+  for k in 0..lanes { padding[k] = 0 }
+  @count = count
+}
+
+// Finds each one's gaps and repeats. Returns how many have the usual repeat in each year, and
+// how many have an odd one.
+simd fn Others.count_repeats(
+  edit self,
+  usual: Repeats,
+  max_gap: Year,
+) -> ([u16; max_years], [u16; max_years]) {
+  size = @count.round_up(lanes)
+  @gaps.grow_to(size, 0)
+  @usual_repeats.grow_to(size, 0)
+  @odd_repeats.grow_to(size, 0)
+  histories = @histories[..size]
+  edit all_gaps = @gaps[..size]
+  edit usual_repeats = @usual_repeats[..size]
+  edit odd_repeats = @odd_repeats[..size]
+
+  var usual_counts = Counter(), odd_counts = Counter()
+  for first in 0..size / lanes by max_sum {
+    var usual_sums = [u64(0); lanes], odd_sums = [u64(0); lanes]
+    for n in first..min(first + max_sum, size / lanes) {
+      // This is Repeats.new, but it leaves the gaps of years that aren't repeats as they are.
+      var vector = [u64(0); lanes], earlier = [u64(0); lanes]
+      var seen = [u64(0); lanes], open = [u64(0); lanes], gaps = [u64(0); lanes]
+      for k in 0..lanes {
+        vector[k] = histories[n * lanes + k]
+        earlier[k] = vector[k] <<% 4
+        seen[k] = flags.nonzero(vector[k])
+        (gaps[k], open[k]) = (seen[k], seen[k] & flags.nonzero(vector[k] ^ earlier[k]))
+      }
+
+      for _ in 1..max_gap {
+        for k in 0..lanes {
+          gaps[k] = gaps[k] +% open[k]
+          earlier[k] = earlier[k] <<% 4
+          open[k] &= flags.nonzero(vector[k] ^ earlier[k])
+        }
+      }
+
+      for k in 0..lanes {
+        repeats = seen[k] ^ open[k]
+        odd = repeats & usual.differences(Repeats { history: vector[k], gaps: gaps[k] })
+        usual_sums[k] = usual_sums[k] +% (repeats ^ odd)
+        odd_sums[k] = odd_sums[k] +% odd
+        all_gaps[n * lanes + k] = gaps[k]
+        usual_repeats[n * lanes + k] = repeats ^ odd
+        odd_repeats[n * lanes + k] = odd
+      }
+    }
+
+    usual_counts.add(usual_sums)
+    odd_counts.add(odd_sums)
+  }
+
+  (usual_counts.totals(), odd_counts.totals())
+}
+
+// Flags the years whose count is at least `least`.
+fn years_with(counts: [u16; max_years], least: Size) -> u64 {
+  var years: u64 = 0
+  for year in 0..max_years { years |= u64(Int(counts[year] >= least)) << (4 * year) }
+  years
+}
+
+// A strip is worked through this many cells at a time.
+const step = 32
+
+const margin = max_extent + 1 + step
+
+simd fn list_spots(footprint: Footprint, edit spots: [Spot]) {
+  var size: Size = 0
+  footprint.each_strip((row, start, end) => {
+    var at = size, spot = u16.wrap(256 *% row +% start)
+    size += end - start
+    loop {
+      edit some_spots = spots[at..at + step]
+      for k in 0..step { some_spots[k] = spot +% u16(k) }
+      (at, spot) = (at + step, spot +% step)
+      if at >= size { break }
+    }
+  })
+}
+
+// Fills the slots of the usual repeats in `years`.
+simd fn Finder.add_usual(
+  edit self,
+  field: Plot,
+  usual: Repeats,
+  counts: [u16; max_years],
+  years: u64,
+) {
+  // Each cell's usual repeats. The margins are read along with a strip's cells, and then ignored.
+  @all_usual.grow_to(margin + field.size + margin, 0)
+  edit repeats = @all_usual[margin..margin + field.vectors().size]
+  repeats.fill(years)
+  for n, at in @others.indexes[..@others.count] { repeats[at] = @others.usual_repeats[n] }
+
+  columns = Int(field.footprint.frame.columns)
+  var in_column = [u64(0); max_extent + 1]
+  for first in 0..columns by step {
+    var found = [u64(0); step], at: Int = margin + first
+    field.footprint.each_strip((_, start, end) => {
+      cells = @all_usual[at - start..at - start + step]
+      (from, size) = (u64.wrap(start - first), u64(end - start))
+      for k in 0..step {
+        found[k] |= if u64(k) -% from < size { cells[k] } else { 0 }
+      }
+
+      at += end - start
+    })
+
+    for k in 0..step { in_column[first + k] = found[k] }
+  }
+
+  // Each side of a year's box is where its repeat is first met, coming in from that side.
+  var boxes = [empty_slot; max_years]
+  first_met(
+    years,
+    columns,
+    n => in_column[n],
+    (year, n) => { boxes[year][left_lane] = ~u16(n << 8) },
+  )
+
+  first_met(
+    years,
+    columns,
+    n => in_column[columns - 1 - n],
+    (year, n) => { boxes[year][right_lane] = u16((columns - 1 - n) << 8) },
+  )
+
+  (in_cell, last) = (@all_usual[margin..], field.size - 1)
+  first_met(years, field.size, n => in_cell[n], (year, n) => { boxes[year][top_lane] = ~@spots[n] })
+  first_met(
+    years,
+    field.size,
+    n => in_cell[last - n],
+    (year, n) => { boxes[year][bottom_lane] = @spots[last - n] },
+  )
+
+  each_set_bit(years, shift => {
+    label = usual.label(shift)
+    @slots.by_label[label] = boxes[shift / 4]
+    @slots.by_label[label][cells_lane] = counts[shift / 4]
+    @slots.used[label / 64] |= u64(1) << (label % 64)
+  })
+}
+
+// Passes on each of the years with the first number below `count` whose flags have it.
+inline fn first_met(years: u64, count: Size, flags_at: fn(Size) -> u64, handle: fn(Year, Size)) {
+  var missing = years
+  for n in 0..count {
+    met = flags_at(n) & missing
+    each_set_bit(met, shift => handle(shift / 4, n))
+    missing ^= met
+    if missing == 0 { return }
+  }
+}
+
+inline fn each_set_bit(bits: u64, handle: fn(masks.Lane64)) {
+  var rest = bits
+  while rest != 0 {
+    handle(rest.trailing_zeros() % 64)
+    rest = masks.clear_first_set_bit(rest)
+  }
+}
+
+// Adds each odd repeat in `years` to its slot.
+simd fn Others.add_odd(
+  edit self,
+  years: u64,
+  spots: [Spot],
+  edit queue: List<u16>,
+  edit slots: Slots,
+) {
+  size = @count.round_up(lanes)
+  queue.grow_to(max_years * size + lanes, 0)
+  edit pending = queue[..]
+  edit repeats = @odd_repeats[..size]
+  (histories, gaps, indexes) = (@histories[..size], @gaps[..size], @indexes[..size])
+
+  var count: Size = 0
+  for n in 0..size / lanes {
+    var wanted: u8 = 0
+    for k in 0..lanes { repeats[n * lanes + k] &= years }
+    for k in 0..lanes {
+      wanted |= if repeats[n * lanes + k] != 0 { u8(1) << k } else { 0 }
     }
 
     edit next = pending[count..count + lanes]
-    for k in 0..lanes { next[k] = set_bits[has_any][k] +% u16.wrap(n * lanes) }
-    count += has_any.count_ones()
+    for k in 0..lanes { next[k] = set_bits[wanted][k] +% u16.wrap(n * lanes) }
+    count += wanted.count_ones()
   }
 
   // A cell that has more repeats goes to the back of the line, which takes no branch.
   var done: Size = 0
   while done < count {
     at = pending[done]
-    left_over = repeats[at] & years
+    left_over = repeats[at]
     rest = masks.clear_first_set_bit(left_over)
     (repeats[at], pending[count]) = (rest, at)
     (done, count) = (done + 1, count + Int(rest != 0))
 
-    label = label_at(left_over.trailing_zeros() % 64, u64(cells[at]), gaps[at])
-    used[label / 64] |= u64(1) << (label % 64)
-    edit slot = slots[label]
-    slot.cells = slot.cells +% 1
-    spot = spots[at].le_bytes()
-    for k in 0..4 { slot.reach[k] = max(slot.reach[k], spot[k]) }
+    label =
+      Repeats { history: histories[at], gaps: gaps[at] }.label(left_over.trailing_zeros() % 64)
+    slots.used[label / 64] |= u64(1) << (label % 64)
+    edit slot = slots.by_label[label]
+    spot = spots[indexes[at]]
+    for k in 0..8 {
+      slot[k] = max(slot[k], (spot *% to_high_byte[k]) ^ complement[k]) +% one_cell[k]
+    }
   }
 }
 
+const to_high_byte: Slot = [1, 256, 1, 256, 0, 0, 0, 0]
+const complement: Slot = [0, 0, 0xffff, 0xffff, 0, 0, 0, 0]
+const one_cell: Slot = [0, 0, 0, 0, 1, 0, 0, 0]
+
 // Empties the slots.
 simd fn Finder.take_marks(edit self, edit marks: List<Mark>) {
-  var words = masks.bitmask_x64(k => @used[k] != 0)
-  while words != 0 {
-    word = words.trailing_zeros()
-    words = masks.clear_first_set_bit(words)
-    var bits = replace(edit @used[word], 0)
-    while bits != 0 {
-      bit = bits.trailing_zeros()
-      bits = masks.clear_first_set_bit(bits)
-      Slot { reach, cells } = replace(edit @slots[64 * word + bit], Slot {})
-      if cells >= @min_cells and (@early[word] >> bit) % 2 == 1 {
+  each_set_bit(masks.bitmask_x64(k => @slots.used[k] != 0), word => {
+    each_set_bit(replace(edit @slots.used[word], 0), bit => {
+      slot = replace(edit @slots.by_label[64 * word + bit], empty_slot)
+      if slot[cells_lane] >= @min_cells and (@early[word] >> bit) % 2 == 1 {
         marks.push(Mark {
           label: u16(64 * word + bit),
-          cells: u16(cells),
-          top: ~reach[2],
-          bottom: reach[0],
-          left: ~reach[3],
-          right: reach[1],
+          cells: slot[cells_lane],
+          top: u8(~slot[top_lane] >> 8),
+          bottom: u8(slot[bottom_lane] >> 8),
+          left: u8(~slot[left_lane] >> 8),
+          right: u8(slot[right_lane] >> 8),
         })
       }
-    }
-  }
+    })
+  })
 }

@@ -7,7 +7,7 @@ fn expect_plain_returns(edit finder: Finder, picture: Str, intervals: Intervals)
     var quick = List<Mark>()
     finder.find_returns(field, edit quick)
     plain = rotation.find_returns(field.runs(), intervals).filter_map(((back, found)) => {
-      label = notes.label_of(back.again, back.again - back.before, back.crop)
+      label = notes.label_of(back.again, back.before, back.crop)
       if found.cells >= finder.min_cells { Mark(label, found, field.footprint.frame) } else { none }
     })
 
