@@ -10,10 +10,6 @@ pub const unlisted: u8 = 0x80
 // A map has a code that its legend doesn't list.
 pub data Unlisted { year: Year, column: Size, code: u8 }
 
-// A vector of AVX-512, or two of AVX2.
-const lanes = 64
-const block_cells = 2 * lanes
-
 // Each of `rows` has two cells in a byte, with the left one in the high half. If the width is odd,
 // the last half-byte is padding, and may hold anything.
 pub fn weave_row(rows: [[u8]; max_years], lookups: [Lookup; max_years], edit out: [History]) {
@@ -27,9 +23,15 @@ pub fn weave_row(rows: [[u8]; max_years], lookups: [Lookup; max_years], edit out
     }
   }
 
-  // The blocks don't say where an unlisted code is, so in that case the row is done again.
-  pairs = out.size / 2
-  start = if pairs >= lanes and weave_blocks(rows, lookups, edit out) { 2 * pairs } else { 0 }
+  // The blocks don't say where an unlisted code is, so in that case the row is done again. A block
+  // of 64 lanes is a vector of AVX-512, or two of AVX2.
+  is_woven = if out.size >= 128 {
+    weave_blocks<64>(rows, lookups, edit out)
+  } else {
+    out.size >= 32 and weave_blocks<16>(rows, lookups, edit out)
+  }
+
+  start = if is_woven { out.size / 2 * 2 } else { 0 }
   for column in start..out.size { out[column] = weave_cell(rows, lookups, column) }
 }
 
@@ -46,13 +48,14 @@ fn weave_cell(rows: [[u8]; max_years], lookups: [Lookup; max_years], column: Siz
   History(word)
 }
 
-// Weaves each whole byte, in blocks of 128 cells. Returns false if any of their codes was unlisted.
-simd fn weave_blocks(
+// Weaves each whole byte, in blocks of `lanes` bytes. Returns false if any of their codes was
+// unlisted.
+simd fn weave_blocks<lanes>(
   rows: [[u8]; max_years],
   lookups: [Lookup; max_years],
   edit out: [History],
 ) -> Bool {
-  require out.size >= block_cells, every year in 0..max_years { out.size / 2 <= rows[year].size }
+  require out.size >= 2 * lanes, every year in 0..max_years { out.size / 2 <= rows[year].size }
 
   var bits_used = [u8(0); lanes]
   bytes = out.size / 2
@@ -75,7 +78,7 @@ simd fn weave_blocks(
     }
 
     // What's left is a transpose of whole bytes, which compiles to a network of vector unpacks.
-    edit histories = out[2 * at..2 * at + block_cells]
+    edit histories = out[2 * at..2 * (at + lanes)]
     for k in 0..lanes {
       var left_word: u64 = 0, right_word: u64 = 0
       for pair in 0..max_years / 2 {

@@ -31,7 +31,10 @@ test "any maps and legends give the plain version's histories" (width: u8, seed:
 }
 
 test "so do the widths around each block's end" {
-  expect_plain_result(each(0, 1, 2, 63, 64, 65, 127, 128, 129, 130, 255, 256, 257, 1001), 7)
+  expect_plain_result(
+    each(0, 1, 2, 31, 32, 33, 63, 64, 65, 127, 128, 129, 130, 255, 256, 257, 1001),
+    7,
+  )
 }
 
 fn lookups_without_nine() -> [Lookup; 16] {
@@ -48,8 +51,15 @@ test "an unlisted code is found in any year, in a block or after the last one" {
   expect fast_weave(rows, lookups_without_nine(), 131) fails Unlisted { year, column, code: 9 }
 }
 
+test "so is one in a narrow map" {
+  column = each(0, 31, 32, 39, 40)
+  var rows = List.filled(16, List.filled(21, u8(0)))
+  rows[5][column / 2] = if column % 2 == 0 { 0x90 } else { 0x09 }
+  expect fast_weave(rows, lookups_without_nine(), 41) fails Unlisted { year: 5, column, code: 9 }
+}
+
 test "the padding after an odd width isn't a cell" {
-  width = each(1, 63, 65, 127, 129, 255)
+  width = each(1, 33, 63, 65, 127, 129, 255)
   var rows = List.filled(16, List.filled(width / 2, u8(0)) + [0x09])
   expect fast_weave(rows, lookups_without_nine(), width)
     == List.filled(width, List.filled(16, u8(3)))
