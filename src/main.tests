@@ -1,7 +1,8 @@
 // These tests run the real main on a simulated machine.
 import codec
 import server/scenarios {
-  CommandResult, check_all_or_nothing, read_file_bytes, remove_file, run_command, write_file,
+  CommandResult, check_all_or_nothing, main_host, read_file_bytes, remove_file, run_command,
+  write_file,
 }
 
 const grid_header = "columns,rows,left,top,cell_size\n"
@@ -108,6 +109,20 @@ test "mistakes on the command line" with scenarios {
   })
 }
 
+test "a mistake leaves no hidden file beside the old histories" with scenarios {
+  with_study(() => {
+    write_file("d/out", "old")
+    write_map(2020, "1779 1109")
+    expect run_command("weave s -o d/out").exit_code == 1
+    var names = List<Text>()
+    main_host().edit_disk((edit disk) => {
+      names = disk.files.keys().filter(name => name.contains("d/") and name.contains("out"))
+    })
+
+    expect names.size == 1 and read_file_bytes("d/out") == copy "old".bytes
+  })
+}
+
 test "whatever fails, the saved histories are the old ones or the new ones" with scenarios {
   with_study(() => {
     write_file("out", "old")
@@ -203,12 +218,19 @@ test "mistakes in the intervals" with scenarios {
 test "weave joins its pieces in order, in a file or on standard output" with scenarios {
   with_study(() => {
     // Each row is a piece of its own, with one crop.
-    write_file("s/grid.csv", "{grid_header}40000,3,0,2,1\n")
-    write_file("s/maps/2019.map", [u8(0), 0x77, 0xff].flat_map(byte => List.filled(20_000, byte)))
-    expected = [u64(1), 2, 0].flat_map(word => List.filled(40_000, word))
+    write_file("s/grid.csv", "{grid_header}66000,3,0,2,1\n")
+    write_file("s/maps/2019.map", [u8(0), 0x77, 0xff].flat_map(byte => List.filled(33_000, byte)))
+    expected = [u64(1), 2, 0].flat_map(word => List.filled(66_000, word))
     expect run_command("weave s -o out --to 2019") == CommandResult {}
     expect saved_words() == expected
     printed_words = run_command("weave s -o /dev/stdout --to 2019").stdout.bytes.load_le64s(w => w)
     expect printed_words == expected
+
+    // Of two mistakes that different cores find, the first is reported.
+    write_file("s/maps/2019.map", [u8(0), 0x71, 0x20].flat_map(byte => List.filled(33_000, byte)))
+    expect run_command("weave s -o out --to 2019") == mistake(
+      "maps/2019.map: row 1, column 1 has code 1, which legends.csv doesn't list for 2019"
+    )
+    expect saved_words() == expected
   })
 }

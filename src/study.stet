@@ -90,7 +90,7 @@ pub fn Study.each_row(self, top: Size, bottom: Size, depth: Size, handle: fn(Siz
   piece_rows = min(piece_bytes.ceil_div(row_bytes), max(bottom - top, 1))
 
   // A year with no map keeps its piece of zeros, and a lookup that makes them unseen.
-  var pieces = List.filled(max_years, List.filled(piece_rows * row_bytes, u8(0)))
+  var pieces = List.filled_by(max_years, _ => List.filled(piece_rows * row_bytes, u8(0)))
   var lookups = [[u8(history.unseen); 16]; max_years]
   for year, map in @maps {
     if map is some(present) { lookups[year] = present.lookup }
