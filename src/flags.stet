@@ -10,7 +10,7 @@ const low_bits: u64 = 0x7777_7777_7777_7777
 
 // Flags each half-byte that isn't 0. Adding 7 to its low bits carries into its top bit.
 pub inline fn nonzero(word: u64) -> u64 {
-  ((((word & low_bits) +% low_bits) | word) >> 3) & every_year
+  ((((word & low_bits) + low_bits) | word) >> 3) & every_year
 }
 
 // Turns each flag into a half-byte of ones.
@@ -22,7 +22,8 @@ pub inline fn of_year(year: Year) -> u64 { u64(1) << (4 * year) }
 pub const max_sum = 15
 
 // Counts the flags for each year, up to 65,535 in all. Row `n` has every fourth year from `n`, in
-// 16 bits each.
+// 16 bits each. A word is four counts, so a guard on its sum would only watch the last. What keeps
+// them all in range is that a plot has fewer cells than that.
 pub type Counter { rows: [[u64; lanes]; 4] = [[0; lanes]; 4] }
 
 pub inline fn Counter.new() -> Counter { Counter {} }

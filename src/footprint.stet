@@ -103,17 +103,19 @@ pub simd fn trace_ring(ring: [i32], max_rows: Extent, edit strips: List<u8>) -> 
         ((if y < to_y { y } else { to_y }).ceil(), (if y < to_y { to_y } else { y }).ceil())
       slopes[k] = (to_x - x) / (to_y - y)
       starts[k] = x + (from - y) * slopes[k] + almost_one
-      first_rows[k] = i32(from.to_int_clamped(0, max_extent))
-      counts[k] = i32((to - from).to_int_clamped(0, max_extent))
+      first_rows[k] = i32(from.to_int(0, max_extent) else panic("it's in the frame"))
+      counts[k] = i32((to - from).to_int(0, max_extent) else panic("it's in the frame"))
     }
 
     var crossing = masks.bitmask_x16(k => k < lanes and counts[k % lanes] > 0)
     while crossing != 0 {
-      edge = crossing.trailing_zeros() % lanes
+      edge = crossing.trailing_zeros()
       crossing &= crossing - 1
       var done = 0
       loop {
         edit some_rows = crossings[first_rows[edge] + done..first_rows[edge] + done + lanes]
+
+        // The lanes past the edge's end may be outside the frame, and are left out.
         for k in 0..lanes {
           column = (starts[edge] + (F64(done) + F64(k)) * slopes[edge]).to_int_clamped(0, 63)
           some_rows[k] ^= if k < counts[edge] - done { u64(1) << column } else { 0 }

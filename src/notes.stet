@@ -84,8 +84,8 @@ pub simd fn add_marks(edit notes: List<u8>, marks: [Mark], frame: Frame) {
     first = u64(mark.top) | u64(mark.left) << packing.row_bits
     last = u64(mark.bottom) | u64(mark.right) << packing.row_bits
     bits = packing.corner_bits()
-    numbers = first | (last | u64(mark.cells - 1) <<% bits) <<% bits
-    notes.store_le64(at, u64(Int(mark.cells == 1)) | u64(mark.label) << 1 | numbers <<% 13)
+    numbers = first | (last | u64(mark.cells - 1) << bits) << bits
+    notes.store_le64(at, u64(Int(mark.cells == 1)) | u64(mark.label) << 1 | numbers << 13)
     at += packing.bytes(mark.cells == 1)
   }
 

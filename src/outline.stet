@@ -171,10 +171,12 @@ simd fn Outline.place_points(edit self) -> Bool {
   for at in 0..@count by lanes {
     // Neighboring digits are added in pairs, and then those pairs are.
     digits = @digits[16 * at..16 * (at + lanes)]
-    var twos = [i16(0); 8 * lanes], fours = [i32(0); 4 * lanes], eights = [i32(0); 2 * lanes]
+    var twos = [i16(0); 8 * lanes], fours = [i32(0); 4 * lanes], eights = [u32(0); 2 * lanes]
     for k in 0..8 * lanes { twos[k] = 10 * i16(digits[2 * k]) + i16(digits[2 * k + 1]) }
     for k in 0..4 * lanes { fours[k] = 100 * i32(twos[2 * k]) + i32(twos[2 * k + 1]) }
-    for k in 0..2 * lanes { eights[k] = 10_000 *% fours[2 * k] +% fours[2 * k + 1] }
+    for k in 0..2 * lanes {
+      eights[k] = 10_000 * u32(fours[2 * k]) + u32(fours[2 * k + 1])
+    }
 
     var units = [0.0; lanes]
     for k in 0..lanes {
@@ -188,6 +190,7 @@ simd fn Outline.place_points(edit self) -> Bool {
       strays[k] = if is_on_map | (at + k >= @count) { strays[k] } else { 1 }
     }
 
+    // The clamp only changes strays, and the lanes past the last point.
     for k in 0..lanes {
       @placed[at + k] = i32(units[k].to_int_clamped(-half_cell, 1 << 30))
     }

@@ -83,7 +83,7 @@ simd fn add_patches(
   field.footprint.each_strip((row, start, end) => {
     if start < end {
       bits = (has_crop[at / 64] >> (at % 64)) | (has_crop[at / 64 + 1] <<% 1 <<% (63 - at % 64))
-      unclaimed[row + 1] |= (bits & (u64.max_value() >> (64 - (end - start)))) <<% start
+      unclaimed[row + 1] |= (bits & (u64.max_value() >> (64 - (end - start)))) << start
       at += end - start
     }
   })

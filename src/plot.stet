@@ -1,25 +1,30 @@
 // A small field's histories, side by side in reading order, so that vectors can work through them.
-import arrays
 import ./flags { lanes }
-import ./footprint { Footprint }
+import ./footprint { Footprint, max_extent }
 import ./history { History, Year }
 import ./run_length { Run }
 import ./shape { Span }
 
 pub const block_cells = 64
 
+type PlotSize = Int where 0 <= it <= max_extent * max_extent
+
 // After the field's `size` cells, `cells` has a block of others that were never seen.
-pub data Plot { footprint: Footprint, size: Size, cells: [History] }
+pub data Plot { footprint: Footprint, size: PlotSize, cells: [History] }
   where cells.size == size + block_cells
 
 // The field's cells, and enough others to fill the last vector.
-pub fn Plot.vectors(self) -> [History] { @cells[..@size.round_up(lanes)] }
+pub inline fn Plot.vectors(self) -> [History] { @cells[..@size.round_up(lanes)] }
 
 // A history that most of the cells probably have, from a vote among nine of them. Each of its crops
 // was seen on one of them in that year. A bad guess only costs time.
 pub fn Plot.likely_history(self) -> History {
   // These are in 256ths, and uneven so that they aren't all in one column.
-  at = arrays.map([23, 41, 79, 101, 131, 149, 181, 199, 233], n => u64(@cells[@size * n / 256]))
+  var at = [u64(0); 9]
+  for n, place in [23, 41, 79, 101, 131, 149, 181, 199, 233] {
+    at[n] = u64(@cells[@size * place / 256])
+  }
+
   History(vote(vote(at[0], at[3], at[6]), vote(at[1], at[4], at[7]), vote(at[2], at[5], at[8])))
 }
 

@@ -27,7 +27,7 @@ inline fn Short.put(self, edit out: [u8], at: Size) -> Size {
 // A number's word has a comma and its digits, and then their count in the last byte.
 inline fn put_number(word: u64, edit out: [u8], at: Size) -> Size {
   out.store_le64(at, word)
-  at + Int(word >> 56) % 8
+  at + Int(word >> 56)
 }
 
 fn number_words(count: Size) -> List<u64> {

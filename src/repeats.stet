@@ -4,7 +4,6 @@
 // A repeat is a crop that's seen again within the longest gap that any crop's interval forbids.
 // Most of a field's repeats are those of its usual history, and those are counted for all years at
 // once. The odd ones, which are mostly specks, are added up one at a time.
-import arrays
 import masks
 import ./flags { Counter, lanes, max_sum }
 import ./footprint { Footprint, max_extent }
@@ -40,7 +39,7 @@ data Repeats { history: u64, gaps: u64 }
 fn Repeats.new(cell: History, max_gap: Year) -> Repeats {
   var open = flags.nonzero(u64(cell)), gaps: u64 = 0, earlier = u64(cell)
   for _ in 0..max_gap {
-    gaps = gaps +% open
+    gaps = gaps + open
     earlier = earlier <<% 4
     open &= flags.nonzero(u64(cell) ^ earlier)
   }
@@ -59,9 +58,13 @@ inline fn Repeats.label(self, shift: Int) -> Label {
   68 * shift - 16 * Int((@gaps >> shift) & 15) + Int((@history >> shift) & 15)
 }
 
+const max_vector_cells = max_extent * max_extent + lanes
+
+type CellCount = Int where 0 <= it <= max_vector_cells
+
 // The cells that don't have the usual history. Each list has an item for each, and room to spare.
 type Others {
-  count: Size = 0,
+  count: CellCount = 0,
   histories: List<u64> = [],
   indexes: List<u16> = [],  // Where they are in their plot.
   gaps: List<u64> = [],
@@ -120,19 +123,24 @@ pub fn Finder.find_returns(edit self, field: Plot, edit marks: List<Mark>) {
 }
 
 // For each byte, which of its bits are set.
-const set_bits: [[u16; lanes]; 256] = arrays.filled_by(byte => {
-  var found = [u16(0); lanes], count = 0
-  for bit in 0..lanes {
-    if (byte >> bit) % 2 == 1 {
-      found[count] = u16(bit)
+const set_bits = list_set_bits()
+
+fn list_set_bits() -> [[u8; lanes]; 256] {
+  var found = [[u8(0); lanes]; 256]
+  for byte in 0..256 {
+    var count = 0
+    each_set_bit(u64(byte), bit => {
+      found[byte][count] = u8(bit)
       count += 1
-    }
+    })
   }
 
   found
-})
+}
 
 simd fn Others.select(edit self, cells: [History], usual: u64) {
+  require cells.size <= max_vector_cells
+
   @histories.grow_to(cells.size + lanes, 0)
   @indexes.grow_to(cells.size + lanes, 0)
   edit histories = @histories[..]
@@ -149,7 +157,7 @@ simd fn Others.select(edit self, cells: [History], usual: u64) {
     edit next = histories[count..count + lanes]
     for k in 0..lanes { next[k] = vector[picks[k] % lanes] }
     edit next_indexes = indexes[count..count + lanes]
-    for k in 0..lanes { next_indexes[k] = picks[k] +% u16.wrap(n * lanes) }
+    for k in 0..lanes { next_indexes[k] = u16(picks[k]) + u16(n * lanes) }
     count += wanted.count_ones()
   }
 
@@ -177,6 +185,7 @@ simd fn Others.count_repeats(
 
   var usual_counts = Counter(), odd_counts = Counter()
   for first in 0..size / lanes by max_sum {
+    // These are 16 sums to a word, and `max_sum` keeps each within its half-byte.
     var usual_sums = [u64(0); lanes], odd_sums = [u64(0); lanes]
     for n in first..min(first + max_sum, size / lanes) {
       // This is Repeats.new, but it leaves the gaps of years that aren't repeats as they are.
@@ -191,7 +200,7 @@ simd fn Others.count_repeats(
 
       for _ in 1..max_gap {
         for k in 0..lanes {
-          gaps[k] = gaps[k] +% open[k]
+          gaps[k] = gaps[k] + open[k]
           earlier[k] = earlier[k] <<% 4
           open[k] &= flags.nonzero(vector[k] ^ earlier[k])
         }
@@ -230,12 +239,12 @@ const margin = max_extent + 1 + step
 simd fn list_spots(footprint: Footprint, edit spots: [Spot]) {
   var size: Size = 0
   footprint.each_strip((row, start, end) => {
-    var at = size, spot = u16.wrap(256 *% row +% start)
+    var at = size, spot = u16(256 * row + start)
     size += end - start
     loop {
       edit some_spots = spots[at..at + step]
-      for k in 0..step { some_spots[k] = spot +% u16(k) }
-      (at, spot) = (at + step, spot +% step)
+      for k in 0..step { some_spots[k] = spot + u16(k) }
+      (at, spot) = (at + step, spot + step)
       if at >= size { break }
     }
   })
@@ -319,7 +328,7 @@ inline fn first_met(years: u64, count: Size, flags_at: fn(Size) -> u64, handle: 
 inline fn each_set_bit(bits: u64, handle: fn(masks.Lane64)) {
   var rest = bits
   while rest != 0 {
-    handle(rest.trailing_zeros() % 64)
+    handle(rest.trailing_zeros())
     rest = masks.clear_first_set_bit(rest)
   }
 }
@@ -347,7 +356,7 @@ simd fn Others.add_odd(
     }
 
     edit next = pending[count..count + lanes]
-    for k in 0..lanes { next[k] = set_bits[wanted][k] +% u16.wrap(n * lanes) }
+    for k in 0..lanes { next[k] = u16(set_bits[wanted][k]) + u16(n * lanes) }
     count += wanted.count_ones()
   }
 
@@ -360,13 +369,12 @@ simd fn Others.add_odd(
     (repeats[at], pending[count]) = (rest, at)
     (done, count) = (done + 1, count + Int(rest != 0))
 
-    label =
-      Repeats { history: histories[at], gaps: gaps[at] }.label(left_over.trailing_zeros() % 64)
+    label = Repeats { history: histories[at], gaps: gaps[at] }.label(left_over.trailing_zeros())
     slots.used[label / 64] |= u64(1) << (label % 64)
     edit slot = slots.by_label[label]
     spot = spots[indexes[at]]
     for k in 0..8 {
-      slot[k] = max(slot[k], (spot *% to_high_byte[k]) ^ complement[k]) +% one_cell[k]
+      slot[k] = max(slot[k], (spot *% to_high_byte[k]) ^ complement[k]) + one_cell[k]
     }
   }
 }

@@ -44,11 +44,16 @@ simd fn compare(field: Plot, usual: History) -> Tally {
     var usual_even = [u8(0); byte_lanes], usual_odd = [u8(0); byte_lanes]
     group = cells[first..min(first + group_cells, cells.size)]
     for n in 0..group.size / lanes {
+      // A count gains at most 1 in each pass, so it never wraps.
+      invariant n <= 255
+      invariant every k in 0..byte_lanes { unseen_even[k] <= n and unseen_odd[k] <= n }
+      invariant every k in 0..byte_lanes { usual_even[k] <= n and usual_odd[k] <= n }
+
       vector = group.chunk(n, lanes)
       var words = [u64(0); lanes], changes = [u64(0); lanes]
       for k in 0..lanes {
         (words[k], changes[k]) = (u64(vector[k]), u64(vector[k]) ^ u64(usual))
-        identical[k] = if words[k] == u64(usual) { identical[k] +% 1 } else { identical[k] }
+        identical[k] = if words[k] == u64(usual) { identical[k] + 1 } else { identical[k] }
       }
 
       count_zeros(words, edit unseen_even, edit unseen_odd)
@@ -68,7 +73,8 @@ simd fn compare(field: Plot, usual: History) -> Tally {
   Tally { usual, seen, different, identical: Int(flags.sum(identical)) }
 }
 
-// Counts the half-bytes that are 0. Even years are in the low halves.
+// Counts the half-bytes that are 0. Even years are in the low halves. The caller shows that the
+// counts don't wrap.
 inline fn count_zeros(
   words: [u64; lanes],
   edit even: [u8; byte_lanes],
@@ -155,7 +161,7 @@ simd fn count_agreeing(field: Plot, named: History, usual: History) -> Int {
     for k in 0..lanes {
       cell = u64(vector[k])
       differs = flags.nonzero(cell ^ u64(usual)) & (flags.nonzero(cell) | named_years)
-      agreeing[k] = if differs == 0 { agreeing[k] +% 1 } else { agreeing[k] }
+      agreeing[k] = if differs == 0 { agreeing[k] + 1 } else { agreeing[k] }
     }
   }
 
