@@ -1,5 +1,5 @@
 // Works on all 16 years of a history at once. A word of flags has a 1 or a 0 in each half-byte.
-import ./history { Year, max_years }
+import ./history { max_years }
 
 // How many histories there are in a vector of AVX-512, or in two of AVX2.
 pub const lanes = 8
@@ -10,13 +10,15 @@ const low_bits: u64 = 0x7777_7777_7777_7777
 
 // Flags each half-byte that isn't 0. Adding 7 to its low bits carries into its top bit.
 pub inline fn nonzero(word: u64) -> u64 {
+  claim every year in 0..16 {
+    ((result >> (4 * year)) & 15) == if ((word >> (4 * year)) & 15) == 0 { 0 } else { 1 }
+  }
+
   ((((word & low_bits) + low_bits) | word) >> 3) & every_year
 }
 
 // Turns each flag into a half-byte of ones.
 pub inline fn spread(flags: u64) -> u64 { (flags <<% 4) -% flags }
-
-pub inline fn of_year(year: Year) -> u64 { u64(1) << (4 * year) }
 
 // Words of flags are added up as they are, so a sum has to be put in its Counter after this many.
 pub const max_sum = 15

@@ -20,6 +20,16 @@ pub fn find_parts(
   part_share: PartShare,
   edit parts: List<Mark>,
 ) {
+  // Clouds alone never divide a field. A label's last four bits are its crop.
+  tested claim if field.is_gathered() {
+    every part in parts[old parts.size..] {
+      part.label % 16 != 0 and any other in parts {
+        other.label / 16 == part.label / 16 and other.label != part.label
+      }
+    }
+  }
+
+  size_before = parts.size
   min_cells = max((part_share * field.size).ceil_div(100), 2)  // A lone cell isn't a part.
   for year in 0..max_years {
     // Of two large crops, one isn't the usual one.
@@ -28,7 +38,7 @@ pub fn find_parts(
     if counts.count(cells => cells >= min_cells) < 2 { continue }
 
     if field.footprint.frame.columns > max_columns {
-      parts.clear()
+      parts.truncate(size_before)
       add_plain_parts(field, share, part_share, edit parts)
       return
     }

@@ -73,6 +73,7 @@ type Others {
 }
 
 pub type Finder {
+  intervals: Intervals,
   min_cells: Size,
   max_gap: Year,
   early: [u64; labels / 64],  // A bit for each label that's an early return.
@@ -95,11 +96,15 @@ pub fn Finder.new(intervals: Intervals, min_cells: Size) -> Finder {
     }
   }
 
-  Finder { min_cells: max(min_cells, 1), max_gap, early }
+  Finder { intervals, min_cells: max(min_cells, 1), max_gap, early }
 }
 
 // Adds each early return that's on at least `min_cells`, from the earliest to the latest.
 pub fn Finder.find_returns(edit self, field: Plot, edit marks: List<Mark>) {
+  tested claim if field.is_gathered() and old @is_ready() {
+    marks == old marks + plain_returns(field, @intervals, @min_cells)
+  }
+
   if @max_gap == 0 { return }
 
   usual = Repeats(field.likely_history(), @max_gap)
@@ -122,11 +127,28 @@ pub fn Finder.find_returns(edit self, field: Plot, edit marks: List<Mark>) {
   @take_marks(edit marks)
 }
 
+// Whether it's as Finder.new made it, apart from its scratch lists.
+spec fn Finder.is_ready(self) -> Bool {
+  fresh = Finder(@intervals, @min_cells)
+  (@min_cells, @max_gap, @early, @slots.used)
+      == (fresh.min_cells, fresh.max_gap, fresh.early, fresh.slots.used)
+    and @slots.by_label == fresh.slots.by_label
+}
+
+spec fn plain_returns(field: Plot, intervals: Intervals, min_cells: Size) -> List<Mark> {
+  rotation.find_returns(field.runs(), intervals).filter_map(((back, found)) => {
+    label = notes.label_of(back.again, back.before, back.crop)
+    if found.cells >= min_cells { Mark(label, found, field.footprint.frame) } else { none }
+  })
+}
+
+type Lane = u8 where it < lanes
+
 // For each byte, which of its bits are set.
 const set_bits = list_set_bits()
 
-fn list_set_bits() -> [[u8; lanes]; 256] {
-  var found = [[u8(0); lanes]; 256]
+fn list_set_bits() -> [[Lane; lanes]; 256] {
+  var found: [[Lane; lanes]; 256] = [[0; lanes]; 256]
   for byte in 0..256 {
     var count = 0
     each_set_bit(u64(byte), bit => {
@@ -155,7 +177,7 @@ simd fn Others.select(edit self, cells: [History], usual: u64) {
 
     picks = set_bits[wanted]
     edit next = histories[count..count + lanes]
-    for k in 0..lanes { next[k] = vector[picks[k] % lanes] }
+    for k in 0..lanes { next[k] = vector[picks[k]] }
     edit next_indexes = indexes[count..count + lanes]
     for k in 0..lanes { next_indexes[k] = u16(picks[k]) + u16(n * lanes) }
     count += wanted.count_ones()

@@ -1,5 +1,6 @@
 // Finds a small field's sequence with vectors. It gives the same answers as sequence.stet does.
 import masks
+import ./census { Census }
 import ./flags { Counter, lanes }
 import ./history { Code, History, Year, max_years, never_seen, unseen }
 import ./plot { Plot, block_cells }
@@ -110,6 +111,10 @@ fn commonest_crop(counts: [u16; 16]) -> Code {
 }
 
 pub fn find_sequence(field: Plot, counted: Tally, share: Share) -> Finding {
+  tested claim if field.is_gathered() and counted == Tally(field) {
+    result == sequence.find_sequence(field.runs(), Census(field.runs()), share)
+  }
+
   if field.size == 0 { return :empty }
   if counted.usual == never_seen { return :cloudy }
   if reaches(counted.identical, share, field.size) {
