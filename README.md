@@ -61,13 +61,27 @@ canola in 2020 and 2023, but not 2022. `--crop NAME=YEARS` gives a crop its own 
 lowest four bits. Each year holds a code from crops.csv, or 0 if the cell wasn't seen.
 
 ## Speed
-With 1.2 billion cells, 15 maps (9 GB, cached) and 1.7 million fields, each report took 6 to 7 seconds
-on four cores, and 1 to 1.5 GB of memory. Reading and weaving alone took 1.6 seconds on one core.
-Maps are streamed, but a field is held whole, at 32 bytes or more for each run of like cells, so cut a
-boundary the size of a province into pieces.
+slow/province.py times a study of 467 million cells, 16 maps (3.7 GB, cached) and 640,000 fields,
+with noisy maps and with clean ones. These are on four cores with AVX-512, written to a file. With
+just AVX2, the reports take about a quarter longer.
+
+| Command | Noisy | Clean | Memory |
+|-|-|-|-|
+| sequences, divided | 0.6 s | 0.6 s | 110 MB |
+| returns --interval 3 --min-cells 30 | 0.7 s | 0.6 s | 120 MB |
+| returns --interval 3, which prints 2.2 GB and 0.9 GB | 1.8 s | 0.9 s | 330 MB and 190 MB |
+| weave, which saves 3.7 GB | 1.3 s | 1.2 s | 10 MB |
+
+That's for *small* fields, which have up to 255 rows and columns, and a name of up to 255 bytes. On a
+map of over 32,896 columns they have fewer rows, down to 8 at a million. Vector code judges those, and
+plain code gives any larger field the same answers, more slowly. It holds the field whole, at 32 bytes
+or more for each run of like cells, so cut a boundary the size of a province into pieces.
+
+fields.csv is read fastest if its header is `field,boundary`, and each boundary is one ring of plain
+decimals. If a cell has a line break in it, the file may have to be read whole, on one core.
 
 ## What's proved, and what's tested
-Proved, given the histories of a field's cells:
+Proved for the plain code, which judges only the large fields, given the histories of their cells:
 - A field gets a sequence only if the required share of its cells agree, as described above. Every
   crop that the sequence names was seen on most of the field in that year.
 - The returns found for a cell are exactly those where the same crop was seen again too soon. Neither
@@ -76,9 +90,11 @@ Proved, given the histories of a field's cells:
   same year.
 
 Only tested:
+- That those rules hold for small fields, which are nearly all of a usual study. The vector code's
+  sequences, parts, returns and rows are compared with the plain code's, on generated fields.
 - That every history holds exactly the translated codes, and that an unlisted code stops the run. The
   SIMD code is compared with a plain version on generated maps and legends.
 - Which cells a field has, that it does get a sequence when it should, finding its patches, and adding
   up its cells' returns. Each is compared with a plain version too.
-- Reading the study, and laying out the reports. test/prairie.py compares every command with a plain
-  Python version, on 13 million cells, or on more if you ask.
+- Reading the study, laying out the reports, and saving the histories all or nothing. test/prairie.py
+  compares every command with a plain Python version, on 13 million cells, or on more if you ask.

@@ -73,8 +73,6 @@ simd fn Outline.read_digits(edit self, text: [u8], from: Size) -> Size? {
 
   var at = from, form = @form
   for point in 0..max_points {
-    invariant at >= 8
-
     if at + point_bytes + 2 > text.size { return none }
 
     if not form.fits(text, at) {

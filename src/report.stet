@@ -1,4 +1,5 @@
-// Lays out each report as CSV: a header, and then the rows for one field at a time.
+// Lays out each report as CSV: a header, and then the rows for one large field at a time. Small
+// fields get the same rows from printer.stet.
 import csv
 import ./census { Census }
 import ./division { PartShare }

@@ -46,7 +46,6 @@ fn read_in_pieces(
   max_rows: Extent,
   piece_bytes: PieceBytes,
 ) -> List<Page> {
-  if io.stat(path)?.kind != :file { fail Irregular {} }
   file = io.open(path)
   file.fail_if_changed(() => {
     // Each piece is read as a file with the same header, so that has to be the first line, whole.
