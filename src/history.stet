@@ -35,16 +35,26 @@ pub fn History.is_confirmed_by(self, other: History) -> Bool {
 }
 
 pub fn History.without(self, year: Year) -> History {
+  claim every other in 0..16 {
+    result.code(other) == if other == year { unseen } else { @code(other) }
+  }
+
   History(u64(self) & ~(u64(15) << (4 * year)))
 }
 
 // Returns the history that starts with these codes.
 pub fn History.of_codes(codes: [Code]) -> History {
   require codes.size <= max_years
+  claim every year in 0..16 { result.code(year) == (codes.get(year) else unseen) }
 
   var word: u64 = 0
   for year, code in codes { word |= u64(code) << (4 * year) }
   History(word)
+}
+
+// A history has nothing in it but its codes.
+pub proof fn codes_decide(a: History, b: History) {
+  claim (a == b) == every year in 0..16 { a.code(year) == b.code(year) }
 }
 
 expect History.of_codes([1, 0, 15]) == History(0xf01)
