@@ -21,7 +21,7 @@ pub spec fn is_commonest(cells: [History], usual: History) -> Bool {
 }
 
 pub type Census {
-  pub readonly cells: Int,
+  pub readonly cells: Size,
   counts: [[Int; 16]; max_years],
   pub readonly of: ProofOnly<List<History>>,  // The cells that were counted.
 }
@@ -62,11 +62,11 @@ pub fn Census.new(runs: [Run]) -> Census {
   Census { cells: runs.sum(run => run.cells()), counts, of: proof_only(run_length.histories(runs)) }
 }
 
-pub spec fn count_in_runs(runs: [Run], year: Year, code: Int) -> Int {
+spec fn count_in_runs(runs: [Run], year: Year, code: Int) -> Int {
   runs.sum(run => if run.history.code(year) == code { run.cells() } else { 0 })
 }
 
-pub proof fn runs_have_count(runs: [Run], year: Year, code: Int) {
+proof fn runs_have_count(runs: [Run], year: Year, code: Int) {
   claim count_of(run_length.histories(runs), year, code) == count_in_runs(runs, year, code)
 
   run_length.count_by_runs(runs, cell => cell.code(year) == code)

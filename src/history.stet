@@ -39,6 +39,8 @@ pub fn History.without(self, year: Year) -> History {
     result.code(other) == if other == year { unseen } else { @code(other) }
   }
 
+  claim @code(year) == unseen or u64(result) < u64(self)
+
   History(u64(self) & ~(u64(15) << (4 * year)))
 }
 

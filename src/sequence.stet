@@ -1,7 +1,7 @@
 // Decides whether a field has one planting sequence.
-import ./census { Census }
-import ./history { Code, History, Year, max_years, never_seen, unseen }
-import ./run_length { Run }
+import ./census { Census, count_of }
+import ./history { History, Year, max_years, never_seen, unseen }
+import ./run_length { Run, histories }
 
 // A percentage of a field's cells. It's a majority, so two sequences can't both reach it.
 pub type Share = Int where 51 <= it <= 100
@@ -19,7 +19,7 @@ pub fn reaches(cells: Int, percent: Int, of_cells: Int) -> Bool {
 // A cell agrees if it was seen with the sequence's crop in every year that the sequence names, and
 // was never seen with any crop but that year's commonest. So no two cells that agree were ever seen
 // with different crops, even in a year that the sequence leaves out.
-spec fn agrees(cell: History, sequence: History, commonest: History) -> Bool {
+pub spec fn agrees(cell: History, sequence: History, commonest: History) -> Bool {
   (every year in 0..16 {
     sequence.code(year) == unseen or sequence.code(year) == cell.code(year)
   })
@@ -28,14 +28,99 @@ spec fn agrees(cell: History, sequence: History, commonest: History) -> Bool {
     }
 }
 
-spec fn cells_seen_with(runs: [Run], year: Year, crop: Code) -> Int {
-  runs.sum(run => if run.history.code(year) == crop { run.cells() } else { 0 })
+pub spec fn agreeing_cells(cells: [History], sequence: History, commonest: History) -> Int {
+  cells.count(cell => agrees(cell, sequence, commonest))
+}
+
+pub spec fn has_share(
+  cells: [History],
+  share: Share,
+  sequence: History,
+  commonest: History,
+) -> Bool {
+  100 * agreeing_cells(cells, sequence, commonest) >= share * cells.size
+}
+
+// Whether a sequence names this year, and no other with more clouds, or earlier with as many.
+pub spec fn is_cloudiest(cells: [History], sequence: History, year: Year) -> Bool {
+  clouds = count_of(cells, year, unseen)
+  sequence.code(year) != unseen and every other in 0..16 {
+    sequence.code(other) == unseen
+      or count_of(cells, other, unseen) < clouds
+      or (count_of(cells, other, unseen) == clouds and year <= other)
+  }
+}
+
+// What's left of a sequence when its cloudiest years are left out until enough cells agree.
+pub spec fn shortened(
+  cells: [History],
+  share: Share,
+  sequence: History,
+  commonest: History,
+) -> History {
+  decreases u64(sequence)
+
+  if has_share(cells, share, sequence, commonest) { return sequence }
+  year = range_list(0, 16)
+      .find_where(year => 0 <= year < 16 and is_cloudiest(cells, sequence, year))
+    else return never_seen
+  shortened(cells, share, sequence.without(year), commonest)
+}
+
+// The whole rule for a field with these cells. It allows just one finding.
+pub spec fn is_finding(cells: [History], share: Share, commonest: History, found: Finding) -> Bool {
+  if cells.is_empty() { return found is :empty }
+  if not has_share(cells, share, never_seen, commonest) { return found is :disputed }
+  sequence = shortened(cells, share, commonest, commonest)
+  if sequence == never_seen { return found is :cloudy }
+  found is :agreed(named, agreeing)
+    and named == sequence
+    and agreeing == agreeing_cells(cells, sequence, commonest)
+}
+
+// Leaving out the cloudiest year is the next step for a sequence that too few cells agree with.
+pub proof fn shortens(
+  cells: [History],
+  share: Share,
+  sequence: History,
+  commonest: History,
+  year: Year,
+) {
+  require is_cloudiest(cells, sequence, year), not has_share(cells, share, sequence, commonest)
+  claim shortened(cells, share, sequence, commonest)
+    == shortened(cells, share, sequence.without(year), commonest)
+
+  prove range_list(0, 16)[year] == year
+}
+
+// Whether most of the cells were seen with each crop that a sequence names, in its year.
+pub spec fn names_majorities(cells: [History], sequence: History) -> Bool {
+  every year in 0..16 {
+    sequence.code(year) == unseen or 2 * count_of(cells, year, sequence.code(year)) > cells.size
+  }
+}
+
+pub proof fn share_is_majority(
+  cells: [History],
+  share: Share,
+  sequence: History,
+  commonest: History,
+) {
+  require cells.size > 0, has_share(cells, share, sequence, commonest)
+  claim names_majorities(cells, sequence)
+
+  prove every year in 0..16 {
+    sequence.code(year) == unseen
+      or count_of(cells, year, sequence.code(year)) >= agreeing_cells(cells, sequence, commonest)
+  }
 }
 
 fn count_agreeing(runs: [Run], sequence: History, commonest: History) -> Int {
   claim result
     == runs.sum(run => if agrees(run.history, sequence, commonest) { run.cells() } else { 0 })
+  claim result == agreeing_cells(histories(runs), sequence, commonest)
 
+  proof run_length.count_by_runs(runs, cell => agrees(cell, sequence, commonest))
   runs.sum(run => {
     is_agreed = sequence.is_confirmed_by(run.history) & run.history.is_confirmed_by(commonest)
     if is_agreed { run.cells() } else { 0 }
@@ -43,7 +128,8 @@ fn count_agreeing(runs: [Run], sequence: History, commonest: History) -> Int {
 }
 
 pub fn find_sequence(runs: [Run], counted: Census, share: Share) -> Finding {
-  proved require counted.cells == runs.sum(run => run.cells())
+  proved require counted.of == histories(runs)
+  claim is_finding(histories(runs), share, counted.commonest(), result)
   claim if result is :agreed(sequence, agreeing) {
     sequence != never_seen
       and 100 * agreeing >= share * runs.sum(run => run.cells())
@@ -55,12 +141,7 @@ pub fn find_sequence(runs: [Run], counted: Census, share: Share) -> Finding {
   }
 
   // A sequence never names a crop that most of the field wasn't seen to have in that year.
-  claim if result is :agreed(sequence, _) {
-    every year in 0..16 {
-      crop = sequence.code(year)
-      crop == unseen or 2 * cells_seen_with(runs, year, crop) > runs.sum(run => run.cells())
-    }
-  }
+  claim if result is :agreed(sequence, _) { names_majorities(histories(runs), sequence) }
 
   if counted.cells == 0 { return :empty }
   commonest = counted.commonest()
@@ -71,9 +152,18 @@ pub fn find_sequence(runs: [Run], counted: Census, share: Share) -> Finding {
   // Only clouds can be in the way now, so leave out years until enough cells were seen in the rest.
   var sequence = commonest
   while sequence != never_seen {
+    invariant shortened(counted.of, share, sequence, commonest)
+      == shortened(counted.of, share, commonest, commonest)
+
     agreeing = count_agreeing(runs, sequence, commonest)
-    if reaches(agreeing, share, counted.cells) { return :agreed(sequence, agreeing) }
-    sequence = sequence.without(cloudiest_year(sequence, counted))
+    if reaches(agreeing, share, counted.cells) {
+      proof share_is_majority(counted.of, share, sequence, commonest)
+      return :agreed(sequence, agreeing)
+    }
+
+    year = cloudiest_year(sequence, counted)
+    proof shortens(counted.of, share, sequence, commonest, year)
+    sequence = sequence.without(year)
   }
 
   :cloudy
@@ -82,8 +172,19 @@ pub fn find_sequence(runs: [Run], counted: Census, share: Share) -> Finding {
 // Of the years that a sequence names, the one with the fewest cells seen. A tie goes to the
 // earlier.
 fn cloudiest_year(sequence: History, counted: Census) -> Year {
+  claim if sequence != never_seen { is_cloudiest(counted.of, sequence, result) }
+
+  proof history.codes_decide(sequence, never_seen)
   var cloudiest: Year = 0, fewest = Int.max_value()
   for year in 0..max_years {
+    invariant fewest == Int.max_value()
+      or (cloudiest < year
+        and sequence.code(cloudiest) != unseen
+        and fewest == counted.seen(cloudiest))
+    invariant every done in 0..year {
+      sequence.code(done) == unseen or (fewest, cloudiest) <= (counted.seen(done), done)
+    }
+
     if sequence.code(year) != unseen and counted.seen(year) < fewest {
       (cloudiest, fewest) = (year, counted.seen(year))
     }
