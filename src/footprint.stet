@@ -1,6 +1,7 @@
 // The cells of a small field, in two bytes for each row.
 import masks
-import ./shape { Position, Span, cell_units, first_center_from }
+import ./grid { max_side }
+import ./shape { Cell, Position, Span, cell_units, cells_in, cells_in_row, first_center_from }
 
 // The most rows or columns that a small field can have.
 pub const max_extent = 255
@@ -14,12 +15,75 @@ pub fn Frame.bottom(self) -> Size { Int(@top) + Int(@rows) }
 
 // A strip is a span that's measured from the frame's corner. It's kept as its start and its end if
 // it's the first in its row, and otherwise the other way around. An empty row has two zeros.
-pub data Footprint { frame: Frame, strips: [u8] }
+pub type Footprint { pub readonly frame: Frame, pub readonly strips: [u8] }
+  claim fits(@frame, @strips)
+
+pub spec data Strip { row: Int, start: Int, end: Int }
+
+// How many of the first `count` strips start a row.
+pub spec fn rows_started(strips: [u8], count: Int) -> Int {
+  if count <= 0 or 2 * count > strips.size { return 0 }
+  rows_started(strips, count - 1) + Int(strips[2 * count - 2] <= strips[2 * count - 1])
+}
+
+pub spec fn strip_at(strips: [u8], n: Int) -> Strip {
+  (a, b) = (Int(strips.get(2 * n) else 0), Int(strips.get(2 * n + 1) else 0))
+  Strip { row: rows_started(strips, n + 1) - 1, start: min(a, b), end: max(a, b) }
+}
+
+// Whether a strip is inside the frame, and after the one before it.
+pub spec fn strip_fits(frame: Frame, strips: [u8], n: Int) -> Bool {
+  (strip, before) = (strip_at(strips, n), strip_at(strips, n - 1))
+  0 <= strip.row < frame.rows
+    and strip.end <= frame.columns
+    and (before.row < strip.row or before.end < strip.start)
+}
+
+pub spec fn fits(frame: Frame, strips: [u8]) -> Bool {
+  frame.top + frame.rows <= max_side
+    and frame.left + frame.columns <= max_side
+    and every n in 0..strips.size / 2 { strip_fits(frame, strips, n) }
+}
+
+// The cells of the first `count` strips.
+pub spec fn cells_before(frame: Frame, strips: [u8], count: Int) -> [Cell] {
+  if count <= 0 { return [] }
+  Strip { row, start, end } = strip_at(strips, count - 1)
+  cells_before(frame, strips, count - 1)
+    + cells_in_row(frame.top + row, frame.left + start, frame.left + end)
+}
+
+// The field's cells, in reading order.
+pub spec fn Footprint.cells(self) -> [Cell] { cells_before(@frame, @strips, @strips.size / 2) }
+
+// `trace_ring` isn't proved, so all strips are checked here before anything relies on them.
+pub fn Footprint.of(frame: Frame, strips: [u8]) -> Footprint? {
+  claim (result is not none) == fits(frame, strips)
+  claim if result is some(made) { made.frame == frame and made.strips == strips }
+
+  if frame.bottom() > max_side or Int(frame.left) + Int(frame.columns) > max_side { return none }
+  var row = -1, last_end = 0
+  for n in 0..strips.size / 2 {
+    invariant row == rows_started(strips, n) - 1 and last_end == strip_at(strips, n - 1).end
+    invariant every done in 0..n { strip_fits(frame, strips, done) }
+
+    (a, b) = (Int(strips[2 * n]), Int(strips[2 * n + 1]))
+    row += Int(a <= b)
+    is_fitting = 0 <= row < frame.rows and max(a, b) <= frame.columns and (a <= b or last_end < b)
+    prove is_fitting == strip_fits(frame, strips, n)
+    if not is_fitting { return none }
+    last_end = max(a, b)
+  }
+
+  Footprint { frame, strips }
+}
 
 // Passes on each strip's row, start and end, in reading order. A strip may be empty.
 pub inline fn Footprint.each_strip(self, handle: fn(Int, Extent, Extent)) {
   var row = -1
   for n in 0..@strips.size / 2 {
+    invariant row == rows_started(@strips, n) - 1
+
     (a, b) = (Int(@strips[2 * n]), Int(@strips[2 * n + 1]))
     row += Int(a <= b)
     handle(row, min(a, b), max(a, b))
@@ -27,9 +91,16 @@ pub inline fn Footprint.each_strip(self, handle: fn(Int, Extent, Extent)) {
 }
 
 pub fn Footprint.spans(self) -> List<Span> {
+  claim cells_in(result) == @cells()
+
   var spans = List<Span>()
   (top, left) = (Int(@frame.top), Int(@frame.left))
+  spec var done = 0
   @each_strip((row, start, end) => {
+    invariant cells_in(spans) == cells_before(@frame, @strips, done)
+
+    prove strip_at(@strips, done) == Strip { row, start, end }
+    spec done += 1
     if start < end {
       spans.push(Span { row: top + row, start: left + start, end: left + end })
     }

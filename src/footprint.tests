@@ -4,7 +4,7 @@ import ./shape { half_cell }
 fn unpacked(spans: [Span]) -> List<Span>? {
   var strips = List<u8>()
   frame = try pack(spans, edit strips)
-  Footprint { frame, strips }.spans()
+  (try Footprint.of(frame, strips)).spans()
 }
 
 type Step = Int where 0 <= it <= 3
@@ -28,6 +28,13 @@ test "a small field has up to 255 rows and columns" {
   expect unpacked([corner, Span { row: 6, start: 9, end: 263 }]) is none
 }
 
+test "strips that don't fit their frame are refused" {
+  frame = Frame { rows: 2, columns: 9 }
+  expect Footprint.of(frame, [0, 3, 9, 4, 0, 0]) is not none
+  strips: List<u8> = each([0, 10], [3, 0], [0, 3, 9, 3], [0, 1, 0, 1, 0, 1])
+  expect Footprint.of(frame, strips) is none
+}
+
 // Corners are on or beside half cells, so that edges often pass through centers, or just miss them.
 fn any_coordinate(edit rng: random.Rng, first: Int, cells: Int) -> Int {
   nudge = [0, 0, 0, 1, -1, rng.below(512)][rng.below(6)]
@@ -39,7 +46,7 @@ fn traced(ring: shape.Ring, max_rows: Extent = max_extent) -> List<Span>? {
   padded = ring + List.filled(spare_coordinates / 2, ring[0])
   frame =
     try trace_ring(padded.flat_map(point => [i32(point.x), i32(point.y)]), max_rows, edit strips)
-  spans = Footprint { frame, strips }.spans()
+  spans = (Footprint.of(frame, strips) else panic("the strips fit")).spans()
   expect spans.all(span => span.row < frame.bottom() and span.end <= frame.left + frame.columns)
   spans
 }

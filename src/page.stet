@@ -74,7 +74,7 @@ pub fn Page.name(self, index: Size) -> Str {
 pub fn Page.footprint(self, index: Size) -> Footprint {
   Entry { frame, start, name_size } = @entries[index]
   end = if index + 1 < @entries.size { Int(@entries[index + 1].start) } else { @bytes.size }
-  Footprint { frame, strips: @bytes[Int(start) + Int(name_size)..end] }
+  Footprint.of(frame, @bytes[Int(start) + Int(name_size)..end]) else panic("strips fit their frame")
 }
 
 pub fn Page.large_field(self, index: Size) -> read Field {

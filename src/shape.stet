@@ -19,6 +19,28 @@ pub type Position = Int where 0 <= it <= max_side
 // The cells of one row in the columns `start..end`.
 pub data Span { row: Position, start: Position, end: Position } where start < end
 
+// Where a cell is on the map.
+pub spec data Cell { row: Int, column: Int }
+
+pub spec fn cells_in_row(row: Int, start: Int, end: Int) -> [Cell] {
+  claim result.size == max(end - start, 0)
+  claim every at, cell in result { cell == Cell { row, column: start + at } }
+
+  range_list(start, end).map(column => Cell { row, column })
+}
+
+pub spec fn cells_in(spans: [Span]) -> [Cell] {
+  last = spans.last() else return []
+  cells_in(spans[..spans.size - 1]) + cells_in_row(last.row, last.start, last.end)
+}
+
+// Whether the spans are in reading order, and no two of them touch.
+pub spec fn are_in_order(spans: [Span]) -> Bool {
+  every i in 1..spans.size {
+    (spans[i - 1].row, spans[i - 1].end) < (spans[i].row, spans[i].start)
+  }
+}
+
 // The first row or column whose center is at or after a coordinate.
 pub fn first_center_from(at: Coordinate) -> Position { (at + half_cell - 1) / cell_units }
 

@@ -38,8 +38,10 @@ test "so do ties, clouds and a field with no cells" {
 test "the counts don't overflow in the largest field" {
   size = 255 * 255
   cells = List.filled(size, History(u64.max_value())) + List.filled(block_cells, never_seen)
+  strips = List.filled_by(2 * 255, at => u8(255 * (at % 2)))
   field = Plot {
-    footprint: footprint.Footprint { frame: footprint.Frame {}, strips: [] },
+    footprint: footprint.Footprint.of(footprint.Frame { rows: 255, columns: 255 }, strips)
+      else panic("the strips fit"),
     size,
     cells,
   }
