@@ -56,6 +56,14 @@ pub spec fn cells_before(frame: Frame, strips: [u8], count: Int) -> [Cell] {
 // The field's cells, in reading order.
 pub spec fn Footprint.cells(self) -> [Cell] { cells_before(@frame, @strips, @strips.size / 2) }
 
+pub proof fn Footprint.cells_are_in_frame(self, count: Int) {
+  require 0 <= count <= @strips.size / 2
+  claim every cell in cells_before(@frame, @strips, count) {
+    @frame.top <= cell.row < @frame.top + @frame.rows
+      and @frame.left <= cell.column < @frame.left + @frame.columns
+  }
+}
+
 // `trace_ring` isn't proved, so all strips are checked here before anything relies on them.
 pub fn Footprint.of(frame: Frame, strips: [u8]) -> Footprint? {
   claim (result is not none) == fits(frame, strips)

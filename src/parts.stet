@@ -21,11 +21,9 @@ pub fn find_parts(
   edit parts: List<Mark>,
 ) {
   // Clouds alone never divide a field. A label's last four bits are its crop.
-  tested claim if field.is_gathered() {
-    every part in parts[old parts.size..] {
-      part.label % 16 != 0 and any other in parts {
-        other.label / 16 == part.label / 16 and other.label != part.label
-      }
+  tested claim every part in parts[old parts.size..] {
+    part.label % 16 != 0 and any other in parts {
+      other.label / 16 == part.label / 16 and other.label != part.label
     }
   }
 

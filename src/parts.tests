@@ -4,7 +4,6 @@ import ./pictures { any_picture, with_plot }
 // Returns how many parts there are.
 fn expect_plain_parts(picture: Str, share: Share, part_share: PartShare) -> Int {
   with_plot(picture, field => {
-    expect field.is_gathered()
     earlier = Mark { label: 0, cells: 1, top: 0, bottom: 0, left: 0, right: 0 }
     var quick: List<Mark> = [earlier], plain: List<Mark> = [earlier]
     find_parts(field, Tally(field), share, part_share, edit quick)

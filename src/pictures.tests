@@ -25,9 +25,8 @@ pub fn with_plot<T: Owned>(picture: Str, use: fn(Plot) -> T) -> T {
   }
 
   frame = footprint.pack(spans, edit strips) else panic("the picture is small")
-  size = cells.size
   cells.grow_by(plot.block_cells, history.never_seen)
-  use(Plot { footprint: Footprint.of(frame, strips) else panic("the strips fit"), size, cells })
+  use(Plot(Footprint.of(frame, strips) else panic("the strips fit"), cells))
 }
 
 // A field of up to these rows and columns, with holes. In each of its years it has one crop, or is

@@ -1,8 +1,7 @@
 // A small field's histories, side by side in reading order, so that vectors can work through them.
 import ./flags { lanes }
 import ./footprint { Footprint, max_extent }
-import ./grid { max_side }
-import ./history { History, Year }
+import ./history { History, Year, never_seen }
 import ./run_length { Run }
 import ./shape { Span }
 
@@ -10,23 +9,25 @@ pub const block_cells = 64
 
 type PlotSize = Int where 0 <= it <= max_extent * max_extent
 
-// After the field's `size` cells, `cells` has a block of others that were never seen.
-pub data Plot { footprint: Footprint, size: PlotSize, cells: [History] }
-  where cells.size == size + block_cells
+// It has a history for each cell in its footprint, and then a block of others that were never seen.
+pub type Plot {
+  pub readonly footprint: Footprint,
+  pub readonly size: PlotSize,
+  pub readonly cells: [History],
+} where cells.size == size + block_cells
+  claim @size == @footprint.cells().size
+  claim every at in @size..@cells.size { @cells[at] == never_seen }
 
-// Whether it could have been gathered for a field: it has a cell for each one in its footprint,
-// whose strips are in reading order and inside its frame, on a map. Claims are only about those.
-pub fn Plot.is_gathered(self) -> Bool {
-  frame = @footprint.frame
-  var fits = frame.bottom() <= max_side and Int(frame.left) + frame.columns <= max_side
-  var count = 0, last = (0, -1)
-  @footprint.each_strip((row, start, end) => {
-    fits = fits and 0 <= row < frame.rows and end <= frame.columns and last < (row, Int(start))
-    (count, last) = (count + end - start, (row, Int(end)))
-  })
+pub fn Plot.new(footprint: Footprint, cells: [History]) -> Plot {
+  proved require cells.size == footprint.cells().size + block_cells
+  proved require every at in cells.size - block_cells..cells.size { cells[at] == never_seen }
+  claim result.footprint == footprint and result.cells == cells
 
-  fits and count == @size and @cells[@size..].all(cell => cell == history.never_seen)
+  Plot { footprint, size: cells.size - block_cells, cells }
 }
+
+// The field's own cells, which are what the rules are about.
+pub spec fn Plot.histories(self) -> [History] { @cells[..@size] }
 
 // The field's cells, and enough others to fill the last vector.
 pub inline fn Plot.vectors(self) -> [History] { @cells[..@size.round_up(lanes)] }

@@ -101,7 +101,7 @@ pub fn Finder.new(intervals: Intervals, min_cells: Size) -> Finder {
 
 // Adds each early return that's on at least `min_cells`, from the earliest to the latest.
 pub fn Finder.find_returns(edit self, field: Plot, edit marks: List<Mark>) {
-  tested claim if field.is_gathered() and old @is_ready() {
+  tested claim if old @is_ready() {
     marks == old marks + plain_returns(field, @intervals, @min_cells)
   }
 

@@ -96,7 +96,7 @@ pub fn Study.each_row(self, top: Size, bottom: Size, depth: Size, handle: fn(Siz
     if map is some(present) { lookups[year] = present.lookup }
   }
 
-  var woven = Window(@grid.columns, depth)
+  var woven = Window(@grid.columns, depth, top)
   for first in top..bottom by piece_rows {
     count = min(piece_rows, bottom - first)
     for year, map in @maps {
@@ -108,9 +108,7 @@ pub fn Study.each_row(self, top: Size, bottom: Size, depth: Size, handle: fn(Siz
     for offset in 0..count {
       var rows: [[u8]; max_years] = [pieces[0][..]; max_years]
       for year in 0..max_years { rows[year] = pieces[year].chunk(offset, row_bytes) }
-      weave.weave_row(rows, lookups, edit woven.row_to_edit(first + offset)) catch e {
-        fail @unlisted_mistake(e, first + offset)
-      }
+      woven.weave_next(rows, lookups) catch e { fail @unlisted_mistake(e, first + offset) }
 
       handle(first + offset, woven)
     }

@@ -166,7 +166,7 @@ fn judge_band(
         found.starts.push((member, found.sheets.size * sheet_bytes + sheet.size))
         footprint = pages[member.page].footprint(member.index)
         size = rows.gather(footprint, edit cells)
-        add_note(Plot { footprint, size, cells: cells[..size + block_cells] }, edit sheet)
+        add_note(Plot(footprint, cells[..size + block_cells]), edit sheet)
       }
     }
 

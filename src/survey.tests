@@ -69,10 +69,7 @@ fn sweep(pages: [Page], band_rows: BandRows) -> Findings {
     Study.open("s", none, none),
     pages,
     0,
-    (edit _, field, edit out) => {
-      if not field.is_gathered() { panic("the claims on small fields assume this") }
-      out.extend("{cells_of(field.runs())}\n")
-    },
+    (edit _, field, edit out) => out.extend("{cells_of(field.runs())}\n"),
     (_, runs) => "{cells_of(runs)}\n",
     band_rows,
   )

@@ -111,7 +111,7 @@ fn commonest_crop(counts: [u16; 16]) -> Code {
 }
 
 pub fn find_sequence(field: Plot, counted: Tally, share: Share) -> Finding {
-  tested claim if field.is_gathered() and counted == Tally(field) {
+  tested claim if counted == Tally(field) {
     result == sequence.find_sequence(field.runs(), Census(field.runs()), share)
   }
 

@@ -39,13 +39,8 @@ test "the counts don't overflow in the largest field" {
   size = 255 * 255
   cells = List.filled(size, History(u64.max_value())) + List.filled(block_cells, never_seen)
   strips = List.filled_by(2 * 255, at => u8(255 * (at % 2)))
-  field = Plot {
-    footprint: footprint.Footprint.of(footprint.Frame { rows: 255, columns: 255 }, strips)
-      else panic("the strips fit"),
-    size,
-    cells,
-  }
-
+  whole = footprint.Footprint.of(footprint.Frame { rows: 255, columns: 255 }, strips)
+  field = Plot(whole else panic("the strips fit"), cells)
   counted = compare(field, History(flags.every_year))
   expect counted.seen == [65_025; 16] and counted.different == [65_025; 16]
   expect count_crops(field, 15)[15] == 65_025
