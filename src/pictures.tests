@@ -69,7 +69,7 @@ pub fn runs_of(picture: Str) -> List<Run> {
     for end in 0..=cells.size {
       if end < cells.size and cells[end] != "." { continue }
       if start < end {
-        run_length.add_runs(Span { row, start, end }, histories, edit runs)
+        run_length.add_runs(Span { row, start, end }, histories[start..end], edit runs)
       }
 
       start = end + 1

@@ -3,7 +3,7 @@ import ./flags { lanes }
 import ./footprint { Footprint, max_extent }
 import ./history { History, Year, never_seen }
 import ./run_length { Run }
-import ./shape { Span }
+import ./shape
 
 pub const block_cells = 64
 
@@ -54,15 +54,17 @@ inline fn vote(a: u64, b: u64, c: u64) -> u64 {
 
 // The same cells, as the plain code takes them.
 pub fn Plot.runs(self) -> List<Run> {
-  var runs = List<Run>(), at = 0
-  for Span { row, start, end } in @footprint.spans() {
-    first = runs.size
-    run_length.add_runs(Span { row, start: 0, end: end - start }, @cells[at..], edit runs)
-    for edit run in runs[first..] {
-      run.span = Span { row, start: start + run.span.start, end: start + run.span.end }
-    }
+  claim run_length.histories(result) == @histories()
+  claim run_length.cells_of(result) == @footprint.cells()
 
-    at += end - start
+  var runs = List<Run>(), at = 0
+  spans = @footprint.spans()
+  for n, span in spans {
+    invariant run_length.cells_of(runs) == shape.cells_in(spans[..n])
+    invariant 0 <= at <= @cells.size and run_length.histories(runs) == @cells[..at]
+
+    run_length.add_runs(span, @cells[at..at + span.end - span.start], edit runs)
+    at += span.end - span.start
   }
 
   runs

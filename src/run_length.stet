@@ -1,6 +1,6 @@
 // A field's cells are kept as runs, since neighbors usually have the same history.
 import ./history { History }
-import ./shape { Span }
+import ./shape { Cell, Span, cells_in_row }
 
 // Cells that are side by side in one row, and have the same history.
 pub data Run { span: Span, history: History }
@@ -15,7 +15,15 @@ pub spec fn histories(runs: [Run]) -> [History] {
   histories(runs[..runs.size - 1]) + copies(last.history, last.cells())
 }
 
-pub spec fn copies(cell: History, count: Int) -> [History] {
+// Where each of those cells is.
+pub spec fn cells_of(runs: [Run]) -> [Cell] {
+  claim result.size == histories(runs).size
+
+  Span { row, start, end } = runs.last()?.span else return []
+  cells_of(runs[..runs.size - 1]) + cells_in_row(row, start, end)
+}
+
+spec fn copies(cell: History, count: Int) -> [History] {
   claim result.size == max(count, 0)
   claim every copied in result { copied == cell }
 
@@ -34,14 +42,27 @@ pub proof fn count_by_runs(runs: [Run], is_counted: fn(History) -> Bool) {
   }
 }
 
-// Adds the cells of `span`, whose row has these histories, as the longest possible runs.
-pub fn add_runs(span: Span, row: [History], edit runs: List<Run>) {
-  require span.end <= row.size
+// Adds the cells of `span`, which have these histories, as the longest possible runs.
+pub fn add_runs(span: Span, cells: [History], edit runs: List<Run>) {
+  require cells.size == span.end - span.start
+  claim cells_of(runs) == cells_of(old runs) + cells_in_row(span.row, span.start, span.end)
+  claim histories(runs) == histories(old runs) + cells
 
-  var start = span.start
-  for end in span.start + 1..=span.end {
-    if end == span.end or row[end] != row[start] {
-      runs.push(Run { span: Span { row: span.row, start, end }, history: row[start] })
+  var start = 0
+  for end in 1..cells.size + 1 {
+    invariant 0 <= start < end and (start == cells.size) == (end > cells.size)
+    invariant every at in start..min(end, cells.size) { cells[at] == cells[start] }
+    invariant histories(runs) == histories(old runs) + cells[..start]
+    invariant cells_of(runs)
+      == cells_of(old runs) + cells_in_row(span.row, span.start, span.start + start)
+
+    if end == cells.size or cells[end] != cells[start] {
+      prove copies(cells[start], end - start) == cells[start..end]
+      prove cells_in_row(span.row, span.start, span.start + end)
+        == cells_in_row(span.row, span.start, span.start + start)
+          + cells_in_row(span.row, span.start + start, span.start + end)
+      part = Span { row: span.row, start: span.start + start, end: span.start + end }
+      runs.push(Run { span: part, history: cells[start] })
       start = end
     }
   }

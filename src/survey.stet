@@ -3,13 +3,13 @@
 import cores
 import ./field { Field }
 import ./footprint { Extent, max_extent }
+import ./gathering { Gathering }
 import ./grid { Grid }
 import ./history { History }
 import ./notes { max_note_bytes }
 import ./page { Page }
 import ./plot { Plot, block_cells }
 import ./run_length { Run }
-import ./shape { Span }
 import ./study { Study }
 
 // The most memory for each core's window. On a very wide map, it makes more of the fields large.
@@ -142,9 +142,6 @@ fn Band.new(pages: [Page], top: Size, bottom: Size) -> Band {
 // A field with no rows may end above the first one.
 fn last_row(bottom: Int) -> Int { max(bottom - 1, 0) }
 
-// A large field that the sweep is crossing. The cells of `spans[..done]` are in `runs`.
-type Gathering { member: Member, spans: List<Span>, runs: List<Run>, done: Size = 0 }
-
 fn judge_band(
   maps: Study,
   pages: [Page],
@@ -154,7 +151,7 @@ fn judge_band(
 ) -> BandFindings {
   var found = BandFindings {}, cells = List<History>(), sheet = List<u8>()
   var waiting = band.large.sorted_by(member => -large_field(pages, member).top)
-  var crossing = List<Gathering>()
+  var crossing = List<(Member, Gathering)>()
   var spare_lists = List<List<Run>>()  // Reusing these saves growing a new one for each field.
   found.starts.reserve_exact(band.small.sum(members => members.size))
 
@@ -171,24 +168,17 @@ fn judge_band(
     }
 
     while waiting.last() is some(member) and large_field(pages, member).top <= row {
-      spans = shape.spans_inside(large_field(pages, member).polygons)
-      crossing.push(Gathering { member, spans, runs: spare_lists.pop() else [] })
+      polygons = large_field(pages, member).polygons
+      crossing.push((member, Gathering(polygons, spare_lists.pop() else [])))
       _ = waiting.pop()
     }
 
     for at in reverse 0..crossing.size {
-      edit gathering = crossing[at]
-      while gathering.spans.get(gathering.done) is some(span) and span.row == row {
-        run_length.add_runs(span, rows.row(row), edit gathering.runs)
-        gathering.done += 1
-      }
-
-      if gathering.done == gathering.spans.size {
-        var whole = crossing.swap_remove(at)
-        name = large_field(pages, whole.member).name
-        found.texts.push((whole.member, judge_large(name, whole.runs)))
-        whole.runs.clear()
-        spare_lists.push(take whole.runs)
+      crossing[at].1.add_row(row, rows)
+      if crossing[at].1.is_whole() {
+        (member, whole) = crossing.swap_remove(at)
+        found.texts.push((member, judge_large(large_field(pages, member).name, whole.runs)))
+        spare_lists.push(whole.into_runs())
       }
     }
   })
