@@ -20,6 +20,16 @@ pub spec fn is_commonest(cells: [History], usual: History) -> Bool {
   every year in 0..16 { is_commonest_in(cells, year, usual.code(year)) }
 }
 
+pub proof fn one_is_commonest(cells: [History], a: History, b: History) {
+  about is_commonest(cells, a), is_commonest(cells, b)
+
+  require is_commonest(cells, a), is_commonest(cells, b)
+
+  claim a == b
+
+  history.codes_decide(a, b)
+}
+
 pub type Census {
   pub readonly cells: Size,
   counts: [[Int; 16]; max_years],

@@ -109,14 +109,30 @@ pub inline fn Counter.totals(self) -> [u16; max_years] {
   var totals = [u16(0); max_years]
   for n in 0..4 {
     word = sum(@rows[n])
+    prove every part in 0..4 { quarter_sum(@rows[n], part) == @count(4 * part + n) }
     for part in 0..4 { totals[4 * part + n] = u16.wrap(word >> (16 * part)) }
   }
 
   totals
 }
 
+pub spec fn lane_sum(row: [u64; lanes]) -> Int { range_list(0, lanes).sum(k => row[k]) }
+
 pub inline fn sum(row: [u64; lanes]) -> u64 {
+  claim if lane_sum(row) <= u64.max_value() { result == lane_sum(row) }
+
+  claim if every part in 0..4 { quarter_sum(row, part) <= max_count } {
+    every part in 0..4 { quarter(result, part) == quarter_sum(row, part) }
+  }
+
   var total: u64 = 0
-  for k in 0..lanes { total = total +% row[k] }
+  for k in 0..lanes {
+    spec before = total
+    total = total +% row[k]
+    proof if every part in 0..4 { quarter(before, part) + quarter(row[k], part) <= max_count } {
+      words_are_added(before, row[k])
+    }
+  }
+
   total
 }

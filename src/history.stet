@@ -44,6 +44,14 @@ pub fn History.without(self, year: Year) -> History {
   History(u64(self) & ~(u64(15) << (4 * year)))
 }
 
+pub fn History.replaced(self, year: Year, code: Code) -> History {
+  claim every other in 0..16 {
+    result.code(other) == if other == year { code } else { @code(other) }
+  }
+
+  History(u64(@without(year)) | u64(code) << (4 * year))
+}
+
 // Returns the history that starts with these codes.
 pub fn History.of_codes(codes: [Code]) -> History {
   require codes.size <= max_years

@@ -1,7 +1,7 @@
 // A small field's histories, side by side in reading order, so that vectors can work through them.
 import ./flags { lanes }
 import ./footprint { Footprint, max_extent }
-import ./history { History, Year, never_seen }
+import ./history { History, Year, never_seen, unseen }
 import ./run_length { Run }
 import ./shape
 
@@ -35,6 +35,10 @@ pub inline fn Plot.vectors(self) -> [History] { @cells[..@size.round_up(lanes)] 
 // A history that most of the cells probably have, from a vote among nine of them. Each of its crops
 // was seen on one of them in that year. A bad guess only costs time.
 pub fn Plot.likely_history(self) -> History {
+  claim every year in 0..16 {
+    result.code(year) == unseen or any cell in @histories() { cell.code(year) == result.code(year) }
+  }
+
   // These are in 256ths, and uneven so that they aren't all in one column.
   var at = [u64(0); 9]
   for n, place in [23, 41, 79, 101, 131, 149, 181, 199, 233] {
@@ -46,6 +50,11 @@ pub fn Plot.likely_history(self) -> History {
 
 // For each year, the crop that two of the histories have, or else any crop that one has.
 inline fn vote(a: u64, b: u64, c: u64) -> u64 {
+  claim every year in 0..16 {
+    code = History(result).code(year)
+    code == History(a).code(year) or code == History(b).code(year) or code == History(c).code(year)
+  }
+
   (seen_a, seen_c) = (flags.nonzero(a), flags.nonzero(c))
   from_a = flags.spread(seen_a & ~(flags.nonzero(a ^ b) & seen_c))
   from_c = flags.spread(seen_c) & ~from_a
@@ -73,6 +82,7 @@ pub fn Plot.runs(self) -> List<Run> {
 // Each cell's code in one year.
 pub inline fn codes_in(block: [History], year: Year) -> [u8; block_cells] {
   require block.size == block_cells
+  claim every k in 0..block_cells { result[k] == block[k].code(year) }
 
   var codes = [u8(0); block_cells]
   for k in 0..block_cells { codes[k] = u8.wrap(u64(block[k]) >> (4 * year)) & 15 }

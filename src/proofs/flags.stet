@@ -125,3 +125,28 @@ proof fn bytes_are_added(
     }
   }
 }
+
+// How many of a word's lowest `count` bits are set.
+pub spec fn ones_below(word: u64, count: Int) -> Int {
+  if count <= 0 { 0 } else { ones_below(word, count - 1) + Int(has_bit(word, count - 1)) }
+}
+
+pub proof fn ones_are_counted(word: u64) {
+  claim word.count_ones() == ones_below(word, 64)
+
+  prove every k in 0..64 {
+    ones_below(word, k) == (word & ((u64(1) << k) - 1)).count_ones()
+  } by {
+    if k > 0 { one_more_bit(word, k - 1) }
+  }
+
+  prove word.count_ones() == (word & ((u64(1) << 63) - 1)).count_ones() + Int(has_bit(word, 63))
+}
+
+proof fn one_more_bit(word: u64, k: Int) {
+  require 0 <= k < 63
+  claim (word & ((u64(1) << (k + 1)) - 1)).count_ones()
+      == (word & ((u64(1) << k) - 1)).count_ones() + Int(has_bit(word, k)) by {
+    cases k
+  }
+}
