@@ -4,8 +4,10 @@
 // A repeat is a crop that's seen again within the longest gap that any crop's interval forbids.
 // Most of a field's repeats are those of its usual history, and those are counted for all years at
 // once. The odd ones, which are mostly specks, are added up one at a time.
+part proofs/gaps, proofs/others
+
 import masks
-import ./flags { Counter, lanes, max_sum }
+import ./flags { Counter, half_byte, half_byte_sum, lanes, max_sum, ones_below }
 import ./footprint { Footprint, max_extent }
 import ./history { History, Year, max_years }
 import ./notes { Label, Mark, labels }
@@ -37,13 +39,19 @@ type Slots {
 data Repeats { history: u64, gaps: u64 }
 
 fn Repeats.new(cell: History, max_gap: Year) -> Repeats {
+  claim result.history == u64(cell) and result.is_exact(max_gap)
+
   var open = flags.nonzero(u64(cell)), gaps: u64 = 0, earlier = u64(cell)
-  for _ in 0..max_gap {
+  for gap in 0..max_gap {
+    invariant is_scanned(u64(cell), gap, open, gaps, earlier)
+
+    proof scan_goes_on(u64(cell), gap, open, gaps, earlier)
     gaps = gaps + open
     earlier = earlier <<% 4
     open &= flags.nonzero(u64(cell) ^ earlier)
   }
 
+  proof closed_gaps_are_kept(gaps, open)
   Repeats { history: u64(cell), gaps: gaps & ~flags.spread(open) }
 }
 
@@ -162,6 +170,8 @@ fn list_set_bits() -> [[Lane; lanes]; 256] {
 
 simd fn Others.select(edit self, cells: [History], usual: u64) {
   require cells.size <= max_vector_cells
+  proved require cells.size % lanes == 0
+  claim @are_from(cells, usual)
 
   @histories.grow_to(cells.size + lanes, 0)
   @indexes.grow_to(cells.size + lanes, 0)
@@ -169,6 +179,9 @@ simd fn Others.select(edit self, cells: [History], usual: u64) {
   edit indexes = @indexes[..histories.size]
   var count: Size = 0
   for n in 0..cells.size / lanes {
+    invariant are_selected(cells[..n * lanes], usual, histories, indexes, count)
+
+    spec (histories_before, indexes_before) = (histories, indexes)
     var vector = [u64(0); lanes], wanted: u8 = 0
     for k in 0..lanes { vector[k] = u64(cells[n * lanes + k]) }
     for k in 0..lanes {
@@ -180,6 +193,17 @@ simd fn Others.select(edit self, cells: [History], usual: u64) {
     for k in 0..lanes { next[k] = vector[picks[k]] }
     edit next_indexes = indexes[count..count + lanes]
     for k in 0..lanes { next_indexes[k] = u16(picks[k]) + u16(n * lanes) }
+    proof vector_is_selected(
+      cells,
+      n * lanes,
+      usual,
+      wanted,
+      count,
+      histories_before,
+      indexes_before,
+      histories,
+      indexes,
+    )
     count += wanted.count_ones()
   }
 
@@ -196,6 +220,14 @@ simd fn Others.count_repeats(
   usual: Repeats,
   max_gap: Year,
 ) -> ([u16; max_years], [u16; max_years]) {
+  proved require max_gap >= 1 and usual.is_exact(max_gap) and @are_padded()
+  claim @count == old @count and @histories == old @histories and @indexes == old @indexes
+  claim @are_flagged(usual.history, max_gap)
+  claim every year in 0..16 {
+    result.0[year] == usual_in(@histories[..@count], usual.history, year, max_gap)
+      and result.1[year] == odd_in(@histories[..@count], usual.history, year, max_gap)
+  }
+
   size = @count.round_up(lanes)
   @gaps.grow_to(size, 0)
   @usual_repeats.grow_to(size, 0)
@@ -207,9 +239,31 @@ simd fn Others.count_repeats(
 
   var usual_counts = Counter(), odd_counts = Counter()
   for first in 0..size / lanes by max_sum {
+    spec done = min(first * lanes, size)
+
+    invariant flags_are_right(
+      histories, all_gaps, usual_repeats, odd_repeats, done, usual.history, max_gap,
+    )
+    invariant every year in 0..16 {
+      usual_counts.count(year) == flags_in(usual_repeats[..done], year)
+        and odd_counts.count(year) == flags_in(odd_repeats[..done], year)
+    }
+
     // These are 16 sums to a word, and `max_sum` keeps each within its half-byte.
     var usual_sums = [u64(0); lanes], odd_sums = [u64(0); lanes]
     for n in first..min(first + max_sum, size / lanes) {
+      invariant flags_are_right(
+        histories,
+        all_gaps,
+        usual_repeats,
+        odd_repeats,
+        n * lanes,
+        usual.history,
+        max_gap,
+      )
+      invariant are_summed(usual_counts, usual_sums, n - first, 0, usual_repeats[..n * lanes])
+      invariant are_summed(odd_counts, odd_sums, n - first, 0, odd_repeats[..n * lanes])
+
       // This is Repeats.new, but it leaves the gaps of years that aren't repeats as they are.
       var vector = [u64(0); lanes], earlier = [u64(0); lanes]
       var seen = [u64(0); lanes], open = [u64(0); lanes], gaps = [u64(0); lanes]
@@ -220,8 +274,19 @@ simd fn Others.count_repeats(
         (gaps[k], open[k]) = (seen[k], seen[k] & flags.nonzero(vector[k] ^ earlier[k]))
       }
 
-      for _ in 1..max_gap {
+      prove every k in 0..lanes { is_scanned(vector[k], 1, open[k], gaps[k], earlier[k]) } by {
+        scan_starts(vector[k])
+      }
+
+      for gap in 1..max_gap {
+        invariant every k in 0..lanes { is_scanned(vector[k], gap, open[k], gaps[k], earlier[k]) }
+
         for k in 0..lanes {
+          invariant every j in 0..lanes {
+            is_scanned(vector[j], gap + Int(j < k), open[j], gaps[j], earlier[j])
+          }
+
+          proof scan_goes_on(vector[k], gap, open[k], gaps[k], earlier[k])
           gaps[k] = gaps[k] + open[k]
           earlier[k] = earlier[k] <<% 4
           open[k] &= flags.nonzero(vector[k] ^ earlier[k])
@@ -229,13 +294,34 @@ simd fn Others.count_repeats(
       }
 
       for k in 0..lanes {
+        spec at = n * lanes + k
+
+        invariant flags_are_right(
+          histories, all_gaps, usual_repeats, odd_repeats, at, usual.history, max_gap,
+        )
+        invariant are_summed(usual_counts, usual_sums, n - first, k, usual_repeats[..at])
+        invariant are_summed(odd_counts, odd_sums, n - first, k, odd_repeats[..at])
+
         repeats = seen[k] ^ open[k]
         odd = repeats & usual.differences(Repeats { history: vector[k], gaps: gaps[k] })
+        proof scan_ends(vector[k], max_gap, open[k], gaps[k], earlier[k], usual, repeats, odd)
+        proof flags_are_summed(
+          usual_counts,
+          usual_sums,
+          n - first,
+          k,
+          usual_repeats[..at],
+          repeats ^ odd,
+        )
+        proof flags_are_summed(odd_counts, odd_sums, n - first, k, odd_repeats[..at], odd)
+        spec (usual_before, odd_before) = (usual_repeats[..at], odd_repeats[..at])
         usual_sums[k] = usual_sums[k] +% (repeats ^ odd)
         odd_sums[k] = odd_sums[k] +% odd
         all_gaps[n * lanes + k] = gaps[k]
         usual_repeats[n * lanes + k] = repeats ^ odd
         odd_repeats[n * lanes + k] = odd
+        prove usual_repeats[..at + 1] == usual_before + [repeats ^ odd]
+        prove odd_repeats[..at + 1] == odd_before + [odd]
       }
     }
 
@@ -243,6 +329,9 @@ simd fn Others.count_repeats(
     odd_counts.add(odd_sums)
   }
 
+  proof flags_count_repeats(
+    histories, all_gaps, usual_repeats, odd_repeats, @count, size, usual.history, max_gap,
+  )
   (usual_counts.totals(), odd_counts.totals())
 }
 

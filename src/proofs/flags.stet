@@ -150,3 +150,38 @@ proof fn one_more_bit(word: u64, k: Int) {
     cases k
   }
 }
+
+pub proof fn half_bytes_add(a: u64, b: u64) {
+  require every year in 0..16 { half_byte(a, year) + half_byte(b, year) <= 15 }
+  claim every year in 0..16 {
+    half_byte(a +% b, year) == half_byte(a, year) + half_byte(b, year)
+  }
+}
+
+pub proof fn half_bytes_shift(word: u64) {
+  claim every year in 0..16 {
+    half_byte(word <<% 4, year) == if year == 0 { 0 } else { half_byte(word, year - 1) }
+  }
+}
+
+pub proof fn half_bytes_differ(a: u64, b: u64) {
+  claim every year in 0..16 {
+    (half_byte(a ^ b, year) == 0) == (half_byte(a, year) == half_byte(b, year))
+  }
+}
+
+pub proof fn flags_mask(a: u64, b: u64) {
+  claim every year in 0..16 {
+    if half_byte(a, year) <= 1 and half_byte(b, year) <= 1 {
+      half_byte(a & b, year) == min(half_byte(a, year), half_byte(b, year))
+    }
+  }
+}
+
+pub proof fn flags_flip(a: u64, b: u64) {
+  claim every year in 0..16 {
+    if half_byte(a, year) <= 1 and half_byte(b, year) <= 1 {
+      half_byte(a ^ b, year) == Int(half_byte(a, year) != half_byte(b, year))
+    }
+  }
+}
