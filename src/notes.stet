@@ -36,7 +36,11 @@ pub type Label = Int where 0 <= it < labels
 
 pub const labels = 4096
 
-pub fn label_of(year: Year, before: Year, crop: Code) -> Label { year << 8 | before << 4 | crop }
+pub fn label_of(year: Year, before: Year, crop: Code) -> Label {
+  claim result == 256 * year + 16 * before + crop
+
+  year << 8 | before << 4 | crop
+}
 
 // A place in a small field. Its rows and columns count from the frame's corner, and are inclusive.
 pub data Mark { label: u16, cells: u16, top: u8, bottom: u8, left: u8, right: u8 }

@@ -4,7 +4,7 @@
 // A repeat is a crop that's seen again within the longest gap that any crop's interval forbids.
 // Most of a field's repeats are those of its usual history, and those are counted for all years at
 // once. The odd ones, which are mostly specks, are added up one at a time.
-part proofs/gaps, proofs/others
+part proofs/gaps, proofs/others, proofs/slots
 
 import masks
 import ./flags { Counter, half_byte, half_byte_sum, lanes, max_sum, ones_below }
@@ -12,7 +12,7 @@ import ./footprint { Footprint, max_extent }
 import ./history { History, Year, max_years }
 import ./notes { Label, Mark, labels }
 import ./plot { Plot }
-import ./rotation { Intervals }
+import ./rotation { Intervals, Return, cells_with_return, is_early, is_return, was_seen_twice }
 
 // A cell's row in the high byte, and its column in the low one.
 type Spot = u16
@@ -29,9 +29,20 @@ const top_lane = 2
 const left_lane = 3
 const cells_lane = 4
 
+// A bit for each label.
+type LabelSet = [u64; labels / 64]
+
+inline fn add_label(edit set: LabelSet, label: Label) {
+  claim every other in 0..labels {
+    has_label(set, other) == (other == label or has_label(old set, other))
+  }
+
+  set[label / 64] |= u64(1) << (label % 64)
+}
+
 type Slots {
   by_label: Box<[Slot; labels]> = Box.of([empty_slot; labels]),
-  used: [u64; labels / 64] = [0; labels / 64],  // A bit for each slot that has cells.
+  used: LabelSet = [0; labels / 64],  // The slots that have cells.
 }
 
 // A history, and for each year in which it has a repeat, how many years before that the crop was
@@ -81,25 +92,40 @@ type Others {
 }
 
 pub type Finder {
-  intervals: Intervals,
-  min_cells: Size,
+  pub readonly intervals: Intervals,
+  pub readonly min_cells: Size,
   max_gap: Year,
-  early: [u64; labels / 64],  // A bit for each label that's an early return.
+  early: LabelSet,  // The labels that are early returns.
   others: Others = Others {},
   spots: List<Spot> = [],
   all_usual: List<u64> = [],
   pending: List<u16> = [],
   slots: Slots = Slots {},
 }
+  claim @min_cells >= 1 and is_wide_enough(@max_gap, @intervals) and are_early(@early, @intervals)
+
+  // Nothing that was found in one field is left for the next.
+  claim @slots.are_empty()
 
 pub fn Finder.new(intervals: Intervals, min_cells: Size) -> Finder {
+  claim result.intervals == intervals and result.min_cells == max(min_cells, 1)
+
   var max_gap: Year = 0, early = [u64(0); labels / 64]
   for crop in 1..16 {
+    invariant every done in 1..crop { min(intervals[done], max_years) <= max_gap + 1 }
+    invariant are_early_before(early, intervals, crop, 1, 0)
+
     for gap in 1..min(intervals[crop], max_years) {
+      invariant gap <= max_gap + 1
+      invariant every done in 1..crop { min(intervals[done], max_years) <= max_gap + 1 }
+      invariant are_early_before(early, intervals, crop, gap, 0)
+
       max_gap = max(max_gap, gap)
       for year in gap..max_years {
+        invariant are_early_before(early, intervals, crop, gap, year)
+
         label = notes.label_of(year, year - gap, u8(crop))
-        early[label / 64] |= u64(1) << (label % 64)
+        add_label(edit early, label)
       }
     }
   }
@@ -109,8 +135,16 @@ pub fn Finder.new(intervals: Intervals, min_cells: Size) -> Finder {
 
 // Adds each early return that's on at least `min_cells`, from the earliest to the latest.
 pub fn Finder.find_returns(edit self, field: Plot, edit marks: List<Mark>) {
-  tested claim if old @is_ready() {
-    marks == old marks + plain_returns(field, @intervals, @min_cells)
+  tested claim marks == old marks + plain_returns(field, @intervals, @min_cells)
+
+  spec cells = field.histories()
+  claim @intervals == old @intervals and @min_cells == old @min_cells
+  claim (old marks).is_prefix_of(marks)
+  claim are_the_returns(marks[old marks.size..], cells, @intervals, @min_cells)
+
+  // Nobody is blamed for a year in which their land wasn't seen.
+  claim every mark in marks[old marks.size..] { was_seen_twice(cells, return_of(mark.label)) } by {
+    rotation.counted_was_seen(cells, return_of(mark.label))
   }
 
   if @max_gap == 0 { return }
@@ -123,24 +157,67 @@ pub fn Finder.find_returns(edit self, field: Plot, edit marks: List<Mark>) {
   // An odd repeat never has the same label as a usual one, so each kind can be left out by itself.
   usual_years = years_with(usual_counts, @min_cells) & flags.nonzero(usual.gaps)
   odd_years = years_with(odd_counts, @min_cells)
-  if (usual_years | odd_years) == 0 { return }
+  proof flags.flags_mask(years_with(usual_counts, @min_cells), flags.nonzero(usual.gaps))
+  proof years_are_chosen(
+    field, @others, usual, @max_gap, @min_cells, usual_counts, odd_counts, usual_years, odd_years,
+  )
+  if (usual_years | odd_years) == 0 {
+    proof marks_are_the_returns([], @slots, @early, cells, @intervals, @max_gap, @min_cells)
+    return
+  }
 
   @spots.grow_to(field.size + step, 0)
   list_spots(field.footprint, edit @spots)
-  if usual_years != 0 { @add_usual(field, usual, usual_counts, usual_years) }
+  if usual_years != 0 {
+    @others.add_usual(field, usual, usual_counts, usual_years, @spots, edit @all_usual, edit @slots)
+  }
+
+  prove has_usual(@slots, cells, usual.history, @max_gap, @min_cells)
+  proof odd_are_waiting(field, @others, usual.history, @max_gap)
   if odd_years != 0 {
     @others.add_odd(odd_years, @spots, edit @pending, edit @slots)
   }
 
-  @take_marks(edit marks)
+  spec filled = @slots
+  prove are_counted(filled, cells, @max_gap, @min_cells)
+  @slots.take_marks(@early, @min_cells, edit marks)
+  proof marks_are_the_returns(
+    marks[old marks.size..],
+    filled,
+    @early,
+    cells,
+    @intervals,
+    @max_gap,
+    @min_cells,
+  )
 }
 
-// Whether it's as Finder.new made it, apart from its scratch lists.
-spec fn Finder.is_ready(self) -> Bool {
-  fresh = Finder(@intervals, @min_cells)
-  (@min_cells, @max_gap, @early, @slots.used)
-      == (fresh.min_cells, fresh.max_gap, fresh.early, fresh.slots.used)
-    and @slots.by_label == fresh.slots.by_label
+pub spec fn return_of(label: Int) -> Return {
+  at = label.floor_mod(labels)
+  Return { again: at / 256, before: at / 16 % 16, crop: u8(at % 16) }
+}
+
+// Whether there's a mark, in order and with its count, for each early return that's on enough of
+// the cells, and for nothing else.
+spec fn are_the_returns(
+  marks: [Mark],
+  cells: [History],
+  intervals: Intervals,
+  min_cells: Int,
+) -> Bool {
+  (every i in 1..marks.size { marks[i - 1].label < marks[i].label })
+    and (every mark in marks {
+      mark.label < labels
+        and is_early(intervals, return_of(mark.label))
+        and mark.cells == cells_with_return(cells, return_of(mark.label))
+        and mark.cells >= min_cells
+    })
+    and every label in 0..labels {
+      back = return_of(label)
+      if is_early(intervals, back) and cells_with_return(cells, back) >= min_cells {
+        any mark in marks { mark.label == label }
+      }
+    }
 }
 
 spec fn plain_returns(field: Plot, intervals: Intervals, min_cells: Size) -> List<Mark> {
@@ -158,11 +235,11 @@ const set_bits = list_set_bits()
 fn list_set_bits() -> [[Lane; lanes]; 256] {
   var found: [[Lane; lanes]; 256] = [[0; lanes]; 256]
   for byte in 0..256 {
-    var count = 0
-    each_set_bit(u64(byte), bit => {
-      found[byte][count] = u8(bit)
+    var rest = u64(byte), count = 0
+    while rest != 0 {
+      found[byte][count] = u8(take_first_bit(edit rest))
       count += 1
-    })
+    }
   }
 
   found
@@ -337,6 +414,8 @@ simd fn Others.count_repeats(
 
 // Flags the years whose count is at least `least`.
 fn years_with(counts: [u16; max_years], least: Size) -> u64 {
+  claim every year in 0..16 { half_byte(result, year) == Int(counts[year] >= least) }
+
   var years: u64 = 0
   for year in 0..max_years { years |= u64(Int(counts[year] >= least)) << (4 * year) }
   years
@@ -362,25 +441,39 @@ simd fn list_spots(footprint: Footprint, edit spots: [Spot]) {
 }
 
 // Fills the slots of the usual repeats in `years`.
-simd fn Finder.add_usual(
-  edit self,
+simd fn Others.add_usual(
+  self,
   field: Plot,
   usual: Repeats,
   counts: [u16; max_years],
   years: u64,
+  spots: [Spot],
+  edit all_usual: List<u64>,
+  edit slots: Slots,
 ) {
+  proved require slots.are_empty() and every year in 0..16 { half_byte(years, year) <= 1 }
+  proved require every year in 0..16 { half_byte(usual.gaps, year) <= year }
+  claim slots.are_tracked()
+  claim every label in 0..labels {
+    if usual.has(years, label) {
+      slots.by_label[label][cells_lane] == counts[label / 256]
+    } else {
+      slots.by_label[label] == empty_slot
+    }
+  }
+
   // Each cell's usual repeats. The margins are read along with a strip's cells, and then ignored.
-  @all_usual.grow_to(margin + field.size + margin, 0)
-  edit repeats = @all_usual[margin..margin + field.vectors().size]
+  all_usual.grow_to(margin + field.size + margin, 0)
+  edit repeats = all_usual[margin..margin + field.vectors().size]
   repeats.fill(years)
-  for n, at in @others.indexes[..@others.count] { repeats[at] = @others.usual_repeats[n] }
+  for n, at in @indexes[..@count] { repeats[at] = @usual_repeats[n] }
 
   columns = Int(field.footprint.frame.columns)
   var in_column = [u64(0); max_extent + 1]
   for first in 0..columns by step {
     var found = [u64(0); step], at: Int = margin + first
     field.footprint.each_strip((_, start, end) => {
-      cells = @all_usual[at - start..at - start + step]
+      cells = all_usual[at - start..at - start + step]
       (from, size) = (u64.wrap(start - first), u64(end - start))
       for k in 0..step {
         found[k] |= if u64(k) -% from < size { cells[k] } else { 0 }
@@ -408,40 +501,62 @@ simd fn Finder.add_usual(
     (year, n) => { boxes[year][right_lane] = u16((columns - 1 - n) << 8) },
   )
 
-  (in_cell, last) = (@all_usual[margin..], field.size - 1)
-  first_met(years, field.size, n => in_cell[n], (year, n) => { boxes[year][top_lane] = ~@spots[n] })
+  (in_cell, last) = (all_usual[margin..], field.size - 1)
+  first_met(years, field.size, n => in_cell[n], (year, n) => { boxes[year][top_lane] = ~spots[n] })
   first_met(
     years,
     field.size,
     n => in_cell[last - n],
-    (year, n) => { boxes[year][bottom_lane] = @spots[last - n] },
+    (year, n) => { boxes[year][bottom_lane] = spots[last - n] },
   )
 
-  each_set_bit(years, shift => {
+  proof flags.flags_are_bits(years)
+  var rest = years
+  while rest != 0 {
+    invariant every k in 0..64 { has_bit(years, k) or not has_bit(rest, k) }
+    invariant slots.are_tracked()
+    invariant every label in 0..labels {
+      if usual.has(years, label) and not has_bit(rest, 4 * (label / 256)) {
+        slots.by_label[label][cells_lane] == counts[label / 256]
+      } else {
+        slots.by_label[label] == empty_slot
+      }
+    }
+
+    shift = take_first_bit(edit rest)
     label = usual.label(shift)
-    @slots.by_label[label] = boxes[shift / 4]
-    @slots.by_label[label][cells_lane] = counts[shift / 4]
-    @slots.used[label / 64] |= u64(1) << (label % 64)
-  })
+    proof label_at_flag(usual, shift)
+    prove every other in 0..labels {
+      (other == label) == (usual.has(years, other) and 4 * (other / 256) == shift)
+    }
+
+    slots.by_label[label] = boxes[shift / 4]
+    slots.by_label[label][cells_lane] = counts[shift / 4]
+    add_label(edit slots.used, label)
+  }
 }
 
 // Passes on each of the years with the first number below `count` whose flags have it.
 inline fn first_met(years: u64, count: Size, flags_at: fn(Size) -> u64, handle: fn(Year, Size)) {
   var missing = years
   for n in 0..count {
-    met = flags_at(n) & missing
-    each_set_bit(met, shift => handle(shift / 4, n))
+    var met = flags_at(n) & missing
     missing ^= met
+    while met != 0 { handle(take_first_bit(edit met) / 4, n) }
     if missing == 0 { return }
   }
 }
 
-inline fn each_set_bit(bits: u64, handle: fn(masks.Lane64)) {
-  var rest = bits
-  while rest != 0 {
-    handle(rest.trailing_zeros())
-    rest = masks.clear_first_set_bit(rest)
-  }
+// Clears the lowest bit that's set, and returns where it was.
+inline fn take_first_bit(edit bits: u64) -> masks.Lane64 {
+  proved require bits != 0
+  claim has_bit(old bits, result) and every k in 0..result { not has_bit(old bits, k) }
+  claim every k in 0..64 { has_bit(bits, k) == (k > result and has_bit(old bits, k)) }
+
+  proof flags.lowest_bit(bits)
+  first = bits.trailing_zeros()
+  bits = masks.clear_first_set_bit(bits)
+  first
 }
 
 // Adds each odd repeat in `years` to its slot.
@@ -452,6 +567,15 @@ simd fn Others.add_odd(
   edit queue: List<u16>,
   edit slots: Slots,
 ) {
+  proved require slots.are_tracked() and every year in 0..16 { half_byte(years, year) <= 1 }
+  proved require @have_odd_flags()
+  claim slots.are_tracked()
+  claim every label in 0..labels {
+    slots.by_label[label][cells_lane]
+      == (old slots).by_label[label][cells_lane]
+        + if half_byte(years, label / 256) == 1 { (old self).odd_with(label) } else { 0 }
+  }
+
   size = @count.round_up(lanes)
   queue.grow_to(max_years * size + lanes, 0)
   edit pending = queue[..]
@@ -459,7 +583,16 @@ simd fn Others.add_odd(
   (histories, gaps, indexes) = (@histories[..size], @gaps[..size], @indexes[..size])
 
   var count: Size = 0
+  spec var turns = range_list(0, size)  // Where each cell that has repeats left is in the line.
   for n in 0..size / lanes {
+    invariant every at in 0..size {
+      repeats[at]
+        == if at < n * lanes { (old @odd_repeats)[at] & years } else { (old @odd_repeats)[at] }
+    }
+
+    invariant turns.size == size and are_in_line(repeats[..n * lanes], turns, pending, 0, count)
+
+    spec (repeats_before, pending_before) = (repeats, pending)
     var wanted: u8 = 0
     for k in 0..lanes { repeats[n * lanes + k] &= years }
     for k in 0..lanes {
@@ -468,26 +601,55 @@ simd fn Others.add_odd(
 
     edit next = pending[count..count + lanes]
     for k in 0..lanes { next[k] = u16(set_bits[wanted][k]) + u16(n * lanes) }
+    proof vector_joins_line(
+      repeats_before,
+      repeats,
+      n * lanes,
+      wanted,
+      turns,
+      pending_before,
+      pending,
+      count,
+    )
+    spec turns = with_turns(turns, n * lanes, wanted, count)
     count += wanted.count_ones()
   }
+
+  spec chosen = repeats
+  proof years_are_kept((old self), years, chosen)
 
   // A cell that has more repeats goes to the back of the line, which takes no branch.
   var done: Size = 0
   while done < count {
+    invariant turns.size == size and are_in_line(repeats, turns, pending, done, count)
+    invariant slots.are_tracked() and every word in repeats { flags.are_flags(word) }
+    invariant every label in 0..labels {
+      slots.by_label[label][cells_lane] + waiting(histories, gaps, repeats, label)
+        == (old slots).by_label[label][cells_lane] + waiting(histories, gaps, chosen, label)
+    }
+
+    invariant every n in 0..size { has_near_gaps(gaps[n], repeats[n]) }
+
+    spec repeats_before = repeats
     at = pending[done]
     left_over = repeats[at]
     rest = masks.clear_first_set_bit(left_over)
     (repeats[at], pending[count]) = (rest, at)
+    spec turns = turns.with_item_at(at, count)
     (done, count) = (done + 1, count + Int(rest != 0))
 
     label = Repeats { history: histories[at], gaps: gaps[at] }.label(left_over.trailing_zeros())
-    slots.used[label / 64] |= u64(1) << (label % 64)
+    proof one_is_taken(histories, gaps, repeats_before, at, label)
+    add_label(edit slots.used, label)
     edit slot = slots.by_label[label]
     spot = spots[indexes[at]]
     for k in 0..8 {
       slot[k] = max(slot[k], (spot *% to_high_byte[k]) ^ complement[k]) + one_cell[k]
     }
   }
+
+  prove every word in repeats { word == 0 }
+  prove every label in 0..labels { waiting(histories, gaps, repeats, label) == 0 }
 }
 
 const to_high_byte: Slot = [1, 256, 1, 256, 0, 0, 0, 0]
@@ -495,20 +657,77 @@ const complement: Slot = [0, 0, 0xffff, 0xffff, 0, 0, 0, 0]
 const one_cell: Slot = [0, 0, 0, 0, 1, 0, 0, 0]
 
 // Empties the slots.
-simd fn Finder.take_marks(edit self, edit marks: List<Mark>) {
-  each_set_bit(masks.bitmask_x64(k => @slots.used[k] != 0), word => {
-    each_set_bit(replace(edit @slots.used[word], 0), bit => {
-      slot = replace(edit @slots.by_label[64 * word + bit], empty_slot)
-      if slot[cells_lane] >= @min_cells and (@early[word] >> bit) % 2 == 1 {
-        marks.push(Mark {
-          label: u16(64 * word + bit),
-          cells: slot[cells_lane],
-          top: u8(~slot[top_lane] >> 8),
-          bottom: u8(slot[bottom_lane] >> 8),
-          left: u8(~slot[left_lane] >> 8),
-          right: u8(slot[right_lane] >> 8),
-        })
+simd fn Slots.take_marks(edit self, early: LabelSet, min_cells: Size, edit marks: List<Mark>) {
+  proved require @are_tracked() and min_cells >= 1
+  claim @are_empty() and (old marks).is_prefix_of(marks)
+  claim are_listed(marks[old marks.size..], old self, early, min_cells, labels)
+
+  var words = masks.bitmask_x64(k => @used[k] != 0)
+  spec var next_word = 0
+  while words != 0 {
+    invariant 0 <= next_word <= 64
+    invariant every k in 0..64 {
+      has_bit(words, k) == (k >= next_word and (old self).used[k] != 0)
+    }
+
+    invariant (old marks).is_prefix_of(marks)
+      and is_emptied(self, old self, 64 * next_word, next_word)
+    invariant are_listed(marks[old marks.size..], old self, early, min_cells, 64 * next_word)
+
+    word = take_first_bit(edit words)
+    prove every label in 64 * next_word..64 * word { (old self).by_label[label] == empty_slot }
+    var bits = replace(edit @used[word], 0)
+    spec var next = 0
+    while bits != 0 {
+      invariant 0 <= next <= 64
+      invariant every k in 0..64 {
+        has_bit(bits, k) == (k >= next and has_bit((old self).used[word], k))
       }
-    })
-  })
+
+      invariant (old marks).is_prefix_of(marks)
+        and is_emptied(self, old self, 64 * word + next, word + 1)
+      invariant are_listed(marks[old marks.size..], old self, early, min_cells, 64 * word + next)
+
+      bit = take_first_bit(edit bits)
+      prove every label in 64 * word + next..64 * word + bit {
+        (old self).by_label[label] == empty_slot
+      }
+
+      spec listed = marks[old marks.size..]
+      slot = replace(edit @by_label[64 * word + bit], empty_slot)
+      if slot[cells_lane] >= min_cells and (early[word] >> bit) % 2 == 1 {
+        marks.push(mark_of(64 * word + bit, slot))
+      }
+
+      proof listing_goes_on(
+        listed,
+        marks[old marks.size..],
+        old self,
+        early,
+        min_cells,
+        64 * word + next,
+        64 * word + bit,
+      )
+      spec next = bit + 1
+    }
+
+    prove every label in 64 * word + next..64 * word + 64 {
+      (old self).by_label[label] == empty_slot
+    }
+
+    spec next_word = word + 1
+  }
+
+  prove every label in 64 * next_word..labels { (old self).by_label[label] == empty_slot }
+}
+
+inline fn mark_of(label: Label, slot: Slot) -> Mark {
+  Mark {
+    label: u16(label),
+    cells: slot[cells_lane],
+    top: u8(~slot[top_lane] >> 8),
+    bottom: u8(slot[bottom_lane] >> 8),
+    left: u8(~slot[left_lane] >> 8),
+    right: u8(slot[right_lane] >> 8),
+  }
 }

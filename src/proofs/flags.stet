@@ -185,3 +185,18 @@ pub proof fn flags_flip(a: u64, b: u64) {
     }
   }
 }
+
+pub proof fn flags_are_bits(word: u64) {
+  claim are_flags(word) == every year in 0..16 { half_byte(word, year) <= 1 }
+  claim if are_flags(word) {
+    every k in 0..64 {
+      has_bit(word, k) == (k % 4 == 0 and half_byte(word, k / 4) == 1)
+    }
+  }
+}
+
+pub proof fn lowest_bit(word: u64) {
+  require word != 0
+  claim has_bit(word, word.trailing_zeros())
+  claim every k in 0..64 { k >= word.trailing_zeros() or not has_bit(word, k) }
+}
