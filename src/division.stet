@@ -1,9 +1,13 @@
 // Tells a field that was planted in parts from one whose cells just disagree here and there.
-import ./census { Census }
+part proofs/division
+
+import ./census { Census, count_of }
 import ./history { Code, Year, max_years, unseen }
 import ./place { Place }
-import ./run_length { Run }
+import ./run_length { Run, cells_of, histories }
 import ./sequence { Share, reaches }
+import ./shape { Cell, are_in_reading_order }
+import ./splits { Piece, Split, are_joined }
 
 // The smallest percentage of a field's cells that counts as a part of it.
 pub type PartShare = Int where 1 <= it <= 50
@@ -19,18 +23,42 @@ pub fn find_parts(
   share: Share,
   part_share: PartShare,
 ) -> List<Patch> {
+  proved require counted.of == histories(runs)
+
   // Clouds alone never divide a field.
   claim every part in result {
     part.crop != unseen
       and any other in result { other.year == part.year and other.crop != part.crop }
   }
 
+  claim every part in result { count_of(histories(runs), part.year, part.crop) > 0 }
+
+  // A field that's split in two is always found.
+  claim every split: Split {
+    if is_split(runs, share, part_share, split) { has_part(result, split.year, split.first) }
+  }
+
   var parts = List<Patch>()
   for year in 0..max_years {
+    invariant every part in parts { count_of(histories(runs), part.year, part.crop) > 0 }
+    invariant every split: Split {
+      if split.year < year and is_split(runs, share, part_share, split) {
+        has_part(parts, split.year, split.first)
+      }
+    }
+
     // Most years don't have enough of a second crop for their patches to matter.
     var large_crops = 0
     for crop in 1..16 {
+      invariant large_crops == large_before(counted, year, part_share, crop)
+
       large_crops += Int(is_large(counted.cells_with(year, u8(crop)), counted, part_share))
+    }
+
+    prove every split: Split {
+      if split.year == year and is_split(runs, share, part_share, split) { large_crops >= 2 }
+    } by {
+      split_has_large_crops(runs, counted, share, part_share, split)
     }
 
     if large_crops >= 2 {
@@ -39,6 +67,17 @@ pub fn find_parts(
   }
 
   parts
+}
+
+pub spec fn is_split(runs: [Run], share: Share, part_share: PartShare, split: Split) -> Bool {
+  are_in_reading_order(cells_of(runs))
+    and split.is_in(cells_of(runs), histories(runs), share, part_share)
+}
+
+pub spec fn has_part(parts: [Patch], year: Int, piece: Piece) -> Bool {
+  any part in parts {
+    part.year == year and part.crop == piece.crop and part.place.cells >= piece.cells.size
+  }
 }
 
 // A lone cell isn't a part, however small its field is.
@@ -55,7 +94,15 @@ fn parts_in_year(
   share: Share,
   part_share: PartShare,
 ) -> List<Patch> {
+  proved require counted.of == histories(runs)
   claim every part in result { part.year == year and part.crop != unseen }
+  claim every part in result { count_of(histories(runs), year, part.crop) > 0 }
+  claim every split: Split {
+    if split.year == year and is_split(runs, share, part_share, split) {
+      has_part(result, year, split.first)
+    }
+  }
+
   claim result.is_empty() or any part in result { part.crop != result[0].crop }
 
   parts = patches(runs, year).filter(patch => {
@@ -64,33 +111,80 @@ fn parts_in_year(
 
   has_two_crops = parts.any(patch => patch.crop != parts[0].crop)
   covered = parts.sum(patch => patch.place.cells)
+  prove every split: Split {
+    if split.year == year and is_split(runs, share, part_share, split) {
+      has_part(parts, year, split.first)
+        and has_two_crops
+        and 100 * covered >= share * counted.seen(year)
+    }
+  } by {
+    prove has_part(parts, year, split.first) and has_part(parts, year, split.second)
+    two_parts_cover(parts, year, split.first, split.second)
+  }
+
   if has_two_crops and reaches(covered, share, counted.seen(year)) { parts } else { [] }
 }
 
 // The runs have to be in reading order.
 fn patches(all_years: [Run], year: Year) -> List<Patch> {
   claim every patch in result { patch.year == year }
+  claim every patch in result { count_of(histories(all_years), year, patch.crop) > 0 }
+
+  // Cells that are joined are never put in different patches.
+  claim every piece: Piece {
+    if is_piece(all_years, year, piece) { has_part(result, year, piece) }
+  }
 
   runs = runs_in_year(all_years, year)
 
   // Each run links to an earlier one in its patch, and the patch's first run links to itself.
   var links = List.filled_by(runs.size, at => at), above = 0
+  spec var roots = range_list(0, runs.size)
   for at, run in runs {
+    invariant links.size == runs.size and is_forest(links, roots) and keeps_crops(runs, year, roots)
+    invariant 0 <= above <= at
+    invariant if are_sorted(runs) { are_linked(runs, year, roots, at) }
+    invariant if are_sorted(runs) and at > 0 {
+      every other in 0..above { is_passed(runs[other], runs[at - 1]) }
+    }
+
     crop = run.history.code(year)
 
     // This skips the runs that end before the cell above this one's first.
     while (runs[above].span.row + 1, runs[above].span.end) <= (run.span.row, run.span.start) {
+      invariant 0 <= above <= at
+      invariant if are_sorted(runs) {
+        every other in 0..above { is_passed(runs[other], run) }
+      }
+
       above += 1
     }
 
     for other in above..at {
+      invariant links.size == runs.size
+        and is_forest(links, roots)
+        and keeps_crops(runs, year, roots)
+      invariant if are_sorted(runs) {
+        are_linked(runs, year, roots, at)
+          and every done in 0..other { is_linked(runs, year, roots, done, at) }
+      }
+
       if runs[other].span.row == run.span.row or runs[other].span.start >= run.span.end { break }
-      if runs[other].history.code(year) == crop { join(edit links, other, at) }
+      if runs[other].history.code(year) == crop {
+        join(edit links, other, at)
+        spec roots = merged(roots, other, at)
+      }
     }
   }
 
   var found = List<Patch>(), patch_of = List<Size>()
   for at, run in runs {
+    invariant patch_of.size == at and are_collected(runs, year, roots, found, patch_of)
+    invariant every patch in found {
+      patch.year == year and count_of(histories(all_years), year, patch.crop) > 0
+    }
+
+    proof later_roots_are_empty(runs, roots, at)
     if links[at] == at {
       patch_of.push(found.size)
       found.push(Patch { year, crop: run.history.code(year), place: Place(run.span) })
@@ -100,18 +194,43 @@ fn patches(all_years: [Run], year: Year) -> List<Patch> {
     }
   }
 
+  prove every piece: Piece {
+    if is_piece(all_years, year, piece) { has_part(found, year, piece) }
+  } by {
+    piece_is_in_runs(all_years, year, piece)
+    piece_is_collected(runs, year, roots, found, patch_of, piece)
+  }
+
   found
 }
 
 // Joins the neighboring runs that differ only in other years, which usually leaves far fewer.
 fn runs_in_year(runs: [Run], year: Year) -> List<Run> {
+  claim every run in result { count_of(histories(runs), year, run.history.code(year)) > 0 }
+  claim if are_sorted(runs) {
+    are_sorted(result) and are_longest(result, year) and keeps_cells(runs, result, year)
+  }
+
   var joined = List<Run>()
-  for run in runs {
+  for at, run in runs {
+    invariant every each in joined { count_of(histories(runs), year, each.history.code(year)) > 0 }
+    invariant if joined.last() is some(last) {
+      at > 0 and last.span.row == runs[at - 1].span.row and last.span.end == runs[at - 1].span.end
+    }
+
+    invariant if are_sorted(runs) {
+      are_sorted(joined) and are_longest(joined, year) and keeps_cells(runs[..at], joined, year)
+    }
+
+    proof run_is_counted(runs, at, year)
+    spec before = joined
     if edit joined.last() is some(last) and is_continued_by(last, run, year) {
       last.span.end = run.span.end
     } else {
       joined.push(run)
     }
+
+    proof if are_sorted(runs) { run_is_kept(runs, at, year, before, joined) }
   }
 
   joined
@@ -124,14 +243,30 @@ fn is_continued_by(left: Run, right: Run, year: Year) -> Bool {
 }
 
 fn join(edit links: [Int], a: Int, b: Int) {
+  claim every roots: List<Int> {
+    if is_forest(old links, roots) and 0 <= a < roots.size and 0 <= b < roots.size {
+      is_forest(links, merged(roots, a, b))
+    }
+  }
+
   (first_a, first_b) = (first_run(edit links, a), first_run(edit links, b))
   links[max(first_a, first_b)] = min(first_a, first_b)
 }
 
 // Follows the links to the start of a patch, and shortens them on the way.
 fn first_run(edit links: [Int], from: Int) -> Int {
+  claim every roots: List<Int> {
+    if is_forest(old links, roots) { is_forest(links, roots) and roots.get(from) == result }
+  }
+
   var at = from
   while links[at] != at {
+    invariant every roots: List<Int> {
+      if is_forest(old links, roots) {
+        is_forest(links, roots) and roots.get(from) == roots.get(at)
+      }
+    }
+
     links[at] = links[links[at]]
     at = links[at]
   }

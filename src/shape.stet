@@ -34,6 +34,14 @@ pub spec fn cells_in(spans: [Span]) -> [Cell] {
   cells_in(spans[..spans.size - 1]) + cells_in_row(last.row, last.start, last.end)
 }
 
+pub spec fn are_in_reading_order(cells: [Cell]) -> Bool {
+  every j in 0..cells.size {
+    every i in 0..j {
+      (cells[i].row, cells[i].column) < (cells[j].row, cells[j].column)
+    }
+  }
+}
+
 // Whether the spans are in reading order, and no two of them touch.
 pub spec fn are_in_order(spans: [Span]) -> Bool {
   every i in 1..spans.size {
