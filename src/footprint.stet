@@ -64,6 +64,22 @@ pub proof fn Footprint.cells_are_in_frame(self, count: Int) {
   }
 }
 
+pub proof fn Footprint.cells_are_in_order(self, count: Int) {
+  spec (cells, last) = (cells_before(@frame, @strips, count), strip_at(@strips, count - 1))
+
+  require 0 <= count <= @strips.size / 2
+
+  claim shape.are_in_reading_order(cells)
+  claim every cell in cells {
+    (cell.row, cell.column) < (@frame.top + last.row, @frame.left + last.end)
+  }
+
+  if count > 0 {
+    @cells_are_in_order(count - 1)
+    prove strip_fits(@frame, @strips, count - 1)
+  }
+}
+
 // `trace_ring` isn't proved, so all strips are checked here before anything relies on them.
 pub fn Footprint.of(frame: Frame, strips: [u8]) -> Footprint? {
   claim (result is not none) == fits(frame, strips)

@@ -105,7 +105,7 @@ proof fn padding_agrees(field: Plot, end: Int, named: History, usual: History) {
     == if named == never_seen { end - field.size } else { 0 }
 }
 
-proof fn codes_share_cells(cells: [History], year: Year, a: Int, b: Int) {
+pub proof fn codes_share_cells(cells: [History], year: Year, a: Int, b: Int) {
   require a != unseen, b != unseen, a != b
   claim count_of(cells, year, a) + count_of(cells, year, b) + count_of(cells, year, unseen)
     <= cells.size
