@@ -4,15 +4,16 @@
 // A repeat is a crop that's seen again within the longest gap that any crop's interval forbids.
 // Most of a field's repeats are those of its usual history, and those are counted for all years at
 // once. The odd ones, which are mostly specks, are added up one at a time.
-part proofs/gaps, proofs/others, proofs/slots
+part proofs/gaps, proofs/others, proofs/slots, proofs/boxes
 
 import masks
 import ./flags { Counter, half_byte, half_byte_sum, lanes, max_sum, ones_below }
-import ./footprint { Footprint, max_extent }
+import ./footprint { Footprint, Frame, Strip, cells_before, max_extent, strip_at }
 import ./history { History, Year, max_years }
 import ./notes { Label, Mark, labels }
 import ./plot { Plot }
 import ./rotation { Intervals, Return, cells_with_return, is_early, is_return, was_seen_twice }
+import ./shape { Cell }
 
 // A cell's row in the high byte, and its column in the low one.
 type Spot = u16
@@ -142,6 +143,8 @@ pub fn Finder.find_returns(edit self, field: Plot, edit marks: List<Mark>) {
   claim (old marks).is_prefix_of(marks)
   claim are_the_returns(marks[old marks.size..], cells, @intervals, @min_cells)
 
+  claim every mark in marks[old marks.size..] { is_box(field, mark) }
+
   // Nobody is blamed for a year in which their land wasn't seen.
   claim every mark in marks[old marks.size..] { was_seen_twice(cells, return_of(mark.label)) } by {
     rotation.counted_was_seen(cells, return_of(mark.label))
@@ -169,18 +172,36 @@ pub fn Finder.find_returns(edit self, field: Plot, edit marks: List<Mark>) {
   @spots.grow_to(field.size + step, 0)
   list_spots(field.footprint, edit @spots)
   if usual_years != 0 {
-    @others.add_usual(field, usual, usual_counts, usual_years, @spots, edit @all_usual, edit @slots)
+    @others.add_usual(
+      field,
+      usual,
+      proof_only(@max_gap),
+      usual_counts,
+      usual_years,
+      @spots,
+      edit @all_usual,
+      edit @slots,
+    )
   }
 
   prove has_usual(@slots, cells, usual.history, @max_gap, @min_cells)
   proof odd_are_waiting(field, @others, usual.history, @max_gap)
+  prove are_boxed(@slots, cells, @spots, @max_gap)
   if odd_years != 0 {
+    spec (others, with_usual) = (@others, @slots)
     @others.add_odd(odd_years, @spots, edit @pending, edit @slots)
+    proof odd_are_boxed(
+      field, others, usual.history, @max_gap, odd_years, @spots, with_usual, @slots,
+    )
   }
 
   spec filled = @slots
   prove are_counted(filled, cells, @max_gap, @min_cells)
   @slots.take_marks(@early, @min_cells, edit marks)
+  prove every mark in marks[old marks.size..] { is_box(field, mark) } by {
+    slot_is_box(field, @spots, mark.label, @max_gap, filled.by_label[mark.label])
+  }
+
   proof marks_are_the_returns(
     marks[old marks.size..],
     filled,
@@ -218,6 +239,24 @@ spec fn are_the_returns(
         any mark in marks { mark.label == label }
       }
     }
+}
+
+// Whether a mark's box is the smallest that holds every cell with its return.
+spec fn is_box(field: Plot, mark: Mark) -> Bool {
+  frame = field.footprint.frame
+  (top, bottom) = (frame.top + mark.top, frame.top + mark.bottom)
+  (left, right) = (frame.left + mark.left, frame.left + mark.right)
+  cells = field.footprint.cells()
+  back = return_of(mark.label)
+  (every at, cell in cells {
+    if is_return(field.cells[at], back) {
+      top <= cell.row <= bottom and left <= cell.column <= right
+    }
+  })
+    and (any at, cell in cells { is_return(field.cells[at], back) and cell.row == top })
+    and (any at, cell in cells { is_return(field.cells[at], back) and cell.row == bottom })
+    and (any at, cell in cells { is_return(field.cells[at], back) and cell.column == left })
+    and (any at, cell in cells { is_return(field.cells[at], back) and cell.column == right })
 }
 
 spec fn plain_returns(field: Plot, intervals: Intervals, min_cells: Size) -> List<Mark> {
@@ -427,11 +466,25 @@ const step = 32
 const margin = max_extent + 1 + step
 
 simd fn list_spots(footprint: Footprint, edit spots: [Spot]) {
+  claim are_spots(spots, footprint.frame, footprint.cells())
+
   var size: Size = 0
+  spec var done = 0
   footprint.each_strip((row, start, end) => {
+    spec listed = cells_before(footprint.frame, footprint.strips, done)
+
+    invariant size == listed.size and are_spots(spots, footprint.frame, listed)
+
+    prove strip_at(footprint.strips, done) == Strip { row, start, end }
+    spec earlier = cells_before(footprint.frame, footprint.strips, done)
+    spec done += 1
     var at = size, spot = u16(256 * row + start)
     size += end - start
     loop {
+      invariant earlier.size <= at <= spots.size and spot == 256 * row + start + at - earlier.size
+      invariant are_spots(spots, footprint.frame, earlier)
+      invariant every n in earlier.size..at { spots[n] == 256 * row + start + n - earlier.size }
+
       edit some_spots = spots[at..at + step]
       for k in 0..step { some_spots[k] = spot + u16(k) }
       (at, spot) = (at + step, spot + step)
@@ -445,6 +498,7 @@ simd fn Others.add_usual(
   self,
   field: Plot,
   usual: Repeats,
+  max_gap: ProofOnly<Year>,
   counts: [u16; max_years],
   years: u64,
   spots: [Spot],
@@ -452,8 +506,20 @@ simd fn Others.add_usual(
   edit slots: Slots,
 ) {
   proved require slots.are_empty() and every year in 0..16 { half_byte(years, year) <= 1 }
-  proved require every year in 0..16 { half_byte(usual.gaps, year) <= year }
+  proved require usual.is_exact(max_gap)
+    and are_spots(spots, field.footprint.frame, field.footprint.cells())
+  proved require every year in 0..16 {
+    half_byte(years, year) == 0 or half_byte(usual.gaps, year) != 0
+  }
+
+  proved require @are_from(field.vectors(), usual.history) and @are_flagged(usual.history, max_gap)
   claim slots.are_tracked()
+  claim every label in 0..labels {
+    if usual.has(years, label) {
+      is_boxed(slots.by_label[label], field.histories(), spots, label, max_gap)
+    }
+  }
+
   claim every label in 0..labels {
     if usual.has(years, label) {
       slots.by_label[label][cells_lane] == counts[label / 256]
@@ -466,49 +532,39 @@ simd fn Others.add_usual(
   all_usual.grow_to(margin + field.size + margin, 0)
   edit repeats = all_usual[margin..margin + field.vectors().size]
   repeats.fill(years)
-  for n, at in @indexes[..@count] { repeats[at] = @usual_repeats[n] }
-
-  columns = Int(field.footprint.frame.columns)
-  var in_column = [u64(0); max_extent + 1]
-  for first in 0..columns by step {
-    var found = [u64(0); step], at: Int = margin + first
-    field.footprint.each_strip((_, start, end) => {
-      cells = all_usual[at - start..at - start + step]
-      (from, size) = (u64.wrap(start - first), u64(end - start))
-      for k in 0..step {
-        found[k] |= if u64(k) -% from < size { cells[k] } else { 0 }
+  proof usual_is_marked(usual, years, max_gap)
+  for n, at in @indexes[..@count] {
+    invariant every i, cell in field.vectors() {
+      if u64(cell) == usual.history or others_in(field.vectors()[..i], usual.history) < n {
+        is_marked(repeats[i], u64(cell), usual.history, years, max_gap)
       }
+    }
 
-      at += end - start
-    })
-
-    for k in 0..step { in_column[first + k] = found[k] }
+    proof other_is_marked(
+      @histories[n],
+      @gaps[n],
+      @usual_repeats[n],
+      @odd_repeats[n],
+      usual.history,
+      years,
+      max_gap,
+    )
+    repeats[at] = @usual_repeats[n]
   }
 
+  in_cell = all_usual[margin..margin + field.size]
+  prove every i, word in in_cell {
+    is_marked(word, u64(field.cells[i]), usual.history, years, max_gap)
+  } by {
+    prove field.vectors()[i] == field.cells[i]
+  }
+
+  by_column = join_columns(field.footprint, all_usual)
+  in_column = by_column[..field.footprint.frame.columns]
+
   // Each side of a year's box is where its repeat is first met, coming in from that side.
-  var boxes = [empty_slot; max_years]
-  first_met(
-    years,
-    columns,
-    n => in_column[n],
-    (year, n) => { boxes[year][left_lane] = ~u16(n << 8) },
-  )
-
-  first_met(
-    years,
-    columns,
-    n => in_column[columns - 1 - n],
-    (year, n) => { boxes[year][right_lane] = u16((columns - 1 - n) << 8) },
-  )
-
-  (in_cell, last) = (all_usual[margin..], field.size - 1)
-  first_met(years, field.size, n => in_cell[n], (year, n) => { boxes[year][top_lane] = ~spots[n] })
-  first_met(
-    years,
-    field.size,
-    n => in_cell[last - n],
-    (year, n) => { boxes[year][bottom_lane] = spots[last - n] },
-  )
+  (tops, bottoms) = (first_met(years, in_cell, false), first_met(years, in_cell, true))
+  (lefts, rights) = (first_met(years, in_column, false), first_met(years, in_column, true))
 
   proof flags.flags_are_bits(years)
   var rest = years
@@ -518,6 +574,7 @@ simd fn Others.add_usual(
     invariant every label in 0..labels {
       if usual.has(years, label) and not has_bit(rest, 4 * (label / 256)) {
         slots.by_label[label][cells_lane] == counts[label / 256]
+          and is_boxed(slots.by_label[label], field.histories(), spots, label, max_gap)
       } else {
         slots.by_label[label] == empty_slot
       }
@@ -530,21 +587,141 @@ simd fn Others.add_usual(
       (other == label) == (usual.has(years, other) and 4 * (other / 256) == shift)
     }
 
-    slots.by_label[label] = boxes[shift / 4]
-    slots.by_label[label][cells_lane] = counts[shift / 4]
+    year = shift / 4
+    var slot = empty_slot
+    (slot[top_lane], slot[bottom_lane]) = (~spots[tops[year]], spots[bottoms[year]])
+    (slot[left_lane], slot[right_lane]) = (~(lefts[year] << 8), rights[year] << 8)
+    slot[cells_lane] = counts[year]
+    prove every i, word in in_cell {
+      has_bit(word, shift) == is_labeled(u64(field.cells[i]), label, max_gap)
+    }
+
+    proof sides_are_met(
+      field,
+      spots,
+      label,
+      max_gap,
+      all_usual,
+      in_cell,
+      in_column,
+      shift,
+      [bottoms[year], rights[year], tops[year], lefts[year]],
+      slot,
+    )
+    slots.by_label[label] = slot
     add_label(edit slots.used, label)
   }
 }
 
-// Passes on each of the years with the first number below `count` whose flags have it.
-inline fn first_met(years: u64, count: Size, flags_at: fn(Size) -> u64, handle: fn(Year, Size)) {
-  var missing = years
-  for n in 0..count {
-    var met = flags_at(n) & missing
-    missing ^= met
-    while met != 0 { handle(take_first_bit(edit met) / 4, n) }
-    if missing == 0 { return }
+// For each of the frame's columns, the flags that any of its cells has. The cells' flags start
+// after a margin.
+inline fn join_columns(footprint: Footprint, words: [u64]) -> [u64; max_extent + 1] {
+  spec frame = footprint.frame
+  claim every column in 0..frame.columns {
+    result[column] == in_column_of(footprint.cells(), words, frame.left + column)
   }
+
+  var in_column = [u64(0); max_extent + 1]
+  for first in 0..Int(footprint.frame.columns) by step {
+    spec left = footprint.frame.left
+
+    invariant every column in 0..min(first, footprint.frame.columns) {
+      in_column[column] == in_column_of(footprint.cells(), words, left + column)
+    }
+
+    found = join_some_columns(footprint, words, first)
+    for k in 0..step { in_column[first + k] = found[k] }
+  }
+
+  in_column
+}
+
+inline fn join_some_columns(footprint: Footprint, words: [u64], first: Size) -> [u64; step] {
+  claim every k in 0..step {
+    result[k] == in_column_of(footprint.cells(), words, footprint.frame.left + first + k)
+  }
+
+  spec left = footprint.frame.left
+  var found = [u64(0); step], at: Int = margin + first
+  spec var done = 0
+  footprint.each_strip((row, start, end) => {
+    spec joined = cells_before(footprint.frame, footprint.strips, done)
+
+    invariant at == margin + first + joined.size
+    invariant every k in 0..step { found[k] == in_column_of(joined, words, left + first + k) }
+
+    prove strip_at(footprint.strips, done) == Strip { row, start, end }
+    spec (earlier, before) = (cells_before(footprint.frame, footprint.strips, done), found)
+    spec done += 1
+    cells = words[at - start..at - start + step]
+    (from, size) = (u64.wrap(start - first), u64(end - start))
+    for k in 0..step {
+      invariant every j in 0..step {
+        found[j]
+          == if j < k and start <= first + j < end { before[j] | cells[j] } else { before[j] }
+      }
+
+      found[k] |= if u64(k) -% from < size { cells[k] } else { 0 }
+    }
+
+    prove every k in 0..step {
+      found[k] == in_column_of(
+        cells_before(footprint.frame, footprint.strips, done),
+        words,
+        left + first + k,
+      )
+    } by {
+      row_is_joined(
+        earlier,
+        footprint.frame.top + row,
+        left + start,
+        left + end,
+        words,
+        left + first + k,
+      )
+    }
+
+    at += end - start
+  })
+
+  found
+}
+
+// For each of the years, where the first word that has its flag is, from the start or from the end.
+inline fn first_met(years: u64, words: [u64], is_from_end: Bool) -> [u16; max_years] {
+  proved require flags.are_flags(years)
+  claim every year in 0..16 {
+    if has_bit(years, 4 * year) { is_first_met(words, 4 * year, is_from_end, result[year]) }
+  }
+
+  var found = [u16(0); max_years], missing = years
+  for n in 0..words.size {
+    invariant flags.are_flags(missing) and are_met(years, missing, words, is_from_end, found, n)
+
+    at = if is_from_end { words.size - 1 - n } else { n }
+    var met = words[at] & missing
+    proof flags_are_met(words[at], missing)
+    spec (all_met, before) = (met, found)
+    missing ^= met
+    while met != 0 {
+      invariant every k in 0..64 { has_bit(all_met, k) or not has_bit(met, k) }
+      invariant every year in 0..16 {
+        found[year]
+          == if has_bit(all_met, 4 * year) and not has_bit(met, 4 * year) {
+            at
+          } else {
+            before[year]
+          }
+      }
+
+      found[take_first_bit(edit met) / 4] = u16(at)
+    }
+
+    prove are_met(years, missing, words, is_from_end, found, n + 1)
+    if missing == 0 { break }
+  }
+
+  found
 }
 
 // Clears the lowest bit that's set, and returns where it was.
@@ -570,6 +747,14 @@ simd fn Others.add_odd(
   proved require slots.are_tracked() and every year in 0..16 { half_byte(years, year) <= 1 }
   proved require @have_odd_flags()
   claim slots.are_tracked()
+  claim every label in 0..labels {
+    is_stretched(
+      (old self).odd_spots(years, spots, label),
+      (old slots).by_label[label],
+      slots.by_label[label],
+    )
+  }
+
   claim every label in 0..labels {
     slots.by_label[label][cells_lane]
       == (old slots).by_label[label][cells_lane]
@@ -629,6 +814,14 @@ simd fn Others.add_odd(
     }
 
     invariant every n in 0..size { has_near_gaps(gaps[n], repeats[n]) }
+    invariant every label in 0..labels {
+      are_still_waiting(histories, gaps, chosen, repeats, label)
+        and is_stretched(
+          taken_spots(histories, gaps, indexes, spots, chosen, repeats, label),
+          (old slots).by_label[label],
+          slots.by_label[label],
+        )
+    }
 
     spec repeats_before = repeats
     at = pending[done]
@@ -641,15 +834,46 @@ simd fn Others.add_odd(
     label = Repeats { history: histories[at], gaps: gaps[at] }.label(left_over.trailing_zeros())
     proof one_is_taken(histories, gaps, repeats_before, at, label)
     add_label(edit slots.used, label)
+    spec slots_before = slots
     edit slot = slots.by_label[label]
     spot = spots[indexes[at]]
     for k in 0..8 {
       slot[k] = max(slot[k], (spot *% to_high_byte[k]) ^ complement[k]) + one_cell[k]
     }
+
+    proof slot_is_stretched(slots_before.by_label[label], spot, slots.by_label[label])
+    prove every other in 0..labels {
+      is_stretched(
+        taken_spots(histories, gaps, indexes, spots, chosen, repeats, other),
+        (old slots).by_label[other],
+        slots.by_label[other],
+      )
+    } by {
+      spot_is_taken(
+        histories,
+        gaps,
+        indexes,
+        spots,
+        chosen,
+        repeats_before,
+        repeats,
+        at,
+        other,
+        (old slots).by_label[other],
+        slots_before.by_label[other],
+        slots.by_label[other],
+      )
+    }
   }
 
   prove every word in repeats { word == 0 }
   prove every label in 0..labels { waiting(histories, gaps, repeats, label) == 0 }
+  prove every label in 0..labels {
+    taken_spots(histories, gaps, indexes, spots, chosen, repeats, label)
+      == (old self).odd_spots(years, spots, label)
+  } by {
+    all_are_taken(old self, years, spots, chosen, repeats, label)
+  }
 }
 
 const to_high_byte: Slot = [1, 256, 1, 256, 0, 0, 0, 0]

@@ -200,3 +200,8 @@ pub proof fn lowest_bit(word: u64) {
   claim has_bit(word, word.trailing_zeros())
   claim every k in 0..64 { k >= word.trailing_zeros() or not has_bit(word, k) }
 }
+
+pub proof fn bits_combine(a: u64, b: u64) {
+  claim every k in 0..64 { has_bit(a | b, k) == (has_bit(a, k) or has_bit(b, k)) }
+  claim every k in 0..64 { has_bit(a & b, k) == (has_bit(a, k) and has_bit(b, k)) }
+}

@@ -180,16 +180,11 @@ proof fn bits_are_moved(bits: u64, start: Int, end: Int, strip: u64) {
   }
 }
 
-proof fn bits_combine(a: u64, b: u64) {
-  claim every k in 0..64 { has_bit(a | b, k) == (has_bit(a, k) or has_bit(b, k)) }
-  claim every k in 0..64 { has_bit(a & b, k) == (has_bit(a, k) and has_bit(b, k)) }
-}
-
 proof fn ones_combine(a: u64, b: u64) {
   claim ones_below(a | b, 64) + ones_below(a & b, 64) == ones_below(a, 64) + ones_below(b, 64)
   claim ones_below(a & b, 64) >= 0
 
-  bits_combine(a, b)
+  flags.bits_combine(a, b)
   prove every k in 0..65 {
     ones_below(a | b, k) + ones_below(a & b, k) == ones_below(a, k) + ones_below(b, k)
   }
@@ -224,7 +219,7 @@ proof fn strip_is_laid_out(
   claim are_laid_out(rows, frame, cells + added, has_crop)
 
   Strip { row, start, end } = strip
-  bits_combine(before[row + 1], bits)
+  flags.bits_combine(before[row + 1], bits)
   ones_combine(before[row + 1], bits)
   prove every k in 0..65 {
     ones_below(bits, k)
@@ -385,8 +380,8 @@ proof fn cell_is_apart(
   at = cell.row - frame.top + 1
   if 0 <= at < max_extent + 2 {
     shared_bits(all[at], unclaimed[at], patch[at])
-    bits_combine(row_at(patch, at - 1), row_at(patch, at + 1))
-    bits_combine(unclaimed[at], row_at(patch, at - 1) | row_at(patch, at + 1))
+    flags.bits_combine(row_at(patch, at - 1), row_at(patch, at + 1))
+    flags.bits_combine(unclaimed[at], row_at(patch, at - 1) | row_at(patch, at + 1))
     prove touching(unclaimed, patch, at) == 0
   }
 }
