@@ -1,5 +1,7 @@
 // Finds the cells inside a boundary. The arithmetic is exact, so neighbors that share an edge never
 // both get a cell, and never both miss one.
+part proofs/shape
+
 import ./grid { max_side }
 
 // Points are measured in 1,024ths of a cell, right and down from the map's top left corner.
@@ -10,7 +12,7 @@ pub type Coordinate = Int where -half_cell < it < max_side * cell_units + half_c
 pub data Point { x: Coordinate, y: Coordinate }
 
 // A ring ends at the point where it starts. A polygon is an outer ring and any holes.
-pub type Ring = List<Point>
+pub type Ring = List<Point> where it.first() == it.last()
 pub type Polygon = List<Ring>
 
 // The number of a row or a column, or the one after the last.
@@ -52,36 +54,130 @@ pub spec fn are_in_order(spans: [Span]) -> Bool {
 // The first row or column whose center is at or after a coordinate.
 pub fn first_center_from(at: Coordinate) -> Position { (at + half_cell - 1) / cell_units }
 
+// Whether an edge passes through a cell's center, or on its left. An edge has its upper end, and
+// not its lower one.
+spec fn is_left_of(from: Point, to: Point, cell: Cell) -> Bool {
+  (x, y) = (cell.column * cell_units + half_cell, cell.row * cell_units + half_cell)
+  (upper, lower) = if from.y <= to.y { (from, to) } else { (to, from) }
+  upper.y <= y < lower.y
+    and (y - upper.y) * (lower.x - upper.x) <= (x - upper.x) * (lower.y - upper.y)
+}
+
+spec fn edges_left_of(points: [Point], cell: Cell) -> Int {
+  last = points.size - 1
+  if last < 1 { return 0 }
+  edges_left_of(points[..last], cell) + Int(is_left_of(points[last - 1], points[last], cell))
+}
+
+pub spec fn is_inside(polygon: Polygon, cell: Cell) -> Bool {
+  polygon.sum(ring => edges_left_of(ring, cell)) % 2 == 1
+}
+
+pub spec fn is_on_map(cell: Cell) -> Bool {
+  0 <= cell.row <= max_side and 0 <= cell.column <= max_side
+}
+
 // Returns the cells whose centers are inside any of the polygons, in reading order. No two of the
 // spans touch. A center that's exactly on an edge belongs to the area on its right, or below it.
 pub fn spans_inside(polygons: [Polygon]) -> List<Span> {
+  claim every cell: Cell {
+    cells_in(result).has(cell)
+      == (is_on_map(cell) and any polygon in polygons { is_inside(polygon, cell) })
+  }
+
+  claim are_in_order(result) and are_in_reading_order(cells_in(result))
+
   var spans = List<Span>()
-  for polygon in polygons { add_spans(polygon, edit spans) }
+  for n, polygon in polygons {
+    invariant (n > 0 or spans.is_empty()) and (n > 1 or are_sorted(spans))
+    invariant every cell: Cell {
+      covers(spans, cell)
+        == (is_on_map(cell) and any done in polygons[..n] { is_inside(done, cell) })
+    }
+
+    add_spans(polygon, edit spans)
+  }
+
+  spec unsorted = spans
   if polygons.size > 1 { spans.sort_by(span => (span.row, span.start)) }
+  prove are_sorted(spans) and every cell: Cell { covers(spans, cell) == covers(unsorted, cell) }
 
   var joined = List<Span>()
-  for span in spans {
+  for n, span in spans {
+    invariant are_in_order(joined)
+      and every cell: Cell { covers(joined, cell) == covers(spans[..n], cell) }
+    invariant if joined.last() is some(last) {
+      n > 0 and (last.row, last.start) <= (spans[n - 1].row, spans[n - 1].start)
+    }
+
+    spec before = joined
     if edit joined.last() is some(last) and last.row == span.row and span.start <= last.end {
       last.end = max(last.end, span.end)
     } else {
       joined.push(span)
     }
+
+    proof span_is_joined(before, span, joined)
   }
 
+  proof cells_are_covered(joined)
   joined
 }
 
 fn add_spans(polygon: Polygon, edit spans: List<Span>) {
+  claim if (old spans).is_empty() { are_sorted(spans) }
+  claim every cell: Cell {
+    covers(spans, cell)
+      == (covers(old spans, cell) or (is_on_map(cell) and is_inside(polygon, cell)))
+  }
+
   // A crossing is the first cell after an edge. It's packed into one number, to sort quickly.
   var crossings = List<Int>()
-  for ring in polygon {
-    for i in 1..ring.size { add_crossings(ring[i - 1], ring[i], edit crossings) }
+  for n, ring in polygon {
+    invariant are_on_map(crossings) and every cell: Cell {
+      if is_near_map(cell) {
+        (crossed(crossings, cell) + polygon[..n].sum(done => edges_left_of(done, cell))) % 2 == 0
+      }
+    }
+
+    spec before = crossings
+    for i in 1..ring.size {
+      invariant are_on_map(crossings) and every cell: Cell {
+        if is_near_map(cell) and ring.size > 0 {
+          (
+            crossed(crossings, cell) + crossed(before, cell) + edges_left_of(ring[..i], cell)
+              + rows_above(ring[0], cell) + rows_above(ring[i - 1], cell)
+          ) % 2 == 0
+        }
+      }
+
+      invariant ring.size > 0 or crossings == before
+
+      add_crossings(ring[i - 1], ring[i], edit crossings)
+    }
   }
 
   // A closed ring crosses each row an even number of times, going in and then out.
+  spec unsorted = crossings
   crossings.sort()
+  prove are_crossings_of(crossings, polygon) by {
+    sorting_keeps_crossings(unsorted, crossings, polygon)
+  }
+
   for i in 0..crossings.size / 2 {
+    invariant every cell: Cell {
+      covers(spans, cell)
+        == (covers(old spans, cell) or (is_on_map(cell) and is_between_pair(crossings, i, cell)))
+    }
+
+    invariant if (old spans).is_empty() {
+      are_sorted(spans) and every span in spans {
+        i > 0 and span.row * row_stride + span.start <= crossings[2 * i - 1]
+      }
+    }
+
     (enter, leave) = (crossings[2 * i], crossings[2 * i + 1])
+    proof pair_is_in_one_row(crossings, polygon, i)
     if enter < leave {
       spans.push(Span {
         row: enter / row_stride,
@@ -90,15 +186,55 @@ fn add_spans(polygon: Polygon, edit spans: List<Span>) {
       })
     }
   }
+
+  prove every cell: Cell {
+    if is_on_map(cell) {
+      is_between_pair(crossings, crossings.size / 2, cell) == is_inside(polygon, cell)
+    }
+  } by {
+    pairs_hold_inside(crossings, polygon, cell)
+  }
 }
 
 const row_stride = max_side + 1
 
 fn add_crossings(from: Point, to: Point, edit crossings: List<Int>) {
+  claim if are_on_map(old crossings) { are_on_map(crossings) }
+  claim every cell: Cell {
+    if is_near_map(cell) {
+      crossed(crossings, cell)
+        == crossed(old crossings, cell)
+          + Int(is_left_of(from, to, cell))
+          + (rows_above(from, cell) - rows_above(to, cell)).abs()
+    }
+  }
+
   (upper, lower) = if from.y <= to.y { (from, to) } else { (to, from) }
   for row in first_center_from(upper.y)..first_center_from(lower.y) {
+    invariant if are_on_map(old crossings) { are_on_map(crossings) }
+    invariant every cell: Cell {
+      if is_near_map(cell) {
+        crossed(crossings, cell)
+          == crossed(old crossings, cell)
+            + Int(cell.row < row and is_left_of(from, to, cell))
+            + min(row, cell.row)
+            - rows_above(upper, cell)
+      }
+    }
+
     down = row * cell_units + half_cell - upper.y
     x = upper.x + (down * (lower.x - upper.x)).ceil_div(lower.y - upper.y)
     crossings.push(row * row_stride + first_center_from(x))
+    prove every cell: Cell {
+      if cell.row == row {
+        is_left_of(from, to, cell) == (x <= cell.column * cell_units + half_cell)
+      }
+    } by {
+      quotient_is_exact(
+        down * (lower.x - upper.x),
+        lower.y - upper.y,
+        cell.column * cell_units + half_cell - upper.x,
+      )
+    }
   }
 }
