@@ -1,4 +1,6 @@
 // The cells of a small field, in two bytes for each row.
+part proofs/footprint
+
 import masks
 import ./grid { max_side }
 import ./shape { Cell, Position, Span, cell_units, cells_in, cells_in_row, first_center_from }
@@ -56,30 +58,6 @@ pub spec fn cells_before(frame: Frame, strips: [u8], count: Int) -> [Cell] {
 // The field's cells, in reading order.
 pub spec fn Footprint.cells(self) -> [Cell] { cells_before(@frame, @strips, @strips.size / 2) }
 
-pub proof fn Footprint.cells_are_in_frame(self, count: Int) {
-  require 0 <= count <= @strips.size / 2
-  claim every cell in cells_before(@frame, @strips, count) {
-    @frame.top <= cell.row < @frame.top + @frame.rows
-      and @frame.left <= cell.column < @frame.left + @frame.columns
-  }
-}
-
-pub proof fn Footprint.cells_are_in_order(self, count: Int) {
-  spec (cells, last) = (cells_before(@frame, @strips, count), strip_at(@strips, count - 1))
-
-  require 0 <= count <= @strips.size / 2
-
-  claim shape.are_in_reading_order(cells)
-  claim every cell in cells {
-    (cell.row, cell.column) < (@frame.top + last.row, @frame.left + last.end)
-  }
-
-  if count > 0 {
-    @cells_are_in_order(count - 1)
-    prove strip_fits(@frame, @strips, count - 1)
-  }
-}
-
 // `trace_ring` isn't proved, so all strips are checked here before anything relies on them.
 pub fn Footprint.of(frame: Frame, strips: [u8]) -> Footprint? {
   claim (result is not none) == fits(frame, strips)
@@ -135,9 +113,18 @@ pub fn Footprint.spans(self) -> List<Span> {
 
 // Adds the strips for these spans, which are in reading order. Adds nothing if they're too large.
 pub fn pack(spans: [Span], edit strips: List<u8>) -> Frame? {
+  proved require shape.are_in_order(spans)
+  claim (old strips).is_prefix_of(strips)
+  claim if result is some(frame) {
+    added = strips[old strips.size..]
+    fits(frame, added) and cells_before(frame, added, added.size / 2) == cells_in(spans)
+  }
+
   (some(first), some(last)) = (spans.first(), spans.last()) else return Frame {}
   var left: Position = first.start, right: Position = first.end
-  for span in spans {
+  for n, span in spans {
+    invariant left < right and every done in spans[..n] { left <= done.start and done.end <= right }
+
     (left, right) = (min(left, span.start), max(right, span.end))
   }
 
@@ -148,11 +135,42 @@ pub fn pack(spans: [Span], edit strips: List<u8>) -> Frame? {
     columns: try u8.of(right - left),
   }
 
+  prove every n in 0..spans.size { first.row <= spans[n].row }
+  prove every n in 0..spans.size { spans[spans.size - 1 - n].row <= last.row }
   var next_row = Int(first.row)
-  for span in spans {
+  for n, span in spans {
+    spec added = strips[old strips.size..]
+
+    invariant (old strips).is_prefix_of(strips)
+      and is_packed(frame, added, cells_in(spans[..n]), next_row)
+    invariant if n == 0 {
+      next_row == first.row
+    } else {
+      next_row == spans[n - 1].row + 1
+        and strip_at(added, added.size / 2 - 1).end == spans[n - 1].end - left
+    }
+
+    prove spans[spans.size - 1 - (spans.size - 1 - n)].row <= last.row
+    spec before = strips[old strips.size..]
     (start, end) = (u8(span.start - left), u8(span.end - left))
     strips.grow_by(2 * max(span.row - next_row, 0), 0)
+    spec padded = strips[old strips.size..]
+    proof empty_rows_are_packed(
+      frame,
+      before,
+      padded,
+      cells_in(spans[..n]),
+      next_row,
+      max(span.row - next_row, 0),
+    )
     strips.extend(if span.row >= next_row { [start, end] } else { [end, start] })
+    proof strip_is_packed(
+      frame,
+      padded,
+      strips[old strips.size..],
+      cells_in(spans[..n]),
+      max(next_row, span.row),
+    )
     next_row = span.row + 1
   }
 

@@ -1,6 +1,6 @@
 // Collects a large field's cells as a sweep crosses it.
 import ./run_length { Run, cells_of, histories }
-import ./shape { Polygon, Span, cells_in }
+import ./shape { Cell, Polygon, Span, cells_in }
 import ./window { Window }
 
 pub type Gathering { pub readonly spans: List<Span>, pub readonly runs: List<Run>, done: Size = 0 }
@@ -8,7 +8,11 @@ pub type Gathering { pub readonly spans: List<Span>, pub readonly runs: List<Run
 
 // It reuses the memory of `spare`.
 pub fn Gathering.new(polygons: [Polygon], take spare: List<Run>) -> Gathering {
-  claim result.spans == shape.spans_inside(polygons) and result.runs.is_empty()
+  claim result.runs.is_empty() and shape.are_in_reading_order(cells_in(result.spans))
+  claim every cell: Cell {
+    cells_in(result.spans).has(cell)
+      == (shape.is_on_map(cell) and any polygon in polygons { shape.is_inside(polygon, cell) })
+  }
 
   var runs = spare
   runs.clear()

@@ -19,7 +19,7 @@ pub type Polygon = List<Ring>
 pub type Position = Int where 0 <= it <= max_side
 
 // The cells of one row in the columns `start..end`.
-pub data Span { row: Position, start: Position, end: Position } where start < end
+pub data Span { row: Position, start: Position, end: Position } where row < max_side and start < end
 
 // Where a cell is on the map.
 pub spec data Cell { row: Int, column: Int }
