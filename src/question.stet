@@ -1,6 +1,8 @@
 // What a report asks about each field. A large field is answered by the plain code, as text, and a
 // small one by vector code, as a note.
+import ./census { is_commonest }
 import ./division { PartShare }
+import ./history { History }
 import ./notes { Mark, Summary }
 import ./page { Page }
 import ./parts
@@ -10,7 +12,8 @@ import ./repeats { Finder }
 import ./report
 import ./rotation { Intervals }
 import ./run_length { Run }
-import ./sequence { Share }
+import ./sequence { Share, agreeing_cells }
+import ./splits { Split }
 import ./study { Study }
 import ./survey { Findings }
 import ./tally { Tally }
@@ -102,6 +105,27 @@ fn Judge.add_note(edit self, field: Plot, edit out: List<u8>) {
 
 // Leaves a divided field's parts in `marks`.
 fn Judge.summarize(edit self, field: Plot, share: Share, part_share: PartShare) -> Summary {
+  proved require @marks.is_empty()
+  claim result.cells == field.size
+
+  // The note only gives a sequence that the required share of the cells agree with.
+  claim if result.verdict == :agreed {
+    any usual: History {
+      is_commonest(field.histories(), usual)
+        and result.agreeing == agreeing_cells(field.histories(), result.sequence, usual)
+        and 100 * result.agreeing >= share * field.size
+    }
+  }
+
+  // It only says divided if there are parts, and two crops were really seen in each one's year.
+  claim (result.verdict == :divided) == not @marks.is_empty()
+  claim parts.are_of_two_crops(@marks, field.histories())
+
+  // A field that's split in two isn't passed off as mixed.
+  claim every split: Split {
+    if parts.is_split(field, share, part_share, split) { result.verdict != :mixed }
+  }
+
   cells = u16(field.size)
   counted = Tally(field)
   match tally.find_sequence(field, counted, share) {

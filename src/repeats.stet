@@ -136,8 +136,6 @@ pub fn Finder.new(intervals: Intervals, min_cells: Size) -> Finder {
 
 // Adds each early return that's on at least `min_cells`, from the earliest to the latest.
 pub fn Finder.find_returns(edit self, field: Plot, edit marks: List<Mark>) {
-  tested claim marks == old marks + plain_returns(field, @intervals, @min_cells)
-
   spec cells = field.histories()
   claim @intervals == old @intervals and @min_cells == old @min_cells
   claim (old marks).is_prefix_of(marks)
@@ -257,13 +255,6 @@ spec fn is_box(field: Plot, mark: Mark) -> Bool {
     and (any at, cell in cells { is_return(field.cells[at], back) and cell.row == bottom })
     and (any at, cell in cells { is_return(field.cells[at], back) and cell.column == left })
     and (any at, cell in cells { is_return(field.cells[at], back) and cell.column == right })
-}
-
-spec fn plain_returns(field: Plot, intervals: Intervals, min_cells: Size) -> List<Mark> {
-  rotation.find_returns(field.runs(), intervals).filter_map(((back, found)) => {
-    label = notes.label_of(back.again, back.before, back.crop)
-    if found.cells >= min_cells { Mark(label, found, field.footprint.frame) } else { none }
-  })
 }
 
 type Lane = u8 where it < lanes

@@ -81,10 +81,23 @@ pub fn Study.missing_years(self) -> List<Int> {
   @years().filter(year => @maps[year - @first_year] is none)
 }
 
+spec fn Study.lookup_for(self, year: Int) -> Lookup {
+  if 0 <= year < @maps.size and @maps[year] is some(map) {
+    map.lookup
+  } else {
+    [history.unseen; 16]
+  }
+}
+
 // Weaves each row in `top..bottom`, in order. Passes on its number, and a window on the last
 // `depth` rows.
 pub fn Study.each_row(self, top: Size, bottom: Size, depth: Size, handle: fn(Size, Window)) {
   require top <= bottom <= @grid.rows
+
+  // Each map is translated by its own year's legend, and a year with no map is unseen.
+  claim before Window.weave_next(_, _, lookups) {
+    every year in 0..16 { lookups[year] == @lookup_for(year) }
+  }
 
   row_bytes = @grid.row_bytes()
   piece_rows = min(piece_bytes.ceil_div(row_bytes), max(bottom - top, 1))
@@ -93,6 +106,10 @@ pub fn Study.each_row(self, top: Size, bottom: Size, depth: Size, handle: fn(Siz
   var pieces = List.filled_by(max_years, _ => List.filled(piece_rows * row_bytes, u8(0)))
   var lookups = [[u8(history.unseen); 16]; max_years]
   for year, map in @maps {
+    invariant every other in 0..16 {
+      lookups[other] == if other < year { @lookup_for(other) } else { [history.unseen; 16] }
+    }
+
     if map is some(present) { lookups[year] = present.lookup }
   }
 
