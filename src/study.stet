@@ -89,6 +89,15 @@ spec fn Study.lookup_for(self, year: Int) -> Lookup {
   }
 }
 
+// Whether a year's map has these bytes at this offset.
+spec fn Study.is_read(self, year: Int, bytes: [u8], at: Int) -> Bool {
+  every contents: List<u8> {
+    if 0 <= year < @maps.size and @maps[year] is some(map) and io.holds(map.file.name, contents) {
+      appears_at(contents, bytes, at)
+    }
+  }
+}
+
 // Weaves each row in `top..bottom`, in order. Passes on its number, and a window on the last
 // `depth` rows.
 pub fn Study.each_row(self, top: Size, bottom: Size, depth: Size, handle: fn(Size, Window)) {
@@ -97,6 +106,15 @@ pub fn Study.each_row(self, top: Size, bottom: Size, depth: Size, handle: fn(Siz
   // Each map is translated by its own year's legend, and a year with no map is unseen.
   claim before Window.weave_next(_, _, lookups) {
     every year in 0..16 { lookups[year] == @lookup_for(year) }
+  }
+
+  // Each row is woven from its own bytes in each map, if nothing changes the file meanwhile.
+  claim never uses files except [files.read]
+  claim before Window.weave_next(window, rows, _) {
+    every year in 0..16 {
+      rows[year].size == @grid.row_bytes()
+        and @is_read(year, rows[year], window.bottom * @grid.row_bytes())
+    }
   }
 
   row_bytes = @grid.row_bytes()
@@ -115,14 +133,27 @@ pub fn Study.each_row(self, top: Size, bottom: Size, depth: Size, handle: fn(Siz
 
   var woven = Window(@grid.columns, depth, top)
   for first in top..bottom by piece_rows {
+    invariant woven.bottom == min(first, bottom)
+    invariant pieces.size == 16 and every piece in pieces { piece.size == piece_rows * row_bytes }
+
     count = min(piece_rows, bottom - first)
     for year, map in @maps {
+      invariant pieces.size == 16 and every piece in pieces { piece.size == piece_rows * row_bytes }
+      invariant every done in 0..year {
+        @is_read(done, pieces[done][..count * row_bytes], first * row_bytes)
+      }
+
       file = map?.file else continue
       size = file.read_at(first * row_bytes, edit pieces[year][..count * row_bytes])
       if size < count * row_bytes { fail file.error(:changed) }
     }
 
     for offset in 0..count {
+      invariant woven.bottom == first + offset
+      invariant every year in 0..16 {
+        @is_read(year, pieces[year][..count * row_bytes], first * row_bytes)
+      }
+
       var rows: [[u8]; max_years] = [pieces[0][..]; max_years]
       for year in 0..max_years { rows[year] = pieces[year].chunk(offset, row_bytes) }
       woven.weave_next(rows, lookups) catch e { fail @unlisted_mistake(e, first + offset) }
