@@ -46,10 +46,6 @@ pub fn Census.new(runs: [Run]) -> Census {
 
   var counts = [[0; 16]; max_years]
   for at, run in runs {
-    invariant every year in 0..16 {
-      every code in 0..16 { counts[year][code] == count_in_runs(runs[..at], year, code) }
-    }
-
     for year in 0..max_years {
       invariant every other in 0..16 {
         every code in 0..16 {

@@ -40,7 +40,6 @@ pub fn find_parts(
 
   var parts = List<Patch>()
   for year in 0..max_years {
-    invariant every part in parts { count_of(histories(runs), part.year, part.crop) > 0 }
     invariant every split: Split {
       if split.year < year and is_split(runs, share, part_share, split) {
         has_part(parts, split.year, split.first)
@@ -139,7 +138,7 @@ fn patches(all_years: [Run], year: Year) -> List<Patch> {
 
   // Each run links to an earlier one in its patch, and the patch's first run links to itself.
   var links = List.filled_by(runs.size, at => at), above = 0
-  spec var roots = range_list(0, runs.size)
+  spec var roots = range_list(0, runs.size)  // Where each run's links lead.
   for at, run in runs {
     invariant links.size == runs.size and is_forest(links, roots) and keeps_crops(runs, year, roots)
     invariant 0 <= above <= at
@@ -152,11 +151,6 @@ fn patches(all_years: [Run], year: Year) -> List<Patch> {
 
     // This skips the runs that end before the cell above this one's first.
     while (runs[above].span.row + 1, runs[above].span.end) <= (run.span.row, run.span.start) {
-      invariant 0 <= above <= at
-      invariant if are_sorted(runs) {
-        every other in 0..above { is_passed(runs[other], run) }
-      }
-
       above += 1
     }
 
@@ -180,9 +174,6 @@ fn patches(all_years: [Run], year: Year) -> List<Patch> {
   var found = List<Patch>(), patch_of = List<Size>()
   for at, run in runs {
     invariant patch_of.size == at and are_collected(runs, year, roots, found, patch_of)
-    invariant every patch in found {
-      patch.year == year and count_of(histories(all_years), year, patch.crop) > 0
-    }
 
     proof later_roots_are_empty(runs, roots, at)
     if links[at] == at {
@@ -213,24 +204,16 @@ fn runs_in_year(runs: [Run], year: Year) -> List<Run> {
 
   var joined = List<Run>()
   for at, run in runs {
-    invariant every each in joined { count_of(histories(runs), year, each.history.code(year)) > 0 }
     invariant if joined.last() is some(last) {
       at > 0 and last.span.row == runs[at - 1].span.row and last.span.end == runs[at - 1].span.end
     }
 
-    invariant if are_sorted(runs) {
-      are_sorted(joined) and are_longest(joined, year) and keeps_cells(runs[..at], joined, year)
-    }
-
     proof run_is_counted(runs, at, year)
-    spec before = joined
     if edit joined.last() is some(last) and is_continued_by(last, run, year) {
       last.span.end = run.span.end
     } else {
       joined.push(run)
     }
-
-    proof if are_sorted(runs) { run_is_kept(runs, at, year, before, joined) }
   }
 
   joined

@@ -126,13 +126,7 @@ pub inline fn sum(row: [u64; lanes]) -> u64 {
   }
 
   var total: u64 = 0
-  for k in 0..lanes {
-    spec before = total
-    total = total +% row[k]
-    proof if every part in 0..4 { quarter(before, part) + quarter(row[k], part) <= max_count } {
-      words_are_added(before, row[k])
-    }
-  }
+  for k in 0..lanes { total = total +% row[k] }
 
   total
 }

@@ -67,12 +67,10 @@ pub fn Footprint.of(frame: Frame, strips: [u8]) -> Footprint? {
   var row = -1, last_end = 0
   for n in 0..strips.size / 2 {
     invariant row == rows_started(strips, n) - 1 and last_end == strip_at(strips, n - 1).end
-    invariant every done in 0..n { strip_fits(frame, strips, done) }
 
     (a, b) = (Int(strips[2 * n]), Int(strips[2 * n + 1]))
     row += Int(a <= b)
     is_fitting = 0 <= row < frame.rows and max(a, b) <= frame.columns and (a <= b or last_end < b)
-    prove is_fitting == strip_fits(frame, strips, n)
     if not is_fitting { return none }
     last_end = max(a, b)
   }
@@ -99,9 +97,9 @@ pub fn Footprint.spans(self) -> List<Span> {
   (top, left) = (Int(@frame.top), Int(@frame.left))
   spec var done = 0
   @each_strip((row, start, end) => {
+    // The spans so far have the cells of the strips so far.
     invariant cells_in(spans) == cells_before(@frame, @strips, done)
 
-    prove strip_at(@strips, done) == Strip { row, start, end }
     spec done += 1
     if start < end {
       spans.push(Span { row: top + row, start: left + start, end: left + end })
@@ -135,14 +133,11 @@ pub fn pack(spans: [Span], edit strips: List<u8>) -> Frame? {
     columns: try u8.of(right - left),
   }
 
-  prove every n in 0..spans.size { first.row <= spans[n].row }
   prove every n in 0..spans.size { spans[spans.size - 1 - n].row <= last.row }
   var next_row = Int(first.row)
   for n, span in spans {
     spec added = strips[old strips.size..]
 
-    invariant (old strips).is_prefix_of(strips)
-      and is_packed(frame, added, cells_in(spans[..n]), next_row)
     invariant if n == 0 {
       next_row == first.row
     } else {
@@ -150,7 +145,6 @@ pub fn pack(spans: [Span], edit strips: List<u8>) -> Frame? {
         and strip_at(added, added.size / 2 - 1).end == spans[n - 1].end - left
     }
 
-    prove spans[spans.size - 1 - (spans.size - 1 - n)].row <= last.row
     spec before = strips[old strips.size..]
     (start, end) = (u8(span.start - left), u8(span.end - left))
     strips.grow_by(2 * max(span.row - next_row, 0), 0)

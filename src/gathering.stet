@@ -26,9 +26,6 @@ pub fn Gathering.add_row(edit self, row: Size, woven: Window) {
   claim are_added(old @runs, @runs, woven)
 
   while @spans.get(@done) is some(span) and span.row == row {
-    invariant @done <= @spans.size and cells_of(@runs) == cells_in(@spans[..@done])
-    invariant are_added(old @runs, @runs, woven)
-
     run_length.add_runs(span, woven.row(row)[span.start..span.end], edit @runs)
     @done += 1
   }

@@ -5,7 +5,7 @@ import masks
 import ./census { Census, count_of }
 import ./division { PartShare }
 import ./flags { ones_below }
-import ./footprint { Frame, Strip, cells_before, max_extent, strip_at }
+import ./footprint { Footprint, Frame, Strip, cells_before, max_extent, strip_at }
 import ./history { Code, History, Year, max_years, unseen }
 import ./notes { Mark }
 import ./plot { Plot, block_cells }
@@ -69,8 +69,6 @@ pub fn find_parts(
   size_before = parts.size
   min_cells = max((part_share * field.size).ceil_div(100), 2)  // A lone cell isn't a part.
   for year in 0..max_years {
-    invariant (old parts).is_prefix_of(parts)
-      and are_of_two_crops(parts[size_before..], field.histories())
     invariant every split: Split {
       if split.year < year and is_split(field, share, part_share, split) {
         has_part(parts[size_before..], split.year, split.first)
@@ -103,10 +101,6 @@ pub fn find_parts(
 
     var patches = List<Patch>()
     for crop, cells in counts {
-      invariant every patch in patches {
-        patch.mark.label / 16 == 17 * year and is_of_seen_crop(patch.mark, field.histories())
-      }
-
       invariant every piece: Piece {
         if piece.crop < crop and is_large_piece(field, year, min_cells, piece) {
           has_patch(patches, year, piece)
@@ -160,9 +154,7 @@ fn add_plain_parts(field: Plot, share: Share, part_share: PartShare, edit parts:
   proof field.footprint.cells_are_in_order(field.footprint.strips.size / 2)
   runs = field.runs()
   found = division.find_parts(runs, Census(runs), share, part_share)
-  for n, part in found {
-    invariant (old parts).is_prefix_of(parts) and are_marks_for(parts[old parts.size..], found[..n])
-
+  for part in found {
     parts.push(
       Mark(notes.label_of(part.year, part.year, part.crop), part.place, field.footprint.frame)
     )
@@ -201,8 +193,6 @@ simd fn add_patches(
   var unclaimed = cells_with(field, year, crop)
   var patch: Rows = [0; max_extent + 2], left_over = cells, top = 1
   while left_over >= min_cells {
-    invariant (old patches).is_prefix_of(patches)
-    invariant every added in patches[old patches.size..] { added.mark.label == 272 * year + crop }
     invariant top >= 1 and left_over >= ones_in(unclaimed, max_extent + 2)
     invariant every row in 0..max_extent + 2 {
       patch[row] == 0 and (row >= top or unclaimed[row] == 0)
@@ -214,11 +204,7 @@ simd fn add_patches(
       }
     }
 
-    while unclaimed[top] == 0 {
-      invariant top >= 1 and every row in 0..min(top, max_extent + 2) { unclaimed[row] == 0 }
-
-      top += 1
-    }
+    while unclaimed[top] == 0 { top += 1 }
 
     spec before = unclaimed
     first_column = unclaimed[top].trailing_zeros()
@@ -228,9 +214,6 @@ simd fn add_patches(
     var size = 0, columns: u64 = 0
     for n, edit row in patch[top..=bottom] {
       invariant size == ones_in(flooded, top + n) - ones_in(flooded, top)
-      invariant every at in 0..max_extent + 2 {
-        patch[at] == if at < top + n { 0 } else { flooded[at] }
-      }
 
       proof flags.ones_are_counted(row)
       (size, columns, row) = (size + row.count_ones(), columns | row, 0)
@@ -290,17 +273,28 @@ inline fn cells_with(field: Plot, year: Year, crop: Code) -> Rows {
     has_crop[n] = masks.bitmask_x64(k => codes[k] == crop)
   }
 
+  prove every end in 0..field.size + 1 {
+    cells_set(has_crop, end) == count_of(field.cells[..end], year, crop)
+  }
+
+  lay_out(field.footprint, has_crop)
+}
+
+inline fn lay_out(outline: Footprint, has_crop: Rows) -> Rows {
+  proved require outline.frame.columns <= max_columns
+  claim are_laid_out(result, outline.frame, outline.cells(), has_crop)
+
   var rows: Rows = [0; max_extent + 2], at: Size = 0
   spec var done = 0
   prove every count in 0..max_extent + 3 { ones_in(rows, count) == 0 } by { no_ones() }
-  field.footprint.each_strip((row, start, end) => {
-    spec placed = cells_before(field.footprint.frame, field.footprint.strips, done)
+  outline.each_strip((row, start, end) => {
+    spec placed = cells_before(outline.frame, outline.strips, done)
 
-    invariant at == placed.size and are_laid_out(rows, field.footprint.frame, placed, has_crop)
+    invariant at == placed.size and are_laid_out(rows, outline.frame, placed, has_crop)
 
-    prove strip_at(field.footprint.strips, done) == Strip { row, start, end }
-    prove footprint.strip_fits(field.footprint.frame, field.footprint.strips, done)
-    spec earlier = cells_before(field.footprint.frame, field.footprint.strips, done)
+    prove strip_at(outline.strips, done) == Strip { row, start, end }
+    prove footprint.strip_fits(outline.frame, outline.strips, done)
+    spec earlier = cells_before(outline.frame, outline.strips, done)
     spec done += 1
     if start < end {
       spec before = rows
@@ -312,7 +306,7 @@ inline fn cells_with(field: Plot, year: Year, crop: Code) -> Rows {
       proof strip_is_laid_out(
         before,
         rows,
-        field.footprint.frame,
+        outline.frame,
         earlier,
         has_crop,
         Strip { row, start, end },
@@ -321,10 +315,6 @@ inline fn cells_with(field: Plot, year: Year, crop: Code) -> Rows {
       at += end - start
     }
   })
-
-  prove every end in 0..field.size + 1 {
-    cells_set(has_crop, end) == count_of(field.cells[..end], year, crop)
-  }
 
   rows
 }
@@ -342,6 +332,7 @@ inline fn flood(top: Int, seed: u64, edit unclaimed: Rows, edit patch: Rows) -> 
 
   var row = top, bottom = top, seeds = seed
   loop {
+    // Nothing unclaimed touches the patch above this row, and in this row only the seeds do.
     invariant top <= row < max_extent + 2 and top <= bottom < max_extent + 2
     invariant is_flooded(old unclaimed, unclaimed, patch, top, bottom)
       and are_apart(unclaimed, patch, row)

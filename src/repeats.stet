@@ -55,6 +55,7 @@ fn Repeats.new(cell: History, max_gap: Year) -> Repeats {
 
   var open = flags.nonzero(u64(cell)), gaps: u64 = 0, earlier = u64(cell)
   for gap in 0..max_gap {
+    // A year stays open, and its gap grows, until its crop is met.
     invariant is_scanned(u64(cell), gap, open, gaps, earlier)
 
     proof scan_goes_on(u64(cell), gap, open, gaps, earlier)
@@ -113,13 +114,8 @@ pub fn Finder.new(intervals: Intervals, min_cells: Size) -> Finder {
 
   var max_gap: Year = 0, early = [u64(0); labels / 64]
   for crop in 1..16 {
-    invariant every done in 1..crop { min(intervals[done], max_years) <= max_gap + 1 }
-    invariant are_early_before(early, intervals, crop, 1, 0)
-
     for gap in 1..min(intervals[crop], max_years) {
-      invariant gap <= max_gap + 1
       invariant every done in 1..crop { min(intervals[done], max_years) <= max_gap + 1 }
-      invariant are_early_before(early, intervals, crop, gap, 0)
 
       max_gap = max(max_gap, gap)
       for year in gap..max_years {
@@ -144,9 +140,7 @@ pub fn Finder.find_returns(edit self, field: Plot, edit marks: List<Mark>) {
   claim every mark in marks[old marks.size..] { is_box(field, mark) }
 
   // Nobody is blamed for a year in which their land wasn't seen.
-  claim every mark in marks[old marks.size..] { was_seen_twice(cells, return_of(mark.label)) } by {
-    rotation.counted_was_seen(cells, return_of(mark.label))
-  }
+  claim every mark in marks[old marks.size..] { was_seen_twice(cells, return_of(mark.label)) }
 
   if @max_gap == 0 { return }
 
@@ -286,6 +280,7 @@ simd fn Others.select(edit self, cells: [History], usual: u64) {
   edit indexes = @indexes[..histories.size]
   var count: Size = 0
   for n in 0..cells.size / lanes {
+    // Each vector is written whole, and what's past `count` is replaced by the next.
     invariant are_selected(cells[..n * lanes], usual, histories, indexes, count)
 
     spec (histories_before, indexes_before) = (histories, indexes)
@@ -359,15 +354,6 @@ simd fn Others.count_repeats(
     // These are 16 sums to a word, and `max_sum` keeps each within its half-byte.
     var usual_sums = [u64(0); lanes], odd_sums = [u64(0); lanes]
     for n in first..min(first + max_sum, size / lanes) {
-      invariant flags_are_right(
-        histories,
-        all_gaps,
-        usual_repeats,
-        odd_repeats,
-        n * lanes,
-        usual.history,
-        max_gap,
-      )
       invariant are_summed(usual_counts, usual_sums, n - first, 0, usual_repeats[..n * lanes])
       invariant are_summed(odd_counts, odd_sums, n - first, 0, odd_repeats[..n * lanes])
 
@@ -406,8 +392,6 @@ simd fn Others.count_repeats(
         invariant flags_are_right(
           histories, all_gaps, usual_repeats, odd_repeats, at, usual.history, max_gap,
         )
-        invariant are_summed(usual_counts, usual_sums, n - first, k, usual_repeats[..at])
-        invariant are_summed(odd_counts, odd_sums, n - first, k, odd_repeats[..at])
 
         repeats = seen[k] ^ open[k]
         odd = repeats & usual.differences(Repeats { history: vector[k], gaps: gaps[k] })
@@ -421,14 +405,11 @@ simd fn Others.count_repeats(
           repeats ^ odd,
         )
         proof flags_are_summed(odd_counts, odd_sums, n - first, k, odd_repeats[..at], odd)
-        spec (usual_before, odd_before) = (usual_repeats[..at], odd_repeats[..at])
         usual_sums[k] = usual_sums[k] +% (repeats ^ odd)
         odd_sums[k] = odd_sums[k] +% odd
         all_gaps[n * lanes + k] = gaps[k]
         usual_repeats[n * lanes + k] = repeats ^ odd
         odd_repeats[n * lanes + k] = odd
-        prove usual_repeats[..at + 1] == usual_before + [repeats ^ odd]
-        prove odd_repeats[..at + 1] == odd_before + [odd]
       }
     }
 
@@ -523,7 +504,6 @@ simd fn Others.add_usual(
   all_usual.grow_to(margin + field.size + margin, 0)
   edit repeats = all_usual[margin..margin + field.vectors().size]
   repeats.fill(years)
-  proof usual_is_marked(usual, years, max_gap)
   for n, at in @indexes[..@count] {
     invariant every i, cell in field.vectors() {
       if u64(cell) == usual.history or others_in(field.vectors()[..i], usual.history) < n {
@@ -546,8 +526,6 @@ simd fn Others.add_usual(
   in_cell = all_usual[margin..margin + field.size]
   prove every i, word in in_cell {
     is_marked(word, u64(field.cells[i]), usual.history, years, max_gap)
-  } by {
-    prove field.vectors()[i] == field.cells[i]
   }
 
   by_column = join_columns(field.footprint, all_usual)
@@ -561,7 +539,6 @@ simd fn Others.add_usual(
   var rest = years
   while rest != 0 {
     invariant every k in 0..64 { has_bit(years, k) or not has_bit(rest, k) }
-    invariant slots.are_tracked()
     invariant every label in 0..labels {
       if usual.has(years, label) and not has_bit(rest, 4 * (label / 256)) {
         slots.by_label[label][cells_lane] == counts[label / 256]
@@ -574,9 +551,6 @@ simd fn Others.add_usual(
     shift = take_first_bit(edit rest)
     label = usual.label(shift)
     proof label_at_flag(usual, shift)
-    prove every other in 0..labels {
-      (other == label) == (usual.has(years, other) and 4 * (other / 256) == shift)
-    }
 
     year = shift / 4
     var slot = empty_slot
@@ -614,12 +588,6 @@ inline fn join_columns(footprint: Footprint, words: [u64]) -> [u64; max_extent +
 
   var in_column = [u64(0); max_extent + 1]
   for first in 0..Int(footprint.frame.columns) by step {
-    spec left = footprint.frame.left
-
-    invariant every column in 0..min(first, footprint.frame.columns) {
-      in_column[column] == in_column_of(footprint.cells(), words, left + column)
-    }
-
     found = join_some_columns(footprint, words, first)
     for k in 0..step { in_column[first + k] = found[k] }
   }
@@ -642,16 +610,11 @@ inline fn join_some_columns(footprint: Footprint, words: [u64], first: Size) -> 
     invariant every k in 0..step { found[k] == in_column_of(joined, words, left + first + k) }
 
     prove strip_at(footprint.strips, done) == Strip { row, start, end }
-    spec (earlier, before) = (cells_before(footprint.frame, footprint.strips, done), found)
+    spec earlier = cells_before(footprint.frame, footprint.strips, done)
     spec done += 1
     cells = words[at - start..at - start + step]
     (from, size) = (u64.wrap(start - first), u64(end - start))
     for k in 0..step {
-      invariant every j in 0..step {
-        found[j]
-          == if j < k and start <= first + j < end { before[j] | cells[j] } else { before[j] }
-      }
-
       found[k] |= if u64(k) -% from < size { cells[k] } else { 0 }
     }
 
@@ -691,7 +654,6 @@ inline fn first_met(years: u64, words: [u64], is_from_end: Bool) -> [u16; max_ye
 
     at = if is_from_end { words.size - 1 - n } else { n }
     var met = words[at] & missing
-    proof flags_are_met(words[at], missing)
     spec (all_met, before) = (met, found)
     missing ^= met
     while met != 0 {
@@ -721,7 +683,6 @@ inline fn take_first_bit(edit bits: u64) -> masks.Lane64 {
   claim has_bit(old bits, result) and every k in 0..result { not has_bit(old bits, k) }
   claim every k in 0..64 { has_bit(bits, k) == (k > result and has_bit(old bits, k)) }
 
-  proof flags.lowest_bit(bits)
   first = bits.trailing_zeros()
   bits = masks.clear_first_set_bit(bits)
   first
@@ -797,6 +758,7 @@ simd fn Others.add_odd(
   // A cell that has more repeats goes to the back of the line, which takes no branch.
   var done: Size = 0
   while done < count {
+    // Each repeat is either in its slot, or still flagged in a cell that's in the line.
     invariant turns.size == size and are_in_line(repeats, turns, pending, done, count)
     invariant slots.are_tracked() and every word in repeats { flags.are_flags(word) }
     invariant every label in 0..labels {
@@ -880,7 +842,6 @@ simd fn Slots.take_marks(edit self, early: LabelSet, min_cells: Size, edit marks
   var words = masks.bitmask_x64(k => @used[k] != 0)
   spec var next_word = 0
   while words != 0 {
-    invariant 0 <= next_word <= 64
     invariant every k in 0..64 {
       has_bit(words, k) == (k >= next_word and (old self).used[k] != 0)
     }
@@ -890,7 +851,6 @@ simd fn Slots.take_marks(edit self, early: LabelSet, min_cells: Size, edit marks
     invariant are_listed(marks[old marks.size..], old self, early, min_cells, 64 * next_word)
 
     word = take_first_bit(edit words)
-    prove every label in 64 * next_word..64 * word { (old self).by_label[label] == empty_slot }
     var bits = replace(edit @used[word], 0)
     spec var next = 0
     while bits != 0 {
@@ -926,14 +886,8 @@ simd fn Slots.take_marks(edit self, early: LabelSet, min_cells: Size, edit marks
       spec next = bit + 1
     }
 
-    prove every label in 64 * word + next..64 * word + 64 {
-      (old self).by_label[label] == empty_slot
-    }
-
     spec next_word = word + 1
   }
-
-  prove every label in 64 * next_word..labels { (old self).by_label[label] == empty_slot }
 }
 
 inline fn mark_of(label: Label, slot: Slot) -> Mark {

@@ -91,10 +91,6 @@ fn list_early_returns(cell: History, intervals: Intervals, edit found: List<Retu
       found.has(back) == (back.again < again and is_early_return(cell, intervals, back))
     }
 
-    invariant every j in 0..found.size {
-      found[j].again < again and every i in 0..j { found[i].again < found[j].again }
-    }
-
     crop = cell.code(again)
     before = last_seen[crop]
     if crop != unseen and before >= 0 and again - before < intervals[crop] {
@@ -181,13 +177,7 @@ pub fn find_returns(runs: [Run], intervals: Intervals) -> List<(Return, Place)> 
       and is_box(runs, back, found)
       and was_seen_twice(histories(runs), back)
   } by {
-    prove place_in(slots, places, back) == found
-    prove is_tallied(runs, back, found)
     counted_was_seen(histories(runs), back)
-  }
-
-  prove every j in 0..places.size {
-    every i in 0..j { places[i].0 != places[j].0 }
   }
 
   places.sort_by(((back, _)) => (back.again, back.before, back.crop))

@@ -57,7 +57,6 @@ pub fn add_runs(span: Span, cells: [History], edit runs: List<Run>) {
       == cells_of(old runs) + cells_in_row(span.row, span.start, span.start + start)
 
     if end == cells.size or cells[end] != cells[start] {
-      prove copies(cells[start], end - start) == cells[start..end]
       prove cells_in_row(span.row, span.start, span.start + end)
         == cells_in_row(span.row, span.start, span.start + start)
           + cells_in_row(span.row, span.start + start, span.start + end)

@@ -110,14 +110,11 @@ pub fn spans_inside(polygons: [Polygon]) -> List<Span> {
       n > 0 and (last.row, last.start) <= (spans[n - 1].row, spans[n - 1].start)
     }
 
-    spec before = joined
     if edit joined.last() is some(last) and last.row == span.row and span.start <= last.end {
       last.end = max(last.end, span.end)
     } else {
       joined.push(span)
     }
-
-    proof span_is_joined(before, span, joined)
   }
 
   proof cells_are_covered(joined)
@@ -211,7 +208,6 @@ fn add_crossings(from: Point, to: Point, edit crossings: List<Int>) {
 
   (upper, lower) = if from.y <= to.y { (from, to) } else { (to, from) }
   for row in first_center_from(upper.y)..first_center_from(lower.y) {
-    invariant if are_on_map(old crossings) { are_on_map(crossings) }
     invariant every cell: Cell {
       if is_near_map(cell) {
         crossed(crossings, cell)

@@ -59,10 +59,6 @@ pub spec fn Split.is_in(
 pub proof fn is_listed_once(cells: [Cell], wanted: Cell) {
   require are_joined(cells)
   claim cells.count(cell => cell == wanted) <= 1
-
-  prove every n in 0..cells.size + 1 {
-    cells[..n].count(cell => cell == wanted) == Int(any i in 0..n { cells[i] == wanted })
-  }
 }
 
 // A piece has no more cells than the field has with its crop.
@@ -71,7 +67,6 @@ pub proof fn piece_is_counted(piece: Piece, field: [Cell], histories: [History],
   claim piece.cells.size <= count_of(histories, year, piece.crop)
 
   some_are_counted(piece, field, histories, year)
-  prove piece.cells.count(cell => had(field, histories, year, piece.crop, cell)) == piece.cells.size
 }
 
 proof fn some_are_counted(piece: Piece, field: [Cell], histories: [History], year: Year) {
@@ -84,10 +79,6 @@ proof fn some_are_counted(piece: Piece, field: [Cell], histories: [History], yea
     has_crop = histories[field.size - 1].code(year) == piece.crop
     some_are_counted(piece, rest, theirs, year)
     is_listed_once(piece.cells, last)
-    prove every cell in piece.cells {
-      had(field, histories, year, piece.crop, cell)
-        == (had(rest, theirs, year, piece.crop, cell) or (has_crop and cell == last))
-    }
 
     prove piece.cells.count(cell => had(field, histories, year, piece.crop, cell))
       <= piece.cells.count(cell => had(rest, theirs, year, piece.crop, cell))

@@ -133,12 +133,8 @@ pub fn Study.each_row(self, top: Size, bottom: Size, depth: Size, handle: fn(Siz
 
   var woven = Window(@grid.columns, depth, top)
   for first in top..bottom by piece_rows {
-    invariant woven.bottom == min(first, bottom)
-    invariant pieces.size == 16 and every piece in pieces { piece.size == piece_rows * row_bytes }
-
     count = min(piece_rows, bottom - first)
     for year, map in @maps {
-      invariant pieces.size == 16 and every piece in pieces { piece.size == piece_rows * row_bytes }
       invariant every done in 0..year {
         @is_read(done, pieces[done][..count * row_bytes], first * row_bytes)
       }

@@ -99,14 +99,12 @@ simd fn compare(field: Plot, usual: History) -> Tally {
       invariant are_counted(usual_even, usual_odd, group[..n * lanes], usual)
 
       vector = group.chunk(n, lanes)
-      spec identical_before = identical
       var words = [u64(0); lanes], changes = [u64(0); lanes]
       for k in 0..lanes {
         (words[k], changes[k]) = (u64(vector[k]), u64(vector[k]) ^ u64(usual))
         identical[k] = if words[k] == u64(usual) { identical[k] + 1 } else { identical[k] }
       }
 
-      proof identical_are_added(cells, first + n * lanes, usual, identical_before, identical)
       proof zeros_are_matches(group, n * lanes, never_seen, words)
       proof zeros_are_matches(group, n * lanes, usual, changes)
       count_zeros(words, edit unseen_even, edit unseen_odd)
@@ -169,14 +167,8 @@ pub simd fn count_crops(field: Plot, year: Year) -> [u16; 16] {
 
   var counts = [u16(0); 16]
   for n in 0..field.size.ceil_div(block_cells) {
-    invariant counts[unseen] == 0
-    invariant every crop in 1..16 {
-      counts[crop] == count_of(field.cells[..n * block_cells], year, crop)
-    }
-
     codes = plot.codes_in(field.cells.chunk(n, block_cells), year)
     for crop in 1..16 {
-      invariant counts[unseen] == 0
       invariant every other in 1..16 {
         counts[other] == count_of(field.cells[..(n + Int(other < crop)) * block_cells], year, other)
       }
@@ -187,7 +179,6 @@ pub simd fn count_crops(field: Plot, year: Year) -> [u16; 16] {
     }
   }
 
-  proof padding_is_unseen(field, field.size.round_up(block_cells), never_seen)
   counts
 }
 
@@ -284,7 +275,6 @@ fn Tally.cloudiest_year(self, named: History) -> Year {
     }
   }
 
-  proof history.codes_decide(named, never_seen)
   var least = Int.max_value()
   for year in 0..max_years {
     invariant if year == 0 {
@@ -316,8 +306,6 @@ simd fn count_agreeing(field: Plot, named: History, usual: History) -> Int {
 
     vector = cells.chunk(n, lanes)
     for k in 0..lanes {
-      invariant lane_sum(agreeing) == agreeing_cells(cells[..n * lanes + k], named, usual)
-
       proof agreement_by_flags(vector[k], named, usual)
       cell = u64(vector[k])
       differs = flags.nonzero(cell ^ u64(usual)) & (flags.nonzero(cell) | named_years)

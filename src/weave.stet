@@ -64,11 +64,7 @@ pub fn weave_row(rows: [[u8]; max_years], lookups: [Lookup; max_years], edit out
   }
 
   start = if is_woven { out.size / 2 * 2 } else { 0 }
-  for column in start..out.size {
-    invariant every done in 0..column { is_woven_from(out[done], rows, lookups, done) }
-
-    out[column] = weave_cell(rows, lookups, column)
-  }
+  for column in start..out.size { out[column] = weave_cell(rows, lookups, column) }
 }
 
 fn weave_cell(rows: [[u8]; max_years], lookups: [Lookup; max_years], column: Size) -> History {
@@ -223,10 +219,4 @@ proof fn pairs_make_history<lanes>(
   require has_bytes(cell, pairs, k)
   require every pair in 0..8 { holds_pair(pairs[pair][k], rows, lookups, column, pair) }
   claim is_woven_from(cell, rows, lookups, column)
-
-  prove every year in 0..16 {
-    cell.code(year) == lookups[year][map_code(rows[year], column)]
-  } by {
-    prove holds_pair(pairs[year / 2][k], rows, lookups, column, year / 2)
-  }
 }

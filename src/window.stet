@@ -60,11 +60,6 @@ pub fn Window.weave_next(edit self, rows: [[u8]; max_years], lookups: [Lookup; m
 
   @top = max(@top, @bottom + 1 - @depth)
   start = @bottom % @depth * @stride
-  prove every row in @top..@bottom {
-    row % @depth * @stride + @stride <= start or start + @stride <= row % @depth * @stride
-  } by {
-    rows_are_apart(row, @bottom, @depth, @stride)
-  }
 
   weave.weave_row(rows, lookups, edit @cells[start..start + @columns])
   @bottom += 1
@@ -86,7 +81,6 @@ pub fn Window.gather(self, footprint: Footprint, edit buffer: List<History>) -> 
   size = copy_strips(@cells, first, @stride, @depth * @stride, footprint, edit buffer)
   prove every at, cell in footprint.cells() { buffer[at] == @history(cell) } by {
     footprint.cells_are_in_frame(footprint.strips.size / 2)
-    row_wraps(frame.top, cell.row - frame.top, frame.left, @depth, @stride)
   }
 
   size
@@ -109,6 +103,7 @@ simd fn copy_strips(
   footprint.each_strip((row, start, end) => {
     spec copied = cells_before(footprint.frame, footprint.strips, done)
 
+    // A step may write past its strip's end, but never over the cells that were copied before.
     invariant size == copied.size
     invariant is_copied(out, copied, cells, first, stride, wrap, footprint.frame)
 

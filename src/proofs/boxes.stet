@@ -46,8 +46,6 @@ proof fn spots_are_cells(field: Plot, spots: [Spot]) {
       and spots[at] % 256 == cell.column - frame.left
       and spots[at] % 256 < frame.columns
   }
-
-  field.footprint.cells_are_in_frame(field.footprint.strips.size / 2)
 }
 
 proof fn slot_is_box(field: Plot, spots: [Spot], label: Label, max_gap: Int, slot: Slot) {
@@ -59,11 +57,6 @@ proof fn slot_is_box(field: Plot, spots: [Spot], label: Label, max_gap: Int, slo
 
   unfold is_boxed(slot, field.histories(), spots, label, max_gap)
   spots_are_cells(field, spots)
-  mark = mark_of(label, slot)
-  prove mark.bottom == slot[0] / 256
-    and mark.right == slot[1] / 256
-    and mark.top == 255 - slot[2] / 256
-    and mark.left == 255 - slot[3] / 256
   prove every at in 0..field.size {
     is_labeled(u64(field.histories()[at]), label, max_gap)
       == is_return(field.cells[at], return_of(label))
@@ -81,17 +74,6 @@ spec fn is_marked(word: u64, cell: u64, usual: u64, years: u64, max_gap: Int) ->
   }
 }
 
-proof fn usual_is_marked(usual: Repeats, years: u64, max_gap: Int) {
-  require usual.is_exact(max_gap)
-  require every year in 0..16 {
-    half_byte(years, year) <= min(half_byte(usual.gaps, year), 1)
-  }
-
-  claim is_marked(years, usual.history, usual.history, years, max_gap)
-
-  flags.flags_are_bits(years)
-}
-
 proof fn other_is_marked(
   cell: u64,
   gaps: u64,
@@ -103,9 +85,6 @@ proof fn other_is_marked(
 ) {
   require is_flagged(cell, gaps, usual_flags, odd_flags, usual, max_gap)
   claim is_marked(usual_flags, cell, usual, years, max_gap)
-
-  unfold is_flagged(cell, gaps, usual_flags, odd_flags, usual, max_gap)
-  flags.flags_are_bits(usual_flags)
 }
 
 // All the flags of the cells that are in one column of the map.
@@ -131,11 +110,7 @@ proof fn row_is_joined(cells: [Cell], row: Int, start: Int, end: Int, words: [u6
       earlier
     }
 
-  if start < end {
-    row_is_joined(cells, row, start, end - 1, words, column)
-    all = cells + shape.cells_in_row(row, start, end)
-    prove all[..all.size - 1] == cells + shape.cells_in_row(row, start, end - 1)
-  }
+  if start < end { row_is_joined(cells, row, start, end - 1, words, column) }
 }
 
 proof fn column_has_flag(cells: [Cell], words: [u64], column: Int, bit: Int) {
@@ -146,8 +121,6 @@ proof fn column_has_flag(cells: [Cell], words: [u64], column: Int, bit: Int) {
   if cells.size > 0 {
     rest = cells[..cells.size - 1]
     column_has_flag(rest, words, column, bit)
-    flags.bits_combine(in_column_of(rest, words, column), words[margin + rest.size])
-    prove every at, cell in rest { cells[at] == cell }
   }
 }
 
@@ -180,15 +153,6 @@ spec fn are_met(
     } else {
       not has_bit(years, 4 * year) or is_first_met(words, 4 * year, is_from_end, found[year])
     }
-  }
-}
-
-proof fn flags_are_met(word: u64, missing: u64) {
-  require flags.are_flags(missing)
-  claim flags.are_flags(missing ^ (word & missing))
-  claim every k in 0..64 {
-    has_bit(word & missing, k) == (k % 4 == 0 and has_bit(word, k) and has_bit(missing, k))
-      and has_bit(missing ^ (word & missing), k) == (has_bit(missing, k) and not has_bit(word, k))
   }
 }
 
@@ -246,16 +210,12 @@ proof fn sides_are_met(
     }
   } by {
     prove has_bit(in_column[spots[at] % 256], bit)
-    prove met[3] <= spots[at] % 256 <= met[1]
-    prove met[2] <= at <= met[0] < field.size
-    prove cells[met[2]].row <= cells[at].row <= cells[met[0]].row
   }
 
   if field.histories().find_where(cell => is_labeled(u64(cell), label, max_gap)) is some(one) {
     prove has_bit(in_cell[one], bit) and has_bit(in_column[spots[one] % 256], bit)
     prove has_bit(in_cell[met[0]], bit) and reach(spots[met[0]], 0) == slot[0] / 256
     prove has_bit(in_cell[met[2]], bit) and reach(spots[met[2]], 2) == slot[2] / 256
-    prove has_bit(in_column[met[1]], bit) and has_bit(in_column[met[3]], bit)
     prove any at in 0..field.size {
       has_bit(in_cell[at], bit) and reach(spots[at], 1) == slot[1] / 256
     }
@@ -264,8 +224,6 @@ proof fn sides_are_met(
       has_bit(in_cell[at], bit) and reach(spots[at], 3) == slot[3] / 256
     }
   }
-
-  unfold is_boxed(slot, field.histories(), spots, label, max_gap)
 }
 
 // Whether each side has moved out just far enough to take in these spots.
@@ -357,12 +315,6 @@ proof fn slot_is_stretched(before: Slot, spot: Spot, slot: Slot) {
   }
 
   claim takes_in(before, spot, slot)
-
-  prove every k in 0..4 {
-    ((spot *% to_high_byte[k]) ^ complement[k]) / 256 == reach(spot, k)
-  } by {
-    cases k
-  }
 }
 
 proof fn spot_is_taken(
@@ -409,12 +361,6 @@ proof fn spot_is_taken(
     taken_spots(histories, gaps, indexes, spots, chosen, repeats, label),
   )
   prove every n in 0..chosen.size { n == at or now[n] == then[n] }
-  if is_waiting(histories, gaps, earlier, at, label)
-      == is_waiting(histories, gaps, repeats, at, label) {
-    prove now == then
-  } else {
-    prove then[at] is none and now[at] == spot_of(indexes, spots, at)
-  }
 }
 
 proof fn all_are_taken(
@@ -499,15 +445,11 @@ proof fn odd_is_boxed(
 
   if is_labeled(usual, label, max_gap) {
     prove every side in 0..4 { slot[side] / 256 == before[side] / 256 }
-    unfold is_boxed(before, field.histories(), spots, label, max_gap)
   } else {
     prove every at, cell in field.histories() {
       if is_labeled(u64(cell), label, max_gap) {
         every side in 0..4 { reach(spots[at], side) <= slot[side] / 256 }
       }
-    } by {
-      n = others_in(field.vectors()[..at], usual)
-      prove field.vectors()[at] == cell and taken[n] == spots[at]
     }
 
     prove every n, each in taken {
@@ -519,8 +461,6 @@ proof fn odd_is_boxed(
       }
     }
   }
-
-  unfold is_boxed(slot, field.histories(), spots, label, max_gap)
 }
 
 proof fn odd_are_boxed(

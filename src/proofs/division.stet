@@ -40,9 +40,6 @@ proof fn cells_are_in_runs(runs: [Run]) {
     cells_are_in_runs(rest)
     prove cells_of(runs)[cells_of(rest).size]
       == Cell { row: last.span.row, column: last.span.start }
-    prove cells_of(runs)[cells_of(runs).size - 1]
-      == Cell { row: last.span.row, column: last.span.end - 1 }
-    prove every at in 0..cells_of(rest).size { cells_of(rest)[at] == cells_of(runs)[at] }
   }
 }
 
@@ -57,11 +54,7 @@ proof fn run_is_counted(runs: [Run], at: Int, year: Year) {
   require 0 <= at < runs.size
   claim count_of(histories(runs), year, runs[at].history.code(year)) > 0
 
-  if at < runs.size - 1 {
-    run_is_counted(runs[..runs.size - 1], at, year)
-  } else {
-    prove histories(runs)[histories(runs).size - 1] == runs[at].history
-  }
+  if at < runs.size - 1 { run_is_counted(runs[..runs.size - 1], at, year) }
 }
 
 spec fn are_longest(runs: [Run], year: Year) -> Bool {
@@ -80,20 +73,6 @@ spec fn is_inside(run: Run, whole: Run, year: Year) -> Bool {
     and whole.span.start <= run.span.start
     and run.span.end <= whole.span.end
     and whole.history.code(year) == run.history.code(year)
-}
-
-proof fn run_is_kept(runs: [Run], at: Int, year: Year, before: [Run], joined: [Run]) {
-  require 0 <= at < runs.size, keeps_cells(runs[..at], before, year)
-  require before.size <= joined.size,
-    every i in 0..before.size { is_inside(before[i], joined[i], year) }
-  require joined.size > 0, is_inside(runs[at], joined[joined.size - 1], year)
-  claim keeps_cells(runs[..at + 1], joined, year)
-
-  prove every i in 0..at {
-    any whole in joined { is_inside(runs[i], whole, year) }
-  } by {
-    prove runs[..at][i] == runs[i]
-  }
 }
 
 // Whether following the links from each run leads to its root.
@@ -156,8 +135,6 @@ spec fn cells_under(runs: [Run], roots: [Int], root: Int, count: Int) -> Int {
 proof fn later_roots_are_empty(runs: [Run], roots: [Int], at: Int) {
   require 0 <= at <= roots.size, every i, root in roots { root <= i }
   claim cells_under(runs, roots, at, at) == 0
-
-  prove every count in 0..at + 1 { cells_under(runs, roots, at, count) == 0 }
 }
 
 spec fn are_collected(
@@ -188,7 +165,6 @@ proof fn row_holds_few(cells: [Cell], row: Int, start: Int, end: Int) {
   if start < end {
     last = Cell { row, column: end - 1 }
     row_holds_few(cells, row, start, end - 1)
-    splits.is_listed_once(cells, last)
     prove cells.count(cell => cell.row == row and start <= cell.column < end)
       == cells.count(cell => cell.row == row and start <= cell.column < end - 1)
         + cells.count(cell => cell == last)
@@ -205,11 +181,6 @@ proof fn root_holds_few(runs: [Run], roots: [Int], root: Int, count: Int, cells:
       (runs[count - 1].span.row, runs[count - 1].span.start, runs[count - 1].span.end)
     root_holds_few(runs, roots, root, count - 1, cells)
     row_holds_few(cells, row, start, end)
-    prove every cell in cells {
-      is_under(runs, roots, root, count, cell)
-        == (is_under(runs, roots, root, count - 1, cell)
-          or (roots.get(count - 1) == root and holds(runs[count - 1], cell)))
-    }
 
     prove cells.count(cell => is_under(runs, roots, root, count, cell))
       <= cells.count(cell => is_under(runs, roots, root, count - 1, cell))
@@ -241,12 +212,6 @@ proof fn neighbors_share_root(
     a == b or splits.touch(a, b)
   require runs[i].history.code(year) == runs[j].history.code(year)
   claim roots[i] == roots[j]
-
-  (first, last) = (min(i, j), max(i, j))
-  if first < last {
-    prove is_linked(runs, year, roots, first, last)
-    prove not is_continued_by(runs[first], runs[first + 1], year)
-  }
 }
 
 // Whether every run that has this cell and crop has this root.
@@ -288,10 +253,6 @@ proof fn piece_has_one_root(
       roots[at] == roots[first]
     }
   } by {
-    if j == 0 {
-      neighbors_share_root(runs, year, roots, first, at, cell, cell)
-    }
-
     if piece.cells[..j].find_where(earlier => splits.touch(earlier, cell)) is some(i) {
       piece_has_one_root(runs, year, roots, piece, first, i)
       if runs.find_where(run => holds(run, piece.cells[i]) and run.history.code(year) == piece.crop)
@@ -331,7 +292,6 @@ proof fn piece_is_collected(
     }
 
     root_holds_few(runs, roots, root, runs.size, piece.cells)
-    prove found[patch_of[first]].place.cells >= piece.cells.size
   }
 }
 
@@ -339,11 +299,6 @@ proof fn two_parts_cover(parts: [Patch], year: Int, first: Piece, second: Piece)
   require has_part(parts, year, first), has_part(parts, year, second), first.crop != second.crop
   require every part in parts { part.place.cells >= 0 }
   claim parts.sum(part => part.place.cells) >= first.cells.size + second.cells.size
-
-  prove parts.sum(part => if part.crop == first.crop { part.place.cells } else { 0 })
-    >= first.cells.size
-  prove parts.sum(part => if part.crop == first.crop { 0 } else { part.place.cells })
-    >= second.cells.size
 }
 
 spec fn is_large_crop(counted: Census, year: Year, part_share: PartShare, crop: Int) -> Bool {

@@ -112,7 +112,6 @@ proof fn bytes_are_added(
     } by {
       n = year % 4
       added = row_of(k => bytes_for(even, odd, n, k))
-      prove every k in 0..lanes { added[k] == bytes_for(even, odd, n, k) }
       prove every part in 0..4 {
         quarter_sum(added, part) == byte_sum(even, odd, 4 * part + n)
       }
@@ -134,21 +133,7 @@ pub spec fn ones_below(word: u64, count: Int) -> Int {
 pub proof fn ones_are_counted(word: u64) {
   claim word.count_ones() == ones_below(word, 64)
 
-  prove every k in 0..64 {
-    ones_below(word, k) == (word & ((u64(1) << k) - 1)).count_ones()
-  } by {
-    if k > 0 { one_more_bit(word, k - 1) }
-  }
-
   prove word.count_ones() == (word & ((u64(1) << 63) - 1)).count_ones() + Int(has_bit(word, 63))
-}
-
-proof fn one_more_bit(word: u64, k: Int) {
-  require 0 <= k < 63
-  claim (word & ((u64(1) << (k + 1)) - 1)).count_ones()
-      == (word & ((u64(1) << k) - 1)).count_ones() + Int(has_bit(word, k)) by {
-    cases k
-  }
 }
 
 pub proof fn half_bytes_add(a: u64, b: u64) {
@@ -193,12 +178,6 @@ pub proof fn flags_are_bits(word: u64) {
       has_bit(word, k) == (k % 4 == 0 and half_byte(word, k / 4) == 1)
     }
   }
-}
-
-pub proof fn lowest_bit(word: u64) {
-  require word != 0
-  claim has_bit(word, word.trailing_zeros())
-  claim every k in 0..64 { k >= word.trailing_zeros() or not has_bit(word, k) }
 }
 
 pub proof fn bits_combine(a: u64, b: u64) {

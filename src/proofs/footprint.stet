@@ -19,10 +19,7 @@ pub proof fn Footprint.cells_are_in_order(self, count: Int) {
     (cell.row, cell.column) < (@frame.top + last.row, @frame.left + last.end)
   }
 
-  if count > 0 {
-    @cells_are_in_order(count - 1)
-    prove strip_fits(@frame, @strips, count - 1)
-  }
+  if count > 0 { @cells_are_in_order(count - 1) }
 }
 
 // Whether the strips have just these cells, and have started every row above `next_row`.
@@ -31,16 +28,6 @@ spec fn is_packed(frame: Frame, strips: [u8], cells: [Cell], next_row: Int) -> B
     and fits(frame, strips)
     and cells_before(frame, strips, strips.size / 2) == cells
     and frame.top + rows_started(strips, strips.size / 2) == next_row
-}
-
-proof fn earlier_strips_stay(frame: Frame, before: [u8], strips: [u8], count: Int) {
-  require before.is_prefix_of(strips), 0 <= count <= before.size / 2
-  claim rows_started(strips, count) == rows_started(before, count)
-  claim strip_at(strips, count - 1) == strip_at(before, count - 1)
-  claim cells_before(frame, strips, count) == cells_before(frame, before, count)
-  claim every n in 0..count { strip_fits(frame, strips, n) == strip_fits(frame, before, n) }
-
-  if count > 0 { earlier_strips_stay(frame, before, strips, count - 1) }
 }
 
 proof fn strip_is_packed(frame: Frame, before: [u8], strips: [u8], cells: [Cell], next_row: Int) {
@@ -60,9 +47,6 @@ proof fn strip_is_packed(frame: Frame, before: [u8], strips: [u8], cells: [Cell]
     row + 1,
   )
   claim strip_at(strips, strips.size / 2 - 1).end == max(a, b)
-
-  earlier_strips_stay(frame, before, strips, before.size / 2)
-  prove strip_fits(frame, strips, before.size / 2)
 }
 
 proof fn empty_rows_are_packed(
@@ -85,7 +69,5 @@ proof fn empty_rows_are_packed(
     fewer = strips[..strips.size - 2]
     empty_rows_are_packed(frame, before, fewer, cells, next_row, count - 1)
     strip_is_packed(frame, fewer, strips, cells, next_row + count - 1)
-  } else {
-    prove strips == before
   }
 }

@@ -39,8 +39,6 @@ spec fn is_scanned(cell: u64, gap: Int, open: u64, gaps: u64, earlier: u64) -> B
 proof fn scan_starts(cell: u64) {
   spec seen = flags.nonzero(cell)
   claim is_scanned(cell, 1, seen & flags.nonzero(cell ^ (cell <<% 4)), seen, cell <<% 4)
-
-  scan_goes_on(cell, 0, seen, 0, cell)
 }
 
 proof fn scan_goes_on(cell: u64, gap: Int, open: u64, gaps: u64, earlier: u64) {
@@ -118,17 +116,8 @@ proof fn scan_ends(
   } by bits
 
   flags.flags_flip(flags.nonzero(cell), open)
-  prove every year in 0..16 {
-    half_byte(repeats, year) == Int(gap_in(cell, year, max_gap) != 0)
-  }
 
   flags.flags_mask(repeats, differing)
-  prove every year in 0..16 {
-    half_byte(odd, year) == Int(is_odd(cell, usual.history, year, max_gap))
-  }
 
   flags.flags_flip(repeats, odd)
-  prove every year in 0..16 {
-    half_byte(repeats ^ odd, year) == Int(is_usual(cell, usual.history, year, max_gap))
-  }
 }

@@ -28,11 +28,6 @@ proof fn set_bits_are_listed(byte: u8) {
 
   prove are_set_bits_listed
   prove every k in 0..lanes { is_listed(set_bits[byte], byte, k) }
-  prove every k in 0..lanes {
-    ones_below(byte, k) == (byte & ((u8(1) << k) - 1)).count_ones()
-  } by {
-    cases k
-  }
 }
 
 spec fn others_in(cells: [History], usual: u64) -> Int { cells.count(cell => u64(cell) != usual) }
@@ -94,20 +89,6 @@ proof fn vector_is_selected(
   set_bits_are_listed(wanted)
   prove every k in 0..lanes + 1 {
     others_in(cells[..at + k], usual) == count + ones_below(wanted, k)
-  }
-
-  prove every i in 0..at + lanes {
-    n = others_in(cells[..i], usual)
-    u64(cells[i]) == usual
-      or (0 <= n < count + wanted.count_ones()
-        and indexes[n] == i
-        and histories[n] == u64(cells[i]))
-  } by {
-    if i < at {
-      prove cells[..at][..i] == cells[..i] and cells[..at][i] == cells[i]
-    } else {
-      prove others_in(cells[..at + (i - at)], usual) == count + ones_below(wanted, i - at)
-    }
   }
 }
 
@@ -210,8 +191,6 @@ proof fn flags_count_repeats(
           == Int(n < count and is_usual(histories[n], usual, year, max_gap))
         and half_byte(odd_flags[n], year)
           == Int(n < count and is_odd(histories[n], usual, year, max_gap))
-    } by {
-      unfold is_flagged(histories[n], gaps[n], usual_flags[n], odd_flags[n], usual, max_gap)
     }
 
     prove every n in 0..size + 1 {

@@ -27,7 +27,6 @@ proof fn split_is_counted(
   claim counted.different[year] >= min(split.first.cells.size, split.second.cells.size)
 
   splits.piece_is_counted(split.first, field.footprint.cells(), field.histories(), split.year)
-  splits.piece_is_counted(split.second, field.footprint.cells(), field.histories(), split.year)
   usual = counted.usual.code(split.year)
   other = if split.first.crop == usual { split.second.crop } else { split.first.crop }
   if usual != unseen {
@@ -50,12 +49,6 @@ proof fn two_patches_cover(patches: [Patch], year: Int, first: Piece, second: Pi
     has_patch(patches, year, second),
     first.crop != second.crop
   claim patches.sum(patch => Int(patch.mark.cells)) >= first.cells.size + second.cells.size
-
-  label = 272 * year + first.crop
-  prove patches.sum(patch => if patch.mark.label == label { Int(patch.mark.cells) } else { 0 })
-    >= first.cells.size
-  prove patches.sum(patch => if patch.mark.label == label { 0 } else { Int(patch.mark.cells) })
-    >= second.cells.size
 }
 
 proof fn year_is_added(
@@ -76,11 +69,6 @@ proof fn year_is_added(
   claim are_of_two_crops(parts, cells)
   claim every mark in earlier { parts.has(mark) }
   claim every patch in found { parts.has(patch.mark) }
-
-  prove every at, mark in earlier { parts[at] == mark }
-  prove every at, patch in sorted { parts[earlier.size + at] == patch.mark }
-  prove every patch in found { sorted.has(patch) and parts.has(patch.mark) }
-  prove parts.has(found[0].mark)
 }
 
 spec fn are_marks_for(marks: [Mark], found: [division.Patch]) -> Bool {
@@ -102,12 +90,6 @@ proof fn plain_parts_are_kept(marks: [Mark], found: [division.Patch], cells: [Hi
     if division.has_part(found, split.year, split.first) {
       has_part(marks, split.year, split.first)
     }
-  }
-
-  prove every at, part in found {
-    marks[at].label / 256 == part.year
-      and marks[at].label / 16 == 17 * part.year
-      and marks[at].label % 16 == part.crop
   }
 }
 
@@ -131,11 +113,7 @@ spec fn ones_in(rows: Rows, count: Int) -> Int {
   }
 }
 
-proof fn no_ones() {
-  claim ones_below(0, 64) == 0
-
-  flags.ones_are_counted(0)
-}
+proof fn no_ones() { claim ones_below(0, 64) == 0 }
 
 spec fn has_cell(has_crop: Rows, at: Int) -> Bool {
   at >= 0 and has_bit(row_at(has_crop, at / 64), at % 64)
@@ -161,15 +139,7 @@ proof fn bits_are_read(has_crop: Rows, at: Int, bits: u64) {
   require 0 <= at, at / 64 + 1 < max_extent + 2
   require bits
     == (has_crop[at / 64] >> (at % 64)) | (has_crop[at / 64 + 1] <<% 1 <<% (63 - at % 64))
-  claim every k in 0..64 { has_bit(bits, k) == has_cell(has_crop, at + k) } by {
-    words_are_joined(has_crop[at / 64], has_crop[at / 64 + 1], at % 64, k)
-  }
-}
-
-proof fn words_are_joined(low: u64, high: u64, shift: Int, k: Int) {
-  require 0 <= shift < 64, 0 <= k < 64
-  claim has_bit((low >> shift) | (high <<% 1 <<% (63 - shift)), k)
-    == if shift + k < 64 { has_bit(low, shift + k) } else { has_bit(high, shift + k - 64) }
+  claim every k in 0..64 { has_bit(bits, k) == has_cell(has_crop, at + k) }
 }
 
 proof fn bits_are_moved(bits: u64, start: Int, end: Int, strip: u64) {
@@ -185,11 +155,6 @@ proof fn ones_combine(a: u64, b: u64) {
   claim ones_below(a & b, 64) >= 0
 
   flags.bits_combine(a, b)
-  prove every k in 0..65 {
-    ones_below(a | b, k) + ones_below(a & b, k) == ones_below(a, k) + ones_below(b, k)
-  }
-
-  prove every k in 0..65 { ones_below(a & b, k) >= 0 }
 }
 
 proof fn strip_is_laid_out(
@@ -219,7 +184,6 @@ proof fn strip_is_laid_out(
   claim are_laid_out(rows, frame, cells + added, has_crop)
 
   Strip { row, start, end } = strip
-  flags.bits_combine(before[row + 1], bits)
   ones_combine(before[row + 1], bits)
   prove every k in 0..65 {
     ones_below(bits, k)
@@ -295,33 +259,18 @@ proof fn row_is_flooded(
   )
 
   prove is_shared(all[row], unclaimed[row], patch[row])
-  prove every at in 0..row - 1 {
-    touching(unclaimed, patch, at) == touching(unclaimed_before, patch_before, at)
-  }
 
   prove touching(unclaimed_before, patch_before, row - 1) == 0
   prove (unclaimed[row - 1] & joined) != 0 or touching(unclaimed, patch, row - 1) == 0
 
   near = row_at(patch_before, row - 1) | row_at(patch_before, row + 1)
   seeds_are_taken(unclaimed_before[row], near, seeds, joined)
-  prove row_at(patch, row - 1) == row_at(patch_before, row - 1)
-    and row_at(patch, row + 1) == row_at(patch_before, row + 1)
-  prove touching(unclaimed, patch, row) == (unclaimed_before[row] ^ joined) & near
 }
 
 proof fn seeds_are_touching(all: u64, unclaimed: Rows, patch: Rows, row: Int) {
   require 1 <= row < max_extent + 2, is_shared(all, unclaimed[row], patch[row])
   claim touching(unclaimed, patch, row)
     == unclaimed[row] & (patch[row - 1] | patch[min(row + 1, max_extent + 1)])
-
-  (cells, above) = (unclaimed[row], patch[row - 1])
-  prove cells & (above | patch[row]) == cells & (above | 0) by bits
-  prove row_at(unclaimed, row) == cells and row_at(patch, row - 1) == above
-  if row == max_extent + 1 {
-    prove row_at(patch, row + 1) == 0
-  } else {
-    prove row_at(patch, row + 1) == patch[row + 1]
-  }
 }
 
 proof fn seeds_are_taken(cells: u64, near: u64, seeds: u64, joined: u64) {
@@ -335,7 +284,6 @@ proof fn ones_are_shared(all: Rows, unclaimed: Rows, patch: Rows, top: Int, bott
     == ones_in(unclaimed, max_extent + 2) + ones_in(patch, max_extent + 2)
   claim ones_in(patch, max_extent + 2) == ones_in(patch, bottom + 1) - ones_in(patch, top)
 
-  no_ones()
   prove every at in 0..max_extent + 2 {
     ones_below(all[at], 64) == ones_below(unclaimed[at], 64) + ones_below(patch[at], 64)
   } by {
@@ -378,12 +326,7 @@ proof fn cell_is_apart(
     and is_set(patch, frame, other))
 
   at = cell.row - frame.top + 1
-  if 0 <= at < max_extent + 2 {
-    shared_bits(all[at], unclaimed[at], patch[at])
-    flags.bits_combine(row_at(patch, at - 1), row_at(patch, at + 1))
-    flags.bits_combine(unclaimed[at], row_at(patch, at - 1) | row_at(patch, at + 1))
-    prove touching(unclaimed, patch, at) == 0
-  }
+  if 0 <= at < max_extent + 2 { shared_bits(all[at], unclaimed[at], patch[at]) }
 }
 
 proof fn piece_follows_first(
@@ -458,6 +401,5 @@ proof fn rows_hold_few(rows: Rows, frame: Frame, cells: [Cell], count: Int) {
   if count > 0 {
     rows_hold_few(rows, frame, cells, count - 1)
     row_holds_few(rows, frame, cells, count - 1, 64)
-    prove set_before(rows, frame, cells, count, 0) == set_before(rows, frame, cells, count - 1, 64)
   }
 }

@@ -49,9 +49,6 @@ proof fn tally_grows(runs: [Run], at: Int, back: Return, before: Place?, now: Pl
   claim is_tallied(runs[..at + 1], back, now)
 
   run_length.count_by_runs(runs[..at], cell => is_return(cell, back))
-  run_length.count_by_runs(runs[..at + 1], cell => is_return(cell, back))
-  prove runs[..at + 1][at] == runs[at]
-  prove every i in 0..at { runs[..at + 1][i] == runs[..at][i] }
 }
 
 pub proof fn counted_was_seen(cells: [History], back: Return) {

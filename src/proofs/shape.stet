@@ -31,30 +31,6 @@ proof fn cells_are_covered(spans: [Span]) {
     prove every cell: Cell { row.has(cell) == holds(last, cell) } by {
       if holds(last, cell) { prove row[cell.column - last.start] == cell }
     }
-
-    prove spans == rest + [last]
-    prove every cell: Cell {
-      covers(spans, cell) == (covers(rest, cell) or holds(last, cell))
-    }
-  }
-}
-
-proof fn span_is_joined(before: [Span], span: Span, joined: [Span]) {
-  require joined == before + [span]
-    or (before.size > 0
-      and joined.size == before.size
-      and joined[..joined.size - 1] == before[..joined.size - 1]
-      and every cell: Cell {
-        holds(joined[joined.size - 1], cell)
-          == (holds(before[joined.size - 1], cell) or holds(span, cell))
-      })
-
-  claim every cell: Cell {
-    covers(joined, cell) == (covers(before, cell) or holds(span, cell))
-  }
-
-  prove every at in 0..joined.size - 1 { joined[at] == before[at] } by {
-    prove joined[..joined.size - 1][at] == joined[at]
   }
 }
 
@@ -108,13 +84,6 @@ proof fn sorting_keeps_crossings(unsorted: [Int], crossings: [Int], polygon: Pol
   }
 
   claim are_crossings_of(crossings, polygon)
-
-  prove every cell: Cell {
-    crossed(crossings, cell) == crossed(unsorted, cell)
-      and polygon.sum(ring => edges_left_of(ring, cell)) >= 0
-  } by {
-    prove every ring in polygon { edges_left_of(ring, cell) >= 0 }
-  }
 }
 
 proof fn crossed_come_first(crossings: [Int], cell: Cell) {
@@ -129,38 +98,12 @@ proof fn crossed_come_first(crossings: [Int], cell: Cell) {
   if crossings.size > 0 { crossed_come_first(crossings[..crossings.size - 1], cell) }
 }
 
-proof fn no_edge_is_left_of_map(points: [Point], row: Int) {
-  claim edges_left_of(points, Cell { row, column: -1 }) == 0
-
-  if points.size > 1 {
-    no_edge_is_left_of_map(points[..points.size - 1], row)
-    edge_is_on_map(points[points.size - 2], points[points.size - 1], row)
-  }
-}
-
-proof fn edge_is_on_map(from: Point, to: Point, row: Int) {
-  claim not is_left_of(from, to, Cell { row, column: -1 })
-
-  (upper, lower) = if from.y <= to.y { (from, to) } else { (to, from) }
-  y = row * cell_units + half_cell
-  if upper.y <= y < lower.y {
-    prove (y - upper.y) * (lower.x + half_cell) >= 0
-    prove (lower.y - y) * (upper.x + half_cell) > 0
-  }
-}
-
 proof fn rows_start_outside(crossings: [Int], polygon: Polygon, row: Int) {
   spec start = Cell { row, column: -1 }
 
   require are_crossings_of(crossings, polygon), 0 <= row <= max_side
 
   claim crossed(crossings, start) % 2 == 0
-
-  prove every ring in polygon { edges_left_of(ring, Cell { row, column: -1 }) == 0 } by {
-    no_edge_is_left_of_map(ring, row)
-  }
-
-  prove not is_inside(polygon, Cell { row, column: -1 })
 }
 
 proof fn pair_is_in_one_row(crossings: [Int], polygon: Polygon, pair: Int) {
@@ -168,7 +111,6 @@ proof fn pair_is_in_one_row(crossings: [Int], polygon: Polygon, pair: Int) {
   claim crossings[2 * pair] / row_stride == crossings[2 * pair + 1] / row_stride
 
   row = crossings[2 * pair + 1] / row_stride
-  rows_start_outside(crossings, polygon, row)
   crossed_come_first(crossings, Cell { row, column: -1 })
 }
 
@@ -183,7 +125,6 @@ proof fn pairs_hold_inside(crossings: [Int], polygon: Polygon, cell: Cell) {
   claim is_between_pair(crossings, crossings.size / 2, cell) == is_inside(polygon, cell)
 
   rows_start_outside(crossings, polygon, max_side)
-  prove crossed(crossings, Cell { row: max_side, column: -1 }) == crossings.size
   crossed_come_first(crossings, cell)
   count = crossed(crossings, cell)
   if count % 2 == 1 {

@@ -67,8 +67,6 @@ proof fn labels_are_returns(cell: History, label: Label, max_gap: Int) {
   claim is_labeled(u64(cell), label, max_gap) == is_return(cell, back)
 
   gap_is_nearest(u64(cell), back.again, max_gap)
-  prove half_byte(u64(cell), back.before) == cell.code(back.before)
-  prove every year in 0..16 { half_byte(u64(cell), year) == cell.code(year) }
 }
 
 spec fn Repeats.label_for(self, year: Year) -> Int {
@@ -96,8 +94,6 @@ proof fn others_stand_for_all(field: Plot, others: Others, usual: u64, label: La
     == others.histories[..others.count].count(cell => is_labeled(cell, label, max_gap))
       + if is_labeled(usual, label, max_gap) { cells.size - others.count } else { 0 }
 
-  prove labeled(field.cells[field.size..cells.size], label, max_gap) == 0
-  prove cells == field.histories() + field.cells[field.size..cells.size]
   selection_keeps_count(
     cells, usual, others.histories, others.indexes, others.count, label, max_gap, cells.size,
   )
@@ -244,7 +240,6 @@ proof fn flags_are_read(
       == (is_labeled(cell, label, max_gap) and not is_labeled(usual, label, max_gap))
   }
 
-  unfold is_flagged(cell, gaps, usual_flags, odd_flags, usual, max_gap)
   flags.flags_are_bits(odd_flags)
 }
 
@@ -329,7 +324,6 @@ proof fn years_are_kept(others: Others, years: u64, chosen: [u64]) {
     }
   } by {
     flags.flags_are_bits(others.odd_repeats[n])
-    flags.flags_are_bits(chosen[n])
     flags.flags_mask(others.odd_repeats[n], years)
   }
 }
@@ -385,7 +379,6 @@ proof fn vector_joins_line(
   )
 
   set_bits_are_listed(wanted)
-  prove every at in first..first + lanes { has_bit(wanted, at - first) == (repeats[at] != 0) }
 }
 
 proof fn first_flag_is_cleared(word: u64) {
@@ -427,8 +420,6 @@ proof fn one_is_taken(histories: [u64], gaps: [u64], repeats: [u64], at: Int, la
   }
 
   first_flag_is_cleared(repeats[at])
-  label_at_flag(Repeats { history: histories[at], gaps: gaps[at] }, shift)
-  prove label / 256 == shift / 4
 }
 
 proof fn one_cell_changes(

@@ -27,26 +27,7 @@ proof fn zeros_are_matches(cells: [History], at: Int, wanted: History, words: [u
     prove every k in 0..lanes {
       (half_byte(words[k], year) == 0) == (cells[at + k].code(year) == wanted.code(year))
     }
-
-    prove every k in 0..lanes + 1 {
-      count_of(cells[..at + k], year, wanted.code(year))
-        == count_of(cells[..at], year, wanted.code(year))
-          + range_list(0, k).sum(j => Int(0 <= j < lanes and half_byte(words[j], year) == 0))
-    }
   }
-}
-
-proof fn identical_are_added(
-  cells: [History],
-  at: Int,
-  usual: History,
-  before: [u64; lanes],
-  after: [u64; lanes],
-) {
-  require 0 <= at <= cells.size - lanes
-  require every k in 0..lanes { after[k] == before[k] + Int(cells[at + k] == usual) }
-  claim cells[..at + lanes].count(cell => cell == usual)
-    == cells[..at].count(cell => cell == usual) + lane_sum(after) - lane_sum(before)
 }
 
 proof fn counts_join(cells: [History], middle: Int, end: Int) {
@@ -81,16 +62,11 @@ proof fn padding_is_unseen(field: Plot, end: Int, usual: History) {
         == count_of(field.histories(), year, code)
           + if code == unseen { end - field.size } else { 0 }
     }
-  } by {
-    prove count_of(field.cells[field.size..end], year, code)
-      == if code == unseen { end - field.size } else { 0 }
   }
 
   claim usual == never_seen
-      or field.cells[..end].count(cell => cell == usual)
-        == field.histories().count(cell => cell == usual) by {
-    prove usual == never_seen or field.cells[field.size..end].count(cell => cell == usual) == 0
-  }
+    or field.cells[..end].count(cell => cell == usual)
+      == field.histories().count(cell => cell == usual)
 }
 
 proof fn padding_agrees(field: Plot, end: Int, named: History, usual: History) {
@@ -98,11 +74,6 @@ proof fn padding_agrees(field: Plot, end: Int, named: History, usual: History) {
   claim agreeing_cells(field.cells[..end], named, usual)
     == agreeing_cells(field.histories(), named, usual)
       + if named == never_seen { end - field.size } else { 0 }
-
-  history.codes_decide(named, never_seen)
-  prove agrees(never_seen, named, usual) == (named == never_seen)
-  prove agreeing_cells(field.cells[field.size..end], named, usual)
-    == if named == never_seen { end - field.size } else { 0 }
 }
 
 pub proof fn codes_share_cells(cells: [History], year: Year, a: Int, b: Int) {
@@ -126,14 +97,10 @@ proof fn guess_is_judged(cells: [History], guessed: Tally, year: Year) {
 
   prove every other in 1..16 {
     other == guess or count_of(cells, year, other) <= guessed.different[year]
-  } by {
-    if guess != unseen and other != guess { codes_share_cells(cells, year, guess, other) }
   }
 
   if cells.first_where(cell => cell.code(year) != unseen) is some(cell) {
     prove count_of(cells, year, cell.code(year)) > 0
-  } else {
-    prove count_of(cells, year, unseen) == cells.size
   }
 }
 
@@ -178,12 +145,6 @@ proof fn shortcuts_hold(cells: [History], counted: Tally) {
   } by {
     prove every cell in cells {
       agrees(cell, never_seen, usual) == agrees(cell, usual, usual)
-    } by {
-      prove every year in 0..16 { usual.code(year) == unseen or cell.code(year) != unseen } by {
-        prove count_of(cells, year, cell.code(year)) > 0
-        prove usual.code(year) == unseen
-          or count_of(cells, year, unseen) + count_of(cells, year, usual.code(year)) <= cells.size
-      }
     }
   }
 }

@@ -20,20 +20,3 @@ spec fn is_copied(
       == out[at]
   }
 }
-
-proof fn rows_are_apart(row: Int, later: Int, depth: Int, stride: Int) {
-  require 0 <= row < later < row + depth, stride >= 0
-  claim row % depth * stride + stride <= later % depth * stride
-    or later % depth * stride + stride <= row % depth * stride
-
-  prove row % depth != later % depth
-}
-
-proof fn row_wraps(top: Int, down: Int, left: Int, depth: Int, stride: Int) {
-  require top >= 0, 0 <= down < depth, 0 <= left < stride
-  claim strip_start(top % depth * stride + left, down, stride, depth * stride)
-    == (top + down) % depth * stride + left
-
-  prove (top + down) % depth
-    == top % depth + down - if top % depth + down >= depth { depth } else { 0 }
-}
