@@ -234,3 +234,25 @@ test "weave joins its pieces in order, in a file or on standard output" with sce
     expect saved_words() == expected
   })
 }
+
+// Makes a map that's all wheat in both years, with one field on its last `field_rows` rows.
+fn write_wheat(columns: Int, rows: Int, field_rows: Int) {
+  write_file("s/grid.csv", "{grid_header}{columns},{rows},0,{rows},1\n")
+  write_file("s/legends.csv", "year,code,crop\n2019,0,wheat\n2020,0,wheat\n")
+  for year in [2019, 2020] {
+    write_file("s/maps/{year}.map", List.filled(rows * columns / 2, u8(0)))
+  }
+
+  ring = "0 0, {columns} 0, {columns} {field_rows}, 0 {field_rows}, 0 0"
+  write_file("s/fields.csv", "field,boundary\nf,\"POLYGON (({ring}))\"\n")
+}
+
+test "a report has the largest count, and the last row of a thin map" with scenarios {
+  (columns, rows, field_rows, place) =
+    each((30, 30, 30, "900,0,29,0,29"), (2, 700, 1, "2,699,699,0,1"))
+  with_study(() => {
+    write_wheat(columns, rows, field_rows)
+    expect run_command("returns s --interval 2").stdout.lines()[1..]
+      == ["f,wheat,2019,2020,{place}"]
+  })
+}

@@ -77,6 +77,7 @@ const odd_lines: List<Text> = [
   "m\rn,{triangle}",
   "o,{triangle} ",
   "\tp\t,{triangle}",
+  "u,{triangle}v,{triangle}",
 ]
 
 test "any file gives the plain version's fields, or its mistake" (seed: u64) {
@@ -84,6 +85,19 @@ test "any file gives the plain version's fields, or its mistake" (seed: u64) {
   header = ["field,boundary\n", "field,boundary\n", "field,boundary\n", "\n", ""][rng.below(5)]
   text = header + List.filled_by(rng.below(5), _ => odd_lines[rng.below(odd_lines.size)]).join("\n")
   expect outcome(text, 1 + rng.below(120)) == plain_outcome(text)
+}
+
+test "so does each odd line, at the end of a file or before another" {
+  text = "field,boundary\n{odd_lines[each(0..odd_lines.size)]}{each("", "\n", "\nz,{triangle}")}"
+  expect outcome(text, 4000) == plain_outcome(text)
+}
+
+// A slip there only sends the file to the plain reader, so no answer would show it.
+test "the usual lines are read without the plain reader" {
+  ending = each("\n", "\r\n")
+  lines = "a,{triangle}{ending}\"b, c\",{wide}{ending} d ,{tall}{each("", ending)}"
+  found = parse_usual_lines(lines, wide_grid, 40) else panic("they're usual")
+  expect listed([found]) == plain_outcome("field,boundary\n{lines}")
 }
 
 test "a name is refused if it was in an earlier piece" {
