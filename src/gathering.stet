@@ -20,7 +20,7 @@ pub fn Gathering.new(polygons: [Polygon], take spare: List<Run>) -> Gathering {
 }
 
 pub fn Gathering.add_row(edit self, row: Size, woven: Window) {
-  claim @spans == old @spans
+  claim @spans == old @spans and @spans.get(@done)?.row != row
 
   // Each new cell gets the history that was woven for it, and the others keep theirs.
   claim are_added(old @runs, @runs, woven)
@@ -39,8 +39,9 @@ spec fn are_added(before: [Run], runs: [Run], woven: Window) -> Bool {
 }
 
 pub fn Gathering.is_whole(self) -> Bool {
-  claim if result { cells_of(@runs) == cells_in(@spans) }
+  claim result == (cells_of(@runs) == cells_in(@spans))
 
+  prove every n in @done + 1..@spans.size + 1 { cells_in(@spans[..n]).size > cells_of(@runs).size }
   @done == @spans.size
 }
 

@@ -62,6 +62,11 @@ pub fn History.of_codes(codes: [Code]) -> History {
   History(word)
 }
 
+// Every rule is stated with `code`, so this ties it to the layout that README.md gives.
+pub proof fn code_is_a_hex_digit(cell: History, year: Year) {
+  claim cell.code(year) == u64(cell) / (1 << (4 * year)) % 16
+}
+
 // A history has nothing in it but its codes.
 pub proof fn codes_decide(a: History, b: History) {
   claim (a == b) == every year in 0..16 { a.code(year) == b.code(year) }
