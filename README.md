@@ -81,20 +81,37 @@ fields.csv is read fastest if its header is `field,boundary`, and each boundary 
 decimals. If a cell has a line break in it, the file may have to be read whole, on one core.
 
 ## What's proved, and what's tested
-Proved for the plain code, which judges only the large fields, given the histories of their cells:
-- A field gets a sequence only if the required share of its cells agree, as described above. Every
-  crop that the sequence names was seen on most of the field in that year.
-- The returns found for a cell are exactly those where the same crop was seen again too soon. Neither
-  year of a return is ever cloudy or missing.
-- A part of a divided field is never labeled as cloud, and always has a part with another crop in the
-  same year.
+These are proved for small fields and for large ones. They're about runs that finish, and don't rule
+out a panic. `stet prove --list-claims` lists the claims, and src/proofs/ has the longer proofs.
 
-Only tested:
-- That those rules hold for small fields, which are nearly all of a usual study. The vector code's
-  sequences, parts, returns and rows are compared with the plain code's, on generated fields.
-- That every history holds exactly the translated codes, and that an unlisted code stops the run. The
-  SIMD code is compared with a plain version on generated maps and legends.
-- Which cells a field has, that it does get a sequence when it should, finding its patches, and adding
-  up its cells' returns. Each is compared with a plain version too.
-- Reading the study, laying out the reports, and saving the histories all or nothing. test/prairie.py
-  compares every command with a plain Python version, on 13 million cells, or on more if you ask.
+- **Histories.** Each row is woven from its own bytes in each map, if no map changes during the run.
+  Every history holds exactly the translated code for each year, and a year with no map is unseen.
+  Weaving a row fails just when it has an unlisted code, and then points to the first.
+  Reading the legends, matching maps and legends to years, and saving the words are only tested.
+- **Sequences.** A field gets a sequence exactly when the required share of its cells agree, as
+  described above, with the right count and the right years left out. Every crop that it names was
+  seen on most of the field in that year. The vector code and the plain code find the same.
+- **Returns.** A field's returns are exactly the early ones, each once and in order, with its count
+  and its box. Neither year of a return is ever cloudy or missing, and nothing is carried over from
+  one field to the next. Reading `--crop`, and applying `--min-cells` to a large field, are only tested.
+- **Parts.** A part is always of a crop that was seen in its year, and that year has a part with
+  another crop, so clouds alone never divide a field. If two connected patches of different crops are
+  each large enough, and together hold the required share, both are found. The rest is only tested:
+  fields that need three or more parts to reach the share, that no part is found where there's none,
+  and each part's exact size and box.
+- **A field's cells.** The plain tracer gives exactly the cells whose centers are inside a boundary.
+  The histories that are gathered for a field are the woven ones of its traced cells, and no others.
+  But the usual boundary, one ring of up to 63 columns, goes to a vector tracer that's only tested.
+  So are reading fields.csv, and the sweep that matches each field with its cells and its findings.
+
+Checked on every field, with a panic if it's false: that a small field's cells are in order and inside
+its box, and that the rows that a field needs are still in memory.
+
+The proofs stop at a field's findings. Choosing which of them a report lists, packing them and laying
+them out are only tested. So are the command line, the messages, and saving the histories all or
+nothing.
+
+The tests compare the vector code with the plain code, and that with simpler versions, on generated
+fields. test/limits.py compares the two as they're built, on fields at each size limit.
+test/prairie.py compares every command with a plain Python version, on 13 million cells, or on more if
+you ask.
