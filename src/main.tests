@@ -174,6 +174,25 @@ test "a field is reported as divided only if it has no one sequence" with scenar
   })
 }
 
+test "a cloud over most of a field doesn't make it look divided" with scenarios {
+  name = each("all", "a".repeat(256))  // The long name goes to the plain code.
+  with_study(() => {
+    write_file("s/fields.csv", "field,boundary\n{name},\"POLYGON ((0 0, 3 0, 3 2, 0 2, 0 0))\"")
+    write_file(
+      "s/legends.csv",
+      "year,code,crop\n2019,1,wheat\n2019,3,peas\n2020,0,?\n2020,2,canola\n2020,3,peas\n",
+    )
+    write_map(2019, "1130 1130")
+    write_map(2020, "2230 2230")
+    expect run_command("sequences s --share 66").stdout.ends_with(",6,agreed,4,wheat,canola\n")
+
+    // Now more cells were seen with the corner's peas than with canola.
+    write_map(2020, "0030 0230")
+    expect run_command("sequences s --share 66").stdout.ends_with(",6,agreed,4,wheat,?\n")
+    expect run_command("divided s --share 66").stdout.lines().size == 1
+  })
+}
+
 const returns_columns =
   "field,crop,planted,returned,cells,first_row,last_row,first_column,last_column"
 
