@@ -117,6 +117,9 @@ fn Judge.summarize(edit self, field: Plot, share: Share, part_share: PartShare) 
     }
   }
 
+  // It only says divided or mixed if that many cells couldn't agree, whatever the clouds hid.
+  claim if result.verdict is :divided | :mixed { sequence.is_disputed(field.histories(), share) }
+
   // It only says divided if there are parts, and two crops were really seen in each one's year.
   claim (result.verdict == :divided) == not @marks.is_empty()
   claim parts.are_of_two_crops(@marks, field.histories())

@@ -41,6 +41,27 @@ pub spec fn has_share(
   100 * agreeing_cells(cells, sequence, commonest) >= share * cells.size
 }
 
+// Whether too many cells were seen to differ, whichever crops are taken to be the usual ones.
+pub spec fn is_disputed(cells: [History], share: Share) -> Bool {
+  every usual: History { not has_share(cells, share, never_seen, usual) }
+}
+
+// A field that's disputed under clouds would be disputed without them, whatever they hid.
+pub proof fn clouds_never_dispute(clear: [History], clouded: [History], share: Share) {
+  require clear.size == clouded.size
+  require every at, cell in clouded {
+    every year in 0..16 {
+      cell.code(year) == unseen or cell.code(year) == clear[at].code(year)
+    }
+  }
+
+  claim if is_disputed(clouded, share) { is_disputed(clear, share) }
+
+  prove every usual: History {
+    agreeing_cells(clear, never_seen, usual) <= agreeing_cells(clouded, never_seen, usual)
+  }
+}
+
 // Whether a sequence names this year, and no other with more clouds, or earlier with as many.
 pub spec fn is_cloudiest(cells: [History], sequence: History, year: Year) -> Bool {
   clouds = count_of(cells, year, unseen)
@@ -142,6 +163,9 @@ pub fn find_sequence(runs: [Run], counted: Census, share: Share) -> Finding {
 
   // A sequence never names a crop that most of the field wasn't seen to have in that year.
   claim if result is :agreed(sequence, _) { names_majorities(histories(runs), sequence) }
+
+  // Clouds are never what makes a field disputed.
+  claim if result is :disputed { is_disputed(histories(runs), share) }
 
   if counted.cells == 0 { return :empty }
   commonest = counted.commonest()

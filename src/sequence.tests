@@ -1,3 +1,4 @@
+import random
 import ./pictures { history_of, runs_of }
 
 fn finding(picture: Str, share: Share) -> Finding {
@@ -66,4 +67,29 @@ test "any field gets the plain version's finding" (
   cells = others + List.filled(copies % 16, usual)
   picture = cells.map(cell => "{cell[0]}{cell[1]}{cell[2]}").join(" ")
   expect finding(picture, share) == plain_finding(cells, share)
+}
+
+test "no cloud makes a field disputed, if it has a sequence without one" (seed: u64, share: Share) {
+  var rng = random.new(seed)
+  years = 2 + rng.below(5)
+  covers = List.filled_by(years, _ => [0, 0, 70, 90][rng.below(4)])
+
+  // Just enough of the 100 cells have one sequence. Clouds only hide those, which is the worst
+  // case.
+  cells = List.filled_by(100, at => List.filled_by(years, year => {
+    if at >= share {
+      "{1 + rng.below(3)}"
+    } else if rng.below(100) < covers[year] {
+      "0"
+    } else {
+      "2"
+    }
+  }))
+
+  found = finding(cells.map(cell => cell.join("")).join(" "), share)
+  if covers.has(0) {
+    expect found is :agreed(_, _)
+  } else {
+    expect found is :agreed(_, _) | :cloudy
+  }
 }

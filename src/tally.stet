@@ -211,6 +211,9 @@ pub fn find_sequence(field: Plot, counted: Tally, share: Share) -> Finding {
     }
   }
 
+  // Clouds are never what makes a field disputed.
+  claim if result is :disputed { sequence.is_disputed(cells, share) }
+
   if field.size == 0 { return :empty }
   proof shortcuts_hold(cells, counted)
   if counted.usual == never_seen { return :cloudy }
