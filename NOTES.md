@@ -29,8 +29,10 @@
   some of its cells.
 - Fields need different names. They may overlap, and each is then judged on its own.
 - Cells are in one patch only if they're joined by their sides, and a lone cell is never a part.
-- If two crops are equally common in a year, the one with the lower code is the usual one. If two years
-  are equally cloudy, the earlier is left out of a sequence first.
+- A year's usual crop is the commonest that was seen, and a tie goes to the lower code. If that leaves
+  too few cells agreeing, rarer crops are tried in the years that are cloudy enough for it to help.
+  After 10,000 tries with no answer, the field is `cloudy`.
+- If two years are equally cloudy, the earlier is left out of a sequence first.
 - Reports follow the order of fields.csv, and give names exactly as they were written, apart from the
   spaces around them. A mistake in the study leaves no report, and no new file of histories.
 - `--out` can't be inside the study's folder, and a link in that folder can't lead out of it.

@@ -42,10 +42,12 @@ fit it, and 2 for any other bad option, or a file that can't be read or written.
 ## The commands
 **sequences** gives each field a verdict.
 - `agreed`: at least `--share` percent of its cells (80 by default, and always over 50) were seen with
-  the listed crop in every listed year, and were never seen to differ in another. If only clouds are
-  in the way, years are left out as `?`, cloudiest first, until that's so.
-- `divided` or `mixed`: too many of its cells were seen with other crops. See `divided`, below.
-- `cloudy`: clouds left no year to list. `empty`: it has no cells.
+  the listed crop in every listed year, and were never seen to differ from each other. If only clouds
+  are in the way, years are left out as `?`, cloudiest first, until that's so.
+- `divided` or `mixed`: too many of its cells were seen with other crops, whatever the clouds hid. See
+  `divided`, below.
+- `cloudy`: clouds left no year to list, or too little to tell whether enough cells agree.
+- `empty`: it has no cells.
 
 **divided** lists the parts of each field that has no one sequence, for each year in which it was
 divided. A part is a connected patch of one crop, with at least `--part` percent of the field (10 by
@@ -88,9 +90,12 @@ out a panic. `stet prove --list-claims` lists the claims, and src/proofs/ has th
   Every history holds exactly the translated code for each year, and a year with no map is unseen.
   Weaving a row fails just when it has an unlisted code, and then points to the first.
   Reading the legends, matching maps and legends to years, and saving the words are only tested.
-- **Sequences.** A field gets a sequence exactly when the required share of its cells agree, as
-  described above, with the right count and the right years left out. Every crop that it names was
-  seen on most of the field in that year. The vector code and the plain code find the same.
+- **Sequences.** A field gets a sequence only when the required share of its cells agree, as described
+  above, with the right count and the right years left out. Every crop that it names was seen on most
+  of the field in that year. A field is divided or mixed only if it would have no sequence without its
+  clouds either. The verdict is exact, and the same from the vector code and the plain code, unless it
+  turns on which crop was the usual one under heavy cloud. That takes a search, and it's only tested
+  that the search doesn't give up too soon and call the field cloudy.
 - **Returns.** A field's returns are exactly the early ones, each once and in order, with its count
   and its box. Neither year of a return is ever cloudy or missing, and nothing is carried over from
   one field to the next. Reading `--crop`, and applying `--min-cells` to a large field, are only tested.

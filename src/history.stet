@@ -34,6 +34,16 @@ pub fn History.is_confirmed_by(self, other: History) -> Bool {
   (nonzero_years(u64(self)) & nonzero_years(u64(self) ^ u64(other))) == 0
 }
 
+// Whether the two have the same crop in every year in which both were seen.
+pub fn History.fits(self, other: History) -> Bool {
+  claim result == every year in 0..16 {
+    @code(year) == unseen or other.code(year) == unseen or @code(year) == other.code(year)
+  }
+
+  (nonzero_years(u64(self)) & nonzero_years(u64(other)) & nonzero_years(u64(self) ^ u64(other)))
+    == 0
+}
+
 pub fn History.without(self, year: Year) -> History {
   claim every other in 0..16 {
     result.code(other) == if other == year { unseen } else { @code(other) }
@@ -42,6 +52,23 @@ pub fn History.without(self, year: Year) -> History {
   claim @code(year) == unseen or u64(result) < u64(self)
 
   History(u64(self) & ~(u64(15) << (4 * year)))
+}
+
+pub fn History.without_years(self, is_left_out: fn(Year) -> Bool) -> History {
+  claim every year in 0..16 {
+    result.code(year) == if is_left_out(year) { unseen } else { @code(year) }
+  }
+
+  var kept = self
+  for year in 0..max_years {
+    invariant every other in 0..16 {
+      kept.code(other) == if other < year and is_left_out(other) { unseen } else { @code(other) }
+    }
+
+    if is_left_out(year) { kept = kept.without(year) }
+  }
+
+  kept
 }
 
 pub fn History.replaced(self, year: Year, code: Code) -> History {

@@ -1,6 +1,5 @@
 // What a report asks about each field. A large field is answered by the plain code, as text, and a
 // small one by vector code, as a note.
-import ./census { is_commonest }
 import ./division { PartShare }
 import ./history { History }
 import ./notes { Mark, Summary }
@@ -111,8 +110,7 @@ fn Judge.summarize(edit self, field: Plot, share: Share, part_share: PartShare) 
   // The note only gives a sequence that the required share of the cells agree with.
   claim if result.verdict == :agreed {
     any usual: History {
-      is_commonest(field.histories(), usual)
-        and result.agreeing == agreeing_cells(field.histories(), result.sequence, usual)
+      result.agreeing == agreeing_cells(field.histories(), result.sequence, usual)
         and 100 * result.agreeing >= share * field.size
     }
   }

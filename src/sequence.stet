@@ -1,5 +1,6 @@
 // Decides whether a field has one planting sequence.
 import ./census { Census, count_of }
+import ./doubt { is_in_doubt }
 import ./history { History, Year, max_years, never_seen, unseen }
 import ./run_length { Run, histories }
 
@@ -9,7 +10,7 @@ pub type Share = Int where 51 <= it <= 100
 pub type Finding =
   | agreed(sequence: History, agreeing: Int)
   | disputed  // Too many cells were seen with other crops.
-  | cloudy    // Too few cells were seen in any year.
+  | cloudy    // Too few cells were seen in any year, or too few to choose the usual crops.
   | empty     // The boundary has no cell's center in it.
 
 pub fn reaches(cells: Int, percent: Int, of_cells: Int) -> Bool {
@@ -17,28 +18,23 @@ pub fn reaches(cells: Int, percent: Int, of_cells: Int) -> Bool {
 }
 
 // A cell agrees if it was seen with the sequence's crop in every year that the sequence names, and
-// was never seen with any crop but that year's commonest. So no two cells that agree were ever seen
+// was never seen with any crop but that year's usual one. So no two cells that agree were ever seen
 // with different crops, even in a year that the sequence leaves out.
-pub spec fn agrees(cell: History, sequence: History, commonest: History) -> Bool {
+pub spec fn agrees(cell: History, sequence: History, usual: History) -> Bool {
   (every year in 0..16 {
     sequence.code(year) == unseen or sequence.code(year) == cell.code(year)
   })
     and every year in 0..16 {
-      cell.code(year) == unseen or cell.code(year) == commonest.code(year)
+      cell.code(year) == unseen or cell.code(year) == usual.code(year)
     }
 }
 
-pub spec fn agreeing_cells(cells: [History], sequence: History, commonest: History) -> Int {
-  cells.count(cell => agrees(cell, sequence, commonest))
+pub spec fn agreeing_cells(cells: [History], sequence: History, usual: History) -> Int {
+  cells.count(cell => agrees(cell, sequence, usual))
 }
 
-pub spec fn has_share(
-  cells: [History],
-  share: Share,
-  sequence: History,
-  commonest: History,
-) -> Bool {
-  100 * agreeing_cells(cells, sequence, commonest) >= share * cells.size
+pub spec fn has_share(cells: [History], share: Share, sequence: History, usual: History) -> Bool {
+  100 * agreeing_cells(cells, sequence, usual) >= share * cells.size
 }
 
 // Whether too many cells were seen to differ, whichever crops are taken to be the usual ones.
@@ -77,26 +73,26 @@ pub spec fn shortened(
   cells: [History],
   share: Share,
   sequence: History,
-  commonest: History,
+  usual: History,
 ) -> History {
   decreases u64(sequence)
 
-  if has_share(cells, share, sequence, commonest) { return sequence }
+  if has_share(cells, share, sequence, usual) { return sequence }
   year = range_list(0, 16)
       .find_where(year => 0 <= year < 16 and is_cloudiest(cells, sequence, year))
     else return never_seen
-  shortened(cells, share, sequence.without(year), commonest)
+  shortened(cells, share, sequence.without(year), usual)
 }
 
-// The whole rule for a field with these cells. It allows just one finding.
-pub spec fn is_finding(cells: [History], share: Share, commonest: History, found: Finding) -> Bool {
+// The rule for a field with these cells and usual crops. It allows just one finding.
+pub spec fn is_finding(cells: [History], share: Share, usual: History, found: Finding) -> Bool {
   if cells.is_empty() { return found is :empty }
-  if not has_share(cells, share, never_seen, commonest) { return found is :disputed }
-  sequence = shortened(cells, share, commonest, commonest)
+  if not has_share(cells, share, never_seen, usual) { return found is :disputed }
+  sequence = shortened(cells, share, usual, usual)
   if sequence == never_seen { return found is :cloudy }
   found is :agreed(named, agreeing)
     and named == sequence
-    and agreeing == agreeing_cells(cells, sequence, commonest)
+    and agreeing == agreeing_cells(cells, sequence, usual)
 }
 
 // Leaving out the cloudiest year is the next step for a sequence that too few cells agree with.
@@ -104,12 +100,12 @@ pub proof fn shortens(
   cells: [History],
   share: Share,
   sequence: History,
-  commonest: History,
+  usual: History,
   year: Year,
 ) {
-  require is_cloudiest(cells, sequence, year), not has_share(cells, share, sequence, commonest)
-  claim shortened(cells, share, sequence, commonest)
-    == shortened(cells, share, sequence.without(year), commonest)
+  require is_cloudiest(cells, sequence, year), not has_share(cells, share, sequence, usual)
+  claim shortened(cells, share, sequence, usual)
+    == shortened(cells, share, sequence.without(year), usual)
 
   prove range_list(0, 16)[year] == year
 }
@@ -121,44 +117,37 @@ pub spec fn names_majorities(cells: [History], sequence: History) -> Bool {
   }
 }
 
-pub proof fn share_is_majority(
-  cells: [History],
-  share: Share,
-  sequence: History,
-  commonest: History,
-) {
-  require cells.size > 0, has_share(cells, share, sequence, commonest)
+pub proof fn share_is_majority(cells: [History], share: Share, sequence: History, usual: History) {
+  require cells.size > 0, has_share(cells, share, sequence, usual)
   claim names_majorities(cells, sequence)
 
   prove every year in 0..16 {
     sequence.code(year) == unseen
-      or count_of(cells, year, sequence.code(year)) >= agreeing_cells(cells, sequence, commonest)
+      or count_of(cells, year, sequence.code(year)) >= agreeing_cells(cells, sequence, usual)
   }
 }
 
-fn count_agreeing(runs: [Run], sequence: History, commonest: History) -> Int {
+fn count_agreeing(runs: [Run], sequence: History, usual: History) -> Int {
   claim result
-    == runs.sum(run => if agrees(run.history, sequence, commonest) { run.cells() } else { 0 })
-  claim result == agreeing_cells(histories(runs), sequence, commonest)
+    == runs.sum(run => if agrees(run.history, sequence, usual) { run.cells() } else { 0 })
+  claim result == agreeing_cells(histories(runs), sequence, usual)
 
-  proof run_length.count_by_runs(runs, cell => agrees(cell, sequence, commonest))
+  proof run_length.count_by_runs(runs, cell => agrees(cell, sequence, usual))
   runs.sum(run => {
-    is_agreed = sequence.is_confirmed_by(run.history) & run.history.is_confirmed_by(commonest)
+    is_agreed = sequence.is_confirmed_by(run.history) & run.history.is_confirmed_by(usual)
     if is_agreed { run.cells() } else { 0 }
   })
 }
 
 pub fn find_sequence(runs: [Run], counted: Census, share: Share) -> Finding {
   proved require counted.of == histories(runs)
-  claim is_finding(histories(runs), share, counted.commonest(), result)
+  claim is_in_doubt(histories(runs), share, counted.commonest())
+    or is_finding(histories(runs), share, counted.commonest(), result)
+  claim (result is :empty) == histories(runs).is_empty()
   claim if result is :agreed(sequence, agreeing) {
     sequence != never_seen
-      and 100 * agreeing >= share * runs.sum(run => run.cells())
-      and agreeing == runs.sum(run => if agrees(run.history, sequence, counted.commonest()) {
-        run.cells()
-      } else {
-        0
-      })
+      and 100 * agreeing >= share * histories(runs).size
+      and any usual: History { is_finding(histories(runs), share, usual, result) }
   }
 
   // A sequence never names a crop that most of the field wasn't seen to have in that year.
@@ -168,25 +157,29 @@ pub fn find_sequence(runs: [Run], counted: Census, share: Share) -> Finding {
   claim if result is :disputed { is_disputed(histories(runs), share) }
 
   if counted.cells == 0 { return :empty }
-  commonest = counted.commonest()
-  if not reaches(count_agreeing(runs, never_seen, commonest), share, counted.cells) {
-    return :disputed
+  var usual = counted.commonest()
+  if not reaches(count_agreeing(runs, never_seen, usual), share, counted.cells) {
+    usual = match doubt.find_usual(runs, counted, share) {
+      :found(better) => better
+      :impossible => return :disputed
+      :undecided => return :cloudy
+    }
   }
 
   // Only clouds can be in the way now, so leave out years until enough cells were seen in the rest.
-  var sequence = commonest
+  var sequence = usual
   while sequence != never_seen {
-    invariant shortened(counted.of, share, sequence, commonest)
-      == shortened(counted.of, share, commonest, commonest)
+    invariant shortened(counted.of, share, sequence, usual)
+      == shortened(counted.of, share, usual, usual)
 
-    agreeing = count_agreeing(runs, sequence, commonest)
+    agreeing = count_agreeing(runs, sequence, usual)
     if reaches(agreeing, share, counted.cells) {
-      proof share_is_majority(counted.of, share, sequence, commonest)
+      proof share_is_majority(counted.of, share, sequence, usual)
       return :agreed(sequence, agreeing)
     }
 
     year = cloudiest_year(sequence, counted)
-    proof shortens(counted.of, share, sequence, commonest, year)
+    proof shortens(counted.of, share, sequence, usual, year)
     sequence = sequence.without(year)
   }
 

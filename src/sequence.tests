@@ -31,26 +31,50 @@ test "cells that differ don't agree, even if the year is too cloudy to name" {
   expect finding("12 12 13 13 10 10", 80) == :disputed
 }
 
+test "under heavy cloud, the usual crop may not be the commonest" {
+  expect finding("33 33 12 10 10 10", 66) == :agreed(history_of("10"), 4)
+
+  // The corner is only seen to differ in cloudy years, and outnumbers the rest in both.
+  expect finding("133 133 120 102 100 100", 66) == :agreed(history_of("100"), 4)
+
+  // No choice helps, since different cells differ in each year.
+  expect finding("120 130 102 103 100 100", 67) == :disputed
+}
+
+test "a field with too many choices to try is cloudy" {
+  // Each cell is seen in one year, where it differs from three others, so only a quarter can agree.
+  cells = List.filled_by(64, at => "{"0".repeat(at / 4)}{1 + at % 4}")
+  expect finding(cells.join(" "), 80) == :disputed
+  expect finding(cells.join(" "), 51) == :cloudy
+}
+
 expect finding("", 80) == :empty
 
 type FewCodes = Int where 0 <= it <= 3
 
+fn fitting(cells: [[FewCodes; 3]], usual: [Int]) -> List<[FewCodes; 3]> {
+  cells.filter(cell => [0, 1, 2].all(year => cell[year] == 0 or cell[year] == usual[year]))
+}
+
 // The plain version works on a list of codes for each cell, with no words or runs.
 fn plain_finding(cells: [[FewCodes; 3]], share: Share) -> Finding {
   if cells.is_empty() { return :empty }
-  commonest = List.filled_by(3, year => {
-    [1, 2, 3].sorted_by(crop => -cells.count(cell => cell[year] == crop))[0]
+  ranked = List.filled_by(3, year => {
+    [1, 2, 3].sorted_by(crop => -cells.count(cell => cell[year] == crop))
   })
 
-  undisputed = cells.filter(cell => [0, 1, 2].all(y => cell[y] == 0 or cell[y] == commonest[y]))
-  if 100 * undisputed.size < share * cells.size { return :disputed }
+  // It tries all 27 choices of usual crops, starting with the commonest.
+  choices = List.filled_by(27, n => [ranked[0][n / 9], ranked[1][n / 3 % 3], ranked[2][n % 3]])
+  usual = choices.first_where(crops => 100 * fitting(cells, crops).size >= share * cells.size)
+    else return :disputed
+  undisputed = fitting(cells, usual)
 
   cloudiest_first = [0, 1, 2].sorted_by(year => cells.count(cell => cell[year] != 0))
   for left_out in 0..3 {
     named = cloudiest_first[left_out..]
     agreeing = undisputed.count(cell => named.all(year => cell[year] != 0))
     if 100 * agreeing >= share * cells.size {
-      digits = List.filled_by(3, year => if named.has(year) { "{commonest[year]}" } else { "0" })
+      digits = List.filled_by(3, year => if named.has(year) { "{usual[year]}" } else { "0" })
       return :agreed(history_of(digits.join("")), agreeing)
     }
   }
@@ -92,4 +116,16 @@ test "no cloud makes a field disputed, if it has a sequence without one" (seed: 
   } else {
     expect found is :agreed(_, _) | :cloudy
   }
+}
+
+test "so does a field that's mostly under clouds" (seed: u64, share: Share) {
+  var rng = random.new(seed)
+  codes: List<FewCodes> = [0, 0, 0, 0, 0, 0, 1, 2, 3]
+  cells = List.filled_by(1 + rng.below(16), _ => [
+    codes[rng.below(9)],
+    codes[rng.below(9)],
+    codes[rng.below(9)],
+  ])
+  picture = cells.map(cell => "{cell[0]}{cell[1]}{cell[2]}").join(" ")
+  expect finding(picture, share) == plain_finding(cells, share)
 }

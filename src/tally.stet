@@ -3,6 +3,7 @@ part proofs/tally
 
 import masks
 import ./census { Census, count_of, is_commonest, is_commonest_in }
+import ./doubt { is_in_doubt }
 import ./flags { Counter, byte_sum, half_byte, lane_sum, lanes }
 import ./history { Code, History, Year, max_years, never_seen, unseen }
 import ./plot { Plot, block_cells }
@@ -198,15 +199,16 @@ fn commonest_crop(counts: [u16; 16]) -> Code {
 pub fn find_sequence(field: Plot, counted: Tally, share: Share) -> Finding {
   spec cells = field.histories()
   proved require counted.is_of(field)
-  claim is_finding(cells, share, counted.usual, result)
+  claim is_in_doubt(cells, share, counted.usual) or is_finding(cells, share, counted.usual, result)
+  claim (result is :empty) == cells.is_empty()
 
   // A field gets a sequence only when the required share of its cells agree.
   claim if result is :agreed(named, agreeing) {
-    agreeing == agreeing_cells(cells, named, counted.usual)
-      and 100 * agreeing >= share * field.size
+    100 * agreeing >= share * field.size
       and sequence.names_majorities(cells, named)
+      and any usual: History { is_finding(cells, share, usual, result) }
   } by {
-    if result is :agreed(listed, _) {
+    if result is :agreed(listed, _) and has_share(cells, share, listed, counted.usual) {
       sequence.share_is_majority(cells, share, listed, counted.usual)
     }
   }
@@ -230,9 +232,9 @@ pub fn find_sequence(field: Plot, counted: Tally, share: Share) -> Finding {
     partly_seen += Int((seen > 0) & (seen < field.size))
   }
 
-  if partly_seen == 0 { return :disputed }
-  if not reaches(count_agreeing(field, never_seen, counted.usual), share, field.size) {
-    return :disputed
+  if partly_seen == 0
+      or not reaches(count_agreeing(field, never_seen, counted.usual), share, field.size) {
+    return second_look(field, counted, share)
   }
 
   // Only clouds can be in the way now, so leave out years until enough cells were seen in the rest.
@@ -257,7 +259,37 @@ pub fn find_sequence(field: Plot, counted: Tally, share: Share) -> Finding {
   :cloudy
 }
 
-// A field's size decides which code judges it, and never what's found.
+// Judges a field that doesn't agree with its commonest crops. Few are in doubt, and the plain code
+// takes those.
+fn second_look(field: Plot, counted: Tally, share: Share) -> Finding {
+  spec cells = field.histories()
+  proved require counted.is_of(field) and not has_share(cells, share, never_seen, counted.usual)
+  claim is_in_doubt(cells, share, counted.usual) or result is :disputed
+  claim match result {
+    :agreed(named, agreeing) => 100 * agreeing >= share * field.size
+      and sequence.names_majorities(cells, named)
+      and any usual: History { is_finding(cells, share, usual, result) }
+    :disputed => sequence.is_disputed(cells, share)
+    :cloudy => true
+    :empty => false
+  }
+
+  settled = counted.usual.without_years(year => {
+    seen = Int(counted.seen[year])
+    doubt.is_open(seen - counted.different[year], field.size - seen, field.size, share)
+  })
+
+  proof doubt.settled_crops_decide(cells, share, counted.usual, settled)
+  if settled == counted.usual { return :disputed }
+  fitting = field.cells[..field.size].count(cell => cell.fits(settled))
+  if not reaches(fitting, share, field.size) { return :disputed }
+
+  runs = field.runs()
+  sequence.find_sequence(runs, Census(runs), share)
+}
+
+// A field's size decides which code judges it, and never what's found. A field that's in doubt goes
+// to the plain code whatever its size.
 pub proof fn gives_plain_finding(field: Plot, runs: [Run], share: Share) {
   require run_length.histories(runs) == field.histories()
   claim if Tally(field) returns counted
@@ -265,7 +297,7 @@ pub proof fn gives_plain_finding(field: Plot, runs: [Run], share: Share) {
       and Census(runs) returns all
       and all.commonest() returns _
       and sequence.find_sequence(runs, all, share) returns plain {
-    quick == plain
+    quick == plain or is_in_doubt(field.histories(), share, counted.usual)
   }
 }
 

@@ -19,6 +19,16 @@ test "any field gets the plain code's finding" (seed: u64, share: Share) {
   expect_plain_finding(any_picture(edit rng, 12, 24), each(51, share))
 }
 
+test "so does one that's mostly under clouds" (seed: u64, share: Share) {
+  var rng = random.new(seed)
+  years = 1 + rng.below(5)
+  cells = List.filled_by(1 + rng.below(20), _ => {
+    List.filled_by(years, _ => "{max(rng.below(9) - 5, 0)}").join("")
+  })
+
+  expect_plain_finding(cells.join(" "), each(51, 66, share))
+}
+
 test "so do ties, clouds and a field with no cells" {
   picture = each(
     "",

@@ -1,0 +1,163 @@
+// Under heavy cloud, the crop that was seen on the most cells may be just an odd corner's. This
+// looks for usual crops that enough cells agree with, when the commonest ones don't do.
+part proofs/doubt
+
+import ./census { Census, count_of, is_commonest }
+import ./history { Code, History, Year, max_years, never_seen, unseen }
+import ./run_length { Run, histories }
+import ./sequence { Share, agreeing_cells, agrees, has_share, is_disputed, reaches }
+
+// Whether clouds leave a year's usual crop open, when `most` of the cells had the commonest one. If
+// they don't, no other crop could have the required share.
+pub fn is_open(most: Int, clouded: Int, cells: Int, share: Share) -> Bool {
+  reaches(most + clouded, share, cells) and reaches(cells - most, share, cells)
+}
+
+// A year's commonest crop, or `unseen` if the year is open.
+spec fn settled_crop(cells: [History], share: Share, commonest: History, year: Year) -> Code {
+  most = count_of(cells, year, commonest.code(year))
+  needed = share * cells.size
+  if 100 * (most + count_of(cells, year, unseen)) >= needed
+      and 100 * (cells.size - most) >= needed {
+    unseen
+  } else {
+    commonest.code(year)
+  }
+}
+
+pub spec fn is_settled(
+  cells: [History],
+  share: Share,
+  commonest: History,
+  chosen: History,
+) -> Bool {
+  every year in 0..16 {
+    chosen.code(year) == settled_crop(cells, share, commonest, year)
+  }
+}
+
+// Whether enough of the cells were never seen to differ from the crops that are chosen so far.
+pub spec fn leaves_share(cells: [History], share: Share, chosen: History) -> Bool {
+  100 * cells.count(cell => cell.fits(chosen)) >= share * cells.size
+}
+
+// Whether too many cells differ from the commonest crops, but only if the open years are counted.
+pub spec fn is_in_doubt(cells: [History], share: Share, commonest: History) -> Bool {
+  not has_share(cells, share, never_seen, commonest) and every settled: History {
+    if is_settled(cells, share, commonest, settled) { leaves_share(cells, share, settled) }
+  }
+}
+
+// It's undecided if the search gave up.
+pub type Choice = found(History) | impossible | undecided
+
+// There can be 15 crops to try in each of 16 years, so the search has to stop somewhere.
+const max_tries = 10_000
+
+pub fn find_usual(runs: [Run], counted: Census, share: Share) -> Choice {
+  spec cells = histories(runs)
+  proved require counted.of == cells
+  claim if result is :found(usual) { has_share(cells, share, never_seen, usual) }
+  claim if result is :impossible { is_disputed(cells, share) }
+  claim result is :impossible or every settled: History {
+    if is_settled(cells, share, counted.commonest(), settled) {
+      leaves_share(cells, share, settled)
+    }
+  }
+
+  commonest = counted.commonest()
+  settled = commonest.without_years(year => {
+    most = counted.cells_with(year, commonest.code(year))
+    is_open(most, counted.cells_with(year, unseen), counted.cells, share)
+  })
+
+  proof settled_crops_decide(cells, share, commonest, settled)
+  var tries = max_tries
+  complete(runs, counted, share, settled, edit tries)
+}
+
+// Chooses a crop for each year that was seen and has none yet. It tries the commoner ones first.
+fn complete(
+  runs: [Run],
+  counted: Census,
+  share: Share,
+  chosen: History,
+  edit tries: Int,
+) -> Choice {
+  spec cells = histories(runs)
+  proved require counted.of == cells
+  claim if result is :found(usual) { has_share(cells, share, never_seen, usual) }
+  claim result is :impossible or leaves_share(cells, share, chosen)
+  claim if result is :impossible {
+    every usual: History {
+      if allows(cells, chosen, usual) { not has_share(cells, share, never_seen, usual) }
+    }
+  }
+
+  if not reaches(count_fitting(runs, chosen), share, counted.cells) { return :impossible }
+  year = unchosen_year(counted, chosen) else {
+    proof all_are_chosen(cells, chosen)
+    return :found(chosen)
+  }
+
+  crops = seen_crops(counted, year)
+  for n, crop in crops {
+    invariant every usual: History {
+      if has_share(cells, share, never_seen, usual) {
+        every tried in crops[..n] { not allows(cells, chosen.replaced(year, tried), usual) }
+      }
+    }
+
+    if tries == 0 { return :undecided }
+    tries -= 1
+    choice = complete(runs, counted, share, chosen.replaced(year, crop), edit tries)
+    if choice is not :impossible { return choice }
+  }
+
+  prove every usual: History {
+    if allows(cells, chosen, usual) {
+      any crop in crops { allows(cells, chosen.replaced(year, crop), usual) }
+    }
+  } by {
+    some_crop_allows(cells, chosen, usual, year, crops)
+  }
+
+  :impossible
+}
+
+fn count_fitting(runs: [Run], chosen: History) -> Int {
+  claim result == histories(runs).count(cell => cell.fits(chosen))
+
+  proof run_length.count_by_runs(runs, cell => cell.fits(chosen))
+  runs.sum(run => if run.history.fits(chosen) { run.cells() } else { 0 })
+}
+
+fn unchosen_year(counted: Census, chosen: History) -> Year? {
+  claim if result is some(year) {
+    counted.seen(year) > 0
+  } else {
+    every year in 0..16 {
+      chosen.code(year) != unseen or count_of(counted.of, year, unseen) == counted.of.size
+    }
+  }
+
+  for year in 0..max_years {
+    if chosen.code(year) == unseen and counted.seen(year) > 0 { return year }
+  }
+
+  none
+}
+
+// From the commonest to the rarest. A tie goes to the lower code.
+fn seen_crops(counted: Census, year: Year) -> List<Code> {
+  claim every crop in 1..16 {
+    count_of(counted.of, year, crop) == 0 or result.has(u8(crop))
+  }
+
+  var crops = List<Code>()
+  for crop in 1..16 {
+    if counted.cells_with(year, u8(crop)) > 0 { crops.push(u8(crop)) }
+  }
+
+  crops.sorted_by(crop => -counted.cells_with(year, crop))
+}
