@@ -156,6 +156,14 @@ test "a mistake leaves no report" with scenarios {
   })
 }
 
+test "a field isn't taken for a header, and left out of the report" with scenarios {
+  with_study(() => {
+    write_file("s/fields.csv", each("all,\"POLYGON ((0 0, 3 0, 3 2, 0 2, 0 0))\"\n", ""))
+    expect run_command("returns s --interval 2")
+      == mistake("fields.csv: the first line has to name the columns, and \"field\" is missing")
+  })
+}
+
 test "a field is reported as divided only if it has no one sequence" with scenarios {
   columns = "field,year,crop,cells,first_row,last_row,first_column,last_column"
   with_study(() => {
