@@ -31,6 +31,8 @@ count from 0 at the top left. The exit code is 1 for a mistake in the study, or 
 fit it, and 2 for any other bad option, or a file that can't be read or written.
 
 ## A study's folder
+Each CSV file starts with a line that names its columns.
+
 | File | What it holds |
 |-|-|
 | grid.csv | One row of `columns,rows,left,top,cell_size`. A side can have up to a million cells. |
