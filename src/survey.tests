@@ -1,3 +1,4 @@
+import io
 import random
 import system { FakeDisk }
 import ./roster
@@ -107,4 +108,11 @@ test "an unlisted code is found where there's no field" {
   expect sweep([], each(1, 3, 4, 128)) fails Mistake {
     message: "maps/2001.map: row 8, column 69 has code 7, which legends.csv doesn't list for 2001",
   }
+}
+
+test "a map that's overwritten during a sweep stops it" {
+  maps = Study.open("s", none, none)
+  Fs.time += 1_000_000_000
+  io.open_to_write("s/maps/2001.map").write_at(0, List.filled(35 * 9, u8(0x22)))
+  expect maps.each_row(0, rows, 1, (_, _) => {}) fails io.Error { reason: :changed, .. }
 }
