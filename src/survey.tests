@@ -116,3 +116,41 @@ test "a map that's overwritten during a sweep stops it" {
   io.open_to_write("s/maps/2001.map").write_at(0, List.filled(35 * 9, u8(0x22)))
   expect maps.each_row(0, rows, 1, (_, _) => {}) fails io.Error { reason: :changed, .. }
 }
+
+type Change = overwritten | grown | cut | replaced | removed
+
+// Changes a map in its last cell, as another program would.
+fn change_map(path: Path, change: Change) {
+  Fs.time += 1_000_000_000
+  var bytes = io.read(path)
+  bytes[bytes.size - 1] = 0x11
+  match change {
+    :overwritten => io.open_to_write(path).write_at(0, bytes)
+    :grown => io.open_to_write(path).write_at(0, bytes + [0x11])
+    :cut => io.open_to_write(path).resize(35)
+    :replaced => io.save(path, bytes)
+    :removed => io.remove(path)
+  }
+}
+
+test "however a map changes, a sweep gives the rows as they were opened, or else it stops" {
+  Fs.files["s/maps/2001.map"][35 * 9 - 1] = 0x22
+  Fs.files["s/maps/2002.map"][35 * 9 - 1] = 0
+  expected =
+    Rectangle { left: 0, right: columns, top: 0, bottom: rows }.plain_cells().map(cell => cell.2)
+  (year, change, changed_row) = (each(2001, 2002), each(Change.all), each(0..rows))
+  maps = Study.open("s", none, none)
+  var words = List<u64>()
+  for top in 0..rows by 3 {
+    maps.each_row(top, top + 3, 1, (row, woven) => {
+      if row == changed_row { change_map("s/maps/{year}.map", change) }
+      words.extend(woven.row(row).map(cell => u64(cell)))
+    }) catch io.Error { reason: :changed, .. } {
+      // A map that has only lost its name is still whole.
+      expect change is :overwritten | :grown | :cut
+      return
+    }
+  }
+
+  expect words == expected
+}
