@@ -23,6 +23,7 @@
   still counts toward an interval. Nothing is known of returns from before the first.
 - Files in maps/ that are hidden or don't end in .map are ignored, as are legends for other years.
 - Every cell of the chosen maps is checked against its legend, even where there's no field.
+- If a map's size or time changes during a run, the run stops with exit code 2.
 - A boundary's points are rounded to 1/1,024 of a cell. A center that's exactly on an edge belongs to
   the field east of it, or south of it if the edge runs east to west.
 - A boundary that's off the map by half a cell or more is refused, so that no field is judged on just

@@ -10,7 +10,7 @@ import ./window { Window }
 // How much of each map is read at once. All 16 pieces fit in a core's own cache.
 const piece_bytes = 32 * 1024
 
-type CropMap { file: io.File, lookup: Lookup }
+type CropMap { file: io.File, opened: io.Stat, lookup: Lookup }
 
 pub type Study {
   pub readonly grid: Grid,
@@ -38,7 +38,7 @@ pub fn Study.open(folder: Path, from: CalendarYear?, to: CalendarYear?) -> Study
   var maps = List<CropMap?>.filled_by(last_year - first_year + 1, _ => none)
   for year in years {
     lookup = lookups.get(year) else fail Mistake { message: "legends.csv: {year} has no legend" }
-    maps[year - first_year] = CropMap { file: open_map(folder, year, layout), lookup }
+    maps[year - first_year] = open_map(folder, year, layout, lookup)
   }
 
   Study { grid: layout, crops, first_year, maps }
@@ -62,14 +62,20 @@ fn mapped_years(folder: Path) -> List<CalendarYear> {
   years
 }
 
-fn open_map(folder: Path, year: CalendarYear, layout: Grid) -> io.File {
+fn open_map(folder: Path, year: CalendarYear, layout: Grid, lookup: Lookup) -> CropMap {
   file = io.open("{folder}/maps/{year}.map")
-  (size, expected) = (file.size(), layout.rows * layout.row_bytes())
+  opened = file.stat()
+  (size, expected) = (opened.size, layout.rows * layout.row_bytes())
   if size != expected {
     fail Mistake { message: "maps/{year}.map: it has {size} bytes, but the grid needs {expected}" }
   }
 
-  file
+  CropMap { file, opened, lookup }
+}
+
+fn CropMap.fail_if_changed(self) {
+  now = @file.stat()
+  if now.size != @opened.size or now.modified != @opened.modified { fail @file.error(:changed) }
 }
 
 pub fn Study.year_count(self) -> Size { @maps.size }
@@ -99,7 +105,7 @@ spec fn Study.is_read(self, year: Int, bytes: [u8], at: Int) -> Bool {
 }
 
 // Weaves each row in `top..bottom`, in order. Passes on its number, and a window on the last
-// `depth` rows.
+// `depth` rows. Fails at the end if a map has changed since it was opened.
 pub fn Study.each_row(self, top: Size, bottom: Size, depth: Size, handle: fn(Size, Window)) {
   require top <= bottom <= @grid.rows
 
@@ -156,6 +162,10 @@ pub fn Study.each_row(self, top: Size, bottom: Size, depth: Size, handle: fn(Siz
 
       handle(first + offset, woven)
     }
+  }
+
+  for map in @maps {
+    if map is some(present) { present.fail_if_changed() }
   }
 }
 
