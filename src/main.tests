@@ -1,5 +1,6 @@
 // These tests run the real main on a simulated machine.
 import codec
+import file_details
 import server/scenarios {
   CommandResult, check_all_or_nothing, main_host, read_file_bytes, remove_file, run_command,
   write_file,
@@ -106,6 +107,21 @@ test "mistakes on the command line" with scenarios {
       == mistake("--out has to be outside the study, so that it can't replace an input")
     expect run_command("weave x -o out")
       == CommandResult { exit_code: 2, stderr: "weaver: \"x/grid.csv\": no such file or folder\n" }
+  })
+}
+
+test "--out can't reach into the study by a link, even to a file that isn't there yet"
+    with scenarios {
+  target = each("s/maps/2019.map", "s/maps/2021.map")
+  with_study(() => {
+    main_host().edit_disk((edit disk) => {
+      with Fs, Disk, FileInfo, FileControl = edit disk {
+        file_details.make_symlink(system.any_path(target), "out")
+      }
+    })
+
+    expect run_command("weave s -o out")
+      == mistake("--out has to be outside the study, so that it can't replace an input")
   })
 }
 
