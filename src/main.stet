@@ -3,6 +3,7 @@
 // Reads the command line, runs one command on a study, and chooses the exit code.
 import cli
 import cores
+import file_details
 import io
 import system
 import ./division { PartShare }
@@ -67,8 +68,14 @@ fn open_study(folder: Path, options: Options) -> Study {
   opened
 }
 
+fn leads_into(out: Path, folder: Path) -> Bool {
+  // A save follows a link that leads to nothing yet, and `is_within` doesn't.
+  if io.stat(out) is none { return io.is_within(file_details.resolve_link(out), folder) }
+  io.is_within(out, folder)
+}
+
 fn save_histories(folder: Path, options: Options, out: Path) {
-  if io.is_within(out, folder) {
+  if leads_into(out, folder) {
     fail Mistake { message: "--out has to be outside the study, so that it can't replace an input" }
   }
 
