@@ -30,3 +30,6 @@ END
 "$PROGRAM" weave example --out histories
 [ "$(wc -c < histories)" -eq 512 ]
 printf '\041\003\001\0\0\0\0\0' | cmp -n 8 - histories
+
+# A shell names a pipe in this way, for `--out >(gzip > histories.gz)`.
+"$PROGRAM" weave example --out /dev/fd/3 3>&1 | cmp - histories
