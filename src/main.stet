@@ -70,8 +70,10 @@ fn open_study(folder: Path, options: Options) -> Study {
 
 fn leads_into(out: Path, folder: Path) -> Bool {
   // A save follows a link that leads to nothing yet, and `is_within` doesn't.
-  if io.stat(out) is none { return io.is_within(file_details.resolve_link(out), folder) }
-  io.is_within(out, folder)
+  found = io.stat(out) else return io.is_within(file_details.resolve_link(out), folder)
+
+  // A pipe may have no full path to compare, and writing to one replaces nothing.
+  found.kind != :pipe and io.is_within(out, folder)
 }
 
 fn save_histories(folder: Path, options: Options, out: Path) {
