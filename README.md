@@ -103,7 +103,7 @@ out a panic. `stet prove --list-claims` lists the claims, and src/proofs/ has th
   and its box. Neither year of a return is ever cloudy or missing, and nothing is carried over from
   one field to the next. Reading `--crop`, and applying `--min-cells` to a large field, are only tested.
 - **Parts.** A part is always of a crop that was seen in its year, and that year has a part with
-  another crop, so clouds alone never divide a field. If two connected patches of different crops are
+  another crop, so a cloud is never taken for a part. If two connected patches of different crops are
   each large enough, and together hold the required share, both are found. The rest is only tested:
   fields that need three or more parts to reach the share, that no part is found where there's none,
   and each part's exact size and box.

@@ -81,7 +81,7 @@ def plain_parts(cells, y):
 
 
 def plain_verdict(cells):
-    """Returns the field's row in sequences, and its parts."""
+    """Returns the field's row in sequences, and its parts. No field here needs doubt.stet's search."""
     histories = [truth[row][column] for row, column in cells]
     counts = [Counter(history[y] for history in histories) for y in range(16)]
     usual = [max(range(1, 16), key=count.__getitem__) for count in counts]
