@@ -1,20 +1,8 @@
 # Notes
 
 ## Open questions
-- **Is 16 years enough?** SPEC.md asks for one history word for each cell, and a 64-bit word holds 16
-  half-bytes. A longer study is refused, and the analyst picks up to 16 years of it.
-- **Do returns outside every field matter?** "Places" is taken to mean parts of fields, since those
-  are what's insured. A boundary around the whole map finds the rest, but it's held in memory whole,
-  at about 20 bytes a cell on noisy maps. That's 10 GB for a province.
-- **Is a cloudy cell one of the cells that have to agree?** It's taken to be, and it never agrees
-  with a crop. That's the safer reading, but it leaves some cloudy fields without a sequence.
-- **May a cloud turn a mixed field into a divided one?** It can, since parts only have to hold the
-  share of the cells that were seen. A field that's 30% wheat, 30% canola and 40% specks is `mixed`, and
-  is `divided` if a cloud hides the specks. Measuring against the whole field would stop that, but
-  would miss real divisions in cloudy years.
 - **Should `--from` or `--to` need a map for that very year?** They don't. If 2024's map is missing, or
   is named 2024.MAP, `--to 2024` ends at the map before it with no warning. Only gaps get one.
-- **What are the files' formats?** SPEC.md gives none, so README.md defines them.
 
 ## Rules that must always hold
 1. A cell's history holds exactly the translated code for each year, as a plain version would give.
@@ -39,9 +27,15 @@
   some of its cells.
 - Fields need different names. They may overlap, and each is then judged on its own.
 - Cells are in one patch only if they're joined by their sides, and a lone cell is never a part.
-- A year's usual crop is the commonest that was seen, and a tie goes to the lower code. If that leaves
-  too few cells agreeing, rarer crops are tried in the years that are cloudy enough for it to help.
-  After 10,000 tries with no answer, the field is `cloudy`.
+- A cloudy cell is one of the cells that the share is taken of, and it never agrees with a crop.
+- A field's usual crops are the first choice of a crop for each year that leaves the required share:
+  earliest year first, and in a year the commoner crop, then the lower code. So they're the commonest
+  crops, if those will do. If not, a search tries others in the years that are cloudy enough for it to
+  help. One crop in one year is a try, and after 10,000 tries with no answer, the field is `cloudy`.
+- Parts are measured against the cells that were seen, so a cloud can turn `mixed` into `divided`. A
+  field that's 30% wheat, 30% canola and 40% specks is `divided` if a cloud hides the specks.
+- Returns are looked for only inside fields. A boundary around the whole map finds the rest, but it's
+  held in memory whole, at about 20 bytes a cell on noisy maps. That's 10 GB for a province.
 - If two years are equally cloudy, the earlier is left out of a sequence first.
 - Reports follow the order of fields.csv, and give names exactly as they were written, apart from the
   spaces around them. A mistake in the study leaves no report, and no new file of histories.
