@@ -299,3 +299,81 @@ test "a report has the largest count, and the last row of a thin map" with scena
       == ["f,wheat,2019,2020,{place}"]
   })
 }
+
+// Runs a test beside a study of two fields, which has maps for 2021 to 2023.
+fn with_three_years(scene: fn()) {
+  scenarios.run(main, autostart: false, () => {
+    write_file("s/grid.csv", "{grid_header}4,2,0,2,1\n")
+    write_file("s/crops.csv", "code,crop\n1,wheat\n2,canola\n3,peas\n4,barley\n")
+    write_file(
+      "s/legends.csv",
+      "year,code,crop\n2021,4,wheat\n2021,5,canola\n2022,5,wheat\n2022,6,canola\n"
+        + "2023,7,canola\n2023,3,peas\n",
+    )
+    write_file(
+      "s/fields.csv",
+      """
+        field,boundary
+        west,"POLYGON ((0 2, 2 2, 2 0, 0 0, 0 2))"
+        east,"POLYGON ((2 2, 4 2, 4 0, 2 0, 2 2))"
+        """,
+    )
+    write_map(2021, "5544 5544")
+    write_map(2022, "5566 5566")
+    write_map(2023, "7733 7733")
+    scene()
+  })
+}
+
+fn warnings(years: [Int]) -> Text {
+  years.map(year => "weaver: {year} has no map, so it counts as unseen\n").join("")
+}
+
+test "returns warns that the last chosen year has no map" with scenarios {
+  with_three_years(() => {
+    expect run_command("returns s --interval 3 --to 2024") == CommandResult {
+      stdout: "{returns_columns}\nwest,canola,2021,2023,4,0,1,0,1\n",
+      stderr: warnings([2024]),
+    }
+  })
+}
+
+test "sequences has a column for each chosen year" with scenarios {
+  with_three_years(() => {
+    expect run_command("sequences s --from 2020 --to 2025") == CommandResult {
+      ..printed([
+        "field,cells,verdict,agreeing,2020,2021,2022,2023,2024,2025",
+        "west,4,agreed,4,?,canola,wheat,canola,?,?",
+        "east,4,agreed,4,?,wheat,canola,peas,?,?",
+      ]),
+      stderr: warnings([2020, 2024, 2025]),
+    }
+  })
+}
+
+test "a history starts with the first chosen year, even if it has no map" with scenarios {
+  with_three_years(() => {
+    expect run_command("weave s --from 2020 --out out")
+      == CommandResult { stderr: warnings([2020]) }
+    expect saved_words() == [0x2120, 0x2120, 0x3210, 0x3210, 0x2120, 0x2120, 0x3210, 0x3210]
+  })
+}
+
+test "chosen years with no map count toward the 16" with scenarios {
+  with_three_years(() => {
+    years = List.filled_by(16, n => 2008 + n)
+    expect run_command("sequences s --from 2008") == CommandResult {
+      ..printed([
+        "field,cells,verdict,agreeing,{years.map(year => "{year}").join(",")}",
+        "west,4,agreed,4,{"?,".repeat(13)}canola,wheat,canola",
+        "east,4,agreed,4,{"?,".repeat(13)}wheat,canola,peas",
+      ]),
+      stderr: warnings(years[..13]),
+    }
+
+    expect run_command("sequences s --from 2008 --to 2024") == mistake(
+      "maps: 2008 to 2024 is more than the 16 years that a history holds, so choose some with "
+        + "--from and --to"
+    )
+  })
+}
