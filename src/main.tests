@@ -377,3 +377,69 @@ test "chosen years with no map count toward the 16" with scenarios {
     )
   })
 }
+
+// These span more years than a history holds.
+type NearYear = Int where 2010 <= it <= 2028
+
+// Leaves a study of one cell, with a map and a legend for just these years.
+fn write_one_cell(mapped: [Int], code_in: fn(Int) -> Int) {
+  write_file("s/grid.csv", "{grid_header}1,1,0,1,1\n")
+  write_file("s/fields.csv", "field,boundary\nf,\"POLYGON ((0 0, 1 0, 1 1, 0 1, 0 0))\"\n")
+  for year in [2019, 2020] { remove_file("s/maps/{year}.map") }
+  write_file("s/maps/.keep", "")
+
+  var legends = "year,code,crop\n"
+  for year in mapped {
+    legends.add("{year},0,{crop_names[code_in(year)]}\n")
+    write_map(year, "00")
+  }
+
+  write_file("s/legends.csv", legends)
+}
+
+const crop_names: List<Text> = ["?", "wheat", "canola", "peas"]
+
+test "whichever years are chosen and mapped, each has its place or the run is refused" (
+  drawn: List<NearYear>,
+  from: NearYear?,
+  to: NearYear?,
+) with scenarios {
+  mapped = Set.of(drawn.map(year => Int(year))).keys().sorted()
+  chosen = mapped.filter(year => year >= (from else 0) and year <= (to else 9999))
+  (first, last) = (from else (chosen.first() else 0), to else (chosen.last() else 0))
+  options = (from.map(year => " --from {year}") else "") + (to.map(year => " --to {year}") else "")
+  with_study(() => {
+    write_one_cell(mapped, year => 1 + year % 3)
+    [woven, sequences, divided, returns] = [
+      "weave s -o out",
+      "sequences s",
+      "divided s",
+      "returns s --interval 99",
+    ].map(command => run_command(command + options)) else panic("there are four")
+    if chosen.is_empty() or last - first + 1 > 16 {
+      expect [woven, sequences, divided, returns].all(run => (run.exit_code, run.stdout) == (1, ""))
+      expect saved_words() is none
+      return
+    }
+
+    years = List.filled_by(last - first + 1, n => first + n)
+    for run in [woven, sequences, divided, returns] {
+      expect (run.exit_code, run.stderr)
+        == (0, warnings(years.filter(year => not chosen.has(year))))
+    }
+
+    codes = years.map(year => if chosen.has(year) { 1 + year % 3 } else { 0 })
+    expect saved_words() == [years.sum(year => u64(codes[year - first]) << (4 * (year - first)))]
+    expect sequences.stdout.lines() == [
+      "field,cells,verdict,agreeing,{years.map(year => "{year}").join(",")}",
+      "f,1,agreed,1,{codes.map(code => crop_names[code]).join(",")}",
+    ]
+
+    rows: List<Text> = chosen.filter_map(again => {
+      before = try chosen.last_where(year => year < again and year % 3 == again % 3)
+      "f,{crop_names[1 + again % 3]},{before},{again},1,0,0,0,0\n"
+    })
+
+    expect returns.stdout == "{returns_columns}\n{rows.join("")}"
+  })
+}

@@ -1,4 +1,5 @@
 // These tests put a generated study through the code for small fields, and through the plain code.
+import csv
 import random
 import system { FakeDisk }
 import ./footprint { Extent }
@@ -75,4 +76,25 @@ test "small fields get the rows that the plain code gives them" (seed: u64) {
   }
 
   expect whole_report(asked, maps, 255) == whole_report(asked, maps, 0)
+}
+
+test "years with no map at either end change no verdict, count, part or return" (seed: u64) {
+  var rng = random.new(seed)
+  write_any_study(edit rng)
+  _ = Fs.files.swap_remove("s/maps/2016.map")
+  tight = Study.open("s", none, none)
+  before = rng.below(17 - tight.year_count())
+  after = rng.below(17 - tight.year_count() - before)
+  wide = Study.open("s", 2001 - before, 2000 + tight.year_count() + after)
+  (share, small_rows) = ([51, 80][rng.below(2)], each(255, 0))
+  for asked in [Question.divided(share, 10), :returns([99; 16], 1)] {
+    expect whole_report(asked, wide, small_rows) == whole_report(asked, tight, small_rows)
+  }
+
+  sequences = Question.sequences(share, 10)
+  expect csv.rows(whole_report(sequences, wide, small_rows), ',')
+    == csv.rows(whole_report(sequences, tight, small_rows), ',').map(row => {
+      filler: Text = if row[2] == "agreed" { "?" } else { "" }
+      row[..4] + List.filled(before, filler) + row[4..] + List.filled(after, filler)
+    })
 }

@@ -21,6 +21,22 @@ pub type Study {
 
 // Uses the maps from `from` to `to`, inclusive.
 pub fn Study.open(folder: Path, from: CalendarYear?, to: CalendarYear?) -> Study {
+  // An end that's given is always kept. One that isn't is a map's year.
+  claim if succeeds {
+    last_year = result.first_year + result.maps.size - 1
+    (if from is some(year) { result.first_year == year } else { result.has_map(result.first_year) })
+      and if to is some(year) { last_year == year } else { result.has_map(last_year) }
+  }
+
+  // It has every chosen map that's in the folder, and no other.
+  claim if succeeds {
+    any mapped_years(_) returned listed {
+      every year: CalendarYear {
+        result.has_map(year) == (listed.has(year) and (from else year) <= year <= (to else year))
+      }
+    }
+  }
+
   layout = read_sheet(folder, "grid.csv", Grid.parse)
   crops = read_sheet(folder, "crops.csv", Crops.parse)
   lookups = read_sheet(folder, "legends.csv", text => legend.parse_translations(text, crops))
@@ -36,7 +52,9 @@ pub fn Study.open(folder: Path, from: CalendarYear?, to: CalendarYear?) -> Study
   }
 
   var maps = List<CropMap?>.filled_by(last_year - first_year + 1, _ => none)
-  for year in years {
+  for at, year in years {
+    invariant every n in 0..maps.size { (maps[n] is not none) == years[..at].has(first_year + n) }
+
     lookup = lookups.get(year) else fail Mistake { message: "legends.csv: {year} has no legend" }
     maps[year - first_year] = open_map(folder, year, layout, lookup)
   }
@@ -83,7 +101,15 @@ pub fn Study.year_count(self) -> Size { @maps.size }
 // Every year from the first map's to the last one's.
 pub fn Study.years(self) -> List<Int> { List.filled_by(@maps.size, year => @first_year + year) }
 
+spec fn Study.has_map(self, year: Int) -> Bool {
+  0 <= year - @first_year < @maps.size and @maps[year - @first_year] is not none
+}
+
 pub fn Study.missing_years(self) -> List<Int> {
+  claim every year: Int {
+    result.has(year) == (0 <= year - @first_year < @maps.size and not @has_map(year))
+  }
+
   @years().filter(year => @maps[year - @first_year] is none)
 }
 
