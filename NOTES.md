@@ -1,8 +1,7 @@
 # Notes
 
 ## Open questions
-- **Should `--from` or `--to` need a map for that very year?** They don't. If 2024's map is missing, or
-  is named 2024.MAP, `--to 2024` ends at the map before it with no warning. Only gaps get one.
+None.
 
 ## Rules that must always hold
 1. A cell's history holds exactly the translated code for each year, as a plain version would give.
@@ -13,10 +12,14 @@
 6. Clouds never make a field look divided or mixed, if it would have a sequence without them. Nor is a
    cloud ever a part.
 7. A field is judged on the cells inside its boundary, and on no others.
+8. With `--from`, a history's lowest four bits and a sequence's first column are always that year's.
+9. Every chosen year that has no map is named on standard error, and is never evidence that a crop
+   returned.
+10. Adding years with no map at either end changes no verdict, count, part or return.
 
 ## Other rules that a user would notice
-- The years run from the first chosen map to the last. A year between them with no map is unseen, and
-  still counts toward an interval. Nothing is known of returns from before the first.
+- A year with no map still counts toward an interval. Nothing is known of returns from before the first
+  chosen year.
 - Files in maps/ that are hidden or don't end in .map are ignored. Legends for other years aren't used,
   but a mistake in one still stops the run.
 - Every cell of the chosen maps is checked against its legend, even where there's no field.

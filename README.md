@@ -26,9 +26,12 @@ Build it with `stet build -o tmp/weaver`, and try it on the study in example/. T
 
     $ tmp/weaver weave example --out tmp/histories
 
-A history holds 16 years, and `--from YEAR` and `--to YEAR` choose which maps to use. Rows and columns
-count from 0 at the top left. The exit code is 1 for a mistake in the study, or an option that doesn't
-fit it, and 2 for any other bad option, or a file that can't be read or written.
+The years run from `--from YEAR` to `--to YEAR`, and an end that isn't given is the first or last
+chosen map's year. A year with no map is unseen, and needs no legend. There can be up to 16 years,
+counting those, and at least one has to have a map.
+
+Rows and columns count from 0 at the top left. The exit code is 1 for a mistake in the study, or an
+option that doesn't fit it, and 2 for any other bad option, or a file that can't be read or written.
 
 ## A study's folder
 Each CSV file starts with a line that names its columns.
@@ -61,7 +64,7 @@ seen there, with the number of such cells in the field and the box around them. 
 canola in 2020 and 2023, but not 2022. `--crop NAME=YEARS` gives a crop its own interval, and
 `--min-cells` leaves out specks.
 
-**weave** saves a little-endian 64-bit word for each cell, row by row. The first map's year is in the
+**weave** saves a little-endian 64-bit word for each cell, row by row. The first chosen year is in the
 lowest four bits. Each year holds a code from crops.csv, or 0 if the cell wasn't seen.
 
 ## Speed
@@ -88,6 +91,9 @@ decimals. If a cell has a line break in it, the file may have to be read whole, 
 These are proved for small fields and for large ones. They're about runs that finish, and don't rule
 out a panic. `stet prove --list-claims` lists the claims, and src/proofs/ has the longer proofs.
 
+- **Years.** A study's years run from `--from` to `--to`, and the ones that count as missing are just
+  those whose maps weren't found. Finding the maps, printing the warnings and the columns, and that
+  empty years at either end change no finding are only tested.
 - **Histories.** Each row is woven from its own bytes in each map, if no map changes during the run.
   Every history holds exactly the translated code for each year, and a year with no map is unseen.
   Weaving a row fails just when it has an unlisted code, and then points to the first.

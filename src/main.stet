@@ -21,8 +21,8 @@ import ./survey
 
 // Weaves yearly crop maps into a history for each cell, and finds fields' planting sequences.
 data Options {
-  from: CalendarYear?,  // leave out the maps before this year
-  to: CalendarYear?,    // leave out the maps after this year
+  from: CalendarYear?,  // start with this year, and not with the first map's
+  to: CalendarYear?,    // end with this year, and not with the last map's
   command: Command,
 }
 

@@ -19,7 +19,7 @@ pub type Study {
   maps: List<CropMap?>,  // One for each year from the first to the last, or none if it's missing.
 } where 1 <= maps.size <= max_years
 
-// Uses the maps from `from` to `to`, inclusive.
+// The years run from `from` to `to`, inclusive, whether or not they have maps.
 pub fn Study.open(folder: Path, from: CalendarYear?, to: CalendarYear?) -> Study {
   // An end that's given is always kept. One that isn't is a map's year.
   claim if succeeds {
@@ -42,8 +42,9 @@ pub fn Study.open(folder: Path, from: CalendarYear?, to: CalendarYear?) -> Study
   lookups = read_sheet(folder, "legends.csv", text => legend.parse_translations(text, crops))
 
   years = mapped_years(folder).filter(year => (from else year) <= year <= (to else year))
-  (some(first_year), some(last_year)) = (years.min(), years.max())
+  (some(first_mapped), some(last_mapped)) = (years.min(), years.max())
     else fail Mistake { message: "maps: there's no YEAR.map for any of the chosen years" }
+  (first_year, last_year) = (from else first_mapped, to else last_mapped)
   if last_year - first_year >= max_years {
     fail Mistake {
       message: "maps: {first_year} to {last_year} is more than the {max_years} years that a "
@@ -98,7 +99,7 @@ fn CropMap.fail_if_changed(self) {
 
 pub fn Study.year_count(self) -> Size { @maps.size }
 
-// Every year from the first map's to the last one's.
+// Every chosen year, with a map or not.
 pub fn Study.years(self) -> List<Int> { List.filled_by(@maps.size, year => @first_year + year) }
 
 spec fn Study.has_map(self, year: Int) -> Bool {
