@@ -2,8 +2,8 @@
 import codec
 import file_details
 import server/scenarios {
-  CommandResult, check_all_or_nothing, main_host, read_file_bytes, remove_file, run_command,
-  write_file,
+  CommandResult, check_all_or_nothing, main_host, read_file, read_file_bytes, remove_file,
+  run_command, write_file,
 }
 
 const grid_header = "columns,rows,left,top,cell_size\n"
@@ -441,5 +441,14 @@ test "whichever years are chosen and mapped, each has its place or the run is re
     })
 
     expect returns.stdout == "{returns_columns}\n{rows.join("")}"
+  })
+}
+
+test "a map named 2024.MAP stops the run" with scenarios {
+  with_three_years(() => {
+    write_file("s/legends.csv", "{read_file("s/legends.csv") else ""}2024,7,wheat\n2024,3,canola\n")
+    write_file("s/maps/2024.MAP", "w3w3")
+    expect run_command("returns s --interval 3")
+      == mistake("maps/2024.MAP: expected a name such as 2024.map")
   })
 }
