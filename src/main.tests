@@ -452,3 +452,29 @@ test "a map named 2024.MAP stops the run" with scenarios {
       == mistake("maps/2024.MAP: expected a name such as 2024.map")
   })
 }
+
+test "no file that looks like a map is passed over, and every other file is" with scenarios {
+  (map_endings, other_endings) = (
+    [".map", ".maP", ".mAp", ".mAP", ".Map", ".MaP", ".MAp", ".MAP"],
+    [".txt", ".map.bak", ".MAP.bak", ".MAPS", "_MAP"],
+  )
+  options = each("", " --from 2022 --to 2022")
+  with_three_years(() => {
+    usual = run_command("sequences s{options}")
+    for stem in ["2022", "2024", "notes", "2022.map", ".2024", ""] {
+      for ending in map_endings[..] + other_endings[..] {
+        name = "{stem}{ending}"
+        if name == "2022.map" or name == "2024.map" { continue }
+        write_file("s/maps/{name}", "w3w3")
+        expect run_command("sequences s{options}")
+          == if map_endings.has(ending) and not name.starts_with(".") {
+            mistake("maps/{name}: expected a name such as 2024.map")
+          } else {
+            usual
+          }
+
+        remove_file("s/maps/{name}")
+      }
+    }
+  })
+}
