@@ -20,8 +20,10 @@ None.
 ## Other rules that a user would notice
 - A year with no map still counts toward an interval. Nothing is known of returns from before the first
   chosen year.
-- Files in maps/ that are hidden or don't end in .map are ignored. Legends for other years aren't used,
-  but a mistake in one still stops the run.
+- Files in maps/ that are hidden, or don't end in .map in small letters or capitals, are ignored. Any
+  other name but YEAR.map, such as 2024.MAP, stops the run with exit code 1, whichever years are chosen.
+- Legends for years that aren't chosen, or have no map, aren't used, but a mistake in one still stops
+  the run.
 - Every cell of the chosen maps is checked against its legend, even where there's no field.
 - If a map's size or time changes during a run, the run stops with exit code 2.
 - A boundary's points are rounded to 1/1,024 of a cell. A center that's exactly on an edge belongs to

@@ -72,13 +72,18 @@ pub fn read_sheet<T: Owned>(folder: Path, name: Str, parse: fn(Str) -> T fails M
 fn mapped_years(folder: Path) -> List<CalendarYear> {
   var years = List<CalendarYear>()
   for name in io.list_names("{folder}/maps") {
-    stem = name.strip_suffix(".map") else continue
-    if stem.starts_with(".") { continue }
-    year = if stem.size == 4 { CalendarYear.of(stem.to_int() else 0) } else { none }
-    years.push(year else fail Mistake { message: "maps/{name}: expected a name such as 2024.map" })
+    if name.starts_with(".") or not name.lower_ascii().ends_with(".map") { continue }
+    year = year_of_map(name)
+      else fail Mistake { message: "maps/{name}: expected a name such as 2024.map" }
+    years.push(year)
   }
 
   years
+}
+
+fn year_of_map(name: Str) -> CalendarYear? {
+  stem = try name.strip_suffix(".map")
+  if stem.size == 4 { CalendarYear.of(try stem.to_int()) } else { none }
 }
 
 fn open_map(folder: Path, year: CalendarYear, layout: Grid, lookup: Lookup) -> CropMap {
