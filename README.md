@@ -97,8 +97,9 @@ out a panic. `stet prove --list-claims` lists the claims, and src/proofs/ has th
 - **Histories.** Each row is woven from its own bytes in each map, if no map changes during the run.
   Every history holds exactly the translated code for each year, and a year with no map is unseen.
   Weaving a row fails just when it has an unlisted code, and then points to the first.
-  Reading the legends, matching maps and legends to years, noticing that a map has changed, and saving
-  the words are only tested.
+  A sweep of the rows only succeeds if, after its last read, every map is found with the size and the
+  time that were noted for it. Noting those as it's opened, reading the legends, matching maps and
+  legends to years, and saving the words are only tested.
 - **Sequences.** A field gets a sequence only when the required share of its cells agree, as described
   above, with the right count and the right years left out. Every crop that it names was seen on most
   of the field in that year. A field is divided or mixed only if it would have no sequence without its

@@ -97,7 +97,17 @@ fn open_map(folder: Path, year: CalendarYear, layout: Grid, lookup: Lookup) -> C
   CropMap { file, opened, lookup }
 }
 
+// Whether the system has said that the map still has the size and the time that it was opened with.
+// An earlier time is a change too, since `cp -p` gives a file the time of its source.
+spec fn CropMap.was_found_unchanged(self) -> Bool {
+  any io.File.stat(file) returned now {
+    identical(file, @file) and (now.size, now.modified) == (@opened.size, @opened.modified)
+  }
+}
+
 fn CropMap.fail_if_changed(self) {
+  claim if succeeds { @was_found_unchanged() }
+
   now = @file.stat()
   if now.size != @opened.size or now.modified != @opened.modified { fail @file.error(:changed) }
 }
@@ -152,6 +162,14 @@ pub fn Study.each_row(self, top: Size, bottom: Size, depth: Size, handle: fn(Siz
     every year in 0..16 {
       rows[year].size == @grid.row_bytes()
         and @is_read(year, rows[year], window.bottom * @grid.row_bytes())
+    }
+  }
+
+  // It only succeeds if every map is found unchanged, after the last read.
+  claim before io.File.read_at(_, _, _) { io.File.stat never called }
+  claim if succeeds {
+    every map in @maps {
+      if map is some(present) { present.was_found_unchanged() }
     }
   }
 

@@ -1,6 +1,7 @@
+import file_details
 import io
 import random
-import system { FakeDisk }
+import system { FakeDisk, FileTime }
 import ./roster
 import ./sheet { Mistake }
 
@@ -153,4 +154,25 @@ test "however a map changes, a sweep gives the rows as they were opened, or else
   }
 
   expect words == expected
+}
+
+// Gives a file a time that's this far from the middle of a second, as `cp -p` might.
+fn set_time(path: Path, nanoseconds: Int) {
+  time = FileTime.from_nanos(1_700_000_000_500_000_000 + nanoseconds)
+  file_details.set_times(path, time, time)
+}
+
+test "any other size or time stops a sweep, even an earlier time or a smaller size" {
+  path: Path = "s/maps/{each(2001, 2002)}.map"
+  change = each(Change.overwritten, :grown, :cut)
+  nanoseconds = each(-86_400_000_000_000, -1_000_000_000, -1, 0, 1, 1_000_000_000)
+  if change == :overwritten and nanoseconds == 0 { return }  // Nothing tells of that one.
+
+  // The study has years with no map, and the sweep reads only the row that a cut leaves.
+  set_time(path, 0)
+  maps = Study.open("s", 2000, 2003)
+  expect maps.each_row(0, 1, 1, (_, _) => {
+    change_map(path, change)
+    set_time(path, nanoseconds)
+  }) fails io.Error { reason: :changed, .. }
 }
