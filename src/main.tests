@@ -478,3 +478,50 @@ test "no file that looks like a map is passed over, and every other file is" wit
     }
   })
 }
+
+// A name of over 255 bytes sends a field to the plain code.
+fn write_one_field(name: Str, columns: Int) {
+  ring = "0 2, {columns} 2, {columns} 0, 0 0, 0 2"
+  write_file("s/grid.csv", "{grid_header}{columns},2,0,2,1\n")
+  write_file("s/crops.csv", "code,crop\n1,wheat\n2,canola\n3,peas\n4,barley\n")
+  write_file("s/fields.csv", "field,boundary\n{name},\"POLYGON (({ring}))\"\n")
+}
+
+test "a field keeps its sequence under a cloud in its tenth year" with scenarios {
+  name = each("home", "a".repeat(256))
+  scenarios.run(main, autostart: false, () => {
+    write_one_field(name, 3)
+    var legends = "year,code,crop\n2024,3,canola\n2024,4,peas\n2024,6,?\n"
+    codes = [(3, 5), (5, 6), (3, 7), (6, 3), (3, 4), (6, 5), (4, 6), (6, 7), (4, 3)]
+    for n, (crop, peas) in codes {
+      year = 2015 + n
+      legends.add("{year},{crop},{["wheat", "canola", "barley"][n % 3]}\n{year},{peas},peas\n")
+      write_map(year, "{crop}{crop}{peas}{peas}".repeat(2))
+    }
+
+    write_file("s/legends.csv", legends)
+    write_map(2024, "6644 6344")
+    expect run_command("sequences s --share 66") == printed([
+      "field,cells,verdict,agreeing,2015,2016,2017,2018,2019,2020,2021,2022,2023,2024",
+      "{name},6,agreed,4,wheat,canola,barley,wheat,canola,barley,wheat,canola,barley,?",
+    ])
+  })
+}
+
+test "of two choices that leave the share, the one with the commoner crop is counted"
+    with scenarios {
+  name = each("home", "a".repeat(256))
+  scenarios.run(main, autostart: false, () => {
+    write_one_field(name, 5)
+    write_file(
+      "s/legends.csv",
+      "year,code,crop\n2022,5,wheat\n2023,7,canola\n2023,3,peas\n2023,5,?\n"
+        + "2024,3,canola\n2024,4,peas\n2024,6,?\n",
+    )
+    write_map(2022, "555555 555555")
+    write_map(2023, "555777 333377")
+    write_map(2024, "666333 664433")
+    expect run_command("sequences s --share 60")
+      == printed(["field,cells,verdict,agreeing,2022,2023,2024", "{name},10,agreed,7,wheat,?,?"])
+  })
+}

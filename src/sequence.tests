@@ -129,3 +129,73 @@ test "so does a field that's mostly under clouds" (seed: u64, share: Share) {
   picture = cells.map(cell => "{cell[0]}{cell[1]}{cell[2]}").join(" ")
   expect finding(picture, share) == plain_finding(cells, share)
 }
+
+test "the search takes the earliest year first, then the commoner crop, then the lower code" {
+  // In each of these the commonest crops won't do, and another choice would leave one more cell.
+  // 2 and 3 come before 3 and 2, which give up the earlier year's commonest crop.
+  expect finding("100 100 102 123 123 130 132", 51) == :agreed(history_of("1"), 4)
+
+  // 4 and 4 come before 2 and 2, since more cells had 4 in the earlier year.
+  expect finding("100 100 100 102 120 122 143 144 144", 51) == :agreed(history_of("1"), 5)
+
+  // 2 and 4 come before 4 and 4, since each crop in the earlier year was on one cell.
+  expect finding("100 100 104 104 123 133 140", 51) == :agreed(history_of("1"), 4)
+}
+
+test "a clouded field keeps its sequence, whichever year the cloud is in" {
+  cloudy_year = each(0..16)
+  cells = List.filled_by(6, at => List.filled_by(16, year => {
+    if at < 2 { "3" } else if year != cloudy_year { "1" } else if at == 2 { "2" } else { "0" }
+  }))
+
+  expect finding(cells.map(codes => codes.join("")).join(" "), 66)
+    == :agreed(history_of("1".repeat(16)).without(cloudy_year), 4)
+}
+
+// A field of 100 cells. In each year this many of them were seen, each with a crop of its own, and
+// no cell was seen twice.
+fn scattered(crops_by_year: [Int]) -> Text {
+  var cells = List<Text>()
+  for year, crops in crops_by_year {
+    for crop in 1..=crops { cells.push("{"0".repeat(year)}{crop.to_radix(16, 1)}") }
+  }
+
+  cells.grow_to(100, "0")
+  cells.join(" ")
+}
+
+test "the search has 10,000 tries, and no more" {
+  // Every choice fails only in its last year, so this takes 10 + 90 + 900 + 9,000 tries.
+  expect finding(scattered([10, 9, 10, 10]), 70) == :disputed
+  expect finding(scattered([1, 10, 9, 10, 10]), 70) == :cloudy
+}
+
+// Puts three years' codes in these years of the 16, and `other` in all the rest.
+fn spread(codes: [Int], years: [Int], other: Int) -> Text {
+  List.filled_by(16, year => "{years.find(year).map(at => codes[at]) else other}").join("")
+}
+
+test "a field that needs the search gets the plain version's finding, in any of the 16 years" (
+  seed: u64,
+) {
+  var rng = random.new(seed)
+  codes: List<FewCodes> = [0, 0, 0, 0, 1, 2, 3]
+  var all_years = List.filled_by(16, year => year)
+  for _ in 0..50 {
+    rng.shuffle(edit all_years)
+    (years, share) = (all_years[..3].sorted(), 51 + rng.below(15))
+
+    // The first year is clear, so that the choice shows in the count of an agreed field.
+    cells = List.filled_by(8 + rng.below(8), _ => [1, codes[rng.below(7)], codes[rng.below(7)]])
+    picture = cells.map(cell => spread(cell.map(code => Int(code)), years, 0)).join(" ")
+    expect finding(picture, share) == match plain_finding(cells, share) {
+      :agreed(named, agreeing) => {
+        :agreed(
+          history_of(spread([0, 1, 2].map(year => Int(named.code(year))), years, 0)),
+          agreeing,
+        )
+      }
+      else => plain_finding(cells, share)
+    }
+  }
+}
