@@ -7,6 +7,28 @@ import ./history { Code, History, Year, max_years, never_seen, unseen }
 import ./run_length { Run, histories }
 import ./sequence { Share, agreeing_cells, agrees, has_share, is_disputed, reaches }
 
+// Whether `a` was seen on more of the cells in a year than `b`, or on as many and has a lower code.
+spec fn is_preferred(cells: [History], year: Year, a: Code, b: Code) -> Bool {
+  with_a = if a == unseen { 0 } else { count_of(cells, year, a) }
+  with_b = if b == unseen { 0 } else { count_of(cells, year, b) }
+  with_a > with_b or (with_a == with_b and a < b)
+}
+
+// Whether two choices of crops first differ in this year, and `a` has the preferred one there.
+spec fn comes_before(cells: [History], a: History, b: History, year: Year) -> Bool {
+  is_preferred(cells, year, a.code(year), b.code(year))
+    and every earlier in 0..year { a.code(earlier) == b.code(earlier) }
+}
+
+// A field's usual crops are the first choice that leaves the required share.
+pub spec fn is_usual(cells: [History], share: Share, usual: History) -> Bool {
+  has_share(cells, share, never_seen, usual) and every other: History {
+    every year in 0..16 {
+      if comes_before(cells, other, usual, year) { not has_share(cells, share, never_seen, other) }
+    }
+  }
+}
+
 // Whether clouds leave a year's usual crop open, when `most` of the cells had the commonest one. If
 // they don't, no other crop could have the required share.
 pub fn is_open(most: Int, clouded: Int, cells: Int, share: Share) -> Bool {
@@ -57,7 +79,10 @@ const max_tries = 10_000
 pub fn find_usual(runs: [Run], counted: Census, share: Share) -> Choice {
   spec cells = histories(runs)
   proved require counted.of == cells
-  claim if result is :found(usual) { has_share(cells, share, never_seen, usual) }
+  claim if result is :found(usual) { is_usual(cells, share, usual) } by {
+    if result is :found(usual) { first_is_usual(cells, share, counted.commonest(), usual) }
+  }
+
   claim if result is :impossible { is_disputed(cells, share) }
   claim result is :impossible or every settled: History {
     if is_settled(cells, share, counted.commonest(), settled) {
@@ -86,31 +111,29 @@ fn complete(
 ) -> Choice {
   spec cells = histories(runs)
   proved require counted.of == cells
-  claim if result is :found(usual) { has_share(cells, share, never_seen, usual) }
+  claim if result is :found(usual) { is_first_from(cells, share, chosen, usual) }
   claim result is :impossible or leaves_share(cells, share, chosen)
-  claim if result is :impossible {
-    every usual: History {
-      if allows(cells, chosen, usual) { not has_share(cells, share, never_seen, usual) }
-    }
-  }
+  claim if result is :impossible { is_dead_end(cells, share, chosen) }
 
   if not reaches(count_fitting(runs, chosen), share, counted.cells) { return :impossible }
   year = unchosen_year(counted, chosen) else {
-    proof all_are_chosen(cells, chosen)
+    proof all_are_chosen(cells, share, chosen)
     return :found(chosen)
   }
 
   crops = seen_crops(counted, year)
   for n, crop in crops {
-    invariant every usual: History {
-      if has_share(cells, share, never_seen, usual) {
-        every tried in crops[..n] { not allows(cells, chosen.replaced(year, tried), usual) }
-      }
-    }
+    invariant every tried in crops[..n] { is_dead_end(cells, share, chosen.replaced(year, tried)) }
 
     if tries == 0 { return :undecided }
     tries -= 1
     choice = complete(runs, counted, share, chosen.replaced(year, crop), edit tries)
+    prove if choice is :found(usual) { is_first_from(cells, share, chosen, usual) } by {
+      if choice is :found(usual) {
+        first_crop_is_first(cells, share, chosen, year, crops, n, usual)
+      }
+    }
+
     if choice is not :impossible { return choice }
   }
 
@@ -134,11 +157,9 @@ fn count_fitting(runs: [Run], chosen: History) -> Int {
 
 fn unchosen_year(counted: Census, chosen: History) -> Year? {
   claim if result is some(year) {
-    counted.seen(year) > 0
+    is_next_year(counted.of, chosen, year)
   } else {
-    every year in 0..16 {
-      chosen.code(year) != unseen or count_of(counted.of, year, unseen) == counted.of.size
-    }
+    every year in 0..16 { not is_unchosen(counted.of, chosen, year) }
   }
 
   for year in 0..max_years {
@@ -150,12 +171,16 @@ fn unchosen_year(counted: Census, chosen: History) -> Year? {
 
 // From the commonest to the rarest. A tie goes to the lower code.
 fn seen_crops(counted: Census, year: Year) -> List<Code> {
-  claim every crop in 1..16 {
-    count_of(counted.of, year, crop) == 0 or result.has(u8(crop))
-  }
+  claim is_ranking(counted.of, year, result)
 
   var crops = List<Code>()
   for crop in 1..16 {
+    invariant every listed in crops { 0 < listed < crop and count_of(counted.of, year, listed) > 0 }
+    invariant every done in 1..crop { count_of(counted.of, year, done) == 0 or crops.has(u8(done)) }
+    invariant every j in 0..crops.size {
+      every i in 0..j { crops[i] < crops[j] }
+    }
+
     if counted.cells_with(year, u8(crop)) > 0 { crops.push(u8(crop)) }
   }
 

@@ -1,10 +1,111 @@
-// Why the search misses no usual crops that have the required share.
+// Why the search finds the first usual crops that have the required share, and misses none.
 part of doubt
 
 // Whether choosing these crops keeps every cell that would agree with `usual`.
 spec fn allows(cells: [History], chosen: History, usual: History) -> Bool {
   every cell in cells {
     if agrees(cell, never_seen, usual) { cell.fits(chosen) }
+  }
+}
+
+spec fn is_dead_end(cells: [History], share: Share, chosen: History) -> Bool {
+  every usual: History {
+    if allows(cells, chosen, usual) { not has_share(cells, share, never_seen, usual) }
+  }
+}
+
+// Whether a year was seen, and has no crop chosen for it yet.
+spec fn is_unchosen(cells: [History], chosen: History, year: Year) -> Bool {
+  chosen.code(year) == unseen and count_of(cells, year, unseen) < cells.size
+}
+
+spec fn is_next_year(cells: [History], chosen: History, year: Year) -> Bool {
+  is_unchosen(cells, chosen, year)
+    and every earlier in 0..year { not is_unchosen(cells, chosen, earlier) }
+}
+
+// Whether these are just the crops that were seen in a year, with the preferred ones first.
+spec fn is_ranking(cells: [History], year: Year, crops: [Code]) -> Bool {
+  (every crop in crops { crop != unseen and count_of(cells, year, crop) > 0 })
+    and (every crop in 1..16 { count_of(cells, year, crop) == 0 or crops.has(u8(crop)) })
+    and every j in 0..crops.size {
+      every i in 0..j { is_preferred(cells, year, crops[i], crops[j]) }
+    }
+}
+
+// Whether `usual` is the first way to go on from `chosen` that leaves the required share.
+spec fn is_first_from(cells: [History], share: Share, chosen: History, usual: History) -> Bool {
+  has_share(cells, share, never_seen, usual)
+    and (every year in 0..16 {
+      is_unchosen(cells, chosen, year) or usual.code(year) == chosen.code(year)
+    })
+    and every other: History {
+      every year in 0..16 {
+        if is_unchosen(cells, chosen, year)
+            and comes_before(cells, other, usual, year)
+            and allows(cells, chosen, other) {
+          not has_share(cells, share, never_seen, other)
+        }
+      }
+    }
+}
+
+// The first crop that isn't a dead end leads to the first choice.
+proof fn first_crop_is_first(
+  cells: [History],
+  share: Share,
+  chosen: History,
+  year: Year,
+  crops: [Code],
+  n: Int,
+  usual: History,
+) {
+  require is_next_year(cells, chosen, year), is_ranking(cells, year, crops), 0 <= n < crops.size
+  require every tried in crops[..n] { is_dead_end(cells, share, chosen.replaced(year, tried)) }
+  require is_first_from(cells, share, chosen.replaced(year, crops[n]), usual)
+  claim is_first_from(cells, share, chosen, usual)
+
+  prove usual.code(year) == crops[n]
+  prove every other: History {
+    if allows(cells, chosen, other) {
+      allows(cells, chosen.replaced(year, other.code(year)), other)
+    }
+  }
+
+  prove every other: History {
+    if comes_before(cells, other, usual, year) { crops[..n].has(other.code(year)) }
+  }
+}
+
+// No crop is preferred to the commonest, so no choice can come first by a settled year.
+proof fn first_is_usual(cells: [History], share: Share, commonest: History, usual: History) {
+  require is_commonest(cells, commonest)
+  claim every settled: History {
+    if is_settled(cells, share, commonest, settled)
+        and is_first_from(cells, share, settled, usual) {
+      is_usual(cells, share, usual)
+    }
+  } by {
+    settled_crops_decide(cells, share, commonest, settled)
+    prove every year in 0..16 {
+      is_unchosen(cells, settled, year) or settled.code(year) == commonest.code(year)
+    }
+  }
+}
+
+pub proof fn commonest_is_first(cells: [History], share: Share, commonest: History) {
+  require is_commonest(cells, commonest)
+  claim is_usual(cells, share, commonest) == has_share(cells, share, never_seen, commonest)
+}
+
+pub proof fn one_is_usual(cells: [History], share: Share, a: History, b: History) {
+  require is_usual(cells, share, a), is_usual(cells, share, b)
+  claim a == b
+
+  history.codes_decide(a, b)
+  if range_list(0, 16).find_where(year => 0 <= year < 16 and a.code(year) != b.code(year))
+      is some(year) {
+    prove comes_before(cells, a, b, year) or comes_before(cells, b, a, year)
   }
 }
 
@@ -70,12 +171,9 @@ proof fn year_is_settled(
     or agreeing + count_of(cells, year, commonest.code(year)) <= cells.size
 }
 
-proof fn all_are_chosen(cells: [History], chosen: History) {
-  require every year in 0..16 {
-    chosen.code(year) != unseen or count_of(cells, year, unseen) == cells.size
-  }
-
-  claim agreeing_cells(cells, never_seen, chosen) == cells.count(cell => cell.fits(chosen))
+proof fn all_are_chosen(cells: [History], share: Share, chosen: History) {
+  require every year in 0..16 { not is_unchosen(cells, chosen, year) }
+  claim has_share(cells, share, never_seen, chosen) == leaves_share(cells, share, chosen)
 
   prove every cell in cells { agrees(cell, never_seen, chosen) == cell.fits(chosen) }
 }
