@@ -70,6 +70,50 @@ pub spec fn is_in_doubt(cells: [History], share: Share, commonest: History) -> B
   }
 }
 
+// Whether the search needs more tries than NOTES.md allows it.
+pub spec fn gives_up(cells: [History], share: Share, commonest: History) -> Bool {
+  not has_share(cells, share, never_seen, commonest) and any settled: History {
+    is_settled(cells, share, commonest, settled) and tries_needed(cells, share, settled) > 10_000
+  }
+}
+
+// How many tries it takes to go on from `chosen`, if there's no limit.
+spec fn tries_needed(cells: [History], share: Share, chosen: History) -> Int {
+  decreases (u64.max_value() - u64(chosen), 16)
+  claim result >= 0
+
+  if not leaves_share(cells, share, chosen) { return 0 }
+  year = range_list(0, 16).find_where(year => 0 <= year < 16 and is_unchosen(cells, chosen, year))
+    else return 0
+  tries_up_to(cells, share, chosen, year, 15)
+}
+
+// How many of those go to the next year's crops, up to this code.
+spec fn tries_up_to(
+  cells: [History],
+  share: Share,
+  chosen: History,
+  year: Year,
+  crop: Code,
+) -> Int {
+  decreases (u64.max_value() - u64(chosen), crop)
+  claim result >= 0
+
+  if crop == unseen or chosen.code(year) != unseen { return 0 }
+  others = tries_up_to(cells, share, chosen, year, crop - 1)
+  if not is_tried(cells, share, chosen, year, crop) { return others }
+  others + 1 + tries_needed(cells, share, chosen.replaced(year, crop))
+}
+
+// A crop is tried if it was seen in the year, and every crop that's preferred to it is a dead end.
+spec fn is_tried(cells: [History], share: Share, chosen: History, year: Year, crop: Code) -> Bool {
+  count_of(cells, year, crop) > 0 and every better in 1..16 {
+    if is_preferred(cells, year, u8(better), crop) {
+      is_dead_end(cells, share, chosen.replaced(year, u8(better)))
+    }
+  }
+}
+
 // It's undecided if the search gave up.
 pub type Choice = found(History) | impossible | undecided
 
@@ -84,6 +128,10 @@ pub fn find_usual(runs: [Run], counted: Census, share: Share) -> Choice {
   }
 
   claim if result is :impossible { is_disputed(cells, share) }
+  claim if not has_share(cells, share, never_seen, counted.commonest()) {
+    (result is :undecided) == gives_up(cells, share, counted.commonest())
+  }
+
   claim result is :impossible or every settled: History {
     if is_settled(cells, share, counted.commonest(), settled) {
       leaves_share(cells, share, settled)
@@ -110,7 +158,10 @@ fn complete(
   edit tries: Int,
 ) -> Choice {
   spec cells = histories(runs)
-  proved require counted.of == cells
+  spec needed = tries_needed(cells, share, chosen)
+  proved require counted.of == cells and tries >= 0
+  claim (result is :undecided) == (needed > old tries)
+  claim result is :undecided or tries == old tries - needed
   claim if result is :found(usual) { is_first_from(cells, share, chosen, usual) }
   claim result is :impossible or leaves_share(cells, share, chosen)
   claim if result is :impossible { is_dead_end(cells, share, chosen) }
@@ -122,13 +173,21 @@ fn complete(
   }
 
   crops = seen_crops(counted, year)
+  proof next_year_is_tried(cells, share, chosen, year)
+  proof tries_add_up(cells, share, chosen, year, crops, 0, 15)
   for n, crop in crops {
+    invariant 0 <= tries == old tries - tries_spent(cells, share, chosen, year, crops[..n], 15)
     invariant every tried in crops[..n] { is_dead_end(cells, share, chosen.replaced(year, tried)) }
 
+    proof next_crop_is_spent(cells, share, chosen, year, crops, n, 15)
+    proof tries_add_up(cells, share, chosen, year, crops, n + 1, 15)
     if tries == 0 { return :undecided }
     tries -= 1
     choice = complete(runs, counted, share, chosen.replaced(year, crop), edit tries)
-    prove if choice is :found(usual) { is_first_from(cells, share, chosen, usual) } by {
+    prove if choice is :found(usual) {
+      is_first_from(cells, share, chosen, usual)
+        and not is_dead_end(cells, share, chosen.replaced(year, crop))
+    } by {
       if choice is :found(usual) {
         first_crop_is_first(cells, share, chosen, year, crops, n, usual)
       }
@@ -137,6 +196,7 @@ fn complete(
     if choice is not :impossible { return choice }
   }
 
+  proof tries_add_up(cells, share, chosen, year, crops, crops.size, 15)
   prove every usual: History {
     if allows(cells, chosen, usual) {
       any crop in crops { allows(cells, chosen.replaced(year, crop), usual) }

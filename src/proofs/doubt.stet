@@ -64,6 +64,9 @@ proof fn first_crop_is_first(
   require every tried in crops[..n] { is_dead_end(cells, share, chosen.replaced(year, tried)) }
   require is_first_from(cells, share, chosen.replaced(year, crops[n]), usual)
   claim is_first_from(cells, share, chosen, usual)
+  claim not is_dead_end(cells, share, chosen.replaced(year, crops[n])) by {
+    prove allows(cells, chosen.replaced(year, crops[n]), usual)
+  }
 
   prove usual.code(year) == crops[n]
   prove every other: History {
@@ -204,4 +207,92 @@ proof fn some_crop_allows(
       allows(cells, chosen.replaced(year, cell.code(year)), usual)
     }
   }
+}
+
+// How many tries go to the crops in `tried`, up to this code.
+spec fn tries_spent(
+  cells: [History],
+  share: Share,
+  chosen: History,
+  year: Year,
+  tried: [Code],
+  crop: Code,
+) -> Int {
+  decreases crop
+
+  if crop == unseen { return 0 }
+  others = tries_spent(cells, share, chosen, year, tried, crop - 1)
+  if not tried.has(crop) { return others }
+  others + 1 + tries_needed(cells, share, chosen.replaced(year, crop))
+}
+
+proof fn next_crop_is_spent(
+  cells: [History],
+  share: Share,
+  chosen: History,
+  year: Year,
+  crops: [Code],
+  n: Int,
+  last: Code,
+) {
+  decreases last
+  require is_ranking(cells, year, crops), 0 <= n < crops.size
+  claim tries_spent(cells, share, chosen, year, crops[..n + 1], last)
+    == tries_spent(cells, share, chosen, year, crops[..n], last)
+      + if crops[n] <= last {
+        1 + tries_needed(cells, share, chosen.replaced(year, crops[n]))
+      } else {
+        0
+      }
+
+  prove not crops[..n].has(crops[n])
+  prove crops[..n + 1].has(last) == (crops[..n].has(last) or last == crops[n])
+
+  if last != unseen {
+    next_crop_is_spent(cells, share, chosen, year, crops, n, last - 1)
+  }
+}
+
+// The first `n` crops all had to be tried, if those before the last of them were dead ends. No more
+// have to be, if there are no more or the last isn't a dead end.
+proof fn tries_add_up(
+  cells: [History],
+  share: Share,
+  chosen: History,
+  year: Year,
+  crops: [Code],
+  n: Int,
+  last: Code,
+) {
+  spec spent = tries_spent(cells, share, chosen, year, crops[..n], last)
+  spec needed = tries_up_to(cells, share, chosen, year, last)
+
+  decreases last
+  require chosen.code(year) == unseen, is_ranking(cells, year, crops), 0 <= n <= crops.size
+  require every i in 0..n - 1 { is_dead_end(cells, share, chosen.replaced(year, crops[i])) }
+
+  claim spent <= needed and if n == 0 { spent == 0 }
+  claim if n == crops.size
+      or (n > 0 and not is_dead_end(cells, share, chosen.replaced(year, crops[n - 1]))) {
+    spent == needed
+  }
+
+  if last != unseen {
+    tries_add_up(cells, share, chosen, year, crops, n, last - 1)
+    if crops.find(last) is some(at) {
+      prove every better in 1..16 {
+        is_preferred(cells, year, u8(better), last) == crops[..at].has(u8(better))
+      }
+
+      prove crops[..n].has(last) == (at < n)
+      prove if at < n { is_tried(cells, share, chosen, year, last) }
+    }
+  }
+}
+
+proof fn next_year_is_tried(cells: [History], share: Share, chosen: History, year: Year) {
+  require is_next_year(cells, chosen, year), leaves_share(cells, share, chosen)
+  claim tries_needed(cells, share, chosen) == tries_up_to(cells, share, chosen, year, 15)
+
+  prove range_list(0, 16)[year] == year
 }
