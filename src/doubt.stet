@@ -63,13 +63,6 @@ pub spec fn leaves_share(cells: [History], share: Share, chosen: History) -> Boo
   100 * cells.count(cell => cell.fits(chosen)) >= share * cells.size
 }
 
-// Whether too many cells differ from the commonest crops, but only if the open years are counted.
-pub spec fn is_in_doubt(cells: [History], share: Share, commonest: History) -> Bool {
-  not has_share(cells, share, never_seen, commonest) and every settled: History {
-    if is_settled(cells, share, commonest, settled) { leaves_share(cells, share, settled) }
-  }
-}
-
 // Whether the search needs more tries than NOTES.md allows it.
 pub spec fn gives_up(cells: [History], share: Share, commonest: History) -> Bool {
   not has_share(cells, share, never_seen, commonest) and any settled: History {
@@ -132,12 +125,6 @@ pub fn find_usual(runs: [Run], counted: Census, share: Share) -> Choice {
     (result is :undecided) == gives_up(cells, share, counted.commonest())
   }
 
-  claim result is :impossible or every settled: History {
-    if is_settled(cells, share, counted.commonest(), settled) {
-      leaves_share(cells, share, settled)
-    }
-  }
-
   commonest = counted.commonest()
   settled = commonest.without_years(year => {
     most = counted.cells_with(year, commonest.code(year))
@@ -163,7 +150,6 @@ fn complete(
   claim (result is :undecided) == (needed > old tries)
   claim result is :undecided or tries == old tries - needed
   claim if result is :found(usual) { is_first_from(cells, share, chosen, usual) }
-  claim result is :impossible or leaves_share(cells, share, chosen)
   claim if result is :impossible { is_dead_end(cells, share, chosen) }
 
   if not reaches(count_fitting(runs, chosen), share, counted.cells) { return :impossible }

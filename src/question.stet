@@ -1,5 +1,6 @@
 // What a report asks about each field. A large field is answered by the plain code, as text, and a
 // small one by vector code, as a note.
+import ./census { is_commonest }
 import ./division { PartShare }
 import ./history { History }
 import ./notes { Mark, Summary }
@@ -11,7 +12,7 @@ import ./repeats { Finder }
 import ./report
 import ./rotation { Intervals }
 import ./run_length { Run }
-import ./sequence { Share, agreeing_cells }
+import ./sequence { Finding, Share, agreeing_cells }
 import ./splits { Split }
 import ./study { Study }
 import ./survey { Findings }
@@ -102,10 +103,25 @@ fn Judge.add_note(edit self, field: Plot, edit out: List<u8>) {
   }
 }
 
+spec fn finding_in(summary: Summary) -> Finding {
+  match summary.verdict {
+    :agreed => :agreed(summary.sequence, summary.agreeing)
+    :divided | :mixed => :disputed
+    :cloudy => :cloudy
+    :empty => :empty
+  }
+}
+
 // Leaves a divided field's parts in `marks`.
 fn Judge.summarize(edit self, field: Plot, share: Share, part_share: PartShare) -> Summary {
   proved require @marks.is_empty()
   claim result.cells == field.size
+
+  // The note has the one finding that the rule allows.
+  claim any commonest: History {
+    is_commonest(field.histories(), commonest)
+      and sequence.is_judged(field.histories(), share, commonest, finding_in(result))
+  }
 
   // The note only gives a sequence that the required share of the cells agree with.
   claim if result.verdict == :agreed {

@@ -1,6 +1,6 @@
 // Decides whether a field has one planting sequence.
 import ./census { Census, count_of }
-import ./doubt { is_in_doubt }
+import ./doubt { gives_up, is_usual }
 import ./history { History, Year, max_years, never_seen, unseen }
 import ./run_length { Run, histories }
 
@@ -95,6 +95,40 @@ pub spec fn is_finding(cells: [History], share: Share, usual: History, found: Fi
     and agreeing == agreeing_cells(cells, sequence, usual)
 }
 
+// The whole rule for a field with these cells and commonest crops.
+pub spec fn is_judged(cells: [History], share: Share, commonest: History, found: Finding) -> Bool {
+  if gives_up(cells, share, commonest) { return found is :cloudy }
+  if is_disputed(cells, share) { return found is :disputed }
+  any usual: History {
+    is_usual(cells, share, usual) and is_finding(cells, share, usual, found)
+  }
+}
+
+// That rule allows just one finding for any field.
+pub proof fn one_is_judged(
+  cells: [History],
+  share: Share,
+  commonest: History,
+  a: Finding,
+  b: Finding,
+) {
+  about is_judged(cells, share, commonest, a), is_judged(cells, share, commonest, b)
+
+  require is_judged(cells, share, commonest, a), is_judged(cells, share, commonest, b)
+
+  claim a == b
+
+  prove every first: History {
+    every second: History {
+      if is_usual(cells, share, first) and is_usual(cells, share, second) { first == second }
+    }
+  } by {
+    if is_usual(cells, share, first) and is_usual(cells, share, second) {
+      doubt.one_is_usual(cells, share, first, second)
+    }
+  }
+}
+
 // Leaving out the cloudiest year is the next step for a sequence that too few cells agree with.
 pub proof fn shortens(
   cells: [History],
@@ -141,8 +175,7 @@ fn count_agreeing(runs: [Run], sequence: History, usual: History) -> Int {
 
 pub fn find_sequence(runs: [Run], counted: Census, share: Share) -> Finding {
   proved require counted.of == histories(runs)
-  claim is_in_doubt(histories(runs), share, counted.commonest())
-    or is_finding(histories(runs), share, counted.commonest(), result)
+  claim is_judged(histories(runs), share, counted.commonest(), result)
   claim (result is :empty) == histories(runs).is_empty()
   claim if result is :agreed(sequence, agreeing) {
     sequence != never_seen
@@ -156,6 +189,7 @@ pub fn find_sequence(runs: [Run], counted: Census, share: Share) -> Finding {
   // Clouds are never what makes a field disputed.
   claim if result is :disputed { is_disputed(histories(runs), share) }
 
+  proof doubt.commonest_is_first(counted.of, share, counted.commonest())
   if counted.cells == 0 { return :empty }
   var usual = counted.commonest()
   if not reaches(count_agreeing(runs, never_seen, usual), share, counted.cells) {

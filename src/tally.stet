@@ -3,13 +3,13 @@ part proofs/tally
 
 import masks
 import ./census { Census, count_of, is_commonest, is_commonest_in }
-import ./doubt { is_in_doubt }
+import ./doubt
 import ./flags { Counter, byte_sum, half_byte, lane_sum, lanes }
 import ./history { Code, History, Year, max_years, never_seen, unseen }
 import ./plot { Plot, block_cells }
 import ./run_length { Run }
 import ./sequence {
-  Finding, Share, agreeing_cells, agrees, has_share, is_finding, reaches, shortened,
+  Finding, Share, agreeing_cells, agrees, has_share, is_finding, is_judged, reaches, shortened,
 }
 
 // How a field's cells compare with one history.
@@ -199,7 +199,7 @@ fn commonest_crop(counts: [u16; 16]) -> Code {
 pub fn find_sequence(field: Plot, counted: Tally, share: Share) -> Finding {
   spec cells = field.histories()
   proved require counted.is_of(field)
-  claim is_in_doubt(cells, share, counted.usual) or is_finding(cells, share, counted.usual, result)
+  claim is_judged(cells, share, counted.usual, result)
   claim (result is :empty) == cells.is_empty()
 
   // A field gets a sequence only when the required share of its cells agree.
@@ -216,6 +216,7 @@ pub fn find_sequence(field: Plot, counted: Tally, share: Share) -> Finding {
   // Clouds are never what makes a field disputed.
   claim if result is :disputed { sequence.is_disputed(cells, share) }
 
+  proof doubt.commonest_is_first(cells, share, counted.usual)
   if field.size == 0 { return :empty }
   proof shortcuts_hold(cells, counted)
   if counted.usual == never_seen { return :cloudy }
@@ -264,7 +265,7 @@ pub fn find_sequence(field: Plot, counted: Tally, share: Share) -> Finding {
 fn second_look(field: Plot, counted: Tally, share: Share) -> Finding {
   spec cells = field.histories()
   proved require counted.is_of(field) and not has_share(cells, share, never_seen, counted.usual)
-  claim is_in_doubt(cells, share, counted.usual) or result is :disputed
+  claim is_judged(cells, share, counted.usual, result)
   claim match result {
     :agreed(named, agreeing) => 100 * agreeing >= share * field.size
       and sequence.names_majorities(cells, named)
@@ -288,8 +289,7 @@ fn second_look(field: Plot, counted: Tally, share: Share) -> Finding {
   sequence.find_sequence(runs, Census(runs), share)
 }
 
-// A field's size decides which code judges it, and never what's found. A field that's in doubt goes
-// to the plain code whatever its size.
+// A field's size decides which code judges it, and never what's found.
 pub proof fn gives_plain_finding(field: Plot, runs: [Run], share: Share) {
   require run_length.histories(runs) == field.histories()
   claim if Tally(field) returns counted
@@ -297,7 +297,7 @@ pub proof fn gives_plain_finding(field: Plot, runs: [Run], share: Share) {
       and Census(runs) returns all
       and all.commonest() returns _
       and sequence.find_sequence(runs, all, share) returns plain {
-    quick == plain or is_in_doubt(field.histories(), share, counted.usual)
+    quick == plain
   }
 }
 
