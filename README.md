@@ -106,6 +106,7 @@ out a panic. `stet prove --list-claims` lists the claims, and src/proofs/ has th
   clouds either. Every field has just one right finding, and gets it from the vector code and from the
   plain code. Under heavy cloud it takes a search, which finds the first usual crops in NOTES.md's
   order. The search gives up, and calls the field cloudy, just when it needs more than 10,000 tries.
+  That never happens to a field that was partly clouded in three years or fewer.
 - **Returns.** A field's returns are exactly the early ones, each once and in order, with its count
   and its box. Neither year of a return is ever cloudy or missing, and nothing is carried over from
   one field to the next. Reading `--crop`, and applying `--min-cells` to a large field, are only tested.

@@ -70,6 +70,31 @@ pub spec fn gives_up(cells: [History], share: Share, commonest: History) -> Bool
   }
 }
 
+// However the tries are counted, they're enough for any field that was partly clouded in no more
+// than three years.
+pub proof fn few_clouds_never_give_up(cells: [History], share: Share, commonest: History) {
+  spec clouded_years = range_list(0, 16)
+    .count(year => 0 <= year < 16 and 0 < count_of(cells, year, unseen) < cells.size)
+
+  require is_commonest(cells, commonest), clouded_years <= 3
+
+  claim not gives_up(cells, share, commonest)
+
+  prove every settled: History {
+    if is_settled(cells, share, commonest, settled) { tries_needed(cells, share, settled) < 4096 }
+  } by {
+    prove every year in 0..16 {
+      if is_unchosen(cells, settled, year) { count_of(cells, year, unseen) > 0 }
+    } by {
+      if cells.first_where(cell => cell.code(year) != unseen) is some(cell) {
+        prove count_of(cells, year, cell.code(year)) > 0
+      }
+    }
+
+    tries_are_few(cells, share, settled, 3)
+  }
+}
+
 // How many tries it takes to go on from `chosen`, if there's no limit.
 spec fn tries_needed(cells: [History], share: Share, chosen: History) -> Int {
   decreases (u64.max_value() - u64(chosen), 16)

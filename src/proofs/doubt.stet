@@ -296,3 +296,40 @@ proof fn next_year_is_tried(cells: [History], share: Share, chosen: History, yea
 
   prove range_list(0, 16)[year] == year
 }
+
+spec fn unchosen_years(cells: [History], chosen: History) -> Int {
+  range_list(0, 16).count(year => 0 <= year < 16 and is_unchosen(cells, chosen, year))
+}
+
+// Each year that's left to choose multiplies the tries by at most 16.
+proof fn tries_are_few(cells: [History], share: Share, chosen: History, years: Int) {
+  decreases (years, 16)
+  require 0 <= years <= 3, unchosen_years(cells, chosen) <= years
+  claim tries_needed(cells, share, chosen) < [1, 16, 256, 4096][years]
+
+  if range_list(0, 16).find_where(year => 0 <= year < 16 and is_unchosen(cells, chosen, year))
+      is some(year) {
+    prove unchosen_years(cells, chosen) >= 1
+    tries_up_to_are_few(cells, share, chosen, years, year, 15)
+  }
+}
+
+proof fn tries_up_to_are_few(
+  cells: [History],
+  share: Share,
+  chosen: History,
+  years: Int,
+  year: Year,
+  crop: Code,
+) {
+  decreases (years, crop)
+  require 1 <= years <= 3, unchosen_years(cells, chosen) <= years, is_unchosen(cells, chosen, year)
+  claim tries_up_to(cells, share, chosen, year, crop) <= Int(crop) * [1, 16, 256][years - 1]
+
+  if crop != unseen {
+    tries_up_to_are_few(cells, share, chosen, years, year, crop - 1)
+    prove range_list(0, 16)[year] == year
+    prove unchosen_years(cells, chosen.replaced(year, crop)) < unchosen_years(cells, chosen)
+    tries_are_few(cells, share, chosen.replaced(year, crop), years - 1)
+  }
+}
