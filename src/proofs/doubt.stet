@@ -64,9 +64,7 @@ proof fn first_crop_is_first(
   require every tried in crops[..n] { is_dead_end(cells, share, chosen.replaced(year, tried)) }
   require is_first_from(cells, share, chosen.replaced(year, crops[n]), usual)
   claim is_first_from(cells, share, chosen, usual)
-  claim not is_dead_end(cells, share, chosen.replaced(year, crops[n])) by {
-    prove allows(cells, chosen.replaced(year, crops[n]), usual)
-  }
+  claim not is_dead_end(cells, share, chosen.replaced(year, crops[n]))
 
   prove usual.code(year) == crops[n]
   prove every other: History {
@@ -245,9 +243,6 @@ proof fn next_crop_is_spent(
         0
       }
 
-  prove not crops[..n].has(crops[n])
-  prove crops[..n + 1].has(last) == (crops[..n].has(last) or last == crops[n])
-
   if last != unseen {
     next_crop_is_spent(cells, share, chosen, year, crops, n, last - 1)
   }
@@ -309,7 +304,6 @@ proof fn tries_are_few(cells: [History], share: Share, chosen: History, years: I
 
   if range_list(0, 16).find_where(year => 0 <= year < 16 and is_unchosen(cells, chosen, year))
       is some(year) {
-    prove unchosen_years(cells, chosen) >= 1
     tries_up_to_are_few(cells, share, chosen, years, year, 15)
   }
 }
@@ -329,7 +323,6 @@ proof fn tries_up_to_are_few(
   if crop != unseen {
     tries_up_to_are_few(cells, share, chosen, years, year, crop - 1)
     prove range_list(0, 16)[year] == year
-    prove unchosen_years(cells, chosen.replaced(year, crop)) < unchosen_years(cells, chosen)
     tries_are_few(cells, share, chosen.replaced(year, crop), years - 1)
   }
 }
