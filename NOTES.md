@@ -26,6 +26,7 @@ None.
   the run.
 - Every cell of the chosen maps is checked against its legend, even where there's no field.
 - If a map's size or time changes during a run, even to an earlier time, the run stops with exit code 2.
+  If it meets an unlisted code in the new cells first, it reports that instead, with exit code 1.
 - A boundary's points are rounded to 1/1,024 of a cell. A center that's exactly on an edge belongs to
   the field east of it, or south of it if the edge runs east to west.
 - A boundary that's off the map by half a cell or more is refused, so that no field is judged on just

@@ -103,10 +103,11 @@ out a panic. `stet prove --list-claims` lists the claims, and src/proofs/ has th
 - **Sequences.** A field gets a sequence only when the required share of its cells agree, as described
   above, with the right count and the right years left out. Every crop that it names was seen on most
   of the field in that year. A field is divided or mixed only if it would have no sequence without its
-  clouds either. Every field has just one right finding, and gets it from the vector code and from the
-  plain code. Under heavy cloud it takes a search, which finds the first usual crops in NOTES.md's
-  order. The search gives up, and calls the field cloudy, just when it needs more than 10,000 tries.
-  That never happens to a field that was partly clouded in three years or fewer.
+  clouds either. Every field's verdict, count and sequence are exact, and the same from the vector code
+  and the plain code, apart from telling divided from mixed, which is under Parts. Heavy cloud can take
+  a search, which finds the first usual crops in NOTES.md's order. It gives up, and calls the field
+  cloudy, just when it needs more than 10,000 tries. That never happens to a field that was partly
+  clouded in three years or fewer.
 - **Returns.** A field's returns are exactly the early ones, each once and in order, with its count
   and its box. Neither year of a return is ever cloudy or missing, and nothing is carried over from
   one field to the next. Reading `--crop`, and applying `--min-cells` to a large field, are only tested.
