@@ -7,7 +7,7 @@ None.
 1. A cell's history holds exactly the translated code for each year, as a plain version would give.
 2. A code that its year's legend doesn't list is never guessed at. The run stops and says where it is.
 3. A cloudy or missing year never counts as evidence that a crop was repeated.
-4. Every crop that was seen to return too soon in a field is reported, and no other.
+4. Every crop that was seen to return too soon in a field is reported by `returns`, and no other.
 5. A field gets one sequence only when the required share of its cells agree.
 6. Clouds never make a field look divided or mixed, if it would have a sequence without them. Nor is a
    cloud ever a part.
@@ -16,6 +16,12 @@ None.
 9. Every chosen year that has no map is named on standard error, and is never evidence that a crop
    returned.
 10. Adding years with no map at either end changes no verdict, count, part or return.
+11. A planting's `yes` or `no` would be the same if the clouds were lifted and the missing maps found,
+    whatever they hid.
+12. `whole` stands only beside a crop that was seen on the required share of the field in that year.
+13. Clouds never make a year `divided` or `mixed` if it would be `whole` without them, and a cloud is
+    never a planting.
+14. Small and large fields get the same answers.
 
 ## Other rules that a user would notice
 - A year with no map still counts toward an interval. Nothing is known of returns from before the first
@@ -40,6 +46,13 @@ None.
   help. One crop in one year is a try, and after 10,000 tries with no answer, the field is `cloudy`.
 - Parts are measured against the cells that were seen, so a cloud can turn `mixed` into `divided`. A
   field that's 30% wheat, 30% canola and 40% specks is `divided` if a cloud hides the specks.
+- A lone cell is a planting only if it's the whole field. But one cell can make `too_soon` say `yes`, if
+  it's `--part` percent of the field, and the cells that repeat needn't be joined.
+- `too_soon` can be `?` with no cloud at all, if enough cells had the crop before, but were too scattered
+  to be a planting.
+- `repeated` leaves out an earlier year that wouldn't give a `yes` by itself.
+- `plantings` looks for parts only in a year that isn't `whole` or `cloudy`, so `divided` can list a
+  year that it calls one of those.
 - Returns are looked for only inside fields. A boundary around the whole map finds the rest, but it's
   held in memory whole, at about 20 bytes a cell on noisy maps. That's 10 GB for a province.
 - If two years are equally cloudy, the earlier is left out of a sequence first.
