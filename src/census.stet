@@ -1,6 +1,8 @@
 // Counts a field's cells by their crop in each year.
 import ./history { Code, History, Year, max_years, unseen }
+import ./plot { Plot }
 import ./run_length { Run }
+import ./tally
 
 // How many of the cells had a code in a year.
 pub spec fn count_of(cells: [History], year: Year, code: Int) -> Int {
@@ -66,6 +68,24 @@ pub fn Census.new(runs: [Run]) -> Census {
   }
 
   Census { cells: runs.sum(run => run.cells()), counts, of: proof_only(run_length.histories(runs)) }
+}
+
+pub fn Census.of_plot(field: Plot) -> Census {
+  claim result.of == field.histories()
+
+  var counts = [[0; 16]; max_years]
+  for year in 0..max_years {
+    crops = tally.count_crops(field, year)
+    var seen = 0
+    for crop in 1..16 {
+      counts[year][crop] = crops[crop]
+      seen += crops[crop]
+    }
+
+    counts[year][unseen] = field.size - seen
+  }
+
+  Census { cells: field.size, counts, of: proof_only(field.histories()) }
 }
 
 spec fn count_in_runs(runs: [Run], year: Year, code: Int) -> Int {

@@ -80,7 +80,7 @@ pub spec fn has_part(parts: [Patch], year: Int, piece: Piece) -> Bool {
 }
 
 // A lone cell isn't a part, however small its field is.
-fn is_large(cells: Int, counted: Census, part_share: PartShare) -> Bool {
+pub fn is_large(cells: Int, counted: Census, part_share: PartShare) -> Bool {
   cells > 1 and reaches(cells, part_share, counted.cells)
 }
 
@@ -122,6 +122,23 @@ fn parts_in_year(
   }
 
   if has_two_crops and reaches(covered, share, counted.seen(year)) { parts } else { [] }
+}
+
+// For each crop, how many cells are in its patches that are large enough to be parts.
+pub fn cells_in_large_patches(
+  runs: [Run],
+  counted: Census,
+  year: Year,
+  part_share: PartShare,
+) -> [Int; 16] {
+  var covered = [0; 16]
+  for patch in patches(runs, year) {
+    if patch.crop != unseen and is_large(patch.place.cells, counted, part_share) {
+      covered[patch.crop] += patch.place.cells
+    }
+  }
+
+  covered
 }
 
 // The runs have to be in reading order.

@@ -67,7 +67,7 @@ pub fn find_parts(
   }
 
   size_before = parts.size
-  min_cells = max((part_share * field.size).ceil_div(100), 2)  // A lone cell isn't a part.
+  min_cells = min_part_cells(field, part_share)
   for year in 0..max_years {
     invariant every split: Split {
       if split.year < year and is_split(field, share, part_share, split) {
@@ -140,6 +140,36 @@ pub fn find_parts(
       proof year_is_added(earlier, found, patches, parts[size_before..], field.histories(), year)
     }
   }
+}
+
+// A lone cell isn't a part.
+fn min_part_cells(field: Plot, part_share: PartShare) -> Int {
+  max((part_share * field.size).ceil_div(100), 2)
+}
+
+// For each crop, how many cells are in its patches that are large enough to be parts.
+pub fn cells_in_large_patches(
+  field: Plot,
+  counted: Census,
+  year: Year,
+  part_share: PartShare,
+) -> [Int; 16] {
+  if field.footprint.frame.columns > max_columns {
+    return division.cells_in_large_patches(field.runs(), counted, year, part_share)
+  }
+
+  min_cells = min_part_cells(field, part_share)
+  var covered = [0; 16]
+  for crop in 1..16 {
+    cells = counted.cells_with(year, u8(crop))
+    if cells < min_cells { continue }
+
+    var patches = List<Patch>()
+    add_patches(field, year, u8(crop), cells, min_cells, edit patches)
+    covered[crop] = patches.sum(patch => Int(patch.mark.cells))
+  }
+
+  covered
 }
 
 fn add_plain_parts(field: Plot, share: Share, part_share: PartShare, edit parts: List<Mark>) {

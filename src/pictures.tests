@@ -3,6 +3,7 @@
 import random
 import ./footprint { Footprint }
 import ./history { History }
+import ./land { Land }
 import ./plot { Plot }
 import ./run_length { Run }
 import ./shape { Span }
@@ -27,6 +28,13 @@ pub fn with_plot<T: Owned>(picture: Str, use: fn(Plot) -> T) -> T {
   frame = footprint.pack(spans, edit strips) else panic("the picture is small")
   cells.grow_by(plot.block_cells, history.never_seen)
   use(Plot(Footprint.of(frame, strips) else panic("the strips fit"), cells))
+}
+
+// Passes on the same cells as a small field, and then as a large one.
+pub fn with_land(picture: Str, use: fn(Land)) {
+  with_plot(picture, field => use(:small(field)))
+  runs = runs_of(picture)
+  use(:large(runs))
 }
 
 // A field of up to these rows and columns, with holes. In each of its years it has one crop, or is
