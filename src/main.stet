@@ -30,6 +30,7 @@ type Command =
   | sequences(study: cli.File, Agreement)  // list each field's usual sequence
   | divided(study: cli.File, Agreement)    // list the parts of fields that were apparently divided
   | returns(study: cli.File, Rotation)     // list the places where a crop returned too soon
+  | plantings(study: cli.File, Agreement)  // list what was planted on each field, year by year
   | weave(study: cli.File, Weave)          // save each cell's history, as a 64-bit word
 
 data Agreement {
@@ -133,6 +134,10 @@ fn run(options: Options) {
       print_report(folder.path(), maps, :divided(agreement.share, agreement.part_share))
     }
     :returns(folder, rule) => print_returns(folder.path(), options, rule)
+    :plantings(folder, agreement) => {
+      maps = open_study(folder.path(), options)
+      print_report(folder.path(), maps, :plantings(agreement.share, agreement.part_share))
+    }
     :weave(folder, weave) => save_histories(folder.path(), options, weave.out.path())
   }
 }

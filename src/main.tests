@@ -410,20 +410,22 @@ test "whichever years are chosen and mapped, each has its place or the run is re
   options = (from.map(year => " --from {year}") else "") + (to.map(year => " --to {year}") else "")
   with_study(() => {
     write_one_cell(mapped, year => 1 + year % 3)
-    [woven, sequences, divided, returns] = [
+    [woven, sequences, divided, returns, plantings] = [
       "weave s -o out",
       "sequences s",
       "divided s",
       "returns s --interval 99",
-    ].map(command => run_command(command + options)) else panic("there are four")
+      "plantings s",
+    ].map(command => run_command(command + options)) else panic("there are five")
+    runs = [woven, sequences, divided, returns, plantings]
     if chosen.is_empty() or last - first + 1 > 16 {
-      expect [woven, sequences, divided, returns].all(run => (run.exit_code, run.stdout) == (1, ""))
+      expect runs.all(run => (run.exit_code, run.stdout) == (1, ""))
       expect saved_words() is none
       return
     }
 
     years = List.filled_by(last - first + 1, n => first + n)
-    for run in [woven, sequences, divided, returns] {
+    for run in runs {
       expect (run.exit_code, run.stderr)
         == (0, warnings(years.filter(year => not chosen.has(year))))
     }
@@ -434,6 +436,11 @@ test "whichever years are chosen and mapped, each has its place or the run is re
       "field,cells,verdict,agreeing,{years.map(year => "{year}").join(",")}",
       "f,1,agreed,1,{codes.map(code => crop_names[code]).join(",")}",
     ]
+
+    expect plantings.stdout.lines()[1..].map(line => "{line}") == years.map(year => {
+      crop = crop_names[codes[year - first]]
+      if chosen.has(year) { "f,{year},whole,{crop},1,1" } else { "f,{year},cloudy,?,,1" }
+    })
 
     rows: List<Text> = chosen.filter_map(again => {
       before = try chosen.last_where(year => year < again and year % 3 == again % 3)
@@ -523,5 +530,114 @@ test "of two choices that leave the share, the one with the commoner crop is cou
     write_map(2024, "666333 664433")
     expect run_command("sequences s --share 60")
       == printed(["field,cells,verdict,agreeing,2022,2023,2024", "{name},10,agreed,7,wheat,?,?"])
+  })
+}
+
+// Runs a test beside a study of two rows, whose one field is called home. Each map is a year and
+// its cells.
+fn with_home(columns: Int, legends: Str, maps: [(Int, Str)], scene: fn()) {
+  scenarios.run(main, autostart: false, () => {
+    write_one_field("home", columns)
+    write_file("s/legends.csv", "year,code,crop\n{legends.words().list().join("\n")}\n")
+    for (year, cells) in maps { write_map(year, cells) }
+    scene()
+  })
+}
+
+fn add_field(name: Str, width: Str) {
+  row = "{name},\"POLYGON ((0 2, {width} 2, {width} 0, 0 0, 0 2))\"\n"
+  write_file("s/fields.csv", "{read_file("s/fields.csv") else ""}{row}")
+}
+
+// Checks a report, and then that it's the same once long names have made every field large.
+fn expect_plantings(options: Str, lines: [Text], missing_years: [Int] = []) {
+  expected = CommandResult { ..printed(lines), stderr: warnings(missing_years) }
+  expect run_command("plantings s{options}") == expected
+
+  long = "-".repeat(256)
+  fields = (read_file("s/fields.csv") else "").trim().replace("\n", "\n{long}")
+  write_file("s/fields.csv", fields)
+  large = run_command("plantings s{options}")
+  expect CommandResult { ..large, stdout: large.stdout.replace(long, "") } == expected
+}
+
+const plantings_columns = "field,year,verdict,crop,cells,field_cells"
+
+test "a wrong cell in each year doesn't hide a field's plantings" with scenarios {
+  legends = "2021,4,wheat 2021,7,barley 2022,5,wheat 2022,6,canola 2023,3,peas 2023,4,barley"
+  maps: List<(Int, Str)> = [
+    (2021, "744444 444444"),
+    (2022, "666666 665666"),
+    (2023, "333344 333333"),
+  ]
+  with_home(5, legends, maps, () => {
+    expect_plantings("", [
+      plantings_columns,
+      "home,2021,whole,wheat,9,10",
+      "home,2022,whole,canola,9,10",
+      "home,2023,whole,peas,9,10",
+    ])
+  })
+}
+
+test "plantings tells whole years from divided and mixed ones" with scenarios {
+  legends = """
+    2020,3,wheat 2020,4,canola 2021,5,canola 2021,6,peas 2022,5,wheat 2022,3,barley
+    2023,6,wheat 2023,7,canola 2024,7,wheat 2024,3,canola 2024,4,peas
+    """
+  maps: List<(Int, Str)> = [
+    (2020, "3333333344 3333333334"),
+    (2021, "6666655555 6666655555"),
+    (2022, "5553333555 5553333555"),
+    (2023, "6767676767 7676767676"),
+    (2024, "4444447373 4444443734"),
+  ]
+  with_home(10, legends, maps, () => {
+    expect_plantings("", [
+      plantings_columns,
+      "home,2020,whole,wheat,17,20",
+      "home,2020,patch,canola,3,20",
+      "home,2021,divided,canola,10,20",
+      "home,2021,divided,peas,10,20",
+      "home,2022,divided,wheat,12,20",
+      "home,2022,divided,barley,8,20",
+      "home,2023,mixed,?,,20",
+      "home,2024,mixed,peas,13,20",
+    ])
+  })
+}
+
+test "plantings has rows for cloudy years, missing years and empty fields" with scenarios {
+  legends = """
+    2021,4,wheat 2021,3,? 2022,6,canola 2022,4,? 2023,6,wheat 2023,7,canola 2023,5,?
+    2024,7,wheat 2024,3,canola 2024,6,?
+    """
+  maps: List<(Int, Str)> = [
+    (2021, "444433 444433"),
+    (2022, "664444 666444"),
+    (2023, "665777 665777"),
+    (2024, "776633 777633"),
+  ]
+  with_home(5, legends, maps, () => {
+    add_field("sliver", "0.25")
+    expect_plantings(
+      " --to 2025",
+      [
+        plantings_columns,
+        "home,2021,whole,wheat,8,10",
+        "home,2022,cloudy,canola,5,10",
+        "home,2023,divided,wheat,4,10",
+        "home,2023,divided,canola,4,10",
+        "home,2024,cloudy,wheat,5,10",
+        "home,2024,cloudy,canola,2,10",
+        "home,2025,cloudy,?,,10",
+        "sliver,2021,empty,?,,0",
+        "sliver,2022,empty,?,,0",
+        "sliver,2023,empty,?,,0",
+        "sliver,2024,empty,?,,0",
+        "sliver,2025,empty,?,,0",
+      ],
+      [2025],
+    )
   })
 }

@@ -3,6 +3,7 @@
 import ./footprint { Frame }
 import ./history { Code, History, Year }
 import ./place { Place }
+import ./planting { Row }
 
 pub table Verdict | word: Str {
   agreed          | "agreed"
@@ -96,7 +97,8 @@ pub simd fn add_marks(edit notes: List<u8>, marks: [Mark], frame: Frame) {
   notes.truncate(at)
 }
 
-pub fn mark_count(note: [u8]) -> Size { note.load_le16(0) }
+// A note of marks or of plantings starts with how many rows it gives.
+pub fn row_count(note: [u8]) -> Size { note.load_le16(0) }
 
 // This reads up to eight bytes past the note's end.
 pub inline fn each_mark(note: [u8], frame: Frame, handle: fn(Mark)) {
@@ -105,7 +107,7 @@ pub inline fn each_mark(note: [u8], frame: Frame, handle: fn(Mark)) {
   (row_mask, corner_mask) = ((u64(1) << packing.row_bits) - 1, (u64(1) << bits) - 1)
   (lone_bytes, other_bytes) = (packing.bytes(true), packing.bytes(false))
   var at: Size = 2
-  for _ in 0..mark_count(note) {
+  for _ in 0..row_count(note) {
     word = note.load_le64(at)
     rest = (word >> (13 + bits)) & ((word & 1) -% 1)  // Nothing, for a lone cell.
     first = (word >> 13) & corner_mask
@@ -119,5 +121,31 @@ pub inline fn each_mark(note: [u8], frame: Frame, handle: fn(Mark)) {
       left: u8(first >> packing.row_bits),
       right: u8(last >> packing.row_bits),
     })
+  }
+}
+
+pub fn add_plantings(edit notes: List<u8>, field_cells: Size, rows: [Row]) {
+  notes.put_le16(u16(rows.size))
+  notes.put_le16(u16(field_cells))
+  for row in rows {
+    notes.push(u8(16 * row.year + row.crop))
+    notes.push(u8(Int(row.verdict)))
+    notes.put_le16(u16(row.cells))
+  }
+}
+
+// Passes on each row, and how many cells the field has.
+pub inline fn each_planting(note: [u8], handle: fn(Row, Size)) {
+  var at: Size = 4
+  for _ in 0..row_count(note) {
+    row = Row {
+      year: note[at] / 16,
+      crop: note[at] % 16,
+      verdict: planting.Verdict.all[note[at + 1]],
+      cells: note.load_le16(at + 2),
+    }
+
+    at += 4
+    handle(row, note.load_le16(2))
   }
 }

@@ -1,6 +1,6 @@
 // Turns small fields' notes into the rows that report.stet would give them.
 import ./footprint { Frame, max_extent }
-import ./history { max_years }
+import ./history { max_years, unseen }
 import ./notes { Summary }
 import ./report
 import ./study { Study }
@@ -45,8 +45,9 @@ fn number_words(count: Size) -> List<u64> {
 pub type Printer {
   years: Size,
   numbers: List<u64>,
-  crops: List<Text>,   // By code, each after a comma.
-  labels: List<Text>,  // The cells between a row's name and its place, each after a comma.
+  year_names: List<Text>,  // Each after a comma.
+  crops: List<Text>,       // By code, each after a comma.
+  labels: List<Text>,      // The cells between a row's name and its place, each after a comma.
 
   // These are the same, if they're all short.
   short_crops: List<Short>?,
@@ -75,6 +76,7 @@ pub fn Printer.new(maps: Study) -> Printer {
   Printer {
     years: years.size,
     numbers: number_words(max(max(rows, columns) + 256, most_cells + 1)),
+    year_names: years.map(year => ",{year}"),
     short_crops: all_short(crops),
     short_labels: all_short(texts),
     crops,
@@ -116,11 +118,26 @@ pub simd fn Printer.add_summary(self, name: Str, note: [u8], edit out: List<u8>)
   out.push('\n')
 }
 
+pub fn Printer.add_plantings(self, name: Str, note: [u8], edit out: List<u8>) {
+  var name_cell = List<u8>()
+  report.add_cell(name, edit name_cell)
+  notes.each_planting(note, (row, field_cells) => {
+    out.extend(name_cell)
+    out.extend(@year_names[row.year])
+    out.push(',')
+    out.extend(row.verdict.word)
+    out.extend(@crops[row.crop])
+    if row.crop == unseen { out.push(',') } else { @add_number(row.cells, edit out) }
+    @add_number(field_cells, edit out)
+    out.push('\n')
+  })
+}
+
 // Enough for a short name, a short label, five numbers and a newline.
 const short_row_bytes = 2 * short_bytes + 5 * 8
 
 pub fn Printer.add_marks(self, name: Str, frame: Frame, note: [u8], edit out: List<u8>) {
-  if notes.mark_count(note) == 0 { return }
+  if notes.row_count(note) == 0 { return }
 
   start = out.size
   report.add_cell(name, edit out)

@@ -3,9 +3,11 @@
 import ./census { is_commonest }
 import ./division { PartShare }
 import ./history { History }
+import ./land { Land }
 import ./notes { Mark, Summary }
 import ./page { Page }
 import ./parts
+import ./planting
 import ./plot { Plot }
 import ./printer { Printer }
 import ./repeats { Finder }
@@ -22,12 +24,14 @@ pub type Question =
   | sequences(Share, PartShare)
   | divided(Share, PartShare)
   | returns(Intervals, min_cells: Size)
+  | plantings(Share, PartShare)
 
 pub fn Question.header(self, maps: Study) -> Text {
   match self {
     :sequences(_, _) => report.sequences_header(maps.years())
     :divided(_, _) => report.divided_header()
     :returns(_, _) => report.returns_header()
+    :plantings(_, _) => report.plantings_header()
   }
 }
 
@@ -36,6 +40,7 @@ fn Question.plain_rows(self, name: Str, runs: [Run], maps: Study) -> Text {
     :sequences(share, part_share) => report.sequence_row(name, runs, maps, share, part_share)
     :divided(share, part_share) => report.divided_rows(name, runs, maps, share, part_share)
     :returns(intervals, min_cells) => report.return_rows(name, runs, maps, intervals, min_cells)
+    :plantings(share, part_share) => report.planting_rows(name, runs, maps, share, part_share)
   }
 }
 
@@ -43,7 +48,7 @@ pub fn Question.survey(self, maps: Study, pages: [Page]) -> Findings {
   survey.judge_fields(
     maps,
     pages,
-    Judge { question: self },
+    Judge { question: self, years: maps.year_count() },
     (edit judge, field, edit out) => judge.add_note(field, edit out),
     (name, runs) => @plain_rows(name, runs, maps),
   )
@@ -64,6 +69,8 @@ pub fn Question.page_rows(
       out.extend(found.text(at, index))
     } else if self is :sequences(_, _) {
       rows.add_summary(fields.name(index), found.note(at, index), edit out)
+    } else if self is :plantings(_, _) {
+      rows.add_plantings(fields.name(index), found.note(at, index), edit out)
     } else {
       rows.add_marks(fields.name(index), fields.frame(index), found.note(at, index), edit out)
     }
@@ -77,14 +84,14 @@ fn Question.expected_bytes(self, fields: Page, at: Size, found: Findings) -> Siz
   if self is :sequences(_, _) { return 128 * fields.size() }
   var rows: Size = 0
   for index in 0..fields.size() {
-    if fields.is_small(index) { rows += notes.mark_count(found.note(at, index)) }
+    if fields.is_small(index) { rows += notes.row_count(found.note(at, index)) }
   }
 
   64 * rows
 }
 
 // Answers a question about one small field after another, and keeps its scratch space between them.
-type Judge { question: Question, marks: List<Mark> = [], finder: Finder? = none }
+type Judge { question: Question, years: Size, marks: List<Mark> = [], finder: Finder? = none }
 
 fn Judge.add_note(edit self, field: Plot, edit out: List<u8>) {
   @marks.clear()
@@ -99,6 +106,11 @@ fn Judge.add_note(edit self, field: Plot, edit out: List<u8>) {
       if @finder is none { @finder = Finder(intervals, min_cells) }
       if edit @finder is some(finder) { finder.find_returns(field, edit @marks) }
       notes.add_marks(edit out, @marks, field.footprint.frame)
+    }
+    :plantings(share, part_share) => {
+      land = Land.small(field)
+      rows = planting.find_plantings(land, land.census(), @years, share, part_share)
+      notes.add_plantings(edit out, field.size, rows)
     }
   }
 }

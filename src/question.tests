@@ -75,7 +75,9 @@ test "small fields get the rows that the plain code gives them" (seed: u64) {
     else => :returns(intervals, [0, 1, 5][rng.below(3)])
   }
 
-  expect whole_report(asked, maps, 255) == whole_report(asked, maps, 0)
+  for question in [asked, :plantings(share, part_share)] {
+    expect whole_report(question, maps, 255) == whole_report(question, maps, 0)
+  }
 }
 
 test "years with no map at either end change no verdict, count, part or return" (seed: u64) {
@@ -90,6 +92,13 @@ test "years with no map at either end change no verdict, count, part or return" 
   for asked in [Question.divided(share, 10), :returns([99; 16], 1)] {
     expect whole_report(asked, wide, small_rows) == whole_report(asked, tight, small_rows)
   }
+
+  plantings = Question.plantings(share, 10)
+  (kept, added) = (List.filled_by(tight.year_count(), n => "{2001 + n}"), ["cloudy", "empty"])
+  wide_rows = csv.rows(whole_report(plantings, wide, small_rows), ',')
+  expect wide_rows.filter(row => kept.has(row[1]))
+    == csv.rows(whole_report(plantings, tight, small_rows), ',')
+  expect wide_rows.all(row => kept.has(row[1]) or (added.has(row[2]) and row[3] == "?"))
 
   sequences = Question.sequences(share, 10)
   expect csv.rows(whole_report(sequences, wide, small_rows), ',')

@@ -3,7 +3,10 @@
 import csv
 import ./census { Census }
 import ./division { PartShare }
+import ./history { unseen }
+import ./land { Land }
 import ./place { Place }
+import ./planting
 import ./rotation { Intervals }
 import ./run_length { Run }
 import ./sequence { Share }
@@ -117,6 +120,33 @@ pub fn return_rows(
     writer.write_cell("{maps.first_year + back.before}")
     writer.write_cell("{maps.first_year + back.again}")
     end_with_place(edit writer, found)
+  }
+
+  writer.take_text()
+}
+
+pub fn plantings_header() -> Text {
+  header(["field", "year", "verdict", "crop", "cells", "field_cells"])
+}
+
+pub fn planting_rows(
+  name: Str,
+  runs: [Run],
+  maps: Study,
+  share: Share,
+  part_share: PartShare,
+) -> Text {
+  land = Land.large(runs)
+  counted = land.census()
+  var writer = new_writer()
+  for row in planting.find_plantings(land, counted, maps.year_count(), share, part_share) {
+    writer.write_cell(name)
+    writer.write_cell("{maps.first_year + row.year}")
+    writer.write_cell(row.verdict.word)
+    writer.write_cell(maps.crops.name(row.crop))
+    writer.write_cell(if row.crop == unseen { "" } else { "{row.cells}" })
+    writer.write_cell("{counted.cells}")
+    writer.end_row()
   }
 
   writer.take_text()
