@@ -44,6 +44,13 @@ pub fn History.fits(self, other: History) -> Bool {
     == 0
 }
 
+// Whether the two were seen with the same crop in some year.
+pub fn History.shares_a_crop(self, other: History) -> Bool {
+  claim result == any year in 0..16 { @code(year) != unseen and @code(year) == other.code(year) }
+
+  (nonzero_years(u64(self)) & ~nonzero_years(u64(self) ^ u64(other))) != 0
+}
+
 pub fn History.without(self, year: Year) -> History {
   claim every other in 0..16 {
     result.code(other) == if other == year { unseen } else { @code(other) }

@@ -1,0 +1,49 @@
+import ./pictures { with_land }
+
+// Judges the planting of crop 1 in the picture's last year.
+fn expect_answer(picture: Str, interval: Interval, part_share: PartShare, expected: TooSoon) {
+  years = picture.cut(' ').0.size
+  with_land(picture, land => {
+    counted = land.census()
+    rows = planting.find_plantings(land, counted, years, 80, part_share)
+    now = rows.first_where(row => row.year == years - 1 and row.crop == 1) else panic("it's drawn")
+    expect judge(land, counted, rows, now, interval, part_share) == expected
+  })
+}
+
+test "a planting is compared with the years that are fewer than its interval before it" {
+  expect_answer("121 121", 2, 10, :no)
+  expect_answer("121 121", 3, 10, :yes(0, 2))
+  expect_answer("1222222222222221", 15, 10, :no)
+  expect_answer("1222222222222221", each(16, 17, Int.max_value()), 10, :yes(0, 1))
+}
+
+test "an interval of 1 always gives no" { expect_answer(each("1 1", "11 11", "01 01"), 1, 10, :no) }
+
+test "nothing is known of the years before the first" {
+  expect_answer("21 21", 2, 10, :no)
+  expect_answer("21 21", each(3, Int.max_value()), 10, :unknown)
+}
+
+test "enough of the same cells have to have the crop both times" {
+  expect_answer("12 12 11 21 21", 2, 20, :yes(0, 1))
+  expect_answer("12 12 11 21 21", 2, 21, :no)
+}
+
+test "scattered cells in the earlier year give neither a yes nor a no" {
+  expect_answer("11 21 21 11 21 21", 2, 30, :unknown)
+}
+
+test "a cloud in either year can stand in the way of a no, and never gives a yes" {
+  expect_answer("01 01", 2, 10, :unknown)
+  expect_answer("10 10 21 21", 2, 50, :unknown)
+  expect_answer("00 00 21 21", 2, 50, :unknown)
+  expect_answer("02 02 21 21", 2, 50, :no)
+  expect_answer("11 01 20 20 21 21", 2, 33, :unknown)
+}
+
+test "each repeated cell counts once, and only in a year that gives a yes" {
+  expect_answer("121 111 211 221 221", 3, 40, :yes(1, 3))
+  expect_answer("121 121 221 221 211", 3, 20, :yes(0, 2))
+  expect_answer("121 121 221 211 212", 3, 40, :yes(0, 2))
+}
