@@ -9,6 +9,7 @@ import system
 import ./division { PartShare }
 import ./history { unseen }
 import ./legend { CalendarYear, Crops }
+import ./planting { Rules }
 import ./printer { Printer }
 import ./question { Question }
 import ./roster
@@ -30,7 +31,7 @@ type Command =
   | sequences(study: cli.File, Agreement)  // list each field's usual sequence
   | divided(study: cli.File, Agreement)    // list the parts of fields that were apparently divided
   | returns(study: cli.File, Rotation)     // list the places where a crop returned too soon
-  | plantings(study: cli.File, Agreement)  // list what was planted on each field, year by year
+  | plantings(study: cli.File, Plantings)  // list what was planted on each field, year by year
   | weave(study: cli.File, Weave)          // save each cell's history, as a 64-bit word
 
 data Agreement {
@@ -44,6 +45,13 @@ data Rotation {
   min_cells: Size = 1,                 // leave out a return that's on fewer of a field's cells
 }
 
+data Plantings {
+  share: Share = 80,                   // how much of a field a crop needs, for the year to be whole
+  part_share: PartShare = 10,          // how much of a field a patch needs, to count as a planting
+  interval: Interval?,                 // the fewest years from one planting of a crop to the next
+  exceptions: List<(Text, Interval)>,  // give one crop its own interval
+} where exceptions.is_empty() or interval is not none, "--crop needs --interval"
+
 data Weave {
   out: cli.File,  // the file to save
 }
@@ -56,6 +64,13 @@ Agreement is cli.Cli { share as "--share PERCENT", part_share as "--part PERCENT
 
 Rotation is cli.Cli {
   interval as "--interval YEARS", exceptions as "--crop NAME=YEARS"
+}
+
+Plantings is cli.Cli {
+  share as "--share PERCENT",
+  part_share as "--part PERCENT",
+  interval as "--interval YEARS",
+  exceptions as "--crop NAME=YEARS"
 }
 
 Weave is cli.Cli { out as "-o --out FILE" }
@@ -102,9 +117,9 @@ fn print_report(folder: Path, maps: Study, asked: Question) {
 
 fn print(text: [u8]) { io.with_stdout(add => add(text)) }
 
-fn Rotation.intervals(self, crops: Crops) -> Intervals {
-  var intervals: Intervals = [@interval; 16], named = Set<Text>()
-  for (name, interval) in @exceptions {
+fn intervals_by_crop(usual: Interval, exceptions: [(Text, Interval)], crops: Crops) -> Intervals {
+  var intervals: Intervals = [usual; 16], named = Set<Text>()
+  for (name, interval) in exceptions {
     code = crops.code(name) else unseen
     if code == unseen {
       fail Mistake { message: "--crop: \"{name}\" isn't a crop in crops.csv" }
@@ -119,8 +134,15 @@ fn Rotation.intervals(self, crops: Crops) -> Intervals {
 
 fn print_returns(folder: Path, options: Options, rule: Rotation) {
   opened = open_study(folder, options)
-  intervals = rule.intervals(opened.crops)
+  intervals = intervals_by_crop(rule.interval, rule.exceptions, opened.crops)
   print_report(folder, opened, :returns(intervals, rule.min_cells))
+}
+
+fn print_plantings(folder: Path, options: Options, asked: Plantings) {
+  opened = open_study(folder, options)
+  intervals = asked.interval.map(usual => intervals_by_crop(usual, asked.exceptions, opened.crops))
+  rules = Rules { share: asked.share, part_share: asked.part_share, intervals }
+  print_report(folder, opened, :plantings(rules))
 }
 
 fn run(options: Options) {
@@ -134,10 +156,7 @@ fn run(options: Options) {
       print_report(folder.path(), maps, :divided(agreement.share, agreement.part_share))
     }
     :returns(folder, rule) => print_returns(folder.path(), options, rule)
-    :plantings(folder, agreement) => {
-      maps = open_study(folder.path(), options)
-      print_report(folder.path(), maps, :plantings(agreement.share, agreement.part_share))
-    }
+    :plantings(folder, asked) => print_plantings(folder.path(), options, asked)
     :weave(folder, weave) => save_histories(folder.path(), options, weave.out.path())
   }
 }

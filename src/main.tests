@@ -562,6 +562,7 @@ fn expect_plantings(options: Str, lines: [Text], missing_years: [Int] = []) {
 }
 
 const plantings_columns = "field,year,verdict,crop,cells,field_cells"
+const rotation_columns = "{plantings_columns},too_soon,last_planted,repeated"
 
 test "a wrong cell in each year doesn't hide a field's plantings" with scenarios {
   legends = "2021,4,wheat 2021,7,barley 2022,5,wheat 2022,6,canola 2023,3,peas 2023,4,barley"
@@ -638,6 +639,152 @@ test "plantings has rows for cloudy years, missing years and empty fields" with 
         "sliver,2025,empty,?,,0",
       ],
       [2025],
+    )
+  })
+}
+
+test "each planting of a divided field is compared with the earlier ones" with scenarios {
+  legends = """
+    2020,5,peas 2021,4,wheat 2021,5,canola 2022,5,wheat 2022,6,canola 2023,7,canola
+    2024,7,wheat 2025,5,peas 2026,5,canola
+    """
+  maps: List<(Int, Str)> = [
+    (2020, "555555 555555"),
+    (2021, "555444 555444"),
+    (2022, "556655 556655"),
+    (2023, "777777 777777"),
+    (2024, "777777 777777"),
+    (2025, "555555 555555"),
+    (2026, "555555 555555"),
+  ]
+  with_home(5, legends, maps, () => {
+    expect_plantings(" --interval 3 --crop wheat=1", [
+      rotation_columns,
+      "home,2020,whole,peas,10,10,?,,",
+      "home,2021,divided,canola,6,10,?,,",
+      "home,2021,divided,wheat,4,10,no,,",
+      "home,2022,divided,wheat,6,10,no,,",
+      "home,2022,divided,canola,4,10,yes,2021,2",
+      "home,2023,whole,canola,10,10,yes,2022,8",
+      "home,2024,whole,wheat,10,10,no,,",
+      "home,2025,whole,peas,10,10,no,,",
+      "home,2026,whole,canola,10,10,no,,",
+    ])
+  })
+}
+
+test "a shifted edge and specks don't make a planting too soon" with scenarios {
+  legends = """
+    2020,3,wheat 2020,4,canola 2021,4,wheat 2021,5,canola 2022,7,peas 2022,3,barley
+    2023,4,barley 2024,7,wheat 2024,5,barley
+    """
+  maps: List<(Int, Str)> = [
+    (2020, "3333344444 3333344444"),
+    (2021, "5555544444 5555554444"),
+    (2022, "7377777777 7777777377"),
+    (2023, "4444444444 4444444444"),
+    (2024, "7777577777 7777777777"),
+  ]
+  with_home(10, legends, maps, () => {
+    expect_plantings(" --interval 2", [
+      rotation_columns,
+      "home,2020,divided,wheat,10,20,?,,",
+      "home,2020,divided,canola,10,20,?,,",
+      "home,2021,divided,canola,11,20,no,,",
+      "home,2021,divided,wheat,9,20,no,,",
+      "home,2022,whole,peas,18,20,no,,",
+      "home,2023,whole,barley,20,20,?,,",
+      "home,2024,whole,wheat,19,20,no,,",
+    ])
+  })
+}
+
+test "clouds and missing years leave too_soon open, unless they couldn't matter" with scenarios {
+  legends = """
+    2019,7,wheat 2019,6,? 2020,4,canola 2021,5,canola 2021,3,? 2023,6,wheat 2023,3,peas
+    2024,4,peas 2024,6,? 2025,3,wheat 2025,7,? 2026,7,barley
+    """
+  maps: List<(Int, Str)> = [
+    (2019, "777766 777766"),
+    (2020, "444444 444444"),
+    (2021, "553333 553333"),
+    (2023, "666633 666633"),
+    (2024, "444466 444466"),
+    (2025, "333377 333377"),
+    (2026, "777777 777777"),
+  ]
+  with_home(5, legends, maps, () => {
+    add_field("west", "4")
+    expect_plantings(
+      " --interval 2",
+      [
+        rotation_columns,
+        "home,2019,whole,wheat,8,10,?,,",
+        "home,2020,whole,canola,10,10,?,,",
+        "home,2021,cloudy,canola,4,10,yes,2020,4",
+        "home,2022,cloudy,?,,10,,,",
+        "home,2023,whole,wheat,8,10,?,,",
+        "home,2023,patch,peas,2,10,?,,",
+        "home,2024,whole,peas,8,10,?,,",
+        "home,2025,whole,wheat,8,10,?,,",
+        "home,2026,whole,barley,10,10,?,,",
+        "west,2019,whole,wheat,8,8,?,,",
+        "west,2020,whole,canola,8,8,no,,",
+        "west,2021,cloudy,canola,4,8,yes,2020,4",
+        "west,2022,cloudy,?,,8,,,",
+        "west,2023,whole,wheat,8,8,?,,",
+        "west,2024,whole,peas,8,8,no,,",
+        "west,2025,whole,wheat,8,8,no,,",
+        "west,2026,whole,barley,8,8,no,,",
+      ],
+      [2022],
+    )
+  })
+}
+
+test "plantings takes --from, --share and --part" with scenarios {
+  legends = """
+    2020,3,wheat 2021,4,wheat 2021,5,canola 2022,5,wheat 2022,6,canola 2023,7,canola
+    2023,3,peas 2023,4,barley 2024,4,peas 2024,5,barley
+    """
+  maps: List<(Int, Str)> = [
+    (2020, "333333 333333"),
+    (2021, "454544 445455"),
+    (2022, "555666 555666"),
+    (2023, "333777 334777"),
+    (2024, "445555 445555"),
+  ]
+  with_home(5, legends, maps, () => {
+    expect_plantings(" --from 2021 --share 60 --part 40 --interval 2", [
+      rotation_columns,
+      "home,2021,whole,wheat,6,10,?,,",
+      "home,2022,whole,wheat,6,10,yes,2021,4",
+      "home,2022,patch,canola,4,10,no,,",
+      "home,2023,divided,peas,5,10,no,,",
+      "home,2023,divided,canola,4,10,yes,2022,4",
+      "home,2024,whole,barley,6,10,no,,",
+      "home,2024,patch,peas,4,10,yes,2023,4",
+    ])
+  })
+}
+
+test "plantings refuses --crop without --interval, and fails as the other reports do"
+    with scenarios {
+  with_study(() => {
+    refused = run_command("plantings s --crop canola=4")
+    expect (refused.exit_code, refused.stdout) == (2, "") and refused.stderr.contains("--interval")
+    for options in ["--share 50", "--part 51", "--interval 0", "--interval 2 --min-cells 2"] {
+      expect run_command("plantings s {options}").exit_code == 2
+    }
+
+    expect run_command("plantings s --interval 2 --crop rye=3")
+      == mistake(`--crop: "rye" isn't a crop in crops.csv`)
+    expect run_command("plantings s --interval 2 --crop peas=3 --crop peas=4")
+      == mistake("--crop: peas is given twice")
+
+    write_map(2020, "1779 1109")
+    expect run_command("plantings s") == mistake(
+      "maps/2020.map: row 1, column 2 has code 0, which legends.csv doesn't list for 2020"
     )
   })
 }

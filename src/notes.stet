@@ -124,13 +124,31 @@ pub inline fn each_mark(note: [u8], frame: Frame, handle: fn(Mark)) {
   }
 }
 
+// A planting's row starts with its year and its crop in one byte, and its verdict and one of these
+// tags in the next. Then come its cells, and for a `yes`, the last year and the repeated cells.
+const not_judged = 0
+const no_tag = 1
+const unknown_tag = 2
+const yes_tag = 3
+
 pub fn add_plantings(edit notes: List<u8>, field_cells: Size, rows: [Row]) {
   notes.put_le16(u16(rows.size))
   notes.put_le16(u16(field_cells))
   for row in rows {
+    tag = match row.too_soon {
+      none => not_judged
+      some(:no) => no_tag
+      some(:unknown) => unknown_tag
+      some(:yes(_, _)) => yes_tag
+    }
+
     notes.push(u8(16 * row.year + row.crop))
-    notes.push(u8(Int(row.verdict)))
+    notes.push(u8(16 * Int(row.verdict) + tag))
     notes.put_le16(u16(row.cells))
+    if row.too_soon is some(:yes(last_planted, repeated)) {
+      notes.push(u8(last_planted))
+      notes.put_le16(u16(repeated))
+    }
   }
 }
 
@@ -138,14 +156,21 @@ pub fn add_plantings(edit notes: List<u8>, field_cells: Size, rows: [Row]) {
 pub inline fn each_planting(note: [u8], handle: fn(Row, Size)) {
   var at: Size = 4
   for _ in 0..row_count(note) {
+    tag = Int(note[at + 1] % 16)
     row = Row {
       year: note[at] / 16,
       crop: note[at] % 16,
-      verdict: planting.Verdict.all[note[at + 1]],
+      verdict: planting.Verdict.all[note[at + 1] / 16],
       cells: note.load_le16(at + 2),
+      too_soon: match tag {
+        notes.not_judged => none
+        notes.no_tag => :no
+        notes.unknown_tag => :unknown
+        else => :yes(note[at + 4], note.load_le16(at + 5))
+      },
     }
 
-    at += 4
+    at += if tag == yes_tag { 7 } else { 4 }
     handle(row, note.load_le16(2))
   }
 }

@@ -3,6 +3,8 @@ import ./census { Census }
 import ./division { PartShare, is_large }
 import ./history { Code, Year, max_years, unseen }
 import ./land { Land }
+import ./replanting { TooSoon }
+import ./rotation { Intervals }
 import ./sequence { Share, reaches }
 
 pub table Verdict | word: Str {
@@ -16,7 +18,21 @@ pub table Verdict | word: Str {
 
 // A planting, and all the cells that were seen with its crop. In a year with none, the crop is
 // `unseen` and there are no cells.
-pub data Row { year: Year, verdict: Verdict, crop: Code, cells: Int }
+pub data Row { year: Year, verdict: Verdict, crop: Code, cells: Int, too_soon: TooSoon? = none }
+
+// With intervals, each planting is compared with the earlier ones.
+pub data Rules { share: Share, part_share: PartShare, intervals: Intervals? = none }
+
+// Returns a field's rows in the report, for a study with this many years.
+pub fn judge_field(land: Land, counted: Census, years: Size, rules: Rules) -> List<Row> {
+  rows = find_plantings(land, counted, years, rules.share, rules.part_share)
+  intervals = rules.intervals else return rows
+  rows.map(row => {
+    if row.crop == unseen { return row }
+    too_soon = replanting.judge(land, counted, rows, row, intervals[row.crop], rules.part_share)
+    Row { ..row, too_soon }
+  })
+}
 
 // Returns the rows for the first `years`, by year, then most cells first, then by crop.
 pub fn find_plantings(

@@ -2,6 +2,8 @@
 import ./footprint { Frame, max_extent }
 import ./history { max_years, unseen }
 import ./notes { Summary }
+import ./planting { Rules }
+import ./replanting { TooSoon }
 import ./report
 import ./study { Study }
 
@@ -118,7 +120,7 @@ pub simd fn Printer.add_summary(self, name: Str, note: [u8], edit out: List<u8>)
   out.push('\n')
 }
 
-pub fn Printer.add_plantings(self, name: Str, note: [u8], edit out: List<u8>) {
+pub fn Printer.add_plantings(self, name: Str, note: [u8], rules: Rules, edit out: List<u8>) {
   var name_cell = List<u8>()
   report.add_cell(name, edit name_cell)
   notes.each_planting(note, (row, field_cells) => {
@@ -129,8 +131,22 @@ pub fn Printer.add_plantings(self, name: Str, note: [u8], edit out: List<u8>) {
     out.extend(@crops[row.crop])
     if row.crop == unseen { out.push(',') } else { @add_number(row.cells, edit out) }
     @add_number(field_cells, edit out)
+    if rules.intervals is not none { @add_too_soon(row.too_soon, edit out) }
     out.push('\n')
   })
+}
+
+fn Printer.add_too_soon(self, too_soon: TooSoon?, edit out: List<u8>) {
+  match too_soon {
+    none => out.extend(",,,")
+    some(:no) => out.extend(",no,,")
+    some(:unknown) => out.extend(",?,,")
+    some(:yes(last_planted, repeated)) => {
+      out.extend(",yes")
+      out.extend(@year_names[last_planted])
+      @add_number(repeated, edit out)
+    }
+  }
 }
 
 // Enough for a short name, a short label, five numbers and a newline.

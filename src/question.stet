@@ -7,7 +7,7 @@ import ./land { Land }
 import ./notes { Mark, Summary }
 import ./page { Page }
 import ./parts
-import ./planting
+import ./planting { Rules }
 import ./plot { Plot }
 import ./printer { Printer }
 import ./repeats { Finder }
@@ -24,14 +24,14 @@ pub type Question =
   | sequences(Share, PartShare)
   | divided(Share, PartShare)
   | returns(Intervals, min_cells: Size)
-  | plantings(Share, PartShare)
+  | plantings(Rules)
 
 pub fn Question.header(self, maps: Study) -> Text {
   match self {
     :sequences(_, _) => report.sequences_header(maps.years())
     :divided(_, _) => report.divided_header()
     :returns(_, _) => report.returns_header()
-    :plantings(_, _) => report.plantings_header()
+    :plantings(rules) => report.plantings_header(rules)
   }
 }
 
@@ -40,7 +40,7 @@ fn Question.plain_rows(self, name: Str, runs: [Run], maps: Study) -> Text {
     :sequences(share, part_share) => report.sequence_row(name, runs, maps, share, part_share)
     :divided(share, part_share) => report.divided_rows(name, runs, maps, share, part_share)
     :returns(intervals, min_cells) => report.return_rows(name, runs, maps, intervals, min_cells)
-    :plantings(share, part_share) => report.planting_rows(name, runs, maps, share, part_share)
+    :plantings(rules) => report.planting_rows(name, runs, maps, rules)
   }
 }
 
@@ -69,8 +69,8 @@ pub fn Question.page_rows(
       out.extend(found.text(at, index))
     } else if self is :sequences(_, _) {
       rows.add_summary(fields.name(index), found.note(at, index), edit out)
-    } else if self is :plantings(_, _) {
-      rows.add_plantings(fields.name(index), found.note(at, index), edit out)
+    } else if self is :plantings(rules) {
+      rows.add_plantings(fields.name(index), found.note(at, index), rules, edit out)
     } else {
       rows.add_marks(fields.name(index), fields.frame(index), found.note(at, index), edit out)
     }
@@ -107,9 +107,9 @@ fn Judge.add_note(edit self, field: Plot, edit out: List<u8>) {
       if edit @finder is some(finder) { finder.find_returns(field, edit @marks) }
       notes.add_marks(edit out, @marks, field.footprint.frame)
     }
-    :plantings(share, part_share) => {
+    :plantings(rules) => {
       land = Land.small(field)
-      rows = planting.find_plantings(land, land.census(), @years, share, part_share)
+      rows = planting.judge_field(land, land.census(), @years, rules)
       notes.add_plantings(edit out, field.size, rows)
     }
   }

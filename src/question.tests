@@ -75,7 +75,8 @@ test "small fields get the rows that the plain code gives them" (seed: u64) {
     else => :returns(intervals, [0, 1, 5][rng.below(3)])
   }
 
-  for question in [asked, :plantings(share, part_share)] {
+  rules = Rules { share, part_share, intervals: if rng.below(4) == 0 { none } else { intervals } }
+  for question in [asked, :plantings(rules)] {
     expect whole_report(question, maps, 255) == whole_report(question, maps, 0)
   }
 }
@@ -93,7 +94,7 @@ test "years with no map at either end change no verdict, count, part or return" 
     expect whole_report(asked, wide, small_rows) == whole_report(asked, tight, small_rows)
   }
 
-  plantings = Question.plantings(share, 10)
+  plantings = Question.plantings(Rules { share, part_share: 10, intervals: [3; 16] })
   (kept, added) = (List.filled_by(tight.year_count(), n => "{2001 + n}"), ["cloudy", "empty"])
   wide_rows = csv.rows(whole_report(plantings, wide, small_rows), ',')
   expect wide_rows.filter(row => kept.has(row[1]))

@@ -6,7 +6,8 @@ import ./division { PartShare }
 import ./history { unseen }
 import ./land { Land }
 import ./place { Place }
-import ./planting
+import ./planting { Rules }
+import ./replanting { TooSoon }
 import ./rotation { Intervals }
 import ./run_length { Run }
 import ./sequence { Share }
@@ -125,29 +126,38 @@ pub fn return_rows(
   writer.take_text()
 }
 
-pub fn plantings_header() -> Text {
-  header(["field", "year", "verdict", "crop", "cells", "field_cells"])
+pub fn plantings_header(rules: Rules) -> Text {
+  var columns: List<Text> = ["field", "year", "verdict", "crop", "cells", "field_cells"]
+  if rules.intervals is not none { columns += ["too_soon", "last_planted", "repeated"] }
+  header(columns)
 }
 
-pub fn planting_rows(
-  name: Str,
-  runs: [Run],
-  maps: Study,
-  share: Share,
-  part_share: PartShare,
-) -> Text {
+pub fn planting_rows(name: Str, runs: [Run], maps: Study, rules: Rules) -> Text {
   land = Land.large(runs)
   counted = land.census()
   var writer = new_writer()
-  for row in planting.find_plantings(land, counted, maps.year_count(), share, part_share) {
+  for row in planting.judge_field(land, counted, maps.year_count(), rules) {
     writer.write_cell(name)
     writer.write_cell("{maps.first_year + row.year}")
     writer.write_cell(row.verdict.word)
     writer.write_cell(maps.crops.name(row.crop))
     writer.write_cell(if row.crop == unseen { "" } else { "{row.cells}" })
     writer.write_cell("{counted.cells}")
+    if rules.intervals is not none {
+      for text in too_soon_cells(row.too_soon, maps) { writer.write_cell(text) }
+    }
+
     writer.end_row()
   }
 
   writer.take_text()
+}
+
+fn too_soon_cells(too_soon: TooSoon?, maps: Study) -> List<Text> {
+  match too_soon {
+    none => ["", "", ""]
+    some(:no) => ["no", "", ""]
+    some(:unknown) => ["?", "", ""]
+    some(:yes(last_planted, repeated)) => ["yes", "{maps.first_year + last_planted}", "{repeated}"]
+  }
 }
