@@ -22,19 +22,20 @@ pub fn judge(
   part_share: PartShare,
 ) -> TooSoon {
   (year, crop) = (now.year, now.crop)
+  planted = never_seen.replaced(year, crop)
 
   // This has the crop in each year whose planting is repeated now.
   var earlier = never_seen, last_planted: Year = 0
   for row in rows {
     if row.crop != crop or not (0 < year - row.year < interval) { continue }
-    both = land.count(cell => (cell.code(year) == crop) & (cell.code(row.year) == crop))
-    if reaches(both, part_share, counted.cells) {
+    twice = planted.replaced(row.year, crop)
+    if reaches(land.count(cell => twice.is_confirmed_by(cell)), part_share, counted.cells) {
       (earlier, last_planted) = (earlier.replaced(row.year, crop), max(last_planted, row.year))
     }
   }
 
   if earlier != never_seen {
-    repeated = land.count(cell => (cell.code(year) == crop) & cell.shares_a_crop(earlier))
+    repeated = land.count(cell => planted.is_confirmed_by(cell) & cell.shares_a_crop(earlier))
     return :yes(last_planted, repeated)
   }
 
@@ -61,10 +62,6 @@ fn could_repeat(
   at_most = counted.cells_with(before, crop) + counted.cells_with(before, unseen)
   if not reaches(at_most, part_share, counted.cells) { return false }
 
-  both = land.count(cell => could_have(cell, before, crop) & could_have(cell, year, crop))
-  reaches(both, part_share, counted.cells)
-}
-
-inline fn could_have(cell: History, year: Year, crop: Code) -> Bool {
-  (cell.code(year) == crop) | (cell.code(year) == unseen)
+  twice = never_seen.replaced(year, crop).replaced(before, crop)
+  reaches(land.count(cell => cell.fits(twice)), part_share, counted.cells)
 }
