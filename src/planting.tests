@@ -57,3 +57,199 @@ test "a year that's neither whole nor cloudy is divided just when `divided` find
     }
   })
 }
+
+// A slow version, from the words in README.md. It shares no code with the real one.
+type Model { cells: Map<(Int, Int), List<Int>>, years: Int, share: Int, part_share: Int }
+
+fn Model.new(picture: Str, years: Int, rules: Rules) -> Model {
+  var cells = Map<(Int, Int), List<Int>>()
+  for row, line in picture.split('/').list() {
+    for column, word in line.words().list() {
+      if word != "." {
+        cells[(row, column)] = word.bytes.map(digit => Int(digit.to_digit(16) else 0))
+      }
+    }
+  }
+
+  Model { cells, years, share: rules.share, part_share: rules.part_share }
+}
+
+fn code_in(codes: [Int], year: Int) -> Int { codes.get(year) else 0 }
+
+fn Model.count(self, year: Int, code: Int) -> Int {
+  @cells.count((_, codes) => code_in(codes, year) == code)
+}
+
+fn Model.has(self, cells: Int, percent: Int) -> Bool { cells * 100 >= @cells.size * percent }
+
+// The crop and the size of each patch that's large enough to be a part.
+fn Model.large_patches(self, year: Int) -> List<(Int, Int)> {
+  var found = List<(Int, Int)>(), visited = Set<(Int, Int)>()
+  for start, codes in @cells {
+    crop = code_in(codes, year)
+    if crop == 0 or not visited.add(start) { continue }
+    var waiting: List<(Int, Int)> = [start], size = 0
+    while waiting.pop() is some((row, column)) {
+      size += 1
+      for near in [(row - 1, column), (row + 1, column), (row, column - 1), (row, column + 1)] {
+        if @cells.get(near) is some(theirs)
+            and code_in(theirs, year) == crop
+            and visited.add(near) {
+          waiting.push(near)
+        }
+      }
+    }
+
+    if size > 1 and @has(size, @part_share) { found.push((crop, size)) }
+  }
+
+  found
+}
+
+fn Model.plantings(self, year: Int) -> List<Row> {
+  if @cells.is_empty() { return [Row { year, verdict: :empty, crop: 0, cells: 0 }] }
+  (counts, patches) = (List.filled_by(16, code => @count(year, code)), @large_patches(year))
+  all = List.filled_by(15, at => at + 1)
+  is_divided = Set.of(patches.map(patch => patch.0)).size > 1
+    and 100 * patches.sum(patch => patch.1) >= @share * (@cells.size - counts[0])
+  verdict: Verdict = if all.any(crop => @has(counts[crop], @share)) {
+    :patch
+  } else if all.any(crop => @has(counts[crop] + counts[0], @share)) {
+    :cloudy
+  } else if is_divided {
+    :divided
+  } else {
+    :mixed
+  }
+
+  rows = all
+    .filter(crop => @has(counts[crop], @share) or patches.any(patch => patch.0 == crop))
+    .sorted_by(crop => -counts[crop])
+    .map(crop => Row {
+      year,
+      verdict: if @has(counts[crop], @share) { :whole } else { verdict },
+      crop: u8(crop),
+      cells: counts[crop],
+    })
+
+  if rows.is_empty() { [Row { year, verdict, crop: 0, cells: 0 }] } else { rows }
+}
+
+fn Model.too_soon(self, rows: [Row], year: Int, crop: Int, interval: Int) -> TooSoon {
+  compared = List.filled_by(interval - 1, n => year - 1 - n)
+  repeats = compared.filter(before => {
+    both =
+      @cells.count((_, codes) => code_in(codes, before) == crop and code_in(codes, year) == crop)
+    rows.any(row => row.year == before and row.crop == crop) and @has(both, @part_share)
+  })
+
+  if repeats.max() is some(last) {
+    return :yes(last, @cells.count((_, codes) => {
+      code_in(codes, year) == crop and repeats.any(before => code_in(codes, before) == crop)
+    }))
+  }
+
+  could = compared.any(before => {
+    both = @cells.count((_, codes) => [before, year].all(at => [0, crop].has(code_in(codes, at))))
+    @has(both, @part_share)
+  })
+
+  if could { :unknown } else { :no }
+}
+
+fn Model.rows(self, intervals: Intervals?) -> List<Row> {
+  var rows = List<Row>()
+  for year in 0..@years {
+    for row in @plantings(year) {
+      too_soon: TooSoon? = if intervals is some(by_crop) and row.crop != 0 {
+        @too_soon(rows, year, row.crop, by_crop[row.crop])
+      } else {
+        none
+      }
+
+      rows.push(Row { ..row, too_soon })
+    }
+  }
+
+  rows
+}
+
+fn any_rules(edit rng: random.Rng) -> Rules {
+  var intervals: Intervals = [[2, 2, 3, 4, 18][rng.below(5)]; 16]
+  intervals[2] = 1 + rng.below(4)
+  Rules {
+    share: [51, 60, 80, 100][rng.below(4)],
+    part_share: [1, 10, 20, 25, 50][rng.below(5)],
+    intervals,
+  }
+}
+
+// A few cells with few crops, so that counts often tie or land just on a share.
+fn any_scatter(edit rng: random.Rng, codes: Str) -> Text {
+  (columns, years) = (1 + rng.below(5), [2, 4, 6, 16][rng.below(4)])
+  cells = List.filled_by(columns * (1 + rng.below(4)), _ => {
+    List.filled_by(years, _ => "{Char(codes[rng.below(codes.size)])}").join("")
+  })
+
+  cells.chunks(columns).map(row => row.join(" ")).join("/")
+}
+
+fn any_field(edit rng: random.Rng) -> Text {
+  if rng.below(2) == 0 { any_picture(edit rng, 6, 10) } else { any_scatter(edit rng, "0111122f") }
+}
+
+test "any field has the slow version's rows" (seed: u64) {
+  var rng = random.new(seed)
+  (picture, rules, years) = (any_field(edit rng), any_rules(edit rng), [1, 6, 16][rng.below(3)])
+  expected = Model(picture, years, rules).rows(rules.intervals)
+  with_land(picture, land => {
+    expect judge_field(land, land.census(), years, rules) == expected
+  })
+}
+
+fn rows_of(picture: Str, rules: Rules) -> List<Row> {
+  pictures.with_plot(picture, field => {
+    land = Land.small(field)
+    judge_field(land, land.census(), max_years, rules)
+  })
+}
+
+// Puts one of these crops on each unseen cell, and adds `earlier` years before the first.
+fn lift_clouds(picture: Str, earlier: Int, hidden: Str, edit rng: random.Rng) -> Text {
+  picture.split('/')
+    .map(line => {
+      line.words()
+        .map(word => {
+          if word == "." { return "." }
+          digits = "{"0".repeat(earlier)}{word}".pad_end(max_years, '0')
+          digits.bytes[..max_years]
+            .map(digit => {
+              if digit == '0' { hidden[rng.below(hidden.size)] } else { digit }
+            })
+            .utf8_lossy()
+        })
+        .join(" ")
+    })
+    .join("/")
+}
+
+test "whatever the clouds hid, a planting, a yes and a no stand, and a broken year isn't whole" (
+  seed: u64,
+) {
+  var rng = random.new(seed)
+  (picture, rules, earlier) = (any_field(edit rng), any_rules(edit rng), rng.below(3))
+  clouded = rows_of(picture, rules).filter(row => row.year + earlier < max_years)
+  for hidden in ["1", "2", "8", "f", "12", "123456789abcdef"] {
+    clear = rows_of(lift_clouds(picture, earlier, hidden, edit rng), rules)
+    for row in clouded {
+      in_year = clear.filter(other => other.year == row.year + earlier)
+      if row.verdict is :divided | :mixed { expect in_year.all(other => other.verdict != :whole) }
+      if row.crop == unseen { continue }
+
+      [lifted] = in_year.filter(other => other.crop == row.crop) else panic("a planting was lost")
+      if row.verdict == :whole { expect lifted.verdict == :whole }
+      if row.too_soon is some(:no) { expect lifted.too_soon is some(:no) }
+      if row.too_soon is some(:yes(_, _)) { expect lifted.too_soon is some(:yes(_, _)) }
+    }
+  }
+}
