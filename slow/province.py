@@ -15,6 +15,10 @@ YEARS = range(2010, 2026)
 NAMES = "? wheat canola barley oats peas lentils flax soybeans corn durum mustard fallow road".split()
 CROPS, ROAD = range(1, 13), 13
 LEFT, TOP = 200_000, 6_100_000
+COMMANDS = [
+    "sequences", "divided", "returns --interval 3 --min-cells 30", "returns --interval 3", "weave",
+    "plantings", "plantings --interval 3", "plantings --interval 16",
+]
 
 
 def tile_rows(rng, plans, year, inner_error, edge_error):
@@ -98,7 +102,7 @@ folder = sys.argv[1]
 programs = [os.environ[name] for name in ("PROGRAM", "OTHER") if name in os.environ]
 for name, errors in ("noisy", (0.03, 0.2)), ("clean", (0.005, 0.005)):
     if not os.path.exists(f"{folder}/{name}"): write_study(f"{folder}/{name}", *errors)
-    for command in "sequences", "divided", "returns --interval 3 --min-cells 30", "returns --interval 3", "weave":
+    for command in COMMANDS:
         outputs = [f"{folder}/output{n}" for n in range(len(programs))]
         results = [timed(program, command, f"{folder}/{name}", out) for program, out in zip(programs, outputs)]
         print(f"{name} {command:36}", *results, flush=True)

@@ -8,6 +8,10 @@ import os, random, subprocess
 
 SIDE = 261  # It's odd, so each row of a map ends with padding.
 LONG = "-" * 256
+COMMANDS = [
+    "sequences --share 90", "divided --part 1", "returns --interval 16", "returns --interval 3 --min-cells 99",
+    "plantings --share 90 --part 1", "plantings --interval 16 --crop c2=2",
+]
 rng = random.Random(1)
 
 
@@ -51,7 +55,7 @@ verdicts, has_rows = set(), set()
 for code_at in even, noisy, specked, halves, cloudy, combs, all_but_nine:
     study = code_at.__name__
     write_study(study, code_at)
-    for command in "sequences --share 90", "divided --part 1", "returns --interval 16", "returns --interval 3 --min-cells 99":
+    for command in COMMANDS:
         printed = subprocess.run([os.environ["PROGRAM"], *command.split(), study], stdout=subprocess.PIPE, check=True)
         rows = printed.stdout.decode().splitlines()[1:]
         quick = [row for row in rows if not row.startswith(LONG)]
@@ -60,4 +64,4 @@ for code_at in even, noisy, specked, halves, cloudy, combs, all_but_nine:
         if quick: has_rows.add(command)
         if command.startswith("sequences"): verdicts |= {row.split(",")[2] for row in quick}
 
-assert len(has_rows) == 4 and verdicts >= {"agreed", "divided", "mixed"}, (has_rows, verdicts)
+assert len(has_rows) == len(COMMANDS) and verdicts >= {"agreed", "divided", "mixed"}, (has_rows, verdicts)

@@ -63,9 +63,8 @@ def fields():
             yield f"t{tile}f{n}", n, TILE * (tile // ACROSS), TILE * (tile % ACROSS)
 
 
-def plain_parts(cells, y):
-    left, parts = {cell for cell in cells if truth[cell[0]][cell[1]][y]}, []
-    seen = len(left)
+def large_patches(cells, y):
+    left, found = {cell for cell in cells if truth[cell[0]][cell[1]][y]}, []
     for start in cells:
         if start not in left: continue
         left.remove(start)
@@ -75,7 +74,13 @@ def plain_parts(cells, y):
                 if near in left and truth[near[0]][near[1]][y] == crop:
                     left.remove(near)
                     patch.append(near)
-        if 100 * len(patch) >= PART * len(cells): parts.append((f"{YEARS[y]},{NAMES[crop]}", patch))
+        if 100 * len(patch) >= PART * len(cells): found.append((crop, patch))
+    return found
+
+
+def plain_parts(cells, y):
+    parts = [(f"{YEARS[y]},{NAMES[crop]}", patch) for crop, patch in large_patches(cells, y)]
+    seen = sum(truth[row][column][y] != 0 for row, column in cells)
     covered = sum(len(patch) for _, patch in parts)
     return parts if len(dict(parts)) > 1 and 100 * covered >= SHARE * seen else []
 
@@ -113,6 +118,30 @@ def plain_returns(cells):
     ]
 
 
+def plain_plantings(cells):
+    """Yields each of the field's rows, without its name."""
+    def has(some, percent): return 100 * len(some) >= percent * len(cells)
+    seen = defaultdict(set)  # By year and code.
+    for row, column in cells:
+        for y, code in enumerate([0] * INTERVAL + truth[row][column], -INTERVAL): seen[y, code].add((row, column))
+
+    planted = defaultdict(list)
+    for y, year in enumerate(YEARS):
+        whole = [crop for crop in range(1, 16) if has(seen[y, crop], SHARE)]
+        planted[y] = sorted({*whole, *dict(large_patches(cells, y))}, key=lambda crop: (-len(seen[y, crop]), crop))
+        if whole: verdict = "patch"
+        elif any(has(seen[y, crop] | seen[y, 0], SHARE) for crop in range(1, 16)): verdict = "cloudy"
+        else: verdict = "divided" if plain_parts(cells, y) else "mixed"
+        if not planted[y]: yield f"{year},{verdict},?,,{len(cells)},,,"
+        for crop in planted[y]:
+            now, earlier = seen[y, crop], range(y - INTERVAL + 1, y)
+            repeats = {b: now & seen[b, crop] for b in earlier if crop in planted[b] and has(now & seen[b, crop], PART)}
+            could = any(has((now | seen[y, 0]) & (seen[b, crop] | seen[b, 0]), PART) for b in earlier)
+            if repeats: too_soon = f"yes,{YEARS[max(repeats)]},{len(set().union(*repeats.values()))}"
+            else: too_soon = "?,," if could else "no,,"
+            yield f"{year},{'whole' if crop in whole else verdict},{NAMES[crop]},{len(now)},{len(cells)},{too_soon}"
+
+
 def place_rows(places):
     def box(cells):
         rows, columns = zip(*cells)
@@ -145,6 +174,14 @@ expect_report("divided study", place_rows([parts for _, parts in verdicts]))
 expect_report(
     f"returns study --interval {INTERVAL} --min-cells {MIN_CELLS}",
     place_rows([plain_returns(cells_at(*corner)) for corner in corners]),
+)
+
+plantings = [list(plain_plantings(cells_at(*corner))) for corner in corners]
+assert {row.split(",")[1] for rows in plantings for row in rows} >= {"whole", "patch", "cloudy", "divided"}
+assert {row.split(",")[5] for rows in plantings for row in rows} == {"yes", "no", "?", ""}
+expect_report(
+    f"plantings study --interval {INTERVAL}",
+    (f"{name},{row}\n" for name, n, _, _ in fields() for row in plantings[n]),
 )
 
 run("weave study --out histories")
