@@ -75,17 +75,34 @@ pub fn Census.of_plot(field: Plot) -> Census {
 
   var counts = [[0; 16]; max_years]
   for year in 0..max_years {
-    crops = tally.count_crops(field, year)
-    var seen = 0
-    for crop in 1..16 {
-      counts[year][crop] = crops[crop]
-      seen += crops[crop]
+    invariant every done in 0..year {
+      every code in 0..16 {
+        counts[done][code] == count_of(field.histories(), done, code)
+      }
     }
 
-    counts[year][unseen] = field.size - seen
+    counts[year] = codes_in_year(field, year)
   }
 
   Census { cells: field.size, counts, of: proof_only(field.histories()) }
+}
+
+fn codes_in_year(field: Plot, year: Year) -> [Int; 16] {
+  spec cells = field.histories()
+  claim every code in 0..16 { result[code] == count_of(cells, year, code) }
+
+  crops = tally.count_crops(field, year)
+  var counts = [0; 16], rest: Int = field.size
+  for crop in 1..16 {
+    invariant every done in 1..crop { counts[done] == count_of(cells, year, done) }
+    invariant rest == count_of(cells, year, unseen) + cells.count(cell => cell.code(year) >= crop)
+
+    counts[crop] = crops[crop]
+    rest -= crops[crop]
+  }
+
+  counts[unseen] = rest
+  counts
 }
 
 spec fn count_in_runs(runs: [Run], year: Year, code: Int) -> Int {

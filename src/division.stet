@@ -131,8 +131,22 @@ pub fn cells_in_large_patches(
   year: Year,
   part_share: PartShare,
 ) -> [Int; 16] {
+  proved require counted.of == histories(runs)
+  claim splits.are_of_seen_crops(result, histories(runs), year)
+  claim if are_in_reading_order(cells_of(runs)) {
+    splits.hold_large_pieces(result, cells_of(runs), histories(runs), year, part_share)
+  }
+
   var covered = [0; 16]
-  for patch in patches(runs, year) {
+  found = patches(runs, year)
+  for at, patch in found {
+    invariant splits.are_of_seen_crops(covered, histories(runs), year)
+    invariant every done in found[..at] {
+      if done.crop != unseen and is_large(done.place.cells, counted, part_share) {
+        covered[done.crop] >= done.place.cells
+      }
+    }
+
     if patch.crop != unseen and is_large(patch.place.cells, counted, part_share) {
       covered[patch.crop] += patch.place.cells
     }

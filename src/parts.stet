@@ -154,14 +154,34 @@ pub fn cells_in_large_patches(
   year: Year,
   part_share: PartShare,
 ) -> [Int; 16] {
+  spec places = field.footprint.cells()
+  spec histories = field.histories()
+  proved require counted.of == histories
+  claim splits.are_of_seen_crops(result, histories, year)
+  claim splits.hold_large_pieces(result, places, histories, year, part_share)
+
   if field.footprint.frame.columns > max_columns {
+    proof field.footprint.cells_are_in_order(field.footprint.strips.size / 2)
     return division.cells_in_large_patches(field.runs(), counted, year, part_share)
   }
 
   min_cells = min_part_cells(field, part_share)
   var covered = [0; 16]
   for crop in 1..16 {
+    invariant splits.are_of_seen_crops(covered, histories, year)
+    invariant every piece: Piece {
+      if piece.crop < crop and is_large_piece(field, year, min_cells, piece) {
+        covered[piece.crop] >= piece.cells.size
+      }
+    }
+
     cells = counted.cells_with(year, u8(crop))
+    prove every piece: Piece {
+      if piece.crop == crop and is_large_piece(field, year, min_cells, piece) { cells >= min_cells }
+    } by {
+      splits.piece_is_counted(piece, places, histories, year)
+    }
+
     if cells < min_cells { continue }
 
     var patches = List<Patch>()

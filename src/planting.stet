@@ -1,11 +1,12 @@
 // Finds what was planted on a field, judging each year on its own.
-import ./census { Census }
+import ./census { Census, count_of }
 import ./division { PartShare, is_large }
-import ./history { Code, Year, max_years, unseen }
+import ./history { Code, History, Year, max_years, unseen }
 import ./land { Land }
-import ./replanting { TooSoon }
+import ./replanting { Query, TooSoon }
 import ./rotation { Intervals }
 import ./sequence { Share, reaches }
+import ./splits { Piece }
 
 pub table Verdict | word: Str {
   empty           | "empty"
@@ -23,55 +24,125 @@ pub data Row { year: Year, verdict: Verdict, crop: Code, cells: Int, too_soon: T
 // With intervals, each planting is compared with the earlier ones.
 pub data Rules { share: Share, part_share: PartShare, intervals: Intervals? = none }
 
+spec fn is_whole(cells: [History], year: Year, crop: Int, share: Share) -> Bool {
+  crop != unseen and cells.size > 0 and 100 * count_of(cells, year, crop) >= share * cells.size
+}
+
+spec fn may_be_whole(cells: [History], year: Year, share: Share) -> Bool {
+  any crop in 1..16 {
+    100 * (count_of(cells, year, crop) + count_of(cells, year, unseen)) >= share * cells.size
+  }
+}
+
+spec fn is_planting(land: Land, year: Year, crop: Code, rules: Rules) -> Bool {
+  is_whole(land.histories(), year, crop, rules.share) or any piece: Piece {
+    piece.crop == crop and land.has_large_piece(year, rules.part_share, piece)
+  }
+}
+
+// Whether a row has the right count and the right verdict, apart from telling divided from mixed.
+spec fn Row.is_right(self, cells: [History], share: Share) -> Bool {
+  has_whole = any crop in 1..16 { is_whole(cells, @year, crop, share) }
+  (if @crop == unseen {
+    @cells == 0
+  } else {
+    @cells > 0 and @cells == count_of(cells, @year, @crop)
+  })
+    and match @verdict {
+      :empty => cells.is_empty()
+      :whole => is_whole(cells, @year, @crop, share)
+      :patch => has_whole and @crop != unseen and not is_whole(cells, @year, @crop, share)
+      :cloudy => not cells.is_empty() and not has_whole and may_be_whole(cells, @year, share)
+      :divided | :mixed => not may_be_whole(cells, @year, share)
+    }
+}
+
+// A row with no planting is its year's only one.
+spec fn Row.is_before(self, next: Row) -> Bool {
+  @year < next.year
+    or (@year == next.year and next.crop != unseen and (-@cells, @crop) < (-next.cells, next.crop))
+}
+
+spec fn has_row(rows: [Row], year: Year, crop: Code) -> Bool {
+  any row in rows { row.year == year and row.crop == crop }
+}
+
+// Whether these are right, in order, and leave out no year in `from..to` and no planting in one.
+spec fn are_the_rows(rows: [Row], land: Land, from: Int, to: Int, rules: Rules) -> Bool {
+  (every row in rows {
+    from <= row.year < to and row.is_right(land.histories(), rules.share)
+  })
+    and (every j in 0..rows.size {
+      every i in 0..j { rows[i].is_before(rows[j]) }
+    })
+    and (every year in from..to {
+      any row in rows { row.year == year }
+    })
+    and every year: Year, crop: Code {
+      if from <= year < to and is_planting(land, year, crop, rules) { has_row(rows, year, crop) }
+    }
+}
+
+// Whether each planting has the rule's answer if there are intervals, and no other row has one.
+spec fn are_compared(rows: [Row], cells: [History], rules: Rules) -> Bool {
+  every row in rows {
+    if rules.intervals is some(intervals) and row.crop != unseen {
+      (year, crop, part_share) = (row.year, row.crop, rules.part_share)
+      asked = Query { cells, year, crop, interval: intervals[crop], part_share }
+      row.too_soon is some(answer) and asked.has_answer(rows, answer)
+    } else {
+      row.too_soon is none
+    }
+  }
+}
+
 // Returns a field's rows in the report, for a study with this many years.
 pub fn judge_field(land: Land, counted: Census, years: Size, rules: Rules) -> List<Row> {
-  rows = find_plantings(land, counted, years, rules.share, rules.part_share)
+  proved require counted.of == land.histories()
+  claim are_the_rows(result, land, 0, years, rules)
+  claim are_compared(result, land.histories(), rules)
+
+  rows = find_plantings(land, counted, years, rules)
   intervals = rules.intervals else return rows
-  rows.map(row => {
+  compared = rows.map(row => {
     if row.crop == unseen { return row }
     too_soon = replanting.judge(land, counted, rows, row, intervals[row.crop], rules.part_share)
     Row { ..row, too_soon }
   })
+
+  prove every asked: Query, answer: TooSoon {
+    if asked.has_answer(rows, answer) { asked.has_answer(compared, answer) }
+  } by {
+    replanting.same_plantings_same_answer(asked, rows, compared, answer)
+  }
+
+  compared
 }
 
 // Returns the rows for the first `years`, by year, then most cells first, then by crop.
-pub fn find_plantings(
-  land: Land,
-  counted: Census,
-  years: Size,
-  share: Share,
-  part_share: PartShare,
-) -> List<Row> {
+pub fn find_plantings(land: Land, counted: Census, years: Size, rules: Rules) -> List<Row> {
   require years <= max_years
+  proved require counted.of == land.histories()
+  claim are_the_rows(result, land, 0, years, rules) and result.all(row => row.too_soon is none)
 
   var rows = List<Row>()
   for year in 0..years {
-    rows.append(rows_in_year(land, counted, year, share, part_share))
+    invariant are_the_rows(rows, land, 0, year, rules) and rows.all(row => row.too_soon is none)
+
+    rows.append(rows_in_year(land, counted, year, rules))
   }
 
   rows
 }
 
-fn rows_in_year(
-  land: Land,
-  counted: Census,
-  year: Year,
-  share: Share,
-  part_share: PartShare,
-) -> List<Row> {
+fn rows_in_year(land: Land, counted: Census, year: Year, rules: Rules) -> List<Row> {
+  proved require counted.of == land.histories()
+  claim are_the_rows(result, land, year, year + 1, rules)
+  claim result.all(row => row.too_soon is none)
+
+  Rules { share, part_share, .. } = rules
   whole = whole_crop(counted, year, share)
-
-  // Most years don't have enough of any other crop for their patches to matter.
-  has_other = crops.any(crop => {
-    crop != whole and is_large(counted.cells_with(year, crop), counted, part_share)
-  })
-
-  in_patches = if has_other {
-    land.cells_in_large_patches(counted, year, part_share)
-  } else {
-    [0; 16]
-  }
-
+  in_patches = find_large_patches(land, counted, year, whole, part_share)
   verdict: Verdict = if counted.cells == 0 {
     :empty
   } else if whole is not none {
@@ -85,7 +156,22 @@ fn rows_in_year(
   }
 
   var rows = List<Row>()
-  for crop in crops {
+  for at, crop in crops {
+    invariant every row in rows {
+      row.year == year
+        and 0 < row.crop <= at
+        and row.too_soon is none
+        and row.is_right(land.histories(), share)
+    }
+
+    invariant every j in 0..rows.size {
+      every i in 0..j { rows[i].crop != rows[j].crop }
+    }
+
+    invariant every done: Code {
+      if 0 < done <= at and (done == whole or in_patches[done] > 0) { has_row(rows, year, done) }
+    }
+
     if crop != whole and in_patches[crop] == 0 { continue }
     shown = if verdict == :whole and crop != whole { :patch } else { verdict }
     rows.push(Row { year, verdict: shown, crop, cells: counted.cells_with(year, crop) })
@@ -100,12 +186,42 @@ const crops: [Code; 15] = [1, 2, 3, 4, 5, 6, 7, 8, 9, 10, 11, 12, 13, 14, 15]
 
 // The crop that was seen on the required share of a field that has cells.
 fn whole_crop(counted: Census, year: Year, share: Share) -> Code? {
+  claim every crop: Code { (result == crop) == is_whole(counted.of, year, crop, share) }
+
   if counted.cells == 0 { return none }
   crops.first_where(crop => reaches(counted.cells_with(year, crop), share, counted.cells))
 }
 
+// For each crop, how many cells are in its large patches. Most years have too little of any crop
+// but the whole one for their patches to matter, and then they aren't looked for.
+fn find_large_patches(
+  land: Land,
+  counted: Census,
+  year: Year,
+  whole: Code?,
+  part_share: PartShare,
+) -> [Int; 16] {
+  proved require counted.of == land.histories()
+  claim splits.are_of_seen_crops(result, land.histories(), year)
+  claim every piece: Piece {
+    if land.has_large_piece(year, part_share, piece) {
+      piece.crop == whole or result[piece.crop] >= piece.cells.size
+    }
+  } by {
+    splits.piece_is_counted(piece, land.cells(), land.histories(), year)
+  }
+
+  has_other = crops.any(crop => {
+    crop != whole and is_large(counted.cells_with(year, crop), counted, part_share)
+  })
+
+  if has_other { land.cells_in_large_patches(counted, year, part_share) } else { [0; 16] }
+}
+
 // Whether some crop would have the share if it were on all the unseen cells too.
 fn could_be_whole(counted: Census, year: Year, share: Share) -> Bool {
+  claim result == may_be_whole(counted.of, year, share)
+
   clouds = counted.cells_with(year, unseen)
   crops.any(crop => reaches(counted.cells_with(year, crop) + clouds, share, counted.cells))
 }

@@ -4,7 +4,7 @@ import ./pictures { any_picture, runs_of, with_land }
 // Each of the first year's rows is its verdict, its crop and its cells.
 fn expect_rows(picture: Str, expected: Str, share: Share = 80, part_share: PartShare = 10) {
   with_land(picture, land => {
-    rows = find_plantings(land, land.census(), 1, share, part_share)
+    rows = find_plantings(land, land.census(), 1, Rules { share, part_share })
     expect rows.map(row => "{row.verdict.word} {row.crop} {row.cells}").join(", ") == expected
   })
 }
@@ -48,7 +48,7 @@ test "a year that's neither whole nor cloudy is divided just when `divided` find
   runs = runs_of(picture)
   parts = division.find_parts(runs, Census(runs), share, part_share)
   with_land(picture, land => {
-    for row in find_plantings(land, land.census(), max_years, share, part_share) {
+    for row in find_plantings(land, land.census(), max_years, Rules { share, part_share }) {
       if row.verdict is :divided | :mixed {
         expect (row.verdict == :divided) == parts.any(part => part.year == row.year)
       }

@@ -12,6 +12,56 @@ pub type TooSoon =
   | no
   | unknown  // The maps can't tell.
 
+// Whether a cell was seen with the crop in a year, which may be before the first.
+spec fn had(cell: History, year: Int, crop: Code) -> Bool {
+  0 <= year < 16 and crop != unseen and cell.code(year) == crop
+}
+
+spec fn may_have_had(cell: History, year: Int, crop: Code) -> Bool {
+  not (0 <= year < 16) or cell.code(year) == unseen or cell.code(year) == crop
+}
+
+spec fn cells_that_repeat(cells: [History], before: Year, year: Year, crop: Code) -> Int {
+  cells.count(cell => had(cell, before, crop) and had(cell, year, crop))
+}
+
+spec fn cells_that_may_repeat(cells: [History], before: Int, year: Year, crop: Code) -> Int {
+  cells.count(cell => may_have_had(cell, before, crop) and may_have_had(cell, year, crop))
+}
+
+// The question that's asked of one planting, in a field with these cells.
+pub spec data Query { cells: List<History>, year: Year, crop: Code, interval: Int, part_share: Int }
+
+// Whether an earlier planting is of the same crop, too recent, and on enough of the same cells.
+pub spec fn Query.repeats(self, earlier: Row) -> Bool {
+  earlier.crop == @crop
+    and 0 < @year - earlier.year < @interval
+    and 100 * cells_that_repeat(@cells, earlier.year, @year, @crop) >= @part_share * @cells.size
+}
+
+spec fn Query.may_repeat(self, before: Int) -> Bool {
+  100 * cells_that_may_repeat(@cells, before, @year, @crop) >= @part_share * @cells.size
+}
+
+spec fn Query.is_ruled_out(self) -> Bool {
+  every before in @year - @interval + 1..@year { not @may_repeat(before) }
+}
+
+spec fn Query.is_repeated(self, rows: [Row], cell: History) -> Bool {
+  had(cell, @year, @crop) and any row in rows { @repeats(row) and had(cell, row.year, @crop) }
+}
+
+// Whether this is the one answer that the rule gives, beside the plantings in `rows`.
+pub spec fn Query.has_answer(self, rows: [Row], answer: TooSoon) -> Bool {
+  match answer {
+    :yes(last_planted, repeated) => (any row in rows { @repeats(row) and row.year == last_planted })
+      and (every row in rows { not @repeats(row) or row.year <= last_planted })
+      and repeated == @cells.count(cell => @is_repeated(rows, cell))
+    :no => (every row in rows { not @repeats(row) }) and @is_ruled_out()
+    :unknown => (every row in rows { not @repeats(row) }) and not @is_ruled_out()
+  }
+}
+
 // `now` is one of the plantings in `rows`.
 pub fn judge(
   land: Land,
@@ -21,32 +71,67 @@ pub fn judge(
   interval: Interval,
   part_share: PartShare,
 ) -> TooSoon {
+  spec cells = land.histories()
+  spec asked = Query { cells, year: now.year, crop: now.crop, interval, part_share }
+  proved require counted.of == cells and now.crop != unseen
+  claim asked.has_answer(rows, result)
+
   (year, crop) = (now.year, now.crop)
-  planted = never_seen.replaced(year, crop)
 
   // This has the crop in each year whose planting is repeated now.
   var earlier = never_seen, last_planted: Year = 0
-  for row in rows {
+  for at, row in rows {
+    invariant every before in 0..16 {
+      is_found = any done in rows[..at] { asked.repeats(done) and done.year == before }
+      earlier.code(before) == if is_found { crop } else { unseen }
+    }
+
+    invariant earlier == never_seen or earlier.code(last_planted) == crop
+    invariant earlier != never_seen or last_planted == 0
+    invariant every later in last_planted + 1..16 { earlier.code(later) == unseen }
+
     if row.crop != crop or not (0 < year - row.year < interval) { continue }
-    twice = planted.replaced(row.year, crop)
-    if reaches(land.count(cell => twice.is_confirmed_by(cell)), part_share, counted.cells) {
+    if reaches(count_twice(land, row.year, year, crop), part_share, counted.cells) {
       (earlier, last_planted) = (earlier.replaced(row.year, crop), max(last_planted, row.year))
     }
   }
 
   if earlier != never_seen {
+    planted = never_seen.replaced(year, crop)
+    prove every cell in cells {
+      (planted.is_confirmed_by(cell) and cell.shares_a_crop(earlier))
+        == asked.is_repeated(rows, cell)
+    }
+
     repeated = land.count(cell => planted.is_confirmed_by(cell) & cell.shares_a_crop(earlier))
     return :yes(last_planted, repeated)
   }
 
-  // Any year before the first could have had the crop on all of this planting.
+  // A year before the first is wholly unseen, so it could have had the crop on any cell.
   first = year - (interval - 1)
-  if first < 0 { return :unknown }
-  for before in first..year {
+  possible = counted.cells_with(year, crop) + counted.cells_with(year, unseen)
+  prove every before in first..0 { cells_that_may_repeat(cells, before, year, crop) == possible }
+  if first < 0 and reaches(possible, part_share, counted.cells) {
+    prove asked.may_repeat(first)
+    return :unknown
+  }
+
+  for before in max(first, 0)..year {
+    invariant every done in first..before { not asked.may_repeat(done) }
+
     if could_repeat(land, counted, before, year, crop, part_share) { return :unknown }
   }
 
   :no
+}
+
+// How many cells were seen with the crop in both years.
+fn count_twice(land: Land, before: Year, year: Year, crop: Code) -> Int {
+  proved require crop != unseen
+  claim result == cells_that_repeat(land.histories(), before, year, crop)
+
+  twice = never_seen.replaced(year, crop).replaced(before, crop)
+  land.count(cell => twice.is_confirmed_by(cell))
 }
 
 // Whether enough cells would have the crop in both years, if it were on every unseen cell of both.
@@ -58,10 +143,27 @@ fn could_repeat(
   crop: Code,
   part_share: PartShare,
 ) -> Bool {
+  spec cells = land.histories()
+  proved require counted.of == cells and crop != unseen
+  claim result
+    == (100 * cells_that_may_repeat(cells, before, year, crop) >= part_share * cells.size)
+
   // The earlier year's counts usually settle it, with no look at the cells.
   at_most = counted.cells_with(before, crop) + counted.cells_with(before, unseen)
   if not reaches(at_most, part_share, counted.cells) { return false }
 
   twice = never_seen.replaced(year, crop).replaced(before, crop)
   reaches(land.count(cell => cell.fits(twice)), part_share, counted.cells)
+}
+
+// Only the plantings' years and crops matter to an answer.
+pub proof fn same_plantings_same_answer(asked: Query, rows: [Row], others: [Row], answer: TooSoon) {
+  require rows.size == others.size and asked.has_answer(rows, answer)
+  require every at, row in rows { (others[at].year, others[at].crop) == (row.year, row.crop) }
+  claim asked.has_answer(others, answer)
+
+  prove every at, row in rows { asked.repeats(others[at]) == asked.repeats(row) }
+  prove every cell in asked.cells {
+    asked.is_repeated(others, cell) == asked.is_repeated(rows, cell)
+  }
 }

@@ -5,7 +5,7 @@ fn expect_answer(picture: Str, interval: Interval, part_share: PartShare, expect
   years = picture.cut(' ').0.size
   with_land(picture, land => {
     counted = land.census()
-    rows = planting.find_plantings(land, counted, years, 80, part_share)
+    rows = planting.find_plantings(land, counted, years, planting.Rules { share: 80, part_share })
     now = rows.first_where(row => row.year == years - 1 and row.crop == 1) else panic("it's drawn")
     expect judge(land, counted, rows, now, interval, part_share) == expected
   })

@@ -56,6 +56,29 @@ pub spec fn Split.is_in(
     and 100 * (@first.cells.size + @second.cells.size) >= share * seen
 }
 
+// `covered` has a number of cells for each crop. This is whether it only has crops that were seen.
+pub spec fn are_of_seen_crops(covered: [Int; 16], histories: [History], year: Year) -> Bool {
+  every crop in 0..16 {
+    covered[crop] == 0
+      or (covered[crop] > 0 and crop != unseen and count_of(histories, year, crop) > 0)
+  }
+}
+
+// Whether it has at least the cells of any large piece.
+pub spec fn hold_large_pieces(
+  covered: [Int; 16],
+  field: [Cell],
+  histories: [History],
+  year: Year,
+  part_share: PartShare,
+) -> Bool {
+  every piece: Piece {
+    if piece.is_in(field, histories, year) and piece.is_large(histories.size, part_share) {
+      covered[piece.crop] >= piece.cells.size
+    }
+  }
+}
+
 pub proof fn is_listed_once(cells: [Cell], wanted: Cell) {
   require are_joined(cells)
   claim cells.count(cell => cell == wanted) <= 1
