@@ -1,4 +1,6 @@
 // Finds what was planted on a field, judging each year on its own.
+part proofs/planting
+
 import ./census { Census, count_of }
 import ./division { PartShare, is_large }
 import ./history { Code, History, Year, max_years, unseen }

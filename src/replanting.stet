@@ -167,3 +167,19 @@ pub proof fn same_plantings_same_answer(asked: Query, rows: [Row], others: [Row]
     asked.is_repeated(others, cell) == asked.is_repeated(rows, cell)
   }
 }
+
+// Lifting clouds never loses a cell that repeats, and never adds one that may.
+pub proof fn overlaps_are_bounded(clear: [History], clouded: [History], year: Year, crop: Code) {
+  require clear.size == clouded.size
+  require every at, cell in clouded { cell.is_confirmed_by(clear[at]) }
+  claim every before: Year {
+    cells_that_repeat(clouded, before, year, crop)
+      <= cells_that_repeat(clear, before, year, crop)
+      <= cells_that_may_repeat(clear, before, year, crop)
+  }
+
+  claim every before: Int {
+    cells_that_may_repeat(clear, before, year, crop)
+      <= cells_that_may_repeat(clouded, before, year, crop)
+  }
+}

@@ -1,0 +1,88 @@
+// Why nothing that a cloud hid can overturn a row.
+part of planting
+
+// Whether `clear` is the same field as `clouded`, with some or all of its unseen cells filled in.
+spec fn is_lifted(clear: Land, clouded: Land) -> Bool {
+  clear.cells() == clouded.cells()
+    and clear.histories().size == clouded.histories().size
+    and every at, cell in clouded.histories() { cell.is_confirmed_by(clear.histories()[at]) }
+}
+
+// Whether `rows` are all that `judge_field` claims to give this field.
+spec fn is_judged(land: Land, years: Size, rules: Rules, rows: [Row]) -> Bool {
+  are_the_rows(rows, land, 0, years, rules) and are_compared(rows, land.histories(), rules)
+}
+
+// A year that's divided or mixed under clouds wouldn't be whole without them, whatever they hid.
+pub proof fn clouds_never_break_a_year(
+  clear: Land,
+  clouded: Land,
+  share: Share,
+  row: Row,
+  lifted: Row,
+) {
+  require is_lifted(clear, clouded) and lifted.year == row.year
+  require row.is_right(clouded.histories(), share) and lifted.is_right(clear.histories(), share)
+  claim if row.verdict is :divided | :mixed { lifted.verdict != :whole }
+
+  counts_are_bounded(clear.histories(), clouded.histories(), row.year, lifted.crop)
+}
+
+proof fn counts_are_bounded(clear: [History], clouded: [History], year: Year, crop: Code) {
+  require clear.size == clouded.size
+  require every at, cell in clouded { cell.is_confirmed_by(clear[at]) }
+  claim if crop != unseen {
+    count_of(clouded, year, crop)
+      <= count_of(clear, year, crop)
+      <= count_of(clouded, year, crop) + count_of(clouded, year, unseen)
+  }
+}
+
+// A planting that's seen under clouds is one without them too.
+proof fn planting_stands(clear: Land, clouded: Land, year: Year, crop: Code, rules: Rules) {
+  require is_lifted(clear, clouded) and is_planting(clouded, year, crop, rules)
+  claim is_planting(clear, year, crop, rules)
+
+  counts_are_bounded(clear.histories(), clouded.histories(), year, crop)
+  prove every piece: Piece {
+    if clouded.has_large_piece(year, rules.part_share, piece) {
+      clear.has_large_piece(year, rules.part_share, piece)
+    }
+  }
+}
+
+// A `no` stays a `no`, whatever the clouds hid. So does a `yes`, if each patch that was found under
+// the clouds is really joined, which is only tested.
+pub proof fn clouds_change_no_answer(
+  clear: Land,
+  clouded: Land,
+  years: Size,
+  rules: Rules,
+  rows: [Row],
+  clear_rows: [Row],
+  row: Row,
+  lifted: Row,
+) {
+  require is_lifted(clear, clouded)
+  require is_judged(clouded, years, rules, rows) and is_judged(clear, years, rules, clear_rows)
+  require rows.has(row)
+    and clear_rows.has(lifted)
+    and (lifted.year, lifted.crop) == (row.year, row.crop)
+
+  claim if row.too_soon is some(:no) { lifted.too_soon is some(:no) }
+  claim if row.too_soon is some(:yes(_, _)) and every found in rows {
+    found.crop == unseen or is_planting(clouded, found.year, found.crop, rules)
+  } {
+    lifted.too_soon is some(:yes(_, _))
+  }
+
+  prove every found in rows {
+    if is_planting(clouded, found.year, found.crop, rules) {
+      has_row(clear_rows, found.year, found.crop)
+    }
+  } by {
+    planting_stands(clear, clouded, found.year, found.crop, rules)
+  }
+
+  replanting.overlaps_are_bounded(clear.histories(), clouded.histories(), row.year, row.crop)
+}
