@@ -74,15 +74,7 @@ pub fn Census.of_plot(field: Plot) -> Census {
   claim result.of == field.histories()
 
   var counts = [[0; 16]; max_years]
-  for year in 0..max_years {
-    invariant every done in 0..year {
-      every code in 0..16 {
-        counts[done][code] == count_of(field.histories(), done, code)
-      }
-    }
-
-    counts[year] = codes_in_year(field, year)
-  }
+  for year in 0..max_years { counts[year] = codes_in_year(field, year) }
 
   Census { cells: field.size, counts, of: proof_only(field.histories()) }
 }
@@ -94,7 +86,6 @@ fn codes_in_year(field: Plot, year: Year) -> [Int; 16] {
   crops = tally.count_crops(field, year)
   var counts = [0; 16], rest: Int = field.size
   for crop in 1..16 {
-    invariant every done in 1..crop { counts[done] == count_of(cells, year, done) }
     invariant rest == count_of(cells, year, unseen) + cells.count(cell => cell.code(year) >= crop)
 
     counts[crop] = crops[crop]

@@ -168,7 +168,6 @@ pub fn cells_in_large_patches(
   min_cells = min_part_cells(field, part_share)
   var covered = [0; 16]
   for crop in 1..16 {
-    invariant splits.are_of_seen_crops(covered, histories, year)
     invariant every piece: Piece {
       if piece.crop < crop and is_large_piece(field, year, min_cells, piece) {
         covered[piece.crop] >= piece.cells.size

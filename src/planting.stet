@@ -128,11 +128,7 @@ pub fn find_plantings(land: Land, counted: Census, years: Size, rules: Rules) ->
   claim are_the_rows(result, land, 0, years, rules) and result.all(row => row.too_soon is none)
 
   var rows = List<Row>()
-  for year in 0..years {
-    invariant are_the_rows(rows, land, 0, year, rules) and rows.all(row => row.too_soon is none)
-
-    rows.append(rows_in_year(land, counted, year, rules))
-  }
+  for year in 0..years { rows.append(rows_in_year(land, counted, year, rules)) }
 
   rows
 }

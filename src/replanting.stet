@@ -86,6 +86,7 @@ pub fn judge(
       earlier.code(before) == if is_found { crop } else { unseen }
     }
 
+    // `last_planted` is the latest of those years.
     invariant earlier == never_seen or earlier.code(last_planted) == crop
     invariant earlier != never_seen or last_planted == 0
     invariant every later in last_planted + 1..16 { earlier.code(later) == unseen }
@@ -111,10 +112,7 @@ pub fn judge(
   first = year - (interval - 1)
   possible = counted.cells_with(year, crop) + counted.cells_with(year, unseen)
   prove every before in first..0 { cells_that_may_repeat(cells, before, year, crop) == possible }
-  if first < 0 and reaches(possible, part_share, counted.cells) {
-    prove asked.may_repeat(first)
-    return :unknown
-  }
+  if first < 0 and reaches(possible, part_share, counted.cells) { return :unknown }
 
   for before in max(first, 0)..year {
     invariant every done in first..before { not asked.may_repeat(done) }
@@ -162,7 +160,6 @@ pub proof fn same_plantings_same_answer(asked: Query, rows: [Row], others: [Row]
   require every at, row in rows { (others[at].year, others[at].crop) == (row.year, row.crop) }
   claim asked.has_answer(others, answer)
 
-  prove every at, row in rows { asked.repeats(others[at]) == asked.repeats(row) }
   prove every cell in asked.cells {
     asked.is_repeated(others, cell) == asked.is_repeated(rows, cell)
   }

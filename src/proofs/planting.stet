@@ -43,7 +43,6 @@ proof fn planting_stands(clear: Land, clouded: Land, year: Year, crop: Code, rul
   require is_lifted(clear, clouded) and is_planting(clouded, year, crop, rules)
   claim is_planting(clear, year, crop, rules)
 
-  counts_are_bounded(clear.histories(), clouded.histories(), year, crop)
   prove every piece: Piece {
     if clouded.has_large_piece(year, rules.part_share, piece) {
       clear.has_large_piece(year, rules.part_share, piece)
