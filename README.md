@@ -1,8 +1,8 @@
 # Crop History Weaver
 
 `weaver` recodes yearly four-bit crop maps to one legend, and weaves them into a history for each
-cell. It reports each field's usual sequence, the fields that were apparently divided, and the places
-where a crop returned too soon.
+cell. It reports each field's usual sequence, the fields that were apparently divided, the places
+where a crop returned too soon, and what was planted on each field year by year.
 
 Build it with `stet build -o tmp/weaver`, and try it on the study in example/. That has no map for
 2023, as each command notes on standard error.
@@ -23,6 +23,30 @@ Build it with `stet build -o tmp/weaver`, and try it on the study in example/. T
     field,crop,planted,returned,cells,first_row,last_row,first_column,last_column
     NE-12,canola,2020,2022,16,0,3,4,7
     SW-12,canola,2022,2024,8,4,7,2,3
+
+    $ tmp/weaver plantings example --interval 3 --crop grass=1
+    field,year,verdict,crop,cells,field_cells,too_soon,last_planted,repeated
+    NW-12,2020,whole,wheat,16,16,?,,
+    NW-12,2021,whole,canola,15,16,?,,
+    NW-12,2022,whole,peas,16,16,no,,
+    NW-12,2023,cloudy,?,,16,,,
+    NW-12,2024,whole,wheat,16,16,?,,
+    NE-12,2020,whole,canola,16,16,?,,
+    NE-12,2021,whole,wheat,16,16,?,,
+    NE-12,2022,whole,canola,16,16,yes,2020,16
+    NE-12,2023,cloudy,?,,16,,,
+    NE-12,2024,whole,peas,16,16,?,,
+    SW-12,2020,whole,peas,16,16,?,,
+    SW-12,2021,whole,wheat,16,16,?,,
+    SW-12,2022,whole,canola,16,16,no,,
+    SW-12,2023,cloudy,?,,16,,,
+    SW-12,2024,divided,canola,8,16,yes,2022,8
+    SW-12,2024,divided,peas,8,16,?,,
+    SE-12,2020,whole,grass,16,16,no,,
+    SE-12,2021,cloudy,grass,4,16,no,,
+    SE-12,2022,whole,grass,16,16,no,,
+    SE-12,2023,cloudy,?,,16,,,
+    SE-12,2024,whole,grass,16,16,no,,
 
     $ tmp/weaver weave example --out tmp/histories
 
@@ -64,6 +88,32 @@ seen there, with the number of such cells in the field and the box around them. 
 canola in 2020 and 2023, but not 2022. `--crop NAME=YEARS` gives a crop its own interval, and
 `--min-cells` leaves out specks.
 
+**plantings** judges each year on its own. Choose it over `sequences` when the maps have wrongly classed
+cells, which add up over the years until too few cells match in all of them, or to get the crops of a
+field that was once divided. Choose it over `returns` to ask whether a field was planted too soon,
+without the specks. `sequences` is still the one to say that the same cells had every crop, and
+`returns` the one to find every cell that repeated, and where it is.
+
+A crop is a *planting* if it was seen on `--share` percent of the field, or on a patch that's large
+enough to be a part. Each has one row, whose `cells` are all that were seen with the crop that year. A
+year with no planting has one row, with `?` for its crop. Within a year, the most cells come first, and
+then the lower code. A year's verdict is the first of these that fits.
+- `empty`: the field has no cells.
+- `whole`: a crop was seen on `--share` percent of the field. Any other planting's row says `patch`.
+- `cloudy`: some crop would reach that share if it were on all the unseen cells too.
+- `divided`: the year has parts, as described above.
+- `mixed`: none of those.
+
+With `--interval`, and any `--crop`, a planting is compared with each earlier year that's fewer than
+its crop's interval before it. Years before the first chosen one count as wholly unseen. `too_soon` is
+the first of these that fits.
+- `yes`: in such a year the crop was a planting too, and `--part` percent of the field's cells were
+  seen with it both then and now. `last_planted` is the latest year like that, and `repeated` counts
+  the cells that were seen with it now and in any of them.
+- `no`: in none of those years would that many cells have it both then and now, even if it were on
+  every unseen cell of both.
+- `?`: the maps can't tell.
+
 **weave** saves a little-endian 64-bit word for each cell, row by row. The first chosen year is in the
 lowest four bits. Each year holds a code from crops.csv, or 0 if the cell wasn't seen.
 
@@ -78,11 +128,18 @@ just AVX2, the reports take about a quarter longer.
 | returns --interval 3 --min-cells 30 | 0.7 s | 0.6 s | 120 MB |
 | returns --interval 3, which prints 2.2 GB and 0.9 GB | 1.8 s | 0.9 s | 330 MB and 190 MB |
 | weave, which saves 3.7 GB | 1.3 s | 1.2 s | 10 MB |
+| plantings, which prints 360 MB | 2.1 s | 1.9 s | 150 MB |
+| plantings --interval 3 | 3.5 s | 2.9 s | 160 MB |
+| plantings --interval 16 | 6.4 s | 5.9 s | 170 MB |
+
+The times for `plantings` are from a slower machine, on which `sequences` takes 0.8 s.
 
 That's for *small* fields, which have up to 255 rows and columns, and a name of up to 255 bytes. On a
 map of over 32,896 columns they have fewer rows, down to 8 at a million. Vector code judges those, and
 plain code gives any larger field the same answers, more slowly. It holds the field whole, at 32 bytes
-or more for each run of like cells, so cut a boundary the size of a province into pieces.
+or more for each run of like cells, so cut a boundary the size of a province into pieces. Plain code
+also finds the patches in any field of over 64 columns. If the province is all in such fields, and each
+has many crops every year, `plantings` can take half a minute, or over two with `--part 1`.
 
 fields.csv is read fastest if its header is `field,boundary`, and each boundary is one ring of plain
 decimals. If a cell has a line break in it, the file may have to be read whole, on one core.
@@ -116,6 +173,13 @@ out a panic. `stet prove --list-claims` lists the claims, and src/proofs/ has th
   each large enough, and together hold the required share, both are found. The rest is only tested:
   fields that need three or more parts to reach the share, that no part is found where there's none,
   and each part's exact size and box.
+- **Plantings.** Every year has a row, the rows are in order, and no planting is left out or listed
+  twice. Each count is exact, and a cloud is never a planting. `empty`, `whole`, `patch` and `cloudy`
+  are given just as described above, so a year is `divided` or `mixed` only if it wouldn't be `whole`
+  without its clouds. For the plantings that are listed, `too_soon`, `last_planted` and `repeated` are
+  exact. A `no` would stay a `no` whatever the clouds and the missing maps hid. So would a `yes`, but
+  that rests on one thing that's only tested: that a crop without the share is listed only if it really
+  has a large patch. Telling `divided` from `mixed` is only tested too.
 - **A field's cells.** The plain tracer gives exactly the cells whose centers are inside a boundary.
   The histories that are gathered for a field are the woven ones of its traced cells, and no others.
   But the usual boundary, one ring of up to 63 columns, goes to a vector tracer that's only tested.

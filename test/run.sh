@@ -26,6 +26,32 @@ NE-12,canola,2020,2022,16,0,3,4,7
 SW-12,canola,2022,2024,8,4,7,2,3
 END
 
+"$PROGRAM" plantings example --interval 3 --crop grass=1 > out
+diff - out <<'END'
+field,year,verdict,crop,cells,field_cells,too_soon,last_planted,repeated
+NW-12,2020,whole,wheat,16,16,?,,
+NW-12,2021,whole,canola,15,16,?,,
+NW-12,2022,whole,peas,16,16,no,,
+NW-12,2023,cloudy,?,,16,,,
+NW-12,2024,whole,wheat,16,16,?,,
+NE-12,2020,whole,canola,16,16,?,,
+NE-12,2021,whole,wheat,16,16,?,,
+NE-12,2022,whole,canola,16,16,yes,2020,16
+NE-12,2023,cloudy,?,,16,,,
+NE-12,2024,whole,peas,16,16,?,,
+SW-12,2020,whole,peas,16,16,?,,
+SW-12,2021,whole,wheat,16,16,?,,
+SW-12,2022,whole,canola,16,16,no,,
+SW-12,2023,cloudy,?,,16,,,
+SW-12,2024,divided,canola,8,16,yes,2022,8
+SW-12,2024,divided,peas,8,16,?,,
+SE-12,2020,whole,grass,16,16,no,,
+SE-12,2021,cloudy,grass,4,16,no,,
+SE-12,2022,whole,grass,16,16,no,,
+SE-12,2023,cloudy,?,,16,,,
+SE-12,2024,whole,grass,16,16,no,,
+END
+
 # The first cell had wheat, canola, peas, no map and wheat.
 "$PROGRAM" weave example --out histories
 [ "$(wc -c < histories)" -eq 512 ]
