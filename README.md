@@ -177,9 +177,10 @@ out a panic. `stet prove --list-claims` lists the claims, and src/proofs/ has th
   twice. Each count is exact, and a cloud is never a planting. `empty`, `whole`, `patch` and `cloudy`
   are given just as described above, so a year is `divided` or `mixed` only if it wouldn't be `whole`
   without its clouds. For the plantings that are listed, `too_soon`, `last_planted` and `repeated` are
-  exact. A `no` would stay a `no` whatever the clouds and the missing maps hid. So would a `yes`, but
-  that rests on one thing that's only tested: that a crop without the share is listed only if it really
-  has a large patch. Telling `divided` from `mixed` is only tested too.
+  exact. Whatever the clouds and the missing maps hid, a `no` would never turn into another answer.
+  That its row would still be there, and that a `yes` would stay a `yes`, rest on one thing that's only
+  tested: that a crop without the share is listed only if it really has a large patch. Telling `divided`
+  from `mixed`, and that small and large fields get the same rows, are only tested too.
 - **A field's cells.** The plain tracer gives exactly the cells whose centers are inside a boundary.
   The histories that are gathered for a field are the woven ones of its traced cells, and no others.
   But the usual boundary, one ring of up to 63 columns, goes to a vector tracer that's only tested.
