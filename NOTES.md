@@ -1,7 +1,10 @@
 # Notes
 
 ## Open questions
-None.
+- Should `no` allow for a cloud that hides an ignored name? The ticket for `--ignore` takes `--part` of
+  `field_cells`, which counts the cloudy cells. But if they were water the field would be smaller, and
+  fewer repeated cells would give a `yes`. Rule 11 is kept, so just where that could overturn a `no`,
+  the answer is `?`.
 
 ## Rules that must always hold
 1. A cell's history holds exactly the translated code for each year, as a plain version would give.
@@ -17,11 +20,12 @@ None.
    returned.
 10. Adding years with no map at either end changes no verdict, count, part or return.
 11. A planting's `yes` or `no` would be the same if the clouds were lifted and the missing maps found,
-    whatever they hid.
-12. `whole` stands only beside a crop that was seen on the required share of the field in that year.
+    whatever they hid, even an ignored name.
+12. `whole` stands only beside a crop that was seen on the required share of its row's `field_cells`.
 13. Clouds never make a year `divided` or `mixed` if it would be `whole` without them, and a cloud is
     never a planting.
 14. Small and large fields get the same answers.
+15. An ignored name is never listed as a planting.
 
 ## Other rules that a user would notice
 - A year with no map still counts toward an interval. Nothing is known of returns from before the first
@@ -46,8 +50,11 @@ None.
   help. One crop in one year is a try, and after 10,000 tries with no answer, the field is `cloudy`.
 - Parts are measured against the cells that were seen, so a cloud can turn `mixed` into `divided`. A
   field that's 30% wheat, 30% canola and 40% specks is `divided` if a cloud hides the specks.
-- A lone cell is a planting only if it's the whole field. But one cell can make `too_soon` say `yes`, if
-  it's `--part` percent of the field, and the cells that repeat needn't be joined.
+- A lone cell is a planting only if it's all that's left of the field. But one cell can make `too_soon`
+  say `yes`, if it's `--part` percent of `field_cells`, and the cells that repeat needn't be joined.
+- A cloudy cell is never left out by `--ignore`, even if it's water in every other year. So a year with
+  only water and clouds is `cloudy`, and not `empty`.
+- A cloud may hide any ignored name, even one that its year's legend doesn't list.
 - `too_soon` can be `?` with no cloud at all, if enough cells had the crop before, but were too scattered
   to be a planting.
 - `repeated` leaves out an earlier year that wouldn't give a `yes` by itself.
