@@ -125,15 +125,19 @@ pub inline fn each_mark(note: [u8], frame: Frame, handle: fn(Mark)) {
 }
 
 // A planting's row starts with its year and its crop in one byte, and its verdict and one of these
-// tags in the next. Then come its cells, and for a `yes`, the last year and the repeated cells.
+// tags in the next. Then come its cells, the field's cells if they aren't as in the row before, and
+// for a `yes`, the last year and the repeated cells.
 const not_judged = 0
 const no_tag = 1
 const unknown_tag = 2
 const yes_tag = 3
 
-pub fn add_plantings(edit notes: List<u8>, field_cells: Size, rows: [Row]) {
+// This is added to the tag of a row that has the field's cells.
+const resized_flag = 4
+
+pub fn add_plantings(edit notes: List<u8>, rows: [Row]) {
   notes.put_le16(u16(rows.size))
-  notes.put_le16(u16(field_cells))
+  var field_cells: Size = 0
   for row in rows {
     tag = match row.too_soon {
       none => not_judged
@@ -142,9 +146,12 @@ pub fn add_plantings(edit notes: List<u8>, field_cells: Size, rows: [Row]) {
       some(:yes(_, _)) => yes_tag
     }
 
+    is_resized = row.field_cells != field_cells
+    field_cells = row.field_cells
     notes.push(u8(16 * row.year + row.crop))
-    notes.push(u8(16 * Int(row.verdict) + tag))
+    notes.push(u8(16 * Int(row.verdict) + resized_flag * Int(is_resized) + tag))
     notes.put_le16(u16(row.cells))
+    if is_resized { notes.put_le16(u16(field_cells)) }
     if row.too_soon is some(:yes(last_planted, repeated)) {
       notes.push(u8(last_planted))
       notes.put_le16(u16(repeated))
@@ -152,25 +159,32 @@ pub fn add_plantings(edit notes: List<u8>, field_cells: Size, rows: [Row]) {
   }
 }
 
-// Passes on each row, and how many cells the field has.
-pub inline fn each_planting(note: [u8], handle: fn(Row, Size)) {
-  var at: Size = 4
+pub inline fn each_planting(note: [u8], handle: fn(Row)) {
+  var at: Size = 2, field_cells: Size = 0
   for _ in 0..row_count(note) {
-    tag = Int(note[at + 1] % 16)
+    (planted, judged, cells) = (note[at], Int(note[at + 1]), note.load_le16(at + 2))
+    at += 4
+    if (judged & resized_flag) != 0 {
+      field_cells = note.load_le16(at)
+      at += 2
+    }
+
+    tag = judged % resized_flag
     row = Row {
-      year: note[at] / 16,
-      crop: note[at] % 16,
-      verdict: planting.Verdict.all[note[at + 1] / 16],
-      cells: note.load_le16(at + 2),
+      year: planted / 16,
+      crop: planted % 16,
+      verdict: planting.Verdict.all[judged / 16],
+      cells,
+      field_cells,
       too_soon: match tag {
         notes.not_judged => none
         notes.no_tag => :no
         notes.unknown_tag => :unknown
-        else => :yes(note[at + 4], note.load_le16(at + 5))
+        else => :yes(note[at], note.load_le16(at + 1))
       },
     }
 
-    at += if tag == yes_tag { 7 } else { 4 }
-    handle(row, note.load_le16(2))
+    if tag == yes_tag { at += 3 }
+    handle(row)
   }
 }

@@ -1,4 +1,5 @@
 import random
+import ./replanting { TooSoon }
 
 fn any_mark(edit rng: random.Rng, frame: Frame) -> Mark {
   (top, left) = (rng.below(frame.rows), rng.below(frame.columns))
@@ -27,4 +28,26 @@ test "the largest mark is kept" {
   add_marks(edit note, [largest], frame)
   each_mark(note, frame, mark => found.push(mark))
   expect found == [largest]
+}
+
+fn any_row(edit rng: random.Rng) -> Row {
+  counts = [0, 1, 300, 65_025]
+  answers: List<TooSoon?> = [none, :no, :unknown, :yes(rng.below(16), counts[rng.below(4)])]
+  Row {
+    year: rng.below(16),
+    verdict: planting.Verdict.all[rng.below(planting.Verdict.all.size)],
+    crop: u8(rng.below(16)),
+    cells: counts[rng.below(4)],
+    field_cells: counts[rng.below(4)],
+    too_soon: answers[rng.below(4)],
+  }
+}
+
+test "any plantings are kept exactly, however the field's size changes" (seed: u64) {
+  var rng = random.new(seed)
+  rows = List.filled_by(rng.below(9), _ => any_row(edit rng))
+  var note = List<u8>(), found = List<Row>()
+  add_plantings(edit note, rows)
+  each_planting(note, row => found.push(row))
+  expect found == rows
 }

@@ -21,7 +21,14 @@ pub table Verdict | word: Str {
 
 // A planting, and all the cells that were seen with its crop. In a year with none, the crop is
 // `unseen` and there are no cells.
-pub data Row { year: Year, verdict: Verdict, crop: Code, cells: Int, too_soon: TooSoon? = none }
+pub data Row {
+  year: Year,
+  verdict: Verdict,
+  crop: Code,
+  cells: Int,
+  field_cells: Size,  // How many cells the field has in this year.
+  too_soon: TooSoon? = none,
+}
 
 // With intervals, each planting is compared with the earlier ones.
 pub data Rules { share: Share, part_share: PartShare, intervals: Intervals? = none }
@@ -42,7 +49,7 @@ spec fn is_planting(land: Land, year: Year, crop: Code, rules: Rules) -> Bool {
   }
 }
 
-// Whether a row has the right count and the right verdict, apart from telling divided from mixed.
+// Whether a row has the right counts and the right verdict, apart from telling divided from mixed.
 spec fn Row.is_right(self, cells: [History], share: Share) -> Bool {
   has_whole = any crop in 1..16 { is_whole(cells, @year, crop, share) }
   (if @crop == unseen {
@@ -50,6 +57,7 @@ spec fn Row.is_right(self, cells: [History], share: Share) -> Bool {
   } else {
     @cells > 0 and @cells == count_of(cells, @year, @crop)
   })
+    and @field_cells == cells.size
     and match @verdict {
       :empty => cells.is_empty()
       :whole => is_whole(cells, @year, @crop, share)
@@ -139,9 +147,10 @@ fn rows_in_year(land: Land, counted: Census, year: Year, rules: Rules) -> List<R
   claim result.all(row => row.too_soon is none)
 
   Rules { share, part_share, .. } = rules
+  field_cells = counted.cells
   whole = whole_crop(counted, year, share)
   in_patches = find_large_patches(land, counted, year, whole, part_share)
-  verdict: Verdict = if counted.cells == 0 {
+  verdict: Verdict = if field_cells == 0 {
     :empty
   } else if whole is not none {
     :whole
@@ -172,10 +181,19 @@ fn rows_in_year(land: Land, counted: Census, year: Year, rules: Rules) -> List<R
 
     if crop != whole and in_patches[crop] == 0 { continue }
     shown = if verdict == :whole and crop != whole { :patch } else { verdict }
-    rows.push(Row { year, verdict: shown, crop, cells: counted.cells_with(year, crop) })
+    rows.push(Row {
+      year,
+      verdict: shown,
+      crop,
+      cells: counted.cells_with(year, crop),
+      field_cells,
+    })
   }
 
-  if rows.is_empty() { return [Row { year, verdict, crop: unseen, cells: 0 }] }
+  if rows.is_empty() {
+    return [Row { year, verdict, crop: unseen, cells: 0, field_cells }]
+  }
+
   rows.sort_by(row => (-row.cells, row.crop))
   rows
 }

@@ -107,7 +107,11 @@ fn Model.large_patches(self, year: Int) -> List<(Int, Int)> {
 }
 
 fn Model.plantings(self, year: Int) -> List<Row> {
-  if @cells.is_empty() { return [Row { year, verdict: :empty, crop: 0, cells: 0 }] }
+  field_cells = @cells.size
+  if field_cells == 0 {
+    return [Row { year, verdict: :empty, crop: 0, cells: 0, field_cells }]
+  }
+
   (counts, patches) = (List.filled_by(16, code => @count(year, code)), @large_patches(year))
   all = List.filled_by(15, at => at + 1)
   is_divided = Set.of(patches.map(patch => patch.0)).size > 1
@@ -130,9 +134,10 @@ fn Model.plantings(self, year: Int) -> List<Row> {
       verdict: if @has(counts[crop], @share) { :whole } else { verdict },
       crop: u8(crop),
       cells: counts[crop],
+      field_cells,
     })
 
-  if rows.is_empty() { [Row { year, verdict, crop: 0, cells: 0 }] } else { rows }
+  if rows.is_empty() { [Row { year, verdict, crop: 0, cells: 0, field_cells }] } else { rows }
 }
 
 fn Model.too_soon(self, rows: [Row], year: Int, crop: Int, interval: Int) -> TooSoon {

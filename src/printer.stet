@@ -123,14 +123,14 @@ pub simd fn Printer.add_summary(self, name: Str, note: [u8], edit out: List<u8>)
 pub fn Printer.add_plantings(self, name: Str, note: [u8], rules: Rules, edit out: List<u8>) {
   var name_cell = List<u8>()
   report.add_cell(name, edit name_cell)
-  notes.each_planting(note, (row, field_cells) => {
+  notes.each_planting(note, row => {
     out.extend(name_cell)
     out.extend(@year_names[row.year])
     out.push(',')
     out.extend(row.verdict.word)
     out.extend(@crops[row.crop])
     if row.crop == unseen { out.push(',') } else { @add_number(row.cells, edit out) }
-    @add_number(field_cells, edit out)
+    @add_number(row.field_cells, edit out)
     if rules.intervals is not none { @add_too_soon(row.too_soon, edit out) }
     out.push('\n')
   })

@@ -110,7 +110,7 @@ fn Judge.add_note(edit self, field: Plot, edit out: List<u8>) {
     :plantings(rules) => {
       land = Land.small(field)
       rows = planting.judge_field(land, land.census(), @years, rules)
-      notes.add_plantings(edit out, field.size, rows)
+      notes.add_plantings(edit out, rows)
     }
   }
 }

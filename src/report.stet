@@ -134,15 +134,14 @@ pub fn plantings_header(rules: Rules) -> Text {
 
 pub fn planting_rows(name: Str, runs: [Run], maps: Study, rules: Rules) -> Text {
   land = Land.large(runs)
-  counted = land.census()
   var writer = new_writer()
-  for row in planting.judge_field(land, counted, maps.year_count(), rules) {
+  for row in planting.judge_field(land, land.census(), maps.year_count(), rules) {
     writer.write_cell(name)
     writer.write_cell("{maps.first_year + row.year}")
     writer.write_cell(row.verdict.word)
     writer.write_cell(maps.crops.name(row.crop))
     writer.write_cell(if row.crop == unseen { "" } else { "{row.cells}" })
-    writer.write_cell("{counted.cells}")
+    writer.write_cell("{row.field_cells}")
     if rules.intervals is not none {
       for text in too_soon_cells(row.too_soon, maps) { writer.write_cell(text) }
     }
