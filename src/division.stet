@@ -51,7 +51,7 @@ pub fn find_parts(
     for crop in 1..16 {
       invariant large_crops == large_before(counted, year, part_share, crop)
 
-      large_crops += Int(is_large(counted.cells_with(year, u8(crop)), counted, part_share))
+      large_crops += Int(is_large(counted.cells_with(year, u8(crop)), counted.cells, part_share))
     }
 
     prove every split: Split {
@@ -80,8 +80,8 @@ pub spec fn has_part(parts: [Patch], year: Int, piece: Piece) -> Bool {
 }
 
 // A lone cell isn't a part, however small its field is.
-pub fn is_large(cells: Int, counted: Census, part_share: PartShare) -> Bool {
-  cells > 1 and reaches(cells, part_share, counted.cells)
+pub fn is_large(cells: Int, field_cells: Size, part_share: PartShare) -> Bool {
+  cells > 1 and reaches(cells, part_share, field_cells)
 }
 
 // A field was divided if its large patches have more than one crop, and hold the required share of
@@ -105,7 +105,7 @@ fn parts_in_year(
   claim result.is_empty() or any part in result { part.crop != result[0].crop }
 
   parts = patches(runs, year).filter(patch => {
-    patch.crop != unseen and is_large(patch.place.cells, counted, part_share)
+    patch.crop != unseen and is_large(patch.place.cells, counted.cells, part_share)
   })
 
   has_two_crops = parts.any(patch => patch.crop != parts[0].crop)
@@ -124,17 +124,17 @@ fn parts_in_year(
   if has_two_crops and reaches(covered, share, counted.seen(year)) { parts } else { [] }
 }
 
-// For each crop, how many cells are in its patches that are large enough to be parts.
+// For each crop, how many cells are in its patches that are large enough to be parts of
+// `field_cells`.
 pub fn cells_in_large_patches(
   runs: [Run],
-  counted: Census,
   year: Year,
+  field_cells: Size,
   part_share: PartShare,
 ) -> [Int; 16] {
-  proved require counted.of == histories(runs)
   claim splits.are_of_seen_crops(result, histories(runs), year)
   claim if are_in_reading_order(cells_of(runs)) {
-    splits.hold_large_pieces(result, cells_of(runs), histories(runs), year, part_share)
+    splits.hold_large_pieces(result, cells_of(runs), histories(runs), year, field_cells, part_share)
   }
 
   var covered = [0; 16]
@@ -142,12 +142,12 @@ pub fn cells_in_large_patches(
   for at, patch in found {
     invariant splits.are_of_seen_crops(covered, histories(runs), year)
     invariant every done in found[..at] {
-      if done.crop != unseen and is_large(done.place.cells, counted, part_share) {
+      if done.crop != unseen and is_large(done.place.cells, field_cells, part_share) {
         covered[done.crop] >= done.place.cells
       }
     }
 
-    if patch.crop != unseen and is_large(patch.place.cells, counted, part_share) {
+    if patch.crop != unseen and is_large(patch.place.cells, field_cells, part_share) {
       covered[patch.crop] += patch.place.cells
     }
   }

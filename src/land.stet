@@ -26,12 +26,18 @@ pub spec fn Land.cells(self) -> [Cell] {
   }
 }
 
-// Whether these joined cells had their crop, and are enough to be a part. A sweep gives a field's
-// cells in reading order.
-pub spec fn Land.has_large_piece(self, year: Year, part_share: PartShare, piece: Piece) -> Bool {
+// Whether these joined cells had their crop, and are enough to be a part of `field_cells`. A sweep
+// gives a field's cells in reading order.
+pub spec fn Land.has_large_piece(
+  self,
+  year: Year,
+  field_cells: Int,
+  part_share: PartShare,
+  piece: Piece,
+) -> Bool {
   shape.are_in_reading_order(@cells())
     and piece.is_in(@cells(), @histories(), year)
-    and piece.is_large(@histories().size, part_share)
+    and piece.is_large(field_cells, part_share)
 }
 
 pub fn Land.census(self) -> Census {
@@ -58,21 +64,25 @@ simd fn count_cells(cells: [History], is_counted: fn(History) -> Bool) -> Int {
   cells.count(is_counted)
 }
 
-// For each crop, how many cells are in its patches that are large enough to be parts.
+// For each crop, how many cells are in its patches that are large enough to be parts of
+// `field_cells`.
 pub fn Land.cells_in_large_patches(
   self,
   counted: Census,
   year: Year,
+  field_cells: Size,
   part_share: PartShare,
 ) -> [Int; 16] {
   proved require counted.of == @histories()
   claim splits.are_of_seen_crops(result, @histories(), year)
   claim every piece: Piece {
-    if @has_large_piece(year, part_share, piece) { result[piece.crop] >= piece.cells.size }
+    if @has_large_piece(year, field_cells, part_share, piece) {
+      result[piece.crop] >= piece.cells.size
+    }
   }
 
   match self {
-    :small(field) => parts.cells_in_large_patches(field, counted, year, part_share)
-    :large(runs) => division.cells_in_large_patches(runs, counted, year, part_share)
+    :small(field) => parts.cells_in_large_patches(field, counted, year, field_cells, part_share)
+    :large(runs) => division.cells_in_large_patches(runs, year, field_cells, part_share)
   }
 }

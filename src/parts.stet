@@ -67,7 +67,7 @@ pub fn find_parts(
   }
 
   size_before = parts.size
-  min_cells = min_part_cells(field, part_share)
+  min_cells = min_part_cells(field.size, part_share)
   for year in 0..max_years {
     invariant every split: Split {
       if split.year < year and is_split(field, share, part_share, split) {
@@ -143,29 +143,31 @@ pub fn find_parts(
 }
 
 // A lone cell isn't a part.
-fn min_part_cells(field: Plot, part_share: PartShare) -> Int {
-  max((part_share * field.size).ceil_div(100), 2)
+fn min_part_cells(field_cells: Size, part_share: PartShare) -> Int {
+  max((part_share * field_cells).ceil_div(100), 2)
 }
 
-// For each crop, how many cells are in its patches that are large enough to be parts.
+// For each crop, how many cells are in its patches that are large enough to be parts of
+// `field_cells`.
 pub fn cells_in_large_patches(
   field: Plot,
   counted: Census,
   year: Year,
+  field_cells: Size,
   part_share: PartShare,
 ) -> [Int; 16] {
   spec places = field.footprint.cells()
   spec histories = field.histories()
   proved require counted.of == histories
   claim splits.are_of_seen_crops(result, histories, year)
-  claim splits.hold_large_pieces(result, places, histories, year, part_share)
+  claim splits.hold_large_pieces(result, places, histories, year, field_cells, part_share)
 
   if field.footprint.frame.columns > max_columns {
     proof field.footprint.cells_are_in_order(field.footprint.strips.size / 2)
-    return division.cells_in_large_patches(field.runs(), counted, year, part_share)
+    return division.cells_in_large_patches(field.runs(), year, field_cells, part_share)
   }
 
-  min_cells = min_part_cells(field, part_share)
+  min_cells = min_part_cells(field_cells, part_share)
   var covered = [0; 16]
   for crop in 1..16 {
     invariant every piece: Piece {

@@ -45,7 +45,8 @@ spec fn may_be_whole(cells: [History], year: Year, share: Share) -> Bool {
 
 spec fn is_planting(land: Land, year: Year, crop: Code, rules: Rules) -> Bool {
   is_whole(land.histories(), year, crop, rules.share) or any piece: Piece {
-    piece.crop == crop and land.has_large_piece(year, rules.part_share, piece)
+    piece.crop == crop
+      and land.has_large_piece(year, land.histories().size, rules.part_share, piece)
   }
 }
 
@@ -220,7 +221,7 @@ fn find_large_patches(
   proved require counted.of == land.histories()
   claim splits.are_of_seen_crops(result, land.histories(), year)
   claim every piece: Piece {
-    if land.has_large_piece(year, part_share, piece) {
+    if land.has_large_piece(year, counted.cells, part_share, piece) {
       piece.crop == whole or result[piece.crop] >= piece.cells.size
     }
   } by {
@@ -228,10 +229,14 @@ fn find_large_patches(
   }
 
   has_other = crops.any(crop => {
-    crop != whole and is_large(counted.cells_with(year, crop), counted, part_share)
+    crop != whole and is_large(counted.cells_with(year, crop), counted.cells, part_share)
   })
 
-  if has_other { land.cells_in_large_patches(counted, year, part_share) } else { [0; 16] }
+  if has_other {
+    land.cells_in_large_patches(counted, year, counted.cells, part_share)
+  } else {
+    [0; 16]
+  }
 }
 
 // Whether some crop would have the share if it were on all the unseen cells too.

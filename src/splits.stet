@@ -70,10 +70,11 @@ pub spec fn hold_large_pieces(
   field: [Cell],
   histories: [History],
   year: Year,
+  field_cells: Int,
   part_share: PartShare,
 ) -> Bool {
   every piece: Piece {
-    if piece.is_in(field, histories, year) and piece.is_large(histories.size, part_share) {
+    if piece.is_in(field, histories, year) and piece.is_large(field_cells, part_share) {
       covered[piece.crop] >= piece.cells.size
     }
   }

@@ -44,8 +44,8 @@ proof fn planting_stands(clear: Land, clouded: Land, year: Year, crop: Code, rul
   claim is_planting(clear, year, crop, rules)
 
   prove every piece: Piece {
-    if clouded.has_large_piece(year, rules.part_share, piece) {
-      clear.has_large_piece(year, rules.part_share, piece)
+    if clouded.has_large_piece(year, clouded.histories().size, rules.part_share, piece) {
+      clear.has_large_piece(year, clear.histories().size, rules.part_share, piece)
     }
   }
 }
