@@ -9,6 +9,16 @@ pub spec fn count_of(cells: [History], year: Year, code: Int) -> Int {
   cells.count(cell => cell.code(year) == code)
 }
 
+// For each code, whether a cell that was seen with it is left out of its field for that year.
+pub type Ignored = [Bool; 16] where not it[unseen]
+
+pub const nothing_ignored: Ignored = [false; 16]
+
+// How many of the cells are left in a year.
+pub spec fn count_left(cells: [History], year: Year, ignored: Ignored) -> Int {
+  cells.count(cell => not ignored[cell.code(year)])
+}
+
 // Whether no crop was seen on more of the cells in a year, and none with a lower code on as many.
 // It's `unseen` only if no crop was seen at all.
 pub spec fn is_commonest_in(cells: [History], year: Year, crop: Code) -> Bool {
@@ -116,6 +126,19 @@ pub fn Census.seen(self, year: Year) -> Int {
   claim result == @of.size - count_of(@of, year, unseen)
 
   @cells - @counts[year][unseen]
+}
+
+pub fn Census.cells_left(self, year: Year, ignored: Ignored) -> Size {
+  claim result == count_left(@of, year, ignored)
+
+  var left = 0
+  for code in 0..16 {
+    invariant left == @of.count(cell => cell.code(year) < code and not ignored[cell.code(year)])
+
+    if not ignored[code] { left += @counts[year][code] }
+  }
+
+  left
 }
 
 // The crop that was seen on the most cells in each year. A tie goes to the lower code.

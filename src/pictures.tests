@@ -1,6 +1,7 @@
 // Lets a test draw a field. Each cell is a word with a hex digit for each year, the earliest first.
 // A cell that isn't in the field is a dot, and a slash starts the next row.
 import random
+import ./census { Ignored }
 import ./footprint { Footprint }
 import ./history { History }
 import ./land { Land }
@@ -85,4 +86,11 @@ pub fn runs_of(picture: Str) -> List<Run> {
   }
 
   runs
+}
+
+// Ignores each of these hex digits.
+pub fn ignoring(digits: Str) -> Ignored {
+  var ignored = [false; 16]
+  for digit in digits.bytes { ignored[digit.to_digit(16) else panic("it's hex")] = true }
+  ignored
 }

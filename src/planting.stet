@@ -1,7 +1,7 @@
 // Finds what was planted on a field, judging each year on its own.
 part proofs/planting
 
-import ./census { Census, count_of }
+import ./census { Census, Ignored, count_left, count_of, nothing_ignored }
 import ./division { PartShare, is_large }
 import ./history { Code, History, Year, max_years, unseen }
 import ./land { Land }
@@ -26,45 +26,62 @@ pub data Row {
   verdict: Verdict,
   crop: Code,
   cells: Int,
-  field_cells: Size,  // How many cells the field has in this year.
+  field_cells: Size,  // How many of the field's cells are left in this year.
   too_soon: TooSoon? = none,
 }
 
 // With intervals, each planting is compared with the earlier ones.
-pub data Rules { share: Share, part_share: PartShare, intervals: Intervals? = none }
-
-spec fn is_whole(cells: [History], year: Year, crop: Int, share: Share) -> Bool {
-  crop != unseen and cells.size > 0 and 100 * count_of(cells, year, crop) >= share * cells.size
+pub data Rules {
+  share: Share,
+  part_share: PartShare,
+  intervals: Intervals? = none,
+  ignored: Ignored = nothing_ignored,
 }
 
-spec fn may_be_whole(cells: [History], year: Year, share: Share) -> Bool {
-  any crop in 1..16 {
-    100 * (count_of(cells, year, crop) + count_of(cells, year, unseen)) >= share * cells.size
+// How many of the cells that are left in a year were seen with a crop.
+spec fn count_kept(cells: [History], year: Year, crop: Code, rules: Rules) -> Int {
+  if rules.ignored[crop] { 0 } else { count_of(cells, year, crop) }
+}
+
+spec fn is_whole(cells: [History], year: Year, crop: Code, rules: Rules) -> Bool {
+  left = count_left(cells, year, rules.ignored)
+  crop != unseen and left > 0 and 100 * count_kept(cells, year, crop, rules) >= rules.share * left
+}
+
+spec fn may_be_whole(cells: [History], year: Year, rules: Rules) -> Bool {
+  any crop: Code {
+    crop != unseen
+      and 100 * (count_kept(cells, year, crop, rules) + count_of(cells, year, unseen))
+        >= rules.share * count_left(cells, year, rules.ignored)
   }
 }
 
+spec fn is_large_planting(land: Land, year: Year, rules: Rules, piece: Piece) -> Bool {
+  left = count_left(land.histories(), year, rules.ignored)
+  not rules.ignored[piece.crop] and land.has_large_piece(year, left, rules.part_share, piece)
+}
+
 spec fn is_planting(land: Land, year: Year, crop: Code, rules: Rules) -> Bool {
-  is_whole(land.histories(), year, crop, rules.share) or any piece: Piece {
-    piece.crop == crop
-      and land.has_large_piece(year, land.histories().size, rules.part_share, piece)
+  is_whole(land.histories(), year, crop, rules) or any piece: Piece {
+    piece.crop == crop and is_large_planting(land, year, rules, piece)
   }
 }
 
 // Whether a row has the right counts and the right verdict, apart from telling divided from mixed.
-spec fn Row.is_right(self, cells: [History], share: Share) -> Bool {
-  has_whole = any crop in 1..16 { is_whole(cells, @year, crop, share) }
+spec fn Row.is_right(self, cells: [History], rules: Rules) -> Bool {
+  has_whole = any crop: Code { is_whole(cells, @year, crop, rules) }
   (if @crop == unseen {
     @cells == 0
   } else {
-    @cells > 0 and @cells == count_of(cells, @year, @crop)
+    @cells > 0 and @cells == count_of(cells, @year, @crop) and not rules.ignored[@crop]
   })
-    and @field_cells == cells.size
+    and @field_cells == count_left(cells, @year, rules.ignored)
     and match @verdict {
-      :empty => cells.is_empty()
-      :whole => is_whole(cells, @year, @crop, share)
-      :patch => has_whole and @crop != unseen and not is_whole(cells, @year, @crop, share)
-      :cloudy => not cells.is_empty() and not has_whole and may_be_whole(cells, @year, share)
-      :divided | :mixed => not may_be_whole(cells, @year, share)
+      :empty => @field_cells == 0
+      :whole => is_whole(cells, @year, @crop, rules)
+      :patch => has_whole and @crop != unseen and not is_whole(cells, @year, @crop, rules)
+      :cloudy => @field_cells > 0 and not has_whole and may_be_whole(cells, @year, rules)
+      :divided | :mixed => not may_be_whole(cells, @year, rules)
     }
 }
 
@@ -81,7 +98,7 @@ spec fn has_row(rows: [Row], year: Year, crop: Code) -> Bool {
 // Whether these are right, in order, and leave out no year in `from..to` and no planting in one.
 spec fn are_the_rows(rows: [Row], land: Land, from: Int, to: Int, rules: Rules) -> Bool {
   (every row in rows {
-    from <= row.year < to and row.is_right(land.histories(), rules.share)
+    from <= row.year < to and row.is_right(land.histories(), rules)
   })
     and (every j in 0..rows.size {
       every i in 0..j { rows[i].is_before(rows[j]) }
@@ -112,6 +129,12 @@ pub fn judge_field(land: Land, counted: Census, years: Size, rules: Rules) -> Li
   proved require counted.of == land.histories()
   claim are_the_rows(result, land, 0, years, rules)
   claim are_compared(result, land.histories(), rules)
+
+  // An ignored name is never listed, and `whole` always has the share that its own row shows.
+  claim every row in result {
+    not rules.ignored[row.crop]
+      and (row.verdict != :whole or 100 * row.cells >= rules.share * row.field_cells > 0)
+  }
 
   rows = find_plantings(land, counted, years, rules)
   intervals = rules.intervals else return rows
@@ -147,17 +170,16 @@ fn rows_in_year(land: Land, counted: Census, year: Year, rules: Rules) -> List<R
   claim are_the_rows(result, land, year, year + 1, rules)
   claim result.all(row => row.too_soon is none)
 
-  Rules { share, part_share, .. } = rules
-  field_cells = counted.cells
-  whole = whole_crop(counted, year, share)
-  in_patches = find_large_patches(land, counted, year, whole, part_share)
+  field_cells = counted.cells_left(year, rules.ignored)
+  whole = whole_crop(counted, year, field_cells, rules)
+  in_patches = find_large_patches(land, counted, year, field_cells, whole, rules)
   verdict: Verdict = if field_cells == 0 {
     :empty
   } else if whole is not none {
     :whole
-  } else if could_be_whole(counted, year, share) {
+  } else if could_be_whole(counted, year, field_cells, rules) {
     :cloudy
-  } else if are_parts(in_patches, counted.seen(year), share) {
+  } else if are_parts(in_patches, field_cells - counted.cells_with(year, unseen), rules.share) {
     :divided
   } else {
     :mixed
@@ -169,7 +191,7 @@ fn rows_in_year(land: Land, counted: Census, year: Year, rules: Rules) -> List<R
       row.year == year
         and 0 < row.crop <= at
         and row.too_soon is none
-        and row.is_right(land.histories(), share)
+        and row.is_right(land.histories(), rules)
     }
 
     invariant every j in 0..rows.size {
@@ -201,12 +223,22 @@ fn rows_in_year(land: Land, counted: Census, year: Year, rules: Rules) -> List<R
 
 const crops: [Code; 15] = [1, 2, 3, 4, 5, 6, 7, 8, 9, 10, 11, 12, 13, 14, 15]
 
-// The crop that was seen on the required share of a field that has cells.
-fn whole_crop(counted: Census, year: Year, share: Share) -> Code? {
-  claim every crop: Code { (result == crop) == is_whole(counted.of, year, crop, share) }
+// An ignored name has none of the cells that are left.
+fn cells_kept(counted: Census, year: Year, crop: Code, rules: Rules) -> Int {
+  claim result == count_kept(counted.of, year, crop, rules)
 
-  if counted.cells == 0 { return none }
-  crops.first_where(crop => reaches(counted.cells_with(year, crop), share, counted.cells))
+  if rules.ignored[crop] { 0 } else { counted.cells_with(year, crop) }
+}
+
+// The crop that was seen on the required share of a field that has cells left.
+fn whole_crop(counted: Census, year: Year, field_cells: Size, rules: Rules) -> Code? {
+  proved require field_cells == count_left(counted.of, year, rules.ignored)
+  claim every crop: Code { (result == crop) == is_whole(counted.of, year, crop, rules) }
+
+  if field_cells == 0 { return none }
+  crops.first_where(
+    crop => reaches(cells_kept(counted, year, crop, rules), rules.share, field_cells)
+  )
 }
 
 // For each crop, how many cells are in its large patches. Most years have too little of any crop
@@ -215,13 +247,16 @@ fn find_large_patches(
   land: Land,
   counted: Census,
   year: Year,
+  field_cells: Size,
   whole: Code?,
-  part_share: PartShare,
+  rules: Rules,
 ) -> [Int; 16] {
   proved require counted.of == land.histories()
+  proved require field_cells == count_left(counted.of, year, rules.ignored)
   claim splits.are_of_seen_crops(result, land.histories(), year)
+  claim every crop in 0..16 { not rules.ignored[crop] or result[crop] == 0 }
   claim every piece: Piece {
-    if land.has_large_piece(year, counted.cells, part_share, piece) {
+    if is_large_planting(land, year, rules, piece) {
       piece.crop == whole or result[piece.crop] >= piece.cells.size
     }
   } by {
@@ -229,22 +264,28 @@ fn find_large_patches(
   }
 
   has_other = crops.any(crop => {
-    crop != whole and is_large(counted.cells_with(year, crop), counted.cells, part_share)
+    crop != whole
+      and is_large(cells_kept(counted, year, crop, rules), field_cells, rules.part_share)
   })
 
-  if has_other {
-    land.cells_in_large_patches(counted, year, counted.cells, part_share)
-  } else {
-    [0; 16]
+  if not has_other { return [0; 16] }
+  var covered = land.cells_in_large_patches(counted, year, field_cells, rules.part_share)
+  for crop in 1..16 {
+    if rules.ignored[crop] { covered[crop] = 0 }
   }
+
+  covered
 }
 
 // Whether some crop would have the share if it were on all the unseen cells too.
-fn could_be_whole(counted: Census, year: Year, share: Share) -> Bool {
-  claim result == may_be_whole(counted.of, year, share)
+fn could_be_whole(counted: Census, year: Year, field_cells: Size, rules: Rules) -> Bool {
+  proved require field_cells == count_left(counted.of, year, rules.ignored)
+  claim result == may_be_whole(counted.of, year, rules)
 
   clouds = counted.cells_with(year, unseen)
-  crops.any(crop => reaches(counted.cells_with(year, crop) + clouds, share, counted.cells))
+  crops.any(
+    crop => reaches(cells_kept(counted, year, crop, rules) + clouds, rules.share, field_cells)
+  )
 }
 
 // Large patches are parts if they have more than one crop, and hold the required share of the cells

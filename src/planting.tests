@@ -1,5 +1,5 @@
 import random
-import ./pictures { any_picture, runs_of, with_land }
+import ./pictures { any_picture, ignoring, runs_of, with_land }
 
 // Each of the first year's rows is its verdict, its crop and its cells.
 fn expect_rows(picture: Str, expected: Str, share: Share = 80, part_share: PartShare = 10) {
@@ -36,6 +36,43 @@ test "a year that clouds may keep from being whole is cloudy, even if it has par
   expect_rows("1 1 0 0 0 0 0 0 2 2", "cloudy 1 2, cloudy 2 2")
   expect_rows("1 1 0 0 0 0 0 0 2 2", "divided 1 2, divided 2 2", 81)
   expect_rows("1 1 0 1 1 2 3 2", "mixed 1 4", 66)
+}
+
+// With e and f ignored, each row is its verdict, its crop, its cells and the field's.
+fn expect_rows_left(picture: Str, expected: Str, part_share: PartShare = 10, years: Size = 1) {
+  rules = Rules { share: 80, part_share, ignored: ignoring("ef") }
+  with_land(picture, land => {
+    rows = find_plantings(land, land.census(), years, rules)
+    shown = rows.map(row => "{row.verdict.word} {row.crop} {row.cells}/{row.field_cells}")
+    expect shown.join(", ") == expected
+  })
+}
+
+test "an ignored cell is left out for that year alone" {
+  expect_rows_left("1f1 1f1 1e1 f21 f21", "whole 1 3/3, whole 2 2/2, whole 1 5/5", years: 3)
+}
+
+test "the share and the parts are of the cells that are left" {
+  expect_rows_left("1 1 1 1 2 f f f f f", "whole 1 4/5")
+  expect_rows_left("1 1 1 2 f f f f f f", "mixed 1 3/4")
+  expect_rows_left("1 1 1 2 2 f f f f f", "divided 1 3/5, divided 2 2/5", 40)
+  expect_rows_left("1 1 1 2 2 f f f f f", "mixed 1 3/5", 41)
+  expect_rows_left("f f 1 e e", "whole 1 1/1")
+}
+
+test "an ignored cell is in no patch, and joins none" {
+  expect_rows_left("1 f 1 f 2 f 2", "mixed 0 0/4")
+  expect_rows_left("1 1 1 f f f 2 3 2", "mixed 1 3/6")
+}
+
+test "a year with no cells left is empty, and a cloud is never left out" {
+  expect_rows_left("f e / f f", "empty 0 0/0")
+  expect_rows_left("f e / f 0", "cloudy 0 0/1")
+  expect_rows_left("f f f f f f 0 1 1 2 2", "divided 1 2/5, divided 2 2/5")
+  with_land("1 0", land => {
+    rules = Rules { share: 80, part_share: 10, ignored: ignoring("123456789abcdef") }
+    expect find_plantings(land, land.census(), 1, rules).map(row => row.verdict) == [:cloudy]
+  })
 }
 
 test "a year that's neither whole nor cloudy is divided just when `divided` finds its parts" (

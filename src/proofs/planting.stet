@@ -17,12 +17,12 @@ spec fn is_judged(land: Land, years: Size, rules: Rules, rows: [Row]) -> Bool {
 pub proof fn clouds_never_break_a_year(
   clear: Land,
   clouded: Land,
-  share: Share,
+  rules: Rules,
   row: Row,
   lifted: Row,
 ) {
   require is_lifted(clear, clouded) and lifted.year == row.year
-  require row.is_right(clouded.histories(), share) and lifted.is_right(clear.histories(), share)
+  require row.is_right(clouded.histories(), rules) and lifted.is_right(clear.histories(), rules)
   claim if row.verdict is :divided | :mixed { lifted.verdict != :whole }
 
   counts_are_bounded(clear.histories(), clouded.histories(), row.year, lifted.crop)
@@ -44,8 +44,8 @@ proof fn planting_stands(clear: Land, clouded: Land, year: Year, crop: Code, rul
   claim is_planting(clear, year, crop, rules)
 
   prove every piece: Piece {
-    if clouded.has_large_piece(year, clouded.histories().size, rules.part_share, piece) {
-      clear.has_large_piece(year, clear.histories().size, rules.part_share, piece)
+    if is_large_planting(clouded, year, rules, piece) {
+      is_large_planting(clear, year, rules, piece)
     }
   }
 }
