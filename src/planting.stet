@@ -115,8 +115,8 @@ spec fn are_the_rows(rows: [Row], land: Land, from: Int, to: Int, rules: Rules) 
 spec fn are_compared(rows: [Row], cells: [History], rules: Rules) -> Bool {
   every row in rows {
     if rules.intervals is some(intervals) and row.crop != unseen {
-      (year, crop, part_share) = (row.year, row.crop, rules.part_share)
-      asked = Query { cells, year, crop, interval: intervals[crop], part_share }
+      (year, crop, part_share, ignored) = (row.year, row.crop, rules.part_share, rules.ignored)
+      asked = Query { cells, year, crop, interval: intervals[crop], part_share, ignored }
       row.too_soon is some(answer) and asked.has_answer(rows, answer)
     } else {
       row.too_soon is none
@@ -140,7 +140,7 @@ pub fn judge_field(land: Land, counted: Census, years: Size, rules: Rules) -> Li
   intervals = rules.intervals else return rows
   compared = rows.map(row => {
     if row.crop == unseen { return row }
-    too_soon = replanting.judge(land, counted, rows, row, intervals[row.crop], rules.part_share)
+    too_soon = replanting.judge(land, counted, rows, row, intervals[row.crop], rules)
     Row { ..row, too_soon }
   })
 

@@ -96,7 +96,13 @@ test "a year that's neither whole nor cloudy is divided just when `divided` find
 }
 
 // A slow version, from the words in README.md. It shares no code with the real one.
-type Model { cells: Map<(Int, Int), List<Int>>, years: Int, share: Int, part_share: Int }
+type Model {
+  cells: Map<(Int, Int), List<Int>>,
+  years: Int,
+  share: Int,
+  part_share: Int,
+  ignored: List<Int>,
+}
 
 fn Model.new(picture: Str, years: Int, rules: Rules) -> Model {
   var cells = Map<(Int, Int), List<Int>>()
@@ -108,7 +114,15 @@ fn Model.new(picture: Str, years: Int, rules: Rules) -> Model {
     }
   }
 
-  Model { cells, years, share: rules.share, part_share: rules.part_share }
+  ignored = List.filled_by(16, code => code).filter(code => rules.ignored[code])
+  Model { cells, years, share: rules.share, part_share: rules.part_share, ignored }
+}
+
+// The field as it is in one year, without the cells that were seen with an ignored name.
+fn Model.in_year(self, year: Int) -> Model {
+  var left = copy self
+  left.cells.retain((_, codes) => not @ignored.has(code_in(codes, year)))
+  left
 }
 
 fn code_in(codes: [Int], year: Int) -> Int { codes.get(year) else 0 }
@@ -202,9 +216,10 @@ fn Model.too_soon(self, rows: [Row], year: Int, crop: Int, interval: Int) -> Too
 fn Model.rows(self, intervals: Intervals?) -> List<Row> {
   var rows = List<Row>()
   for year in 0..@years {
-    for row in @plantings(year) {
+    left = @in_year(year)
+    for row in left.plantings(year) {
       too_soon: TooSoon? = if intervals is some(by_crop) and row.crop != 0 {
-        @too_soon(rows, year, row.crop, by_crop[row.crop])
+        left.too_soon(rows, year, row.crop, by_crop[row.crop])
       } else {
         none
       }
@@ -226,6 +241,10 @@ fn any_rules(edit rng: random.Rng) -> Rules {
   }
 }
 
+fn with_any_ignored(edit rng: random.Rng, rules: Rules) -> Rules {
+  Rules { ..rules, ignored: ignoring(["f", "2", "1", "8f", "12f", "7"][rng.below(6)]) }
+}
+
 // A few cells with few crops, so that counts often tie or land just on a share.
 fn any_scatter(edit rng: random.Rng, codes: Str) -> Text {
   (columns, years) = (1 + rng.below(5), [2, 4, 6, 16][rng.below(4)])
@@ -243,10 +262,12 @@ fn any_field(edit rng: random.Rng) -> Text {
 test "any field has the slow version's rows" (seed: u64) {
   var rng = random.new(seed)
   (picture, rules, years) = (any_field(edit rng), any_rules(edit rng), [1, 6, 16][rng.below(3)])
-  expected = Model(picture, years, rules).rows(rules.intervals)
-  with_land(picture, land => {
-    expect judge_field(land, land.census(), years, rules) == expected
-  })
+  for asked in [rules, with_any_ignored(edit rng, rules)] {
+    expected = Model(picture, years, asked).rows(rules.intervals)
+    with_land(picture, land => {
+      expect judge_field(land, land.census(), years, asked) == expected
+    })
+  }
 }
 
 fn rows_of(picture: Str, rules: Rules) -> List<Row> {

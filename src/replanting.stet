@@ -1,9 +1,8 @@
 // Decides whether a planting came too soon after an earlier one of its crop.
-import ./census { Census }
-import ./division { PartShare }
+import ./census { Census, Ignored, count_left }
 import ./history { Code, History, Year, never_seen, unseen }
 import ./land { Land }
-import ./planting { Row }
+import ./planting { Row, Rules }
 import ./rotation { Interval }
 import ./sequence { reaches }
 
@@ -30,17 +29,26 @@ spec fn cells_that_may_repeat(cells: [History], before: Int, year: Year, crop: C
 }
 
 // The question that's asked of one planting, in a field with these cells.
-pub spec data Query { cells: List<History>, year: Year, crop: Code, interval: Int, part_share: Int }
+pub spec data Query {
+  cells: List<History>,
+  year: Year,
+  crop: Code,
+  interval: Int,
+  part_share: Int,
+  ignored: Ignored,
+}
+
+spec fn Query.field_cells(self) -> Int { count_left(@cells, @year, @ignored) }
 
 // Whether an earlier planting is of the same crop, too recent, and on enough of the same cells.
 pub spec fn Query.repeats(self, earlier: Row) -> Bool {
   earlier.crop == @crop
     and 0 < @year - earlier.year < @interval
-    and 100 * cells_that_repeat(@cells, earlier.year, @year, @crop) >= @part_share * @cells.size
+    and 100 * cells_that_repeat(@cells, earlier.year, @year, @crop) >= @part_share * @field_cells()
 }
 
 spec fn Query.may_repeat(self, before: Int) -> Bool {
-  100 * cells_that_may_repeat(@cells, before, @year, @crop) >= @part_share * @cells.size
+  100 * cells_that_may_repeat(@cells, before, @year, @crop) >= @part_share * @field_cells()
 }
 
 spec fn Query.is_ruled_out(self) -> Bool {
@@ -69,14 +77,23 @@ pub fn judge(
   rows: [Row],
   now: Row,
   interval: Interval,
-  part_share: PartShare,
+  rules: Rules,
 ) -> TooSoon {
   spec cells = land.histories()
-  spec asked = Query { cells, year: now.year, crop: now.crop, interval, part_share }
-  proved require counted.of == cells and now.crop != unseen
+  spec asked = Query {
+    cells,
+    year: now.year,
+    crop: now.crop,
+    interval,
+    part_share: rules.part_share,
+    ignored: rules.ignored,
+  }
+
+  proved require counted.of == cells and now.crop != unseen and not rules.ignored[now.crop]
+  proved require now.field_cells == asked.field_cells()
   claim asked.has_answer(rows, result)
 
-  (year, crop) = (now.year, now.crop)
+  (year, crop, part_share) = (now.year, now.crop, rules.part_share)
 
   // This has the crop in each year whose planting is repeated now.
   var earlier = never_seen, last_planted: Year = 0
@@ -92,7 +109,7 @@ pub fn judge(
     invariant every later in last_planted + 1..16 { earlier.code(later) == unseen }
 
     if row.crop != crop or not (0 < year - row.year < interval) { continue }
-    if reaches(count_twice(land, row.year, year, crop), part_share, counted.cells) {
+    if reaches(count_twice(land, row.year, year, crop), part_share, now.field_cells) {
       (earlier, last_planted) = (earlier.replaced(row.year, crop), max(last_planted, row.year))
     }
   }
@@ -112,12 +129,12 @@ pub fn judge(
   first = year - (interval - 1)
   possible = counted.cells_with(year, crop) + counted.cells_with(year, unseen)
   prove every before in first..0 { cells_that_may_repeat(cells, before, year, crop) == possible }
-  if first < 0 and reaches(possible, part_share, counted.cells) { return :unknown }
+  if first < 0 and reaches(possible, part_share, now.field_cells) { return :unknown }
 
   for before in max(first, 0)..year {
     invariant every done in first..before { not asked.may_repeat(done) }
 
-    if could_repeat(land, counted, before, year, crop, part_share) { return :unknown }
+    if could_repeat(land, counted, before, now, rules) { return :unknown }
   }
 
   :no
@@ -133,25 +150,21 @@ fn count_twice(land: Land, before: Year, year: Year, crop: Code) -> Int {
 }
 
 // Whether enough cells would have the crop in both years, if it were on every unseen cell of both.
-fn could_repeat(
-  land: Land,
-  counted: Census,
-  before: Year,
-  year: Year,
-  crop: Code,
-  part_share: PartShare,
-) -> Bool {
+fn could_repeat(land: Land, counted: Census, before: Year, now: Row, rules: Rules) -> Bool {
   spec cells = land.histories()
-  proved require counted.of == cells and crop != unseen
+  proved require counted.of == cells and now.crop != unseen
   claim result
-    == (100 * cells_that_may_repeat(cells, before, year, crop) >= part_share * cells.size)
+    == (100 * cells_that_may_repeat(cells, before, now.year, now.crop)
+      >= rules.part_share * now.field_cells)
+
+  (year, crop, part_share) = (now.year, now.crop, rules.part_share)
 
   // The earlier year's counts usually settle it, with no look at the cells.
   at_most = counted.cells_with(before, crop) + counted.cells_with(before, unseen)
-  if not reaches(at_most, part_share, counted.cells) { return false }
+  if not reaches(at_most, part_share, now.field_cells) { return false }
 
   twice = never_seen.replaced(year, crop).replaced(before, crop)
-  reaches(land.count(cell => cell.fits(twice)), part_share, counted.cells)
+  reaches(land.count(cell => cell.fits(twice)), part_share, now.field_cells)
 }
 
 // Only the plantings' years and crops matter to an answer.

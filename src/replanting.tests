@@ -1,13 +1,21 @@
-import ./pictures { with_land }
+import ./division { PartShare }
+import ./pictures { ignoring, with_land }
 
 // Judges the planting of crop 1 in the picture's last year.
-fn expect_answer(picture: Str, interval: Interval, part_share: PartShare, expected: TooSoon) {
+fn expect_answer(
+  picture: Str,
+  interval: Interval,
+  part_share: PartShare,
+  expected: TooSoon,
+  ignored: Str = "",
+) {
   years = picture.cut(' ').0.size
+  rules = Rules { share: 80, part_share, ignored: ignoring(ignored) }
   with_land(picture, land => {
     counted = land.census()
-    rows = planting.find_plantings(land, counted, years, planting.Rules { share: 80, part_share })
+    rows = planting.find_plantings(land, counted, years, rules)
     now = rows.first_where(row => row.year == years - 1 and row.crop == 1) else panic("it's drawn")
-    expect judge(land, counted, rows, now, interval, part_share) == expected
+    expect judge(land, counted, rows, now, interval, rules) == expected
   })
 }
 
@@ -46,4 +54,16 @@ test "each repeated cell counts once, and only in a year that gives a yes" {
   expect_answer("121 111 211 221 221", 3, 40, :yes(1, 3))
   expect_answer("121 121 221 221 211", 3, 20, :yes(0, 2))
   expect_answer("121 121 221 211 212", 3, 40, :yes(0, 2))
+}
+
+test "the cells that repeat are measured against those that are left in the row's own year" {
+  expect_answer("11 1f 1f 21 21 21", 2, 25, :yes(0, 1), "f")
+  expect_answer("11 1f 1f 21 21 21", 2, 26, :no, "f")
+  expect_answer("11 12 f1 f1 f1 21", 2, 25, :no, "f")
+  expect_answer("1 1 f f f f f f", 2, 50, :unknown, "f")
+}
+
+test "an earlier planting is measured against the cells that were left in its year" {
+  expect_answer("11 11 ff ff ff ff", 2, 50, :yes(0, 2), "f")
+  expect_answer("11 11 2f 2f 2f 2f", 2, 50, :unknown, "f")
 }
