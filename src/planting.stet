@@ -115,8 +115,7 @@ spec fn are_the_rows(rows: [Row], land: Land, from: Int, to: Int, rules: Rules) 
 spec fn are_compared(rows: [Row], cells: [History], rules: Rules) -> Bool {
   every row in rows {
     if rules.intervals is some(intervals) and row.crop != unseen {
-      (year, crop, part_share, ignored) = (row.year, row.crop, rules.part_share, rules.ignored)
-      asked = Query { cells, year, crop, interval: intervals[crop], part_share, ignored }
+      asked = replanting.query(cells, row, intervals[row.crop], rules)
       row.too_soon is some(answer) and asked.has_answer(rows, answer)
     } else {
       row.too_soon is none

@@ -207,7 +207,11 @@ fn Model.too_soon(self, rows: [Row], year: Int, crop: Int, interval: Int) -> Too
 
   could = compared.any(before => {
     both = @cells.count((_, codes) => [before, year].all(at => [0, crop].has(code_in(codes, at))))
-    @has(both, @part_share)
+    other_clouds = @cells.count((_, codes) => {
+      code_in(codes, year) == 0 and not [0, crop].has(code_in(codes, before))
+    })
+
+    100 * both >= @part_share * (@cells.size - if @ignored.is_empty() { 0 } else { other_clouds })
   })
 
   if could { :unknown } else { :no }
@@ -300,9 +304,10 @@ test "whatever the clouds hid, a planting, a yes and a no stand, and a broken ye
   seed: u64,
 ) {
   var rng = random.new(seed)
-  (picture, rules, earlier) = (any_field(edit rng), any_rules(edit rng), rng.below(3))
+  (picture, usual, earlier) = (any_field(edit rng), any_rules(edit rng), rng.below(3))
+  rules = each(usual, with_any_ignored(edit rng, usual))
   clouded = rows_of(picture, rules).filter(row => row.year + earlier < max_years)
-  for hidden in ["1", "2", "8", "f", "12", "123456789abcdef"] {
+  for hidden in ["1", "2", "8", "f", "12", "1f", "123456789abcdef"] {
     clear = rows_of(lift_clouds(picture, earlier, hidden, edit rng), rules)
     for row in clouded {
       in_year = clear.filter(other => other.year == row.year + earlier)
@@ -315,4 +320,25 @@ test "whatever the clouds hid, a planting, a yes and a no stand, and a broken ye
       if row.too_soon is some(:yes(_, _)) { expect lifted.too_soon is some(:yes(_, _)) }
     }
   }
+}
+
+// The answer for crop 1 in the second year, if it's a planting.
+fn second_answer(picture: Str, rules: Rules) -> TooSoon? {
+  (try rows_of(picture, rules).first_where(row => row.year == 1 and row.crop == 1)).too_soon
+}
+
+// Every way to put 1, 2 or f on the unseen cells.
+fn fillings(picture: Str) -> List<Text> {
+  (before, some(after)) = picture.cut('0') else return [picture]
+  fillings(after).flat_map(rest => ["1", "2", "f"].map(code => "{before}{code}{rest}"))
+}
+
+test "a no is given just when every way of filling in the clouds gives one" (seed: u64) {
+  var rng = random.new(seed)
+  pairs = ["11", "12", "1f", "10", "21", "21", "22", "2f", "20", "20", "f1", "f0", "01", "00"]
+  picture = "21 21 21 {List.filled_by(rng.below(4), _ => pairs[rng.below(pairs.size)]).join(" ")}"
+  part_share = [17, 20, 25, 26, 34, 50][rng.below(6)]
+  rules = Rules { share: 80, part_share, intervals: [2; 16], ignored: ignoring(each("", "f")) }
+  expect (second_answer(picture, rules) == :no)
+    == fillings(picture).all(filled => second_answer(filled, rules) == :no)
 }

@@ -38,6 +38,11 @@ pub spec data Query {
   ignored: Ignored,
 }
 
+pub spec fn query(cells: [History], now: Row, interval: Int, rules: Rules) -> Query {
+  (year, crop, part_share, ignored) = (now.year, now.crop, rules.part_share, rules.ignored)
+  Query { cells, year, crop, interval, part_share, ignored }
+}
+
 spec fn Query.field_cells(self) -> Int { count_left(@cells, @year, @ignored) }
 
 // Whether an earlier planting is of the same crop, too recent, and on enough of the same cells.
@@ -47,8 +52,22 @@ pub spec fn Query.repeats(self, earlier: Row) -> Bool {
     and 100 * cells_that_repeat(@cells, earlier.year, @year, @crop) >= @part_share * @field_cells()
 }
 
+// Whether a cell is left in the field this year, whatever a cloud hid.
+spec fn Query.surely_keeps(self, cell: History) -> Bool {
+  if cell.code(@year) == unseen { not @ignored.has(true) } else { not @ignored[cell.code(@year)] }
+}
+
+// How many cells are surely left, and surely didn't have the crop in both years.
+spec fn Query.cells_that_differ(self, before: Int) -> Int {
+  @cells.count(cell => {
+    @surely_keeps(cell)
+      and not (may_have_had(cell, before, @crop) and may_have_had(cell, @year, @crop))
+  })
+}
+
 spec fn Query.may_repeat(self, before: Int) -> Bool {
-  100 * cells_that_may_repeat(@cells, before, @year, @crop) >= @part_share * @field_cells()
+  possible = cells_that_may_repeat(@cells, before, @year, @crop)
+  100 * possible >= @part_share * (possible + @cells_that_differ(before))
 }
 
 spec fn Query.is_ruled_out(self) -> Bool {
@@ -80,15 +99,7 @@ pub fn judge(
   rules: Rules,
 ) -> TooSoon {
   spec cells = land.histories()
-  spec asked = Query {
-    cells,
-    year: now.year,
-    crop: now.crop,
-    interval,
-    part_share: rules.part_share,
-    ignored: rules.ignored,
-  }
-
+  spec asked = query(cells, now, interval, rules)
   proved require counted.of == cells and now.crop != unseen and not rules.ignored[now.crop]
   proved require now.field_cells == asked.field_cells()
   claim asked.has_answer(rows, result)
@@ -150,21 +161,32 @@ fn count_twice(land: Land, before: Year, year: Year, crop: Code) -> Int {
 }
 
 // Whether enough cells would have the crop in both years, if it were on every unseen cell of both.
+// A cloud over a cell that can't repeat may hide an ignored name instead, and then fewer are
+// enough.
 fn could_repeat(land: Land, counted: Census, before: Year, now: Row, rules: Rules) -> Bool {
   spec cells = land.histories()
-  proved require counted.of == cells and now.crop != unseen
-  claim result
-    == (100 * cells_that_may_repeat(cells, before, now.year, now.crop)
-      >= rules.part_share * now.field_cells)
+  proved require counted.of == cells and now.crop != unseen and not rules.ignored[now.crop]
+  proved require now.field_cells == count_left(cells, now.year, rules.ignored)
+  claim every interval: Int {
+    result == query(cells, now, interval, rules).may_repeat(before)
+  }
 
   (year, crop, part_share) = (now.year, now.crop, rules.part_share)
+  clouds = counted.cells_with(year, unseen)
+  may_go = if clouds > 0 and rules.ignored.has(true) { clouds } else { 0 }
 
   // The earlier year's counts usually settle it, with no look at the cells.
   at_most = counted.cells_with(before, crop) + counted.cells_with(before, unseen)
-  if not reaches(at_most, part_share, now.field_cells) { return false }
+  if not reaches(at_most, part_share, now.field_cells - may_go) { return false }
 
   twice = never_seen.replaced(year, crop).replaced(before, crop)
-  reaches(land.count(cell => cell.fits(twice)), part_share, now.field_cells)
+  gone = if may_go == 0 {
+    0
+  } else {
+    land.count(cell => (cell.code(year) == unseen) & (not cell.fits(twice)))
+  }
+
+  reaches(land.count(cell => cell.fits(twice)), part_share, now.field_cells - gone)
 }
 
 // Only the plantings' years and crops matter to an answer.

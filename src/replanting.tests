@@ -67,3 +67,17 @@ test "an earlier planting is measured against the cells that were left in its ye
   expect_answer("11 11 ff ff ff ff", 2, 50, :yes(0, 2), "f")
   expect_answer("11 11 2f 2f 2f 2f", 2, 50, :unknown, "f")
 }
+
+test "a cloud that may hide an ignored name stands in the way of a no, just if that could matter" {
+  expect_answer("11 12 21 21 20", 2, 25, :no)
+  expect_answer("11 12 21 21 2f", 2, 25, :yes(0, 1), "f")
+  expect_answer("11 12 21 21 20", 2, 25, :unknown, "f")
+  expect_answer("11 12 21 21 20", 2, 26, :no, "f")
+  expect_answer("11 12 21 21 f0", 2, 25, :unknown, "f")
+  expect_answer("21 21 20 20 20 20", 2, 1, :no, "f")
+}
+
+test "a cloud counts either as the crop or as an ignored name, and not as both" {
+  expect_answer("10 21 21 21 20", 2, 25, :unknown, "f")
+  expect_answer("10 21 21 21 20", 2, 26, :no, "f")
+}
