@@ -6,8 +6,9 @@ import cores
 import file_details
 import io
 import system
+import ./census { Ignored }
 import ./division { PartShare }
-import ./history { unseen }
+import ./history { Code, unseen }
 import ./legend { CalendarYear, Crops }
 import ./planting { Rules }
 import ./printer { Printer }
@@ -46,10 +47,11 @@ data Rotation {
 }
 
 data Plantings {
-  share: Share = 80,                   // how much of a field a crop needs, for the year to be whole
-  part_share: PartShare = 10,          // how much of a field a patch needs, to count as a planting
-  interval: Interval?,                 // the fewest years from one planting of a crop to the next
+  share: Share = 80,  // how much of a field a crop needs, for the year to be whole
+  part_share: PartShare = 10,  // how much of a field a patch needs, to count as a planting
+  interval: Interval?,  // the fewest years from one planting of a crop to the next
   exceptions: List<(Text, Interval)>,  // give one crop its own interval
+  ignored: List<Text>,  // leave out the cells that were seen with this, such as water
 } where exceptions.is_empty() or interval is not none, "--crop needs --interval"
 
 data Weave {
@@ -70,7 +72,8 @@ Plantings is cli.Cli {
   share as "--share PERCENT",
   part_share as "--part PERCENT",
   interval as "--interval YEARS",
-  exceptions as "--crop NAME=YEARS"
+  exceptions as "--crop NAME=YEARS",
+  ignored as "--ignore NAME"
 }
 
 Weave is cli.Cli { out as "-o --out FILE" }
@@ -117,19 +120,35 @@ fn print_report(folder: Path, maps: Study, asked: Question) {
 
 fn print(text: [u8]) { io.with_stdout(add => add(text)) }
 
-fn intervals_by_crop(usual: Interval, exceptions: [(Text, Interval)], crops: Crops) -> Intervals {
-  var intervals: Intervals = [usual; 16], named = Set<Text>()
-  for (name, interval) in exceptions {
+// The codes of the crops that a repeated option names, in the same order.
+fn named_crops(option: Str, names: [Text], crops: Crops) -> List<Code> {
+  var codes = List<Code>()
+  for name in names {
     code = crops.code(name) else unseen
     if code == unseen {
-      fail Mistake { message: "--crop: \"{name}\" isn't a crop in crops.csv" }
+      fail Mistake { message: "{option}: \"{name}\" isn't a crop in crops.csv" }
     }
 
-    if not named.add(name) { fail Mistake { message: "--crop: {name} is given twice" } }
-    intervals[code] = interval
+    if codes.has(code) { fail Mistake { message: "{option}: {name} is given twice" } }
+    codes.push(code)
+  }
+
+  codes
+}
+
+fn intervals_by_crop(usual: Interval, exceptions: [(Text, Interval)], crops: Crops) -> Intervals {
+  var intervals: Intervals = [usual; 16]
+  for at, code in named_crops("--crop", exceptions.map(((name, _)) => name), crops) {
+    intervals[code] = exceptions[at].1
   }
 
   intervals
+}
+
+fn ignored_crops(names: [Text], crops: Crops) -> Ignored {
+  var ignored = [false; 16]
+  for code in named_crops("--ignore", names, crops) { ignored[code] = true }
+  ignored
 }
 
 fn print_returns(folder: Path, options: Options, rule: Rotation) {
@@ -141,7 +160,8 @@ fn print_returns(folder: Path, options: Options, rule: Rotation) {
 fn print_plantings(folder: Path, options: Options, asked: Plantings) {
   opened = open_study(folder, options)
   intervals = asked.interval.map(usual => intervals_by_crop(usual, asked.exceptions, opened.crops))
-  rules = Rules { share: asked.share, part_share: asked.part_share, intervals }
+  ignored = ignored_crops(asked.ignored, opened.crops)
+  rules = Rules { share: asked.share, part_share: asked.part_share, intervals, ignored }
   print_report(folder, opened, :plantings(rules))
 }
 

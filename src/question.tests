@@ -3,6 +3,7 @@ import csv
 import random
 import system { FakeDisk }
 import ./footprint { Extent }
+import ./pictures { ignoring }
 import ./roster
 
 with Fs, Disk, FileInfo, FileControl = FakeDisk.new()
@@ -76,7 +77,8 @@ test "small fields get the rows that the plain code gives them" (seed: u64) {
   }
 
   rules = Rules { share, part_share, intervals: if rng.below(4) == 0 { none } else { intervals } }
-  for question in [asked, :plantings(rules)] {
+  ignored = ignoring(["1", "f", "7f"][rng.below(3)])
+  for question in [asked, :plantings(rules), :plantings(Rules { ..rules, ignored })] {
     expect whole_report(question, maps, 255) == whole_report(question, maps, 0)
   }
 }
@@ -94,7 +96,8 @@ test "years with no map at either end change no verdict, count, part or return" 
     expect whole_report(asked, wide, small_rows) == whole_report(asked, tight, small_rows)
   }
 
-  plantings = Question.plantings(Rules { share, part_share: 10, intervals: [3; 16] })
+  ignored = ignoring(each("", "f"))
+  plantings = Question.plantings(Rules { share, part_share: 10, intervals: [3; 16], ignored })
   (kept, added) = (List.filled_by(tight.year_count(), n => "{2001 + n}"), ["cloudy", "empty"])
   wide_rows = csv.rows(whole_report(plantings, wide, small_rows), ',')
   expect wide_rows.filter(row => kept.has(row[1]))
