@@ -18,6 +18,7 @@ LEFT, TOP = 200_000, 6_100_000
 COMMANDS = [
     "sequences", "divided", "returns --interval 3 --min-cells 30", "returns --interval 3", "weave",
     "plantings", "plantings --interval 3", "plantings --interval 16",
+    "plantings --interval 16 --ignore fallow --ignore road",
 ]
 
 

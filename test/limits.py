@@ -11,6 +11,7 @@ LONG = "-" * 256
 COMMANDS = [
     "sequences --share 90", "divided --part 1", "returns --interval 16", "returns --interval 3 --min-cells 99",
     "plantings --share 90 --part 1", "plantings --interval 16 --crop c2=2",
+    "plantings --part 2 --interval 16 --ignore c2 --ignore c15",
 ]
 rng = random.Random(1)
 

@@ -74,7 +74,7 @@ def large_patches(cells, y):
                 if near in left and truth[near[0]][near[1]][y] == crop:
                     left.remove(near)
                     patch.append(near)
-        if 100 * len(patch) >= PART * len(cells): found.append((crop, patch))
+        if len(patch) > 1 and 100 * len(patch) >= PART * len(cells): found.append((crop, patch))
     return found
 
 
@@ -118,15 +118,20 @@ def plain_returns(cells):
     ]
 
 
-def plain_plantings(cells):
+def plain_plantings(boundary, ignored=()):
     """Yields each of the field's rows, without its name."""
-    def has(some, percent): return 100 * len(some) >= percent * len(cells)
     seen = defaultdict(set)  # By year and code.
-    for row, column in cells:
-        for y, code in enumerate([0] * INTERVAL + truth[row][column], -INTERVAL): seen[y, code].add((row, column))
+    for row, column in boundary:
+        for y, code in enumerate([0] * INTERVAL + truth[row][column], -INTERVAL):
+            if code not in ignored: seen[y, code].add((row, column))
 
     planted = defaultdict(list)
     for y, year in enumerate(YEARS):
+        cells = [(row, column) for row, column in boundary if truth[row][column][y] not in ignored]
+        if not cells:
+            yield f"{year},empty,?,,0,,,"
+            continue
+        def has(some, percent, gone=()): return 100 * len(some) >= percent * (len(cells) - len(gone))
         whole = [crop for crop in range(1, 16) if has(seen[y, crop], SHARE)]
         planted[y] = sorted({*whole, *dict(large_patches(cells, y))}, key=lambda crop: (-len(seen[y, crop]), crop))
         if whole: verdict = "patch"
@@ -136,7 +141,8 @@ def plain_plantings(cells):
         for crop in planted[y]:
             now, earlier = seen[y, crop], range(y - INTERVAL + 1, y)
             repeats = {b: now & seen[b, crop] for b in earlier if crop in planted[b] and has(now & seen[b, crop], PART)}
-            could = any(has((now | seen[y, 0]) & (seen[b, crop] | seen[b, 0]), PART) for b in earlier)
+            possible = [(now | seen[y, 0]) & (seen[b, crop] | seen[b, 0]) for b in earlier]
+            could = any(has(both, PART, gone=seen[y, 0] - both if ignored else ()) for both in possible)
             if repeats: too_soon = f"yes,{YEARS[max(repeats)]},{len(set().union(*repeats.values()))}"
             else: too_soon = "?,," if could else "no,,"
             yield f"{year},{'whole' if crop in whole else verdict},{NAMES[crop]},{len(now)},{len(cells)},{too_soon}"
@@ -181,6 +187,13 @@ assert {row.split(",")[1] for rows in plantings for row in rows} >= {"whole", "p
 assert {row.split(",")[5] for rows in plantings for row in rows} == {"yes", "no", "?", ""}
 expect_report(
     f"plantings study --interval {INTERVAL}",
+    (f"{name},{row}\n" for name, n, _, _ in fields() for row in plantings[n]),
+)
+
+plantings = [list(plain_plantings(cells_at(*corner), ignored=(3, 7))) for corner in corners]
+assert {row.split(",")[1] for rows in plantings for row in rows} >= {"empty", "whole", "cloudy", "divided"}
+expect_report(
+    f"plantings study --interval {INTERVAL} --ignore crop3 --ignore crop7",
     (f"{name},{row}\n" for name, n, _, _ in fields() for row in plantings[n]),
 )
 
