@@ -131,6 +131,7 @@ pub fn Census.seen(self, year: Year) -> Int {
 pub fn Census.cells_left(self, year: Year, ignored: Ignored) -> Size {
   claim result == count_left(@of, year, ignored)
 
+  if ignored == nothing_ignored { return @cells }
   var left = 0
   for code in 0..16 {
     invariant left == @of.count(cell => cell.code(year) < code and not ignored[cell.code(year)])

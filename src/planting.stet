@@ -159,6 +159,7 @@ pub fn find_plantings(land: Land, counted: Census, years: Size, rules: Rules) ->
   claim are_the_rows(result, land, 0, years, rules) and result.all(row => row.too_soon is none)
 
   var rows = List<Row>()
+  rows.reserve(years)
   for year in 0..years { rows.append(rows_in_year(land, counted, year, rules)) }
 
   rows
@@ -222,13 +223,6 @@ fn rows_in_year(land: Land, counted: Census, year: Year, rules: Rules) -> List<R
 
 const crops: [Code; 15] = [1, 2, 3, 4, 5, 6, 7, 8, 9, 10, 11, 12, 13, 14, 15]
 
-// An ignored name has none of the cells that are left.
-fn cells_kept(counted: Census, year: Year, crop: Code, rules: Rules) -> Int {
-  claim result == count_kept(counted.of, year, crop, rules)
-
-  if rules.ignored[crop] { 0 } else { counted.cells_with(year, crop) }
-}
-
 // The crop that was seen on the required share of a field that has cells left.
 fn whole_crop(counted: Census, year: Year, field_cells: Size, rules: Rules) -> Code? {
   proved require field_cells == count_left(counted.of, year, rules.ignored)
@@ -236,7 +230,8 @@ fn whole_crop(counted: Census, year: Year, field_cells: Size, rules: Rules) -> C
 
   if field_cells == 0 { return none }
   crops.first_where(
-    crop => reaches(cells_kept(counted, year, crop, rules), rules.share, field_cells)
+    crop => reaches(counted.cells_with(year, crop), rules.share, field_cells)
+      and not rules.ignored[crop]
   )
 }
 
@@ -264,7 +259,8 @@ fn find_large_patches(
 
   has_other = crops.any(crop => {
     crop != whole
-      and is_large(cells_kept(counted, year, crop, rules), field_cells, rules.part_share)
+      and is_large(counted.cells_with(year, crop), field_cells, rules.part_share)
+      and not rules.ignored[crop]
   })
 
   if not has_other { return [0; 16] }
@@ -282,9 +278,10 @@ fn could_be_whole(counted: Census, year: Year, field_cells: Size, rules: Rules) 
   claim result == may_be_whole(counted.of, year, rules)
 
   clouds = counted.cells_with(year, unseen)
-  crops.any(
-    crop => reaches(cells_kept(counted, year, crop, rules) + clouds, rules.share, field_cells)
-  )
+  crops.any(crop => {
+    kept = if rules.ignored[crop] { 0 } else { counted.cells_with(year, crop) }
+    reaches(kept + clouds, rules.share, field_cells)
+  })
 }
 
 // Large patches are parts if they have more than one crop, and hold the required share of the cells
