@@ -228,6 +228,7 @@ fn whole_crop(counted: Census, year: Year, field_cells: Size, rules: Rules) -> C
   proved require field_cells == count_left(counted.of, year, rules.ignored)
   claim every crop: Code { (result == crop) == is_whole(counted.of, year, crop, rules) }
 
+  proof one_is_whole(counted.of, year, rules)
   if field_cells == 0 { return none }
   crops.first_where(
     crop => reaches(counted.cells_with(year, crop), rules.share, field_cells)

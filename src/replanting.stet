@@ -28,6 +28,29 @@ spec fn cells_that_may_repeat(cells: [History], before: Int, year: Year, crop: C
   cells.count(cell => may_have_had(cell, before, crop) and may_have_had(cell, year, crop))
 }
 
+spec fn other_clouds(cells: [History], before: Int, year: Year, crop: Code) -> Int {
+  cells.count(cell => cell.code(year) == unseen and not may_have_had(cell, before, crop))
+}
+
+// Whether a cell is left in its field in a year, whatever a cloud hid.
+spec fn is_surely_left(cell: History, year: Year, ignored: Ignored) -> Bool {
+  if cell.code(year) == unseen { not ignored.has(true) } else { not ignored[cell.code(year)] }
+}
+
+// How many cells are surely left, and surely didn't have the crop in both years.
+spec fn cells_that_differ(
+  cells: [History],
+  before: Int,
+  year: Year,
+  crop: Code,
+  ignored: Ignored,
+) -> Int {
+  cells.count(cell => {
+    is_surely_left(cell, year, ignored)
+      and not (may_have_had(cell, before, crop) and may_have_had(cell, year, crop))
+  })
+}
+
 // The question that's asked of one planting, in a field with these cells.
 pub spec data Query {
   cells: List<History>,
@@ -52,22 +75,10 @@ pub spec fn Query.repeats(self, earlier: Row) -> Bool {
     and 100 * cells_that_repeat(@cells, earlier.year, @year, @crop) >= @part_share * @field_cells()
 }
 
-// Whether a cell is left in the field this year, whatever a cloud hid.
-spec fn Query.surely_keeps(self, cell: History) -> Bool {
-  if cell.code(@year) == unseen { not @ignored.has(true) } else { not @ignored[cell.code(@year)] }
-}
-
-// How many cells are surely left, and surely didn't have the crop in both years.
-spec fn Query.cells_that_differ(self, before: Int) -> Int {
-  @cells.count(cell => {
-    @surely_keeps(cell)
-      and not (may_have_had(cell, before, @crop) and may_have_had(cell, @year, @crop))
-  })
-}
-
 spec fn Query.may_repeat(self, before: Int) -> Bool {
   possible = cells_that_may_repeat(@cells, before, @year, @crop)
-  100 * possible >= @part_share * (possible + @cells_that_differ(before))
+  others = cells_that_differ(@cells, before, @year, @crop, @ignored)
+  100 * possible >= @part_share * (possible + others)
 }
 
 spec fn Query.is_ruled_out(self) -> Bool {
@@ -139,7 +150,13 @@ pub fn judge(
   // A year before the first is wholly unseen, so it could have had the crop on any cell.
   first = year - (interval - 1)
   possible = counted.cells_with(year, crop) + counted.cells_with(year, unseen)
-  prove every before in first..0 { cells_that_may_repeat(cells, before, year, crop) == possible }
+  prove every before in first..0 {
+    cells_that_may_repeat(cells, before, year, crop) == possible
+      and possible + cells_that_differ(cells, before, year, crop, rules.ignored) == now.field_cells
+  } by {
+    cells_are_shared_out(cells, before, year, crop, rules.ignored)
+  }
+
   if first < 0 and reaches(possible, part_share, now.field_cells) { return :unknown }
 
   for before in max(first, 0)..year {
@@ -165,28 +182,61 @@ fn count_twice(land: Land, before: Year, year: Year, crop: Code) -> Int {
 // enough.
 fn could_repeat(land: Land, counted: Census, before: Year, now: Row, rules: Rules) -> Bool {
   spec cells = land.histories()
+  spec possible = cells_that_may_repeat(cells, before, now.year, now.crop)
+  spec others = cells_that_differ(cells, before, now.year, now.crop, rules.ignored)
   proved require counted.of == cells and now.crop != unseen and not rules.ignored[now.crop]
   proved require now.field_cells == count_left(cells, now.year, rules.ignored)
-  claim every interval: Int {
-    result == query(cells, now, interval, rules).may_repeat(before)
-  }
+  claim result == (100 * possible >= rules.part_share * (possible + others))
 
   (year, crop, part_share) = (now.year, now.crop, rules.part_share)
+  proof cells_are_shared_out(cells, before, year, crop, rules.ignored)
   clouds = counted.cells_with(year, unseen)
   may_go = if clouds > 0 and rules.ignored.has(true) { clouds } else { 0 }
 
   // The earlier year's counts usually settle it, with no look at the cells.
   at_most = counted.cells_with(before, crop) + counted.cells_with(before, unseen)
+  prove possible <= at_most and possible + others >= now.field_cells - may_go
   if not reaches(at_most, part_share, now.field_cells - may_go) { return false }
 
-  twice = never_seen.replaced(year, crop).replaced(before, crop)
-  gone = if may_go == 0 {
-    0
-  } else {
-    land.count(cell => (cell.code(year) == unseen) & (not cell.fits(twice)))
-  }
+  gone = if may_go == 0 { 0 } else { count_other_clouds(land, before, year, crop) }
+  prove possible + others == now.field_cells - gone
+  reaches(count_possible(land, before, year, crop), part_share, now.field_cells - gone)
+}
 
-  reaches(land.count(cell => cell.fits(twice)), part_share, now.field_cells - gone)
+// How many cells may have had the crop in both years.
+fn count_possible(land: Land, before: Year, year: Year, crop: Code) -> Int {
+  proved require crop != unseen
+  claim result == cells_that_may_repeat(land.histories(), before, year, crop)
+
+  twice = never_seen.replaced(year, crop).replaced(before, crop)
+  land.count(cell => cell.fits(twice))
+}
+
+// How many cells are unseen in `year`, and were seen with something other than the crop before.
+fn count_other_clouds(land: Land, before: Year, year: Year, crop: Code) -> Int {
+  claim result == other_clouds(land.histories(), before, year, crop)
+
+  land.count(cell => {
+    (cell.code(year) == unseen) & (cell.code(before) != unseen) & (cell.code(before) != crop)
+  })
+}
+
+// A cell that's left may repeat, or surely differs, or is under a cloud that may leave it out.
+proof fn cells_are_shared_out(
+  cells: [History],
+  before: Int,
+  year: Year,
+  crop: Code,
+  ignored: Ignored,
+) {
+  spec possible = cells_that_may_repeat(cells, before, year, crop)
+  spec others = cells_that_differ(cells, before, year, crop, ignored)
+  spec clouded = other_clouds(cells, before, year, crop)
+
+  require not ignored[crop]
+
+  claim count_left(cells, year, ignored)
+    == possible + others + if ignored.has(true) { clouded } else { 0 }
 }
 
 // Only the plantings' years and crops matter to an answer.
@@ -214,4 +264,37 @@ pub proof fn overlaps_are_bounded(clear: [History], clouded: [History], year: Ye
     cells_that_may_repeat(clear, before, year, crop)
       <= cells_that_may_repeat(clouded, before, year, crop)
   }
+}
+
+// A year that may have had a repeat once the clouds are lifted already may have under them.
+pub proof fn doubts_only_shrink(clear: Query, clouded: Query) {
+  require clear == Query { ..clouded, cells: clear.cells }
+    and clear.cells.size == clouded.cells.size
+  require 0 <= clear.part_share <= 100 and not clear.ignored[clear.crop]
+  require every at, cell in clouded.cells { cell.is_confirmed_by(clear.cells[at]) }
+  claim every before: Int {
+    if clear.may_repeat(before) { clouded.may_repeat(before) }
+  } by {
+    (year, crop, ignored) = (clear.year, clear.crop, clear.ignored)
+    overlaps_are_bounded(clear.cells, clouded.cells, year, crop)
+    share_grows(
+      clear.part_share,
+      cells_that_may_repeat(clear.cells, before, year, crop),
+      cells_that_differ(clear.cells, before, year, crop, ignored),
+      cells_that_may_repeat(clouded.cells, before, year, crop),
+      cells_that_differ(clouded.cells, before, year, crop, ignored),
+    )
+  }
+
+  claim every earlier: Row {
+    if clear.repeats(earlier) { clear.may_repeat(earlier.year) }
+  } by {
+    cells_are_shared_out(clear.cells, earlier.year, clear.year, clear.crop, clear.ignored)
+  }
+}
+
+// Cells that have a share still have it if there are more of them, and fewer others.
+pub proof fn share_grows(percent: Int, cells: Int, others: Int, more: Int, fewer: Int) {
+  require 0 <= percent <= 100 and cells <= more and fewer <= others
+  claim if 100 * cells >= percent * (cells + others) { 100 * more >= percent * (more + fewer) }
 }

@@ -13,6 +13,20 @@ spec fn is_judged(land: Land, years: Size, rules: Rules, rows: [Row]) -> Bool {
   are_the_rows(rows, land, 0, years, rules) and are_compared(rows, land.histories(), rules)
 }
 
+proof fn one_is_whole(cells: [History], year: Year, rules: Rules) {
+  claim every a: Code, b: Code {
+    if is_whole(cells, year, a, rules) and is_whole(cells, year, b, rules) { a == b }
+  } by {
+    two_are_left(cells, year, a, b, rules.ignored)
+  }
+}
+
+proof fn two_are_left(cells: [History], year: Year, a: Code, b: Code, ignored: Ignored) {
+  claim if a != b and not ignored[a] and not ignored[b] {
+    count_of(cells, year, a) + count_of(cells, year, b) <= count_left(cells, year, ignored)
+  }
+}
+
 // A year that's divided or mixed under clouds wouldn't be whole without them, whatever they hid.
 pub proof fn clouds_never_break_a_year(
   clear: Land,
@@ -25,7 +39,52 @@ pub proof fn clouds_never_break_a_year(
   require row.is_right(clouded.histories(), rules) and lifted.is_right(clear.histories(), rules)
   claim if row.verdict is :divided | :mixed { lifted.verdict != :whole }
 
-  counts_are_bounded(clear.histories(), clouded.histories(), row.year, lifted.crop)
+  if lifted.verdict == :whole {
+    whole_was_possible(clear.histories(), clouded.histories(), row.year, lifted.crop, rules)
+  }
+}
+
+proof fn whole_was_possible(
+  clear: [History],
+  clouded: [History],
+  year: Year,
+  crop: Code,
+  rules: Rules,
+) {
+  require clear.size == clouded.size and is_whole(clear, year, crop, rules)
+  require every at, cell in clouded { cell.is_confirmed_by(clear[at]) }
+  claim may_be_whole(clouded, year, rules)
+
+  counts_are_bounded(clear, clouded, year, crop)
+  others_stay(clear, clouded, year, crop, rules.ignored)
+  (seen, possible) =
+    (count_of(clear, year, crop), count_of(clouded, year, crop) + count_of(clouded, year, unseen))
+  replanting.share_grows(
+    rules.share,
+    seen,
+    count_left(clear, year, rules.ignored) - seen,
+    possible,
+    count_left(clouded, year, rules.ignored) - possible,
+  )
+}
+
+// Lifting clouds may leave fewer cells, but those that were seen with another crop stay.
+proof fn others_stay(
+  clear: [History],
+  clouded: [History],
+  year: Year,
+  crop: Code,
+  ignored: Ignored,
+) {
+  require clear.size == clouded.size and crop != unseen and not ignored[crop]
+  require every at, cell in clouded { cell.is_confirmed_by(clear[at]) }
+  claim count_of(clear, year, crop)
+    <= count_left(clear, year, ignored)
+    <= count_left(clouded, year, ignored)
+  claim count_left(clear, year, ignored) - count_of(clear, year, crop)
+    >= count_left(clouded, year, ignored)
+      - count_of(clouded, year, crop)
+      - count_of(clouded, year, unseen)
 }
 
 proof fn counts_are_bounded(clear: [History], clouded: [History], year: Year, crop: Code) {
@@ -43,6 +102,8 @@ proof fn planting_stands(clear: Land, clouded: Land, year: Year, crop: Code, rul
   require is_lifted(clear, clouded) and is_planting(clouded, year, crop, rules)
   claim is_planting(clear, year, crop, rules)
 
+  counts_are_bounded(clear.histories(), clouded.histories(), year, crop)
+  others_stay(clear.histories(), clouded.histories(), year, crop, rules.ignored)
   prove every piece: Piece {
     if is_large_planting(clouded, year, rules, piece) {
       is_large_planting(clear, year, rules, piece)
@@ -81,6 +142,14 @@ pub proof fn clouds_change_no_answer(
     }
   } by {
     planting_stands(clear, clouded, found.year, found.crop, rules)
+  }
+
+  if rules.intervals is some(intervals) and row.crop != unseen {
+    others_stay(clear.histories(), clouded.histories(), row.year, row.crop, rules.ignored)
+    replanting.doubts_only_shrink(
+      replanting.query(clear.histories(), lifted, intervals[row.crop], rules),
+      replanting.query(clouded.histories(), row, intervals[row.crop], rules),
+    )
   }
 
   replanting.overlaps_are_bounded(clear.histories(), clouded.histories(), row.year, row.crop)
