@@ -294,7 +294,7 @@ pub proof fn doubts_only_shrink(clear: Query, clouded: Query) {
 }
 
 // Cells that have a share still have it if there are more of them, and fewer others.
-pub proof fn share_grows(percent: Int, cells: Int, others: Int, more: Int, fewer: Int) {
+proof fn share_grows(percent: Int, cells: Int, others: Int, more: Int, fewer: Int) {
   require 0 <= percent <= 100 and cells <= more and fewer <= others
   claim if 100 * cells >= percent * (cells + others) { 100 * more >= percent * (more + fewer) }
 }

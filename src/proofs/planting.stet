@@ -55,17 +55,7 @@ proof fn whole_was_possible(
   require every at, cell in clouded { cell.is_confirmed_by(clear[at]) }
   claim may_be_whole(clouded, year, rules)
 
-  counts_are_bounded(clear, clouded, year, crop)
   others_stay(clear, clouded, year, crop, rules.ignored)
-  (seen, possible) =
-    (count_of(clear, year, crop), count_of(clouded, year, crop) + count_of(clouded, year, unseen))
-  replanting.share_grows(
-    rules.share,
-    seen,
-    count_left(clear, year, rules.ignored) - seen,
-    possible,
-    count_left(clouded, year, rules.ignored) - possible,
-  )
 }
 
 // Lifting clouds may leave fewer cells, but those that were seen with another crop stay.
