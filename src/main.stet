@@ -47,11 +47,11 @@ data Rotation {
 }
 
 data Plantings {
-  share: Share = 80,  // how much of a field a crop needs, for the year to be whole
-  part_share: PartShare = 10,  // how much of a field a patch needs, to count as a planting
-  interval: Interval?,  // the fewest years from one planting of a crop to the next
+  share: Share = 80,                   // how much of a field a crop needs, for the year to be whole
+  part_share: PartShare = 10,          // how much of a field a patch needs, to count as a planting
+  interval: Interval?,                 // the fewest years from one planting of a crop to the next
   exceptions: List<(Text, Interval)>,  // give one crop its own interval
-  ignored: List<Text>,  // leave out the cells that were seen with this, such as water
+  ignored: List<Text>,                 // leave out the cells of a name, such as water
 } where exceptions.is_empty() or interval is not none, "--crop needs --interval"
 
 data Weave {
