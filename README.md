@@ -114,6 +114,17 @@ the first of these that fits.
   every unseen cell of both.
 - `?`: the maps can't tell.
 
+`--ignore NAME` leaves out what isn't farmed, as in `--ignore water --ignore trees` for sloughs and
+bush. Each name is from crops.csv, and can be given once. Only `plantings` takes it.
+- A cell that was seen with such a name is left out of the field for that year alone, and is in no
+  patch. The name is never a planting, so giving it an interval with `--crop` changes nothing.
+- `field_cells` counts the cells that are left in the row's year, cloudy ones included, and `--share`
+  and `--part` are percentages of that. So 12 cells of wheat beside 4 of water are `whole`, with 12 of
+  12, and a year with no cells left is `empty`.
+- For a `yes`, the cells that repeat have to be `--part` percent of those left in the row's own year.
+- A cloud may hide an ignored name, and then the field is smaller than it looks. So a `no` also has to
+  hold if the clouds over cells that can't repeat hid such a name. If it wouldn't, the answer is `?`.
+
 **weave** saves a little-endian 64-bit word for each cell, row by row. The first chosen year is in the
 lowest four bits. Each year holds a code from crops.csv, or 0 if the cell wasn't seen.
 
@@ -132,7 +143,8 @@ just AVX2, the reports take about a quarter longer.
 | plantings --interval 3 | 3.5 s | 2.9 s | 160 MB |
 | plantings --interval 16 | 6.4 s | 5.9 s | 170 MB |
 
-The times for `plantings` are from a slower machine, on which `sequences` takes 0.8 s.
+The times for `plantings` are from a slower machine, on which `sequences` takes 0.8 s. Ignoring two
+names adds under a tenth to the last one's time and memory.
 
 That's for *small* fields, which have up to 255 rows and columns, and a name of up to 255 bytes. On a
 map of over 32,896 columns they have fewer rows, down to 8 at a million. Vector code judges those, and
@@ -174,13 +186,15 @@ out a panic. `stet prove --list-claims` lists the claims, and src/proofs/ has th
   fields that need three or more parts to reach the share, that no part is found where there's none,
   and each part's exact size and box.
 - **Plantings.** Every year has a row, the rows are in order, and no planting is left out or listed
-  twice. Each count is exact, and a cloud is never a planting. `empty`, `whole`, `patch` and `cloudy`
-  are given just as described above, so a year is `divided` or `mixed` only if it wouldn't be `whole`
-  without its clouds. For the plantings that are listed, `too_soon`, `last_planted` and `repeated` are
-  exact. Whatever the clouds and the missing maps hid, a `no` would never turn into another answer.
-  That its row would still be there, and that a `yes` would stay a `yes`, rest on one thing that's only
-  tested: that a crop without the share is listed only if it really has a large patch. Telling `divided`
-  from `mixed`, and that small and large fields get the same rows, are only tested too.
+  twice. `cells` and `field_cells` are exact, and neither a cloud nor an ignored name is ever a planting.
+  `empty`, `whole`, `patch` and `cloudy` are given just as described above, so `whole` has the share of
+  its row's `field_cells`, and a year is `divided` or `mixed` only if it wouldn't be `whole` without its
+  clouds. For the plantings that are listed, `too_soon`, `last_planted` and `repeated` are exact.
+  Whatever the clouds and the missing maps hid, even an ignored name, a `no` would never turn into
+  another answer. That its row would still be there, and that a `yes` would stay a `yes`, rest on one
+  thing that's only tested: that a crop without the share is listed only if it really has a large patch.
+  Reading `--ignore`, telling `divided` from `mixed`, and that small and large fields get the same rows,
+  are only tested too.
 - **A field's cells.** The plain tracer gives exactly the cells whose centers are inside a boundary.
   The histories that are gathered for a field are the woven ones of its traced cells, and no others.
   But the usual boundary, one ring of up to 63 columns, goes to a vector tracer that's only tested.
