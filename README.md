@@ -157,55 +157,49 @@ fields.csv is read fastest if its header is `field,boundary`, and each boundary 
 decimals. If a cell has a line break in it, the file may have to be read whole, on one core.
 
 ## What's proved, and what's tested
-These are proved for small fields and for large ones. They're about runs that finish, and don't rule
-out a panic. `stet prove --list-claims` lists the claims, and src/proofs/ has the longer proofs.
+The proofs cover weaving the maps, and judging a field once its cells are known, whether it's small or
+large. They're about runs that finish, and don't rule out a panic. `stet prove --list-claims` lists the
+claims, and src/proofs/ has the longer proofs.
 
-- **Years.** A study's years run from `--from` to `--to`, and the ones that count as missing are just
-  those whose maps weren't found. Finding the maps, printing the warnings and the columns, and that
-  empty years at either end change no finding are only tested.
-- **Histories.** Each row is woven from its own bytes in each map, if no map changes during the run.
-  Every history holds exactly the translated code for each year, and a year with no map is unseen.
-  Weaving a row fails just when it has an unlisted code, and then points to the first.
-  A sweep of the rows only succeeds if, after its last read, every map is found with the size and the
-  time that were noted for it. Noting those as it's opened, reading the legends, matching maps and
-  legends to years, and saving the words are only tested.
-- **Sequences.** A field gets a sequence only when the required share of its cells agree, as described
-  above, with the right count and the right years left out. Every crop that it names was seen on most
-  of the field in that year. A field is divided or mixed only if it would have no sequence without its
-  clouds either. Every field's verdict, count and sequence are exact, and the same from the vector code
-  and the plain code, apart from telling divided from mixed, which is under Parts. Heavy cloud can take
-  a search, which finds the first usual crops in NOTES.md's order. It gives up, and calls the field
-  cloudy, just when it needs more than 10,000 tries. That never happens to a field that was partly
-  clouded in three years or fewer.
-- **Returns.** A field's returns are exactly the early ones, each once and in order, with its count
-  and its box. Neither year of a return is ever cloudy or missing, and nothing is carried over from
-  one field to the next. Reading `--crop`, and applying `--min-cells` to a large field, are only tested.
-- **Parts.** A part is always of a crop that was seen in its year, and that year has a part with
-  another crop, so a cloud is never taken for a part. If two connected patches of different crops are
-  each large enough, and together hold the required share, both are found. The rest is only tested:
-  fields that need three or more parts to reach the share, that no part is found where there's none,
-  and each part's exact size and box.
-- **Plantings.** Every year has a row, the rows are in order, and no planting is left out or listed
-  twice. `cells` and `field_cells` are exact, and neither a cloud nor an ignored name is ever a planting.
-  `empty`, `whole`, `patch` and `cloudy` are given just as described above, so `whole` has the share of
-  its row's `field_cells`, and a year is `divided` or `mixed` only if it wouldn't be `whole` without its
-  clouds. For the plantings that are listed, `too_soon`, `last_planted` and `repeated` are exact.
-  Whatever the clouds and the missing maps hid, even an ignored name, a `no` would never turn into
-  another answer. That its row would still be there, and that a `yes` would stay a `yes`, rest on one
-  thing that's only tested: that a crop without the share is listed only if it really has a large patch.
-  Reading `--ignore`, telling `divided` from `mixed`, and that small and large fields get the same rows,
-  are only tested too.
-- **A field's cells.** The plain tracer gives exactly the cells whose centers are inside a boundary.
-  The histories that are gathered for a field are the woven ones of its traced cells, and no others.
-  But the usual boundary, one ring of up to 63 columns, goes to a vector tracer that's only tested.
-  So are reading fields.csv, and the sweep that matches each field with its cells and its findings.
+What comes before and after is only tested: reading the options and the CSV files, finding the maps and
+their legends, matching each field with its cells and its results, choosing which results a report
+lists, printing the reports and the messages, and saving the histories.
 
-Checked on every field, with a panic if it's false: that a small field's cells are in order and inside
-its box, and that the rows that a field needs are still in memory.
+- **Years.** A study's years run from `--from` to `--to`, and the missing ones are just those whose maps
+  weren't found. That empty years at either end change no answer is only tested.
+- **Histories.** Every history holds exactly the translated code for each year, if no map changes during
+  the run, and a year with no map is unseen. Weaving a row fails just when it has an unlisted code, and
+  then points to the first. Reading the maps only succeeds if each is then found with the size and the
+  time that were noted for it. That they're noted when it's opened is only tested.
+- **A field's cells.** Finding them is only tested for the usual boundary, which is one ring of up to 63
+  columns. Any other gets exactly the cells whose centers are inside it, provided that its holes are
+  within its outer ring and don't overlap. Nothing checks that, and if it's false, the field also gets the
+  cells that are in a hole but outside the ring, or in two holes (see REVIEWS.md). Each cell that's found
+  gets its own history.
+- **Sequences.** A field gets a sequence only when the required share of its cells agree, and every crop
+  in it was seen on most of the field in that year. The verdict, the count and the years that are left out
+  are exact, apart from telling `divided` from `mixed`, which is under Parts. A field is one of those only
+  if it would have no sequence without its clouds either. Under heavy cloud, the usual crops are searched
+  for in NOTES.md's order. The search gives up, and calls the field `cloudy`, just when it needs more than
+  10,000 tries. That never happens to a field that was partly clouded in three years or fewer.
+- **Returns.** A field's returns are exactly the early ones, each once and in order, with its count and
+  its box. Neither year of a return is ever cloudy or missing, and nothing is carried over from one field
+  to the next. Applying `--min-cells` to a large field is only tested.
+- **Parts.** A part is always of a crop that was seen in its year, and that year has a part with another
+  crop, so a cloud is never a part. If two connected patches of different crops are each large enough, and
+  together hold the required share, both are found. The rest is only tested: fields that need three or
+  more parts to reach the share, that no part is found where there's none, and each part's size and box.
+- **Plantings.** Every year has a row, the rows are in order, and no planting is left out or listed twice.
+  Neither a cloud nor an ignored name is ever listed. `cells` and `field_cells` are exact. A year is
+  `empty`, `whole` or `cloudy` just as described above, and is `divided` or `mixed` only if it wouldn't be
+  `whole` without its clouds. Telling `divided` from `mixed` is only tested. So is leaving out specks,
+  which means that a crop without the share is listed only if it has a large enough patch.
+- **Too soon.** `too_soon`, `last_planted` and `repeated` are exact, if the listed plantings are right.
+  Whatever the clouds and the missing maps hid, even an ignored name, a `no` would never turn into another
+  answer. If no speck was listed, its row would still be there, and a `yes` would stay a `yes`.
 
-The proofs stop at a field's findings. Choosing which of them a report lists, packing them and laying
-them out are only tested. So are the command line, the messages, and saving the histories all or
-nothing.
+Two things are checked on every field, with a panic if they're false: that a small field's cells are in
+order and inside its box, and that the rows that a field needs are still in memory.
 
 The tests compare the vector code with the plain code, and that with simpler versions, on generated
 fields. test/limits.py compares the two as they're built, on fields at each size limit.
