@@ -58,3 +58,54 @@ Each of these was tried. None is counted as a bug, but each could hurt a user.
 - Files that were cut short, empty, doubled, linked, touched during a run, or had bare CRs. A study inside
   another. `weave` to links, pipes, a socket and a full disk, twice at once, and interrupted. No data was lost.
 - The search's limit of 10,000 tries, and a cloud that turns `mixed` into `divided`. Both are as NOTES.md says.
+
+## 2027-01-09, a second review, of 4b7f4ea
+
+### Bugs
+No new bug was found. The two above are still there, since the code hasn't changed.
+
+### For the owner to decide
+Each of these was tried, and ends with exit code 0 and no warning. None breaks a written rule, but each
+could hurt a user. The made-up fields have 26 by 26 cells.
+- **Should `too_soon` say `no` of a planting that's all on repeated ground?** Canola is on columns 0 to 5
+  in 2023. It was on columns 0 and 1 in 2020, on 2 and 3 in 2021, and on 4 and 5 in 2022.
+  `plantings --interval 4` gives canola's row `156,676,no`, though all 156 cells came back too soon, which
+  is 23% of the field. No one earlier year has `--part` percent. One year is enough to show it, too: a strip
+  of 78 cells that's canola twice running, with 7 different cells wrongly classed each time, gets `no`
+  with `--interval 2`. Of its 71 cells, 64 repeat.
+- **Should a field that's farmed in strips have no plantings?** Its strips are two cells wide, and every
+  other one is canola in both 2020 and 2021. `plantings --interval 2` gives `mixed,?` for both years, with no
+  `too_soon`, and `divided` lists nothing. Yet `returns` finds 364 cells, which is 54% of the field.
+  With `--part 7` it's `divided` and `yes`, but nothing tells the analyst to try that.
+- **Should `returns --from` say that it didn't look at the earlier maps?** On the example,
+  `returns --interval 3 --from 2024` prints just its header, though SW-12's canola came back in 2024 and
+  2022's map is in the folder. NOTES.md says so, but it reads as a clean audit of 2024.
+- **Should a last year that has a legend but no map be named?** In a copy of example/, run
+  `gzip maps/2024.map`. SW-12 turns from `divided` to `agreed` and loses its return, and nothing mentions
+  2024. A year in the middle would have been named, as would this one with `--to 2024`.
+- **Should a field that was seen in two halves be `agreed`?** It's all wheat in 2020. In 2021 its west half
+  is wheat and its east half canola, and a cloud hides the first 16 rows. `sequences` gives
+  `676,agreed,546,wheat,?`, and `divided` lists nothing, though a patch of 130 cells was seen of each crop.
+  With 15 rows hidden it's `divided`.
+- **Should a change to fields.csv stop a run, as a change to a map does?** The province's was still being
+  written, a line at a time, during six runs of `sequences`. One stopped at an unclosed quote. The other
+  five reported on between 177,030 and 447,827 of its 640,000 fields.
+- **Should a ring that overlaps itself be refused?** If NE-12's points are listed twice over in its one
+  ring, the field is `empty`, and its return is lost. A ring that loops over its own ground loses the cells
+  that it encloses twice. Strict WKT forbids both, as it does the holes in bug 1 above.
+
+### What was tried
+- 90,000 boundaries in 1,500 studies, against a separate version in exact arithmetic that subtracts holes,
+  with no difference in any count or box. They had degrees, feet, negative coordinates, up to 12 decimals,
+  700 points, sound holes, overlapping parcels, and names at the size limits, on 1 to 9 cores.
+- Every command with AVX2 in place of AVX-512, on five of test/limits.py's studies, and `sequences`, `returns`
+  and `weave` on the province with 1 to 64 cores. The bytes were the same.
+- The ticket's promise: without `--ignore`, `plantings` on the province prints the same bytes as 51f0762,
+  and is as fast. Cut into fields of 64 to 270 cells a side, the province took at most 74 s.
+- The province's fields.csv shuffled, with line breaks in a column of notes, with a name repeated at its end,
+  and with 200,000 parcels in one field. None took over 6 s.
+- About 40 ways of saving the CSV files, and odd names for the study, its crops and stray files in maps/.
+  Each was read rightly or refused. A file in Windows-1252 is refused with exit code 2, and no line number.
+- Readers that waited for two minutes, runs that were suspended or signaled, a full or closed standard
+  output, a limit on file size, and `--out` as a hard link to a map. Each run gave the right bytes or failed,
+  and no file was harmed.
