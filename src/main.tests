@@ -961,3 +961,50 @@ test "--ignore takes each name in crops.csv once, and only plantings has it" wit
     }
   })
 }
+
+// In 2020 the west half of the map is wheat and the east half canola. In 2021 it's all canola.
+fn with_neighbors(fields: Str, scene: fn()) {
+  maps: List<(Int, Str)> = [
+    (2020, "33334444 33334444 33334444 33334444"),
+    (2021, "55555555 55555555 55555555 55555555"),
+  ]
+  with_four_rows(8, "2020,3,wheat 2020,4,canola 2021,5,canola", maps, () => {
+    write_file("s/fields.csv", "field,boundary\n{fields}")
+    scene()
+  })
+}
+
+test "a hole that reaches past a field's edge doesn't get it blamed for its neighbor's crop"
+    with scenarios {
+  fields = """
+    west,"POLYGON ((0 4, 4 4, 4 0, 0 0, 0 4), (3 3, 6 3, 6 1, 3 1, 3 3))"
+    east,"POLYGON ((4 4, 8 4, 8 0, 4 0, 4 4))"
+    """
+  with_neighbors(fields, () => {
+    expect run_command("returns s --interval 2")
+      == printed([returns_columns, "east,canola,2020,2021,16,0,3,4,7"])
+  })
+}
+
+test "a hole only takes cells away, wherever it is, and only from its own polygon" with scenarios {
+  (ring, middle) = ("(0 4, 4 4, 4 0, 0 0, 0 4)", "(1 3, 3 3, 3 1, 1 1, 1 3)")
+  fields = """
+    past,"POLYGON ({ring}, (3 3, 6 3, 6 1, 3 1, 3 3))"
+    twice,"POLYGON ({ring}, {middle}, {middle})"
+    overlap,"POLYGON ({ring}, {middle}, (2 2, 4 2, 4 0, 2 0, 2 2))"
+    outside,"POLYGON ({ring}, (5 3, 7 3, 7 1, 5 1, 5 3))"
+    covered,"POLYGON ({middle}, {ring})"
+    island,"MULTIPOLYGON (({ring}, {middle}), ((1 2, 2 2, 2 1, 1 1, 1 2)))"
+    """
+  with_neighbors(fields, () => {
+    expect run_command("sequences s") == printed([
+      "field,cells,verdict,agreeing,2020,2021",
+      "past,14,agreed,14,wheat,canola",
+      "twice,12,agreed,12,wheat,canola",
+      "overlap,9,agreed,9,wheat,canola",
+      "outside,16,agreed,16,wheat,canola",
+      "covered,0,empty,,,",
+      "island,13,agreed,13,wheat,canola",
+    ])
+  })
+}
