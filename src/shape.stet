@@ -69,8 +69,13 @@ spec fn edges_left_of(points: [Point], cell: Cell) -> Int {
   edges_left_of(points[..last], cell) + Int(is_left_of(points[last - 1], points[last], cell))
 }
 
+spec fn encloses(ring: Ring, cell: Cell) -> Bool { edges_left_of(ring, cell) % 2 == 1 }
+
+// A polygon has the cells that are inside its first ring, and inside none of its holes.
 pub spec fn is_inside(polygon: Polygon, cell: Cell) -> Bool {
-  polygon.sum(ring => edges_left_of(ring, cell)) % 2 == 1
+  polygon.size > 0
+    and encloses(polygon[0], cell)
+    and every hole in polygon[1..] { not encloses(hole, cell) }
 }
 
 pub spec fn is_on_map(cell: Cell) -> Bool {
@@ -86,6 +91,11 @@ pub fn spans_inside(polygons: [Polygon]) -> List<Span> {
   }
 
   claim are_in_order(result) and are_in_reading_order(cells_in(result))
+
+  // A hole never adds a cell.
+  claim every cell in cells_in(result) {
+    any polygon in polygons { polygon.size > 0 and encloses(polygon[0], cell) }
+  }
 
   var spans = List<Span>()
   for n, polygon in polygons {

@@ -19,18 +19,21 @@ fn cells_of(spans: [Span]) -> List<(Int, Int)> {
 }
 
 // The plain version counts the edges on the left of one cell's center, with no division.
-fn plain_is_inside(polygon: Polygon, row: Int, column: Int) -> Bool {
+fn plain_encloses(ring: Ring, row: Int, column: Int) -> Bool {
   (x, y) = (column * 1024 + 512, row * 1024 + 512)
   var edges = 0
-  for ring in polygon {
-    for i in 1..ring.size {
-      (a, b) = (ring[i - 1], ring[i])
-      side = (x - a.x) * (b.y - a.y) - (b.x - a.x) * (y - a.y)
-      if (a.y <= y < b.y and side >= 0) or (b.y <= y < a.y and side <= 0) { edges += 1 }
-    }
+  for i in 1..ring.size {
+    (a, b) = (ring[i - 1], ring[i])
+    side = (x - a.x) * (b.y - a.y) - (b.x - a.x) * (y - a.y)
+    if (a.y <= y < b.y and side >= 0) or (b.y <= y < a.y and side <= 0) { edges += 1 }
   }
 
   edges % 2 == 1
+}
+
+fn plain_is_inside(polygon: Polygon, row: Int, column: Int) -> Bool {
+  [outer, ..] = polygon[..] else return false
+  plain_encloses(outer, row, column) and not polygon[1..].any(h => plain_encloses(h, row, column))
 }
 
 test "any polygons have the plain version's cells, once each" (corners: List<List<List<Corner>>>) {
@@ -42,6 +45,18 @@ test "any polygons have the plain version's cells, once each" (corners: List<Lis
   expect cells_of(spans) == expected
   for i in 1..spans.size {
     expect spans[i - 1].row < spans[i].row or spans[i - 1].end < spans[i].start
+  }
+}
+
+test "one more hole never adds a cell, wherever it's drawn" (
+  outer: List<Corner>,
+  holes: List<List<Corner>>,
+) {
+  var polygon: Polygon = [each(ring_of(outer), square(2, 14))]
+  for hole in holes {
+    before = cells_of(spans_inside([polygon]))
+    polygon.push(ring_of(hole))
+    expect cells_of(spans_inside([polygon])).all(cell => before.has(cell))
   }
 }
 
