@@ -26,6 +26,7 @@
     never a planting.
 14. Small and large fields get the same answers.
 15. An ignored name is never listed as a planting.
+16. A hole never adds a cell to a field.
 
 ## Other rules that a user would notice
 - A year with no map still counts toward an interval. Nothing is known of returns from before the first

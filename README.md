@@ -66,7 +66,10 @@ Each CSV file starts with a line that names its columns.
 | crops.csv | The common legend, as `code,crop`, with codes from 1 to 15. |
 | legends.csv | Each year's translation, as `year,code,crop`, with codes from 0 to 15. The crop is a name from crops.csv, or `?` for cloud or no data. Every code in a map has to be listed. |
 | maps/YEAR.map | The cells, from north to south, with no header. A byte is two cells, with the left one in its high half. Each row starts on a new byte. |
-| fields.csv | `field,boundary`, where a boundary is a WKT `POLYGON` or `MULTIPOLYGON` in the grid's units. A field has the cells whose centers are inside it. |
+| fields.csv | `field,boundary`, where a boundary is a WKT `POLYGON` or `MULTIPOLYGON` in the grid's units. A field has the cells of any of its polygons. |
+
+A polygon has the cells whose centers are inside its first ring, and inside none of its holes. Holes may
+overlap, or reach past that ring. A ring loses any ground that it encloses twice.
 
 ## The commands
 **sequences** gives each field a verdict.
@@ -172,10 +175,8 @@ lists, printing the reports and the messages, and saving the histories.
   then points to the first. Reading the maps only succeeds if each is then found with the size and the
   time that were noted for it. That they're noted when it's opened is only tested.
 - **A field's cells.** Finding them is only tested for the usual boundary, which is one ring of up to 63
-  columns. Any other gets exactly the cells whose centers are inside it, provided that its holes are
-  within its outer ring and don't overlap. Nothing checks that, and if it's false, the field also gets the
-  cells that are in a hole but outside the ring, or in two holes (see REVIEWS.md). Each cell that's found
-  gets its own history.
+  columns. Any other gets exactly the cells that are inside a polygon's first ring and none of its holes,
+  so a hole never adds a cell. Each cell that's found gets its own history.
 - **Sequences.** A field gets a sequence only when the required share of its cells agree, and every crop
   in it was seen on most of the field in that year. The verdict, the count and the years that are left out
   are exact, apart from telling `divided` from `mixed`, which is under Parts. A field is one of those only

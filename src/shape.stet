@@ -99,18 +99,50 @@ pub fn spans_inside(polygons: [Polygon]) -> List<Span> {
 
   var spans = List<Span>()
   for n, polygon in polygons {
-    invariant (n > 0 or spans.is_empty()) and (n > 1 or are_sorted(spans))
     invariant every cell: Cell {
       covers(spans, cell)
         == (is_on_map(cell) and any done in polygons[..n] { is_inside(done, cell) })
     }
 
-    add_spans(polygon, edit spans)
+    if polygon.size == 1 {
+      add_spans(polygon[0], edit spans)
+    } else if polygon.size > 1 {
+      add_difference(enclosed_by(polygon[..1]), enclosed_by(polygon[1..]), edit spans)
+    }
   }
 
-  spec unsorted = spans
-  if polygons.size > 1 { spans.sort_by(span => (span.row, span.start)) }
-  prove are_sorted(spans) and every cell: Cell { covers(spans, cell) == covers(unsorted, cell) }
+  joined = union_of(spans)
+  proof cells_are_covered(joined)
+  joined
+}
+
+// The cells that any of the rings encloses.
+fn enclosed_by(rings: [Ring]) -> List<Span> {
+  claim are_in_order(result)
+  claim every cell: Cell {
+    covers(result, cell) == (is_on_map(cell) and any ring in rings { encloses(ring, cell) })
+  }
+
+  var spans = List<Span>()
+  for n, ring in rings {
+    invariant every cell: Cell {
+      covers(spans, cell) == (is_on_map(cell) and any done in rings[..n] { encloses(done, cell) })
+    }
+
+    add_spans(ring, edit spans)
+  }
+
+  union_of(spans)
+}
+
+// Sorts the spans, and joins those that touch or overlap.
+fn union_of(take unsorted: List<Span>) -> List<Span> {
+  claim are_in_order(result)
+  claim every cell: Cell { covers(result, cell) == covers(old unsorted, cell) }
+
+  var spans = unsorted
+  spans.sort_by(span => (span.row, span.start))
+  prove are_sorted(spans) and every cell: Cell { covers(spans, cell) == covers(old unsorted, cell) }
 
   var joined = List<Span>()
   for n, span in spans {
@@ -127,49 +159,88 @@ pub fn spans_inside(polygons: [Polygon]) -> List<Span> {
     }
   }
 
-  proof cells_are_covered(joined)
   joined
 }
 
-fn add_spans(polygon: Polygon, edit spans: List<Span>) {
-  claim if (old spans).is_empty() { are_sorted(spans) }
+// Adds the cells that are in `whole` and not in `holes`.
+fn add_difference(whole: [Span], holes: [Span], edit spans: List<Span>) {
+  proved require are_in_order(whole) and are_in_order(holes)
   claim every cell: Cell {
     covers(spans, cell)
-      == (covers(old spans, cell) or (is_on_map(cell) and is_inside(polygon, cell)))
+      == (covers(old spans, cell) or (covers(whole, cell) and not covers(holes, cell)))
+  }
+
+  proof order_is_transitive(holes)
+  var next: Size = 0  // The holes before this one have been passed.
+  for n, span in whole {
+    invariant next <= holes.size
+    invariant n == whole.size or are_passed(holes[..next], whole[n].row, whole[n].start)
+    invariant every cell: Cell {
+      covers(spans, cell)
+        == (covers(old spans, cell) or (covers(whole[..n], cell) and not covers(holes, cell)))
+    }
+
+    spec before = spans
+    Span { row, start, end } = span
+    var from = start
+    while from < end {
+      invariant start <= from <= end and next <= holes.size and are_passed(holes[..next], row, from)
+      invariant every cell: Cell {
+        is_done = holds(span, cell) and cell.column < from
+        covers(spans, cell) == (covers(before, cell) or (is_done and not covers(holes, cell)))
+      }
+
+      while holes.get(next) is some(hole) and (hole.row, hole.end) <= (row, from) {
+        invariant next <= holes.size and are_passed(holes[..next], row, from)
+
+        next += 1
+      }
+
+      // The cells are clear as far as `to`, and then in a hole as far as `after`.
+      (to, after) = if holes.get(next) is some(hole) and hole.row == row {
+        (min(hole.start, end), min(hole.end, end))
+      } else {
+        (end, end)
+      }
+
+      prove every cell: Cell {
+        if cell.row == row and from <= cell.column < after {
+          covers(holes, cell) == (to <= cell.column)
+        }
+      }
+
+      if from < to { spans.push(Span { row, start: from, end: to }) }
+      from = after
+    }
+  }
+}
+
+fn add_spans(ring: Ring, edit spans: List<Span>) {
+  claim every cell: Cell {
+    covers(spans, cell) == (covers(old spans, cell) or (is_on_map(cell) and encloses(ring, cell)))
   }
 
   // A crossing is the first cell after an edge. It's packed into one number, to sort quickly.
   var crossings = List<Int>()
-  for n, ring in polygon {
+  for i in 1..ring.size {
     invariant are_on_map(crossings) and every cell: Cell {
-      if is_near_map(cell) {
-        (crossed(crossings, cell) + polygon[..n].sum(done => edges_left_of(done, cell))) % 2 == 0
+      if is_near_map(cell) and ring.size > 0 {
+        (
+          crossed(crossings, cell) + edges_left_of(ring[..i], cell) + rows_above(ring[0], cell)
+            + rows_above(ring[i - 1], cell)
+        ) % 2 == 0
       }
     }
 
-    spec before = crossings
-    for i in 1..ring.size {
-      invariant are_on_map(crossings) and every cell: Cell {
-        if is_near_map(cell) and ring.size > 0 {
-          (
-            crossed(crossings, cell) + crossed(before, cell) + edges_left_of(ring[..i], cell)
-              + rows_above(ring[0], cell) + rows_above(ring[i - 1], cell)
-          ) % 2 == 0
-        }
-      }
+    invariant ring.size > 0 or crossings.is_empty()
 
-      invariant ring.size > 0 or crossings == before
-
-      add_crossings(ring[i - 1], ring[i], edit crossings)
-    }
+    add_crossings(ring[i - 1], ring[i], edit crossings)
   }
 
   // A closed ring crosses each row an even number of times, going in and then out.
   spec unsorted = crossings
   crossings.sort()
-  prove are_crossings_of(crossings, polygon) by {
-    sorting_keeps_crossings(unsorted, crossings, polygon)
-  }
+  prove are_crossings_of(crossings, ring) by { sorting_keeps_crossings(unsorted, crossings, ring) }
 
   for i in 0..crossings.size / 2 {
     invariant every cell: Cell {
@@ -177,14 +248,8 @@ fn add_spans(polygon: Polygon, edit spans: List<Span>) {
         == (covers(old spans, cell) or (is_on_map(cell) and is_between_pair(crossings, i, cell)))
     }
 
-    invariant if (old spans).is_empty() {
-      are_sorted(spans) and every span in spans {
-        i > 0 and span.row * row_stride + span.start <= crossings[2 * i - 1]
-      }
-    }
-
     (enter, leave) = (crossings[2 * i], crossings[2 * i + 1])
-    proof pair_is_in_one_row(crossings, polygon, i)
+    proof pair_is_in_one_row(crossings, ring, i)
     if enter < leave {
       spans.push(Span {
         row: enter / row_stride,
@@ -196,10 +261,10 @@ fn add_spans(polygon: Polygon, edit spans: List<Span>) {
 
   prove every cell: Cell {
     if is_on_map(cell) {
-      is_between_pair(crossings, crossings.size / 2, cell) == is_inside(polygon, cell)
+      is_between_pair(crossings, crossings.size / 2, cell) == encloses(ring, cell)
     }
   } by {
-    pairs_hold_inside(crossings, polygon, cell)
+    pairs_hold_inside(crossings, ring, cell)
   }
 }
 

@@ -34,6 +34,22 @@ proof fn cells_are_covered(spans: [Span]) {
   }
 }
 
+proof fn order_is_transitive(spans: [Span]) {
+  require are_in_order(spans)
+  claim every j in 0..spans.size {
+    every i in 0..j {
+      (spans[i].row, spans[i].end) < (spans[j].row, spans[j].start)
+    }
+  }
+
+  if spans.size > 0 { order_is_transitive(spans[..spans.size - 1]) }
+}
+
+// Whether all of the spans' cells come before this one, in reading order.
+spec fn are_passed(spans: [Span], row: Int, column: Int) -> Bool {
+  every span in spans { (Int(span.row), Int(span.end)) <= (row, column) }
+}
+
 // This allows the column before the first, whose crossings are those of the rows above.
 spec fn is_near_map(cell: Cell) -> Bool {
   0 <= cell.row <= max_side and -1 <= cell.column <= max_side
@@ -59,19 +75,17 @@ proof fn quotient_is_exact(n: Int, d: Int, limit: Int) {
   claim (n.ceil_div(d) <= limit) == (n <= limit * d)
 }
 
-spec fn are_crossings_of(crossings: [Int], polygon: Polygon) -> Bool {
+spec fn are_crossings_of(crossings: [Int], ring: Ring) -> Bool {
   are_on_map(crossings)
     and (every j in 0..crossings.size {
       every i in 0..j { crossings[i] <= crossings[j] }
     })
     and every cell: Cell {
-      if is_near_map(cell) {
-        (crossed(crossings, cell) % 2 == 1) == is_inside(polygon, cell)
-      }
+      if is_near_map(cell) { (crossed(crossings, cell) % 2 == 1) == encloses(ring, cell) }
     }
 }
 
-proof fn sorting_keeps_crossings(unsorted: [Int], crossings: [Int], polygon: Polygon) {
+proof fn sorting_keeps_crossings(unsorted: [Int], crossings: [Int], ring: Ring) {
   require is_permutation(unsorted, crossings), are_on_map(unsorted)
   require every j in 0..crossings.size {
     every i in 0..j { crossings[i] <= crossings[j] }
@@ -79,11 +93,11 @@ proof fn sorting_keeps_crossings(unsorted: [Int], crossings: [Int], polygon: Pol
 
   require every cell: Cell {
     if is_near_map(cell) {
-      (crossed(unsorted, cell) + polygon.sum(ring => edges_left_of(ring, cell))) % 2 == 0
+      (crossed(unsorted, cell) + edges_left_of(ring, cell)) % 2 == 0
     }
   }
 
-  claim are_crossings_of(crossings, polygon)
+  claim are_crossings_of(crossings, ring)
 }
 
 proof fn crossed_come_first(crossings: [Int], cell: Cell) {
@@ -98,16 +112,16 @@ proof fn crossed_come_first(crossings: [Int], cell: Cell) {
   if crossings.size > 0 { crossed_come_first(crossings[..crossings.size - 1], cell) }
 }
 
-proof fn rows_start_outside(crossings: [Int], polygon: Polygon, row: Int) {
+proof fn rows_start_outside(crossings: [Int], ring: Ring, row: Int) {
   spec start = Cell { row, column: -1 }
 
-  require are_crossings_of(crossings, polygon), 0 <= row <= max_side
+  require are_crossings_of(crossings, ring), 0 <= row <= max_side
 
   claim crossed(crossings, start) % 2 == 0
 }
 
-proof fn pair_is_in_one_row(crossings: [Int], polygon: Polygon, pair: Int) {
-  require are_crossings_of(crossings, polygon), 0 <= pair < crossings.size / 2
+proof fn pair_is_in_one_row(crossings: [Int], ring: Ring, pair: Int) {
+  require are_crossings_of(crossings, ring), 0 <= pair < crossings.size / 2
   claim crossings[2 * pair] / row_stride == crossings[2 * pair + 1] / row_stride
 
   row = crossings[2 * pair + 1] / row_stride
@@ -120,11 +134,11 @@ spec fn is_between_pair(crossings: [Int], pairs: Int, cell: Cell) -> Bool {
   }
 }
 
-proof fn pairs_hold_inside(crossings: [Int], polygon: Polygon, cell: Cell) {
-  require are_crossings_of(crossings, polygon), is_on_map(cell)
-  claim is_between_pair(crossings, crossings.size / 2, cell) == is_inside(polygon, cell)
+proof fn pairs_hold_inside(crossings: [Int], ring: Ring, cell: Cell) {
+  require are_crossings_of(crossings, ring), is_on_map(cell)
+  claim is_between_pair(crossings, crossings.size / 2, cell) == encloses(ring, cell)
 
-  rows_start_outside(crossings, polygon, max_side)
+  rows_start_outside(crossings, ring, max_side)
   crossed_come_first(crossings, cell)
   count = crossed(crossings, cell)
   if count % 2 == 1 {
