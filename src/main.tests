@@ -1008,3 +1008,46 @@ test "a hole only takes cells away, wherever it is, and only from its own polygo
     ])
   })
 }
+
+test "a flooded field isn't accused on one cell" with scenarios {
+  flooded = "{"66".repeat(169)}56{"66".repeat(168)}"
+  legends = "2020,4,canola 2021,5,canola 2021,6,water"
+  with_four_rows(26, legends, [(2020, "44".repeat(338)), (2021, flooded)], () => {
+    write_file("s/grid.csv", "{grid_header}26,26,0,26,1\n")
+    write_file("s/fields.csv", "field,boundary\nhome,\"POLYGON ((0 26, 26 26, 26 0, 0 0, 0 26))\"")
+    expect_plantings(" --interval 3 --ignore water", [
+      rotation_columns,
+      "home,2020,whole,canola,676,676,?,,",
+      "home,2021,empty,?,,1,,,",
+    ])
+  })
+}
+
+test "a year has no planting unless --part of the boundary was seen, and not ignored"
+    with scenarios {
+  legends = """
+    2020,4,canola 2021,5,canola 2021,6,water 2022,6,canola 2022,7,water
+    2023,7,canola 2023,3,water 2023,5,? 2024,7,wheat 2024,3,canola 2024,4,water 2024,6,?
+    2025,4,canola 2025,5,water 2025,7,?
+    """
+  maps: List<(Int, Str)> = [
+    (2020, "44444444444444444444 44444444444444444444"),
+    (2021, "56666666666666666666 66666666666666666666"),
+    (2022, "66667777777777777777 77777777777777777777"),
+    (2023, "77753333333333333333 33333333333333333333"),
+    (2024, "77364444444444444444 44444444444444444444"),
+    (2025, "44755555555555555555 55555555555555555555"),
+  ]
+  with_home(20, legends, maps, () => {
+    write_file("s/crops.csv", "code,crop\n1,wheat\n2,canola\n3,water\n4,trees\n")
+    expect_plantings(" --interval 3 --ignore water", [
+      rotation_columns,
+      "home,2020,whole,canola,40,40,?,,",
+      "home,2021,empty,?,,1,,,",
+      "home,2022,whole,canola,4,4,yes,2020,4",
+      "home,2023,cloudy,?,,4,,,",
+      "home,2024,mixed,?,,4,,,",
+      "home,2025,empty,?,,3,,,",
+    ])
+  })
+}
