@@ -43,9 +43,23 @@ spec fn count_kept(cells: [History], year: Year, crop: Code, rules: Rules) -> In
   if rules.ignored[crop] { 0 } else { count_of(cells, year, crop) }
 }
 
+// Whether too few of the boundary's cells are left in a year, even with the cloudy ones.
+spec fn is_empty_year(cells: [History], year: Year, rules: Rules) -> Bool {
+  cells.is_empty() or 100 * count_left(cells, year, rules.ignored) < rules.part_share * cells.size
+}
+
+// Whether enough of the boundary's cells were seen with names that aren't ignored, for the year to
+// have a planting.
+spec fn is_seen_enough(cells: [History], year: Year, rules: Rules) -> Bool {
+  seen = count_left(cells, year, rules.ignored) - count_of(cells, year, unseen)
+  seen > 0 and 100 * seen >= rules.part_share * cells.size
+}
+
 spec fn is_whole(cells: [History], year: Year, crop: Code, rules: Rules) -> Bool {
   left = count_left(cells, year, rules.ignored)
-  crop != unseen and left > 0 and 100 * count_kept(cells, year, crop, rules) >= rules.share * left
+  crop != unseen
+    and is_seen_enough(cells, year, rules)
+    and 100 * count_kept(cells, year, crop, rules) >= rules.share * left
 }
 
 spec fn may_be_whole(cells: [History], year: Year, rules: Rules) -> Bool {
@@ -58,7 +72,9 @@ spec fn may_be_whole(cells: [History], year: Year, rules: Rules) -> Bool {
 
 spec fn is_large_planting(land: Land, year: Year, rules: Rules, piece: Piece) -> Bool {
   left = count_left(land.histories(), year, rules.ignored)
-  not rules.ignored[piece.crop] and land.has_large_piece(year, left, rules.part_share, piece)
+  is_seen_enough(land.histories(), year, rules)
+    and not rules.ignored[piece.crop]
+    and land.has_large_piece(year, left, rules.part_share, piece)
 }
 
 spec fn is_planting(land: Land, year: Year, crop: Code, rules: Rules) -> Bool {
@@ -73,15 +89,20 @@ spec fn Row.is_right(self, cells: [History], rules: Rules) -> Bool {
   (if @crop == unseen {
     @cells == 0
   } else {
-    @cells > 0 and @cells == count_of(cells, @year, @crop) and not rules.ignored[@crop]
+    @cells > 0
+      and @cells == count_of(cells, @year, @crop)
+      and not rules.ignored[@crop]
+      and is_seen_enough(cells, @year, rules)
   })
     and @field_cells == count_left(cells, @year, rules.ignored)
+    and (@verdict == :empty) == is_empty_year(cells, @year, rules)
     and match @verdict {
-      :empty => @field_cells == 0
+      :empty => @crop == unseen
       :whole => is_whole(cells, @year, @crop, rules)
       :patch => has_whole and @crop != unseen and not is_whole(cells, @year, @crop, rules)
-      :cloudy => @field_cells > 0 and not has_whole and may_be_whole(cells, @year, rules)
-      :divided | :mixed => not may_be_whole(cells, @year, rules)
+      :cloudy => not has_whole and may_be_whole(cells, @year, rules)
+      :divided => is_seen_enough(cells, @year, rules) and not may_be_whole(cells, @year, rules)
+      :mixed => not may_be_whole(cells, @year, rules)
     }
 }
 
@@ -133,6 +154,14 @@ pub fn judge_field(land: Land, counted: Census, years: Size, rules: Rules) -> Li
   claim every row in result {
     not rules.ignored[row.crop]
       and (row.verdict != :whole or 100 * row.cells >= rules.share * row.field_cells > 0)
+  }
+
+  // However much is ignored, no crop is listed or blamed in a year that leaves a speck of the
+  // field.
+  claim every row in result {
+    if row.crop != unseen or row.too_soon is not none {
+      100 * row.field_cells >= rules.part_share * land.histories().size
+    }
   }
 
   rows = find_plantings(land, counted, years, rules)

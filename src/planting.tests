@@ -98,6 +98,7 @@ test "a year that's neither whole nor cloudy is divided just when `divided` find
 // A slow version, from the words in README.md. It shares no code with the real one.
 type Model {
   cells: Map<(Int, Int), List<Int>>,
+  boundary_cells: Int,
   years: Int,
   share: Int,
   part_share: Int,
@@ -115,7 +116,8 @@ fn Model.new(picture: Str, years: Int, rules: Rules) -> Model {
   }
 
   ignored = List.filled_by(16, code => code).filter(code => rules.ignored[code])
-  Model { cells, years, share: rules.share, part_share: rules.part_share, ignored }
+  (share, part_share) = (rules.share, rules.part_share)
+  Model { boundary_cells: cells.size, cells, years, share, part_share, ignored }
 }
 
 // The field as it is in one year, without the cells that were seen with an ignored name.
@@ -159,12 +161,25 @@ fn Model.large_patches(self, year: Int) -> List<(Int, Int)> {
 
 fn Model.plantings(self, year: Int) -> List<Row> {
   field_cells = @cells.size
-  if field_cells == 0 {
+  if field_cells == 0 or 100 * field_cells < @part_share * @boundary_cells {
     return [Row { year, verdict: :empty, crop: 0, cells: 0, field_cells }]
   }
 
   (counts, patches) = (List.filled_by(16, code => @count(year, code)), @large_patches(year))
   all = List.filled_by(15, at => at + 1)
+  if 100 * counts[1..].sum() < @part_share * @boundary_cells {
+    is_cloudy = all.any(crop => @has(counts[crop] + counts[0], @share))
+    return [
+      Row {
+        year,
+        verdict: if is_cloudy { :cloudy } else { :mixed },
+        crop: 0,
+        cells: 0,
+        field_cells,
+      },
+    ]
+  }
+
   is_divided = Set.of(patches.map(patch => patch.0)).size > 1
     and 100 * patches.sum(patch => patch.1) >= @share * (@cells.size - counts[0])
   verdict: Verdict = if all.any(crop => @has(counts[crop], @share)) {
@@ -260,7 +275,11 @@ fn any_scatter(edit rng: random.Rng, codes: Str) -> Text {
 }
 
 fn any_field(edit rng: random.Rng) -> Text {
-  if rng.below(2) == 0 { any_picture(edit rng, 6, 10) } else { any_scatter(edit rng, "0111122f") }
+  match rng.below(5) {
+    0 | 1 => any_picture(edit rng, 6, 10)
+    2 | 3 => any_scatter(edit rng, "0111122f")
+    else => any_scatter(edit rng, "0112ffff")  // Little is left of this one, if f is ignored.
+  }
 }
 
 test "any field has the slow version's rows" (seed: u64) {
