@@ -51,10 +51,11 @@
   help. One crop in one year is a try, and after 10,000 tries with no answer, the field is `cloudy`.
 - Parts are measured against the cells that were seen, so a cloud can turn `mixed` into `divided`. A
   field that's 30% wheat, 30% canola and 40% specks is `divided` if a cloud hides the specks.
-- A lone cell is a planting only if it's all that's left of the field. But one cell can make `too_soon`
-  say `yes`, if it's `--part` percent of `field_cells`, and the cells that repeat needn't be joined.
+- A lone cell is a planting only if it's all that's left of the field, and is `--part` percent of the
+  boundary's cells. But one cell can make `too_soon` say `yes`, if it's `--part` percent of `field_cells`,
+  and the cells that repeat needn't be joined.
 - A cloudy cell is never left out by `--ignore`, even if it's water in every other year. So a year with
-  only water and clouds is `cloudy`, and not `empty`.
+  only water and clouds is `cloudy` if the clouds cover `--part` percent of the field, and else `empty`.
 - A cloud may hide any ignored name, even one that its year's legend doesn't list.
 - `too_soon` can be `?` with no cloud at all, if enough cells had the crop before, but were too scattered
   to be a planting.

@@ -101,7 +101,7 @@ A crop is a *planting* if it was seen on `--share` percent of the field, or on a
 enough to be a part. Each has one row, whose `cells` are all that were seen with the crop that year. A
 year with no planting has one row, with `?` for its crop. Within a year, the most cells come first, and
 then the lower code. A year's verdict is the first of these that fits.
-- `empty`: the field has no cells.
+- `empty`: the field has no cells, or `--ignore` leaves too few.
 - `whole`: a crop was seen on `--share` percent of the field. Any other planting's row says `patch`.
 - `cloudy`: some crop would reach that share if it were on all the unseen cells too.
 - `divided`: the year has parts, as described above.
@@ -123,7 +123,10 @@ bush. Each name is from crops.csv, and can be given once. Only `plantings` takes
   patch. The name is never a planting, so giving it an interval with `--crop` changes nothing.
 - `field_cells` counts the cells that are left in the row's year, cloudy ones included, and `--share`
   and `--part` are percentages of that. So 12 cells of wheat beside 4 of water are `whole`, with 12 of
-  12, and a year with no cells left is `empty`.
+  12.
+- A year has no planting unless `--part` percent of all the boundary's cells were seen with names that
+  aren't ignored, so a flooded field isn't judged on a speck. Such a year is `empty` if `field_cells` is
+  under that percentage too. Otherwise it's `cloudy` if that fits, and else `mixed`.
 - For a `yes`, the cells that repeat have to be `--part` percent of those left in the row's own year.
 - A cloud may hide an ignored name, and then the field is smaller than it looks. So a `no` also has to
   hold if the clouds over cells that can't repeat hid such a name. If it wouldn't, the answer is `?`.
@@ -191,10 +194,11 @@ lists, printing the reports and the messages, and saving the histories.
   together hold the required share, both are found. The rest is only tested: fields that need three or
   more parts to reach the share, that no part is found where there's none, and each part's size and box.
 - **Plantings.** Every year has a row, the rows are in order, and no planting is left out or listed twice.
-  Neither a cloud nor an ignored name is ever listed. `cells` and `field_cells` are exact. A year is
-  `empty`, `whole` or `cloudy` just as described above, and is `divided` or `mixed` only if it wouldn't be
-  `whole` without its clouds. Telling `divided` from `mixed` is only tested. So is leaving out specks,
-  which means that a crop without the share is listed only if it has a large enough patch.
+  Neither a cloud nor an ignored name is ever listed, nor any crop in a year in which too little of the
+  boundary was seen. `cells` and `field_cells` are exact. A year is `empty`, `whole` or `cloudy` just as
+  described above, and is `divided` or `mixed` only if it wouldn't be `whole` without its clouds. Telling
+  `divided` from `mixed` is only tested. So is leaving out specks, which means that a crop without the
+  share is listed only if it has a large enough patch.
 - **Too soon.** `too_soon`, `last_planted` and `repeated` are exact, if the listed plantings are right.
   Whatever the clouds and the missing maps hid, even an ignored name, a `no` would never turn into another
   answer. If no speck was listed, its row would still be there, and a `yes` would stay a `yes`.

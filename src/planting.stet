@@ -200,15 +200,19 @@ fn rows_in_year(land: Land, counted: Census, year: Year, rules: Rules) -> List<R
   claim result.all(row => row.too_soon is none)
 
   field_cells = counted.cells_left(year, rules.ignored)
+  seen = field_cells - counted.cells_with(year, unseen)
+  if not is_enough(seen, counted, rules) {
+    verdict = verdict_on_too_little(counted, year, field_cells, rules)
+    return [Row { year, verdict, crop: unseen, cells: 0, field_cells }]
+  }
+
   whole = whole_crop(counted, year, field_cells, rules)
   in_patches = find_large_patches(land, counted, year, field_cells, whole, rules)
-  verdict: Verdict = if field_cells == 0 {
-    :empty
-  } else if whole is not none {
+  verdict: Verdict = if whole is not none {
     :whole
   } else if could_be_whole(counted, year, field_cells, rules) {
     :cloudy
-  } else if are_parts(in_patches, field_cells - counted.cells_with(year, unseen), rules.share) {
+  } else if are_parts(in_patches, seen, rules.share) {
     :divided
   } else {
     :mixed
@@ -252,13 +256,26 @@ fn rows_in_year(land: Land, counted: Census, year: Year, rules: Rules) -> List<R
 
 const crops: [Code; 15] = [1, 2, 3, 4, 5, 6, 7, 8, 9, 10, 11, 12, 13, 14, 15]
 
-// The crop that was seen on the required share of a field that has cells left.
+// Whether these are enough of all the boundary's cells to judge a year on.
+fn is_enough(cells: Int, counted: Census, rules: Rules) -> Bool {
+  cells > 0 and reaches(cells, rules.part_share, counted.cells)
+}
+
+// The verdict on a year in which too little was seen for it to have a planting.
+fn verdict_on_too_little(counted: Census, year: Year, field_cells: Size, rules: Rules) -> Verdict {
+  proved require field_cells == count_left(counted.of, year, rules.ignored)
+
+  if not is_enough(field_cells, counted, rules) { return :empty }
+  if could_be_whole(counted, year, field_cells, rules) { :cloudy } else { :mixed }
+}
+
+// The crop that was seen on the required share of the cells that are left.
 fn whole_crop(counted: Census, year: Year, field_cells: Size, rules: Rules) -> Code? {
   proved require field_cells == count_left(counted.of, year, rules.ignored)
+  proved require is_seen_enough(counted.of, year, rules)
   claim every crop: Code { (result == crop) == is_whole(counted.of, year, crop, rules) }
 
   proof one_is_whole(counted.of, year, rules)
-  if field_cells == 0 { return none }
   crops.first_where(
     crop => reaches(counted.cells_with(year, crop), rules.share, field_cells)
       and not rules.ignored[crop]

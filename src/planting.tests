@@ -75,6 +75,14 @@ test "a year with no cells left is empty, and a cloud is never left out" {
   })
 }
 
+test "a year in which too little of the boundary was seen has no planting" {
+  expect_rows_left("1 1 1 1 0 f f f f f", "whole 1 4/5", 40)
+  expect_rows_left("1 1 1 1 0 f f f f f", "cloudy 0 0/5", 41)
+  expect_rows_left("1 1 2 2 0 f f f f f", "divided 1 2/5, divided 2 2/5", 40)
+  expect_rows_left("1 1 2 2 0 f f f f f", "mixed 0 0/5", 50)
+  expect_rows_left("1 1 1 0 f f f f f f", "empty 0 0/4", 41)
+}
+
 test "a year that's neither whole nor cloudy is divided just when `divided` finds its parts" (
   seed: u64,
   share: Share,

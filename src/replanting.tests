@@ -60,12 +60,17 @@ test "the cells that repeat are measured against those that are left in the row'
   expect_answer("11 1f 1f 21 21 21", 2, 25, :yes(0, 1), "f")
   expect_answer("11 1f 1f 21 21 21", 2, 26, :no, "f")
   expect_answer("11 12 f1 f1 f1 21", 2, 25, :no, "f")
-  expect_answer("1 1 f f f f f f", 2, 50, :unknown, "f")
+  expect_answer("1 1 2 2 f f f f", 2, 50, :unknown, "f")
 }
 
 test "an earlier planting is measured against the cells that were left in its year" {
-  expect_answer("11 11 ff ff ff ff", 2, 50, :yes(0, 2), "f")
-  expect_answer("11 11 2f 2f 2f 2f", 2, 50, :unknown, "f")
+  expect_answer("11 11 22 22 ff ff ff ff", 2, 50, :yes(0, 2), "f")
+  expect_answer("11 11 22 22 2f 2f 2f 2f", 2, 50, :unknown, "f")
+}
+
+test "a year that was too flooded to have a planting gives no later one a yes" {
+  expect_answer("11 f1 f2 ff", 2, 25, :yes(0, 1), "f")
+  expect_answer("11 f1 f2 ff", 2, 26, :unknown, "f")
 }
 
 test "a cloud that may hide an ignored name stands in the way of a no, just if that could matter" {

@@ -128,15 +128,17 @@ def plain_plantings(boundary, ignored=()):
     planted = defaultdict(list)
     for y, year in enumerate(YEARS):
         cells = [(row, column) for row, column in boundary if truth[row][column][y] not in ignored]
-        if not cells:
-            yield f"{year},empty,?,,0,,,"
+        if 100 * len(cells) < PART * len(boundary):
+            yield f"{year},empty,?,,{len(cells)},,,"
             continue
         def has(some, percent, gone=()): return 100 * len(some) >= percent * (len(cells) - len(gone))
-        whole = [crop for crop in range(1, 16) if has(seen[y, crop], SHARE)]
-        planted[y] = sorted({*whole, *dict(large_patches(cells, y))}, key=lambda crop: (-len(seen[y, crop]), crop))
+        is_seen = 100 * (len(cells) - len(seen[y, 0])) >= PART * len(boundary)
+        whole = [crop for crop in range(1, 16) if is_seen and has(seen[y, crop], SHARE)]
+        patches = dict(large_patches(cells, y) if is_seen else [])
+        planted[y] = sorted({*whole, *patches}, key=lambda crop: (-len(seen[y, crop]), crop))
         if whole: verdict = "patch"
         elif any(has(seen[y, crop] | seen[y, 0], SHARE) for crop in range(1, 16)): verdict = "cloudy"
-        else: verdict = "divided" if plain_parts(cells, y) else "mixed"
+        else: verdict = "divided" if is_seen and plain_parts(cells, y) else "mixed"
         if not planted[y]: yield f"{year},{verdict},?,,{len(cells)},,,"
         for crop in planted[y]:
             now, earlier = seen[y, crop], range(y - INTERVAL + 1, y)

@@ -87,6 +87,14 @@ proof fn counts_are_bounded(clear: [History], clouded: [History], year: Year, cr
   }
 }
 
+// A cell that was seen and not ignored stays so, whatever the clouds beside it hid.
+proof fn seen_cells_stay(clear: [History], clouded: [History], year: Year, ignored: Ignored) {
+  require clear.size == clouded.size
+  require every at, cell in clouded { cell.is_confirmed_by(clear[at]) }
+  claim count_left(clear, year, ignored) - count_of(clear, year, unseen)
+    >= count_left(clouded, year, ignored) - count_of(clouded, year, unseen)
+}
+
 // A planting that's seen under clouds is one without them too.
 proof fn planting_stands(clear: Land, clouded: Land, year: Year, crop: Code, rules: Rules) {
   require is_lifted(clear, clouded) and is_planting(clouded, year, crop, rules)
@@ -94,6 +102,7 @@ proof fn planting_stands(clear: Land, clouded: Land, year: Year, crop: Code, rul
 
   counts_are_bounded(clear.histories(), clouded.histories(), year, crop)
   others_stay(clear.histories(), clouded.histories(), year, crop, rules.ignored)
+  seen_cells_stay(clear.histories(), clouded.histories(), year, rules.ignored)
   prove every piece: Piece {
     if is_large_planting(clouded, year, rules, piece) {
       is_large_planting(clear, year, rules, piece)
