@@ -1051,3 +1051,64 @@ test "a year has no planting unless --part of the boundary was seen, and not ign
     ])
   })
 }
+
+// Leaves a field on each row of the map, from north to south.
+fn write_row_fields(names: [Str], columns: Int) {
+  write_file("s/grid.csv", "{grid_header}{columns},{names.size},0,{names.size},1\n")
+  var fields = "field,boundary\n"
+  for row, name in names {
+    (top, bottom) = (names.size - row, names.size - row - 1)
+    ring = "0 {top}, {columns} {top}, {columns} {bottom}, 0 {bottom}, 0 {top}"
+    fields.add("{name},\"POLYGON (({ring}))\"\n")
+  }
+
+  write_file("s/fields.csv", fields)
+}
+
+test "a planting isn't cleared if its repeats are spread over several years" with scenarios {
+  legends = """
+    2020,3,wheat 2020,4,canola 2021,4,wheat 2021,5,canola 2021,3,? 2022,5,wheat 2022,6,canola
+    """
+  maps: List<(Int, Str)> = [
+    (2020, "{"44".pad_end(40, '3')} ".repeat(3)),
+    (2021, ["4455", "4554", "4433"].map(start => start.pad_end(40, '4')).join(" ")),
+    (2022, "{"6".repeat(32).pad_end(40, '5')} ".repeat(3)),
+  ]
+  with_home(40, legends, maps, () => {
+    write_row_fields(["four", "three", "clouded"], 40)
+    expect_plantings(" --interval 3 --crop wheat=1", [
+      rotation_columns,
+      "four,2020,whole,wheat,38,40,no,,",
+      "four,2021,whole,wheat,38,40,no,,",
+      "four,2022,whole,canola,32,40,?,,",
+      "four,2022,patch,wheat,8,40,no,,",
+      "three,2020,whole,wheat,38,40,no,,",
+      "three,2021,whole,wheat,38,40,no,,",
+      "three,2022,whole,canola,32,40,no,,",
+      "three,2022,patch,wheat,8,40,no,,",
+      "clouded,2020,whole,wheat,38,40,no,,",
+      "clouded,2021,whole,wheat,38,40,no,,",
+      "clouded,2022,whole,canola,32,40,?,,",
+      "clouded,2022,patch,wheat,8,40,no,,",
+    ])
+  })
+}
+
+test "a planting isn't cleared if most of it is on repeated ground" with scenarios {
+  maps: List<(Int, Str)> = [
+    (2020, ["444", "44"].map(start => start.pad_end(40, '3')).join(" ")),
+    (2021, "{"5555".pad_end(40, '4')} ".repeat(2)),
+  ]
+  with_home(40, "2020,3,wheat 2020,4,canola 2021,4,wheat 2021,5,canola", maps, () => {
+    write_row_fields(["most", "half"], 40)
+    expect_plantings(" --interval 2 --crop wheat=1", [
+      rotation_columns,
+      "most,2020,whole,wheat,37,40,no,,",
+      "most,2021,whole,wheat,36,40,no,,",
+      "most,2021,patch,canola,4,40,?,,",
+      "half,2020,whole,wheat,38,40,no,,",
+      "half,2021,whole,wheat,36,40,no,,",
+      "half,2021,patch,canola,4,40,no,,",
+    ])
+  })
+}

@@ -86,3 +86,25 @@ test "a cloud counts either as the crop or as an ignored name, and not as both" 
   expect_answer("10 21 21 21 20", 2, 25, :unknown, "f")
   expect_answer("10 21 21 21 20", 2, 26, :no, "f")
 }
+
+// A field of 26 by 26 cells.
+fn quarter_section(history_at: fn(Int, Int) -> Text) -> Text {
+  List
+    .filled_by(26, row => List.filled_by(26, column => history_at(row, column)).join(" "))
+    .join("/")
+}
+
+test "156 cells aren't cleared when a third of them had the crop in each of three years" {
+  thirds = ["1221", "2121", "2211"]
+  picture = quarter_section((_, column) => if column < 6 { thirds[column / 2] } else { "2222" })
+  expect_answer(picture, 4, 10, :unknown)
+}
+
+test "71 cells aren't cleared when 64 of them had the crop the year before" {
+  picture = quarter_section((row, column) => {
+    if column >= 3 { return "22" }
+    if column > 0 or row >= 14 { "11" } else if row < 7 { "12" } else { "21" }
+  })
+
+  expect_answer(picture, 2, 10, :unknown)
+}
