@@ -164,6 +164,14 @@ pub fn judge_field(land: Land, counted: Census, years: Size, rules: Rules) -> Li
     }
   }
 
+  // A planting that's mostly on repeated ground is never cleared.
+  claim every row in result {
+    if rules.intervals is some(intervals) and row.too_soon is some(:no) {
+      asked = replanting.query(land.histories(), row, intervals[row.crop], rules)
+      2 * asked.seen_before() <= row.cells
+    }
+  }
+
   rows = find_plantings(land, counted, years, rules)
   intervals = rules.intervals else return rows
   compared = rows.map(row => {

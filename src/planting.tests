@@ -228,16 +228,20 @@ fn Model.too_soon(self, rows: [Row], year: Int, crop: Int, interval: Int) -> Too
     }))
   }
 
-  could = compared.any(before => {
-    both = @cells.count((_, codes) => [before, year].all(at => [0, crop].has(code_in(codes, at))))
-    other_clouds = @cells.count((_, codes) => {
-      code_in(codes, year) == 0 and not [0, crop].has(code_in(codes, before))
-    })
+  var counted = 0, other_clouds = 0
+  for _, codes in @cells {
+    if [0, crop].has(code_in(codes, year))
+        and compared.any(before => [0, crop].has(code_in(codes, before))) {
+      counted += 1
+    } else if code_in(codes, year) == 0 {
+      other_clouds += 1
+    }
+  }
 
-    100 * both >= @part_share * (@cells.size - if @ignored.is_empty() { 0 } else { other_clouds })
-  })
-
-  if could { :unknown } else { :no }
+  is_cleared = not @has(counted, @part_share)
+    and 2 * counted <= @count(year, crop)
+    and (@ignored.is_empty() or 100 * counted < @part_share * (@cells.size - other_clouds))
+  if is_cleared { :no } else { :unknown }
 }
 
 fn Model.rows(self, intervals: Intervals?) -> List<Row> {
@@ -306,6 +310,24 @@ fn rows_of(picture: Str, rules: Rules) -> List<Row> {
     land = Land.small(field)
     judge_field(land, land.census(), max_years, rules)
   })
+}
+
+test "no never stands beside a planting if most of its cells had its crop too recently" (
+  seed: u64,
+) {
+  var rng = random.new(seed)
+  (picture, usual) = (any_field(edit rng), any_rules(edit rng))
+  rules = each(usual, with_any_ignored(edit rng, usual))
+  cells = Model(picture, max_years, rules).cells.values()
+  for row in rows_of(picture, rules) {
+    (some(:no), some(intervals)) = (row.too_soon, rules.intervals) else continue
+    recent = List.filled_by(intervals[row.crop] - 1, n => row.year - 1 - n)
+    repeated = cells.count(codes => {
+      code_in(codes, row.year) == row.crop and recent.any(year => code_in(codes, year) == row.crop)
+    })
+
+    expect 2 * repeated <= row.cells
+  }
 }
 
 // Puts one of these crops on each unseen cell, and adds `earlier` years before the first.

@@ -1,5 +1,5 @@
 // Decides whether a planting came too soon after an earlier one of its crop.
-import ./census { Census, Ignored, count_left }
+import ./census { Census, Ignored, count_left, count_of }
 import ./history { Code, History, Year, never_seen, unseen }
 import ./land { Land }
 import ./planting { Row, Rules }
@@ -81,8 +81,31 @@ spec fn Query.may_repeat(self, before: Int) -> Bool {
   100 * possible >= @part_share * (possible + others)
 }
 
+// Whether a cell would have the crop now and in an earlier year inside the interval, if the crop
+// were on it whenever it was unseen.
+spec fn Query.may_be_repeated(self, cell: History) -> Bool {
+  may_have_had(cell, @year, @crop)
+    and any before in @year - @interval + 1..@year { may_have_had(cell, before, @crop) }
+}
+
+spec fn Query.possible(self) -> Int { @cells.count(cell => @may_be_repeated(cell)) }
+
+// How many cells are surely left, and surely aren't repeated.
+spec fn Query.others(self) -> Int {
+  @cells.count(cell => is_surely_left(cell, @year, @ignored) and not @may_be_repeated(cell))
+}
+
 spec fn Query.is_ruled_out(self) -> Bool {
-  every before in @year - @interval + 1..@year { not @may_repeat(before) }
+  100 * @possible() < @part_share * (@possible() + @others())
+    and 2 * @possible() <= count_of(@cells, @year, @crop)
+}
+
+// How many of the planting's cells were seen with its crop in earlier years inside the interval.
+pub spec fn Query.seen_before(self) -> Int {
+  @cells.count(cell => {
+    had(cell, @year, @crop)
+      and any before in 0..@year { @year - before < @interval and had(cell, before, @crop) }
+  })
 }
 
 spec fn Query.is_repeated(self, rows: [Row], cell: History) -> Bool {
@@ -113,6 +136,7 @@ pub fn judge(
   spec asked = query(cells, now, interval, rules)
   proved require counted.of == cells and now.crop != unseen and not rules.ignored[now.crop]
   proved require now.field_cells == asked.field_cells()
+  proved require 0 < now.cells == count_of(cells, now.year, now.crop)
   claim asked.has_answer(rows, result)
 
   (year, crop, part_share) = (now.year, now.crop, rules.part_share)
