@@ -1,10 +1,7 @@
 # Notes
 
 ## Open questions
-- Should `no` allow for a cloud that hides an ignored name? The ticket for `--ignore` takes `--part` of
-  `field_cells`, which counts the cloudy cells. But if they were water the field would be smaller, and
-  fewer repeated cells would give a `yes`. Rule 11 is kept, so just where that could overturn a `no`,
-  the answer is `?`.
+None.
 
 ## Rules that must always hold
 1. A cell's history holds exactly the translated code for each year, as a plain version would give.
@@ -27,6 +24,8 @@
 14. Small and large fields get the same answers.
 15. An ignored name is never listed as a planting.
 16. A hole never adds a cell to a field.
+17. `no` never stands beside a planting if most of its cells were seen with its crop in earlier years
+    inside the interval.
 
 ## Other rules that a user would notice
 - A year with no map still counts toward an interval. Nothing is known of returns from before the first
@@ -57,8 +56,8 @@
 - A cloudy cell is never left out by `--ignore`, even if it's water in every other year. So a year with
   only water and clouds is `cloudy` if the clouds cover `--part` percent of the field, and else `empty`.
 - A cloud may hide any ignored name, even one that its year's legend doesn't list.
-- `too_soon` can be `?` with no cloud at all, if enough cells had the crop before, but were too scattered
-  to be a planting.
+- `too_soon` can be `?` with no cloud at all. The cells that had the crop before may be too many for a
+  `no`, but too scattered to have been a planting, or too few in any one year for a `yes`.
 - `repeated` leaves out an earlier year that wouldn't give a `yes` by itself.
 - `plantings` looks for parts only in a year that isn't `whole` or `cloudy`, so `divided` can list a
   year that it calls one of those.

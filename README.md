@@ -113,9 +113,10 @@ the first of these that fits.
 - `yes`: in such a year the crop was a planting too, and `--part` percent of the field's cells were
   seen with it both then and now. `last_planted` is the latest year like that, and `repeated` counts
   the cells that were seen with it now and in any of them.
-- `no`: in none of those years would that many cells have it both then and now, even if it were on
-  every unseen cell of both.
-- `?`: the maps can't tell.
+- `no`: few cells would have the crop now and in any of those years, even if it were on every unseen
+  cell. Counted once each, they're under `--part` percent of the field, and no more than half of the
+  row's `cells`. An interval of 1 always gives `no`.
+- `?`: neither of those, so the maps can't tell.
 
 `--ignore NAME` leaves out what isn't farmed, as in `--ignore water --ignore trees` for sloughs and
 bush. Each name is from crops.csv, and can be given once. Only `plantings` takes it.
@@ -128,8 +129,8 @@ bush. Each name is from crops.csv, and can be given once. Only `plantings` takes
   aren't ignored, so a flooded field isn't judged on a speck. Such a year is `empty` if `field_cells` is
   under that percentage too. Otherwise it's `cloudy` if that fits, and else `mixed`.
 - For a `yes`, the cells that repeat have to be `--part` percent of those left in the row's own year.
-- A cloud may hide an ignored name, and then the field is smaller than it looks. So a `no` also has to
-  hold if the clouds over cells that can't repeat hid such a name. If it wouldn't, the answer is `?`.
+- A cloud may hide an ignored name, and then the field is smaller than it looks. So for a `no`, the
+  percentage also has to hold if this year's clouds over the cells that can't repeat hid such a name.
 
 **weave** saves a little-endian 64-bit word for each cell, row by row. The first chosen year is in the
 lowest four bits. Each year holds a code from crops.csv, or 0 if the cell wasn't seen.
@@ -200,6 +201,7 @@ lists, printing the reports and the messages, and saving the histories.
   `divided` from `mixed` is only tested. So is leaving out specks, which means that a crop without the
   share is listed only if it has a large enough patch.
 - **Too soon.** `too_soon`, `last_planted` and `repeated` are exact, if the listed plantings are right.
+  A `no` never stands beside a planting if most of its cells were seen with its crop inside the interval.
   Whatever the clouds and the missing maps hid, even an ignored name, a `no` would never turn into another
   answer. If no speck was listed, its row would still be there, and a `yes` would stay a `yes`.
 

@@ -51,6 +51,16 @@ pub fn History.shares_a_crop(self, other: History) -> Bool {
   (nonzero_years(u64(self)) & ~nonzero_years(u64(self) ^ u64(other))) != 0
 }
 
+// Whether, in some year in which `other` was seen, this history has the same crop or is unseen.
+pub fn History.may_share_a_crop(self, other: History) -> Bool {
+  claim result == any year in 0..16 {
+    other.code(year) != unseen and (@code(year) == unseen or @code(year) == other.code(year))
+  }
+
+  differing = nonzero_years(u64(self)) & nonzero_years(u64(self) ^ u64(other))
+  (nonzero_years(u64(other)) & ~differing) != 0
+}
+
 pub fn History.without(self, year: Year) -> History {
   claim every other in 0..16 {
     result.code(other) == if other == year { unseen } else { @code(other) }

@@ -170,6 +170,12 @@ pub fn judge_field(land: Land, counted: Census, years: Size, rules: Rules) -> Li
       asked = replanting.query(land.histories(), row, intervals[row.crop], rules)
       2 * asked.seen_before() <= row.cells
     }
+  } by {
+    if rules.intervals is some(intervals) {
+      replanting.seen_is_possible(
+        replanting.query(land.histories(), row, intervals[row.crop], rules)
+      )
+    }
   }
 
   rows = find_plantings(land, counted, years, rules)

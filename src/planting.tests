@@ -382,12 +382,16 @@ fn fillings(picture: Str) -> List<Text> {
   fillings(after).flat_map(rest => ["1", "2", "f"].map(code => "{before}{code}{rest}"))
 }
 
+// However they're filled in, the cells that repeat also have to be no more than half of those that
+// were seen with the crop.
 test "a no is given just when every way of filling in the clouds gives one" (seed: u64) {
   var rng = random.new(seed)
   pairs = ["11", "12", "1f", "10", "21", "21", "22", "2f", "20", "20", "f1", "f0", "01", "00"]
   picture = "21 21 21 {List.filled_by(rng.below(4), _ => pairs[rng.below(pairs.size)]).join(" ")}"
   part_share = [17, 20, 25, 26, 34, 50][rng.below(6)]
   rules = Rules { share: 80, part_share, intervals: [2; 16], ignored: ignoring(each("", "f")) }
-  expect (second_answer(picture, rules) == :no)
-    == fillings(picture).all(filled => second_answer(filled, rules) == :no)
+  seen = picture.words().filter(cell => cell.ends_with("1")).size
+  expect (second_answer(picture, rules) == :no) == fillings(picture).all(filled => {
+    second_answer(filled, rules) == :no and 2 * filled.count("11") <= seen
+  })
 }

@@ -24,31 +24,9 @@ spec fn cells_that_repeat(cells: [History], before: Year, year: Year, crop: Code
   cells.count(cell => had(cell, before, crop) and had(cell, year, crop))
 }
 
-spec fn cells_that_may_repeat(cells: [History], before: Int, year: Year, crop: Code) -> Int {
-  cells.count(cell => may_have_had(cell, before, crop) and may_have_had(cell, year, crop))
-}
-
-spec fn other_clouds(cells: [History], before: Int, year: Year, crop: Code) -> Int {
-  cells.count(cell => cell.code(year) == unseen and not may_have_had(cell, before, crop))
-}
-
 // Whether a cell is left in its field in a year, whatever a cloud hid.
 spec fn is_surely_left(cell: History, year: Year, ignored: Ignored) -> Bool {
   if cell.code(year) == unseen { not ignored.has(true) } else { not ignored[cell.code(year)] }
-}
-
-// How many cells are surely left, and surely didn't have the crop in both years.
-spec fn cells_that_differ(
-  cells: [History],
-  before: Int,
-  year: Year,
-  crop: Code,
-  ignored: Ignored,
-) -> Int {
-  cells.count(cell => {
-    is_surely_left(cell, year, ignored)
-      and not (may_have_had(cell, before, crop) and may_have_had(cell, year, crop))
-  })
 }
 
 // The question that's asked of one planting, in a field with these cells.
@@ -73,12 +51,6 @@ pub spec fn Query.repeats(self, earlier: Row) -> Bool {
   earlier.crop == @crop
     and 0 < @year - earlier.year < @interval
     and 100 * cells_that_repeat(@cells, earlier.year, @year, @crop) >= @part_share * @field_cells()
-}
-
-spec fn Query.may_repeat(self, before: Int) -> Bool {
-  possible = cells_that_may_repeat(@cells, before, @year, @crop)
-  others = cells_that_differ(@cells, before, @year, @crop, @ignored)
-  100 * possible >= @part_share * (possible + others)
 }
 
 // Whether a cell would have the crop now and in an earlier year inside the interval, if the crop
@@ -171,25 +143,7 @@ pub fn judge(
     return :yes(last_planted, repeated)
   }
 
-  // A year before the first is wholly unseen, so it could have had the crop on any cell.
-  first = year - (interval - 1)
-  possible = counted.cells_with(year, crop) + counted.cells_with(year, unseen)
-  prove every before in first..0 {
-    cells_that_may_repeat(cells, before, year, crop) == possible
-      and possible + cells_that_differ(cells, before, year, crop, rules.ignored) == now.field_cells
-  } by {
-    cells_are_shared_out(cells, before, year, crop, rules.ignored)
-  }
-
-  if first < 0 and reaches(possible, part_share, now.field_cells) { return :unknown }
-
-  for before in max(first, 0)..year {
-    invariant every done in first..before { not asked.may_repeat(done) }
-
-    if could_repeat(land, counted, before, now, rules) { return :unknown }
-  }
-
-  :no
+  if is_cleared(land, counted, now, interval, rules) { :no } else { :unknown }
 }
 
 // How many cells were seen with the crop in both years.
@@ -201,66 +155,87 @@ fn count_twice(land: Land, before: Year, year: Year, crop: Code) -> Int {
   land.count(cell => twice.is_confirmed_by(cell))
 }
 
-// Whether enough cells would have the crop in both years, if it were on every unseen cell of both.
-// A cloud over a cell that can't repeat may hide an ignored name instead, and then fewer are
-// enough.
-fn could_repeat(land: Land, counted: Census, before: Year, now: Row, rules: Rules) -> Bool {
+// Whether few enough cells would have the crop now and in any earlier year inside the interval, if
+// it were on every unseen cell. A cloud over a cell that can't repeat may hide an ignored name
+// instead, and then the field is smaller.
+fn is_cleared(land: Land, counted: Census, now: Row, interval: Interval, rules: Rules) -> Bool {
   spec cells = land.histories()
-  spec possible = cells_that_may_repeat(cells, before, now.year, now.crop)
-  spec others = cells_that_differ(cells, before, now.year, now.crop, rules.ignored)
+  spec asked = query(cells, now, interval, rules)
   proved require counted.of == cells and now.crop != unseen and not rules.ignored[now.crop]
-  proved require now.field_cells == count_left(cells, now.year, rules.ignored)
-  claim result == (100 * possible >= rules.part_share * (possible + others))
+  proved require now.field_cells == asked.field_cells()
+  proved require 0 < now.cells == count_of(cells, now.year, now.crop)
+  claim result == asked.is_ruled_out()
 
-  (year, crop, part_share) = (now.year, now.crop, rules.part_share)
-  proof cells_are_shared_out(cells, before, year, crop, rules.ignored)
+  (year, crop, first) = (now.year, now.crop, now.year - (interval - 1))
+  proof cells_are_shared_out(asked)
+
+  // A year before the first is wholly unseen, so all of the planting may be repeated.
+  if first < 0 {
+    prove every cell in cells { cell.code(year) != crop or asked.may_be_repeated(cell) } by {
+      prove may_have_had(cell, first, crop)
+    }
+
+    return false
+  }
+
+  // This has the crop in each earlier year inside the interval.
+  var earlier = never_seen, at_most = 0
+  for before in first..year {
+    invariant every other in 0..16 {
+      earlier.code(other) == if first <= other < before { crop } else { unseen }
+    }
+
+    invariant cells.count(cell => cell.may_share_a_crop(earlier)) <= at_most
+
+    proof one_more_year(cells, earlier, before, crop)
+    earlier = earlier.replaced(before, crop)
+    at_most += counted.cells_with(before, crop) + counted.cells_with(before, unseen)
+  }
+
+  planted = never_seen.replaced(year, crop)
+  prove every cell in cells {
+    asked.may_be_repeated(cell) == (cell.fits(planted) and cell.may_share_a_crop(earlier))
+  }
+
+  // The earlier years' counts usually settle it, with no look at the cells.
   clouds = counted.cells_with(year, unseen)
   may_go = if clouds > 0 and rules.ignored.has(true) { clouds } else { 0 }
+  prove asked.possible() <= at_most
+  prove asked.possible() + asked.others() >= now.field_cells - may_go
+  if are_few(at_most, now, may_go, rules) { return true }
 
-  // The earlier year's counts usually settle it, with no look at the cells.
-  at_most = counted.cells_with(before, crop) + counted.cells_with(before, unseen)
-  prove possible <= at_most and possible + others >= now.field_cells - may_go
-  if not reaches(at_most, part_share, now.field_cells - may_go) { return false }
+  possible = land.count(cell => cell.fits(planted) & cell.may_share_a_crop(earlier))
+  gone = if may_go == 0 {
+    0
+  } else {
+    land.count(cell => (cell.code(year) == unseen) & (not cell.may_share_a_crop(earlier)))
+  }
 
-  gone = if may_go == 0 { 0 } else { count_other_clouds(land, before, year, crop) }
-  prove possible + others == now.field_cells - gone
-  reaches(count_possible(land, before, year, crop), part_share, now.field_cells - gone)
+  prove possible == asked.possible() and possible + asked.others() == now.field_cells - gone
+  are_few(possible, now, gone, rules)
 }
 
-// How many cells may have had the crop in both years.
-fn count_possible(land: Land, before: Year, year: Year, crop: Code) -> Int {
-  proved require crop != unseen
-  claim result == cells_that_may_repeat(land.histories(), before, year, crop)
-
-  twice = never_seen.replaced(year, crop).replaced(before, crop)
-  land.count(cell => cell.fits(twice))
+// Whether a planting gets a `no` with this many cells repeated, once `gone` others are left out.
+fn are_few(repeated: Int, now: Row, gone: Int, rules: Rules) -> Bool {
+  not reaches(repeated, rules.part_share, now.field_cells - gone) and 2 * repeated <= now.cells
 }
 
-// How many cells are unseen in `year`, and were seen with something other than the crop before.
-fn count_other_clouds(land: Land, before: Year, year: Year, crop: Code) -> Int {
-  claim result == other_clouds(land.histories(), before, year, crop)
-
-  land.count(cell => {
-    (cell.code(year) == unseen) & (cell.code(before) != unseen) & (cell.code(before) != crop)
-  })
+proof fn one_more_year(cells: [History], earlier: History, year: Year, crop: Code) {
+  claim cells.count(cell => cell.may_share_a_crop(earlier.replaced(year, crop)))
+    <= cells.count(cell => cell.may_share_a_crop(earlier))
+      + count_of(cells, year, crop)
+      + count_of(cells, year, unseen)
 }
 
-// A cell that's left may repeat, or surely differs, or is under a cloud that may leave it out.
-proof fn cells_are_shared_out(
-  cells: [History],
-  before: Int,
-  year: Year,
-  crop: Code,
-  ignored: Ignored,
-) {
-  spec possible = cells_that_may_repeat(cells, before, year, crop)
-  spec others = cells_that_differ(cells, before, year, crop, ignored)
-  spec clouded = other_clouds(cells, before, year, crop)
+// A cell that's left may repeat, or surely doesn't, or is under a cloud that may leave it out.
+proof fn cells_are_shared_out(asked: Query) {
+  spec clouded =
+    asked.cells.count(cell => cell.code(asked.year) == unseen and not asked.may_be_repeated(cell))
 
-  require not ignored[crop]
+  require not asked.ignored[asked.crop]
 
-  claim count_left(cells, year, ignored)
-    == possible + others + if ignored.has(true) { clouded } else { 0 }
+  claim asked.field_cells()
+    == asked.possible() + asked.others() + if asked.ignored.has(true) { clouded } else { 0 }
 }
 
 // Only the plantings' years and crops matter to an answer.
@@ -274,48 +249,49 @@ pub proof fn same_plantings_same_answer(asked: Query, rows: [Row], others: [Row]
   }
 }
 
-// Lifting clouds never loses a cell that repeats, and never adds one that may.
-pub proof fn overlaps_are_bounded(clear: [History], clouded: [History], year: Year, crop: Code) {
+// Lifting clouds never loses a cell that repeats.
+pub proof fn overlaps_only_grow(clear: [History], clouded: [History], year: Year, crop: Code) {
   require clear.size == clouded.size
   require every at, cell in clouded { cell.is_confirmed_by(clear[at]) }
   claim every before: Year {
-    cells_that_repeat(clouded, before, year, crop)
-      <= cells_that_repeat(clear, before, year, crop)
-      <= cells_that_may_repeat(clear, before, year, crop)
-  }
-
-  claim every before: Int {
-    cells_that_may_repeat(clear, before, year, crop)
-      <= cells_that_may_repeat(clouded, before, year, crop)
+    cells_that_repeat(clouded, before, year, crop) <= cells_that_repeat(clear, before, year, crop)
   }
 }
 
-// A year that may have had a repeat once the clouds are lifted already may have under them.
+// A repeat that's ruled out under clouds is ruled out once they're lifted, and gives no `yes`.
 pub proof fn doubts_only_shrink(clear: Query, clouded: Query) {
   require clear == Query { ..clouded, cells: clear.cells }
     and clear.cells.size == clouded.cells.size
-  require 0 <= clear.part_share <= 100 and not clear.ignored[clear.crop]
+  require 0 <= clear.part_share <= 100 and clear.crop != unseen and not clear.ignored[clear.crop]
   require every at, cell in clouded.cells { cell.is_confirmed_by(clear.cells[at]) }
-  claim every before: Int {
-    if clear.may_repeat(before) { clouded.may_repeat(before) }
-  } by {
-    (year, crop, ignored) = (clear.year, clear.crop, clear.ignored)
-    overlaps_are_bounded(clear.cells, clouded.cells, year, crop)
+  claim if clouded.is_ruled_out() { clear.is_ruled_out() } by {
+    prove every at, cell in clouded.cells {
+      if clear.may_be_repeated(clear.cells[at]) { clouded.may_be_repeated(cell) }
+    }
+
+    prove clear.possible() <= clouded.possible()
+    prove clear.others() >= clouded.others()
+    prove count_of(clear.cells, clear.year, clear.crop)
+      >= count_of(clouded.cells, clear.year, clear.crop)
     share_grows(
       clear.part_share,
-      cells_that_may_repeat(clear.cells, before, year, crop),
-      cells_that_differ(clear.cells, before, year, crop, ignored),
-      cells_that_may_repeat(clouded.cells, before, year, crop),
-      cells_that_differ(clouded.cells, before, year, crop, ignored),
+      clear.possible(),
+      clear.others(),
+      clouded.possible(),
+      clouded.others(),
     )
   }
 
   claim every earlier: Row {
-    if clear.repeats(earlier) { clear.may_repeat(earlier.year) }
+    if clear.repeats(earlier) { not clear.is_ruled_out() }
   } by {
-    cells_are_shared_out(clear.cells, earlier.year, clear.year, clear.crop, clear.ignored)
+    cells_are_shared_out(clear)
+    prove cells_that_repeat(clear.cells, earlier.year, clear.year, clear.crop) <= clear.possible()
   }
 }
+
+// The cells that were seen to repeat are among those that may.
+pub proof fn seen_is_possible(asked: Query) { claim asked.seen_before() <= asked.possible() }
 
 // Cells that have a share still have it if there are more of them, and fewer others.
 proof fn share_grows(percent: Int, cells: Int, others: Int, more: Int, fewer: Int) {

@@ -56,6 +56,17 @@ test "each repeated cell counts once, and only in a year that gives a yes" {
   expect_answer("121 121 221 211 212", 3, 40, :yes(0, 2))
 }
 
+test "for a no, a cell that had the crop in several earlier years counts once" {
+  expect_answer("111 221 221 221 221", 3, 21, :no)
+  expect_answer("121 211 221 221 221", 3, 21, :unknown)
+  expect_answer("121 211 221 221 221", 2, 21, :no)
+}
+
+test "for a no, a cloud counts as a repeat, but not as one of the planting's cells" {
+  expect_answer("21 21 21 10 22 22 22 22", 2, 30, :no)
+  expect_answer("21 21 21 10 10 22 22 22", 2, 30, :unknown)
+}
+
 test "the cells that repeat are measured against those that are left in the row's own year" {
   expect_answer("11 1f 1f 21 21 21", 2, 25, :yes(0, 1), "f")
   expect_answer("11 1f 1f 21 21 21", 2, 26, :no, "f")

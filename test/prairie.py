@@ -143,8 +143,8 @@ def plain_plantings(boundary, ignored=()):
         for crop in planted[y]:
             now, earlier = seen[y, crop], range(y - INTERVAL + 1, y)
             repeats = {b: now & seen[b, crop] for b in earlier if crop in planted[b] and has(now & seen[b, crop], PART)}
-            possible = [(now | seen[y, 0]) & (seen[b, crop] | seen[b, 0]) for b in earlier]
-            could = any(has(both, PART, gone=seen[y, 0] - both if ignored else ()) for both in possible)
+            possible = (now | seen[y, 0]) & set().union(*(seen[b, crop] | seen[b, 0] for b in earlier))
+            could = 2 * len(possible) > len(now) or has(possible, PART, gone=seen[y, 0] - possible if ignored else ())
             if repeats: too_soon = f"yes,{YEARS[max(repeats)]},{len(set().union(*repeats.values()))}"
             else: too_soon = "?,," if could else "no,,"
             yield f"{year},{'whole' if crop in whole else verdict},{NAMES[crop]},{len(now)},{len(cells)},{too_soon}"

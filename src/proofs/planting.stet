@@ -145,11 +145,12 @@ pub proof fn clouds_change_no_answer(
 
   if rules.intervals is some(intervals) and row.crop != unseen {
     others_stay(clear.histories(), clouded.histories(), row.year, row.crop, rules.ignored)
-    replanting.doubts_only_shrink(
-      replanting.query(clear.histories(), lifted, intervals[row.crop], rules),
-      replanting.query(clouded.histories(), row, intervals[row.crop], rules),
-    )
+    asked = replanting.query(clouded.histories(), row, intervals[row.crop], rules)
+    asked_again = replanting.query(clear.histories(), lifted, intervals[row.crop], rules)
+    replanting.doubts_only_shrink(asked_again, asked)
+    replanting.overlaps_only_grow(clear.histories(), clouded.histories(), row.year, row.crop)
+    prove every found in rows {
+      if asked.repeats(found) { asked_again.repeats(found) }
+    }
   }
-
-  replanting.overlaps_are_bounded(clear.histories(), clouded.histories(), row.year, row.crop)
 }
