@@ -2,6 +2,7 @@
 import io
 import ./grid { Grid }
 import ./history { max_years }
+import ./input { Input }
 import ./legend { CalendarYear, Crops }
 import ./sheet { Mistake }
 import ./weave { Lookup, Unlisted }
@@ -10,7 +11,7 @@ import ./window { Window }
 // How much of each map is read at once. All 16 pieces fit in a core's own cache.
 const piece_bytes = 32 * 1024
 
-type CropMap { file: io.File, opened: io.Stat, lookup: Lookup }
+type CropMap { input: Input, lookup: Lookup }
 
 pub type Study {
   pub readonly grid: Grid,
@@ -87,29 +88,13 @@ fn year_of_map(name: Str) -> CalendarYear? {
 }
 
 fn open_map(folder: Path, year: CalendarYear, layout: Grid, lookup: Lookup) -> CropMap {
-  file = io.open("{folder}/maps/{year}.map")
-  opened = file.stat()
-  (size, expected) = (opened.size, layout.rows * layout.row_bytes())
+  input = Input.open("{folder}/maps/{year}.map")
+  (size, expected) = (input.opened.size, layout.rows * layout.row_bytes())
   if size != expected {
     fail Mistake { message: "maps/{year}.map: it has {size} bytes, but the grid needs {expected}" }
   }
 
-  CropMap { file, opened, lookup }
-}
-
-// Whether the system has said that the map still has the size and the time that it was opened with.
-// An earlier time is a change too, since `cp -p` gives a file the time of its source.
-spec fn CropMap.was_found_unchanged(self) -> Bool {
-  any io.File.stat(file) returned now {
-    identical(file, @file) and (now.size, now.modified) == (@opened.size, @opened.modified)
-  }
-}
-
-fn CropMap.fail_if_changed(self) {
-  claim if succeeds { @was_found_unchanged() }
-
-  now = @file.stat()
-  if now.size != @opened.size or now.modified != @opened.modified { fail @file.error(:changed) }
+  CropMap { input, lookup }
 }
 
 pub fn Study.year_count(self) -> Size { @maps.size }
@@ -140,7 +125,9 @@ spec fn Study.lookup_for(self, year: Int) -> Lookup {
 // Whether a year's map has these bytes at this offset.
 spec fn Study.is_read(self, year: Int, bytes: [u8], at: Int) -> Bool {
   every contents: List<u8> {
-    if 0 <= year < @maps.size and @maps[year] is some(map) and io.holds(map.file.name, contents) {
+    if 0 <= year < @maps.size
+        and @maps[year] is some(map)
+        and io.holds(map.input.file.name, contents) {
       appears_at(contents, bytes, at)
     }
   }
@@ -169,7 +156,7 @@ pub fn Study.each_row(self, top: Size, bottom: Size, depth: Size, handle: fn(Siz
   claim before io.File.read_at(_, _, _) { io.File.stat never called }
   claim if succeeds {
     every map in @maps {
-      if map is some(present) { present.was_found_unchanged() }
+      if map is some(present) { present.input.was_found_unchanged() }
     }
   }
 
@@ -195,7 +182,7 @@ pub fn Study.each_row(self, top: Size, bottom: Size, depth: Size, handle: fn(Siz
         @is_read(done, pieces[done][..count * row_bytes], first * row_bytes)
       }
 
-      file = map?.file else continue
+      file = map?.input.file else continue
       size = file.read_at(first * row_bytes, edit pieces[year][..count * row_bytes])
       if size < count * row_bytes { fail file.error(:changed) }
     }
@@ -215,7 +202,7 @@ pub fn Study.each_row(self, top: Size, bottom: Size, depth: Size, handle: fn(Siz
   }
 
   for map in @maps {
-    if map is some(present) { present.fail_if_changed() }
+    if map is some(present) { present.input.fail_if_changed() }
   }
 }
 
