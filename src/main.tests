@@ -1,6 +1,7 @@
 // These tests run the real main on a simulated machine.
 import codec
 import file_details
+import sim
 import server/scenarios {
   CommandResult, check_all_or_nothing, main_host, read_file, read_file_bytes, remove_file,
   run_command, write_file,
@@ -1110,5 +1111,33 @@ test "a planting isn't cleared if most of it is on repeated ground" with scenari
       "half,2021,whole,wheat,36,40,no,,",
       "half,2021,patch,canola,4,40,no,,",
     ])
+  })
+}
+
+// Runs a command once for each of its file operations. Each time, `reset` is called first, and
+// `meanwhile` just before that operation.
+fn interrupted_runs(command: Str, reset: fn(), meanwhile: concurrent fn()) -> List<CommandResult> {
+  var runs = List<CommandResult>()
+  loop {
+    reset()
+    (run, paused) =
+      sim.pause_at_file_operation(runs.size + 1, 1m, () => run_command(command), _ => meanwhile())
+    if paused is none { return runs }
+    runs.push(run)
+  }
+}
+
+const late_field = "\nlate,\"POLYGON ((0 0, 3 0, 3 2, 0 2, 0 0))\""
+
+test "a report doesn't silently leave out a field that's written during the run" with scenarios {
+  with_study(() => {
+    runs = interrupted_runs(
+      "sequences s",
+      () => write_file("s/fields.csv", small_fields),
+      () => write_file("s/fields.csv", "{small_fields}{late_field}"),
+    )
+    for run in runs {
+      expect run.exit_code == 2 or run.stdout.contains("\nlate,6,")
+    }
   })
 }
