@@ -1141,3 +1141,48 @@ test "a report doesn't silently leave out a field that's written during the run"
     }
   })
 }
+
+// Writes fields.csv in place, and gives it a time that's this far from the middle of a second.
+fn write_fields_at(text: Str, nanoseconds: Int) {
+  write_file("s/fields.csv", text)
+  time = system.FileTime.from_nanos(1_700_000_000_500_000_000 + nanoseconds)
+  main_host().edit_disk((edit disk) => {
+    with Fs, Disk, FileInfo, FileControl = edit disk {
+      file_details.set_times("s/fields.csv", time, time)
+    }
+  })
+}
+
+test "whenever and however fields.csv changes, a report is of the new file, or else it stops"
+    with scenarios {
+  command = each("sequences s", "divided s", "returns s --interval 2", "plantings s")
+
+  // A blank first line keeps the file from being read in pieces.
+  first = "{each("", "\n")}{small_fields}"
+  (second, nanoseconds): (Text, Int) = each(
+    ("{first}{late_field}", 0),
+    (first.cut_last('\n').0, 0),
+    (first.replace("-7a", "-7b"), -1_000_000_000),
+    (first, 1),
+  )
+  with_study(() => {
+    runs = interrupted_runs(
+      command,
+      () => write_fields_at(first, 0),
+      () => write_fields_at(second, nanoseconds),
+    )
+    write_fields_at(second, nanoseconds)
+    whole = run_command(command)
+    expect whole.exit_code == 0
+
+    // A change is too early to matter until the file is open. From then on, it always stops the
+    // run.
+    stopped = CommandResult {
+      exit_code: 2,
+      stderr: "weaver: {io.error("s/fields.csv", :changed)}\n",
+    }
+
+    early = runs.count(run => run == whole)
+    expect early < runs.size and runs[early..].all(run => run == stopped)
+  })
+}
