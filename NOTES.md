@@ -35,8 +35,10 @@ None.
 - Legends for years that aren't chosen, or have no map, aren't used, but a mistake in one still stops
   the run.
 - Every cell of the chosen maps is checked against its legend, even where there's no field.
-- If a map's size or time changes during a run, even to an earlier time, the run stops with exit code 2.
-  If it meets an unlisted code in the new cells first, it reports that instead, with exit code 1.
+- If the size or time of a map or of fields.csv changes during a run, even to an earlier time, the run
+  stops with exit code 2. If it meets a mistake first, such as an unlisted code or half a line, it reports
+  that instead, with exit code 1. A file that's replaced with `mv` once it's open is read as it was, and
+  doesn't stop the run.
 - A boundary's points are rounded to 1/1,024 of a cell. A center that's exactly on an edge belongs to
   the field east of it, or south of it if the edge runs east to west.
 - A boundary that's off the map by half a cell or more is refused, so that no field is judged on just

@@ -71,6 +71,10 @@ Each CSV file starts with a line that names its columns.
 A polygon has the cells whose centers are inside its first ring, and inside none of its holes. Holes may
 overlap, or reach past that ring. A ring loses any ground that it encloses twice.
 
+If the size or time of a map or of fields.csv changes after a report has opened it, and before every field
+is judged, the run stops with exit code 2 and no report. An unfinished fields.csv that doesn't change
+meanwhile can't be detected, and the report then has just the fields that are in it.
+
 ## The commands
 **sequences** gives each field a verdict.
 - `agreed`: at least `--share` percent of its cells (80 by default, and always over 50) were seen with
@@ -178,6 +182,8 @@ lists, printing the reports and the messages, and saving the histories.
   the run, and a year with no map is unseen. Weaving a row fails just when it has an unlisted code, and
   then points to the first. Reading the maps only succeeds if each is then found with the size and the
   time that were noted for it. That they're noted when it's opened is only tested.
+- **The list of fields.** No report is printed until every field has been judged, and the file that they
+  were read from has then been found with the size and the time that it was opened with.
 - **A field's cells.** Finding them is only tested for the usual boundary, which is one ring of up to 63
   columns. Any other gets exactly the cells that are inside a polygon's first ring and none of its holes,
   so a hole never adds a cell. Each cell that's found gets its own history.

@@ -9,6 +9,7 @@ import system
 import ./census { Ignored }
 import ./division { PartShare }
 import ./history { Code, unseen }
+import ./input { Input }
 import ./legend { CalendarYear, Crops }
 import ./planting { Rules }
 import ./printer { Printer }
@@ -105,8 +106,20 @@ fn save_histories(folder: Path, options: Options, out: Path) {
 
 // Nothing is printed until every field has been judged, so a mistake never leaves half a report.
 fn print_report(folder: Path, maps: Study, asked: Question) {
-  pages = roster.read_pages(folder, maps.grid, survey.max_small_rows(maps.grid))
+  // Nor until the file that the fields were read from has been found unchanged, after that.
+  claim before print(_) {
+    any Input.open(_) returned opened {
+      (any roster.read_pages(file, _, _, _) returned _ { identical(file, opened.file) })
+        and Question.survey returned _
+        and after Question.survey(_, _, _) returned _ { opened.was_found_unchanged() }
+    }
+  }
+
+  fields = Input.open("{folder}/fields.csv")
+  pages = roster.read_pages(fields.file, maps.grid, survey.max_small_rows(maps.grid))
   found = asked.survey(maps, pages)
+  fields.fail_if_changed()
+
   rows = Printer(maps)
   print(asked.header(maps))
   _ = cores.fold(

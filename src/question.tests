@@ -1,5 +1,6 @@
 // These tests put a generated study through the code for small fields, and through the plain code.
 import csv
+import io
 import random
 import system { FakeDisk }
 import ./footprint { Extent }
@@ -55,7 +56,7 @@ fn write_any_study(edit rng: random.Rng) {
 }
 
 fn whole_report(asked: Question, maps: Study, max_small_rows: Extent) -> Text {
-  pages = roster.read_pages("s", maps.grid, max_small_rows, 200)
+  pages = roster.read_pages(io.open("s/fields.csv"), maps.grid, max_small_rows, 200)
   found = asked.survey(maps, pages)
   printing = Printer(maps)
   List

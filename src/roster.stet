@@ -15,17 +15,21 @@ const usual_piece_bytes = 128 * 1024
 
 type PieceBytes = Int where 1 <= it <= usual_piece_bytes
 
-// Returns every field, in order.
+// Returns every field, in order, if the file doesn't change meanwhile.
 pub fn read_pages(
-  folder: Path,
+  file: io.File,
   layout: Grid,
   max_rows: Extent,
   piece_bytes: PieceBytes = usual_piece_bytes,
 ) -> List<Page> {
+  // Reading a pipe could keep the run waiting. A folder fails by itself.
+  if file.stat().kind is not :file | :folder { fail file.error(:not_file) }
+
   // A piece doesn't know its line numbers, and may have begun inside a quoted cell. So if anything
   // goes wrong, the file is read again from the top, which finds the first real mistake, if any.
-  read_in_pieces("{folder}/fields.csv", layout, max_rows, piece_bytes) catch _ {
-    fields = study.read_sheet(folder, "fields.csv", text => field.parse_fields(text, layout))
+  read_in_pieces(file, layout, max_rows, piece_bytes) catch _ {
+    text = file.read_all().into_text() else fail file.error(:not_utf8)
+    fields = study.parse_sheet("fields.csv", text, whole => field.parse_fields(whole, layout))
     fields.chunks(256).map(some_fields => page_of(some_fields, max_rows))
   }
 }
@@ -41,39 +45,36 @@ fn page_of(fields: [field.Field], max_rows: Extent) -> Page {
 }
 
 fn read_in_pieces(
-  path: Path,
+  file: io.File,
   layout: Grid,
   max_rows: Extent,
   piece_bytes: PieceBytes,
 ) -> List<Page> {
-  file = io.open(path)
-  file.fail_if_changed(() => {
-    // Each piece is read as a file with the same header, so that has to be the first line, whole.
-    (first_line, _) = lines_starting_in(file, 0, 1)
-    header = first_line.utf8() else fail Irregular {}
-    if not header.contains("boundary") { fail Irregular {} }
-    _ = field.parse_fields(header, layout)
+  // Each piece is read as a file with the same header, so that has to be the first line, whole.
+  (first_line, _) = lines_starting_in(file, 0, 1)
+  header = first_line.utf8() else fail Irregular {}
+  if not header.contains("boundary") { fail Irregular {} }
+  _ = field.parse_fields(header, layout)
 
-    count = max(file.size() - header.size, 0).ceil_div(piece_bytes)
-    var roll = cores.fold(
-      List.filled_by(count, n => header.size + n * piece_bytes),
-      :in_order,
-      Roll {},
-      from => {
-        (bytes, start) = lines_starting_in(file, from, from + piece_bytes)
-        parse_page(header, bytes[start..], layout, max_rows)
-      },
-      (edit all, take next) => all.add(next),
-    )
+  count = max(file.size() - header.size, 0).ceil_div(piece_bytes)
+  var roll = cores.fold(
+    List.filled_by(count, n => header.size + n * piece_bytes),
+    :in_order,
+    Roll {},
+    from => {
+      (bytes, start) = lines_starting_in(file, from, from + piece_bytes)
+      parse_page(header, bytes[start..], layout, max_rows)
+    },
+    (edit all, take next) => all.add(next),
+  )
 
-    // Names with the same hash are almost surely the same, and reading the file whole will tell.
-    numbers.sort_u64s(edit roll.name_hashes)
-    for n in 1..roll.name_hashes.size {
-      if roll.name_hashes[n - 1] == roll.name_hashes[n] { fail Irregular {} }
-    }
+  // Names with the same hash are almost surely the same, and reading the file whole will tell.
+  numbers.sort_u64s(edit roll.name_hashes)
+  for n in 1..roll.name_hashes.size {
+    if roll.name_hashes[n - 1] == roll.name_hashes[n] { fail Irregular {} }
+  }
 
-    take roll.pages
-  })
+  take roll.pages
 }
 
 type Roll { pages: List<Page> = [], name_hashes: List<u64> = [] }

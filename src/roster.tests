@@ -27,7 +27,7 @@ fn listed(pages: [Page]) -> Outcome {
 
 fn outcome(text: Str, piece_bytes: PieceBytes) -> Outcome {
   Fs.files["s/fields.csv"] = copy text.bytes
-  listed(read_pages("s", wide_grid, 40, piece_bytes) catch Mistake(e) {
+  listed(read_pages(io.open("s/fields.csv"), wide_grid, 40, piece_bytes) catch Mistake(e) {
     return :mistake(e.message)
   })
 }
@@ -46,7 +46,7 @@ test "an ordinary file is read in pieces, wherever they end" {
   )
 
   Fs.files["s/fields.csv"] = copy text.bytes
-  expect listed(read_in_pieces("s/fields.csv", wide_grid, 40, each(7, 48, 49, 50, 4000)))
+  expect listed(read_in_pieces(io.open("s/fields.csv"), wide_grid, 40, each(7, 48, 49, 50, 4000)))
     == plain_outcome(text)
 }
 

@@ -64,9 +64,12 @@ pub fn Study.open(folder: Path, from: CalendarYear?, to: CalendarYear?) -> Study
   Study { grid: layout, crops, first_year, maps }
 }
 
+fn read_sheet<T: Owned>(folder: Path, name: Str, parse: fn(Str) -> T fails Mistake) -> T {
+  parse_sheet(name, io.read_text("{folder}/{name}"), parse)
+}
+
 // Parses one of the study's CSV files, and puts its name in any Mistake.
-pub fn read_sheet<T: Owned>(folder: Path, name: Str, parse: fn(Str) -> T fails Mistake) -> T {
-  text = io.read_text("{folder}/{name}")
+pub fn parse_sheet<T: Owned>(name: Str, text: Str, parse: fn(Str) -> T fails Mistake) -> T {
   parse(text) catch e { fail Mistake { message: "{name}: {e.message}" } }
 }
 

@@ -86,7 +86,7 @@ test "each field gets just its own cells, wherever the bands end" (
   var text = "field,boundary\n"
   for index, rectangle in rectangles { text.add("{index},\"{rectangle.boundary()}\"\n") }
   Fs.files["s/fields.csv"] = copy text.bytes
-  pages = roster.read_pages("s", maps.grid, small_rows, 200)
+  pages = roster.read_pages(io.open("s/fields.csv"), maps.grid, small_rows, 200)
   found = sweep(pages, band_rows)
   var shown = List<Text>()
   for at, each_page in pages {

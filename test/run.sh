@@ -74,3 +74,10 @@ mkfifo warnings pipe
 } < warnings
 wait $! && exit_code=0 || exit_code=$?
 [ "$exit_code" -eq 2 ]
+
+# A named pipe has no size or time to watch, so it's refused in place of being waited for.
+rm example/fields.csv
+mkfifo example/fields.csv
+timeout 60 "$PROGRAM" sequences example 2> errors && exit_code=0 || exit_code=$?
+[ "$exit_code" -eq 2 ]
+grep -q 'fields.csv.*pipe' errors
