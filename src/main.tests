@@ -1186,3 +1186,31 @@ test "whenever and however fields.csv changes, a report is of the new file, or e
     expect early < runs.size and runs[early..].all(run => run == stopped)
   })
 }
+
+// The west half of home has a crop with this name in both years, and the east half has canola.
+fn with_crop_named(name: Str, scene: fn()) {
+  with_home(4, "", [(2020, "6644 6644"), (2021, "7755 7755")], () => {
+    write_file("s/crops.csv", "code,crop\n1,wheat\n2,canola\n3,water\n4,{name}\n")
+    write_file(
+      "s/legends.csv",
+      "year,code,crop\n2020,4,canola\n2020,6,{name}\n2021,5,canola\n2021,7,{name}\n",
+    )
+    scene()
+  })
+}
+
+test "--crop can name a crop with = in it" with scenarios {
+  with_crop_named("bush (>=30%)", () => {
+    expect run_command("returns s --interval 3 --crop 'bush (>=30%)=1'")
+      == printed([returns_columns, "home,canola,2020,2021,4,0,1,2,3"])
+    expect run_command("returns s --interval 3 --crop 'bush (>=50%)=1'")
+      == mistake(`--crop: "bush (>=50%)" isn't a crop in crops.csv`)
+    expect_plantings(" --interval 3 --crop 'bush (>=30%)=1'", [
+      rotation_columns,
+      "home,2020,divided,canola,4,8,?,,",
+      "home,2020,divided,bush (>=30%),4,8,no,,",
+      "home,2021,divided,canola,4,8,yes,2020,4",
+      "home,2021,divided,bush (>=30%),4,8,no,,",
+    ])
+  })
+}
