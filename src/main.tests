@@ -1214,3 +1214,44 @@ test "--crop can name a crop with = in it" with scenarios {
     ])
   })
 }
+
+table NamePiece | text: Str {
+  letter        | "x"
+  digit         | "1"
+  equals        | "="
+  dash          | "-"
+  two_words     | "a b"
+  accent        | "é"
+}
+
+type NamePieces = List<NamePiece> where 1 <= it.size <= 5
+
+test "an option can name any crop in crops.csv, and means just what it would for a plain name" (
+  pieces: NamePieces,
+) with scenarios {
+  name = pieces.map(piece => piece.text).join("")
+  (command, years) = each(
+    ("returns s --interval 3 --crop", "=1"),
+    ("plantings s --interval 1 --crop", "=2"),
+    ("plantings s --ignore", ""),
+  )
+  var expected = CommandResult {}
+  with_crop_named("bush", () => { expected = run_command("{command}=bush{years}") })
+  with_crop_named(name, () => {
+    expect run_command("{command}='{name}{years}'")
+      == CommandResult { stdout: expected.stdout.replace("bush", name) }
+  })
+}
+
+test "--crop needs a name, and years after its last =" with scenarios {
+  command = each("returns", "plantings")
+  with_crop_named("a=1", () => {
+    for value in ["a", "=1", "a=1=", "a=1=0", "a=1=x", "a=1=1.5", "a=1={"9".repeat(20)}"] {
+      refused = run_command("{command} s --interval 2 --crop {value}")
+      expect (refused.exit_code, refused.stdout) == (2, "") and refused.stderr.contains("--crop")
+    }
+
+    expect run_command("{command} s --interval 2 --crop a=1")
+      == mistake(`--crop: "a" isn't a crop in crops.csv`)
+  })
+}
