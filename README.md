@@ -92,8 +92,8 @@ percent of the cells that were seen that year.
 
 **returns** lists each crop that was seen on a cell fewer than `--interval` years after it was last
 seen there, with the number of such cells in the field and the box around them. `--interval 3` allows
-canola in 2020 and 2023, but not 2022. `--crop NAME=YEARS` gives a crop its own interval, and
-`--min-cells` leaves out specks.
+canola in 2020 and 2023, but not 2022. `--crop NAME=YEARS` gives a crop its own interval. The years are
+what follows the last `=`, so a name may have one. `--min-cells` leaves out specks.
 
 **plantings** judges each year on its own. Choose it over `sequences` when the maps have wrongly classed
 cells, which add up over the years until too few cells match in all of them, or to get the crops of a

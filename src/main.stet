@@ -42,21 +42,38 @@ data Agreement {
 }
 
 data Rotation {
-  interval: Interval,                  // the fewest years from one planting of a crop to the next
-  exceptions: List<(Text, Interval)>,  // give one crop its own interval
-  min_cells: Size = 1,                 // leave out a return that's on fewer of a field's cells
+  interval: Interval,              // the fewest years from one planting of a crop to the next
+  exceptions: List<CropInterval>,  // give one crop its own interval
+  min_cells: Size = 1,             // leave out a return that's on fewer of a field's cells
 }
 
 data Plantings {
-  share: Share = 80,                   // how much of a field a crop needs, for the year to be whole
-  part_share: PartShare = 10,          // how much of a field a patch needs, to count as a planting
-  interval: Interval?,                 // the fewest years from one planting of a crop to the next
-  exceptions: List<(Text, Interval)>,  // give one crop its own interval
-  ignored: List<Text>,                 // leave out the cells of a name, such as water
+  share: Share = 80,               // how much of a field a crop needs, for the year to be whole
+  part_share: PartShare = 10,      // how much of a field a patch needs, to count as a planting
+  interval: Interval?,             // the fewest years from one planting of a crop to the next
+  exceptions: List<CropInterval>,  // give one crop its own interval
+  ignored: List<Text>,             // leave out the cells of a name, such as water
 } where exceptions.is_empty() or interval is not none, "--crop needs --interval"
 
 data Weave {
   out: cli.File,  // the file to save
+}
+
+// NAME=YEARS. A name may have = in it, so the years are what follows the last one.
+data CropInterval { name: Text, years: Interval }
+
+CropInterval is Shown {
+  fn text(self) -> Text { "{@name}={@years}" }
+}
+
+CropInterval is FromText {
+  misfit = "takes NAME=YEARS, and YEARS has to be an integer of at least 1"
+
+  fn read(text: Str) -> CropInterval? {
+    (name, some(years)) = text.cut_last('=') else return none
+    if name.is_empty() { return none }
+    CropInterval { name, years: try Interval.of(try years.to_int()) }
+  }
 }
 
 Options is cli.Cli {
@@ -149,10 +166,10 @@ fn named_crops(option: Str, names: [Text], crops: Crops) -> List<Code> {
   codes
 }
 
-fn intervals_by_crop(usual: Interval, exceptions: [(Text, Interval)], crops: Crops) -> Intervals {
+fn intervals_by_crop(usual: Interval, exceptions: [CropInterval], crops: Crops) -> Intervals {
   var intervals: Intervals = [usual; 16]
-  for at, code in named_crops("--crop", exceptions.map(((name, _)) => name), crops) {
-    intervals[code] = exceptions[at].1
+  for at, code in named_crops("--crop", exceptions.map(given => given.name), crops) {
+    intervals[code] = exceptions[at].years
   }
 
   intervals
