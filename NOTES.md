@@ -28,8 +28,7 @@ None.
     inside the interval.
 
 ## Other rules that a user would notice
-- A year with no map still counts toward an interval. Nothing is known of returns from before the first
-  chosen year.
+- A year with no map still counts toward an interval.
 - Files in maps/ that are hidden, or don't end in .map in small letters or capitals, are ignored. Any
   other name but YEAR.map, such as 2024.MAP, stops the run with exit code 1, whichever years are chosen.
 - Legends for years that aren't chosen, or have no map, aren't used, but a mistake in one still stops

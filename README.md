@@ -88,12 +88,16 @@ meanwhile can't be detected, and the report then has just the fields that are in
 **divided** lists the parts of each field that has no one sequence, for each year in which it was
 divided. A part is a connected patch of one crop, with at least `--part` percent of the field (10 by
 default). There have to be parts with different crops, and together they have to hold `--share`
-percent of the cells that were seen that year.
+percent of the cells that were seen that year. Narrow strips need a lower `--part`, here and in
+`plantings`, since each strip is a patch of its own.
 
 **returns** lists each crop that was seen on a cell fewer than `--interval` years after it was last
 seen there, with the number of such cells in the field and the box around them. `--interval 3` allows
 canola in 2020 and 2023, but not 2022. `--crop NAME=YEARS` gives a crop its own interval. The years are
 what follows the last `=`, so a name may have one. `--min-cells` leaves out specks.
+- `--min-cells` applies to each row, so a cloud can split a return and hide it. The cells under the cloud
+  were last seen in an earlier year than the rest, and each of the two rows may be too small.
+- `returns --from` doesn't look at earlier maps, so start early enough to take in the interval.
 
 **plantings** judges each year on its own. Choose it over `sequences` when the maps have wrongly classed
 cells, which add up over the years until too few cells match in all of them, or to get the crops of a
