@@ -269,6 +269,7 @@ pub proof fn doubts_only_shrink(clear: Query, clouded: Query) {
       if clear.may_be_repeated(clear.cells[at]) { clouded.may_be_repeated(cell) }
     }
 
+    // Fewer cells may repeat, more surely don't, and the planting is no smaller.
     prove clear.possible() <= clouded.possible()
     prove clear.others() >= clouded.others()
     prove count_of(clear.cells, clear.year, clear.crop)

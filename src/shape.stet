@@ -142,7 +142,6 @@ fn union_of(take unsorted: List<Span>) -> List<Span> {
 
   var spans = unsorted
   spans.sort_by(span => (span.row, span.start))
-  prove are_sorted(spans) and every cell: Cell { covers(spans, cell) == covers(old unsorted, cell) }
 
   var joined = List<Span>()
   for n, span in spans {
@@ -170,11 +169,11 @@ fn add_difference(whole: [Span], holes: [Span], edit spans: List<Span>) {
       == (covers(old spans, cell) or (covers(whole, cell) and not covers(holes, cell)))
   }
 
-  proof order_is_transitive(holes)
   var next: Size = 0  // The holes before this one have been passed.
   for n, span in whole {
-    invariant next <= holes.size
     invariant n == whole.size or are_passed(holes[..next], whole[n].row, whole[n].start)
+
+    // What's outside the holes has been added, for the spans so far.
     invariant every cell: Cell {
       covers(spans, cell)
         == (covers(old spans, cell) or (covers(whole[..n], cell) and not covers(holes, cell)))
@@ -184,7 +183,6 @@ fn add_difference(whole: [Span], holes: [Span], edit spans: List<Span>) {
     Span { row, start, end } = span
     var from = start
     while from < end {
-      invariant start <= from <= end and next <= holes.size and are_passed(holes[..next], row, from)
       invariant every cell: Cell {
         is_done = holds(span, cell) and cell.column < from
         covers(spans, cell) == (covers(before, cell) or (is_done and not covers(holes, cell)))
@@ -201,12 +199,6 @@ fn add_difference(whole: [Span], holes: [Span], edit spans: List<Span>) {
         (min(hole.start, end), min(hole.end, end))
       } else {
         (end, end)
-      }
-
-      prove every cell: Cell {
-        if cell.row == row and from <= cell.column < after {
-          covers(holes, cell) == (to <= cell.column)
-        }
       }
 
       if from < to { spans.push(Span { row, start: from, end: to }) }

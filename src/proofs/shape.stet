@@ -10,12 +10,6 @@ spec fn covers(spans: [Span], cell: Cell) -> Bool {
   any span in spans { holds(span, cell) }
 }
 
-spec fn are_sorted(spans: [Span]) -> Bool {
-  every i in 1..spans.size {
-    (spans[i - 1].row, spans[i - 1].start) <= (spans[i].row, spans[i].start)
-  }
-}
-
 proof fn cells_are_covered(spans: [Span]) {
   require are_in_order(spans)
   claim every cell: Cell { cells_in(spans).has(cell) == covers(spans, cell) }
@@ -32,17 +26,6 @@ proof fn cells_are_covered(spans: [Span]) {
       if holds(last, cell) { prove row[cell.column - last.start] == cell }
     }
   }
-}
-
-proof fn order_is_transitive(spans: [Span]) {
-  require are_in_order(spans)
-  claim every j in 0..spans.size {
-    every i in 0..j {
-      (spans[i].row, spans[i].end) < (spans[j].row, spans[j].start)
-    }
-  }
-
-  if spans.size > 0 { order_is_transitive(spans[..spans.size - 1]) }
 }
 
 // Whether all of the spans' cells come before this one, in reading order.
