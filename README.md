@@ -187,7 +187,8 @@ lists, printing the reports and the messages, and saving the histories.
   then points to the first. Reading the maps only succeeds if each is then found with the size and the
   time that were noted for it. That they're noted when it's opened is only tested.
 - **The list of fields.** No report is printed until every field has been judged, and the file that they
-  were read from has then been found with the size and the time that it was opened with.
+  were read from has then been found with the size and the time that were noted for it. As for a map,
+  noting them is only tested.
 - **A field's cells.** Finding them is only tested for the usual boundary, which is one ring of up to 63
   columns. Any other gets exactly the cells that are inside a polygon's first ring and none of its holes,
   so a hole never adds a cell. Each cell that's found gets its own history.
