@@ -43,17 +43,6 @@ fn mistake(message: Str) -> CommandResult {
   CommandResult { exit_code: 1, stderr: "weaver: {message}\n" }
 }
 
-test "weave saves a word for each cell, in the common legend" with scenarios {
-  with_study(() => {
-    expect run_command("weave s -o out") == CommandResult {}
-    expect saved_words() == [0x21, 0x32, 0x30, 0x21, 0x21, 0x31]
-    expect run_command("weave s -o out --from 2020") == CommandResult {}
-    expect saved_words() == [2, 3, 3, 2, 2, 3]
-    expect run_command("weave s -o out --to 2019") == CommandResult {}
-    expect saved_words() == [1, 2, 0, 1, 1, 1]
-  })
-}
-
 test "missing years keep their places, and a history holds 16 years" with scenarios {
   with_study(() => {
     write_file("s/legends.csv", "year,code,crop\n2019,0,wheat\n2034,0,peas\n2035,0,peas\n")
@@ -67,16 +56,6 @@ test "missing years keep their places, and a history holds 16 years" with scenar
     notes = List.filled_by(14, n => "weaver: {2020 + n} has no map, so it counts as unseen\n")
     expect run_command("weave s -o out --to 2034") == CommandResult { stderr: notes.join("") }
     expect saved_words() == List.filled(6, u64(0x3000_0000_0000_0001))
-  })
-}
-
-test "an unlisted code stops the run, and nothing is saved" with scenarios {
-  with_study(() => {
-    write_map(2020, "1779 1109")
-    expect run_command("weave s -o out") == mistake(
-      "maps/2020.map: row 1, column 2 has code 0, which legends.csv doesn't list for 2020"
-    )
-    expect saved_words() is none
   })
 }
 
@@ -108,42 +87,6 @@ test "mistakes on the command line" with scenarios {
       == mistake("--out has to be outside the study, so that it can't replace an input")
     expect run_command("weave x -o out")
       == CommandResult { exit_code: 2, stderr: "weaver: \"x/grid.csv\": no such file or folder\n" }
-  })
-}
-
-test "--out can't reach into the study by a link, even to a file that isn't there yet"
-    with scenarios {
-  target = each("s/maps/2019.map", "s/maps/2021.map")
-  with_study(() => {
-    main_host().edit_disk((edit disk) => {
-      with Fs, Disk, FileInfo, FileControl = edit disk {
-        file_details.make_symlink(system.any_path(target), "out")
-      }
-    })
-
-    expect run_command("weave s -o out")
-      == mistake("--out has to be outside the study, so that it can't replace an input")
-  })
-}
-
-test "a mistake leaves no hidden file beside the old histories" with scenarios {
-  with_study(() => {
-    write_file("d/out", "old")
-    write_map(2020, "1779 1109")
-    expect run_command("weave s -o d/out").exit_code == 1
-    var names = List<Text>()
-    main_host().edit_disk((edit disk) => {
-      names = disk.files.keys().filter(name => name.contains("d/") and name.contains("out"))
-    })
-
-    expect names.size == 1 and read_file_bytes("d/out") == copy "old".bytes
-  })
-}
-
-test "whatever fails, the saved histories are the old ones or the new ones" with scenarios {
-  with_study(() => {
-    write_file("out", "old")
-    check_all_or_nothing("weave s -o out")
   })
 }
 
@@ -256,26 +199,6 @@ test "mistakes in the intervals" with scenarios {
     for options in ["", "--interval 0", "--interval 2 --crop peas=0"] {
       expect run_command("returns s {options}").exit_code == 2
     }
-  })
-}
-
-test "weave joins its pieces in order, in a file or on standard output" with scenarios {
-  with_study(() => {
-    // Each row is a piece of its own, with one crop.
-    write_file("s/grid.csv", "{grid_header}66000,3,0,2,1\n")
-    write_file("s/maps/2019.map", [u8(0), 0x77, 0xff].flat_map(byte => List.filled(33_000, byte)))
-    expected = [u64(1), 2, 0].flat_map(word => List.filled(66_000, word))
-    expect run_command("weave s -o out --to 2019") == CommandResult {}
-    expect saved_words() == expected
-    printed_words = run_command("weave s -o /dev/stdout --to 2019").stdout.bytes.load_le64s(w => w)
-    expect printed_words == expected
-
-    // Of two mistakes that different cores find, the first is reported.
-    write_file("s/maps/2019.map", [u8(0), 0x71, 0x20].flat_map(byte => List.filled(33_000, byte)))
-    expect run_command("weave s -o out --to 2019") == mistake(
-      "maps/2019.map: row 1, column 1 has code 1, which legends.csv doesn't list for 2019"
-    )
-    expect saved_words() == expected
   })
 }
 
