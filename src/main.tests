@@ -43,22 +43,6 @@ fn mistake(message: Str) -> CommandResult {
   CommandResult { exit_code: 1, stderr: "weaver: {message}\n" }
 }
 
-test "missing years keep their places, and a history holds 16 years" with scenarios {
-  with_study(() => {
-    write_file("s/legends.csv", "year,code,crop\n2019,0,wheat\n2034,0,peas\n2035,0,peas\n")
-    remove_file("s/maps/2020.map")
-    for year in [2019, 2034, 2035] { write_map(year, "0000 0000") }
-    expect run_command("weave s -o out") == mistake(
-      "maps: 2019 to 2035 is more than the 16 years that a history holds, so choose some with "
-        + "--from and --to"
-    )
-
-    notes = List.filled_by(14, n => "weaver: {2020 + n} has no map, so it counts as unseen\n")
-    expect run_command("weave s -o out --to 2034") == CommandResult { stderr: notes.join("") }
-    expect saved_words() == List.filled(6, u64(0x3000_0000_0000_0001))
-  })
-}
-
 test "mistakes in a study" with scenarios {
   (name, contents, message) = each(
     ("maps/2020.map", "abc", "maps/2020.map: it has 3 bytes, but the grid needs 4"),
@@ -251,128 +235,6 @@ fn with_three_years(scene: fn()) {
 
 fn warnings(years: [Int]) -> Text {
   years.map(year => "weaver: {year} has no map, so it counts as unseen\n").join("")
-}
-
-test "returns warns that the last chosen year has no map" with scenarios {
-  with_three_years(() => {
-    expect run_command("returns s --interval 3 --to 2024") == CommandResult {
-      stdout: "{returns_columns}\nwest,canola,2021,2023,4,0,1,0,1\n",
-      stderr: warnings([2024]),
-    }
-  })
-}
-
-test "sequences has a column for each chosen year" with scenarios {
-  with_three_years(() => {
-    expect run_command("sequences s --from 2020 --to 2025") == CommandResult {
-      ..printed([
-        "field,cells,verdict,agreeing,2020,2021,2022,2023,2024,2025",
-        "west,4,agreed,4,?,canola,wheat,canola,?,?",
-        "east,4,agreed,4,?,wheat,canola,peas,?,?",
-      ]),
-      stderr: warnings([2020, 2024, 2025]),
-    }
-  })
-}
-
-test "a history starts with the first chosen year, even if it has no map" with scenarios {
-  with_three_years(() => {
-    expect run_command("weave s --from 2020 --out out")
-      == CommandResult { stderr: warnings([2020]) }
-    expect saved_words() == [0x2120, 0x2120, 0x3210, 0x3210, 0x2120, 0x2120, 0x3210, 0x3210]
-  })
-}
-
-test "chosen years with no map count toward the 16" with scenarios {
-  with_three_years(() => {
-    years = List.filled_by(16, n => 2008 + n)
-    expect run_command("sequences s --from 2008") == CommandResult {
-      ..printed([
-        "field,cells,verdict,agreeing,{years.map(year => "{year}").join(",")}",
-        "west,4,agreed,4,{"?,".repeat(13)}canola,wheat,canola",
-        "east,4,agreed,4,{"?,".repeat(13)}wheat,canola,peas",
-      ]),
-      stderr: warnings(years[..13]),
-    }
-
-    expect run_command("sequences s --from 2008 --to 2024") == mistake(
-      "maps: 2008 to 2024 is more than the 16 years that a history holds, so choose some with "
-        + "--from and --to"
-    )
-  })
-}
-
-// These span more years than a history holds.
-type NearYear = Int where 2010 <= it <= 2028
-
-// Leaves a study of one cell, with a map and a legend for just these years.
-fn write_one_cell(mapped: [Int], code_in: fn(Int) -> Int) {
-  write_file("s/grid.csv", "{grid_header}1,1,0,1,1\n")
-  write_file("s/fields.csv", "field,boundary\nf,\"POLYGON ((0 0, 1 0, 1 1, 0 1, 0 0))\"\n")
-  for year in [2019, 2020] { remove_file("s/maps/{year}.map") }
-  write_file("s/maps/.keep", "")
-
-  var legends = "year,code,crop\n"
-  for year in mapped {
-    legends.add("{year},0,{crop_names[code_in(year)]}\n")
-    write_map(year, "00")
-  }
-
-  write_file("s/legends.csv", legends)
-}
-
-const crop_names: List<Text> = ["?", "wheat", "canola", "peas"]
-
-test "whichever years are chosen and mapped, each has its place or the run is refused" (
-  drawn: List<NearYear>,
-  from: NearYear?,
-  to: NearYear?,
-) with scenarios {
-  mapped = Set.of(drawn.map(year => Int(year))).keys().sorted()
-  chosen = mapped.filter(year => year >= (from else 0) and year <= (to else 9999))
-  (first, last) = (from else (chosen.first() else 0), to else (chosen.last() else 0))
-  options = (from.map(year => " --from {year}") else "") + (to.map(year => " --to {year}") else "")
-  with_study(() => {
-    write_one_cell(mapped, year => 1 + year % 3)
-    [woven, sequences, divided, returns, plantings] = [
-      "weave s -o out",
-      "sequences s",
-      "divided s",
-      "returns s --interval 99",
-      "plantings s",
-    ].map(command => run_command(command + options)) else panic("there are five")
-    runs = [woven, sequences, divided, returns, plantings]
-    if chosen.is_empty() or last - first + 1 > 16 {
-      expect runs.all(run => (run.exit_code, run.stdout) == (1, ""))
-      expect saved_words() is none
-      return
-    }
-
-    years = List.filled_by(last - first + 1, n => first + n)
-    for run in runs {
-      expect (run.exit_code, run.stderr)
-        == (0, warnings(years.filter(year => not chosen.has(year))))
-    }
-
-    codes = years.map(year => if chosen.has(year) { 1 + year % 3 } else { 0 })
-    expect saved_words() == [years.sum(year => u64(codes[year - first]) << (4 * (year - first)))]
-    expect sequences.stdout.lines() == [
-      "field,cells,verdict,agreeing,{years.map(year => "{year}").join(",")}",
-      "f,1,agreed,1,{codes.map(code => crop_names[code]).join(",")}",
-    ]
-
-    expect plantings.stdout.lines()[1..].map(line => "{line}") == years.map(year => {
-      crop = crop_names[codes[year - first]]
-      if chosen.has(year) { "f,{year},whole,{crop},1,1" } else { "f,{year},cloudy,?,,1" }
-    })
-
-    rows: List<Text> = chosen.filter_map(again => {
-      before = try chosen.last_where(year => year < again and year % 3 == again % 3)
-      "f,{crop_names[1 + again % 3]},{before},{again},1,0,0,0,0\n"
-    })
-
-    expect returns.stdout == "{returns_columns}\n{rows.join("")}"
-  })
 }
 
 test "a map named 2024.MAP stops the run" with scenarios {

@@ -71,9 +71,29 @@ pub const two_years = Drawing {
   ],
 }
 
+// Canola comes back to the west field after two years.
+pub const three_years = Drawing {
+  maps: [
+    (2021, "4 wheat, 5 canola", "5544 5544"),
+    (2022, "5 wheat, 6 canola", "5566 5566"),
+    (2023, "7 canola, 3 peas", "7733 7733"),
+  ],
+  fields: [rectangle("west", 0, 0, 2, 2), rectangle("east", 2, 0, 4, 2)],
+}
+
 pub fn mistake(message: Str) -> CommandResult {
   CommandResult { exit_code: 1, stderr: "weaver: {message}\n" }
 }
 
 // The histories that `weave -o out` saved.
 pub fn saved_words() -> List<u64>? { (try read_file_bytes("out")).load_le64s(word => word) }
+
+pub fn printed(lines: [Text]) -> CommandResult { CommandResult { stdout: lines.join("\n") + "\n" } }
+
+// What a run says of the years that have no map.
+pub fn warnings(years: [Int]) -> Text {
+  years.map(year => "weaver: {year} has no map, so it counts as unseen\n").join("")
+}
+
+pub const returns_columns =
+  "field,crop,planted,returned,cells,first_row,last_row,first_column,last_column"
