@@ -1,6 +1,5 @@
 // These tests run the real main on a simulated machine.
 import codec
-import file_details
 import sim
 import server/scenarios {
   CommandResult, check_all_or_nothing, main_host, read_file, read_file_bytes, remove_file,
@@ -43,26 +42,6 @@ fn mistake(message: Str) -> CommandResult {
   CommandResult { exit_code: 1, stderr: "weaver: {message}\n" }
 }
 
-test "mistakes in a study" with scenarios {
-  (name, contents, message) = each(
-    ("maps/2020.map", "abc", "maps/2020.map: it has 3 bytes, but the grid needs 4"),
-    ("maps/2020.map", "abcde", "maps/2020.map: it has 5 bytes, but the grid needs 4"),
-    ("maps/2021.map", "abcd", "legends.csv: 2021 has no legend"),
-    ("maps/21.map", "abcd", "maps/21.map: expected a name such as 2024.map"),
-    ("grid.csv", grid_header, "grid.csv: expected one row after the header"),
-    (
-      "grid.csv",
-      "columns,rows,left,top,cell_size\n3,2,0,2,0\n",
-      "grid.csv: left and top have to be finite, and cell_size finite and above 0",
-    ),
-    ("crops.csv", "code,crop\n", "crops.csv: there are no crops"),
-  )
-  with_study(() => {
-    write_file("s/{name}", contents)
-    expect run_command("weave s -o out") == mistake(message)
-  })
-}
-
 test "mistakes on the command line" with scenarios {
   with_study(() => {
     expect run_command("weave s -o out --from 2021")
@@ -87,24 +66,6 @@ test "sequences gives each field's verdict, in the order of fields.csv" with sce
     expect run_command("sequences s --share 66").stdout.contains(",3,agreed,2,wheat,canola\n")
     expect run_command("sequences s --to 2019").stdout.contains("\n-7a,1,cloudy,,\n")
     expect run_command("sequences s --share {each(50, 101)}").exit_code == 2
-  })
-}
-
-test "a mistake leaves no report" with scenarios {
-  with_study(() => {
-    write_map(2020, "1779 1109")
-    expect run_command("sequences s") is CommandResult { exit_code: 1, stdout: "", .. }
-    write_file("s/fields.csv", "field,boundary\na,POLYGON ((4 0))")
-    expect run_command("sequences s")
-      == mistake("fields.csv: the boundary of a: the point 4 0 is off the map, on line 2")
-  })
-}
-
-test "a field isn't taken for a header, and left out of the report" with scenarios {
-  with_study(() => {
-    write_file("s/fields.csv", each("all,\"POLYGON ((0 0, 3 0, 3 2, 0 2, 0 0))\"\n", ""))
-    expect run_command("returns s --interval 2")
-      == mistake("fields.csv: the first line has to name the columns, and \"field\" is missing")
   })
 }
 
@@ -235,41 +196,6 @@ fn with_three_years(scene: fn()) {
 
 fn warnings(years: [Int]) -> Text {
   years.map(year => "weaver: {year} has no map, so it counts as unseen\n").join("")
-}
-
-test "a map named 2024.MAP stops the run" with scenarios {
-  with_three_years(() => {
-    write_file("s/legends.csv", "{read_file("s/legends.csv") else ""}2024,7,wheat\n2024,3,canola\n")
-    write_file("s/maps/2024.MAP", "w3w3")
-    expect run_command("returns s --interval 3")
-      == mistake("maps/2024.MAP: expected a name such as 2024.map")
-  })
-}
-
-test "no file that looks like a map is passed over, and every other file is" with scenarios {
-  (map_endings, other_endings) = (
-    [".map", ".maP", ".mAp", ".mAP", ".Map", ".MaP", ".MAp", ".MAP"],
-    [".txt", ".map.bak", ".MAP.bak", ".MAPS", "_MAP"],
-  )
-  options = each("", " --from 2022 --to 2022")
-  with_three_years(() => {
-    usual = run_command("sequences s{options}")
-    for stem in ["2022", "2024", "notes", "2022.map", ".2024", ""] {
-      for ending in map_endings[..] + other_endings[..] {
-        name = "{stem}{ending}"
-        if name == "2022.map" or name == "2024.map" { continue }
-        write_file("s/maps/{name}", "w3w3")
-        expect run_command("sequences s{options}")
-          == if map_endings.has(ending) and not name.starts_with(".") {
-            mistake("maps/{name}: expected a name such as 2024.map")
-          } else {
-            usual
-          }
-
-        remove_file("s/maps/{name}")
-      }
-    }
-  })
 }
 
 // A name of over 255 bytes sends a field to the plain code.
@@ -896,79 +822,6 @@ test "a planting isn't cleared if most of it is on repeated ground" with scenari
       "half,2021,whole,wheat,36,40,no,,",
       "half,2021,patch,canola,4,40,no,,",
     ])
-  })
-}
-
-// Runs a command once for each of its file operations. Each time, `reset` is called first, and
-// `meanwhile` just before that operation.
-fn interrupted_runs(command: Str, reset: fn(), meanwhile: concurrent fn()) -> List<CommandResult> {
-  var runs = List<CommandResult>()
-  loop {
-    reset()
-    (run, paused) =
-      sim.pause_at_file_operation(runs.size + 1, 1m, () => run_command(command), _ => meanwhile())
-    if paused is none { return runs }
-    runs.push(run)
-  }
-}
-
-const late_field = "\nlate,\"POLYGON ((0 0, 3 0, 3 2, 0 2, 0 0))\""
-
-test "a report doesn't silently leave out a field that's written during the run" with scenarios {
-  with_study(() => {
-    runs = interrupted_runs(
-      "sequences s",
-      () => write_file("s/fields.csv", small_fields),
-      () => write_file("s/fields.csv", "{small_fields}{late_field}"),
-    )
-    for run in runs {
-      expect run.exit_code == 2 or run.stdout.contains("\nlate,6,")
-    }
-  })
-}
-
-// Writes fields.csv in place, and gives it a time that's this far from the middle of a second.
-fn write_fields_at(text: Str, nanoseconds: Int) {
-  write_file("s/fields.csv", text)
-  time = system.FileTime.from_nanos(1_700_000_000_500_000_000 + nanoseconds)
-  main_host().edit_disk((edit disk) => {
-    with Fs, Disk, FileInfo, FileControl = edit disk {
-      file_details.set_times("s/fields.csv", time, time)
-    }
-  })
-}
-
-test "whenever and however fields.csv changes, a report is of the new file, or else it stops"
-    with scenarios {
-  command = each("sequences s", "divided s", "returns s --interval 2", "plantings s")
-
-  // A blank first line keeps the file from being read in pieces.
-  first = "{each("", "\n")}{small_fields}"
-  (second, nanoseconds): (Text, Int) = each(
-    ("{first}{late_field}", 0),
-    (first.cut_last('\n').0, 0),
-    (first.replace("-7a", "-7b"), -1_000_000_000),
-    (first, 1),
-  )
-  with_study(() => {
-    runs = interrupted_runs(
-      command,
-      () => write_fields_at(first, 0),
-      () => write_fields_at(second, nanoseconds),
-    )
-    write_fields_at(second, nanoseconds)
-    whole = run_command(command)
-    expect whole.exit_code == 0
-
-    // A change is too early to matter until the file is open. From then on, it always stops the
-    // run.
-    stopped = CommandResult {
-      exit_code: 2,
-      stderr: "weaver: {io.error("s/fields.csv", :changed)}\n",
-    }
-
-    early = runs.count(run => run == whole)
-    expect early < runs.size and runs[early..].all(run => run == stopped)
   })
 }
 

@@ -1,5 +1,7 @@
 // Lets a test draw a study, and run the real main beside it on a simulated machine.
 import codec
+import file_details
+import system { FileTime }
 import server/scenarios { CommandResult, read_file_bytes, write_file }
 import ./main
 
@@ -52,6 +54,12 @@ fn legend_lines(year: Int, legend: Str) -> List<Text> {
 pub fn write_map(year: Int, cells: Str) {
   digits = cells.words().map(row => row.pad_end(row.size.round_up(2), '9')).join("")
   write_file("s/maps/{year}.map", codec.from_hex(digits) else panic("it's hex"))
+}
+
+// Gives a file a time that's this far from the middle of a second, as `cp -p` might.
+pub fn set_time(path: Path, nanoseconds: Int) {
+  time = FileTime.from_nanos(1_700_000_000_500_000_000 + nanoseconds)
+  file_details.set_times(path, time, time)
 }
 
 // A line of fields.csv.

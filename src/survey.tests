@@ -1,9 +1,9 @@
-import file_details
 import io
 import random
-import system { FakeDisk, FileTime }
+import system { FakeDisk }
 import ./roster
 import ./sheet { Mistake }
+import ./studies { set_time }
 
 const columns = 70
 const rows = 9
@@ -154,12 +154,6 @@ test "however a map changes, a sweep gives the rows as they were opened, or else
   }
 
   expect words == expected
-}
-
-// Gives a file a time that's this far from the middle of a second, as `cp -p` might.
-fn set_time(path: Path, nanoseconds: Int) {
-  time = FileTime.from_nanos(1_700_000_000_500_000_000 + nanoseconds)
-  file_details.set_times(path, time, time)
 }
 
 test "any other size or time stops a sweep, even an earlier time or a smaller size" {
