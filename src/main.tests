@@ -55,57 +55,6 @@ test "mistakes on the command line" with scenarios {
 
 fn printed(lines: [Text]) -> CommandResult { CommandResult { stdout: lines.join("\n") + "\n" } }
 
-test "sequences gives each field's verdict, in the order of fields.csv" with scenarios {
-  with_study(() => {
-    expect run_command("sequences s") == printed([
-      "field,cells,verdict,agreeing,2019,2020",
-      `"south, all",3,mixed,,,`,
-      "-7a,1,agreed,1,?,peas",
-      "sliver,0,empty,,,",
-    ])
-    expect run_command("sequences s --share 66").stdout.contains(",3,agreed,2,wheat,canola\n")
-    expect run_command("sequences s --to 2019").stdout.contains("\n-7a,1,cloudy,,\n")
-    expect run_command("sequences s --share {each(50, 101)}").exit_code == 2
-  })
-}
-
-test "a field is reported as divided only if it has no one sequence" with scenarios {
-  columns = "field,year,crop,cells,first_row,last_row,first_column,last_column"
-  with_study(() => {
-    write_file("s/fields.csv", "field,boundary\nall,\"POLYGON ((0 0, 3 0, 3 2, 0 2, 0 0))\"")
-    write_map(2019, "0000 0000")
-    write_map(2020, "1170 1170")
-    expect run_command("divided s")
-      == printed([columns, "all,2020,canola,4,0,1,0,1", "all,2020,peas,2,0,1,2,2"])
-    expect run_command("sequences s").stdout.ends_with("\nall,6,divided,,,\n")
-
-    expect run_command("divided s --part 34") == printed([columns])
-    expect run_command("sequences s --part 34").stdout.ends_with("\nall,6,mixed,,,\n")
-
-    expect run_command("divided s --share 66") == printed([columns])
-    expect run_command("sequences s --share 66").stdout.ends_with("\nall,6,agreed,4,wheat,canola\n")
-  })
-}
-
-test "a cloud over most of a field doesn't make it look divided" with scenarios {
-  name = each("all", "a".repeat(256))  // The long name goes to the plain code.
-  with_study(() => {
-    write_file("s/fields.csv", "field,boundary\n{name},\"POLYGON ((0 0, 3 0, 3 2, 0 2, 0 0))\"")
-    write_file(
-      "s/legends.csv",
-      "year,code,crop\n2019,1,wheat\n2019,3,peas\n2020,0,?\n2020,2,canola\n2020,3,peas\n",
-    )
-    write_map(2019, "1130 1130")
-    write_map(2020, "2230 2230")
-    expect run_command("sequences s --share 66").stdout.ends_with(",6,agreed,4,wheat,canola\n")
-
-    // Now more cells were seen with the corner's peas than with canola.
-    write_map(2020, "0030 0230")
-    expect run_command("sequences s --share 66").stdout.ends_with(",6,agreed,4,wheat,?\n")
-    expect run_command("divided s --share 66").stdout.lines().size == 1
-  })
-}
-
 const returns_columns =
   "field,crop,planted,returned,cells,first_row,last_row,first_column,last_column"
 
@@ -204,45 +153,6 @@ fn write_one_field(name: Str, columns: Int) {
   write_file("s/grid.csv", "{grid_header}{columns},2,0,2,1\n")
   write_file("s/crops.csv", "code,crop\n1,wheat\n2,canola\n3,peas\n4,barley\n")
   write_file("s/fields.csv", "field,boundary\n{name},\"POLYGON (({ring}))\"\n")
-}
-
-test "a field keeps its sequence under a cloud in its tenth year" with scenarios {
-  name = each("home", "a".repeat(256))
-  scenarios.run(main, autostart: false, () => {
-    write_one_field(name, 3)
-    var legends = "year,code,crop\n2024,3,canola\n2024,4,peas\n2024,6,?\n"
-    codes = [(3, 5), (5, 6), (3, 7), (6, 3), (3, 4), (6, 5), (4, 6), (6, 7), (4, 3)]
-    for n, (crop, peas) in codes {
-      year = 2015 + n
-      legends.add("{year},{crop},{["wheat", "canola", "barley"][n % 3]}\n{year},{peas},peas\n")
-      write_map(year, "{crop}{crop}{peas}{peas}".repeat(2))
-    }
-
-    write_file("s/legends.csv", legends)
-    write_map(2024, "6644 6344")
-    expect run_command("sequences s --share 66") == printed([
-      "field,cells,verdict,agreeing,2015,2016,2017,2018,2019,2020,2021,2022,2023,2024",
-      "{name},6,agreed,4,wheat,canola,barley,wheat,canola,barley,wheat,canola,barley,?",
-    ])
-  })
-}
-
-test "of two choices that leave the share, the one with the commoner crop is counted"
-    with scenarios {
-  name = each("home", "a".repeat(256))
-  scenarios.run(main, autostart: false, () => {
-    write_one_field(name, 5)
-    write_file(
-      "s/legends.csv",
-      "year,code,crop\n2022,5,wheat\n2023,7,canola\n2023,3,peas\n2023,5,?\n"
-        + "2024,3,canola\n2024,4,peas\n2024,6,?\n",
-    )
-    write_map(2022, "555555 555555")
-    write_map(2023, "555777 333377")
-    write_map(2024, "666333 664433")
-    expect run_command("sequences s --share 60")
-      == printed(["field,cells,verdict,agreeing,2022,2023,2024", "{name},10,agreed,7,wheat,?,?"])
-  })
 }
 
 // Runs a test beside a study of two rows, whose one field is called home. Each map is a year and

@@ -62,6 +62,9 @@ pub fn set_time(path: Path, nanoseconds: Int) {
   file_details.set_times(path, time, time)
 }
 
+// A name of over 255 bytes makes any field large, and so sends it to the plain code.
+pub const long_name = "-".repeat(256)
+
 // A line of fields.csv.
 pub fn rectangle(name: Str, west: Int, south: Int, east: Int, north: Int) -> Text {
   ring = "{west} {north}, {east} {north}, {east} {south}, {west} {south}, {west} {north}"
