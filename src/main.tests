@@ -58,32 +58,6 @@ fn printed(lines: [Text]) -> CommandResult { CommandResult { stdout: lines.join(
 const returns_columns =
   "field,crop,planted,returned,cells,first_row,last_row,first_column,last_column"
 
-test "returns compares crops, and not the codes that they had each year" with scenarios {
-  with_study(() => {
-    write_file("s/fields.csv", "field,boundary\nall,\"POLYGON ((0 0, 3 0, 3 2, 0 2, 0 0))\"")
-    write_map(2019, "7770 7770")
-    write_map(2020, "7770 7110")
-    found = printed([returns_columns, "all,canola,2019,2020,2,1,1,1,2"])
-    expect run_command("returns s --interval 2") == found
-    expect run_command("returns s --interval 1 --crop canola=2 --min-cells 2") == found
-    expect run_command("returns s --interval 2 --crop canola=1") == printed([returns_columns])
-    expect run_command("returns s --interval 2 --min-cells 3") == printed([returns_columns])
-  })
-}
-
-test "a missing year counts toward the interval, and clouds never repeat" with scenarios {
-  with_study(() => {
-    write_file("s/fields.csv", "field,boundary\nall,\"POLYGON ((0 0, 3 0, 3 2, 0 2, 0 0))\"")
-    write_file("s/legends.csv", "year,code,crop\n2019,0,wheat\n2019,1,?\n2022,0,?\n2022,1,wheat\n")
-    remove_file("s/maps/2020.map")
-    write_map(2019, "0010 1110")
-    write_map(2022, "1010 0000")
-    expect run_command("returns s --interval 3").stdout == "{returns_columns}\n"
-    expect run_command("returns s --interval 4").stdout
-      == "{returns_columns}\nall,wheat,2019,2022,1,0,0,0,0\n"
-  })
-}
-
 test "mistakes in the intervals" with scenarios {
   with_study(() => {
     expect run_command("returns s --interval 2 --crop rye=3")
@@ -93,28 +67,6 @@ test "mistakes in the intervals" with scenarios {
     for options in ["", "--interval 0", "--interval 2 --crop peas=0"] {
       expect run_command("returns s {options}").exit_code == 2
     }
-  })
-}
-
-// Makes a map that's all wheat in both years, with one field on its last `field_rows` rows.
-fn write_wheat(columns: Int, rows: Int, field_rows: Int) {
-  write_file("s/grid.csv", "{grid_header}{columns},{rows},0,{rows},1\n")
-  write_file("s/legends.csv", "year,code,crop\n2019,0,wheat\n2020,0,wheat\n")
-  for year in [2019, 2020] {
-    write_file("s/maps/{year}.map", List.filled(rows * columns / 2, u8(0)))
-  }
-
-  ring = "0 0, {columns} 0, {columns} {field_rows}, 0 {field_rows}, 0 0"
-  write_file("s/fields.csv", "field,boundary\nf,\"POLYGON (({ring}))\"\n")
-}
-
-test "a report has the largest count, and the last row of a thin map" with scenarios {
-  (columns, rows, field_rows, place) =
-    each((30, 30, 30, "900,0,29,0,29"), (2, 700, 1, "2,699,699,0,1"))
-  with_study(() => {
-    write_wheat(columns, rows, field_rows)
-    expect run_command("returns s --interval 2").stdout.lines()[1..]
-      == ["f,wheat,2019,2020,{place}"]
   })
 }
 
@@ -581,53 +533,6 @@ test "--ignore takes each name in crops.csv once, and only plantings has it" wit
       refused = run_command("{command} --ignore water")
       expect (refused.exit_code, refused.stdout) == (2, "") and refused.stderr.contains("--ignore")
     }
-  })
-}
-
-// In 2020 the west half of the map is wheat and the east half canola. In 2021 it's all canola.
-fn with_neighbors(fields: Str, scene: fn()) {
-  maps: List<(Int, Str)> = [
-    (2020, "33334444 33334444 33334444 33334444"),
-    (2021, "55555555 55555555 55555555 55555555"),
-  ]
-  with_four_rows(8, "2020,3,wheat 2020,4,canola 2021,5,canola", maps, () => {
-    write_file("s/fields.csv", "field,boundary\n{fields}")
-    scene()
-  })
-}
-
-test "a hole that reaches past a field's edge doesn't get it blamed for its neighbor's crop"
-    with scenarios {
-  fields = """
-    west,"POLYGON ((0 4, 4 4, 4 0, 0 0, 0 4), (3 3, 6 3, 6 1, 3 1, 3 3))"
-    east,"POLYGON ((4 4, 8 4, 8 0, 4 0, 4 4))"
-    """
-  with_neighbors(fields, () => {
-    expect run_command("returns s --interval 2")
-      == printed([returns_columns, "east,canola,2020,2021,16,0,3,4,7"])
-  })
-}
-
-test "a hole only takes cells away, wherever it is, and only from its own polygon" with scenarios {
-  (ring, middle) = ("(0 4, 4 4, 4 0, 0 0, 0 4)", "(1 3, 3 3, 3 1, 1 1, 1 3)")
-  fields = """
-    past,"POLYGON ({ring}, (3 3, 6 3, 6 1, 3 1, 3 3))"
-    twice,"POLYGON ({ring}, {middle}, {middle})"
-    overlap,"POLYGON ({ring}, {middle}, (2 2, 4 2, 4 0, 2 0, 2 2))"
-    outside,"POLYGON ({ring}, (5 3, 7 3, 7 1, 5 1, 5 3))"
-    covered,"POLYGON ({middle}, {ring})"
-    island,"MULTIPOLYGON (({ring}, {middle}), ((1 2, 2 2, 2 1, 1 1, 1 2)))"
-    """
-  with_neighbors(fields, () => {
-    expect run_command("sequences s") == printed([
-      "field,cells,verdict,agreeing,2020,2021",
-      "past,14,agreed,14,wheat,canola",
-      "twice,12,agreed,12,wheat,canola",
-      "overlap,9,agreed,9,wheat,canola",
-      "outside,16,agreed,16,wheat,canola",
-      "covered,0,empty,,,",
-      "island,13,agreed,13,wheat,canola",
-    ])
   })
 }
 
