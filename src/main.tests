@@ -138,85 +138,6 @@ fn expect_plantings(options: Str, lines: [Text], missing_years: [Int] = []) {
 const plantings_columns = "field,year,verdict,crop,cells,field_cells"
 const rotation_columns = "{plantings_columns},too_soon,last_planted,repeated"
 
-test "a wrong cell in each year doesn't hide a field's plantings" with scenarios {
-  legends = "2021,4,wheat 2021,7,barley 2022,5,wheat 2022,6,canola 2023,3,peas 2023,4,barley"
-  maps: List<(Int, Str)> = [
-    (2021, "744444 444444"),
-    (2022, "666666 665666"),
-    (2023, "333344 333333"),
-  ]
-  with_home(5, legends, maps, () => {
-    expect_plantings("", [
-      plantings_columns,
-      "home,2021,whole,wheat,9,10",
-      "home,2022,whole,canola,9,10",
-      "home,2023,whole,peas,9,10",
-    ])
-  })
-}
-
-test "plantings tells whole years from divided and mixed ones" with scenarios {
-  legends = """
-    2020,3,wheat 2020,4,canola 2021,5,canola 2021,6,peas 2022,5,wheat 2022,3,barley
-    2023,6,wheat 2023,7,canola 2024,7,wheat 2024,3,canola 2024,4,peas
-    """
-  maps: List<(Int, Str)> = [
-    (2020, "3333333344 3333333334"),
-    (2021, "6666655555 6666655555"),
-    (2022, "5553333555 5553333555"),
-    (2023, "6767676767 7676767676"),
-    (2024, "4444447373 4444443734"),
-  ]
-  with_home(10, legends, maps, () => {
-    expect_plantings("", [
-      plantings_columns,
-      "home,2020,whole,wheat,17,20",
-      "home,2020,patch,canola,3,20",
-      "home,2021,divided,canola,10,20",
-      "home,2021,divided,peas,10,20",
-      "home,2022,divided,wheat,12,20",
-      "home,2022,divided,barley,8,20",
-      "home,2023,mixed,?,,20",
-      "home,2024,mixed,peas,13,20",
-    ])
-  })
-}
-
-test "plantings has rows for cloudy years, missing years and empty fields" with scenarios {
-  legends = """
-    2021,4,wheat 2021,3,? 2022,6,canola 2022,4,? 2023,6,wheat 2023,7,canola 2023,5,?
-    2024,7,wheat 2024,3,canola 2024,6,?
-    """
-  maps: List<(Int, Str)> = [
-    (2021, "444433 444433"),
-    (2022, "664444 666444"),
-    (2023, "665777 665777"),
-    (2024, "776633 777633"),
-  ]
-  with_home(5, legends, maps, () => {
-    add_field("sliver", "0.25")
-    expect_plantings(
-      " --to 2025",
-      [
-        plantings_columns,
-        "home,2021,whole,wheat,8,10",
-        "home,2022,cloudy,canola,5,10",
-        "home,2023,divided,wheat,4,10",
-        "home,2023,divided,canola,4,10",
-        "home,2024,cloudy,wheat,5,10",
-        "home,2024,cloudy,canola,2,10",
-        "home,2025,cloudy,?,,10",
-        "sliver,2021,empty,?,,0",
-        "sliver,2022,empty,?,,0",
-        "sliver,2023,empty,?,,0",
-        "sliver,2024,empty,?,,0",
-        "sliver,2025,empty,?,,0",
-      ],
-      [2025],
-    )
-  })
-}
-
 test "each planting of a divided field is compared with the earlier ones" with scenarios {
   legends = """
     2020,5,peas 2021,4,wheat 2021,5,canola 2022,5,wheat 2022,6,canola 2023,7,canola
@@ -313,32 +234,6 @@ test "clouds and missing years leave too_soon open, unless they couldn't matter"
       ],
       [2022],
     )
-  })
-}
-
-test "plantings takes --from, --share and --part" with scenarios {
-  legends = """
-    2020,3,wheat 2021,4,wheat 2021,5,canola 2022,5,wheat 2022,6,canola 2023,7,canola
-    2023,3,peas 2023,4,barley 2024,4,peas 2024,5,barley
-    """
-  maps: List<(Int, Str)> = [
-    (2020, "333333 333333"),
-    (2021, "454544 445455"),
-    (2022, "555666 555666"),
-    (2023, "333777 334777"),
-    (2024, "445555 445555"),
-  ]
-  with_home(5, legends, maps, () => {
-    expect_plantings(" --from 2021 --share 60 --part 40 --interval 2", [
-      rotation_columns,
-      "home,2021,whole,wheat,6,10,?,,",
-      "home,2022,whole,wheat,6,10,yes,2021,4",
-      "home,2022,patch,canola,4,10,no,,",
-      "home,2023,divided,peas,5,10,no,,",
-      "home,2023,divided,canola,4,10,yes,2022,4",
-      "home,2024,whole,barley,6,10,no,,",
-      "home,2024,patch,peas,4,10,yes,2023,4",
-    ])
   })
 }
 

@@ -2,7 +2,7 @@
 import codec
 import file_details
 import system { FileTime }
-import server/scenarios { CommandResult, read_file_bytes, write_file }
+import server/scenarios { CommandResult, read_file, read_file_bytes, run_command, write_file }
 import ./main
 
 // Each map is its year, its legend and its cells, as in (2021, "4 wheat, f ?", "44f 444"). A hex
@@ -108,3 +108,17 @@ pub fn warnings(years: [Int]) -> Text {
 
 pub const returns_columns =
   "field,crop,planted,returned,cells,first_row,last_row,first_column,last_column"
+
+pub const plantings_columns = "field,year,verdict,crop,cells,field_cells"
+pub const rotation_columns = "{plantings_columns},too_soon,last_planted,repeated"
+
+// Checks a report, and then that it's the same once long names have made every field large.
+pub fn expect_plantings(options: Str, lines: [Text], missing_years: [Int] = []) {
+  expected = CommandResult { ..printed(lines), stderr: warnings(missing_years) }
+  expect run_command("plantings s {options}") == expected
+
+  fields = (read_file("s/fields.csv") else "").trim().replace("\n", "\n{long_name}")
+  write_file("s/fields.csv", fields)
+  large = run_command("plantings s {options}")
+  expect CommandResult { ..large, stdout: large.stdout.replace(long_name, "") } == expected
+}
