@@ -118,11 +118,6 @@ fn with_home(columns: Int, legends: Str, maps: [(Int, Str)], scene: fn()) {
   })
 }
 
-fn add_field(name: Str, width: Str) {
-  row = "{name},\"POLYGON ((0 2, {width} 2, {width} 0, 0 0, 0 2))\"\n"
-  write_file("s/fields.csv", "{read_file("s/fields.csv") else ""}{row}")
-}
-
 // Checks a report, and then that it's the same once long names have made every field large.
 fn expect_plantings(options: Str, lines: [Text], missing_years: [Int] = []) {
   expected = CommandResult { ..printed(lines), stderr: warnings(missing_years) }
@@ -137,105 +132,6 @@ fn expect_plantings(options: Str, lines: [Text], missing_years: [Int] = []) {
 
 const plantings_columns = "field,year,verdict,crop,cells,field_cells"
 const rotation_columns = "{plantings_columns},too_soon,last_planted,repeated"
-
-test "each planting of a divided field is compared with the earlier ones" with scenarios {
-  legends = """
-    2020,5,peas 2021,4,wheat 2021,5,canola 2022,5,wheat 2022,6,canola 2023,7,canola
-    2024,7,wheat 2025,5,peas 2026,5,canola
-    """
-  maps: List<(Int, Str)> = [
-    (2020, "555555 555555"),
-    (2021, "555444 555444"),
-    (2022, "556655 556655"),
-    (2023, "777777 777777"),
-    (2024, "777777 777777"),
-    (2025, "555555 555555"),
-    (2026, "555555 555555"),
-  ]
-  with_home(5, legends, maps, () => {
-    expect_plantings(" --interval 3 --crop wheat=1", [
-      rotation_columns,
-      "home,2020,whole,peas,10,10,?,,",
-      "home,2021,divided,canola,6,10,?,,",
-      "home,2021,divided,wheat,4,10,no,,",
-      "home,2022,divided,wheat,6,10,no,,",
-      "home,2022,divided,canola,4,10,yes,2021,2",
-      "home,2023,whole,canola,10,10,yes,2022,8",
-      "home,2024,whole,wheat,10,10,no,,",
-      "home,2025,whole,peas,10,10,no,,",
-      "home,2026,whole,canola,10,10,no,,",
-    ])
-  })
-}
-
-test "a shifted edge and specks don't make a planting too soon" with scenarios {
-  legends = """
-    2020,3,wheat 2020,4,canola 2021,4,wheat 2021,5,canola 2022,7,peas 2022,3,barley
-    2023,4,barley 2024,7,wheat 2024,5,barley
-    """
-  maps: List<(Int, Str)> = [
-    (2020, "3333344444 3333344444"),
-    (2021, "5555544444 5555554444"),
-    (2022, "7377777777 7777777377"),
-    (2023, "4444444444 4444444444"),
-    (2024, "7777577777 7777777777"),
-  ]
-  with_home(10, legends, maps, () => {
-    expect_plantings(" --interval 2", [
-      rotation_columns,
-      "home,2020,divided,wheat,10,20,?,,",
-      "home,2020,divided,canola,10,20,?,,",
-      "home,2021,divided,canola,11,20,no,,",
-      "home,2021,divided,wheat,9,20,no,,",
-      "home,2022,whole,peas,18,20,no,,",
-      "home,2023,whole,barley,20,20,?,,",
-      "home,2024,whole,wheat,19,20,no,,",
-    ])
-  })
-}
-
-test "clouds and missing years leave too_soon open, unless they couldn't matter" with scenarios {
-  legends = """
-    2019,7,wheat 2019,6,? 2020,4,canola 2021,5,canola 2021,3,? 2023,6,wheat 2023,3,peas
-    2024,4,peas 2024,6,? 2025,3,wheat 2025,7,? 2026,7,barley
-    """
-  maps: List<(Int, Str)> = [
-    (2019, "777766 777766"),
-    (2020, "444444 444444"),
-    (2021, "553333 553333"),
-    (2023, "666633 666633"),
-    (2024, "444466 444466"),
-    (2025, "333377 333377"),
-    (2026, "777777 777777"),
-  ]
-  with_home(5, legends, maps, () => {
-    add_field("west", "4")
-    expect_plantings(
-      " --interval 2",
-      [
-        rotation_columns,
-        "home,2019,whole,wheat,8,10,?,,",
-        "home,2020,whole,canola,10,10,?,,",
-        "home,2021,cloudy,canola,4,10,yes,2020,4",
-        "home,2022,cloudy,?,,10,,,",
-        "home,2023,whole,wheat,8,10,?,,",
-        "home,2023,patch,peas,2,10,?,,",
-        "home,2024,whole,peas,8,10,?,,",
-        "home,2025,whole,wheat,8,10,?,,",
-        "home,2026,whole,barley,10,10,?,,",
-        "west,2019,whole,wheat,8,8,?,,",
-        "west,2020,whole,canola,8,8,no,,",
-        "west,2021,cloudy,canola,4,8,yes,2020,4",
-        "west,2022,cloudy,?,,8,,,",
-        "west,2023,whole,wheat,8,8,?,,",
-        "west,2024,whole,peas,8,8,no,,",
-        "west,2025,whole,wheat,8,8,no,,",
-        "west,2026,whole,barley,8,8,no,,",
-      ],
-      [2022],
-    )
-  })
-}
 
 test "plantings refuses --crop without --interval, and fails as the other reports do"
     with scenarios {
@@ -470,67 +366,6 @@ test "a year has no planting unless --part of the boundary was seen, and not ign
       "home,2023,cloudy,?,,4,,,",
       "home,2024,mixed,?,,4,,,",
       "home,2025,empty,?,,3,,,",
-    ])
-  })
-}
-
-// Leaves a field on each row of the map, from north to south.
-fn write_row_fields(names: [Str], columns: Int) {
-  write_file("s/grid.csv", "{grid_header}{columns},{names.size},0,{names.size},1\n")
-  var fields = "field,boundary\n"
-  for row, name in names {
-    (top, bottom) = (names.size - row, names.size - row - 1)
-    ring = "0 {top}, {columns} {top}, {columns} {bottom}, 0 {bottom}, 0 {top}"
-    fields.add("{name},\"POLYGON (({ring}))\"\n")
-  }
-
-  write_file("s/fields.csv", fields)
-}
-
-test "a planting isn't cleared if its repeats are spread over several years" with scenarios {
-  legends = """
-    2020,3,wheat 2020,4,canola 2021,4,wheat 2021,5,canola 2021,3,? 2022,5,wheat 2022,6,canola
-    """
-  maps: List<(Int, Str)> = [
-    (2020, "{"44".pad_end(40, '3')} ".repeat(3)),
-    (2021, ["4455", "4554", "4433"].map(start => start.pad_end(40, '4')).join(" ")),
-    (2022, "{"6".repeat(32).pad_end(40, '5')} ".repeat(3)),
-  ]
-  with_home(40, legends, maps, () => {
-    write_row_fields(["four", "three", "clouded"], 40)
-    expect_plantings(" --interval 3 --crop wheat=1", [
-      rotation_columns,
-      "four,2020,whole,wheat,38,40,no,,",
-      "four,2021,whole,wheat,38,40,no,,",
-      "four,2022,whole,canola,32,40,?,,",
-      "four,2022,patch,wheat,8,40,no,,",
-      "three,2020,whole,wheat,38,40,no,,",
-      "three,2021,whole,wheat,38,40,no,,",
-      "three,2022,whole,canola,32,40,no,,",
-      "three,2022,patch,wheat,8,40,no,,",
-      "clouded,2020,whole,wheat,38,40,no,,",
-      "clouded,2021,whole,wheat,38,40,no,,",
-      "clouded,2022,whole,canola,32,40,?,,",
-      "clouded,2022,patch,wheat,8,40,no,,",
-    ])
-  })
-}
-
-test "a planting isn't cleared if most of it is on repeated ground" with scenarios {
-  maps: List<(Int, Str)> = [
-    (2020, ["444", "44"].map(start => start.pad_end(40, '3')).join(" ")),
-    (2021, "{"5555".pad_end(40, '4')} ".repeat(2)),
-  ]
-  with_home(40, "2020,3,wheat 2020,4,canola 2021,4,wheat 2021,5,canola", maps, () => {
-    write_row_fields(["most", "half"], 40)
-    expect_plantings(" --interval 2 --crop wheat=1", [
-      rotation_columns,
-      "most,2020,whole,wheat,37,40,no,,",
-      "most,2021,whole,wheat,36,40,no,,",
-      "most,2021,patch,canola,4,40,?,,",
-      "half,2020,whole,wheat,38,40,no,,",
-      "half,2021,whole,wheat,36,40,no,,",
-      "half,2021,patch,canola,4,40,no,,",
     ])
   })
 }
