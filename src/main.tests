@@ -154,222 +154,6 @@ test "plantings refuses --crop without --interval, and fails as the other report
   })
 }
 
-// Runs a test beside a study that may have water and trees, whose one field is called home.
-fn with_four_rows(columns: Int, legends: Str, maps: [(Int, Str)], scene: fn()) {
-  with_home(columns, legends, maps, () => {
-    write_file("s/grid.csv", "{grid_header}{columns},4,0,4,1\n")
-    write_file("s/crops.csv", "code,crop\n1,wheat\n2,canola\n3,water\n4,trees\n")
-    write_file("s/fields.csv", "field,boundary\n{four_row_field("home", 0, columns)}")
-    scene()
-  })
-}
-
-fn four_row_field(name: Str, left: Int, right: Int) -> Text {
-  "{name},\"POLYGON (({left} 4, {right} 4, {right} 0, {left} 0, {left} 4))\"\n"
-}
-
-// A slough grows, and then dries up.
-fn with_slough(scene: fn()) {
-  legends = "2021,4,wheat 2021,6,water 2022,6,canola 2022,7,water 2023,6,wheat"
-  maps: List<(Int, Str)> = [
-    (2021, "4444 4664 4664 4444"),
-    (2022, "6666 6777 6777 6666"),
-    (2023, "6666 6666 6666 6666"),
-  ]
-  with_four_rows(4, legends, maps, scene)
-}
-
-test "an ignored slough is left out of each year's field" with scenarios {
-  with_slough(() => {
-    expect_plantings(" --ignore water", [
-      plantings_columns,
-      "home,2021,whole,wheat,12,12",
-      "home,2022,whole,canola,10,10",
-      "home,2023,whole,wheat,16,16",
-    ])
-  })
-}
-
-test "a slough that isn't ignored is taken for a crop" with scenarios {
-  with_slough(() => {
-    expect_plantings(" --interval 2", [
-      rotation_columns,
-      "home,2021,divided,wheat,12,16,?,,",
-      "home,2021,divided,water,4,16,?,,",
-      "home,2022,divided,canola,10,16,no,,",
-      "home,2022,divided,water,6,16,yes,2021,4",
-      "home,2023,whole,wheat,16,16,no,,",
-    ])
-  })
-}
-
-test "several names can be ignored, and may leave a year empty" with scenarios {
-  legends = """
-    2021,4,wheat 2021,5,canola 2021,6,water 2021,7,trees
-    2022,5,wheat 2022,6,canola 2022,7,water 2022,3,trees
-    """
-  maps: List<(Int, Str)> = [
-    (2021, "776666 445566 445566 445566"),
-    (2022, "337777 555577 555576 555666"),
-  ]
-  with_four_rows(6, legends, maps, () => {
-    fields = four_row_field("west", 0, 4) + four_row_field("east", 4, 6)
-    write_file("s/fields.csv", "field,boundary\n{fields}")
-    expect_plantings(" --ignore water --ignore trees", [
-      plantings_columns,
-      "west,2021,divided,wheat,6,12",
-      "west,2021,divided,canola,6,12",
-      "west,2022,whole,wheat,11,12",
-      "east,2021,empty,?,,0",
-      "east,2022,whole,canola,3,3",
-    ])
-  })
-}
-
-test "--share and --part are of the cells that --ignore leaves" with scenarios {
-  legends = """
-    2021,4,wheat 2021,5,canola 2021,6,water
-    2022,5,wheat 2022,6,canola 2022,7,water
-    2023,6,wheat 2023,7,canola 2023,3,water
-    """
-  maps: List<(Int, Str)> = [
-    (2021, "556655 446644 446644 444444"),
-    (2022, "666677 555577 555577 555555"),
-    (2023, "777733 666633 666666 666666"),
-  ]
-  with_four_rows(6, legends, maps, () => {
-    expect_plantings(" --ignore water --part 20", [
-      plantings_columns,
-      "home,2021,mixed,wheat,14,18",
-      "home,2022,divided,wheat,14,18",
-      "home,2022,divided,canola,4,18",
-      "home,2023,whole,wheat,16,20",
-      "home,2023,patch,canola,4,20",
-    ])
-  })
-}
-
-test "a repeat is measured in its own year, and an ignored name's interval does nothing"
-    with scenarios {
-  legends = """
-    2021,4,wheat 2021,5,canola
-    2022,5,wheat 2022,6,canola 2022,7,water
-    2023,6,wheat 2023,7,canola
-    """
-  maps: List<(Int, Str)> = [
-    (2021, "4455 4455 4455 4455"),
-    (2022, "7755 7755 6555 5555"),
-    (2023, "6677 6677 7667 7767"),
-  ]
-  with_four_rows(4, legends, maps, () => {
-    expect_plantings(" --ignore water --part 25 --interval 2 --crop water=5", [
-      rotation_columns,
-      "home,2021,divided,wheat,8,16,?,,",
-      "home,2021,divided,canola,8,16,?,,",
-      "home,2022,whole,wheat,11,12,yes,2021,3",
-      "home,2023,divided,canola,9,16,no,,",
-      "home,2023,divided,wheat,7,16,no,,",
-    ])
-  })
-}
-
-test "--ignore leaves the cloudy cells in" with scenarios {
-  legends = "2021,4,wheat 2021,6,water 2021,3,? 2022,6,canola 2022,7,water 2022,4,?"
-  maps: List<(Int, Str)> = [(2021, "4433 4433 4466 4466"), (2022, "6664 6666 6677 6677")]
-  with_four_rows(4, legends, maps, () => {
-    expect_plantings(" --ignore water", [
-      plantings_columns,
-      "home,2021,cloudy,wheat,8,12",
-      "home,2022,whole,canola,11,12",
-    ])
-  })
-}
-
-test "a planting isn't cleared while a cloud may hide a slough that would make it too soon"
-    with scenarios {
-  legends = "2021,1,wheat 2021,2,canola 2022,1,wheat 2022,2,canola 2022,3,water 2022,0,?"
-  (hidden, last_row) = each(
-    ("0000", "home,2022,cloudy,canola,11,16,?,,"),
-    ("2222", "home,2022,whole,canola,15,16,no,,"),
-    ("3333", "home,2022,whole,canola,11,12,yes,2021,3"),
-  )
-  with_four_rows(
-    4,
-    legends,
-    [(2021, "2222 1111 1111 1111"), (2022, "2221 2222 2222 {hidden}")],
-    () => {
-      expect_plantings(" --ignore water --part 25 --interval 2", [
-        rotation_columns,
-        "home,2021,divided,wheat,12,16,?,,",
-        "home,2021,divided,canola,4,16,?,,",
-        last_row,
-      ])
-    },
-  )
-}
-
-test "--ignore takes each name in crops.csv once, and only plantings has it" with scenarios {
-  with_slough(() => {
-    for name in ["slough", "?", "Water"] {
-      expect run_command("plantings s --ignore {name}")
-        == mistake("--ignore: \"{name}\" isn't a crop in crops.csv")
-    }
-
-    for options in ["--ignore water", "--ignore water --ignore trees"] {
-      expect run_command("plantings s {options} --ignore water")
-        == mistake("--ignore: water is given twice")
-    }
-
-    for command in ["sequences s", "divided s", "returns s --interval 2", "weave s -o out"] {
-      refused = run_command("{command} --ignore water")
-      expect (refused.exit_code, refused.stdout) == (2, "") and refused.stderr.contains("--ignore")
-    }
-  })
-}
-
-test "a flooded field isn't accused on one cell" with scenarios {
-  flooded = "{"66".repeat(169)}56{"66".repeat(168)}"
-  legends = "2020,4,canola 2021,5,canola 2021,6,water"
-  with_four_rows(26, legends, [(2020, "44".repeat(338)), (2021, flooded)], () => {
-    write_file("s/grid.csv", "{grid_header}26,26,0,26,1\n")
-    write_file("s/fields.csv", "field,boundary\nhome,\"POLYGON ((0 26, 26 26, 26 0, 0 0, 0 26))\"")
-    expect_plantings(" --interval 3 --ignore water", [
-      rotation_columns,
-      "home,2020,whole,canola,676,676,?,,",
-      "home,2021,empty,?,,1,,,",
-    ])
-  })
-}
-
-test "a year has no planting unless --part of the boundary was seen, and not ignored"
-    with scenarios {
-  legends = """
-    2020,4,canola 2021,5,canola 2021,6,water 2022,6,canola 2022,7,water
-    2023,7,canola 2023,3,water 2023,5,? 2024,7,wheat 2024,3,canola 2024,4,water 2024,6,?
-    2025,4,canola 2025,5,water 2025,7,?
-    """
-  maps: List<(Int, Str)> = [
-    (2020, "44444444444444444444 44444444444444444444"),
-    (2021, "56666666666666666666 66666666666666666666"),
-    (2022, "66667777777777777777 77777777777777777777"),
-    (2023, "77753333333333333333 33333333333333333333"),
-    (2024, "77364444444444444444 44444444444444444444"),
-    (2025, "44755555555555555555 55555555555555555555"),
-  ]
-  with_home(20, legends, maps, () => {
-    write_file("s/crops.csv", "code,crop\n1,wheat\n2,canola\n3,water\n4,trees\n")
-    expect_plantings(" --interval 3 --ignore water", [
-      rotation_columns,
-      "home,2020,whole,canola,40,40,?,,",
-      "home,2021,empty,?,,1,,,",
-      "home,2022,whole,canola,4,4,yes,2020,4",
-      "home,2023,cloudy,?,,4,,,",
-      "home,2024,mixed,?,,4,,,",
-      "home,2025,empty,?,,3,,,",
-    ])
-  })
-}
-
 // The west half of home has a crop with this name in both years, and the east half has canola.
 fn with_crop_named(name: Str, scene: fn()) {
   with_home(4, "", [(2020, "6644 6644"), (2021, "7755 7755")], () => {

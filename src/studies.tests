@@ -71,6 +71,9 @@ pub fn rectangle(name: Str, west: Int, south: Int, east: Int, north: Int) -> Tex
   "{name},\"POLYGON (({ring}))\""
 }
 
+// A common legend that also has land that isn't farmed.
+pub const prairie_cover: List<Text> = ["wheat", "canola", "water", "trees"]
+
 // The two years use different codes. One field's name needs quotes, and one has no cells.
 pub const two_years = Drawing {
   maps: [(2019, "0 wheat, 7 canola, f ?", "07f 000"), (2020, "7 peas, 1 canola", "177 117")],

@@ -1,6 +1,8 @@
 // The reports of `sequences` and `divided`.
 import server/scenarios { run_command }
-import ../studies { Drawing, long_name, printed, rectangle, two_years, with_study, write_map }
+import ../studies {
+  Drawing, long_name, printed, rectangle, two_years, prairie_cover, with_study, write_map,
+}
 
 const divided_columns = "field,year,crop,cells,first_row,last_row,first_column,last_column"
 
@@ -28,7 +30,7 @@ test "each verdict has its field, and only the divided one has parts" with scena
         "666666 666663 665566 665566 555555 555555 666444 666444",
       ),
     ],
-    crops: ["wheat", "canola", "water", "trees"],
+    crops: prairie_cover,
     fields: [
       rectangle("north", 0, 6, 6, 8),
       rectangle("strips", 0, 4, 6, 6),
@@ -80,7 +82,7 @@ test "divided lists each year whose parts hold the share of the cells that were 
       (2022, "5 wheat, 6 canola, 3 trees, 4 ?", "5544446635 5544446653"),
       (2023, "6 wheat, 7 canola", "6666666677 6666666667"),
     ],
-    crops: ["wheat", "canola", "water", "trees"],
+    crops: prairie_cover,
   }
 
   with_study(study, () => {
