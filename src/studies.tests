@@ -18,22 +18,16 @@ pub data Drawing {
 
 // Runs a test beside a folder called s, which holds the study.
 pub fn with_study(study: Drawing, scene: fn()) {
+  picture = (study.maps.first()?.2 else "0").words().list()
+  (columns, rows) = (picture[0].size, picture.size)
+  crops = List.filled_by(study.crops.size, at => "{at + 1},{study.crops[at]}")
+  legends = study.maps.flat_map(((year, legend, _)) => legend_lines(year, legend))
+  fields = study.fields else [rectangle("home", 0, 0, columns, rows)]
   scenarios.run(main.main, autostart: false, () => {
-    picture = (study.maps.first()?.2 else "0").words().list()
-    (columns, rows) = (picture[0].size, picture.size)
     write_sheet("grid", "columns,rows,left,top,cell_size", ["{columns},{rows},0,{rows},1"])
-    write_sheet(
-      "crops",
-      "code,crop",
-      List.filled_by(study.crops.size, at => "{at + 1},{study.crops[at]}"),
-    )
-    write_sheet(
-      "legends",
-      "year,code,crop",
-      study.maps.flat_map(((year, legend, _)) => legend_lines(year, legend)),
-    )
-    write_sheet("fields", "field,boundary", study.fields
-      else [rectangle("home", 0, 0, columns, rows)])
+    write_sheet("crops", "code,crop", crops)
+    write_sheet("legends", "year,code,crop", legends)
+    write_sheet("fields", "field,boundary", fields)
     for (year, _, cells) in study.maps { write_map(year, cells) }
     scene()
   })
@@ -49,8 +43,8 @@ fn legend_lines(year: Int, legend: Str) -> List<Text> {
   })
 }
 
-// Draws a year's map again. A row that ends halfway through a byte is padded with a 9, which no
-// test's legend lists.
+// Writes a year's map, over any that's there. A row that ends halfway through a byte is padded with
+// a 9, which no test's legend lists.
 pub fn write_map(year: Int, cells: Str) {
   digits = cells.words().map(row => row.pad_end(row.size.round_up(2), '9')).join("")
   write_file("s/maps/{year}.map", codec.from_hex(digits) else panic("it's hex"))
