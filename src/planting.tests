@@ -1,46 +1,16 @@
 import random
 import ./pictures { any_picture, ignoring, runs_of, with_land }
 
-// Each of the first year's rows is its verdict, its crop and its cells.
-fn expect_rows(picture: Str, expected: Str, share: Share = 80, part_share: PartShare = 10) {
-  with_land(picture, land => {
-    rows = find_plantings(land, land.census(), 1, Rules { share, part_share })
-    expect rows.map(row => "{row.verdict.word} {row.crop} {row.cells}").join(", ") == expected
-  })
-}
-
-test "a crop with the share is whole, and any other planting is a patch" {
-  expect_rows("2 2 2 2 1", "whole 2 4")
-  expect_rows("2 2 2 2 1", "mixed 2 4", 81)
-  expect_rows("1 1 f f f f f f f f", "whole 15 8, patch 1 2")
-  expect_rows("1 1 f f f f f f f f", "whole 15 8", 80, 21)
-}
-
-test "a crop with the share needs no patch" {
-  expect_rows("7", "whole 7 1")
-  expect_rows("1 2 1 2 1", "whole 1 3", 60)
-}
-
-test "a planting has one row, which counts its specks too" {
-  expect_rows("2 2 1 1 2 2 1 / 2 2 1 1 2 2 3", "divided 2 8, divided 1 5")
-  expect_rows("3 3 2 2 1 1 / 3 3 2 2 1 4", "divided 2 4, divided 3 4, divided 1 3")
-}
-
-test "a year with no planting has one row" {
-  expect_rows("", "empty 0 0")
-  expect_rows("0 0 / 0 0", "cloudy 0 0")
-  expect_rows("1 2 1 2 / 2 1 2 1", "mixed 0 0")
-}
-
-test "a year that clouds may keep from being whole is cloudy, even if it has parts" {
-  expect_rows("1 1 0 0 0 0 0 0 2 2", "cloudy 1 2, cloudy 2 2")
-  expect_rows("1 1 0 0 0 0 0 0 2 2", "divided 1 2, divided 2 2", 81)
-  expect_rows("1 1 0 1 1 2 3 2", "mixed 1 4", 66)
-}
-
-// With e and f ignored, each row is its verdict, its crop, its cells and the field's.
-fn expect_rows_left(picture: Str, expected: Str, part_share: PartShare = 10, years: Size = 1) {
-  rules = Rules { share: 80, part_share, ignored: ignoring("ef") }
+// Each row is its verdict, its crop, its cells and the field's.
+fn expect_rows(
+  picture: Str,
+  expected: Str,
+  share: Share = 80,
+  part_share: PartShare = 10,
+  ignored: Str = "",
+  years: Size = 1,
+) {
+  rules = Rules { share, part_share, ignored: ignoring(ignored) }
   with_land(picture, land => {
     rows = find_plantings(land, land.census(), years, rules)
     shown = rows.map(row => "{row.verdict.word} {row.crop} {row.cells}/{row.field_cells}")
@@ -48,27 +18,61 @@ fn expect_rows_left(picture: Str, expected: Str, part_share: PartShare = 10, yea
   })
 }
 
+test "a crop with the share is whole, and any other planting is a patch" {
+  expect_rows("2 2 2 2 1", "whole 2 4/5")
+  expect_rows("2 2 2 2 1", "mixed 2 4/5", 81)
+  expect_rows("1 1 f f f f f f f f", "whole 15 8/10, patch 1 2/10")
+  expect_rows("1 1 f f f f f f f f", "whole 15 8/10", 80, 21)
+}
+
+test "a crop with the share needs no patch" {
+  expect_rows("7", "whole 7 1/1")
+  expect_rows("1 2 1 2 1", "whole 1 3/5", 60)
+}
+
+test "a planting has one row, which counts its specks too" {
+  expect_rows("2 2 1 1 2 2 1 / 2 2 1 1 2 2 3", "divided 2 8/14, divided 1 5/14")
+  expect_rows("3 3 2 2 1 1 / 3 3 2 2 1 4", "divided 2 4/12, divided 3 4/12, divided 1 3/12")
+}
+
+test "a year with no planting has one row" {
+  expect_rows("", "empty 0 0/0")
+  expect_rows("0 0 / 0 0", "cloudy 0 0/4")
+  expect_rows("1 2 1 2 / 2 1 2 1", "mixed 0 0/8")
+}
+
+test "a year that clouds may keep from being whole is cloudy, even if it has parts" {
+  expect_rows("1 1 0 0 0 0 0 0 2 2", "cloudy 1 2/10, cloudy 2 2/10")
+  expect_rows("1 1 0 0 0 0 0 0 2 2", "divided 1 2/10, divided 2 2/10", 81)
+  expect_rows("1 1 0 1 1 2 3 2", "mixed 1 4/8", 66)
+}
+
 test "an ignored cell is left out for that year alone" {
-  expect_rows_left("1f1 1f1 1e1 f21 f21", "whole 1 3/3, whole 2 2/2, whole 1 5/5", years: 3)
+  expect_rows(
+    "1f1 1f1 1e1 f21 f21",
+    "whole 1 3/3, whole 2 2/2, whole 1 5/5",
+    ignored: "ef",
+    years: 3,
+  )
 }
 
 test "the share and the parts are of the cells that are left" {
-  expect_rows_left("1 1 1 1 2 f f f f f", "whole 1 4/5")
-  expect_rows_left("1 1 1 2 f f f f f f", "mixed 1 3/4")
-  expect_rows_left("1 1 1 2 2 f f f f f", "divided 1 3/5, divided 2 2/5", 40)
-  expect_rows_left("1 1 1 2 2 f f f f f", "mixed 1 3/5", 41)
-  expect_rows_left("f f 1 e e", "whole 1 1/1")
+  expect_rows("1 1 1 1 2 f f f f f", "whole 1 4/5", ignored: "ef")
+  expect_rows("1 1 1 2 f f f f f f", "mixed 1 3/4", ignored: "ef")
+  expect_rows("1 1 1 2 2 f f f f f", "divided 1 3/5, divided 2 2/5", part_share: 40, ignored: "ef")
+  expect_rows("1 1 1 2 2 f f f f f", "mixed 1 3/5", part_share: 41, ignored: "ef")
+  expect_rows("f f 1 e e", "whole 1 1/1", ignored: "ef")
 }
 
 test "an ignored cell is in no patch, and joins none" {
-  expect_rows_left("1 f 1 f 2 f 2", "mixed 0 0/4")
-  expect_rows_left("1 1 1 f f f 2 3 2", "mixed 1 3/6")
+  expect_rows("1 f 1 f 2 f 2", "mixed 0 0/4", ignored: "ef")
+  expect_rows("1 1 1 f f f 2 3 2", "mixed 1 3/6", ignored: "ef")
 }
 
 test "a year with no cells left is empty, and a cloud is never left out" {
-  expect_rows_left("f e / f f", "empty 0 0/0")
-  expect_rows_left("f e / f 0", "cloudy 0 0/1")
-  expect_rows_left("f f f f f f 0 1 1 2 2", "divided 1 2/5, divided 2 2/5")
+  expect_rows("f e / f f", "empty 0 0/0", ignored: "ef")
+  expect_rows("f e / f 0", "cloudy 0 0/1", ignored: "ef")
+  expect_rows("f f f f f f 0 1 1 2 2", "divided 1 2/5, divided 2 2/5", ignored: "ef")
   with_land("1 0", land => {
     rules = Rules { share: 80, part_share: 10, ignored: ignoring("123456789abcdef") }
     expect find_plantings(land, land.census(), 1, rules).map(row => row.verdict) == [:cloudy]
@@ -76,11 +80,11 @@ test "a year with no cells left is empty, and a cloud is never left out" {
 }
 
 test "a year in which too little of the boundary was seen has no planting" {
-  expect_rows_left("1 1 1 1 0 f f f f f", "whole 1 4/5", 40)
-  expect_rows_left("1 1 1 1 0 f f f f f", "cloudy 0 0/5", 41)
-  expect_rows_left("1 1 2 2 0 f f f f f", "divided 1 2/5, divided 2 2/5", 40)
-  expect_rows_left("1 1 2 2 0 f f f f f", "mixed 0 0/5", 50)
-  expect_rows_left("1 1 1 0 f f f f f f", "empty 0 0/4", 41)
+  expect_rows("1 1 1 1 0 f f f f f", "whole 1 4/5", part_share: 40, ignored: "ef")
+  expect_rows("1 1 1 1 0 f f f f f", "cloudy 0 0/5", part_share: 41, ignored: "ef")
+  expect_rows("1 1 2 2 0 f f f f f", "divided 1 2/5, divided 2 2/5", part_share: 40, ignored: "ef")
+  expect_rows("1 1 2 2 0 f f f f f", "mixed 0 0/5", part_share: 50, ignored: "ef")
+  expect_rows("1 1 1 0 f f f f f f", "empty 0 0/4", part_share: 41, ignored: "ef")
 }
 
 test "a year that's neither whole nor cloudy is divided just when `divided` finds its parts" (
