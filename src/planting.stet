@@ -203,42 +203,39 @@ pub fn find_plantings(land: Land, counted: Census, years: Size, rules: Rules) ->
 
   var rows = List<Row>()
   rows.reserve(years)
-  for year in 0..years { rows.append(rows_in_year(land, counted, year, rules)) }
+  for year in 0..years { rows.append(FieldYear(counted, rules, year).rows(land)) }
 
   rows
 }
 
-fn rows_in_year(land: Land, counted: Census, year: Year, rules: Rules) -> List<Row> {
-  proved require counted.of == land.histories()
-  claim are_the_rows(result, land, year, year + 1, rules)
+// One year of a field, with the rules that it's judged by.
+type FieldYear { counted: read Census, rules: read Rules, year: Year, field_cells: Size }
+  claim @field_cells == count_left(@counted.of, @year, @rules.ignored)
+
+fn FieldYear.new(counted: Census, rules: Rules, year: Year) -> FieldYear {
+  FieldYear { counted, rules, year, field_cells: counted.cells_left(year, rules.ignored) }
+}
+
+// A year's plantings: the crop that has the share, and for each crop, how many cells are in its
+// large patches.
+data Planted { whole: Code?, in_patches: [Int; 16] }
+
+fn Planted.has(self, crop: Code) -> Bool { crop == @whole or @in_patches[crop] != 0 }
+
+fn FieldYear.rows(self, land: Land) -> List<Row> {
+  proved require @counted.of == land.histories()
+  claim are_the_rows(result, land, @year, @year + 1, @rules)
   claim result.all(row => row.too_soon is none)
 
-  field_cells = counted.cells_left(year, rules.ignored)
-  seen = field_cells - counted.cells_with(year, unseen)
-  if not is_enough(seen, counted, rules) {
-    verdict = verdict_on_too_little(counted, year, field_cells, rules)
-    return [Row { year, verdict, crop: unseen, cells: 0, field_cells }]
-  }
-
-  whole = whole_crop(counted, year, field_cells, rules)
-  in_patches = find_large_patches(land, counted, year, field_cells, whole, rules)
-  verdict: Verdict = if whole is not none {
-    :whole
-  } else if could_be_whole(counted, year, field_cells, rules) {
-    :cloudy
-  } else if are_parts(in_patches, seen, rules.share) {
-    :divided
-  } else {
-    :mixed
-  }
-
+  planted = @find_planted(land)
+  verdict = @verdict(planted)
   var rows = List<Row>()
   for at, crop in crops {
     invariant every row in rows {
-      row.year == year
+      row.year == @year
         and 0 < row.crop <= at
         and row.too_soon is none
-        and row.is_right(land.histories(), rules)
+        and row.is_right(land.histories(), @rules)
     }
 
     invariant every j in 0..rows.size {
@@ -246,102 +243,103 @@ fn rows_in_year(land: Land, counted: Census, year: Year, rules: Rules) -> List<R
     }
 
     invariant every done: Code {
-      if 0 < done <= at and (done == whole or in_patches[done] > 0) { has_row(rows, year, done) }
+      if 0 < done <= at and planted.has(done) { has_row(rows, @year, done) }
     }
 
-    if crop != whole and in_patches[crop] == 0 { continue }
-    shown = if verdict == :whole and crop != whole { :patch } else { verdict }
-    rows.push(Row {
-      year,
-      verdict: shown,
-      crop,
-      cells: counted.cells_with(year, crop),
-      field_cells,
-    })
+    if not planted.has(crop) { continue }
+    shown = if verdict == :whole and crop != planted.whole { :patch } else { verdict }
+    rows.push(@row(shown, crop, @cells_with(crop)))
   }
 
-  if rows.is_empty() {
-    return [Row { year, verdict, crop: unseen, cells: 0, field_cells }]
-  }
-
+  if rows.is_empty() { return [@row(verdict, unseen, 0)] }
   rows.sort_by(row => (-row.cells, row.crop))
   rows
 }
 
 const crops: [Code; 15] = [1, 2, 3, 4, 5, 6, 7, 8, 9, 10, 11, 12, 13, 14, 15]
 
-// Whether these are enough of all the boundary's cells to judge a year on.
-fn is_enough(cells: Int, counted: Census, rules: Rules) -> Bool {
-  cells > 0 and reaches(cells, rules.part_share, counted.cells)
+fn FieldYear.row(self, verdict: Verdict, crop: Code, cells: Int) -> Row {
+  Row { year: @year, verdict, crop, cells, field_cells: @field_cells }
 }
 
-// The verdict on a year in which too little was seen for it to have a planting.
-fn verdict_on_too_little(counted: Census, year: Year, field_cells: Size, rules: Rules) -> Verdict {
-  proved require field_cells == count_left(counted.of, year, rules.ignored)
+// The first verdict that fits, in README.md's order.
+fn FieldYear.verdict(self, planted: Planted) -> Verdict {
+  if not @is_enough(@field_cells) { return :empty }
+  if planted.whole is not none { return :whole }
+  if @could_be_whole() { return :cloudy }
+  if are_parts(planted.in_patches, @seen(), @rules.share) { return :divided }
+  :mixed
+}
 
-  if not is_enough(field_cells, counted, rules) { return :empty }
-  if could_be_whole(counted, year, field_cells, rules) { :cloudy } else { :mixed }
+// A year in which too little of the boundary was seen has no planting.
+fn FieldYear.find_planted(self, land: Land) -> Planted {
+  proved require @counted.of == land.histories()
+
+  if not @is_enough(@seen()) { return Planted { whole: none, in_patches: [0; 16] } }
+  whole = @whole_crop()
+  Planted { whole, in_patches: @find_large_patches(land, whole) }
+}
+
+fn FieldYear.cells_with(self, code: Code) -> Int { @counted.cells_with(@year, code) }
+
+// How many of the cells that are left were seen.
+fn FieldYear.seen(self) -> Int { @field_cells - @cells_with(unseen) }
+
+// Whether these are enough of all the boundary's cells to judge a year on.
+fn FieldYear.is_enough(self, cells: Int) -> Bool {
+  cells > 0 and reaches(cells, @rules.part_share, @counted.cells)
 }
 
 // The crop that was seen on the required share of the cells that are left.
-fn whole_crop(counted: Census, year: Year, field_cells: Size, rules: Rules) -> Code? {
-  proved require field_cells == count_left(counted.of, year, rules.ignored)
-  proved require is_seen_enough(counted.of, year, rules)
-  claim every crop: Code { (result == crop) == is_whole(counted.of, year, crop, rules) }
+fn FieldYear.whole_crop(self) -> Code? {
+  proved require is_seen_enough(@counted.of, @year, @rules)
+  claim every crop: Code {
+    (result == crop) == is_whole(@counted.of, @year, crop, @rules)
+  }
 
-  proof one_is_whole(counted.of, year, rules)
+  proof one_is_whole(@counted.of, @year, @rules)
   crops.first_where(
-    crop => reaches(counted.cells_with(year, crop), rules.share, field_cells)
-      and not rules.ignored[crop]
+    crop => reaches(@cells_with(crop), @rules.share, @field_cells) and not @rules.ignored[crop]
   )
 }
 
 // For each crop, how many cells are in its large patches. Most years have too little of any crop
 // but the whole one for their patches to matter, and then they aren't looked for.
-fn find_large_patches(
-  land: Land,
-  counted: Census,
-  year: Year,
-  field_cells: Size,
-  whole: Code?,
-  rules: Rules,
-) -> [Int; 16] {
-  proved require counted.of == land.histories()
-  proved require field_cells == count_left(counted.of, year, rules.ignored)
-  claim splits.are_of_seen_crops(result, land.histories(), year)
-  claim every crop in 0..16 { not rules.ignored[crop] or result[crop] == 0 }
+fn FieldYear.find_large_patches(self, land: Land, whole: Code?) -> [Int; 16] {
+  proved require @counted.of == land.histories()
+  claim splits.are_of_seen_crops(result, land.histories(), @year)
+  claim every crop in 0..16 { not @rules.ignored[crop] or result[crop] == 0 }
   claim every piece: Piece {
-    if is_large_planting(land, year, rules, piece) {
+    if is_large_planting(land, @year, @rules, piece) {
       piece.crop == whole or result[piece.crop] >= piece.cells.size
     }
   } by {
-    splits.piece_is_counted(piece, land.cells(), land.histories(), year)
+    splits.piece_is_counted(piece, land.cells(), land.histories(), @year)
   }
 
   has_other = crops.any(crop => {
     crop != whole
-      and is_large(counted.cells_with(year, crop), field_cells, rules.part_share)
-      and not rules.ignored[crop]
+      and is_large(@cells_with(crop), @field_cells, @rules.part_share)
+      and not @rules.ignored[crop]
   })
 
   if not has_other { return [0; 16] }
-  var covered = land.cells_in_large_patches(counted, year, field_cells, rules.part_share)
+  var covered = land.cells_in_large_patches(@counted, @year, @field_cells, @rules.part_share)
   for crop in 1..16 {
-    if rules.ignored[crop] { covered[crop] = 0 }
+    if @rules.ignored[crop] { covered[crop] = 0 }
   }
 
   covered
 }
 
 // Whether some crop would have the share if it were on all the unseen cells too.
-fn could_be_whole(counted: Census, year: Year, field_cells: Size, rules: Rules) -> Bool {
-  proved require field_cells == count_left(counted.of, year, rules.ignored)
-  claim result == may_be_whole(counted.of, year, rules)
+fn FieldYear.could_be_whole(self) -> Bool {
+  claim result == may_be_whole(@counted.of, @year, @rules)
 
-  clouds = counted.cells_with(year, unseen)
+  clouds = @cells_with(unseen)
   crops.any(crop => {
-    kept = if rules.ignored[crop] { 0 } else { counted.cells_with(year, crop) }
-    reaches(kept + clouds, rules.share, field_cells)
+    kept = if @rules.ignored[crop] { 0 } else { @cells_with(crop) }
+    reaches(kept + clouds, @rules.share, @field_cells)
   })
 }
 
