@@ -5,7 +5,7 @@ import ./census { Census, Ignored, count_left, count_of, nothing_ignored }
 import ./division { PartShare, is_large }
 import ./history { Code, History, Year, max_years, unseen }
 import ./land { Land }
-import ./replanting { Query, TooSoon }
+import ./replanting { Query, TooSoon, cells_that_repeat }
 import ./rotation { Intervals }
 import ./sequence { Share, reaches }
 import ./splits { Piece }

@@ -1,4 +1,6 @@
 // Decides whether a planting came too soon after an earlier one of its crop.
+part proofs/replanting
+
 import ./census { Census, Ignored, count_left, count_of }
 import ./history { Code, History, Year, never_seen, unseen }
 import ./land { Land }
@@ -20,7 +22,7 @@ spec fn may_have_had(cell: History, year: Int, crop: Code) -> Bool {
   not (0 <= year < 16) or cell.code(year) == unseen or cell.code(year) == crop
 }
 
-spec fn cells_that_repeat(cells: [History], before: Year, year: Year, crop: Code) -> Int {
+pub spec fn cells_that_repeat(cells: [History], before: Year, year: Year, crop: Code) -> Int {
   cells.count(cell => had(cell, before, crop) and had(cell, year, crop))
 }
 
@@ -55,19 +57,19 @@ pub spec fn Query.repeats(self, earlier: Row) -> Bool {
 
 // Whether a cell would have the crop now and in an earlier year inside the interval, if the crop
 // were on it whenever it was unseen.
-spec fn Query.may_be_repeated(self, cell: History) -> Bool {
+pub spec fn Query.may_be_repeated(self, cell: History) -> Bool {
   may_have_had(cell, @year, @crop)
     and any before in @year - @interval + 1..@year { may_have_had(cell, before, @crop) }
 }
 
-spec fn Query.possible(self) -> Int { @cells.count(cell => @may_be_repeated(cell)) }
+pub spec fn Query.possible(self) -> Int { @cells.count(cell => @may_be_repeated(cell)) }
 
 // How many cells are surely left, and surely aren't repeated.
-spec fn Query.others(self) -> Int {
+pub spec fn Query.others(self) -> Int {
   @cells.count(cell => is_surely_left(cell, @year, @ignored) and not @may_be_repeated(cell))
 }
 
-spec fn Query.is_ruled_out(self) -> Bool {
+pub spec fn Query.is_ruled_out(self) -> Bool {
   100 * @possible() < @part_share * (@possible() + @others())
     and 2 * @possible() <= count_of(@cells, @year, @crop)
 }
@@ -218,84 +220,4 @@ fn is_cleared(land: Land, counted: Census, now: Row, interval: Interval, rules: 
 // Whether a planting gets a `no` with this many cells repeated, once `gone` others are left out.
 fn are_few(repeated: Int, now: Row, gone: Int, rules: Rules) -> Bool {
   not reaches(repeated, rules.part_share, now.field_cells - gone) and 2 * repeated <= now.cells
-}
-
-proof fn one_more_year(cells: [History], earlier: History, year: Year, crop: Code) {
-  claim cells.count(cell => cell.may_share_a_crop(earlier.replaced(year, crop)))
-    <= cells.count(cell => cell.may_share_a_crop(earlier))
-      + count_of(cells, year, crop)
-      + count_of(cells, year, unseen)
-}
-
-// A cell that's left may repeat, or surely doesn't, or is under a cloud that may leave it out.
-proof fn cells_are_shared_out(asked: Query) {
-  spec clouded =
-    asked.cells.count(cell => cell.code(asked.year) == unseen and not asked.may_be_repeated(cell))
-
-  require not asked.ignored[asked.crop]
-
-  claim asked.field_cells()
-    == asked.possible() + asked.others() + if asked.ignored.has(true) { clouded } else { 0 }
-}
-
-// Only the plantings' years and crops matter to an answer.
-pub proof fn same_plantings_same_answer(asked: Query, rows: [Row], others: [Row], answer: TooSoon) {
-  require rows.size == others.size and asked.has_answer(rows, answer)
-  require every at, row in rows { (others[at].year, others[at].crop) == (row.year, row.crop) }
-  claim asked.has_answer(others, answer)
-
-  prove every cell in asked.cells {
-    asked.is_repeated(others, cell) == asked.is_repeated(rows, cell)
-  }
-}
-
-// Lifting clouds never loses a cell that repeats.
-pub proof fn overlaps_only_grow(clear: [History], clouded: [History], year: Year, crop: Code) {
-  require clear.size == clouded.size
-  require every at, cell in clouded { cell.is_confirmed_by(clear[at]) }
-  claim every before: Year {
-    cells_that_repeat(clouded, before, year, crop) <= cells_that_repeat(clear, before, year, crop)
-  }
-}
-
-// A repeat that's ruled out under clouds is ruled out once they're lifted, and gives no `yes`.
-pub proof fn doubts_only_shrink(clear: Query, clouded: Query) {
-  require clear == Query { ..clouded, cells: clear.cells }
-    and clear.cells.size == clouded.cells.size
-  require 0 <= clear.part_share <= 100 and clear.crop != unseen and not clear.ignored[clear.crop]
-  require every at, cell in clouded.cells { cell.is_confirmed_by(clear.cells[at]) }
-  claim if clouded.is_ruled_out() { clear.is_ruled_out() } by {
-    prove every at, cell in clouded.cells {
-      if clear.may_be_repeated(clear.cells[at]) { clouded.may_be_repeated(cell) }
-    }
-
-    // Fewer cells may repeat, more surely don't, and the planting is no smaller.
-    prove clear.possible() <= clouded.possible()
-    prove clear.others() >= clouded.others()
-    prove count_of(clear.cells, clear.year, clear.crop)
-      >= count_of(clouded.cells, clear.year, clear.crop)
-    share_grows(
-      clear.part_share,
-      clear.possible(),
-      clear.others(),
-      clouded.possible(),
-      clouded.others(),
-    )
-  }
-
-  claim every earlier: Row {
-    if clear.repeats(earlier) { not clear.is_ruled_out() }
-  } by {
-    cells_are_shared_out(clear)
-    prove cells_that_repeat(clear.cells, earlier.year, clear.year, clear.crop) <= clear.possible()
-  }
-}
-
-// The cells that were seen to repeat are among those that may.
-pub proof fn seen_is_possible(asked: Query) { claim asked.seen_before() <= asked.possible() }
-
-// Cells that have a share still have it if there are more of them, and fewer others.
-proof fn share_grows(percent: Int, cells: Int, others: Int, more: Int, fewer: Int) {
-  require 0 <= percent <= 100 and cells <= more and fewer <= others
-  claim if 100 * cells >= percent * (cells + others) { 100 * more >= percent * (more + fewer) }
 }

@@ -110,6 +110,54 @@ proof fn planting_stands(clear: Land, clouded: Land, year: Year, crop: Code, rul
   }
 }
 
+// Lifting clouds never loses a cell that repeats.
+proof fn overlaps_only_grow(clear: [History], clouded: [History], year: Year, crop: Code) {
+  require clear.size == clouded.size
+  require every at, cell in clouded { cell.is_confirmed_by(clear[at]) }
+  claim every before: Year {
+    cells_that_repeat(clouded, before, year, crop) <= cells_that_repeat(clear, before, year, crop)
+  }
+}
+
+// A repeat that's ruled out under clouds is ruled out once they're lifted, and gives no `yes`.
+proof fn doubts_only_shrink(clear: Query, clouded: Query) {
+  require clear == Query { ..clouded, cells: clear.cells }
+    and clear.cells.size == clouded.cells.size
+  require 0 <= clear.part_share <= 100 and clear.crop != unseen and not clear.ignored[clear.crop]
+  require every at, cell in clouded.cells { cell.is_confirmed_by(clear.cells[at]) }
+  claim if clouded.is_ruled_out() { clear.is_ruled_out() } by {
+    prove every at, cell in clouded.cells {
+      if clear.may_be_repeated(clear.cells[at]) { clouded.may_be_repeated(cell) }
+    }
+
+    // Fewer cells may repeat, more surely don't, and the planting is no smaller.
+    prove clear.possible() <= clouded.possible()
+    prove clear.others() >= clouded.others()
+    prove count_of(clear.cells, clear.year, clear.crop)
+      >= count_of(clouded.cells, clear.year, clear.crop)
+    share_grows(
+      clear.part_share,
+      clear.possible(),
+      clear.others(),
+      clouded.possible(),
+      clouded.others(),
+    )
+  }
+
+  claim every earlier: Row {
+    if clear.repeats(earlier) { not clear.is_ruled_out() }
+  } by {
+    replanting.cells_are_shared_out(clear)
+    prove cells_that_repeat(clear.cells, earlier.year, clear.year, clear.crop) <= clear.possible()
+  }
+}
+
+// Cells that have a share still have it if there are more of them, and fewer others.
+proof fn share_grows(percent: Int, cells: Int, others: Int, more: Int, fewer: Int) {
+  require 0 <= percent <= 100 and cells <= more and fewer <= others
+  claim if 100 * cells >= percent * (cells + others) { 100 * more >= percent * (more + fewer) }
+}
+
 // A `no` stays a `no`, whatever the clouds hid. So does a `yes`, if each patch that was found under
 // the clouds is really joined, which is only tested.
 pub proof fn clouds_change_no_answer(
@@ -147,8 +195,8 @@ pub proof fn clouds_change_no_answer(
     others_stay(clear.histories(), clouded.histories(), row.year, row.crop, rules.ignored)
     asked = replanting.query(clouded.histories(), row, intervals[row.crop], rules)
     asked_again = replanting.query(clear.histories(), lifted, intervals[row.crop], rules)
-    replanting.doubts_only_shrink(asked_again, asked)
-    replanting.overlaps_only_grow(clear.histories(), clouded.histories(), row.year, row.crop)
+    doubts_only_shrink(asked_again, asked)
+    overlaps_only_grow(clear.histories(), clouded.histories(), row.year, row.crop)
     prove every found in rows {
       if asked.repeats(found) { asked_again.repeats(found) }
     }
