@@ -5,7 +5,7 @@ import ./census { Census, Ignored, count_left, count_of, nothing_ignored }
 import ./division { PartShare, is_large }
 import ./history { Code, History, Year, max_years, unseen }
 import ./land { Land }
-import ./replanting { Query, TooSoon, cells_that_repeat }
+import ./replanting { Query, TooSoon, cells_in_both_years }
 import ./rotation { Intervals }
 import ./sequence { Share, reaches }
 import ./splits { Piece }
@@ -172,7 +172,7 @@ pub fn judge_field(land: Land, counted: Census, years: Size, rules: Rules) -> Li
     }
   } by {
     if rules.intervals is some(intervals) {
-      replanting.seen_is_possible(
+      replanting.seen_are_suspect(
         replanting.query(land.histories(), row, intervals[row.crop], rules)
       )
     }

@@ -115,40 +115,42 @@ proof fn overlaps_only_grow(clear: [History], clouded: [History], year: Year, cr
   require clear.size == clouded.size
   require every at, cell in clouded { cell.is_confirmed_by(clear[at]) }
   claim every before: Year {
-    cells_that_repeat(clouded, before, year, crop) <= cells_that_repeat(clear, before, year, crop)
+    cells_in_both_years(clouded, before, year, crop)
+      <= cells_in_both_years(clear, before, year, crop)
   }
 }
 
-// A repeat that's ruled out under clouds is ruled out once they're lifted, and gives no `yes`.
+// A planting that's cleared under clouds is cleared once they're lifted, and gives no `yes`.
 proof fn doubts_only_shrink(clear: Query, clouded: Query) {
   require clear == Query { ..clouded, cells: clear.cells }
     and clear.cells.size == clouded.cells.size
   require 0 <= clear.part_share <= 100 and clear.crop != unseen and not clear.ignored[clear.crop]
   require every at, cell in clouded.cells { cell.is_confirmed_by(clear.cells[at]) }
-  claim if clouded.is_ruled_out() { clear.is_ruled_out() } by {
+  claim if clouded.is_cleared() { clear.is_cleared() } by {
     prove every at, cell in clouded.cells {
-      if clear.may_be_repeated(clear.cells[at]) { clouded.may_be_repeated(cell) }
+      if clear.is_suspect(clear.cells[at]) { clouded.is_suspect(cell) }
     }
 
-    // Fewer cells may repeat, more surely don't, and the planting is no smaller.
-    prove clear.possible() <= clouded.possible()
-    prove clear.others() >= clouded.others()
+    // Fewer cells are suspect, more are innocent, and the planting is no smaller.
+    prove clear.suspect_cells() <= clouded.suspect_cells()
+    prove clear.innocent_cells() >= clouded.innocent_cells()
     prove count_of(clear.cells, clear.year, clear.crop)
       >= count_of(clouded.cells, clear.year, clear.crop)
     share_grows(
       clear.part_share,
-      clear.possible(),
-      clear.others(),
-      clouded.possible(),
-      clouded.others(),
+      clear.suspect_cells(),
+      clear.innocent_cells(),
+      clouded.suspect_cells(),
+      clouded.innocent_cells(),
     )
   }
 
   claim every earlier: Row {
-    if clear.repeats(earlier) { not clear.is_ruled_out() }
+    if clear.is_too_soon_after(earlier) { not clear.is_cleared() }
   } by {
     replanting.cells_are_shared_out(clear)
-    prove cells_that_repeat(clear.cells, earlier.year, clear.year, clear.crop) <= clear.possible()
+    prove cells_in_both_years(clear.cells, earlier.year, clear.year, clear.crop)
+      <= clear.suspect_cells()
   }
 }
 
@@ -198,7 +200,7 @@ pub proof fn clouds_change_no_answer(
     doubts_only_shrink(asked_again, asked)
     overlaps_only_grow(clear.histories(), clouded.histories(), row.year, row.crop)
     prove every found in rows {
-      if asked.repeats(found) { asked_again.repeats(found) }
+      if asked.is_too_soon_after(found) { asked_again.is_too_soon_after(found) }
     }
   }
 }

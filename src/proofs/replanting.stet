@@ -9,19 +9,21 @@ proof fn one_more_year(cells: [History], earlier: History, year: Year, crop: Cod
       + count_of(cells, year, unseen)
 }
 
-// A cell that's left may repeat, or surely doesn't, or is under a cloud that may leave it out.
+// A cell that's left is suspect, or innocent, or under a cloud that may leave it out.
 pub proof fn cells_are_shared_out(asked: Query) {
   spec clouded =
-    asked.cells.count(cell => cell.code(asked.year) == unseen and not asked.may_be_repeated(cell))
+    asked.cells.count(cell => cell.code(asked.year) == unseen and not asked.is_suspect(cell))
 
   require not asked.ignored[asked.crop]
 
   claim asked.field_cells()
-    == asked.possible() + asked.others() + if asked.ignored.has(true) { clouded } else { 0 }
+    == asked.suspect_cells()
+      + asked.innocent_cells()
+      + if asked.ignored.has(true) { clouded } else { 0 }
 }
 
-// The cells that were seen to repeat are among those that may.
-pub proof fn seen_is_possible(asked: Query) { claim asked.seen_before() <= asked.possible() }
+// The cells that were seen to repeat are among the suspect ones.
+pub proof fn seen_are_suspect(asked: Query) { claim asked.seen_before() <= asked.suspect_cells() }
 
 // Only the plantings' years and crops matter to an answer.
 pub proof fn same_plantings_same_answer(asked: Query, rows: [Row], others: [Row], answer: TooSoon) {
@@ -30,6 +32,6 @@ pub proof fn same_plantings_same_answer(asked: Query, rows: [Row], others: [Row]
   claim asked.has_answer(others, answer)
 
   prove every cell in asked.cells {
-    asked.is_repeated(others, cell) == asked.is_repeated(rows, cell)
+    asked.is_counted_for_yes(others, cell) == asked.is_counted_for_yes(rows, cell)
   }
 }
