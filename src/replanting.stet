@@ -105,7 +105,21 @@ pub spec fn Query.has_answer(self, rows: [Row], answer: TooSoon) -> Bool {
   }
 }
 
-// `now` is one of the plantings in `rows`.
+// One of a field's plantings, with all that it's judged by.
+type Planting {
+  land: read Land,
+  counted: read Census,
+  row: read Row,
+  interval: Interval,
+  rules: read Rules,
+}
+  claim @counted.of == @land.histories() and @row.crop != unseen and not @rules.ignored[@row.crop]
+  claim @row.field_cells == count_left(@land.histories(), @row.year, @rules.ignored)
+  claim 0 < @row.cells == count_of(@land.histories(), @row.year, @row.crop)
+
+spec fn Planting.asked(self) -> Query { query(@land.histories(), @row, @interval, @rules) }
+
+// Gives the first of README.md's answers that fits. `now` is one of the plantings in `rows`.
 pub fn judge(
   land: Land,
   counted: Census,
@@ -121,7 +135,24 @@ pub fn judge(
   proved require 0 < now.cells == count_of(cells, now.year, now.crop)
   claim asked.has_answer(rows, result)
 
-  (year, crop, part_share) = (now.year, now.crop, rules.part_share)
+  planted = Planting { land, counted, row: now, interval, rules }
+  if planted.find_repeat(rows) is some((last_planted, repeated)) {
+    return :yes(last_planted, repeated)
+  }
+
+  if planted.is_cleared() { :no } else { :unknown }
+}
+
+// For a `yes`, the latest year that this is too soon after, and how many cells are repeated.
+fn Planting.find_repeat(self, rows: [Row]) -> (Year, Int)? {
+  spec asked = @asked()
+  claim if result is some((last_planted, repeated)) {
+    asked.has_answer(rows, :yes(last_planted, repeated))
+  } else {
+    every row in rows { not asked.is_too_soon_after(row) }
+  }
+
+  (year, crop) = (@row.year, @row.crop)
 
   // This has the crop in each year whose planting is repeated now.
   var earlier = never_seen, last_planted: Year = 0
@@ -136,24 +167,21 @@ pub fn judge(
     invariant earlier != never_seen or last_planted == 0
     invariant every later in last_planted + 1..16 { earlier.code(later) == unseen }
 
-    if row.crop != crop or not (0 < year - row.year < interval) { continue }
-    if reaches(count_in_both_years(land, row.year, year, crop), part_share, now.field_cells) {
+    if row.crop != crop or not (0 < year - row.year < @interval) { continue }
+    in_both = count_in_both_years(@land, row.year, year, crop)
+    if reaches(in_both, @rules.part_share, @row.field_cells) {
       (earlier, last_planted) = (earlier.replaced(row.year, crop), max(last_planted, row.year))
     }
   }
 
-  if earlier != never_seen {
-    planted = never_seen.replaced(year, crop)
-    prove every cell in cells {
-      (planted.is_confirmed_by(cell) and cell.shares_a_crop(earlier))
-        == asked.is_counted_for_yes(rows, cell)
-    }
-
-    repeated = land.count(cell => planted.is_confirmed_by(cell) & cell.shares_a_crop(earlier))
-    return :yes(last_planted, repeated)
+  if earlier == never_seen { return none }
+  now = never_seen.replaced(year, crop)
+  prove every cell in asked.cells {
+    (now.is_confirmed_by(cell) and cell.shares_a_crop(earlier))
+      == asked.is_counted_for_yes(rows, cell)
   }
 
-  if is_cleared(land, counted, now, interval, rules) { :no } else { :unknown }
+  (last_planted, @land.count(cell => now.is_confirmed_by(cell) & cell.shares_a_crop(earlier)))
 }
 
 // How many cells were seen with the crop in both years.
@@ -165,68 +193,90 @@ fn count_in_both_years(land: Land, before: Year, year: Year, crop: Code) -> Int 
   land.count(cell => both.is_confirmed_by(cell))
 }
 
-// Whether few enough cells would have the crop now and in any earlier year inside the interval, if
-// it were on every unseen cell. A cloud over a cell that can't repeat may hide an ignored name
-// instead, and then the field is smaller.
-fn is_cleared(land: Land, counted: Census, now: Row, interval: Interval, rules: Rules) -> Bool {
-  spec cells = land.histories()
-  spec asked = query(cells, now, interval, rules)
-  proved require counted.of == cells and now.crop != unseen and not rules.ignored[now.crop]
-  proved require now.field_cells == asked.field_cells()
-  proved require 0 < now.cells == count_of(cells, now.year, now.crop)
+// Whether the suspect cells are few enough for a `no`.
+fn Planting.is_cleared(self) -> Bool {
+  spec asked = @asked()
   claim result == asked.is_cleared()
 
-  (year, crop, first) = (now.year, now.crop, now.year - (interval - 1))
-  proof cells_are_shared_out(asked)
-
-  // A year before the first is wholly unseen, so all of the planting may be repeated.
-  if first < 0 {
-    prove every cell in cells { cell.code(year) != crop or asked.is_suspect(cell) } by {
-      prove may_have_had(cell, first, crop)
+  // A year before the first is wholly unseen, so all of the planting is suspect.
+  if @interval_start() < 0 {
+    prove every cell in asked.cells {
+      cell.code(@row.year) != @row.crop or asked.is_suspect(cell)
+    } by {
+      prove may_have_had(cell, @interval_start(), @row.crop)
     }
 
     return false
   }
 
-  // This has the crop in each earlier year inside the interval.
-  var earlier = never_seen, most_suspects = 0
-  for before in first..year {
-    invariant every other in 0..16 {
-      earlier.code(other) == if first <= other < before { crop } else { unseen }
-    }
+  @is_cleared_by_totals() or @is_cleared_by_cells()
+}
 
-    invariant cells.count(cell => cell.may_share_a_crop(earlier)) <= most_suspects
+// The earliest year that's inside the interval.
+fn Planting.interval_start(self) -> Int { @row.year - (@interval - 1) }
 
-    proof one_more_year(cells, earlier, before, crop)
-    earlier = earlier.replaced(before, crop)
-    most_suspects += counted.cells_with(before, crop) + counted.cells_with(before, unseen)
+// A shortcut, which clears most plantings with no look at the cells. It takes every cell that had
+// the crop or was unseen in an earlier year to be suspect, and every cloud to be left out.
+fn Planting.is_cleared_by_totals(self) -> Bool {
+  spec asked = @asked()
+  proved require @interval_start() >= 0
+  claim if result { asked.is_cleared() }
+
+  var most_suspects = 0
+  spec var earlier = never_seen
+  for before in @interval_start()..@row.year {
+    invariant has_crop_in_years(earlier, @row.crop, @interval_start(), before)
+    invariant asked.cells.count(cell => cell.may_share_a_crop(earlier)) <= most_suspects
+
+    proof one_more_year(asked.cells, earlier, before, @row.crop)
+    spec earlier = earlier.replaced(before, @row.crop)
+    most_suspects += @counted.cells_with(before, @row.crop) + @counted.cells_with(before, unseen)
   }
 
-  planted = never_seen.replaced(year, crop)
-  prove every cell in cells {
-    asked.is_suspect(cell) == (cell.fits(planted) and cell.may_share_a_crop(earlier))
-  }
-
-  // The earlier years' counts usually settle it, with no look at the cells.
-  clouds = counted.cells_with(year, unseen)
-  ignorable_clouds = if clouds > 0 and rules.ignored.has(true) { clouds } else { 0 }
+  proof words_show_suspects(asked, earlier)
+  proof cells_are_shared_out(asked)
   prove asked.suspect_cells() <= most_suspects
-  prove asked.suspect_cells() + asked.innocent_cells() >= now.field_cells - ignorable_clouds
-  if are_few(most_suspects, now, ignorable_clouds, rules) { return true }
+  prove asked.suspect_cells() + asked.innocent_cells() >= @row.field_cells - @ignorable_clouds()
+  @are_few(most_suspects, @ignorable_clouds())
+}
 
-  suspects = land.count(cell => cell.fits(planted) & cell.may_share_a_crop(earlier))
-  innocent_clouds = if ignorable_clouds == 0 {
+// The exact count. Only the clouds over cells that aren't suspect may be left out.
+fn Planting.is_cleared_by_cells(self) -> Bool {
+  spec asked = @asked()
+  proved require @interval_start() >= 0
+  claim result == asked.is_cleared()
+
+  (year, crop) = (@row.year, @row.crop)
+  var earlier = never_seen
+  for before in @interval_start()..year {
+    invariant has_crop_in_years(earlier, crop, @interval_start(), before)
+
+    earlier = earlier.replaced(before, crop)
+  }
+
+  now = never_seen.replaced(year, crop)
+  suspects = @land.count(cell => cell.fits(now) & cell.may_share_a_crop(earlier))
+  left_out = if @ignorable_clouds() == 0 {
     0
   } else {
-    land.count(cell => (cell.code(year) == unseen) & (not cell.may_share_a_crop(earlier)))
+    @land.count(cell => (cell.code(year) == unseen) & (not cell.may_share_a_crop(earlier)))
   }
 
+  proof words_show_suspects(asked, earlier)
+  proof cells_are_shared_out(asked)
   prove suspects == asked.suspect_cells()
-    and suspects + asked.innocent_cells() == now.field_cells - innocent_clouds
-  are_few(suspects, now, innocent_clouds, rules)
+  prove left_out == if @rules.ignored.has(true) { asked.unsuspected_clouds() } else { 0 }
+  @are_few(suspects, left_out)
+}
+
+// How many of this year's cells are under a cloud that may hide an ignored name.
+fn Planting.ignorable_clouds(self) -> Int {
+  clouds = @counted.cells_with(@row.year, unseen)
+  if clouds > 0 and @rules.ignored.has(true) { clouds } else { 0 }
 }
 
 // Whether this many suspect cells allow a `no`, if this many others are left out of the field.
-fn are_few(suspects: Int, now: Row, left_out: Int, rules: Rules) -> Bool {
-  not reaches(suspects, rules.part_share, now.field_cells - left_out) and 2 * suspects <= now.cells
+fn Planting.are_few(self, suspects: Int, left_out: Int) -> Bool {
+  not reaches(suspects, @rules.part_share, @row.field_cells - left_out)
+    and 2 * suspects <= @row.cells
 }

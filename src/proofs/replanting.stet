@@ -2,6 +2,26 @@
 // cloud can overturn one.
 part of replanting
 
+// Whether a history has the crop in the years `from..to`, and is unseen in the rest.
+spec fn has_crop_in_years(years: History, crop: Code, from: Int, to: Int) -> Bool {
+  every year in 0..16 {
+    years.code(year) == if from <= year < to { crop } else { unseen }
+  }
+}
+
+// Two tests on a cell's word tell whether it's suspect.
+proof fn words_show_suspects(asked: Query, earlier: History) {
+  spec now = never_seen.replaced(asked.year, asked.crop)
+  spec start = asked.year - asked.interval + 1
+
+  require asked.crop != unseen and start >= 0
+  require has_crop_in_years(earlier, asked.crop, start, asked.year)
+
+  claim every cell in asked.cells {
+    asked.is_suspect(cell) == (cell.fits(now) and cell.may_share_a_crop(earlier))
+  }
+}
+
 proof fn one_more_year(cells: [History], earlier: History, year: Year, crop: Code) {
   claim cells.count(cell => cell.may_share_a_crop(earlier.replaced(year, crop)))
     <= cells.count(cell => cell.may_share_a_crop(earlier))
@@ -9,17 +29,18 @@ proof fn one_more_year(cells: [History], earlier: History, year: Year, crop: Cod
       + count_of(cells, year, unseen)
 }
 
+// How many of the cells that are cloudy now aren't suspect.
+spec fn Query.unsuspected_clouds(self) -> Int {
+  @cells.count(cell => cell.code(@year) == unseen and not @is_suspect(cell))
+}
+
 // A cell that's left is suspect, or innocent, or under a cloud that may leave it out.
 pub proof fn cells_are_shared_out(asked: Query) {
-  spec clouded =
-    asked.cells.count(cell => cell.code(asked.year) == unseen and not asked.is_suspect(cell))
-
   require not asked.ignored[asked.crop]
-
   claim asked.field_cells()
     == asked.suspect_cells()
       + asked.innocent_cells()
-      + if asked.ignored.has(true) { clouded } else { 0 }
+      + if asked.ignored.has(true) { asked.unsuspected_clouds() } else { 0 }
 }
 
 // The cells that were seen to repeat are among the suspect ones.
