@@ -37,8 +37,17 @@ pub type Label = Int where 0 <= it < labels
 
 pub const labels = 4096
 
+// A label is three hex digits: its year, its earlier year and its crop. Claims use these names.
+pub spec fn year_of(label: Int) -> Int { label / 256 }
+pub spec fn earlier_year_of(label: Int) -> Int { label / 16 % 16 }
+pub spec fn crop_of(label: Int) -> Int { label % 16 }
+
+pub spec fn label_with(year: Int, before: Int, crop: Int) -> Int { 256 * year + 16 * before + crop }
+pub spec fn part_label(year: Int, crop: Int) -> Int { label_with(year, year, crop) }
+
 pub fn label_of(year: Year, before: Year, crop: Code) -> Label {
-  claim result == 256 * year + 16 * before + crop
+  claim result == label_with(year, before, crop)
+  claim year_of(result) == year and earlier_year_of(result) == before and crop_of(result) == crop
 
   year << 8 | before << 4 | crop
 }

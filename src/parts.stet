@@ -7,7 +7,7 @@ import ./division { PartShare }
 import ./flags { ones_below }
 import ./footprint { Footprint, Frame, Strip, cells_before, max_extent, strip_at }
 import ./history { Code, History, Year, max_years, unseen }
-import ./notes { Mark }
+import ./notes { Mark, crop_of, earlier_year_of, part_label, year_of }
 import ./plot { Plot, block_cells }
 import ./sequence { Share, reaches }
 import ./shape { Cell }
@@ -18,19 +18,21 @@ import ./tally { Tally }
 const max_columns = 64
 
 // Whether each part is of a crop that was seen in its year, and has a part with another crop in
-// that year. A label's last four bits are its crop, and its first four are its year.
+// that year.
 pub spec fn are_of_two_crops(parts: [Mark], cells: [History]) -> Bool {
   every part in parts {
     is_of_seen_crop(part, cells) and any other in parts {
-      other.label / 16 == part.label / 16 and other.label != part.label
+      year_of(other.label) == year_of(part.label)
+        and earlier_year_of(other.label) == earlier_year_of(part.label)
+        and crop_of(other.label) != crop_of(part.label)
     }
   }
 }
 
 spec fn is_of_seen_crop(part: Mark, cells: [History]) -> Bool {
   part.label < notes.labels
-    and part.label % 16 != unseen
-    and count_of(cells, part.label / 256, part.label % 16) > 0
+    and crop_of(part.label) != unseen
+    and count_of(cells, year_of(part.label), crop_of(part.label)) > 0
 }
 
 pub spec fn is_split(field: Plot, share: Share, part_share: PartShare, split: Split) -> Bool {
@@ -38,7 +40,7 @@ pub spec fn is_split(field: Plot, share: Share, part_share: PartShare, split: Sp
 }
 
 spec fn is_mark_for(mark: Mark, year: Int, piece: Piece) -> Bool {
-  mark.label == 272 * year + piece.crop and mark.cells >= piece.cells.size
+  mark.label == part_label(year, piece.crop) and mark.cells >= piece.cells.size
 }
 
 spec fn has_part(parts: [Mark], year: Int, piece: Piece) -> Bool {
@@ -231,7 +233,7 @@ simd fn add_patches(
   proved require cells == count_of(field.histories(), year, crop)
   proved require min_cells >= 1 and field.footprint.frame.columns <= max_columns
   claim (old patches).is_prefix_of(patches)
-  claim every patch in patches[old patches.size..] { patch.mark.label == 272 * year + crop }
+  claim every patch in patches[old patches.size..] { patch.mark.label == part_label(year, crop) }
 
   // Cells that are joined are never put in different patches.
   claim every piece: Piece {

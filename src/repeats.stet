@@ -10,7 +10,7 @@ import masks
 import ./flags { Counter, half_byte, half_byte_sum, lanes, max_sum, ones_below }
 import ./footprint { Footprint, Frame, Strip, cells_before, max_extent, strip_at }
 import ./history { History, Year, max_years }
-import ./notes { Label, Mark, labels }
+import ./notes { Label, Mark, crop_of, earlier_year_of, label_with, labels, year_of }
 import ./plot { Plot }
 import ./rotation { Intervals, Return, cells_with_return, is_early, is_return, was_seen_twice }
 import ./shape { Cell }
@@ -73,9 +73,14 @@ inline fn Repeats.differences(self, other: Repeats) -> u64 {
   flags.nonzero((@history ^ other.history) | (@gaps ^ other.gaps))
 }
 
-// The label of the repeat whose flag is at `shift`. That's four times its year, so 68 of them put
-// the year in both of its places.
+// The label of a year's repeat.
+spec fn Repeats.label_for(self, year: Year) -> Int {
+  label_with(year, year - half_byte(@gaps, year), half_byte(@history, year))
+}
+
+// The label of the repeat whose flag is at `shift`, which is four times its year.
 inline fn Repeats.label(self, shift: Int) -> Label {
+  // A label's year counts 256 and its earlier year 16, so 68 shifts put the year in both places.
   68 * shift - 16 * Int((@gaps >> shift) & 15) + Int((@history >> shift) & 15)
 }
 
@@ -207,7 +212,7 @@ pub fn Finder.find_returns(edit self, field: Plot, edit marks: List<Mark>) {
 
 pub spec fn return_of(label: Int) -> Return {
   at = label.floor_mod(labels)
-  Return { again: at / 256, before: at / 16 % 16, crop: u8(at % 16) }
+  Return { again: year_of(at), before: earlier_year_of(at), crop: u8(crop_of(at)) }
 }
 
 // Whether there's a mark, in order and with its count, for each early return that's on enough of
@@ -494,7 +499,7 @@ simd fn Others.add_usual(
 
   claim every label in 0..labels {
     if usual.has(years, label) {
-      slots.by_label[label][cells_lane] == counts[label / 256]
+      slots.by_label[label][cells_lane] == counts[year_of(label)]
     } else {
       slots.by_label[label] == empty_slot
     }
@@ -540,8 +545,8 @@ simd fn Others.add_usual(
   while rest != 0 {
     invariant every k in 0..64 { has_bit(years, k) or not has_bit(rest, k) }
     invariant every label in 0..labels {
-      if usual.has(years, label) and not has_bit(rest, 4 * (label / 256)) {
-        slots.by_label[label][cells_lane] == counts[label / 256]
+      if usual.has(years, label) and not has_bit(rest, 4 * year_of(label)) {
+        slots.by_label[label][cells_lane] == counts[year_of(label)]
           and is_boxed(slots.by_label[label], field.histories(), spots, label, max_gap)
       } else {
         slots.by_label[label] == empty_slot
@@ -710,7 +715,7 @@ simd fn Others.add_odd(
   claim every label in 0..labels {
     slots.by_label[label][cells_lane]
       == (old slots).by_label[label][cells_lane]
-        + if half_byte(years, label / 256) == 1 { (old self).odd_with(label) } else { 0 }
+        + if half_byte(years, year_of(label)) == 1 { (old self).odd_with(label) } else { 0 }
   }
 
   size = @count.round_up(lanes)

@@ -289,7 +289,7 @@ spec fn are_still_waiting(
 }
 
 spec fn Others.is_chosen(self, years: u64, n: Int, label: Label) -> Bool {
-  half_byte(years, label / 256) == 1 and is_waiting(@histories, @gaps, @odd_repeats, n, label)
+  half_byte(years, year_of(label)) == 1 and is_waiting(@histories, @gaps, @odd_repeats, n, label)
 }
 
 // For each of the others, its spot if it has an odd repeat with this label, in one of the years.
@@ -421,7 +421,7 @@ proof fn odd_is_boxed(
   require if is_labeled(usual, label, max_gap) {
     is_boxed(before, cells, spots, label, max_gap)
   } else {
-    before == empty_slot and half_byte(years, label / 256) == 1
+    before == empty_slot and half_byte(years, year_of(label)) == 1
   }
 
   claim is_boxed(slot, cells, spots, label, max_gap)
@@ -483,7 +483,7 @@ proof fn odd_are_boxed(
       and if is_labeled(usual, label, max_gap) {
         slot[cells_lane] == first[cells_lane]
       } else {
-        first == empty_slot and (slot[cells_lane] == 0 or half_byte(years, label / 256) == 1)
+        first == empty_slot and (slot[cells_lane] == 0 or half_byte(years, year_of(label)) == 1)
       }
   }
 

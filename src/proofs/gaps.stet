@@ -15,10 +15,10 @@ spec fn gap_in(cell: u64, year: Year, max_gap: Int) -> Int {
 
 // The label of a year's repeat, or 0 if it has none.
 spec fn label_in(cell: u64, year: Year, max_gap: Int) -> Int {
-  claim 0 <= result < labels and (result == 0 or result / 256 == year)
+  claim 0 <= result < labels and (result == 0 or year_of(result) == year)
 
   gap = gap_in(cell, year, max_gap)
-  if gap == 0 { 0 } else { 256 * year + 16 * (year - gap) + half_byte(cell, year) }
+  if gap == 0 { 0 } else { label_with(year, year - gap, half_byte(cell, year)) }
 }
 
 spec fn Repeats.is_exact(self, max_gap: Int) -> Bool {

@@ -62,7 +62,9 @@ proof fn year_is_added(
   require are_of_two_crops(earlier, cells), is_permutation(found, sorted)
   require parts == earlier + sorted.map(patch => patch.mark)
   require every patch in found {
-    patch.mark.label / 16 == 17 * year and is_of_seen_crop(patch.mark, cells)
+    year_of(patch.mark.label) == year
+      and earlier_year_of(patch.mark.label) == year
+      and is_of_seen_crop(patch.mark, cells)
   }
 
   require any patch in found { patch.mark.label != found[0].mark.label }
@@ -73,7 +75,7 @@ proof fn year_is_added(
 
 spec fn are_marks_for(marks: [Mark], found: [division.Patch]) -> Bool {
   marks.size == found.size and every at, part in found {
-    marks[at].label == 272 * part.year + part.crop and marks[at].cells == part.place.cells
+    marks[at].label == part_label(part.year, part.crop) and marks[at].cells == part.place.cells
   }
 }
 

@@ -44,7 +44,7 @@ spec fn labeled(cells: [History], label: Label, max_gap: Int) -> Int {
 }
 
 spec fn is_labeled(cell: u64, label: Label, max_gap: Int) -> Bool {
-  label != 0 and label_in(cell, label / 256, max_gap) == label
+  label != 0 and label_in(cell, year_of(label), max_gap) == label
 }
 
 proof fn gap_is_nearest(cell: u64, year: Year, max_gap: Int) {
@@ -69,13 +69,9 @@ proof fn labels_are_returns(cell: History, label: Label, max_gap: Int) {
   gap_is_nearest(u64(cell), back.again, max_gap)
 }
 
-spec fn Repeats.label_for(self, year: Year) -> Int {
-  272 * year - 16 * half_byte(@gaps, year) + half_byte(@history, year)
-}
-
 // Whether this is the label of its repeat in one of the flagged years.
 spec fn Repeats.has(self, years: u64, label: Label) -> Bool {
-  half_byte(years, label / 256) == 1 and @label_for(label / 256) == label
+  half_byte(years, year_of(label)) == 1 and @label_for(year_of(label)) == label
 }
 
 proof fn label_at_flag(repeats: Repeats, shift: Int) {
@@ -150,10 +146,11 @@ proof fn years_are_chosen(
   claim every label in 0..labels {
     count = labeled(field.histories(), label, max_gap)
     if is_labeled(usual.history, label, max_gap) {
-      count == usual_counts[label / 256] and usual.has(usual_years, label) == (count >= min_cells)
+      count == usual_counts[year_of(label)]
+        and usual.has(usual_years, label) == (count >= min_cells)
     } else {
       not usual.has(usual_years, label)
-        and (count < min_cells or half_byte(odd_years, label / 256) == 1)
+        and (count < min_cells or half_byte(odd_years, year_of(label)) == 1)
     }
   } by {
     others_stand_for_all(field, others, usual.history, label, max_gap)
@@ -164,9 +161,9 @@ proof fn years_are_chosen(
 proof fn odd_or_usual(found: [u64], usual: u64, label: Label, max_gap: Int) {
   spec count = found.count(cell => is_labeled(cell, label, max_gap))
   claim if is_labeled(usual, label, max_gap) {
-    count == usual_in(found, usual, label / 256, max_gap)
+    count == usual_in(found, usual, year_of(label), max_gap)
   } else {
-    count <= odd_in(found, usual, label / 256, max_gap)
+    count <= odd_in(found, usual, year_of(label), max_gap)
   }
 }
 
@@ -307,13 +304,20 @@ proof fn years_are_kept(others: Others, years: u64, chosen: [u64]) {
 
   claim every label in 0..labels {
     waiting(others.histories[..size], others.gaps[..size], chosen, label)
-      == if half_byte(years, label / 256) == 1 { others.odd_with(label) } else { 0 }
+      == if half_byte(years, year_of(label)) == 1 { others.odd_with(label) } else { 0 }
   } by {
     (histories, gaps) = (others.histories[..size], others.gaps[..size])
+    year = year_of(label)
     prove every n in 0..size {
       is_waiting(histories, gaps, chosen, n, label)
-        == (half_byte(years, label / 256) == 1
+        == (half_byte(years, year) == 1
           and is_waiting(histories, gaps, others.odd_repeats[..size], n, label))
+    } by {
+      prove half_byte(chosen[n], year)
+        == min(half_byte(others.odd_repeats[n], year), half_byte(years, year))
+      prove half_byte(others.odd_repeats[n], year) <= 1 by {
+        flags.flags_are_bits(others.odd_repeats[n])
+      }
     }
   }
 
@@ -400,8 +404,7 @@ proof fn one_is_taken(histories: [u64], gaps: [u64], repeats: [u64], at: Int, la
 
   require 0 <= at < repeats.size, histories.size == repeats.size, gaps.size == repeats.size
   require repeats[at] != 0, flags.are_flags(repeats[at]), has_near_gaps(gaps[at], repeats[at])
-  require label
-    == 68 * shift - 16 * Int((gaps[at] >> shift) & 15) + Int((histories[at] >> shift) & 15)
+  require label == Repeats { history: histories[at], gaps: gaps[at] }.label_for(shift / 4)
 
   claim flags.are_flags(after[at])
     and (after[at] & ~repeats[at]) == 0
@@ -508,10 +511,10 @@ proof fn marks_are_the_returns(
   prove every label in 0..labels {
     if is_early(intervals, return_of(label)) {
       cells_with_return(cells, return_of(label))
-        == if label % 16 == 0 { 0 } else { labeled(cells, label, max_gap) }
+        == if crop_of(label) == 0 { 0 } else { labeled(cells, label, max_gap) }
     }
   } by {
-    if label % 16 != 0 { counts_are_the_same(cells, label, max_gap) }
+    if crop_of(label) != 0 { counts_are_the_same(cells, label, max_gap) }
   }
 }
 
