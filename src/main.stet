@@ -97,12 +97,12 @@ Plantings is cli.Cli {
 Weave is cli.Cli { out as "-o --out FILE" }
 
 fn open_study(folder: Path, options: Options) -> Study {
-  opened = Study.open(folder, options.from, options.to)
-  for year in opened.missing_years() {
+  study = Study.open(folder, options.from, options.to)
+  for year in study.missing_years() {
     io.print_error("weaver: {year} has no map, so it counts as unseen")
   }
 
-  opened
+  study
 }
 
 fn leads_into(out: Path, folder: Path) -> Bool {
@@ -122,28 +122,28 @@ fn save_histories(folder: Path, options: Options, out: Path) {
 }
 
 // Nothing is printed until every field has been judged, so a mistake never leaves half a report.
-fn print_report(folder: Path, maps: Study, asked: Question) {
+fn print_report(folder: Path, study: Study, asked: Question) {
   // Nor until the file that the fields were read from has been found unchanged, after that.
   claim before print(_) {
-    any Input.open(_) returned opened {
-      (any roster.read_pages(file, _, _, _) returned _ { identical(file, opened.file) })
+    any Input.open(_) returned fields_input {
+      (any roster.read_pages(file, _, _, _) returned _ { identical(file, fields_input.file) })
         and Question.survey returned _
-        and after Question.survey(_, _, _) returned _ { opened.was_found_unchanged() }
+        and after Question.survey(_, _, _) returned _ { fields_input.was_found_unchanged() }
     }
   }
 
-  fields = Input.open("{folder}/fields.csv")
-  pages = roster.read_pages(fields.file, maps.grid, survey.max_small_rows(maps.grid))
-  found = asked.survey(maps, pages)
-  fields.fail_if_changed()
+  fields_csv = Input.open("{folder}/fields.csv")
+  pages = roster.read_pages(fields_csv.file, study.grid, survey.max_small_rows(study.grid))
+  found = asked.survey(study, pages)
+  fields_csv.fail_if_changed()
 
-  rows = Printer(maps)
-  print(asked.header(maps))
+  printer = Printer(study)
+  print(asked.header(study))
   _ = cores.fold(
     List.filled_by(pages.size, at => at),
     :in_order,
     0,
-    at => asked.page_rows(rows, pages[at], at, found),
+    at => asked.page_rows(printer, pages[at], at, found),
     (edit _, take text) => print(text),
   )
 }
@@ -182,28 +182,28 @@ fn ignored_crops(names: [Text], crops: Crops) -> Ignored {
 }
 
 fn print_returns(folder: Path, options: Options, rule: Rotation) {
-  opened = open_study(folder, options)
-  intervals = intervals_by_crop(rule.interval, rule.exceptions, opened.crops)
-  print_report(folder, opened, :returns(intervals, rule.min_cells))
+  study = open_study(folder, options)
+  intervals = intervals_by_crop(rule.interval, rule.exceptions, study.crops)
+  print_report(folder, study, :returns(intervals, rule.min_cells))
 }
 
 fn print_plantings(folder: Path, options: Options, asked: Plantings) {
-  opened = open_study(folder, options)
-  intervals = asked.interval.map(usual => intervals_by_crop(usual, asked.exceptions, opened.crops))
-  ignored = ignored_crops(asked.ignored, opened.crops)
+  study = open_study(folder, options)
+  intervals = asked.interval.map(usual => intervals_by_crop(usual, asked.exceptions, study.crops))
+  ignored = ignored_crops(asked.ignored, study.crops)
   rules = Rules { share: asked.share, part_share: asked.part_share, intervals, ignored }
-  print_report(folder, opened, :plantings(rules))
+  print_report(folder, study, :plantings(rules))
 }
 
 fn run(options: Options) {
   match options.command {
     :sequences(folder, agreement) => {
-      maps = open_study(folder.path(), options)
-      print_report(folder.path(), maps, :sequences(agreement.share, agreement.part_share))
+      study = open_study(folder.path(), options)
+      print_report(folder.path(), study, :sequences(agreement.share, agreement.part_share))
     }
     :divided(folder, agreement) => {
-      maps = open_study(folder.path(), options)
-      print_report(folder.path(), maps, :divided(agreement.share, agreement.part_share))
+      study = open_study(folder.path(), options)
+      print_report(folder.path(), study, :divided(agreement.share, agreement.part_share))
     }
     :returns(folder, rule) => print_returns(folder.path(), options, rule)
     :plantings(folder, asked) => print_plantings(folder.path(), options, asked)

@@ -56,13 +56,13 @@ pub type Printer {
   short_labels: List<Short>?,
 }
 
-pub fn Printer.new(maps: Study) -> Printer {
+pub fn Printer.new(study: Study) -> Printer {
   crops = List.filled_by(16, code => {
-    if maps.crops.has(u8(code)) { ",{report.cell(maps.crops.name(u8(code)))}" } else { "" }
+    if study.crops.has(u8(code)) { ",{report.cell(study.crops.name(u8(code)))}" } else { "" }
   })
 
-  var texts = List.filled(notes.label_of(maps.year_count() - 1, 15, 15) + 1, Text(""))
-  years = maps.years()
+  var texts = List.filled(notes.label_of(study.year_count() - 1, 15, 15) + 1, Text(""))
+  years = study.years()
   for again, year in years {
     for crop, name in crops {
       texts[notes.label_of(again, again, u8(crop))] = ",{year}{name}"
@@ -73,7 +73,7 @@ pub fn Printer.new(maps: Study) -> Printer {
   }
 
   // A frame's rows and columns are looked up by a byte.
-  (rows, columns) = (maps.grid.rows, maps.grid.columns)
+  (rows, columns) = (study.grid.rows, study.grid.columns)
   most_cells = min(rows, max_extent) * min(columns, max_extent)
   Printer {
     years: years.size,

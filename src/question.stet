@@ -26,53 +26,53 @@ pub type Question =
   | returns(Intervals, min_cells: Size)
   | plantings(Rules)
 
-pub fn Question.header(self, maps: Study) -> Text {
+pub fn Question.header(self, study: Study) -> Text {
   match self {
-    :sequences(_, _) => report.sequences_header(maps.years())
+    :sequences(_, _) => report.sequences_header(study.years())
     :divided(_, _) => report.divided_header()
     :returns(_, _) => report.returns_header()
     :plantings(rules) => report.plantings_header(rules)
   }
 }
 
-fn Question.plain_rows(self, name: Str, runs: [Run], maps: Study) -> Text {
+fn Question.plain_rows(self, name: Str, runs: [Run], study: Study) -> Text {
   match self {
-    :sequences(share, part_share) => report.sequence_row(name, runs, maps, share, part_share)
-    :divided(share, part_share) => report.divided_rows(name, runs, maps, share, part_share)
-    :returns(intervals, min_cells) => report.return_rows(name, runs, maps, intervals, min_cells)
-    :plantings(rules) => report.planting_rows(name, runs, maps, rules)
+    :sequences(share, part_share) => report.sequence_row(name, runs, study, share, part_share)
+    :divided(share, part_share) => report.divided_rows(name, runs, study, share, part_share)
+    :returns(intervals, min_cells) => report.return_rows(name, runs, study, intervals, min_cells)
+    :plantings(rules) => report.planting_rows(name, runs, study, rules)
   }
 }
 
-pub fn Question.survey(self, maps: Study, pages: [Page]) -> Findings {
+pub fn Question.survey(self, study: Study, pages: [Page]) -> Findings {
   survey.judge_fields(
-    maps,
+    study,
     pages,
-    Judge { question: self, years: maps.year_count() },
+    Judge { question: self, years: study.year_count() },
     (edit judge, field, edit out) => judge.add_note(field, edit out),
-    (name, runs) => @plain_rows(name, runs, maps),
+    (name, runs) => @plain_rows(name, runs, study),
   )
 }
 
 // The report's rows for all the fields on a page, which is number `at`.
 pub fn Question.page_rows(
   self,
-  rows: Printer,
-  fields: Page,
+  printer: Printer,
+  page: Page,
   at: Size,
   found: Findings,
 ) -> List<u8> {
   var out = List<u8>()
-  out.reserve(@expected_bytes(fields, at, found))
-  for index in 0..fields.size() {
-    if not fields.is_small(index) {
+  out.reserve(@expected_bytes(page, at, found))
+  for index in 0..page.size() {
+    if not page.is_small(index) {
       out.extend(found.text(at, index))
     } else if self is :sequences(_, _) {
-      rows.add_summary(fields.name(index), found.note(at, index), edit out)
+      printer.add_summary(page.name(index), found.note(at, index), edit out)
     } else if self is :plantings(rules) {
-      rows.add_plantings(fields.name(index), found.note(at, index), rules, edit out)
+      printer.add_plantings(page.name(index), found.note(at, index), rules, edit out)
     } else {
-      rows.add_marks(fields.name(index), fields.frame(index), found.note(at, index), edit out)
+      printer.add_marks(page.name(index), page.frame(index), found.note(at, index), edit out)
     }
   }
 
@@ -80,11 +80,11 @@ pub fn Question.page_rows(
 }
 
 // About how much text a page has, so that it seldom has to be moved as it grows.
-fn Question.expected_bytes(self, fields: Page, at: Size, found: Findings) -> Size {
-  if self is :sequences(_, _) { return 128 * fields.size() }
+fn Question.expected_bytes(self, page: Page, at: Size, found: Findings) -> Size {
+  if self is :sequences(_, _) { return 128 * page.size() }
   var rows: Size = 0
-  for index in 0..fields.size() {
-    if fields.is_small(index) { rows += notes.row_count(found.note(at, index)) }
+  for index in 0..page.size() {
+    if page.is_small(index) { rows += notes.row_count(found.note(at, index)) }
   }
 
   64 * rows

@@ -55,19 +55,19 @@ fn write_any_study(edit rng: random.Rng) {
   )
 }
 
-fn whole_report(asked: Question, maps: Study, max_small_rows: Extent) -> Text {
-  pages = roster.read_pages(io.open("s/fields.csv"), maps.grid, max_small_rows, 200)
-  found = asked.survey(maps, pages)
-  printing = Printer(maps)
+fn whole_report(asked: Question, study: Study, max_small_rows: Extent) -> Text {
+  pages = roster.read_pages(io.open("s/fields.csv"), study.grid, max_small_rows, 200)
+  found = asked.survey(study, pages)
+  printer = Printer(study)
   List
-    .filled_by(pages.size, at => asked.page_rows(printing, pages[at], at, found).utf8_lossy())
+    .filled_by(pages.size, at => asked.page_rows(printer, pages[at], at, found).utf8_lossy())
     .join("")
 }
 
 test "small fields get the rows that the plain code gives them" (seed: u64) {
   var rng = random.new(seed)
   write_any_study(edit rng)
-  maps = Study.open("s", none, none)
+  study = Study.open("s", none, none)
   (share, part_share) = ([51, 80, 100][rng.below(3)], [1, 10, 30][rng.below(3)])
   var intervals: Intervals = [[2, 3, 99][rng.below(3)]; 16]
   intervals[7] = 1 + rng.below(4)
@@ -80,7 +80,7 @@ test "small fields get the rows that the plain code gives them" (seed: u64) {
   rules = Rules { share, part_share, intervals: if rng.below(4) == 0 { none } else { intervals } }
   ignored = ignoring(["1", "f", "7f"][rng.below(3)])
   for question in [asked, :plantings(rules), :plantings(Rules { ..rules, ignored })] {
-    expect whole_report(question, maps, 255) == whole_report(question, maps, 0)
+    expect whole_report(question, study, 255) == whole_report(question, study, 0)
   }
 }
 

@@ -50,7 +50,7 @@ pub fn sequences_header(years: [Int]) -> Text {
 pub fn sequence_row(
   name: Str,
   runs: [Run],
-  maps: Study,
+  study: Study,
   share: Share,
   part_share: PartShare,
 ) -> Text {
@@ -70,9 +70,9 @@ pub fn sequence_row(
 
   if finding is :agreed(usual, agreeing) {
     writer.write_cell("{agreeing}")
-    for year in 0..maps.year_count() { writer.write_cell(maps.crops.name(usual.code(year))) }
+    for year in 0..study.year_count() { writer.write_cell(study.crops.name(usual.code(year))) }
   } else {
-    for _ in 0..1 + maps.year_count() { writer.write_cell("") }
+    for _ in 0..1 + study.year_count() { writer.write_cell("") }
   }
 
   writer.end_row()
@@ -84,7 +84,7 @@ pub fn divided_header() -> Text { header(["field", "year", "crop"] + place_colum
 pub fn divided_rows(
   name: Str,
   runs: [Run],
-  maps: Study,
+  study: Study,
   share: Share,
   part_share: PartShare,
 ) -> Text {
@@ -94,8 +94,8 @@ pub fn divided_rows(
   var writer = new_writer()
   for patch in division.find_parts(runs, counted, share, part_share) {
     writer.write_cell(name)
-    writer.write_cell("{maps.first_year + patch.year}")
-    writer.write_cell(maps.crops.name(patch.crop))
+    writer.write_cell("{study.first_year + patch.year}")
+    writer.write_cell(study.crops.name(patch.crop))
     end_with_place(edit writer, patch.place)
   }
 
@@ -109,7 +109,7 @@ pub fn returns_header() -> Text {
 pub fn return_rows(
   name: Str,
   runs: [Run],
-  maps: Study,
+  study: Study,
   intervals: Intervals,
   min_cells: Int,
 ) -> Text {
@@ -117,9 +117,9 @@ pub fn return_rows(
   for (back, found) in rotation.find_returns(runs, intervals) {
     if found.cells < min_cells { continue }
     writer.write_cell(name)
-    writer.write_cell(maps.crops.name(back.crop))
-    writer.write_cell("{maps.first_year + back.before}")
-    writer.write_cell("{maps.first_year + back.again}")
+    writer.write_cell(study.crops.name(back.crop))
+    writer.write_cell("{study.first_year + back.before}")
+    writer.write_cell("{study.first_year + back.again}")
     end_with_place(edit writer, found)
   }
 
@@ -132,18 +132,18 @@ pub fn plantings_header(rules: Rules) -> Text {
   header(columns)
 }
 
-pub fn planting_rows(name: Str, runs: [Run], maps: Study, rules: Rules) -> Text {
+pub fn planting_rows(name: Str, runs: [Run], study: Study, rules: Rules) -> Text {
   land = Land.large(runs)
   var writer = new_writer()
-  for row in planting.judge_field(land, land.census(), maps.year_count(), rules) {
+  for row in planting.judge_field(land, land.census(), study.year_count(), rules) {
     writer.write_cell(name)
-    writer.write_cell("{maps.first_year + row.year}")
+    writer.write_cell("{study.first_year + row.year}")
     writer.write_cell(row.verdict.word)
-    writer.write_cell(maps.crops.name(row.crop))
+    writer.write_cell(study.crops.name(row.crop))
     writer.write_cell(if row.crop == unseen { "" } else { "{row.cells}" })
     writer.write_cell("{row.field_cells}")
     if rules.intervals is not none {
-      for text in too_soon_cells(row.too_soon, maps) { writer.write_cell(text) }
+      for text in too_soon_cells(row.too_soon, study) { writer.write_cell(text) }
     }
 
     writer.end_row()
@@ -152,11 +152,11 @@ pub fn planting_rows(name: Str, runs: [Run], maps: Study, rules: Rules) -> Text 
   writer.take_text()
 }
 
-fn too_soon_cells(too_soon: TooSoon?, maps: Study) -> List<Text> {
+fn too_soon_cells(too_soon: TooSoon?, study: Study) -> List<Text> {
   match too_soon {
     none => ["", "", ""]
     some(:no) => ["no", "", ""]
     some(:unknown) => ["?", "", ""]
-    some(:yes(last_planted, repeated)) => ["yes", "{maps.first_year + last_planted}", "{repeated}"]
+    some(:yes(last_planted, repeated)) => ["yes", "{study.first_year + last_planted}", "{repeated}"]
   }
 }

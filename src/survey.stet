@@ -66,7 +66,7 @@ type BandRows = Int where 1 <= it <= usual_band_rows
 // Each band has a copy of `judge` for `add_note` to use. A large field's runs are in reading order.
 // Every row is woven, so an unlisted code is found even if no field has it.
 pub fn judge_fields<J: Copy + Owned>(
-  maps: Study,
+  study: Study,
   pages: [Page],
   judge: J,
   add_note: concurrent fn(edit J, Plot, edit List<u8>),
@@ -81,8 +81,8 @@ pub fn judge_fields<J: Copy + Owned>(
 
   // The bands get shorter, so that the cores finish together.
   var bands = List<(Size, Size)>(), next: Size = 0
-  while next < maps.grid.rows {
-    rest = maps.grid.rows - next
+  while next < study.grid.rows {
+    rest = study.grid.rows - next
     rows = min(max(rest / (2 * cores.count()), min_band_rows), rest)
     bands.push((next, next + rows))
     next += rows
@@ -95,7 +95,7 @@ pub fn judge_fields<J: Copy + Owned>(
     ((top, bottom)) => {
       var own = copy judge
       judge_band(
-        maps,
+        study,
         pages,
         Band(pages, top, bottom),
         (field, edit sheet) => add_note(edit own, field, edit sheet),
@@ -143,7 +143,7 @@ fn Band.new(pages: [Page], top: Size, bottom: Size) -> Band {
 fn last_row(bottom: Int) -> Int { max(bottom - 1, 0) }
 
 fn judge_band(
-  maps: Study,
+  study: Study,
   pages: [Page],
   band: Band,
   add_note: fn(Plot, edit List<u8>),
@@ -155,7 +155,7 @@ fn judge_band(
   var spare_lists = List<List<Run>>()  // Reusing these saves growing a new one for each field.
   found.starts.reserve_exact(band.small.sum(members => members.size))
 
-  maps.each_row(band.reach, band.bottom, band.depth, (row, rows) => {
+  study.each_row(band.reach, band.bottom, band.depth, (row, rows) => {
     if row >= band.top {
       for member in band.small[row - band.top] {
         if sheet.size + max_note_bytes > sheet_bytes { found.add_sheet(sheet.take()) }

@@ -82,11 +82,11 @@ test "each field gets just its own cells, wherever the bands end" (
   band_rows: FewRows,
   small_rows: FewRows,
 ) {
-  maps = Study.open("s", none, none)
+  study = Study.open("s", none, none)
   var text = "field,boundary\n"
   for index, rectangle in rectangles { text.add("{index},\"{rectangle.boundary()}\"\n") }
   Fs.files["s/fields.csv"] = copy text.bytes
-  pages = roster.read_pages(io.open("s/fields.csv"), maps.grid, small_rows, 200)
+  pages = roster.read_pages(io.open("s/fields.csv"), study.grid, small_rows, 200)
   found = sweep(pages, band_rows)
   var shown = List<Text>()
   for at, each_page in pages {
@@ -112,10 +112,10 @@ test "an unlisted code is found where there's no field" {
 }
 
 test "a map that's overwritten during a sweep stops it" {
-  maps = Study.open("s", none, none)
+  study = Study.open("s", none, none)
   Fs.time += 1_000_000_000
   io.open_to_write("s/maps/2001.map").write_at(0, List.filled(35 * 9, u8(0x22)))
-  expect maps.each_row(0, rows, 1, (_, _) => {}) fails io.Error { reason: :changed, .. }
+  expect study.each_row(0, rows, 1, (_, _) => {}) fails io.Error { reason: :changed, .. }
 }
 
 type Change = overwritten | grown | cut | replaced | removed
@@ -140,10 +140,10 @@ test "however a map changes, a sweep gives the rows as they were opened, or else
   expected =
     Rectangle { left: 0, right: columns, top: 0, bottom: rows }.plain_cells().map(cell => cell.2)
   (year, change, changed_row) = (each(2001, 2002), each(Change.all), each(0..rows))
-  maps = Study.open("s", none, none)
+  study = Study.open("s", none, none)
   var words = List<u64>()
   for top in 0..rows by 3 {
-    maps.each_row(top, top + 3, 1, (row, woven) => {
+    study.each_row(top, top + 3, 1, (row, woven) => {
       if row == changed_row { change_map("s/maps/{year}.map", change) }
       words.extend(woven.row(row).map(cell => u64(cell)))
     }) catch io.Error { reason: :changed, .. } {
@@ -164,8 +164,8 @@ test "any other size or time stops a sweep, even an earlier time or a smaller si
 
   // The study has years with no map, and the sweep reads only the row that a cut leaves.
   set_time(path, 0)
-  maps = Study.open("s", 2000, 2003)
-  expect maps.each_row(0, 1, 1, (_, _) => {
+  study = Study.open("s", 2000, 2003)
+  expect study.each_row(0, 1, 1, (_, _) => {
     change_map(path, change)
     set_time(path, nanoseconds)
   }) fails io.Error { reason: :changed, .. }
