@@ -181,33 +181,31 @@ fn ignored_crops(names: [Text], crops: Crops) -> Ignored {
   ignored
 }
 
-fn print_returns(folder: Path, options: Options, rule: Rotation) {
-  study = open_study(folder, options)
-  intervals = intervals_by_crop(rule.interval, rule.exceptions, study.crops)
-  print_report(folder, study, :returns(intervals, rule.min_cells))
+fn Rotation.question(self, crops: Crops) -> Question {
+  :returns(intervals_by_crop(@interval, @exceptions, crops), @min_cells)
 }
 
-fn print_plantings(folder: Path, options: Options, asked: Plantings) {
+fn Plantings.question(self, crops: Crops) -> Question {
+  intervals = @interval.map(usual => intervals_by_crop(usual, @exceptions, crops))
+  ignored = ignored_crops(@ignored, crops)
+  :plantings(Rules { share: @share, part_share: @part_share, intervals, ignored })
+}
+
+// Options may name crops, so a report's question can't be put until the study is open.
+fn run_report(folder: Path, options: Options, ask: fn(Crops) -> Question fails Mistake) {
   study = open_study(folder, options)
-  intervals = asked.interval.map(usual => intervals_by_crop(usual, asked.exceptions, study.crops))
-  ignored = ignored_crops(asked.ignored, study.crops)
-  rules = Rules { share: asked.share, part_share: asked.part_share, intervals, ignored }
-  print_report(folder, study, :plantings(rules))
+  print_report(folder, study, ask(study.crops))
 }
 
 fn run(options: Options) {
   match options.command {
-    :sequences(folder, agreement) => {
-      study = open_study(folder.path(), options)
-      print_report(folder.path(), study, :sequences(agreement.share, agreement.part_share))
-    }
-    :divided(folder, agreement) => {
-      study = open_study(folder.path(), options)
-      print_report(folder.path(), study, :divided(agreement.share, agreement.part_share))
-    }
-    :returns(folder, rule) => print_returns(folder.path(), options, rule)
-    :plantings(folder, asked) => print_plantings(folder.path(), options, asked)
-    :weave(folder, weave) => save_histories(folder.path(), options, weave.out.path())
+    :sequences(folder, given) =>
+      run_report(folder.path(), options, _ => :sequences(given.share, given.part_share))
+    :divided(folder, given) =>
+      run_report(folder.path(), options, _ => :divided(given.share, given.part_share))
+    :returns(folder, given) => run_report(folder.path(), options, crops => given.question(crops))
+    :plantings(folder, given) => run_report(folder.path(), options, crops => given.question(crops))
+    :weave(folder, given) => save_histories(folder.path(), options, given.out.path())
   }
 }
 
