@@ -91,21 +91,21 @@ fn Question.expected_bytes(self, page: Page, at: Size, found: Findings) -> Size 
 }
 
 // Answers a question about one small field after another, and keeps its scratch space between them.
-type Judge { question: Question, years: Size, marks: List<Mark> = [], finder: Finder? = none }
+type Judge { question: Question, years: Size, returns: List<Mark> = [], finder: Finder? = none }
 
 fn Judge.add_note(edit self, field: Plot, edit out: List<u8>) {
-  @marks.clear()
   match @question {
     :sequences(share, part_share) =>
-      notes.add_summary(edit out, @summarize(field, share, part_share))
+      notes.add_summary(edit out, judge_sequence(field, share, part_share).summary)
     :divided(share, part_share) => {
-      _ = @summarize(field, share, part_share)
-      notes.add_marks(edit out, @marks, field.footprint.frame)
+      judged = judge_sequence(field, share, part_share)
+      notes.add_marks(edit out, judged.parts, field.footprint.frame)
     }
     :returns(intervals, min_cells) => {
+      @returns.clear()
       if @finder is none { @finder = Finder(intervals, min_cells) }
-      if edit @finder is some(finder) { finder.find_returns(field, edit @marks) }
-      notes.add_marks(edit out, @marks, field.footprint.frame)
+      if edit @finder is some(finder) { finder.find_returns(field, edit @returns) }
+      notes.add_marks(edit out, @returns, field.footprint.frame)
     }
     :plantings(rules) => {
       land = Land.small(field)
@@ -124,48 +124,54 @@ spec fn finding_in(summary: Summary) -> Finding {
   }
 }
 
-// Leaves a divided field's parts in `marks`.
-fn Judge.summarize(edit self, field: Plot, share: Share, part_share: PartShare) -> Summary {
-  proved require @marks.is_empty()
-  claim result.cells == field.size
+// What `sequences` says of a field, and the parts that `divided` lists for it.
+data Judgment { summary: Summary, parts: List<Mark> }
+
+fn judge_sequence(field: Plot, share: Share, part_share: PartShare) -> Judgment {
+  claim result.summary.cells == field.size
 
   // The note has the one finding that the rule allows.
   claim any commonest: History {
     is_commonest(field.histories(), commonest)
-      and sequence.is_judged(field.histories(), share, commonest, finding_in(result))
+      and sequence.is_judged(field.histories(), share, commonest, finding_in(result.summary))
   }
 
   // The note only gives a sequence that the required share of the cells agree with.
-  claim if result.verdict == :agreed {
+  claim if result.summary.verdict == :agreed {
     any usual: History {
-      result.agreeing == agreeing_cells(field.histories(), result.sequence, usual)
-        and 100 * result.agreeing >= share * field.size
+      result.summary.agreeing == agreeing_cells(field.histories(), result.summary.sequence, usual)
+        and 100 * result.summary.agreeing >= share * field.size
     }
   }
 
   // It only says divided or mixed if that many cells couldn't agree, whatever the clouds hid.
-  claim if result.verdict is :divided | :mixed { sequence.is_disputed(field.histories(), share) }
+  claim if result.summary.verdict is :divided | :mixed {
+    sequence.is_disputed(field.histories(), share)
+  }
 
   // It only says divided if there are parts, and two crops were really seen in each one's year.
-  claim (result.verdict == :divided) == not @marks.is_empty()
-  claim parts.are_of_two_crops(@marks, field.histories())
+  claim (result.summary.verdict == :divided) == not result.parts.is_empty()
+  claim parts.are_of_two_crops(result.parts, field.histories())
 
   // A field that's split in two isn't passed off as mixed.
   claim every split: Split {
-    if parts.is_split(field, share, part_share, split) { result.verdict != :mixed }
+    if parts.is_split(field, share, part_share, split) { result.summary.verdict != :mixed }
   }
 
   cells = u16(field.size)
   counted = Tally(field)
-  match tally.find_sequence(field, counted, share) {
+  var found = List<Mark>()
+  summary = match tally.find_sequence(field, counted, share) {
     :agreed(usual, agreeing) => {
       Summary { verdict: :agreed, cells, agreeing: u16(agreeing), sequence: usual }
     }
     :disputed => {
-      parts.find_parts(field, counted, share, part_share, edit @marks)
-      Summary { verdict: if @marks.is_empty() { :mixed } else { :divided }, cells }
+      parts.find_parts(field, counted, share, part_share, edit found)
+      Summary { verdict: if found.is_empty() { :mixed } else { :divided }, cells }
     }
     :cloudy => Summary { verdict: :cloudy, cells }
     :empty => Summary { verdict: :empty, cells }
   }
+
+  Judgment { summary, parts: found }
 }
