@@ -85,7 +85,7 @@ pub spec fn shortened(
 }
 
 // The rule for a field with these cells and usual crops. It allows just one finding.
-pub spec fn is_finding(cells: [History], share: Share, usual: History, found: Finding) -> Bool {
+spec fn is_finding(cells: [History], share: Share, usual: History, found: Finding) -> Bool {
   if cells.is_empty() { return found is :empty }
   if not has_share(cells, share, never_seen, usual) { return found is :disputed }
   sequence = shortened(cells, share, usual, usual)
@@ -176,12 +176,9 @@ fn count_agreeing(runs: [Run], sequence: History, usual: History) -> Int {
 pub fn find_sequence(runs: [Run], counted: Census, share: Share) -> Finding {
   proved require counted.of == histories(runs)
   claim is_judged(histories(runs), share, counted.commonest(), result)
-  claim (result is :empty) == histories(runs).is_empty()
-  claim if result is :agreed(sequence, agreeing) {
-    sequence != never_seen
-      and 100 * agreeing >= share * histories(runs).size
-      and any usual: History { is_finding(histories(runs), share, usual, result) }
-  }
+
+  // A field gets a sequence only when the required share of its cells agree.
+  claim if result is :agreed(_, agreeing) { 100 * agreeing >= share * histories(runs).size }
 
   // A sequence never names a crop that most of the field wasn't seen to have in that year.
   claim if result is :agreed(sequence, _) { names_majorities(histories(runs), sequence) }

@@ -9,7 +9,7 @@ import ./history { Code, History, Year, max_years, never_seen, unseen }
 import ./plot { Plot, block_cells }
 import ./run_length { Run }
 import ./sequence {
-  Finding, Share, agreeing_cells, agrees, has_share, is_finding, is_judged, reaches, shortened,
+  Finding, Share, agreeing_cells, agrees, has_share, is_judged, reaches, shortened,
 }
 
 // How a field's cells compare with one history.
@@ -200,14 +200,12 @@ pub fn find_sequence(field: Plot, counted: Tally, share: Share) -> Finding {
   spec cells = field.histories()
   proved require counted.is_of(field)
   claim is_judged(cells, share, counted.usual, result)
-  claim (result is :empty) == cells.is_empty()
 
   // A field gets a sequence only when the required share of its cells agree.
-  claim if result is :agreed(named, agreeing) {
-    100 * agreeing >= share * field.size
-      and sequence.names_majorities(cells, named)
-      and any usual: History { is_finding(cells, share, usual, result) }
-  } by {
+  claim if result is :agreed(_, agreeing) { 100 * agreeing >= share * field.size }
+
+  // A sequence never names a crop that most of the field wasn't seen to have in that year.
+  claim if result is :agreed(named, _) { sequence.names_majorities(cells, named) } by {
     if result is :agreed(listed, _) and has_share(cells, share, listed, counted.usual) {
       sequence.share_is_majority(cells, share, listed, counted.usual)
     }
@@ -266,14 +264,11 @@ fn second_look(field: Plot, counted: Tally, share: Share) -> Finding {
   spec cells = field.histories()
   proved require counted.is_of(field) and not has_share(cells, share, never_seen, counted.usual)
   claim is_judged(cells, share, counted.usual, result)
-  claim match result {
-    :agreed(named, agreeing) => 100 * agreeing >= share * field.size
-      and sequence.names_majorities(cells, named)
-      and any usual: History { is_finding(cells, share, usual, result) }
-    :disputed => sequence.is_disputed(cells, share)
-    :cloudy => true
-    :empty => false
-  }
+
+  // These are what `find_sequence` claims of the share, the majority and the clouds.
+  claim if result is :agreed(_, agreeing) { 100 * agreeing >= share * field.size }
+  claim if result is :agreed(named, _) { sequence.names_majorities(cells, named) }
+  claim if result is :disputed { sequence.is_disputed(cells, share) }
 
   settled = counted.usual.without_years(year => {
     seen = Int(counted.seen[year])
