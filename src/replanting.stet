@@ -200,11 +200,7 @@ fn Planting.is_cleared(self) -> Bool {
 
   // A year before the first is wholly unseen, so all of the planting is suspect.
   if @interval_start() < 0 {
-    prove every cell in asked.cells {
-      cell.code(@row.year) != @row.crop or asked.is_suspect(cell)
-    } by {
-      prove may_have_had(cell, @interval_start(), @row.crop)
-    }
+    prove every cell in asked.cells { cell.code(@row.year) != @row.crop or asked.is_suspect(cell) }
 
     return false
   }
@@ -249,6 +245,7 @@ fn Planting.is_cleared_by_cells(self) -> Bool {
   (year, crop) = (@row.year, @row.crop)
   var earlier = never_seen
   for before in @interval_start()..year {
+    // It ends with the crop in each earlier year inside the interval.
     invariant has_crop_in_years(earlier, crop, @interval_start(), before)
 
     earlier = earlier.replaced(before, crop)

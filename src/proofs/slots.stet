@@ -313,11 +313,7 @@ proof fn years_are_kept(others: Others, years: u64, chosen: [u64]) {
         == (half_byte(years, year) == 1
           and is_waiting(histories, gaps, others.odd_repeats[..size], n, label))
     } by {
-      prove half_byte(chosen[n], year)
-        == min(half_byte(others.odd_repeats[n], year), half_byte(years, year))
-      prove half_byte(others.odd_repeats[n], year) <= 1 by {
-        flags.flags_are_bits(others.odd_repeats[n])
-      }
+      prove half_byte(others.odd_repeats[n], year) <= 1
     }
   }
 
