@@ -1,28 +1,116 @@
 # Crop History Weaver
 
-`weaver` recodes yearly four-bit crop maps to one legend, and weaves them into a history for each
-cell. It reports each field's usual sequence, the fields that were apparently divided, the places
-where a crop returned too soon, and what was planted on each field year by year.
+`weaver` is a command for the analysts at a prairie crop insurer. They have one crop map for each year,
+with a legend that keeps changing, and they need to know what was planted on each field, and whether a
+crop came back sooner than its rotation allows. `weaver` recodes the maps to one legend, weaves them into
+a history for each cell, and prints its reports on the fields as CSV. A cloud or a missing map never
+counts as evidence that a crop was repeated.
 
-Build it with `stet build -o tmp/weaver`, and try it on the study in example/. That has no map for
-2023, as each command notes on standard error.
+## A first report
+An analyst puts the maps, their legends and the fields' boundaries in one folder, which is called a
+*study*. The one in example/ has four fields of 16 cells. From the top of this project, build the program
+with `stet build -o tmp/weaver`, and ask what was planted:
 
-    $ tmp/weaver sequences example
-    field,cells,verdict,agreeing,2020,2021,2022,2023,2024
-    NW-12,16,agreed,15,wheat,canola,peas,?,wheat
-    NE-12,16,agreed,16,canola,wheat,canola,?,peas
-    SW-12,16,divided,,,,,,
-    SE-12,16,agreed,16,grass,?,grass,?,grass
+    $ tmp/weaver plantings example
+    field,year,verdict,crop,cells,field_cells
+    NW-12,2020,whole,wheat,16,16
+    NW-12,2021,whole,canola,15,16
+    NW-12,2022,whole,peas,16,16
+    NW-12,2023,cloudy,?,,16
+    NW-12,2024,whole,wheat,16,16
+    NE-12,2020,whole,canola,16,16
+    NE-12,2021,whole,wheat,16,16
+    NE-12,2022,whole,canola,16,16
+    NE-12,2023,cloudy,?,,16
+    NE-12,2024,whole,peas,16,16
+    SW-12,2020,whole,peas,16,16
+    SW-12,2021,whole,wheat,16,16
+    SW-12,2022,whole,canola,16,16
+    SW-12,2023,cloudy,?,,16
+    SW-12,2024,divided,canola,8,16
+    SW-12,2024,divided,peas,8,16
+    SE-12,2020,whole,grass,16,16
+    SE-12,2021,cloudy,grass,4,16
+    SE-12,2022,whole,grass,16,16
+    SE-12,2023,cloudy,?,,16
+    SE-12,2024,whole,grass,16,16
 
-    $ tmp/weaver divided example
-    field,year,crop,cells,first_row,last_row,first_column,last_column
-    SW-12,2024,peas,8,4,7,0,1
-    SW-12,2024,canola,8,4,7,2,3
+Each row is a crop that was planted on a field in a year. NW-12 was `whole` in 2021, since canola was
+seen on 15 of its 16 cells, and the one that was classed otherwise doesn't matter. SW-12 was `divided`
+between two crops in 2024. Clouds hid most of SE-12 in 2021, so that year is `cloudy`. So is 2023, which
+has no map, as every command notes on standard error.
 
-    $ tmp/weaver returns example --interval 3 --crop grass=1 --min-cells 2
-    field,crop,planted,returned,cells,first_row,last_row,first_column,last_column
-    NE-12,canola,2020,2022,16,0,3,4,7
-    SW-12,canola,2022,2024,8,4,7,2,3
+Start with `plantings`, since it copes with maps that have wrongly classed cells. The other commands
+answer narrower questions.
+
+| Command | What it tells you |
+|-|-|
+| `plantings` | What was planted on each field, year by year, and with `--interval`, whether it was too soon. |
+| `sequences` | Each field's usual sequence of crops, if the same cells had every one of them. |
+| `divided` | Where the parts are, in a field that was apparently divided. |
+| `returns` | Where a crop returned too soon, down to single cells. |
+| `weave` | Every cell's history, in a file for other programs. |
+
+## A study's folder
+Each CSV file starts with a line that names its columns.
+
+| File | What it holds |
+|-|-|
+| grid.csv | One row of `columns,rows,left,top,cell_size`. A side can have up to a million cells. |
+| crops.csv | The common legend, as `code,crop`, with codes from 1 to 15. |
+| legends.csv | Each year's translation, as `year,code,crop`, with codes from 0 to 15. The crop is a name from crops.csv, or `?` for cloud or no data. Every code in a map has to be listed. |
+| maps/YEAR.map | The cells, from north to south, with no header. A byte is two cells, with the left one in its high half. Each row starts on a new byte. |
+| fields.csv | `field,boundary`, where a boundary is a WKT `POLYGON` or `MULTIPOLYGON` in the grid's units. A field has the cells of any of its polygons. |
+
+A polygon has the cells whose centers are inside its first ring, and inside none of its holes. Holes may
+overlap, or reach past that ring. A ring loses any ground that it encloses twice.
+
+If the size or time of a map or of fields.csv changes after a report has opened it, and before every field
+is judged, the run stops with exit code 2 and no report. An unfinished fields.csv that doesn't change
+meanwhile can't be detected, and the report then has just the fields that are in it.
+
+## The commands
+The years run from `--from YEAR` to `--to YEAR`, and an end that isn't given is the first or last
+chosen map's year. A year with no map is unseen, and needs no legend. There can be up to 16 years,
+counting those, and at least one has to have a map.
+
+Rows and columns count from 0 at the top left. The exit code is 1 for a mistake in the study, or an
+option that doesn't fit it, and 2 for any other bad option, or a file that can't be read or written.
+
+Two options recur. `--share` is the percentage of a field that has to agree, which is 80 by default and
+always over 50. `--part` is the percentage that a connected patch of one crop needs to be large, which is
+10 by default. Narrow strips need a lower `--part`, since each strip is a patch of its own.
+
+### plantings
+`plantings` judges each year on its own. A crop is a *planting* if it was seen on `--share` percent of
+the field, or on a large patch. Each planting has one row, whose `cells` are all that were seen with the
+crop that year. A year with no planting has one row, with `?` for its crop. Within a year, the most cells
+come first, and then the lower code. A year's verdict is the first of these that fits.
+- `empty`: the field has no cells, or `--ignore` leaves too few.
+- `whole`: a crop was seen on `--share` percent of the field. Any other planting's row says `patch`.
+- `cloudy`: some crop would reach that share if it were on all the unseen cells too.
+- `divided`: the year has *parts*. Those are large patches that don't all have the same crop, and that
+  together hold `--share` percent of the cells that were seen that year.
+- `mixed`: none of those fits.
+
+#### Was it planted too soon?
+`--interval YEARS` gives the fewest years from one planting of a crop to the next. `--interval 3` allows
+canola in 2020 and 2023, but not 2022. `--crop NAME=YEARS` gives a crop its own interval. The years are
+what follows the last `=`, so a name may have one.
+
+With `--interval`, a planting is compared with each earlier year that's fewer than its crop's interval
+before it. Years before the first chosen one count as wholly unseen. The report gains a column called
+`too_soon`, which is the first of these that fits.
+- `yes`: in such a year the crop was a planting too, and `--part` percent of the field's cells were
+  seen with it both then and now. `last_planted` is the latest year like that, and `repeated` counts
+  the cells that were seen with it now and in any of them.
+- `no`: few cells would have the crop now and in any of those years, even if it were on every unseen
+  cell. Counted once each, they're under `--part` percent of the field, and no more than half of the
+  row's `cells`. An interval of 1 always gives `no`.
+- `?`: neither of those fits, so the maps can't tell.
+
+Here grass may be grown every year, and any other crop once in three. Canola came back too soon on NE-12
+and on half of SW-12. Most other answers are `?`, since the interval reaches back to a year with no map.
 
     $ tmp/weaver plantings example --interval 3 --crop grass=1
     field,year,verdict,crop,cells,field_cells,too_soon,last_planted,repeated
@@ -48,84 +136,7 @@ Build it with `stet build -o tmp/weaver`, and try it on the study in example/. T
     SE-12,2023,cloudy,?,,16,,,
     SE-12,2024,whole,grass,16,16,no,,
 
-    $ tmp/weaver weave example --out tmp/histories
-
-The years run from `--from YEAR` to `--to YEAR`, and an end that isn't given is the first or last
-chosen map's year. A year with no map is unseen, and needs no legend. There can be up to 16 years,
-counting those, and at least one has to have a map.
-
-Rows and columns count from 0 at the top left. The exit code is 1 for a mistake in the study, or an
-option that doesn't fit it, and 2 for any other bad option, or a file that can't be read or written.
-
-## A study's folder
-Each CSV file starts with a line that names its columns.
-
-| File | What it holds |
-|-|-|
-| grid.csv | One row of `columns,rows,left,top,cell_size`. A side can have up to a million cells. |
-| crops.csv | The common legend, as `code,crop`, with codes from 1 to 15. |
-| legends.csv | Each year's translation, as `year,code,crop`, with codes from 0 to 15. The crop is a name from crops.csv, or `?` for cloud or no data. Every code in a map has to be listed. |
-| maps/YEAR.map | The cells, from north to south, with no header. A byte is two cells, with the left one in its high half. Each row starts on a new byte. |
-| fields.csv | `field,boundary`, where a boundary is a WKT `POLYGON` or `MULTIPOLYGON` in the grid's units. A field has the cells of any of its polygons. |
-
-A polygon has the cells whose centers are inside its first ring, and inside none of its holes. Holes may
-overlap, or reach past that ring. A ring loses any ground that it encloses twice.
-
-If the size or time of a map or of fields.csv changes after a report has opened it, and before every field
-is judged, the run stops with exit code 2 and no report. An unfinished fields.csv that doesn't change
-meanwhile can't be detected, and the report then has just the fields that are in it.
-
-## The commands
-**sequences** gives each field a verdict.
-- `agreed`: at least `--share` percent of its cells (80 by default, and always over 50) were seen with
-  the listed crop in every listed year, and were never seen to differ from each other. If only clouds
-  are in the way, years are left out as `?`, cloudiest first, until that's so.
-- `divided` or `mixed`: too many of its cells were seen with other crops, whatever the clouds hid. See
-  `divided`, below.
-- `cloudy`: clouds left no year to list, or too little to tell whether enough cells agree.
-- `empty`: it has no cells.
-
-**divided** lists the parts of each field that has no one sequence, for each year in which it was
-divided. A part is a connected patch of one crop, with at least `--part` percent of the field (10 by
-default). There have to be parts with different crops, and together they have to hold `--share`
-percent of the cells that were seen that year. Narrow strips need a lower `--part`, here and in
-`plantings`, since each strip is a patch of its own.
-
-**returns** lists each crop that was seen on a cell fewer than `--interval` years after it was last
-seen there, with the number of such cells in the field and the box around them. `--interval 3` allows
-canola in 2020 and 2023, but not 2022. `--crop NAME=YEARS` gives a crop its own interval. The years are
-what follows the last `=`, so a name may have one. `--min-cells` leaves out specks.
-- `--min-cells` applies to each row, so a cloud can split a return and hide it. The cells under the cloud
-  were last seen in an earlier year than the rest, and each of the two rows may be too small.
-- `returns --from` doesn't look at earlier maps, so start early enough to take in the interval.
-
-**plantings** judges each year on its own. Choose it over `sequences` when the maps have wrongly classed
-cells, which add up over the years until too few cells match in all of them, or to get the crops of a
-field that was once divided. Choose it over `returns` to ask whether a field was planted too soon,
-without the specks. `sequences` is still the one to say that the same cells had every crop, and
-`returns` the one to find every cell that repeated, and where it is.
-
-A crop is a *planting* if it was seen on `--share` percent of the field, or on a patch that's large
-enough to be a part. Each has one row, whose `cells` are all that were seen with the crop that year. A
-year with no planting has one row, with `?` for its crop. Within a year, the most cells come first, and
-then the lower code. A year's verdict is the first of these that fits.
-- `empty`: the field has no cells, or `--ignore` leaves too few.
-- `whole`: a crop was seen on `--share` percent of the field. Any other planting's row says `patch`.
-- `cloudy`: some crop would reach that share if it were on all the unseen cells too.
-- `divided`: the year has parts, as described above.
-- `mixed`: none of those.
-
-With `--interval`, and any `--crop`, a planting is compared with each earlier year that's fewer than
-its crop's interval before it. Years before the first chosen one count as wholly unseen. `too_soon` is
-the first of these that fits.
-- `yes`: in such a year the crop was a planting too, and `--part` percent of the field's cells were
-  seen with it both then and now. `last_planted` is the latest year like that, and `repeated` counts
-  the cells that were seen with it now and in any of them.
-- `no`: few cells would have the crop now and in any of those years, even if it were on every unseen
-  cell. Counted once each, they're under `--part` percent of the field, and no more than half of the
-  row's `cells`. An interval of 1 always gives `no`.
-- `?`: neither of those, so the maps can't tell.
-
+#### Land that isn't farmed
 `--ignore NAME` leaves out what isn't farmed, as in `--ignore water --ignore trees` for sloughs and
 bush. Each name is from crops.csv, and can be given once. Only `plantings` takes it.
 - A cell that was seen with such a name is left out of the field for that year alone, and is in no
@@ -140,8 +151,55 @@ bush. Each name is from crops.csv, and can be given once. Only `plantings` takes
 - A cloud may hide an ignored name, and then the field is smaller than it looks. So for a `no`, the
   percentage also has to hold if this year's clouds over the cells that can't repeat hid such a name.
 
-**weave** saves a little-endian 64-bit word for each cell, row by row. The first chosen year is in the
+### sequences
+`sequences` gives each field one verdict for all its years, and is the one to say that the same cells had
+every crop. Wrongly classed cells add up over the years, until too few cells match in all of them. So use
+`plantings` on such maps, or to get the crops of a field that was once divided.
+
+    $ tmp/weaver sequences example
+    field,cells,verdict,agreeing,2020,2021,2022,2023,2024
+    NW-12,16,agreed,15,wheat,canola,peas,?,wheat
+    NE-12,16,agreed,16,canola,wheat,canola,?,peas
+    SW-12,16,divided,,,,,,
+    SE-12,16,agreed,16,grass,?,grass,?,grass
+
+- `agreed`: at least `--share` percent of its cells were seen with the listed crop in every listed year,
+  and were never seen to differ from each other. If only clouds are in the way, years are left out as
+  `?`, cloudiest first, until that's so.
+- `divided` or `mixed`: too many of its cells were seen with other crops, whatever the clouds hid. It's
+  `divided` if some year has parts.
+- `cloudy`: clouds left no year to list, or too little to tell whether enough cells agree.
+- `empty`: it has no cells.
+
+### divided
+`divided` lists the parts of each field that has no one sequence, for each year that has parts, with the
+box around each.
+
+    $ tmp/weaver divided example
+    field,year,crop,cells,first_row,last_row,first_column,last_column
+    SW-12,2024,peas,8,4,7,0,1
+    SW-12,2024,canola,8,4,7,2,3
+
+### returns
+`returns` lists each crop that was seen on a cell fewer than `--interval` years after it was last seen
+there, with the number of such cells in the field and the box around them. It takes `--crop` as
+`plantings` does, and `--min-cells` leaves out specks. It's the one to find every cell that repeated, and
+where it is. To ask whether a field was planted too soon, without the specks, use `plantings`.
+
+    $ tmp/weaver returns example --interval 3 --crop grass=1 --min-cells 2
+    field,crop,planted,returned,cells,first_row,last_row,first_column,last_column
+    NE-12,canola,2020,2022,16,0,3,4,7
+    SW-12,canola,2022,2024,8,4,7,2,3
+
+- `--min-cells` applies to each row, so a cloud can split a return and hide it. The cells under the cloud
+  were last seen in an earlier year than the rest, and each of the two rows may be too small.
+- `returns --from` doesn't look at earlier maps, so start early enough to take in the interval.
+
+### weave
+`weave` saves a little-endian 64-bit word for each cell, row by row. The first chosen year is in the
 lowest four bits. Each year holds a code from crops.csv, or 0 if the cell wasn't seen.
+
+    $ tmp/weaver weave example --out tmp/histories
 
 ## Speed
 slow/province.py times a study of 467 million cells, 16 maps (3.7 GB, cached) and 640,000 fields,
