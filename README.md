@@ -77,9 +77,10 @@ counting those, and at least one has to have a map.
 Rows and columns count from 0 at the top left. The exit code is 1 for a mistake in the study, or an
 option that doesn't fit it, and 2 for any other bad option, or a file that can't be read or written.
 
-Two options recur. `--share` is the percentage of a field that has to agree, which is 80 by default and
-always over 50. `--part` is the percentage that a connected patch of one crop needs to be large, which is
-10 by default. Narrow strips need a lower `--part`, since each strip is a patch of its own.
+`plantings`, `sequences` and `divided` take two percentages. `--share` is how much of a field has to agree,
+which is 80 by default and always over 50. A connected patch of one crop is *large* if it has at least
+`--part` percent of its field, which is 10 by default. Narrow strips need a lower `--part`, since each
+strip is a patch of its own.
 
 ### plantings
 `plantings` judges each year on its own. A crop is a *planting* if it was seen on `--share` percent of
@@ -201,38 +202,18 @@ lowest four bits. Each year holds a code from crops.csv, or 0 if the cell wasn't
 
     $ tmp/weaver weave example --out tmp/histories
 
-## Speed
-slow/province.py times a study of 467 million cells, 16 maps (3.7 GB, cached) and 640,000 fields,
-with noisy maps and with clean ones. These are on four cores with AVX-512, written to a file. With
-just AVX2, the reports take about a quarter longer.
+## Small and large fields
+A field is *small* if it has up to 255 rows and columns, and a name of up to 255 bytes. On a map of over
+32,896 columns it has to have fewer rows, down to 8 at a million. Any other field is *large*.
 
-| Command | Noisy | Clean | Memory |
-|-|-|-|-|
-| sequences, divided | 0.6 s | 0.6 s | 110 MB |
-| returns --interval 3 --min-cells 30 | 0.7 s | 0.6 s | 120 MB |
-| returns --interval 3, which prints 2.2 GB and 0.9 GB | 1.8 s | 0.9 s | 330 MB and 190 MB |
-| weave, which saves 3.7 GB | 1.3 s | 1.2 s | 10 MB |
-| plantings, which prints 360 MB | 2.1 s | 1.9 s | 150 MB |
-| plantings --interval 3 | 3.5 s | 2.9 s | 160 MB |
-| plantings --interval 16 | 6.4 s | 5.9 s | 170 MB |
-
-The times for `plantings` are from a slower machine, on which `sequences` takes 0.8 s. Ignoring two
-names adds under a tenth to the last one's time and memory.
-
-That's for *small* fields, which have up to 255 rows and columns, and a name of up to 255 bytes. On a
-map of over 32,896 columns they have fewer rows, down to 8 at a million. Vector code judges those, and
-plain code gives any larger field the same answers, more slowly. It holds the field whole, at 32 bytes
-or more for each run of like cells, so cut a boundary the size of a province into pieces. Plain code
-also finds the patches in any field of over 64 columns. If the province is all in such fields, and each
-has many crops every year, `plantings` can take half a minute, or over two with `--part 1`.
-
-fields.csv is read fastest if its header is `field,boundary`, and each boundary is one ring of plain
-decimals. If a cell has a line break in it, the file may have to be read whole, on one core.
+Fast vector code judges the small fields, and plain code gives the large ones the same answers, more
+slowly. A large field is held whole, at 32 bytes or more for each run of like cells, so cut a boundary
+the size of a province into pieces. Plain code also finds the patches in any field of over 64 columns.
 
 ## What's proved, and what's tested
-The proofs cover weaving the maps, and judging a field once its cells are known, whether it's small or
-large. They're about runs that finish, and don't rule out a panic. `stet prove --list-claims` lists the
-claims, and src/proofs/ has the longer proofs.
+The compiler proves some rules for every input, and the rest are only tested on samples. The proofs cover
+weaving the maps, and judging a field once its cells are known, whether it's small or large. They're about
+runs that finish, and don't rule out a panic. `stet prove --list-claims` lists the claims.
 
 What comes before and after is only tested: reading the options and the CSV files, finding the maps and
 their legends, matching each field with its cells and its results, choosing which results a report
@@ -280,4 +261,54 @@ order and inside its box, and that the rows that a field needs are still in memo
 The tests compare the vector code with the plain code, and that with simpler versions, on generated
 fields. test/limits.py compares the two as they're built, on fields at each size limit.
 test/prairie.py compares every command with a plain Python version, on 13 million cells, or on more if
-you ask.
+you ask. `stet prove --thorough` checks the proofs, and `stet test --thorough --scripts` runs the tests.
+
+## Speed
+slow/province.py times a study of 467 million cells, 16 maps (3.7 GB, cached) and 640,000 small fields,
+with noisy maps and with clean ones. These times are from one run of it, on four cores with AVX-512, and
+each report was written to a file. With just AVX2, the reports take about a quarter longer.
+
+| Command | Noisy | Clean | Memory |
+|-|-|-|-|
+| plantings, which prints 360 MB | 1.6 s | 1.4 s | 140 MB |
+| plantings --interval 3 | 2.5 s | 2.1 s | 160 MB |
+| plantings --interval 16 | 3.8 s | 4.3 s | 170 MB |
+| plantings --interval 16, ignoring two names | 3.5 s | 4.0 s | 180 MB |
+| sequences | 0.7 s | 0.6 s | 110 MB |
+| divided | 0.7 s | 0.5 s | 100 MB |
+| returns --interval 3 --min-cells 30 | 0.7 s | 0.6 s | 120 MB |
+| returns --interval 3, which prints 2.2 GB and 0.9 GB | 1.7 s | 0.9 s | 330 MB and 190 MB |
+| weave, which saves 3.7 GB | 1.4 s | 1.5 s | 10 MB |
+
+If the province is all in fields of over 64 columns, and each has many crops every year, `plantings` can
+take half a minute, or over two with `--part 1`.
+
+fields.csv is read fastest if its header is `field,boundary`, and each boundary is one ring of plain
+decimals. If a cell has a line break in it, the file may have to be read whole, on one core.
+
+## A guide to src/
+A report starts in main.stet, which reads the options and opens the study. roster.stet reads fields.csv.
+survey.stet then sweeps down the maps, and as it passes each field, question.stet hands that to the plain
+code or to the vector code. Read the plain version of a rule first, since the vector version has to give
+the same answers.
+
+| Job | Plain code, for large fields | Vector code, for small fields |
+|-|-|-|
+| Finding a field's cells | field, shape, gathering | outline, footprint, window |
+| Holding their histories | run_length | plot |
+| `sequences` | sequence, doubt | tally |
+| `divided` | division | parts |
+| `returns` | rotation | repeats |
+| Writing the rows | report | notes, printer |
+
+`plantings` is written once for both sizes. planting.stet gives the verdicts, replanting.stet gives
+`too_soon`, and both measure a field through land.stet and census.stet.
+
+study.stet opens the folder, with grid.stet and legend.stet for its CSV files. weave.stet turns a row of
+every map into the words of history.stet, and saving.stet writes them out for `weave`. Each of the other
+modules says what it's for in its first line.
+
+A claim stands at the top of its function, and src/proofs/ has the longer proofs. A module's tests are
+beside it, in a .tests file, and they draw fields with pictures.tests. The tests that run whole commands
+are in main.tests and src/commands/, by subject, and they draw studies with studies.tests. The scripts in
+test/ run the built program.
